@@ -1,0 +1,35 @@
+// Times in whole seconds, and the periods that files cover.
+import time
+
+// Seconds since the start of 1970. It stops a year short of what a date can hold, so that every
+// time has a next day in every zone.
+pub type Second = Int where 0 <= it <= 253_370_764_800
+
+// `from` is the first second that's covered, and `to` is the first that isn't.
+pub data Period { from: Second, to: Second } where from < to
+
+pub fn Period.length(self) -> Int { @to - @from }
+pub fn Period.text(self) -> Text { "{format(@from)} to {format(@to)}" }
+
+// Reads an RFC 3339 time, with any offset, that falls on a whole second.
+pub fn parse(text: Str) -> Second? {
+  moment = try time.parse(text)
+  if moment.micros() % 1_000_000 != 0 { return none }
+  Second.of(moment.seconds())
+}
+
+// Writes a time in UTC, as in 2026-03-01T23:45:00Z.
+pub fn format(second: Second) -> Text {
+  time.format(Moment.from_seconds(second)).replace(".000", "")
+}
+
+expect parse("1970-01-01T01:01:00+01:00") == 60
+expect format(60) == "1970-01-01T00:01:00Z"
+expect parse("2026-03-01T00:00:00.5Z") is none
+expect parse("2026-03-01T00:00:00") is none
+expect parse("1969-12-31T23:59:59Z") is none
+expect parse("9999-12-31T00:00:00Z") is none
+
+test "a time reads back as it was written" (second: Second) {
+  expect parse(format(second)) == second
+}

@@ -1,0 +1,109 @@
+// Reads a usage file, which is a header line and then one line for each record:
+//
+//     USAGE exchange=LON1 number=42 from=2026-03-01T23:45:00Z to=2026-03-02T00:00:00Z records=2
+import sha256
+import ./times { Period, Second }
+
+// It's used in file names, so it can only have characters that are safe there.
+pub type ExchangeName = Text
+  where is_exchange_name(it),
+    "must be 1 to 64 letters, digits, - or _, and start with a letter or digit"
+
+pub type FileNumber = Int where 0 <= it <= 999_999_999_999_999_999
+
+// What's known of a file that was read to its end. `digest` is the SHA-256 of the records alone, so
+// it's the same if a resent file's header is spelled differently.
+pub data UsageFile { number: FileNumber, period: Period, records: Size, digest: [u8; 32] }
+pub data Usage { exchange: ExchangeName, file: UsageFile }
+
+pub type Defect =
+  | no_header
+  | bad_field(name: Text)
+  | cut_short
+  | wrong_count(stated: Size, found: Size)
+
+pub fn Defect.text(self) -> Text {
+  match self {
+    :no_header => "its first line isn't a usage header"
+    :bad_field(name) => "its header has no valid {name}"
+    :cut_short => "its last line is cut short"
+    :wrong_count(stated, found) =>
+      "it states {stated.with_noun("record", "records")} but has {found}"
+  }
+}
+
+fn is_exchange_name(name: Str) -> Bool {
+  1 <= name.size <= 64
+    and name[0] is not '-' | '_'
+    and name.bytes.all(byte => byte.is_letter() or byte.is_digit() or byte is '-' | '_')
+}
+
+// Several times what the longest fields need. It keeps a stray file with no line ends out of
+// memory.
+const max_header_bytes = 1024
+
+// Takes a file in pieces of any size, and keeps only its header.
+pub type Reader {
+  header: List<u8> = [],
+  is_past_header: Bool = false,
+  records: Size = 0,
+  is_inside_record: Bool = false,
+  hash: sha256.Sha256,
+}
+
+pub fn Reader.new() -> Reader { Reader { hash: sha256.Sha256.new() } }
+
+pub fn Reader.add(edit self, piece: [u8]) {
+  if @is_past_header { return @add_records(piece) }
+  (start, rest) = piece.cut('\n')
+  if @header.size + start.size > max_header_bytes { fail Defect.no_header }
+  @header.extend(start)
+  if rest is some(records) {
+    @is_past_header = true
+    @add_records(records)
+  }
+}
+
+fn Reader.add_records(edit self, piece: [u8]) {
+  last = piece.last() else return
+  @hash.add(piece)
+  @records += piece.count(byte => byte == '\n')
+  @is_inside_record = last != '\n'
+}
+
+pub fn Reader.finish(self) -> Usage {
+  claim if succeeds {
+    result.file.records == @records and @is_past_header and not @is_inside_record
+  }
+
+  header = @header.utf8() else fail Defect.no_header
+  words = header.words().list()
+  if words.first() != "USAGE" { fail Defect.no_header }
+  if not @is_past_header or @is_inside_record { fail Defect.cut_short }
+
+  exchange = ExchangeName.of(field(words, "exchange")) else fail Defect.bad_field("exchange")
+  number = FileNumber.of(number_field(words, "number")) else fail Defect.bad_field("number")
+  from = time_field(words, "from")
+  to = time_field(words, "to")
+  if to <= from { fail Defect.bad_field("period") }
+  records = Size.of(number_field(words, "records")) else fail Defect.bad_field("records")
+  if records != @records { fail Defect.wrong_count(records, @records) }
+
+  file = UsageFile { number, period: Period { from, to }, records, digest: @hash.digest() }
+  Usage { exchange, file }
+}
+
+// Fails unless the header has the field exactly once.
+fn field(words: [Str], name: Str) -> Text {
+  prefix = "{name}="
+  [word] = words.filter(word => word.starts_with(prefix)) else fail Defect.bad_field(name)
+  word.trim_prefix(prefix)
+}
+
+fn number_field(words: [Str], name: Str) -> Int {
+  field(words, name).parse_digits(10) else fail Defect.bad_field(name)
+}
+
+fn time_field(words: [Str], name: Str) -> Second {
+  times.parse(field(words, name)) else fail Defect.bad_field(name)
+}
