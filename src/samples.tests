@@ -1,0 +1,8 @@
+// Values that several modules' tests share.
+import ./times { Period }
+import ./usage { UsageFile }
+
+// Files with the same number of records stand for files with the same records.
+pub fn sample_file(number: Int, from: Int, to: Int, records: u8 = 1) -> UsageFile {
+  UsageFile { number, period: Period { from, to }, records, digest: [records; 32] }
+}
