@@ -1,8 +1,15 @@
 // Values that several modules' tests share.
+import ./sequence { Sequence }
 import ./times { Period }
 import ./usage { UsageFile }
 
 // Files with the same number of records stand for files with the same records.
 pub fn sample_file(number: Int, from: Int, to: Int, records: u8 = 1) -> UsageFile {
   UsageFile { number, period: Period { from, to }, records, digest: [records; 32] }
+}
+
+pub fn sequence_of(files: [UsageFile]) -> Sequence {
+  var sequence = Sequence.new()
+  for file in files { expect sequence.add(file) }
+  sequence
 }

@@ -1,10 +1,4 @@
-import ./samples { sample_file }
-
-fn sequence_of(files: [UsageFile]) -> Sequence {
-  var sequence = Sequence.new()
-  for file in files { expect sequence.add(file) }
-  sequence
-}
+import ./samples { sample_file, sequence_of }
 
 test "files are placed by their periods, whatever their numbers and the order they came in" {
   sequence = sequence_of([sample_file(1, 20, 30), sample_file(1, 0, 10), sample_file(9, 10, 20)])
