@@ -1,4 +1,5 @@
 // Values that several modules' tests share.
+import time { Date }
 import ./sequence { Sequence }
 import ./times { Period }
 import ./usage { UsageFile }
@@ -13,3 +14,5 @@ pub fn sequence_of(files: [UsageFile]) -> Sequence {
   for file in files { expect sequence.add(file) }
   sequence
 }
+
+pub fn date(text: Str) -> Date { Date.parse(text) else panic("that's not a date") }
