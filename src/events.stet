@@ -1,0 +1,21 @@
+// What the ledger records. Each event holds what was decided and not only what was seen, so the
+// past reads the same after the clock, the time zone rules or this program have changed.
+import time { Date }
+import ./runs { Counter }
+import ./times { Second }
+import ./usage { ExchangeName, Usage }
+
+pub type Event = enrolled(Enrollment) | arrived(Arrival)
+
+pub data Opening { zone: Text, first_day: Date, from: Second }
+
+// The exchange owes files for all the time from `since` on.
+pub data Enrollment { exchange: ExchangeName, counter: Counter, since: Second }
+
+// Every file that's taken from the inbox gets the next serial, starting at 1.
+pub data Arrival { serial: Int, name: Text, outcome: Outcome }
+
+pub type Outcome = accepted(Accepted) | resent(Usage) | held(reason: Text)
+
+// A file is late if its day was already closed, and it then goes into an adjustment.
+pub data Accepted { usage: Usage, day: Date, is_late: Bool }

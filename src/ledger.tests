@@ -1,0 +1,85 @@
+import ./samples { date, sample_file }
+
+// Times here are in hours from the start of the first day, which is 1970-01-02.
+fn at(hour: Int) -> Second { (24 + hour) * 3600 }
+
+fn ledger_with(names: [Str]) -> Ledger {
+  var ledger = Ledger.new(opening("UTC", date("1970-01-02")))
+  for name in names { ledger.enroll_from(name, 0) }
+  ledger
+}
+
+fn Ledger.enroll_from(edit self, exchange: Str, hour: Int) {
+  @apply(:enrolled(Enrollment {
+    exchange,
+    counter: Counter { first: 1, last: 9 },
+    since: at(hour),
+  }))
+}
+
+// Judges a file at hour 100, records it, and says what became of it.
+fn Ledger.send(edit self, exchange: Str, number: Int, from: Int, to: Int, records: u8 = 1) -> Text {
+  found = Usage { exchange, file: sample_file(number, at(from), at(to), records) }
+  outcome = @judge(found, at(100))
+  @apply(:arrived(Arrival { serial: @arrivals + 1, name: "file", outcome }))
+  match outcome {
+    :accepted(accepted) => if accepted.is_late {
+      "adjusts {accepted.day}"
+    } else {
+      "{accepted.day}"
+    }
+    :resent(_) => "resent"
+    :held(reason) => reason
+  }
+}
+
+test "a file is billed in the day that its period starts in" {
+  var ledger = ledger_with(["A"])
+  expect ledger.send("A", 1, 23, 25) == "1970-01-02"
+  expect ledger.send("A", 2, 25, 26) == "1970-01-03"
+  expect ledger.send("A", 9, -1, 1) == "adjusts 1970-01-01"
+}
+
+test "a resend is recognized, even with a new number" {
+  var ledger = ledger_with(["A"])
+  expect ledger.send("A", 1, 0, 1) == "1970-01-02"
+  expect ledger.send("A", each(1, 2, 77), 0, 1) == "resent"
+}
+
+test "a number is accepted again for a new period, even with the same records" {
+  var ledger = ledger_with(["A", "B"])
+  expect ledger.send("A", 1, 0, 1) == "1970-01-02"
+  expect ledger.send("A", 1, 1, 2) == "1970-01-02"
+  expect ledger.send("B", 1, 0, 1) == "1970-01-02"
+}
+
+test "a file that doesn't fit is held, and takes no place in the sequence" {
+  var ledger = ledger_with(["A"])
+  expect ledger.send("A", 1, 0, 2) == "1970-01-02"
+  expect ledger.send("A", 1, 0, 2, records: 5) == "file 1 covers the same period with other records"
+  expect ledger.send("A", 2, 1, 3)
+    == "it overlaps file 1, which covers 1970-01-02T00:00:00Z to 1970-01-02T02:00:00Z"
+  expect ledger.send("A", 10, 2, 3) == "A's numbers don't include 10"
+  expect ledger.send("A", 0, 2, 3) == "A's numbers don't include 0"
+  expect ledger.send("A", 9, -1, 0) == "A wasn't in service then"
+  expect ledger.send("A", 2, 2, 102) == "its period ends in the future"
+  expect ledger.send("Z", 2, 2, 3) == "Z isn't enrolled"
+  expect ledger.send("A", 2, 2, 101) == "1970-01-02"
+}
+
+test "an event that would bill a file twice is refused" {
+  var ledger = ledger_with(["A"])
+  _ = ledger.send("A", 1, 0, 1)
+  arrival = ledger.last_arrival else panic("a file has arrived")
+  expect ledger.apply(:arrived(arrival)) fails :out_of_turn
+  expect ledger.apply(:arrived(Arrival { ..arrival, serial: 2 })) fails :covered_already
+}
+
+test "an exchange is enrolled once, and not for a day that's closed" {
+  var ledger = ledger_with(["A"])
+  expect ledger.enroll_from("A", 5) fails :enrolled_twice
+  expect ledger.enroll_from("B", -1) fails :day_closed
+}
+
+expect opening("Mars", date("2026-03-01")) fails :unknown_zone
+expect opening("UTC", date("1900-03-01")) fails :out_of_range
