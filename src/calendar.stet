@@ -4,6 +4,9 @@ import tzdata
 import zone
 import ./times { Second }
 
+// The day runs from one midnight to the next. Where a zone has left a date out, they're the same.
+pub data Day { date: Date, from: Second, to: Second } where from <= to
+
 pub type Calendar { zone: zone.Zone }
 
 // Takes an IANA name, such as Europe/London.

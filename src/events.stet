@@ -1,11 +1,12 @@
 // What the ledger records. Each event holds what was decided and not only what was seen, so the
 // past reads the same after the clock, the time zone rules or this program have changed.
 import time { Date }
+import ./calendar { Day }
 import ./runs { Counter }
 import ./times { Second }
 import ./usage { ExchangeName, Usage }
 
-pub type Event = enrolled(Enrollment) | arrived(Arrival)
+pub type Event = enrolled(Enrollment) | arrived(Arrival) | waived(Waiver) | closed(Closing)
 
 pub data Opening { zone: Text, first_day: Date, from: Second }
 
@@ -19,3 +20,13 @@ pub type Outcome = accepted(Accepted) | resent(Usage) | held(reason: Text)
 
 // A file is late if its day was already closed, and it then goes into an adjustment.
 pub data Accepted { usage: Usage, day: Date, is_late: Bool }
+
+pub type Statement = Text where not it.is_blank(), "can't be blank"
+
+// A person's decision that a day may close although this exchange's run is broken.
+pub data Waiver { exchange: ExchangeName, day: Date, by: Statement, reason: Statement }
+
+pub data Closing { day: Day, totals: List<Total> }
+
+// `waiver` is only there if the run is broken.
+pub data Total { exchange: Text, files: Size, records: Int, is_unbroken: Bool, waiver: Waiver? }

@@ -1,9 +1,10 @@
 // All that's known about the exchanges, their files and the billing days. It uses no ports, and
 // only changes in `apply`, which refuses any event that would break a rule.
 import time { Date }
-import ./calendar { Calendar }
-import ./events { Accepted, Arrival, Enrollment, Event, Opening, Outcome }
-import ./runs { Counter }
+import ./calendar { Calendar, Day }
+import ./events { Accepted, Arrival, Closing, Enrollment, Event, Opening, Outcome, Total, Waiver }
+import ./exchange { Exchange }
+import ./runs { is_covered }
 import ./sequence { Sequence, share_time }
 import ./times { Second }
 import ./usage { Usage, UsageFile }
@@ -12,13 +13,12 @@ import ./usage { Usage, UsageFile }
 // claimed to run until 2099 would hide every gap, and shut out every real file, until then.
 const max_clock_lead = 3600
 
-pub data Exchange { counter: Counter, since: Second, sequence: Sequence }
-
 pub type Ledger {
   pub readonly calendar: Calendar,
   pub readonly exchanges: Map<Text, Exchange> = Map(),
   pub readonly open_day: Date,     // This is the earliest day that isn't closed,
   pub readonly open_from: Second,  // and this is when it began.
+  pub readonly closings: List<Closing> = [],
   pub readonly adjustments: List<Accepted> = [],
   pub readonly arrivals: Size = 0,
   pub readonly last_arrival: Arrival? = none,
@@ -30,14 +30,48 @@ pub type Ledger {
     }
   }
 
-pub table Refusal | message: Str {
-  unknown_zone    | "that isn't a time zone's name, such as Europe/London or UTC"
-  out_of_range    | "that day is outside the years 1970 to 9998"
-  enrolled_twice  | "that exchange is enrolled already"
-  not_enrolled    | "that exchange isn't enrolled"
-  day_closed      | "that's before the first open day"
-  out_of_turn     | "it doesn't follow from the entries before it"
-  covered_already | "some of that period is covered already"
+  // A closed day's totals never change.
+  claim every method {
+    @closings.size >= old @closings.size
+      and every at, closing in old @closings { @closings[at] == closing }
+  }
+
+  // So a file that starts in a closed day is late.
+  claim every closing in @closings { closing.day.to <= @open_from }
+
+  // Time only becomes closed if every exchange has accounted for it.
+  claim every method {
+    if @open_from != old @open_from or @closings.size != old @closings.size {
+      @closings.last() is some(closing)
+        and closing.day.date == old @open_day
+        and closing.day.from == old @open_from
+        and closing.day.to == @open_from
+        and (old self).is_accounted_for(closing.day)
+    }
+  }
+
+  // Nobody finds out later that some of a closed day was never delivered, and never waived.
+  claim every method {
+    every _, exchange in old @exchanges {
+      exchange.waivers.has(old @open_day)
+        or every second in max(old @open_from, exchange.since)..@open_from {
+          is_covered(exchange.sequence.files, second)
+        }
+    }
+  }
+
+pub table Refusal  | message: Str {
+  unknown_zone     | "that isn't a time zone's name, such as Europe/London or UTC"
+  out_of_range     | "that day is outside the years 1970 to 9998"
+  enrolled_twice   | "that exchange is enrolled already"
+  not_enrolled     | "that exchange isn't enrolled"
+  day_closed       | "that's before the first open day"
+  out_of_turn      | "it doesn't follow from the entries before it"
+  covered_already  | "some of that period is covered already"
+  day_not_over     | "that day isn't over yet"
+  nothing_to_waive | "that exchange's run is unbroken on that day"
+  waived_twice     | "that exchange has a waiver for that day already"
+  incomplete       | "an exchange has a broken run and no waiver"
 }
 
 pub fn opening(zone: Str, first_day: Date) -> Opening {
@@ -58,6 +92,65 @@ pub spec fn Ledger.has_accepted(self, name: Str, file: UsageFile) -> Bool {
 pub spec fn Ledger.is_new_period(self, found: Usage) -> Bool {
   @exchanges.get(found.exchange) is some(exchange)
     and every file in exchange.sequence.files { not share_time(file.period, found.file.period) }
+}
+
+pub spec fn Ledger.is_accounted_for(self, day: Day) -> Bool {
+  every _, exchange in @exchanges {
+    exchange.runs_past_midnight(day) or exchange.waivers.has(day.date)
+  }
+}
+
+// Returns the bounds of a day that's still open, or is yet to come.
+pub fn Ledger.day(self, date: Date) -> Day {
+  if date < @open_day { fail Refusal.day_closed }
+  from = if date == @open_day {
+    @open_from
+  } else {
+    @calendar.start_of(date) else fail Refusal.out_of_range
+  }
+
+  Day { date, from, to: @calendar.end_of(date) else fail Refusal.out_of_range }
+}
+
+pub fn Ledger.totals(self, day: Day) -> List<Total> {
+  var totals = List<Total>()
+  for name, exchange in @exchanges {
+    files = exchange.files_of(day)
+    if files.is_empty() and exchange.owed(day) is none { continue }
+    is_unbroken = exchange.is_unbroken(day)
+    waiver = if is_unbroken { none } else { exchange.waivers.get(day.date) }
+    records = files.sum(file => file.records)
+    totals.push(Total { exchange: name, files: files.size, records, is_unbroken, waiver })
+  }
+
+  totals
+}
+
+fn Ledger.can_close(self, day: Day) -> Bool {
+  claim result == @is_accounted_for(day)
+
+  @exchanges.all((_, exchange) => exchange.is_unbroken(day) or exchange.waivers.has(day.date))
+}
+
+// Returns the closing of the earliest open day, if that day is ready. Until an exchange is
+// enrolled nothing is, or the days would run past an operator who's still setting up.
+pub fn Ledger.closing(self, now: Second) -> Closing? {
+  claim if succeeds {
+    day = @day(@open_day)
+    (result is not none) == (day.to <= now and not @exchanges.is_empty() and @is_accounted_for(day))
+  }
+
+  day = @day(@open_day)
+  if now < day.to or @exchanges.is_empty() or not @can_close(day) { return none }
+  Closing { day, totals: @totals(day) }
+}
+
+// A waiver can only be for holes that its author can already see, so the day has to be over.
+pub fn Ledger.check_waiver(self, waiver: Waiver, now: Second) {
+  exchange = @exchanges.get(waiver.exchange) else fail Refusal.not_enrolled
+  day = @day(waiver.day)
+  if now < day.to { fail Refusal.day_not_over }
+  if exchange.is_unbroken(day) { fail Refusal.nothing_to_waive }
 }
 
 // Decides what becomes of a whole, well-formed file.
@@ -111,6 +204,8 @@ pub fn Ledger.apply(edit self, event: Event) {
   match event {
     :enrolled(enrollment) => @enroll(enrollment)
     :arrived(arrival) => @note_arrival(arrival)
+    :waived(waiver) => @waive(waiver)
+    :closed(closing) => @close(closing)
   }
 }
 
@@ -134,4 +229,21 @@ fn Ledger.accept(edit self, accepted: Accepted) {
   edit exchange = @exchanges.get(accepted.usage.exchange) else fail Refusal.not_enrolled
   if not exchange.sequence.add(file) { fail Refusal.covered_already }
   if accepted.is_late { @adjustments.push(accepted) }
+}
+
+fn Ledger.waive(edit self, waiver: Waiver) {
+  if waiver.day < @open_day { fail Refusal.day_closed }
+  edit exchange = @exchanges.get(waiver.exchange) else fail Refusal.not_enrolled
+  if exchange.waivers.has(waiver.day) { fail Refusal.waived_twice }
+  exchange.waivers[waiver.day] = waiver
+}
+
+fn Ledger.close(edit self, closing: Closing) {
+  day = closing.day
+  if day.date != @open_day or day.from != @open_from { fail Refusal.out_of_turn }
+  if not @can_close(day) { fail Refusal.incomplete }
+  if closing.totals != @totals(day) { fail Refusal.out_of_turn }
+  @open_day = calendar.day_after(day.date)
+  @open_from = day.to
+  @closings.push(closing)
 }

@@ -1,3 +1,4 @@
+import ./runs { Counter }
 import ./samples { date, sample_file }
 
 // Times here are in hours from the start of the first day, which is 1970-01-02.
@@ -83,3 +84,92 @@ test "an exchange is enrolled once, and not for a day that's closed" {
 
 expect opening("Mars", date("2026-03-01")) fails :unknown_zone
 expect opening("UTC", date("1900-03-01")) fails :out_of_range
+
+// Closes every day that's ready at that hour, and lists each one's totals.
+fn Ledger.close_at(edit self, hour: Int) -> Text {
+  var lines = List<Text>()
+  while @closing(at(hour)) is some(closing) {
+    totals = closing.totals.map(total => "{total.exchange}={total.records}").join(" ")
+    lines.push("{closing.day.date} {totals}")
+    @apply(:closed(closing))
+  }
+
+  lines.join(", ")
+}
+
+fn Ledger.waive_at(edit self, hour: Int, exchange: Str, day: Str) {
+  waiver = Waiver { exchange, day: date(day), by: "Ann", reason: "lost" }
+  @check_waiver(waiver, at(hour))
+  @apply(:waived(waiver))
+}
+
+test "a day closes once every exchange's run is past midnight" {
+  var ledger = ledger_with(["A", "B"])
+  _ = ledger.send("A", 1, 0, 25, records: 5)
+  _ = ledger.send("B", 9, 0, 24, records: 7)
+  expect ledger.close_at(100) == ""
+  _ = ledger.send("B", 1, 24, 25, records: 11)
+  expect ledger.close_at(23) == ""
+  expect ledger.close_at(24) == "1970-01-02 A=5 B=7"
+}
+
+test "a gap keeps its day open, and the days after it, until it's filled" {
+  var ledger = ledger_with(["A"])
+  for (number, from, to) in [(1, 0, 5), (3, 6, 30), (4, 30, 50)] {
+    _ = ledger.send("A", number, from, to)
+  }
+
+  expect ledger.close_at(100) == ""
+  day = ledger.day(ledger.open_day)
+  expect ledger.apply(:closed(Closing { day, totals: ledger.totals(day) })) fails :incomplete
+  _ = ledger.send("A", 2, 5, 6)
+  expect ledger.close_at(100) == "1970-01-02 A=3, 1970-01-03 A=1"
+}
+
+test "a number that's skipped at midnight keeps the day open" {
+  var ledger = ledger_with(["A"])
+  _ = ledger.send("A", 2, 0, 24)
+  _ = ledger.send("A", 4, 24, 25)
+  expect ledger.close_at(100) == ""
+}
+
+test "a waiver covers one exchange on one day" {
+  var ledger = ledger_with(["A", "B"])
+  ledger.waive_at(100, "A", "1970-01-02")
+  expect ledger.close_at(100) == ""
+  _ = ledger.send("B", 1, 0, 90)
+  expect ledger.close_at(100) == "1970-01-02 A=0 B=1"
+  expect ledger.closings[0].totals.map(total => total.waiver is not none) == [true, false]
+}
+
+test "a waiver has to be for a broken run, on a day that's over but still open" {
+  var ledger = ledger_with(["A", "B"])
+  _ = ledger.send("B", 1, 0, 25)
+  expect ledger.waive_at(23, "A", "1970-01-02") fails :day_not_over
+  expect ledger.waive_at(24, "A", "1970-01-01") fails :day_closed
+  expect ledger.waive_at(24, "A", "9999-12-31") fails :out_of_range
+  expect ledger.waive_at(24, "B", "1970-01-02") fails :nothing_to_waive
+  expect ledger.waive_at(24, "Z", "1970-01-02") fails :not_enrolled
+  ledger.waive_at(24, "A", "1970-01-02")
+  expect ledger.waive_at(24, "A", "1970-01-02") fails :waived_twice
+}
+
+test "a file for a closed day is an adjustment, once, and leaves the totals alone" {
+  var ledger = ledger_with(["A"])
+  _ = ledger.send("A", 1, 0, 20)
+  ledger.waive_at(24, "A", "1970-01-02")
+  expect ledger.close_at(24) == "1970-01-02 A=1"
+  expect ledger.send("A", 2, 20, 30, records: 8) == "adjusts 1970-01-02"
+  expect ledger.send("A", 2, 20, 30, records: 8) == "resent"
+  expect ledger.send("A", 3, 30, 50, records: 2) == "1970-01-03"
+  expect ledger.close_at(50) == "1970-01-03 A=2"
+  expect ledger.closings[0].totals[0].records == 1 and ledger.adjustments.size == 1
+}
+
+test "an exchange owes nothing before it's in service" {
+  var ledger = ledger_with([])
+  expect ledger.close_at(100) == ""
+  ledger.enroll_from("A", 48)
+  _ = ledger.send("A", 1, 47, 49)
+  expect ledger.close_at(100) == "1970-01-02 , 1970-01-03 A=1"
+}

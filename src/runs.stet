@@ -27,10 +27,10 @@ pub fn Counter.link(self, before: UsageFile, after: UsageFile) -> Link {
 
 // Every second of the span is in some file. Wherever one file gives way to another inside it, the
 // number goes up by one or starts again.
-pub spec fn is_unbroken_run(files: [UsageFile], counter: Counter, span: Period) -> Bool {
-  (every second in span.from..span.to { is_covered(files, second) }) and every before in files {
+pub spec fn is_unbroken_run(files: [UsageFile], counter: Counter, from: Int, to: Int) -> Bool {
+  (every second in from..to { is_covered(files, second) }) and every before in files {
     every after in files {
-      if before.period.to == after.period.from and span.from < after.period.from < span.to {
+      if before.period.to == after.period.from and from < after.period.from < to {
         after.number == before.number + 1 or after.number == counter.first
       }
     }
@@ -42,7 +42,7 @@ pub spec fn is_covered(files: [UsageFile], second: Int) -> Bool {
 }
 
 pub fn is_unbroken(sequence: Sequence, counter: Counter, span: Period) -> Bool {
-  claim result == is_unbroken_run(sequence.files, counter, span)
+  claim result == is_unbroken_run(sequence.files, counter, span.from, span.to)
 
   files = sequence.files
   start = sequence.position(span.from)

@@ -1,0 +1,45 @@
+// What one exchange owes for a billing day, and what it has delivered.
+import time { Date }
+import ./calendar { Day }
+import ./events { Waiver }
+import ./runs { Counter, is_unbroken_run }
+import ./sequence { Sequence }
+import ./times { Period, Second }
+import ./usage { UsageFile }
+
+pub data Exchange {
+  counter: Counter,
+  since: Second,
+  sequence: Sequence,
+  waivers: Map<Date, Waiver> = Map(),
+}
+
+// Returns the time that the exchange's run has to cover, or none if it wasn't in service that day.
+// It includes the next day's first second, since the run has to go past midnight.
+pub fn Exchange.owed(self, day: Day) -> Period? {
+  if @since >= day.to { return none }
+  Period { from: max(day.from, @since), to: day.to + 1 }
+}
+
+pub spec fn Exchange.runs_past_midnight(self, day: Day) -> Bool {
+  @since >= day.to or is_unbroken_run(@sequence.files, @counter, max(day.from, @since), day.to + 1)
+}
+
+pub fn Exchange.is_unbroken(self, day: Day) -> Bool {
+  claim result == @runs_past_midnight(day)
+
+  span = @owed(day) else return true
+  runs.is_unbroken(@sequence, @counter, span)
+}
+
+// A file counts in the day that its period starts in.
+pub fn Exchange.files_of(self, day: Day) -> [UsageFile] {
+  claim every file in @sequence.files {
+    result.has(file) == (day.from <= file.period.from < day.to)
+  }
+
+  files = @sequence.files
+  first = files.partition_point(file => file.period.from < day.from)
+  end = files.partition_point(file => file.period.from < day.to)
+  files[first..end]
+}
