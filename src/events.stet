@@ -1,14 +1,19 @@
 // What the ledger records. Each event holds what was decided and not only what was seen, so the
 // past reads the same after the clock, the time zone rules or this program have changed.
+import json { Json }
 import time { Date }
 import ./calendar { Day }
 import ./runs { Counter }
 import ./times { Second }
 import ./usage { ExchangeName, Usage }
 
+pub data Entry { at: Second, event: Event }
+pub Entry is Json { is_saved = true }
+
 pub type Event = enrolled(Enrollment) | arrived(Arrival) | waived(Waiver) | closed(Closing)
 
 pub data Opening { zone: Text, first_day: Date, from: Second }
+pub Opening is Json { is_saved = true }
 
 // The exchange owes files for all the time from `since` on.
 pub data Enrollment { exchange: ExchangeName, counter: Counter, since: Second }

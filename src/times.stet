@@ -11,6 +11,10 @@ pub data Period { from: Second, to: Second } where from < to
 pub fn Period.length(self) -> Int { @to - @from }
 pub fn Period.text(self) -> Text { "{format(@from)} to {format(@to)}" }
 
+pub fn now() -> Second {
+  Second.of(Clock.now().seconds()) else panic("the clock is set between 1970 and 9998")
+}
+
 // Reads an RFC 3339 time, with any offset, that falls on a whole second.
 pub fn parse(text: Str) -> Second? {
   moment = try time.parse(text)

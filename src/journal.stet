@@ -1,0 +1,134 @@
+// The ledger's file, which only grows. Its first line is the Opening, and each of the others is an
+// Entry. A line is a checksum and then JSON. Each checksum carries on from the one before it, so a
+// line that's removed or moved is noticed too.
+import crc
+import io
+import json { Json }
+import ./events { Entry, Event, Opening }
+import ./ledger { Ledger }
+import ./times { Second }
+
+pub type Fault = no_ledger | damaged(line: Size) | shortened
+
+pub fn Fault.text(self) -> Text {
+  match self {
+    :no_ledger => "that folder has no ledger, so run init first"
+    :damaged(line) => "line {line} of the ledger is damaged, or is from a newer version"
+    :shortened => "the ledger has lost entries since it was last read"
+  }
+}
+
+// How far the file has been read: to the end of its last whole line.
+data Position { bytes: Size = 0, lines: Size = 0, checksum: u32 = 0 }
+
+// Returns the line that goes here.
+fn Position.line_for(self, text: Str) -> Text { "{crc.crc32(@checksum, text).hex(8)} {text}\n" }
+
+// Moves past a line, which has no line end, and returns its JSON.
+fn Position.pass(edit self, line: [u8]) -> [u8] {
+  (stated, some(text)) = line.cut(' ') else fail Fault.damaged(@lines + 1)
+  checksum = crc.crc32(@checksum, text)
+  if stated != checksum.hex(8).bytes { fail Fault.damaged(@lines + 1) }
+  self = Position { bytes: @bytes + line.size + 1, lines: @lines + 1, checksum }
+  text
+}
+
+// After any failure the ledger may be ahead of the file, so drop the Journal.
+pub type Journal {
+  path: Path,
+  pub readonly ledger: Ledger,
+  position: Position,
+  bookmark: io.Bookmark? = none,
+}
+
+// Fails with :exists if there's a ledger already.
+pub fn create(path: Path, opening: Opening) {
+  io.save_new(path, Position {}.line_for(json.encode(opening)))
+}
+
+// Reads the ledger without changing its file, and shows each entry to `visit` on the way.
+pub fn Journal.read<E>(path: Path, visit: fn(Entry) fails E) -> Journal {
+  file = io.open(path) catch io.Error { reason: :missing, .. } { fail Fault.no_ledger }
+
+  // The lock is only held to find the end, so that a slow reader can't hold up the watcher.
+  file.lock(shared: true)
+  size = file.size()
+  file.unlock()
+
+  var journal = Journal.at_opening(path, file)
+  journal.read_on(file, size, visit)
+  journal
+}
+
+pub fn Journal.open(path: Path) -> Journal {
+  Journal.read(path, _ => {})
+}
+
+fn Journal.at_opening(path: Path, file: io.File) -> Journal {
+  line = file.reader().read_until('\n') else fail Fault.damaged(1)
+  var position = Position {}
+  text = position.pass(line)
+  opening = json.decode_saved<Opening>(text) catch _ { fail Fault.damaged(1) }
+  Journal { path, ledger: Ledger.new(opening), position }
+}
+
+// Stops before a torn end. That's a last line that was never finished, or one in which a power cut
+// has left zeros. Any other bad line may have been acted on, so it's never skipped.
+fn Journal.read_on<E>(edit self, file: io.File, size: Size, visit: fn(Entry) fails E) {
+  if size < @position.bytes { fail Fault.shortened }
+  var line = List<u8>()
+  file.read_with(at: @position.bytes, max_bytes: size - @position.bytes, piece => {
+    var rest = piece
+    while rest.find('\n') is some(end) {
+      line.extend(rest[..end])
+      rest = rest[end + 1..]
+      if line.has(0) and @position.bytes + line.size + 1 == size { return }
+      visit(@replay(line))
+      line.clear()
+    }
+
+    line.extend(rest)
+  })
+}
+
+fn Journal.replay(edit self, line: [u8]) -> Entry {
+  text = @position.pass(line)
+  entry = json.decode_saved<Entry>(text) catch _ { fail Fault.damaged(@position.lines) }
+  @ledger.apply(entry.event) catch _ { fail Fault.damaged(@position.lines) }
+  entry
+}
+
+// Catches up with other runs, and then records the event that `decide` returns, if any. No other
+// run can record anything in between. The whole ledger is on the disk when this returns.
+pub fn Journal.record<E>(edit self, decide: fn(Ledger, Second) -> Event? fails E) -> Event? {
+  if not io.exists(@path) { fail Fault.no_ledger }
+  bookmark = @bookmark.take()
+  had_bookmark = bookmark is not none
+  var log = io.open_appender(@path, bookmark)
+  if log.change is :other and had_bookmark { @read_again(log.file, log.size) }
+  if log.change is not :same {
+    @read_on(log.file, log.size, _ => {})
+    if log.size > @position.bytes { log.cut_to(@position.bytes) }
+    log.sync()  // The run that wrote the last entry may have been killed before it synced.
+  }
+
+  at = times.now()
+  decided = decide(@ledger, at)
+  if decided is some(event) {
+    @ledger.apply(event)
+    line = @position.line_for(json.encode(Entry { at, event }))
+    log.add(line)
+    log.sync()
+    _ = @position.pass(line.trim_suffix("\n"))
+  }
+
+  @bookmark = log.into_bookmark()
+  decided
+}
+
+// Something has replaced or edited the file. Going on from an older copy could bill files twice.
+fn Journal.read_again(edit self, file: io.File, size: Size) {
+  var fresh = Journal.at_opening(@path, file)
+  fresh.read_on(file, min(size, @position.bytes), _ => {})
+  if fresh.position != @position { fail Fault.shortened }
+}

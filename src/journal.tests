@@ -1,0 +1,70 @@
+import system { FakeDisk }
+import ./events { Enrollment }
+import ./runs { Counter }
+import ./samples { date }
+
+with Fs, Disk, FileInfo, FileControl = FakeDisk.new()
+
+fn Journal.enroll(edit self, exchange: Str) {
+  counter = Counter { first: 1, last: 9 }
+  _ = @record((known, _) => :enrolled(Enrollment { exchange, counter, since: known.open_from }))
+}
+
+fn journal_with(exchanges: [Str]) -> Journal {
+  create("ledger", ledger.opening("UTC", date("2026-03-01")))
+  var journal = Journal.open("ledger")
+  for exchange in exchanges { journal.enroll(exchange) }
+  journal
+}
+
+fn saved_exchanges() -> Text { Journal.open("ledger").ledger.exchanges.keys().join(" ") }
+
+test "each run sees what the others have recorded" {
+  var first = journal_with(["A"])
+  var second = Journal.open("ledger")
+  second.enroll("B")
+  first.enroll("C")
+  expect second.enroll("C") fails ledger.Refusal.enrolled_twice
+  expect saved_exchanges() == "A B C"
+}
+
+test "a torn end is ignored, and the next entry replaces it" {
+  _ = journal_with(["A"])
+  torn_end = each("1234", "\0\0\0\0", "12\0\0\0\0\}\n")
+  Fs.files["ledger"].extend(torn_end)
+  expect saved_exchanges() == "A"
+  var journal = Journal.open("ledger")
+  journal.enroll("B")
+  expect saved_exchanges() == "A B"
+}
+
+test "a line that's been edited or removed is reported, even the last" {
+  _ = journal_with(["A", "B"])
+  text = io.read_text("ledger")
+  (damaged, line) = each(
+    (text.replace("UTC", "GMT"), 1),
+    (text.replace(`"A"`, `"Z"`), 2),
+    (text.replace(`"A"`, "\0\0\0"), 2),
+    (text.replace("{text.lines()[1]}\n", ""), 2),
+    (text.replace(`"B"`, `"Z"`), 3),
+    ("", 1),
+  )
+  io.save("ledger", damaged)
+  expect Journal.open("ledger") fails Fault.damaged(found) and found == line
+}
+
+test "a run goes on if the ledger is replaced by a copy, but not by an older one" {
+  var journal = journal_with(["A"])
+  older = io.read("ledger")
+  io.save("ledger", older)
+  journal.enroll("B")
+  io.save("ledger", older)
+  expect journal.enroll("C") fails Fault.shortened
+}
+
+test "a ledger that's missing isn't taken for an empty one" {
+  var journal = journal_with(["A"])
+  io.remove("ledger")
+  expect journal.enroll("B") fails Fault.no_ledger
+  expect Journal.open("ledger") fails Fault.no_ledger
+}
