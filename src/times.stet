@@ -16,8 +16,9 @@ pub fn now() -> Second {
 }
 
 // Reads an RFC 3339 time, with any offset, that falls on a whole second.
-pub fn parse(text: Str) -> Second? {
-  moment = try time.parse(text)
+pub fn parse(text: Str) -> Second? { of(try time.parse(text)) }
+
+pub fn of(moment: Moment) -> Second? {
   if moment.micros() % 1_000_000 != 0 { return none }
   Second.of(moment.seconds())
 }
