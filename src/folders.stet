@@ -1,9 +1,53 @@
 // Where everything is kept, below the folder that the operator names.
 import io
+import ./events { Arrival }
+import ./times
 
 pub data Folders { top: Path }
 
 pub fn Folders.ledger(self) -> Path { "{@top}/ledger" }
 pub fn Folders.inbox(self) -> Path { "{@top}/inbox" }
+pub fn Folders.work(self) -> Path { "{@top}/work" }
 
-pub fn Folders.create(self) { io.make_folders(@inbox()) }
+pub fn Folders.create(self) {
+  io.make_folders(@inbox())
+  io.make_folders(@work())
+}
+
+// Returns the folder and the name that a file is handed on to. An accepted file is named by what's
+// in it, since the name that it came with means nothing.
+pub fn Folders.destination(self, arrival: Arrival) -> (Path, Text) {
+  match arrival.outcome {
+    :accepted(accepted) => {
+      day = "{accepted.day}"
+      folder: Path = if accepted.is_late { "{@top}/adjustments/{day}" } else { "{@top}/out/{day}" }
+      file = accepted.usage.file
+      start = times.format(file.period.from).replace("-", "").replace(":", "")
+      (folder, "{accepted.usage.exchange}_{start}_{file.number}.usage")
+    }
+    :resent(_) => ("{@top}/resent", numbered(arrival.serial, arrival.name))
+    :held(_) => ("{@top}/held", numbered(arrival.serial, arrival.name))
+  }
+}
+
+pub fn numbered(serial: Int, name: Str) -> Text { "{serial.zero_pad(8)}-{name}" }
+
+// Undoes `numbered`.
+pub fn split_serial(numbered_name: Str) -> (Int, Str)? {
+  (digits, name) = numbered_name.cut('-')
+  (try digits.parse_digits(10), try name)
+}
+
+// Returns a delivered name in a form that's safe to print, and leaves room for a serial.
+pub fn plain_name(name: Str) -> Text {
+  var plain = ""
+  for byte in name.bytes.first_items(200) {
+    plain.push(if byte.is_letter() or byte.is_digit() or byte is '.' | '-' { byte } else { '_' })
+  }
+
+  plain
+}
+
+expect split_serial(numbered(7, "a-1")) == (7, "a-1")
+expect plain_name("a b\n\u{1b}é-1.dat") == "a_b____-1.dat"
+expect plain_name("x".repeat(255)).size == 200

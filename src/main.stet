@@ -7,12 +7,14 @@ import system
 import time { Date }
 import ./events { Enrollment, Event }
 import ./folders { Folders }
+import ./handover
 import ./journal { Journal }
 import ./ledger { Ledger, Refusal }
 import ./reports
 import ./runs { Counter }
 import ./times { Second }
 import ./usage { ExchangeName, FileNumber }
+import ./watcher
 
 // Accounts for every usage file that telephone exchanges deliver to FOLDER/inbox.
 data Options { folder: cli.File, command: Command }
@@ -20,6 +22,7 @@ data Options { folder: cli.File, command: Command }
 type Command =
   | init(Init)                              // start a ledger in the folder
   | enroll(exchange: ExchangeName, Enroll)  // expect files from an exchange
+  | once(Settling)                          // take the files that are in the inbox, and exit
   | history                                 // print all that the ledger has recorded
 
 data Init {
@@ -32,6 +35,12 @@ data Enroll {
   last: FileNumber,       // the number after which its counter wraps
   since: Moment?,         // when it entered service, if that's after the first open day began
 } where first < last, "--first has to be below --last"
+
+data Settling {
+  settle: SettleTime = 10s,  // how long a file has to stay unchanged before it's taken
+}
+
+type SettleTime = Duration where it >= 0s
 
 Options is cli.Cli { folder as "FOLDER", command as "COMMAND" }
 Init is cli.Cli { first_day as "--first-day DATE", zone as "--zone NAME" }
@@ -71,6 +80,7 @@ fn run(layout: Folders, command: Command) {
   match command {
     :init(options) => init(layout, options)
     :enroll(exchange, options) => enroll(layout, exchange, options)
+    :once(options) => watcher.run_once(layout, options.settle)
     :history => print_history(layout)
   }
 }
@@ -81,6 +91,7 @@ fn main() -> u8 {
     message: Text = match e {
       Refusal(refusal) => refusal.message
       journal.Fault(fault) => fault.text()
+      handover.Fault(fault) => fault.text()
       io.Error(error) => error.unquoted()
     }
 

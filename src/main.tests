@@ -1,6 +1,9 @@
 // These tests run the real main on a simulated machine.
-import server/scenarios { check_concurrent, run_command }
-import ./scenes { intake, refusal, set_up }
+import file_details
+import server/scenarios {
+  check_concurrent, main_host, read_file, remove_file, run_command, write_file,
+}
+import ./scenes { deliver, files_in, intake, refusal, set_up, usage_text }
 
 fn with_tool(scene: fn()) { scenarios.run(main, autostart: false, scene) }
 
@@ -31,6 +34,73 @@ test "mistakes in setting up are refused" with scenarios {
     }
 
     expect intake("history").lines().size == 1
+  })
+}
+
+test "a file is handed on whole, a resend is set aside, and a bad file is held" with scenarios {
+  with_tool(() => {
+    set_up(["A"])
+    deliver("a", usage_text("A", 7, 0, 1))
+    deliver("again", usage_text("A", 7, 0, 1))
+    deliver("b ad", "hello\n")
+    deliver("c", usage_text("A", 7, 24, 25))
+    expect intake("once") == """
+      #1 a: A file 7 (2026-03-01T00:00:00Z to 2026-03-01T01:00:00Z) is billed in 2026-03-01
+      #2 again: A file 7 (2026-03-01T00:00:00Z to 2026-03-01T01:00:00Z) is a resend
+      #3 b_ad: held, because its first line isn't a usage header
+      #4 c: A file 7 (2026-03-02T00:00:00Z to 2026-03-02T01:00:00Z) is billed in 2026-03-02
+
+      """
+    expect read_file("top/out/2026-03-01/A_20260301T000000Z_7.usage") == usage_text("A", 7, 0, 1)
+    expect files_in("out").size == 2
+    expect files_in("resent") == ["00000002-again"] and files_in("held") == ["00000003-b_ad"]
+    expect files_in("inbox").is_empty() and files_in("work").is_empty()
+  })
+}
+
+test "a resend is recognized in a later run, after billing has taken the original" with scenarios {
+  with_tool(() => {
+    set_up(["A"])
+    deliver("a", usage_text("A", 7, 0, 1))
+    _ = intake("once")
+    remove_file("top/out/2026-03-01/A_20260301T000000Z_7.usage")
+    deliver("a", usage_text("A", 7, 0, 1))
+    expect intake("once").contains("is a resend") and files_in("out").is_empty()
+  })
+}
+
+test "temporary names and subfolders are left in the inbox" with scenarios {
+  with_tool(() => {
+    set_up(["A"])
+    names = [".a", "a.filepart", "a.part", "a.tmp", "a~", "folder/a"]
+    for name in names { deliver(name, usage_text("A", 7, 0, 1)) }
+    expect intake("once") == "" and files_in("inbox").size == names.size
+  })
+}
+
+test "a file that can't be read is held, and can be delivered again" with scenarios {
+  with_tool(() => {
+    set_up(["A"])
+    deliver("a", usage_text("A", 7, 0, 1))
+    main_host().run_function(() => file_details.chmod("top/inbox/a", 0))
+    expect intake("once") == "#1 a: held, because we aren't allowed to read it\n"
+    deliver("a", usage_text("A", 7, 0, 1))
+    expect intake("once").contains("is billed in")
+  })
+}
+
+test "the run stops, and replaces nothing, if the folders don't match the ledger" with scenarios {
+  with_tool(() => {
+    set_up(["A"])
+    write_file("top/work/00000009-a", "")
+    expect refusal("once").starts_with("work/00000009-a doesn't match the ledger")
+    remove_file("top/work/00000009-a")
+
+    write_file("top/held/00000001-a", "earlier")
+    deliver("a", "later")
+    expect refusal("once").contains("exists")
+    expect read_file("top/held/00000001-a") == "earlier"
+    expect read_file("top/work/00000001-a") == "later"
   })
 }
 

@@ -1,0 +1,143 @@
+// Moves each file from the inbox to where it belongs, exactly once. There are three steps, and each
+// is on the disk before the next begins:
+//
+// 1. The file is renamed into work/, under the next serial.
+// 2. The ledger records what's to become of that serial.
+// 3. The file is renamed out of work/, which is what hands it on.
+//
+// After a crash, a file in work/ and the ledger together show which step is next. Nothing depends
+// on what's still in out/, so billing may take files from there as soon as they appear.
+import io
+import ./events { Arrival, Outcome }
+import ./folders { Folders }
+import ./journal { Journal }
+import ./ledger { Ledger }
+import ./reports
+import ./times { Second }
+import ./usage { Usage }
+
+pub type Fault = already_running | stray(name: Text)
+
+pub fn Fault.text(self) -> Text {
+  match self {
+    :already_running => "another watcher is running in that folder"
+    :stray(name) => "work/{name} doesn't match the ledger, which may be an old copy"
+  }
+}
+
+pub type Handover { layout: Folders, log: Journal, lock: io.Lock }
+
+// Takes charge of the folder, and finishes what the last run left.
+pub fn Handover.start(layout: Folders) -> Handover {
+  log = Journal.open(layout.ledger())
+  layout.create()
+
+  // The system releases the lock however this process ends, so it's never left stale.
+  lock = io.lock("{layout.work()}/", 0s) catch io.Error { reason: :busy, .. } {
+    fail Fault.already_running
+  }
+
+  var handover = Handover { layout, log, lock }
+  handover.recover()
+  handover
+}
+
+fn Handover.recover(edit self) {
+  _ = @log.record((_, _) => none)
+
+  // A run that was killed may have made its last rename without syncing it.
+  if @log.ledger.last_arrival is some(arrival) {
+    (folder, _) = @layout.destination(arrival)
+    io.sync(folder) catch io.Error { reason: :missing, .. } {}
+  }
+
+  io.sync(@layout.work())
+  io.sync(@layout.inbox())
+
+  for work_name in io.list_names(@layout.work()) {
+    (serial, name) = folders.split_serial(work_name) else continue
+    if @log.ledger.last_arrival is some(arrival)
+        and (arrival.serial, arrival.name[..]) == (serial, name) {
+      @deliver(arrival)
+    } else if serial == @log.ledger.arrivals + 1 {
+      @account_for(serial, name)
+    } else {
+      fail Fault.stray(work_name)
+    }
+  }
+}
+
+// Takes a settled file from the inbox, unless someone has just removed it.
+pub fn Handover.receive(edit self, delivered_name: Str) {
+  serial = @log.ledger.arrivals + 1
+  name = folders.plain_name(delivered_name)
+  source: Path = "{@layout.inbox()}/{delivered_name}"
+  io.rename_new(source, @work_file(serial, name)) catch e {
+    if e.reason is :missing and io.exists(@layout.work()) { return }
+    fail e
+  }
+
+  @account_for(serial, name)
+}
+
+fn Handover.work_file(self, serial: Int, name: Str) -> Path {
+  "{@layout.work()}/{folders.numbered(serial, name)}"
+}
+
+fn Handover.account_for(edit self, serial: Int, name: Str) {
+  reading = examine(@work_file(serial, name))
+  recorded = @log.record((known, now) => :arrived(Arrival {
+    serial,
+    name,
+    outcome: reading.outcome(known, now),
+  }))
+
+  some(:arrived(arrival)) = recorded else panic("an arrival was recorded")
+  @deliver(arrival)
+}
+
+fn Handover.deliver(self, arrival: Arrival) {
+  (folder, name) = @layout.destination(arrival)
+  move_once(@work_file(arrival.serial, arrival.name), folder, name)
+  Console.print(reports.describe(:arrived(arrival)))
+}
+
+// Never replaces a file. If a power cut has left this one under both names, the old name goes.
+fn move_once(source: Path, folder: Path, name: Str) {
+  io.make_folders(folder)
+  target: Path = "{folder}/{name}"
+  io.rename_new(source, target) catch e {
+    if e.reason is not :exists or not io.is_same_file(source, target) { fail e }
+    io.remove(source)
+  }
+}
+
+type Reading = whole(Usage) | unusable(reason: Text)
+
+fn Reading.outcome(self, known: Ledger, now: Second) -> Outcome {
+  match self {
+    :whole(found) => known.judge(found, now)
+    :unusable(reason) => :held(reason)
+  }
+}
+
+// A fault of the file's own makes it unusable. A fault of the disk's stops the run instead, so that
+// the next run reads the file again.
+fn examine(path: Path) -> Reading {
+  if io.stat_no_follow(path)?.kind != :file { return :unusable("it isn't a regular file") }
+  :whole(read_usage(path)) catch e {
+    match e {
+      usage.Defect(defect) => :unusable(defect.text())
+      io.Error { reason: :denied, .. } => :unusable("we aren't allowed to read it")
+      io.Error { reason: :changed, .. } => :unusable("it changed while it was being read")
+      io.Error(error) => fail error
+    }
+  }
+}
+
+fn read_usage(path: Path) -> Usage {
+  file = io.open(path)
+  var reader = usage.Reader.new()
+  file.fail_if_changed(() => file.read_with(piece => reader.add(piece)))
+  reader.finish()
+}
