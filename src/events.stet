@@ -26,7 +26,10 @@ pub type Outcome = accepted(Accepted) | resent(Usage) | held(reason: Text)
 // A file is late if its day was already closed, and it then goes into an adjustment.
 pub data Accepted { usage: Usage, day: Date, is_late: Bool }
 
-pub type Statement = Text where not it.is_blank(), "can't be blank"
+// It's one line, so that it can't pass for further lines of the history.
+pub type Statement = Text where is_one_line(it), "must be one line, and can't be blank"
+
+fn is_one_line(text: Str) -> Bool { not text.is_blank() and text.bytes.all(byte => byte >= ' ') }
 
 // A person's decision that a day may close although this exchange's run is broken.
 pub data Waiver { exchange: ExchangeName, day: Date, by: Statement, reason: Statement }

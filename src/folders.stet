@@ -1,5 +1,6 @@
 // Where everything is kept, below the folder that the operator names.
 import io
+import time { Date }
 import ./events { Arrival }
 import ./times
 
@@ -8,10 +9,13 @@ pub data Folders { top: Path }
 pub fn Folders.ledger(self) -> Path { "{@top}/ledger" }
 pub fn Folders.inbox(self) -> Path { "{@top}/inbox" }
 pub fn Folders.work(self) -> Path { "{@top}/work" }
+pub fn Folders.closed(self) -> Path { "{@top}/closed" }
+
+// Where a day's totals wait until the ledger has closed it.
+pub fn Folders.draft(self, day: Date) -> Path { "{@work()}/totals-{day}.json" }
 
 pub fn Folders.create(self) {
-  io.make_folders(@inbox())
-  io.make_folders(@work())
+  for folder in [@inbox(), @work(), @closed()] { io.make_folders(folder) }
 }
 
 // Returns the folder and the name that a file is handed on to. An accepted file is named by what's

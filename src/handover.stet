@@ -7,8 +7,9 @@
 //
 // After a crash, a file in work/ and the ledger together show which step is next. Nothing depends
 // on what's still in out/, so billing may take files from there as soon as they appear.
+// A closed day's totals are handed on in the same way.
 import io
-import ./events { Arrival, Outcome }
+import ./events { Arrival, Closing, Outcome }
 import ./folders { Folders }
 import ./journal { Journal }
 import ./ledger { Ledger }
@@ -51,8 +52,12 @@ fn Handover.recover(edit self) {
     io.sync(folder) catch io.Error { reason: :missing, .. } {}
   }
 
-  io.sync(@layout.work())
-  io.sync(@layout.inbox())
+  for folder in [@layout.closed(), @layout.work(), @layout.inbox()] { io.sync(folder) }
+
+  // Totals that were written but never recorded are left to be written over.
+  if @log.ledger.closings.last() is some(closing) and io.exists(@layout.draft(closing.day.date)) {
+    @publish(closing)
+  }
 
   for work_name in io.list_names(@layout.work()) {
     (serial, name) = folders.split_serial(work_name) else continue
@@ -100,6 +105,25 @@ fn Handover.deliver(self, arrival: Arrival) {
   (folder, name) = @layout.destination(arrival)
   move_once(@work_file(arrival.serial, arrival.name), folder, name)
   Console.print(reports.describe(:arrived(arrival)))
+}
+
+// Closes the earliest open day if it's ready, and returns whether it was.
+pub fn Handover.close_day(edit self) -> Bool {
+  layout = @layout
+  recorded = @log.record((known, now) => {
+    closing = try known.closing(now)
+    io.save(layout.draft(closing.day.date), reports.totals_json(closing))
+    :closed(closing)
+  })
+
+  some(:closed(closing)) = recorded else return false
+  @publish(closing)
+  true
+}
+
+fn Handover.publish(self, closing: Closing) {
+  move_once(@layout.draft(closing.day.date), @layout.closed(), "{closing.day.date}.json")
+  Console.print(reports.describe(:closed(closing)))
 }
 
 // Never replaces a file. If a power cut has left this one under both names, the old name goes.

@@ -62,7 +62,7 @@ pub type Ledger {
 
 pub table Refusal  | message: Str {
   unknown_zone     | "that isn't a time zone's name, such as Europe/London or UTC"
-  out_of_range     | "that day is outside the years 1970 to 9998"
+  out_of_range     | "that day is too far in the past or the future"
   bad_time         | "a time has to be a whole second in the years 1970 to 9998"
   enrolled_twice   | "that exchange is enrolled already"
   not_enrolled     | "that exchange isn't enrolled"

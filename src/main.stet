@@ -5,7 +5,7 @@ import cli
 import io
 import system
 import time { Date }
-import ./events { Enrollment, Event }
+import ./events { Enrollment, Event, Statement, Waiver }
 import ./folders { Folders }
 import ./handover
 import ./journal { Journal }
@@ -23,7 +23,10 @@ type Command =
   | init(Init)                              // start a ledger in the folder
   | enroll(exchange: ExchangeName, Enroll)  // expect files from an exchange
   | once(Settling)                          // take the files that are in the inbox, and exit
-  | history                                 // print all that the ledger has recorded
+  // let a day close although this exchange has holes in it
+  | waive(exchange: ExchangeName, date: Date, Waive)
+  | day(date: Date)  // print a day's totals and adjustments
+  | history          // print all that the ledger has recorded
 
 data Init {
   first_day: Date,  // the first billing day
@@ -40,10 +43,16 @@ data Settling {
   settle: SettleTime = 10s,  // how long a file has to stay unchanged before it's taken
 }
 
+data Waive {
+  by: Statement,      // who decided
+  reason: Statement,  // why the files will never come, or aren't worth waiting for
+}
+
 type SettleTime = Duration where it >= 0s
 
 Options is cli.Cli { folder as "FOLDER", command as "COMMAND" }
 Init is cli.Cli { first_day as "--first-day DATE", zone as "--zone NAME" }
+Waive is cli.Cli { by as "--by NAME" }
 Enroll is cli.Cli { since as "--since TIME" }
 
 fn init(layout: Folders, options: Init) {
@@ -70,6 +79,17 @@ fn enroll(layout: Folders, exchange: ExchangeName, options: Enroll) {
   })
 }
 
+fn waive(layout: Folders, waiver: Waiver) {
+  record(layout, (known, now) => {
+    known.check_waiver(waiver, now)
+    :waived(waiver)
+  })
+}
+
+fn print_report<E>(layout: Folders, report: fn(Ledger) -> Text fails E) {
+  Console.print(report(Journal.open(layout.ledger()).ledger).trim_end())
+}
+
 fn print_history(layout: Folders) {
   _ = Journal.read(layout.ledger(), entry => {
     Console.print("{times.format(entry.at)} {reports.describe(entry.event)}")
@@ -81,6 +101,9 @@ fn run(layout: Folders, command: Command) {
     :init(options) => init(layout, options)
     :enroll(exchange, options) => enroll(layout, exchange, options)
     :once(options) => watcher.run_once(layout, options.settle)
+    :waive(exchange, day, Waive { by, reason }) =>
+      waive(layout, Waiver { exchange, day, by, reason })
+    :day(date) => print_report(layout, known => reports.day(known, date))
     :history => print_history(layout)
   }
 }

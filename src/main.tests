@@ -104,9 +104,94 @@ test "the run stops, and replaces nothing, if the folders don't match the ledger
   })
 }
 
+test "a day closes on a waiver, and a late file then adjusts it" with scenarios {
+  with_tool(() => {
+    set_up(["A", "B"])
+    deliver("a", usage_text("A", 1, 0, 25, records: 3))
+    deliver("b", usage_text("B", 1, 0, 12, records: 20))
+    _ = intake("once")
+    expect files_in("closed").is_empty()
+    expect intake("day 2026-03-01") == """
+      2026-03-01 is open, with 2 files and 23 records so far
+      exchange  files  records  run
+      A             1        3  unbroken
+      B             1       20  incomplete
+
+      """
+
+    expect intake("waive B 2026-03-01 --by Ann --reason flood")
+      == "B waived for 2026-03-01 by Ann: flood\n"
+    expect intake("once") == "2026-03-01 closed with 2 files and 23 records\n"
+    deliver("late", usage_text("B", 2, 12, 24, records: 100))
+    expect intake("once").ends_with("adjusts 2026-03-01\n")
+    expect files_in("adjustments") == ["2026-03-01/B_20260301T120000Z_2.usage"]
+    expect files_in("out").size == 2
+    expect intake("day 2026-03-01") == """
+      2026-03-01 is closed, with 2 files and 23 records
+      exchange  files  records  run
+      A             1        3  unbroken
+      B             1       20  waived by Ann: flood
+      Adjustments, of 1 file and 100 records
+      B file 2 (2026-03-01T12:00:00Z to 2026-03-02T00:00:00Z) has 100 records
+
+      """
+    expect read_file("top/closed/2026-03-01.json")
+      == [
+        `{"day":"2026-03-01","from":"2026-03-01T00:00:00Z","to":"2026-03-02T00:00:00Z",`,
+        `"files":2,"records":23,"exchanges":[`,
+        `{"exchange":"A","files":1,"records":3,"is_unbroken":true},`,
+        `{"exchange":"B","files":1,"records":20,"is_unbroken":false,`,
+        `"waiver":{"exchange":"B","day":"2026-03-01","by":"Ann","reason":"flood"}}]}`,
+        "\n",
+      ].join("")
+  })
+}
+
+test "a day ends at the zone's midnight, and its totals are handed on once" with scenarios {
+  with_tool(() => {
+    set_up(["A"], zone: "America/New_York")
+    deliver("a", usage_text("A", 99, 5, 25))
+    deliver("b", usage_text("A", 1, 25, 29))
+    expect not intake("once").contains("closed")
+    deliver("c", usage_text("A", 2, 29, 30))
+    expect intake("once").ends_with("2026-03-01 closed with 2 files and 2 records\n")
+    expect files_in("out/2026-03-01").size == 2 and files_in("out/2026-03-02").size == 1
+
+    remove_file("top/closed/2026-03-01.json")
+    expect intake("once") == "" and files_in("closed").is_empty()
+  })
+}
+
+test "a waiver needs a name, a reason and a day that's over" with scenarios {
+  with_tool(() => {
+    set_up(["A"])
+    expect refusal("waive A 2026-03-03 --by Ann --reason flood") == "that day isn't over yet"
+    for wrong in [
+      "--by Ann",
+      "--reason flood",
+      "--by= --reason flood",
+      "--by Ann --reason a\u{1b}b",
+    ] {
+      expect run_command("top waive A 2026-03-01 {wrong}").exit_code == 2
+    }
+  })
+}
+
+test "any date has a report, or a reason why not" with scenarios {
+  with_tool(() => {
+    set_up(["A"])
+    expect intake("day 0001-01-01") == "0001-01-01 is before the first billing day\n"
+    expect intake("day 9998-12-30").starts_with("9998-12-30 is open")
+    for day in ["9998-12-31", "9999-01-01", "9999-12-31"] {
+      expect refusal("day {day}") == "that day is too far in the past or the future"
+    }
+  })
+}
+
 table Concurrent | arguments: Str {
   enroll_b       | "top enroll B --last 9"
   enroll_c       | "top enroll C --last 9"
+  waive          | "top waive A 2026-03-01 --by Ann --reason flood"
   history        | "top history"
 }
 

@@ -1,5 +1,9 @@
-// The text that people read.
-import ./events { Arrival, Event }
+// The text that people and other programs read.
+import json { Json }
+import time { Date }
+import unicode
+import ./events { Arrival, Closing, Event, Total }
+import ./ledger { Ledger }
 import ./times
 import ./usage { Usage }
 
@@ -11,11 +15,7 @@ pub fn describe(event: Event) -> Text {
     }
     :arrived(arrival) => "#{arrival.serial} {arrival.name}: {describe_outcome(arrival)}"
     :waived(waiver) => "{waiver.exchange} waived for {waiver.day} by {waiver.by}: {waiver.reason}"
-    :closed(closing) => {
-      files = closing.totals.sum(total => total.files)
-      records = closing.totals.sum(total => total.records)
-      "{closing.day.date} closed with {amount(files, records)}"
-    }
+    :closed(closing) => "{closing.day.date} closed with {sum_of(closing.totals)}"
   }
 }
 
@@ -36,4 +36,63 @@ fn describe_usage(found: Usage) -> Text {
 
 fn amount(files: Int, records: Int) -> Text {
   "{files.with_noun("file", "files")} and {records.with_noun("record", "records")}"
+}
+
+fn sum_of(totals: [Total]) -> Text {
+  amount(totals.sum(total => total.files), totals.sum(total => total.records))
+}
+
+data DayTotals { day: Date, from: Text, to: Text, files: Int, records: Int, exchanges: List<Total> }
+DayTotals is Json
+
+// What billing is given when a day closes.
+pub fn totals_json(closing: Closing) -> Text {
+  totals = DayTotals {
+    day: closing.day.date,
+    from: times.format(closing.day.from),
+    to: times.format(closing.day.to),
+    files: closing.totals.sum(total => total.files),
+    records: closing.totals.sum(total => total.records),
+    exchanges: closing.totals,
+  }
+
+  "{json.encode(totals)}\n"
+}
+
+// A day's totals for each exchange, and then its adjustments.
+pub fn day(known: Ledger, date: Date) -> Text {
+  var report = if known.closings.first_where(closing => closing.day.date == date) is some(closing) {
+    "{date} is closed, with {sum_of(closing.totals)}\n{totals_table(closing.totals)}"
+  } else if date < known.open_day {
+    "{date} is before the first billing day\n"
+  } else {
+    totals = known.totals(known.day(date))
+    "{date} is open, with {sum_of(totals)} so far\n{totals_table(totals)}"
+  }
+
+  late = known.adjustments.filter(accepted => accepted.day == date).map(accepted => accepted.usage)
+  if not late.is_empty() {
+    report.add("Adjustments, of {amount(late.size, late.sum(found => found.file.records))}\n")
+  }
+
+  for found in late {
+    report.add("{describe_usage(found)} has {found.file.records.with_noun("record", "records")}\n")
+  }
+
+  report
+}
+
+fn totals_table(totals: [Total]) -> Text {
+  var rows: List<List<Text>> = [["exchange", "files", "records", "run"]]
+  for total in totals {
+    run = match (total.is_unbroken, total.waiver) {
+      (true, _) => "unbroken"
+      (false, some(waiver)) => "waived by {waiver.by}: {waiver.reason}"
+      (false, none) => "incomplete"
+    }
+
+    rows.push([total.exchange, "{total.files}", "{total.records}", run])
+  }
+
+  unicode.format_table(rows, [:left, :right, :right])
 }

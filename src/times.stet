@@ -2,8 +2,9 @@
 import time
 
 // Seconds since the start of 1970. It stops a year short of what a date can hold, so that every
-// time has a next day in every zone.
-pub type Second = Int where 0 <= it <= 253_370_764_800
+// time has a next day in every zone, and one second short of midnight, so that a run can go past
+// any midnight that's in range.
+pub type Second = Int where 0 <= it <= 253_370_764_799
 
 // `from` is the first second that's covered, and `to` is the first that isn't.
 pub data Period { from: Second, to: Second } where from < to
