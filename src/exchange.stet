@@ -2,6 +2,7 @@
 import time { Date }
 import ./calendar { Day }
 import ./events { Waiver }
+import ./holes { Hole }
 import ./runs { Counter, is_unbroken_run }
 import ./sequence { Sequence }
 import ./times { Period, Second }
@@ -30,6 +31,23 @@ pub fn Exchange.is_unbroken(self, day: Day) -> Bool {
 
   span = @owed(day) else return true
   runs.is_unbroken(@sequence, @counter, span)
+}
+
+// Returns the holes that break one of these days, which are in order, unless that day is waived.
+// The next file isn't asked for until a day that's over is waiting for it.
+pub fn Exchange.holes_to_request(self, days: [Day], now: Second) -> List<Hole> {
+  var found = List<Hole>()
+  for day in days {
+    if @waivers.has(day.date) { continue }
+    span = @owed(day) else continue
+    for hole in holes.find(@sequence, @counter, span) {
+      if hole.kind is :awaited and now < day.to { continue }
+      if found.last() is some(last) and last.is_same_as(hole) { continue }
+      found.push(hole)
+    }
+  }
+
+  found
 }
 
 // A file counts in the day that its period starts in.

@@ -126,6 +126,13 @@ fn Handover.publish(self, closing: Closing) {
   Console.print(reports.describe(:closed(closing)))
 }
 
+// Brings holes.csv up to date. It's left alone if nothing has changed, so that others can watch it.
+pub fn Handover.list_holes(self) {
+  wanted = reports.holes_csv(@log.ledger, times.now())
+  listed = io.read(@layout.holes()) catch io.Error { reason: :missing, .. } { [] }
+  if listed != wanted.bytes { io.save(@layout.holes(), wanted) }
+}
+
 // Never replaces a file. If a power cut has left this one under both names, the old name goes.
 fn move_once(source: Path, folder: Path, name: Str) {
   io.make_folders(folder)

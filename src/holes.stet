@@ -25,6 +25,12 @@ pub data Hole {
 
 pub fn Hole.breaks(self, span: Period) -> Bool { @from < span.to and span.from < @to }
 
+// Whether two spans found the same hole. One at either end of the sequence reaches as far as its
+// span does, so its times may differ.
+pub fn Hole.is_same_as(self, other: Hole) -> Bool {
+  @kind == other.kind and (@kind is :start | :awaited or @from == other.from)
+}
+
 // As in "98-99 1".
 pub fn Hole.missing_text(self) -> Text {
   @missing

@@ -113,6 +113,11 @@ pub fn Ledger.day(self, date: Date) -> Day {
   Day { date, from, to: @calendar.end_of(date) else fail Refusal.out_of_range }
 }
 
+// Returns the days that have begun and aren't closed, in order.
+pub fn Ledger.open_days(self, now: Second) -> List<Day> {
+  @open_day.through(@calendar.day_of(now)).map(date => @day(date))
+}
+
 pub fn Ledger.totals(self, day: Day) -> List<Total> {
   var totals = List<Total>()
   for name, exchange in @exchanges {

@@ -24,6 +24,7 @@ type Command =
   | enroll(exchange: ExchangeName, Enroll)  // expect files from an exchange
   | once(Settling)                          // take the files that are in the inbox, and exit
   // let a day close although this exchange has holes in it
+  | holes                                   // print the holes to request again, as CSV
   | waive(exchange: ExchangeName, date: Date, Waive)
   | day(date: Date)  // print a day's totals and adjustments
   | history          // print all that the ledger has recorded
@@ -103,6 +104,7 @@ fn run(layout: Folders, command: Command) {
     :once(options) => watcher.run_once(layout, options.settle)
     :waive(exchange, day, Waive { by, reason }) =>
       waive(layout, Waiver { exchange, day, by, reason })
+    :holes => print_report(layout, known => reports.holes_csv(known, times.now()))
     :day(date) => print_report(layout, known => reports.day(known, date))
     :history => print_history(layout)
   }

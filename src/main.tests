@@ -3,7 +3,7 @@ import file_details
 import server/scenarios {
   check_concurrent, main_host, read_file, remove_file, run_command, write_file,
 }
-import ./scenes { deliver, files_in, intake, refusal, set_up, usage_text }
+import ./scenes { deliver, files_in, intake, refusal, set_clock, set_up, usage_text }
 
 fn with_tool(scene: fn()) { scenarios.run(main, autostart: false, scene) }
 
@@ -185,6 +185,55 @@ test "any date has a report, or a reason why not" with scenarios {
     for day in ["9998-12-31", "9999-01-01", "9999-12-31"] {
       expect refusal("day {day}") == "that day is too far in the past or the future"
     }
+  })
+}
+
+test "the list has each kind of hole, and none for a wrap or a reset" with scenarios {
+  with_tool(() => {
+    set_up(["A", "B"])
+    files = [(96, 1, 2), (2, 6, 7), (3, 8, 9), (5, 9, 10), (1, 10, 11), (2, 11, 12), (1, 13, 14)]
+    for (number, from, to) in files { deliver("a{from}", usage_text("A", number, from, to)) }
+    _ = intake("once")
+    expect intake("holes") == """
+      exchange,kind,from,to,previous,next,missing
+      A,start,2026-03-01T00:00:00Z,2026-03-01T01:00:00Z,,96,
+      A,gap,2026-03-01T02:00:00Z,2026-03-01T06:00:00Z,96,2,97-99 1
+      A,silence,2026-03-01T07:00:00Z,2026-03-01T08:00:00Z,2,3,
+      A,skip,2026-03-01T09:00:00Z,2026-03-01T09:00:00Z,3,5,4
+      A,restart,2026-03-01T12:00:00Z,2026-03-01T13:00:00Z,2,1,
+      A,awaited,2026-03-01T14:00:00Z,,1,,
+      B,awaited,2026-03-01T00:00:00Z,,,,
+
+      """
+    expect read_file("top/holes.csv") == intake("holes")
+  })
+}
+
+fn hole_kinds() -> List<Text> {
+  intake("holes").lines()[1..].map(row => copy (row.split(',').get(1) else panic("it has a kind")))
+}
+
+test "a hole is listed until every day that it breaks is waived" with scenarios {
+  with_tool(() => {
+    set_up(["A"])
+    deliver("a", usage_text("A", 1, 0, 20))
+    deliver("b", usage_text("A", 3, 30, 50))
+    _ = intake("once")
+    expect hole_kinds() == ["gap"]
+    _ = intake("waive A 2026-03-01 --by Ann --reason lost")
+    expect hole_kinds() == ["gap"]
+    _ = intake("waive A 2026-03-02 --by Ann --reason lost")
+    expect hole_kinds().is_empty()
+    set_clock("2026-03-04T00:00:01Z")
+    expect hole_kinds() == ["awaited"]
+  })
+}
+
+test "there are no holes before the first day" with scenarios {
+  with_tool(() => {
+    set_up(["A"])
+    set_clock("2026-02-01T00:00:00Z")
+    expect hole_kinds().is_empty()
   })
 }
 

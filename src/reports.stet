@@ -1,10 +1,11 @@
 // The text that people and other programs read.
+import csv
 import json { Json }
 import time { Date }
 import unicode
 import ./events { Arrival, Closing, Event, Total }
 import ./ledger { Ledger }
-import ./times
+import ./times { Second }
 import ./usage { Usage }
 
 pub fn describe(event: Event) -> Text {
@@ -95,4 +96,31 @@ fn totals_table(totals: [Total]) -> Text {
   }
 
   unicode.format_table(rows, [:left, :right, :right])
+}
+
+// What to request again, with a row for each hole.
+pub fn holes_csv(known: Ledger, now: Second) -> Text {
+  var rows = csv.Writer.for_programs(',', line_ending: :lf)
+  rows.write_row(["exchange", "kind", "from", "to", "previous", "next", "missing"])
+  days = known.open_days(now)
+  for name, exchange in known.exchanges {
+    for hole in exchange.holes_to_request(days, now) {
+      to = if hole.kind is :awaited { "" } else { times.format(hole.to) }
+      rows.write_row([
+        name,
+        hole.kind.name,
+        times.format(hole.from),
+        to,
+        number_cell(hole.previous),
+        number_cell(hole.next),
+        hole.missing_text(),
+      ])
+    }
+  }
+
+  rows.take_text()
+}
+
+fn number_cell(number: Int?) -> Text {
+  if number is some(known) { "{known}" } else { "" }
 }

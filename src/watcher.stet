@@ -16,4 +16,5 @@ pub fn run_once(layout: Folders, settle_time: Duration) {
   }
 
   while work.close_day() {}
+  work.list_holes()
 }
