@@ -20,11 +20,12 @@ import ./watcher
 data Options { folder: cli.File, command: Command }
 
 type Command =
-  | init(Init)                              // start a ledger in the folder
+  | init(Init)  // start a ledger in the folder
   | enroll(exchange: ExchangeName, Enroll)  // expect files from an exchange
-  | once(Settling)                          // take the files that are in the inbox, and exit
+  | watch(Settling)  // take files as they settle, and close days, until stopped
+  | once(Settling)  // do that for what's in the inbox now, and exit
   // let a day close although this exchange has holes in it
-  | holes                                   // print the holes to request again, as CSV
+  | holes  // print the holes to request again, as CSV
   | waive(exchange: ExchangeName, date: Date, Waive)
   | day(date: Date)  // print a day's totals and adjustments
   | history          // print all that the ledger has recorded
@@ -101,7 +102,8 @@ fn run(layout: Folders, command: Command) {
   match command {
     :init(options) => init(layout, options)
     :enroll(exchange, options) => enroll(layout, exchange, options)
-    :once(options) => watcher.run_once(layout, options.settle)
+    :watch(options) => watcher.run(layout, options.settle, :keep_watching)
+    :once(options) => watcher.run(layout, options.settle, :once)
     :waive(exchange, day, Waive { by, reason }) =>
       waive(layout, Waiver { exchange, day, by, reason })
     :holes => print_report(layout, known => reports.holes_csv(known, times.now()))
