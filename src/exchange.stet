@@ -3,7 +3,7 @@ import time { Date }
 import ./calendar { Day }
 import ./events { Waiver }
 import ./holes { Hole }
-import ./runs { Counter, is_unbroken_run }
+import ./runs { Counter, Link, is_unbroken_run }
 import ./sequence { Sequence }
 import ./times { Period, Second }
 import ./usage { UsageFile }
@@ -48,6 +48,16 @@ pub fn Exchange.holes_to_request(self, days: [Day], now: Second) -> List<Hole> {
   }
 
   found
+}
+
+pub fn Exchange.count_links(self, link: Link) -> Size {
+  files = @sequence.files
+  var count: Size = 0
+  for at in 1..files.size {
+    if @counter.link(files[at - 1], files[at]) == link { count += 1 }
+  }
+
+  count
 }
 
 // A file counts in the day that its period starts in.

@@ -21,6 +21,8 @@ pub type Ledger {
   pub readonly closings: List<Closing> = [],
   pub readonly adjustments: List<Accepted> = [],
   pub readonly arrivals: Size = 0,
+  pub readonly resent: Size = 0,
+  pub readonly held: Size = 0,
   pub readonly last_arrival: Arrival? = none,
 }
   // An accepted file is never forgotten, so it's recognized however late it's resent.
@@ -224,7 +226,12 @@ fn Ledger.enroll(edit self, enrollment: Enrollment) {
 
 fn Ledger.note_arrival(edit self, arrival: Arrival) {
   if arrival.serial != @arrivals + 1 { fail Refusal.out_of_turn }
-  if arrival.outcome is :accepted(accepted) { @accept(accepted) }
+  match arrival.outcome {
+    :accepted(accepted) => @accept(accepted)
+    :resent(_) => @resent += 1
+    :held(_) => @held += 1
+  }
+
   @arrivals += 1
   @last_arrival = arrival
 }

@@ -24,11 +24,11 @@ type Command =
   | enroll(exchange: ExchangeName, Enroll)  // expect files from an exchange
   | watch(Settling)  // take files as they settle, and close days, until stopped
   | once(Settling)  // do that for what's in the inbox now, and exit
-  // let a day close although this exchange has holes in it
+  | status  // print how far each exchange has got
   | holes  // print the holes to request again, as CSV
-  | waive(exchange: ExchangeName, date: Date, Waive)
+  | waive(exchange: ExchangeName, date: Date, Waive)  // let a day close over an exchange's holes
   | day(date: Date)  // print a day's totals and adjustments
-  | history          // print all that the ledger has recorded
+  | history  // print all that the ledger has recorded
 
 data Init {
   first_day: Date,  // the first billing day
@@ -106,6 +106,7 @@ fn run(layout: Folders, command: Command) {
     :once(options) => watcher.run(layout, options.settle, :once)
     :waive(exchange, day, Waive { by, reason }) =>
       waive(layout, Waiver { exchange, day, by, reason })
+    :status => print_report(layout, known => reports.status(known, times.now()))
     :holes => print_report(layout, known => reports.holes_csv(known, times.now()))
     :day(date) => print_report(layout, known => reports.day(known, date))
     :history => print_history(layout)

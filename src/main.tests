@@ -237,6 +237,23 @@ test "there are no holes before the first day" with scenarios {
   })
 }
 
+test "the status counts gaps, resends, wraps and resets apart" with scenarios {
+  with_tool(() => {
+    set_up(["A", "B"])
+    files = [(99, -1, 1), (1, 1, 2), (1, 1, 2), (1, 2, 3), (1, 3, 4), (3, 5, 50), (4, 6, 7)]
+    for at, (number, from, to) in files { deliver("a{at}", usage_text("A", number, from, to)) }
+    _ = intake("once")
+    expect intake("status") == """
+      The first open day is 2026-03-01
+      7 files received: 4 billed, 1 in adjustments, 1 resent, 1 held
+      exchange  files  wraps  resets  holes  latest  up to
+      A             5      1       2      1       3  2026-03-03T02:00:00Z
+      B             0      0       0      1
+
+      """
+  })
+}
+
 table Concurrent | arguments: Str {
   enroll_b       | "top enroll B --last 9"
   enroll_c       | "top enroll C --last 9"

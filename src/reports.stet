@@ -124,3 +124,35 @@ pub fn holes_csv(known: Ledger, now: Second) -> Text {
 fn number_cell(number: Int?) -> Text {
   if number is some(known) { "{known}" } else { "" }
 }
+
+// Where every file has gone, and how far each exchange has got.
+pub fn status(known: Ledger, now: Second) -> Text {
+  var rows: List<List<Text>> = [
+    ["exchange", "files", "wraps", "resets", "holes", "latest", "up to"],
+  ]
+  var accepted = 0
+  days = known.open_days(now)
+  for name, exchange in known.exchanges {
+    files = exchange.sequence.files
+    accepted += files.size
+    latest: List<Text> = if files.last() is some(file) {
+      ["{file.number}", times.format(file.period.to)]
+    } else {
+      []
+    }
+
+    counts = [
+      files.size,
+      exchange.count_links(:wrap),
+      exchange.count_links(:reset),
+      exchange.holes_to_request(days, now).size,
+    ]
+    rows.push([name] + counts.map(count => "{count}") + latest)
+  }
+
+  late = known.adjustments.size
+  fates =
+    "{accepted - late} billed, {late} in adjustments, {known.resent} resent, {known.held} held"
+  "The first open day is {known.open_day}\n{known.arrivals.with_noun("file", "files")} received: {fates}\n"
+    + unicode.format_table(rows, [:left, :right, :right, :right, :right, :right])
+}
