@@ -10,13 +10,24 @@ import ./usage { ExchangeName, Usage }
 pub data Entry { at: Second, event: Event }
 pub Entry is Json { is_saved = true }
 
-pub type Event = enrolled(Enrollment) | arrived(Arrival) | waived(Waiver) | closed(Closing)
+pub type Event =
+  | enrolled(Enrollment)
+  | renumbered(Renumbering)
+  | retired(Retirement)
+  | arrived(Arrival)
+  | waived(Waiver)
+  | closed(Closing)
 
 pub data Opening { zone: Text, first_day: Date, from: Second }
 pub Opening is Json { is_saved = true }
 
 // The exchange owes files for all the time from `since` on.
 pub data Enrollment { exchange: ExchangeName, counter: Counter, since: Second }
+
+pub data Renumbering { exchange: ExchangeName, counter: Counter }
+
+// The exchange owes no files from `until` on. A later retirement replaces this one.
+pub data Retirement { exchange: ExchangeName, until: Second }
 
 // Every file that's taken from the inbox gets the next serial, starting at 1.
 pub data Arrival { serial: Int, name: Text, outcome: Outcome }

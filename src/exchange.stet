@@ -11,6 +11,7 @@ import ./usage { UsageFile }
 pub data Exchange {
   counter: Counter,
   since: Second,
+  until: Second? = none,
   sequence: Sequence,
   waivers: Map<Date, Waiver> = Map(),
 }
@@ -18,12 +19,19 @@ pub data Exchange {
 // Returns the time that the exchange's run has to cover, or none if it wasn't in service that day.
 // It includes the next day's first second, since the run has to go past midnight.
 pub fn Exchange.owed(self, day: Day) -> Period? {
-  if @since >= day.to { return none }
-  Period { from: max(day.from, @since), to: day.to + 1 }
+  from = max(day.from, @since)
+  to = if @until is some(end) { min(end, day.to + 1) } else { day.to + 1 }
+  if @since < day.to and from < to { Period { from, to } } else { none }
 }
 
+pub spec fn Exchange.serves(self, second: Int) -> Bool {
+  @since <= second and if @until is some(end) { second < end }
+}
+
+// An exchange that retires by midnight only has to run until it retires.
 pub spec fn Exchange.runs_past_midnight(self, day: Day) -> Bool {
-  @since >= day.to or is_unbroken_run(@sequence.files, @counter, max(day.from, @since), day.to + 1)
+  end = if @until is some(retired) and retired <= day.to { retired } else { day.to + 1 }
+  @since >= day.to or is_unbroken_run(@sequence.files, @counter, max(day.from, @since), end)
 }
 
 pub fn Exchange.is_unbroken(self, day: Day) -> Bool {

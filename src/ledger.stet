@@ -2,7 +2,10 @@
 // only changes in `apply`, which refuses any event that would break a rule.
 import time { Date }
 import ./calendar { Calendar, Day }
-import ./events { Accepted, Arrival, Closing, Enrollment, Event, Opening, Outcome, Total, Waiver }
+import ./events {
+  Accepted, Arrival, Closing, Enrollment, Event, Opening, Outcome, Renumbering, Retirement, Total,
+  Waiver,
+}
 import ./exchange { Exchange }
 import ./runs { is_covered }
 import ./sequence { Sequence, share_time }
@@ -55,10 +58,9 @@ pub type Ledger {
   // Nobody finds out later that some of a closed day was never delivered, and never waived.
   claim every method {
     every _, exchange in old @exchanges {
-      exchange.waivers.has(old @open_day)
-        or every second in max(old @open_from, exchange.since)..@open_from {
-          is_covered(exchange.sequence.files, second)
-        }
+      exchange.waivers.has(old @open_day) or every second in (old @open_from)..@open_from {
+        if exchange.serves(second) { is_covered(exchange.sequence.files, second) }
+      }
     }
   }
 
@@ -68,6 +70,8 @@ pub table Refusal  | message: Str {
   bad_time         | "a time has to be a whole second in the years 1970 to 9998"
   enrolled_twice   | "that exchange is enrolled already"
   not_enrolled     | "that exchange isn't enrolled"
+  numbers_in_use   | "that exchange has sent a number outside that range"
+  retired_early    | "that's before the exchange entered service, or before its latest file ends"
   day_closed       | "that's before the first open day"
   out_of_turn      | "it doesn't follow from the entries before it"
   covered_already  | "some of that period is covered already"
@@ -174,7 +178,8 @@ pub fn Ledger.judge(self, found: Usage, now: Second) -> Outcome {
     == (@is_new_period(found)
       and @exchanges.get(found.exchange) is some(exchange)
       and exchange.counter.first <= found.file.number <= exchange.counter.last
-      and exchange.since < found.file.period.to <= now + 3600)
+      and exchange.since < found.file.period.to <= now + 3600
+      and if exchange.until is some(end) { found.file.period.from < end })
   claim if result is :accepted(accepted) {
     accepted.usage == found and accepted.is_late == (found.file.period.from < @open_from)
   }
@@ -194,7 +199,10 @@ pub fn Ledger.judge(self, found: Usage, now: Second) -> Outcome {
     return :held("{found.exchange}'s numbers don't include {number}")
   }
 
-  if period.to <= exchange.since { return :held("{found.exchange} wasn't in service then") }
+  if period.to <= exchange.since or (exchange.until is some(end) and end <= period.from) {
+    return :held("{found.exchange} wasn't in service then")
+  }
+
   if period.to > now + max_clock_lead { return :held("its period ends in the future") }
 
   day = @calendar.day_of(period.from)
@@ -211,6 +219,8 @@ pub fn Ledger.apply(edit self, event: Event) {
 
   match event {
     :enrolled(enrollment) => @enroll(enrollment)
+    :renumbered(renumbering) => @renumber(renumbering)
+    :retired(retirement) => @retire(retirement)
     :arrived(arrival) => @note_arrival(arrival)
     :waived(waiver) => @waive(waiver)
     :closed(closing) => @close(closing)
@@ -222,6 +232,23 @@ fn Ledger.enroll(edit self, enrollment: Enrollment) {
   if @exchanges.has(exchange) { fail Refusal.enrolled_twice }
   if since < @open_from { fail Refusal.day_closed }
   @exchanges[exchange] = Exchange { counter, since, sequence: Sequence.new() }
+}
+
+fn Ledger.renumber(edit self, renumbering: Renumbering) {
+  edit exchange = @exchanges.get(renumbering.exchange) else fail Refusal.not_enrolled
+  if not exchange.sequence.files.all(file => renumbering.counter.has(file.number)) {
+    fail Refusal.numbers_in_use
+  }
+
+  exchange.counter = renumbering.counter
+}
+
+// Retiring an exchange before its latest file would hide any holes in between.
+fn Ledger.retire(edit self, retirement: Retirement) {
+  edit exchange = @exchanges.get(retirement.exchange) else fail Refusal.not_enrolled
+  earliest = exchange.sequence.files.last()?.period.to else exchange.since
+  if retirement.until < earliest { fail Refusal.retired_early }
+  exchange.until = retirement.until
 }
 
 fn Ledger.note_arrival(edit self, arrival: Arrival) {

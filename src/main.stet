@@ -5,7 +5,7 @@ import cli
 import io
 import system
 import time { Date }
-import ./events { Enrollment, Event, Statement, Waiver }
+import ./events { Enrollment, Event, Renumbering, Retirement, Statement, Waiver }
 import ./folders { Folders }
 import ./handover
 import ./journal { Journal }
@@ -22,6 +22,8 @@ data Options { folder: cli.File, command: Command }
 type Command =
   | init(Init)  // start a ledger in the folder
   | enroll(exchange: ExchangeName, Enroll)  // expect files from an exchange
+  | renumber(exchange: ExchangeName, Renumber)  // correct the range of an exchange's counter
+  | retire(exchange: ExchangeName, time: Moment)  // expect no files from that time on
   | watch(Settling)  // take files as they settle, and close days, until stopped
   | once(Settling)  // do that for what's in the inbox now, and exit
   | status  // print how far each exchange has got
@@ -39,6 +41,11 @@ data Enroll {
   first: FileNumber = 1,  // the number that its counter starts from
   last: FileNumber,       // the number after which its counter wraps
   since: Moment?,         // when it entered service, if that's after the first open day began
+} where first < last, "--first has to be below --last"
+
+data Renumber {
+  first: FileNumber,  // the number that its counter starts from
+  last: FileNumber,   // the number after which its counter wraps
 } where first < last, "--first has to be below --last"
 
 data Settling {
@@ -102,6 +109,12 @@ fn run(layout: Folders, command: Command) {
   match command {
     :init(options) => init(layout, options)
     :enroll(exchange, options) => enroll(layout, exchange, options)
+    :renumber(exchange, Renumber { first, last }) => record(
+      layout,
+      (_, _) => :renumbered(Renumbering { exchange, counter: Counter { first, last } }),
+    )
+    :retire(exchange, moment) =>
+      record(layout, (_, _) => :retired(Retirement { exchange, until: second_of(moment) }))
     :watch(options) => watcher.run(layout, options.settle, :keep_watching)
     :once(options) => watcher.run(layout, options.settle, :once)
     :waive(exchange, day, Waive { by, reason }) =>

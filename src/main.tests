@@ -254,6 +254,36 @@ test "the status counts gaps, resends, wraps and resets apart" with scenarios {
   })
 }
 
+test "a retired exchange holds no day up, once it has covered its time in service" with scenarios {
+  with_tool(() => {
+    set_up(["A", "B"])
+    deliver("a", usage_text("A", 1, 0, 50))
+    deliver("b", usage_text("B", 2, 5, 24))
+    _ = intake("once")
+    expect refusal("retire B 2026-03-01T00:00:00Z").contains("before its latest file ends")
+    expect intake("retire B 2026-03-02T00:00:00Z") == "B retires at 2026-03-02T00:00:00Z\n"
+    expect intake("once") == "" and hole_kinds() == ["start"]
+
+    deliver("b", usage_text("B", 1, 0, 5))
+    deliver("c", usage_text("B", 3, 24, 25))
+    expect intake("once").contains("held, because B wasn't in service then")
+    expect files_in("closed") == ["2026-03-01.json", "2026-03-02.json"]
+  })
+}
+
+test "a counter's range can be corrected" with scenarios {
+  with_tool(() => {
+    set_up(["A"])
+    deliver("a", usage_text("A", 99, 0, 1))
+    deliver("b", usage_text("A", 0, 1, 25))
+    expect intake("once").contains("A's numbers don't include 0")
+    expect refusal("renumber A --first 0 --last 98").contains("outside that range")
+    expect intake("renumber A --first 0 --last 99") == "A has numbers 0-99\n"
+    deliver("b", usage_text("A", 0, 1, 25))
+    expect intake("once").contains("2026-03-01 closed")
+  })
+}
+
 table Concurrent | arguments: Str {
   enroll_b       | "top enroll B --last 9"
   enroll_c       | "top enroll C --last 9"

@@ -14,6 +14,10 @@ pub fn describe(event: Event) -> Text {
       numbers = "{enrollment.counter.first}-{enrollment.counter.last}"
       "{enrollment.exchange} enrolled from {times.format(enrollment.since)}, with numbers {numbers}"
     }
+    :renumbered(renumbering) => {
+      "{renumbering.exchange} has numbers {renumbering.counter.first}-{renumbering.counter.last}"
+    }
+    :retired(retirement) => "{retirement.exchange} retires at {times.format(retirement.until)}"
     :arrived(arrival) => "#{arrival.serial} {arrival.name}: {describe_outcome(arrival)}"
     :waived(waiver) => "{waiver.exchange} waived for {waiver.day} by {waiver.by}: {waiver.reason}"
     :closed(closing) => "{closing.day.date} closed with {sum_of(closing.totals)}"
