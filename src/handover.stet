@@ -1,13 +1,17 @@
-// Moves each file from the inbox to where it belongs, exactly once. There are three steps, and each
+// Moves each file from the inbox to where it belongs, exactly once. There are four steps, and each
 // is on the disk before the next begins:
 //
 // 1. The file is renamed into work/, under the next serial.
 // 2. The ledger records what's to become of that serial.
-// 3. The file is renamed out of work/, which is what hands it on.
+// 3. The file is renamed into its folder, under a hidden name.
+// 4. It's renamed to its real name, which is what hands it on.
 //
-// After a crash, a file in work/ and the ledger together show which step is next. Nothing depends
-// on what's still in out/, so billing may take files from there as soon as they appear.
-// A closed day's totals are handed on in the same way.
+// The last two can't be one step. A power cut can undo half of a move between folders, and bring a
+// file back to work/ after billing has taken it.
+//
+// After a crash, the file's place and the ledger together show which step is next. Nothing depends
+// on what billing has left in out/, so it may take files as soon as they appear. A closed day's
+// totals are handed on in the same way.
 import io
 import ./events { Arrival, Closing, Outcome }
 import ./folders { Folders }
@@ -54,21 +58,15 @@ fn Handover.recover(edit self) {
 
   for folder in [@layout.closed(), @layout.work(), @layout.inbox()] { io.sync(folder) }
 
-  // Totals that were written but never recorded are left to be written over.
-  if @log.ledger.closings.last() is some(closing) and io.exists(@layout.draft(closing.day.date)) {
-    @publish(closing)
-  }
+  // Only the latest of each can be unfinished, since any failure ends the run. Totals that were
+  // written but never recorded are left to be written over.
+  if @log.ledger.last_arrival is some(arrival) { @deliver(arrival) }
+  if @log.ledger.closings.last() is some(closing) { @publish(closing) }
 
   for work_name in io.list_names(@layout.work()) {
     (serial, name) = folders.split_serial(work_name) else continue
-    if @log.ledger.last_arrival is some(arrival)
-        and (arrival.serial, arrival.name[..]) == (serial, name) {
-      @deliver(arrival)
-    } else if serial == @log.ledger.arrivals + 1 {
-      @account_for(serial, name)
-    } else {
-      fail Fault.stray(work_name)
-    }
+    if serial != @log.ledger.arrivals + 1 { fail Fault.stray(work_name) }
+    @account_for(serial, name)
   }
 }
 
@@ -103,8 +101,9 @@ fn Handover.account_for(edit self, serial: Int, name: Str) {
 
 fn Handover.deliver(self, arrival: Arrival) {
   (folder, name) = @layout.destination(arrival)
-  move_once(@work_file(arrival.serial, arrival.name), folder, name)
-  Console.print(reports.describe(:arrived(arrival)))
+  if hand_on(@work_file(arrival.serial, arrival.name), folder, name) {
+    Console.print(reports.describe(:arrived(arrival)))
+  }
 }
 
 // Closes the earliest open day if it's ready, and returns whether it was.
@@ -122,8 +121,9 @@ pub fn Handover.close_day(edit self) -> Bool {
 }
 
 fn Handover.publish(self, closing: Closing) {
-  move_once(@layout.draft(closing.day.date), @layout.closed(), "{closing.day.date}.json")
-  Console.print(reports.describe(:closed(closing)))
+  if hand_on(@layout.draft(closing.day.date), @layout.closed(), "{closing.day.date}.json") {
+    Console.print(reports.describe(:closed(closing)))
+  }
 }
 
 // Brings holes.csv up to date. It's left alone if nothing has changed, so that others can watch it.
@@ -133,10 +133,22 @@ pub fn Handover.list_holes(self) {
   if listed != wanted.bytes { io.save(@layout.holes(), wanted) }
 }
 
+// Takes whichever of steps 3 and 4 are left, and returns false if neither was.
+fn hand_on(source: Path, folder: Path, name: Str) -> Bool {
+  hidden: Path = "{folder}/.{name}"
+  if io.exists(source) {
+    io.make_folders(folder)
+    move_once(source, hidden)
+  } else if not io.exists(hidden) {
+    return false
+  }
+
+  move_once(hidden, "{folder}/{name}")
+  true
+}
+
 // Never replaces a file. If a power cut has left this one under both names, the old name goes.
-fn move_once(source: Path, folder: Path, name: Str) {
-  io.make_folders(folder)
-  target: Path = "{folder}/{name}"
+fn move_once(source: Path, target: Path) {
   io.rename_new(source, target) catch e {
     if e.reason is not :exists or not io.is_same_file(source, target) { fail e }
     io.remove(source)

@@ -100,7 +100,7 @@ test "the run stops, and replaces nothing, if the folders don't match the ledger
     deliver("a", "later")
     expect refusal("once").contains("exists")
     expect read_file("top/held/00000001-a") == "earlier"
-    expect read_file("top/work/00000001-a") == "later"
+    expect read_file("top/held/.00000001-a") == "later"
   })
 }
 
