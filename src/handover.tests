@@ -90,6 +90,8 @@ test "operators, readers and deliveries can all act beside the watcher at once" 
       wait(10s)
     })
 
+    // The simulation can hold the watcher up for seconds, so it gets one more round undisturbed.
+    wait(6s)
     expect watcher.exit_code() is none
     expect intake("status").contains("2 files received: 1 billed, 0 in adjustments, 1 resent")
     expect files_in("closed") == ["2026-03-01.json"] and files_in("out").size == 1
