@@ -7,6 +7,7 @@ import ./times
 pub data Folders { top: Path }
 
 pub fn Folders.ledger(self) -> Path { "{@top}/ledger" }
+pub fn Folders.sync_mark(self) -> Path { "{@top}/ledger.syncing" }
 pub fn Folders.holes(self) -> Path { "{@top}/holes.csv" }
 pub fn Folders.inbox(self) -> Path { "{@top}/inbox" }
 pub fn Folders.work(self) -> Path { "{@top}/work" }

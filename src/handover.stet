@@ -34,7 +34,7 @@ pub type Handover { layout: Folders, log: Journal, lock: io.Lock }
 
 // Takes charge of the folder, and finishes what the last run left.
 pub fn Handover.start(layout: Folders) -> Handover {
-  log = Journal.open(layout.ledger())
+  log = Journal.open(layout)
   layout.create()
 
   // The system releases the lock however this process ends, so it's never left stale.

@@ -5,6 +5,7 @@ import crc
 import io
 import json { Json }
 import ./events { Entry, Event, Opening }
+import ./folders { Folders }
 import ./ledger { Ledger }
 import ./times { Second }
 
@@ -35,41 +36,41 @@ fn Position.pass(edit self, line: [u8]) -> [u8] {
 
 // After any failure the ledger may be ahead of the file, so drop the Journal.
 pub type Journal {
-  path: Path,
+  layout: Folders,
   pub readonly ledger: Ledger,
   position: Position,
   bookmark: io.Bookmark? = none,
 }
 
 // Fails with :exists if there's a ledger already.
-pub fn create(path: Path, opening: Opening) {
-  io.save_new(path, Position {}.line_for(json.encode(opening)))
+pub fn create(layout: Folders, opening: Opening) {
+  io.save_new(layout.ledger(), Position {}.line_for(json.encode(opening)))
 }
 
 // Reads the ledger without changing its file, and shows each entry to `visit` on the way.
-pub fn Journal.read<E>(path: Path, visit: fn(Entry) fails E) -> Journal {
-  file = io.open(path) catch io.Error { reason: :missing, .. } { fail Fault.no_ledger }
+pub fn Journal.read<E>(layout: Folders, visit: fn(Entry) fails E) -> Journal {
+  file = io.open(layout.ledger()) catch io.Error { reason: :missing, .. } { fail Fault.no_ledger }
 
   // The lock is only held to find the end, so that a slow reader can't hold up the watcher.
   file.lock(shared: true)
   size = file.size()
   file.unlock()
 
-  var journal = Journal.at_opening(path, file)
+  var journal = Journal.at_opening(layout, file)
   journal.read_on(file, size, visit)
   journal
 }
 
-pub fn Journal.open(path: Path) -> Journal {
-  Journal.read(path, _ => {})
+pub fn Journal.open(layout: Folders) -> Journal {
+  Journal.read(layout, _ => {})
 }
 
-fn Journal.at_opening(path: Path, file: io.File) -> Journal {
+fn Journal.at_opening(layout: Folders, file: io.File) -> Journal {
   line = file.reader().read_until('\n') else fail Fault.damaged(1)
   var position = Position {}
   text = position.pass(line)
   opening = json.decode_saved<Opening>(text) catch _ { fail Fault.damaged(1) }
-  Journal { path, ledger: Ledger.new(opening), position }
+  Journal { layout, ledger: Ledger.new(opening), position }
 }
 
 // Stops before a torn end. That's a last line that was never finished, or one in which a power cut
@@ -101,15 +102,16 @@ fn Journal.replay(edit self, line: [u8]) -> Entry {
 // Catches up with other runs, and then records the event that `decide` returns, if any. No other
 // run can record anything in between. The whole ledger is on the disk when this returns.
 pub fn Journal.record<E>(edit self, decide: fn(Ledger, Second) -> Event? fails E) -> Event? {
-  if not io.exists(@path) { fail Fault.no_ledger }
   bookmark = @bookmark.take()
   had_bookmark = bookmark is not none
-  var log = io.open_appender(@path, bookmark)
+  var log = begin_turn(@layout, bookmark)
   if log.change is :other and had_bookmark { @read_again(log.file, log.size) }
   if log.change is not :same {
     @read_on(log.file, log.size, _ => {})
     if log.size > @position.bytes { log.cut_to(@position.bytes) }
-    log.sync()  // The run that wrote the last entry may have been killed before it synced.
+
+    // The run that wrote the last entry may have been killed before it synced.
+    sync(@layout, edit log)
   }
 
   at = times.now()
@@ -118,7 +120,7 @@ pub fn Journal.record<E>(edit self, decide: fn(Ledger, Second) -> Event? fails E
     @ledger.apply(event)
     line = @position.line_for(json.encode(Entry { at, event }))
     log.add(line)
-    log.sync()
+    sync(@layout, edit log)
     _ = @position.pass(line.trim_suffix("\n"))
   }
 
@@ -126,9 +128,32 @@ pub fn Journal.record<E>(edit self, decide: fn(Ledger, Second) -> Event? fails E
   decided
 }
 
+// After a failed sync, bytes may read back although no later sync will ever save them. The Appender
+// cuts them off, but that can fail too, or be killed. So a mark stands for as long as a sync
+// hasn't succeeded, and a run that finds it makes a new copy of the ledger before it goes on.
+// The mark needn't survive a power cut, because those bytes don't either.
+fn sync(layout: Folders, edit log: io.Appender) {
+  io.save(layout.sync_mark(), "", durable: false)
+  log.sync()
+  io.remove(layout.sync_mark(), durable: false)
+}
+
+fn begin_turn(layout: Folders, take bookmark: io.Bookmark?) -> io.Appender {
+  if not io.exists(layout.ledger()) { fail Fault.no_ledger }
+  var log = io.open_appender(layout.ledger(), bookmark)
+  while io.exists(layout.sync_mark()) {
+    io.save_with(layout.ledger(), add => log.file.read_with(piece => add(piece)))
+    io.remove(layout.sync_mark(), durable: false)
+    _ = log.into_bookmark()  // This ends the turn at the old copy.
+    log = io.open_appender(layout.ledger())
+  }
+
+  log
+}
+
 // Something has replaced or edited the file. Going on from an older copy could bill files twice.
 fn Journal.read_again(edit self, file: io.File, size: Size) {
-  var fresh = Journal.at_opening(@path, file)
+  var fresh = Journal.at_opening(@layout, file)
   fresh.read_on(file, min(size, @position.bytes), _ => {})
   if fresh.position != @position { fail Fault.shortened }
 }

@@ -5,23 +5,25 @@ import ./samples { date }
 
 with Fs, Disk, FileInfo, FileControl = FakeDisk.new()
 
+fn here() -> Folders { Folders { top: "." } }
+
 fn Journal.enroll(edit self, exchange: Str) {
   counter = Counter { first: 1, last: 9 }
   _ = @record((known, _) => :enrolled(Enrollment { exchange, counter, since: known.open_from }))
 }
 
 fn journal_with(exchanges: [Str]) -> Journal {
-  create("ledger", ledger.opening("UTC", date("2026-03-01")))
-  var journal = Journal.open("ledger")
+  create(here(), ledger.opening("UTC", date("2026-03-01")))
+  var journal = Journal.open(here())
   for exchange in exchanges { journal.enroll(exchange) }
   journal
 }
 
-fn saved_exchanges() -> Text { Journal.open("ledger").ledger.exchanges.keys().join(" ") }
+fn saved_exchanges() -> Text { Journal.open(here()).ledger.exchanges.keys().join(" ") }
 
 test "each run sees what the others have recorded" {
   var first = journal_with(["A"])
-  var second = Journal.open("ledger")
+  var second = Journal.open(here())
   second.enroll("B")
   first.enroll("C")
   expect second.enroll("C") fails ledger.Refusal.enrolled_twice
@@ -33,7 +35,7 @@ test "a torn end is ignored, and the next entry replaces it" {
   torn_end = each("1234", "\0\0\0\0", "12\0\0\0\0\}\n")
   Fs.files["ledger"].extend(torn_end)
   expect saved_exchanges() == "A"
-  var journal = Journal.open("ledger")
+  var journal = Journal.open(here())
   journal.enroll("B")
   expect saved_exchanges() == "A B"
 }
@@ -50,7 +52,7 @@ test "a line that's been edited or removed is reported, even the last" {
     ("", 1),
   )
   io.save("ledger", damaged)
-  expect Journal.open("ledger") fails Fault.damaged(found) and found == line
+  expect Journal.open(here()) fails Fault.damaged(found) and found == line
 }
 
 test "a run goes on if the ledger is replaced by a copy, but not by an older one" {
@@ -62,9 +64,21 @@ test "a run goes on if the ledger is replaced by a copy, but not by an older one
   expect journal.enroll("C") fails Fault.shortened
 }
 
+test "an entry whose sync failed isn't built on until it's really on the disk" {
+  var journal = journal_with(["A"])
+  Disk.failing_syncs = 1
+  Disk.truncate_and_reopen.answer_next(:failed(:other))
+  expect journal.enroll("B") fails io.Error { .. }
+  journal = Journal.open(here())
+  _ = journal.record((_, _) => none)
+  expect journal.ledger.exchanges.has("B")
+  Disk.restart(each(0..10))
+  expect saved_exchanges() == "A B"
+}
+
 test "a ledger that's missing isn't taken for an empty one" {
   var journal = journal_with(["A"])
   io.remove("ledger")
   expect journal.enroll("B") fails Fault.no_ledger
-  expect Journal.open("ledger") fails Fault.no_ledger
+  expect Journal.open(here()) fails Fault.no_ledger
 }

@@ -67,12 +67,12 @@ Enroll is cli.Cli { since as "--since TIME" }
 fn init(layout: Folders, options: Init) {
   opening = ledger.opening(options.zone, options.first_day)
   layout.create()
-  journal.create(layout.ledger(), opening)
+  journal.create(layout, opening)
 }
 
 // Records an operator's decision, and prints it.
 fn record<E>(layout: Folders, decide: fn(Ledger, Second) -> Event fails E) {
-  var log = Journal.open(layout.ledger())
+  var log = Journal.open(layout)
   if log.record((known, now) => decide(known, now)) is some(event) {
     Console.print(reports.describe(event))
   }
@@ -96,11 +96,11 @@ fn waive(layout: Folders, waiver: Waiver) {
 }
 
 fn print_report<E>(layout: Folders, report: fn(Ledger) -> Text fails E) {
-  Console.print(report(Journal.open(layout.ledger()).ledger).trim_end())
+  Console.print(report(Journal.open(layout).ledger).trim_end())
 }
 
 fn print_history(layout: Folders) {
-  _ = Journal.read(layout.ledger(), entry => {
+  _ = Journal.read(layout, entry => {
     Console.print("{times.format(entry.at)} {reports.describe(entry.event)}")
   })
 }
