@@ -173,7 +173,8 @@ pub fn Ledger.judge(self, found: Usage, now: Second) -> Outcome {
       file.period == found.file.period and file.digest == found.file.digest
     })
 
-  // Whether a number has been used before plays no part in accepting a file.
+  // Whether a number has been used before plays no part in accepting a file. The hour is written
+  // out so that a slip in `max_clock_lead` can't change this claim too.
   claim (result is :accepted(_))
     == (@is_new_period(found)
       and @exchanges.get(found.exchange) is some(exchange)
@@ -215,6 +216,14 @@ pub fn Ledger.apply(edit self, event: Event) {
     (old self).is_new_period(accepted.usage)
       and @has_accepted(accepted.usage.exchange, accepted.usage.file)
       and accepted.is_late == (accepted.usage.file.period.from < @open_from)
+  }
+
+  // No waiver appears unless it's the one being recorded, for that very exchange and day.
+  claim every name, exchange in @exchanges {
+    every date, _ in exchange.waivers {
+      ((old @exchanges).get(name) is some(before) and before.waivers.has(date))
+        or (event is :waived(waiver) and waiver.exchange == name and waiver.day == date)
+    }
   }
 
   match event {
