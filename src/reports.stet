@@ -155,8 +155,13 @@ pub fn status(known: Ledger, now: Second) -> Text {
   }
 
   late = known.adjustments.size
-  fates =
-    "{accepted - late} billed, {late} in adjustments, {known.resent} resent, {known.held} held"
-  "The first open day is {known.open_day}\n{known.arrivals.with_noun("file", "files")} received: {fates}\n"
+  fates = [
+    "{(accepted - late).with_commas()} billed",
+    "{late.with_commas()} in adjustments",
+    "{known.resent.with_commas()} resent",
+    "{known.held.with_commas()} held",
+  ]
+  "The first open day is {known.open_day}\n"
+    + "{known.arrivals.with_noun("file", "files")} received: {fates.join(", ")}\n"
     + unicode.format_table(rows, [:left, :right, :right, :right, :right, :right])
 }
