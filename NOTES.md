@@ -14,3 +14,20 @@
 4. Once a day is closed its totals never change. A file that arrives for it goes into a separate adjustment.
 5. No file is lost. Each one that's taken from the inbox ends up in exactly one place, with a line in the ledger, even if the program is killed or the power fails.
 6. A file that's still being written, or that's cut short, is never handed on.
+
+## Other rules
+- Days close in order, so a hole holds up the days after it too. No day closes before its midnight by this machine's clock, or before any exchange is enrolled.
+- A file is handed on at once, even if there's a hole before it.
+- A waiver covers all of one exchange's holes on one day, and can't be withdrawn. It's refused unless that day is over, is still open, and has a broken run. The watcher acts on it within about five seconds.
+- A hole leaves the list once every day that it breaks is waived. A number that's skipped exactly at midnight breaks the earlier day.
+- A lower number after missing time is listed as a gap across the wrap if the files in between would fit at twice their neighbors' pace, and otherwise as a restart.
+- A file with the same period and records as an accepted one is a resend, even under another number.
+- A file is held if it overlaps an accepted one, its exchange isn't enrolled or wasn't in service, its number is out of range, its period ends over an hour in the future, or it can't be read. A held file doesn't keep a day open, but any hole that it leaves does.
+- A file is also held unless its header is at most 1,024 bytes and has each field once, its times are whole seconds in RFC 3339, its period isn't empty, its count is exact and its last line is ended. Other fields in the header are ignored.
+- A file that spans the start of the first billing day is an adjustment to the day before.
+- Only regular files directly in the inbox are taken. A name that begins with a dot, or ends in ~, .part, .filepart or .tmp, is left alone.
+- Linux only reports an open writer to root or the file's owner, on a local disk. Otherwise the settle time and the record count are the only guards against an unfinished delivery.
+- A delivered name is recorded with _ in place of any byte but a letter, a digit, . or -, and is cut to 200 bytes.
+- An exchange can't enter service in a closed day, or retire before its latest file ends. Retiring it again moves the time. `renumber` has to keep every number that's been accepted in range.
+- The time zone is fixed at `init`, and its rules are those built into the program.
+- The program stops, rather than guess, if the ledger is damaged or a name that it needs is taken.
