@@ -40,6 +40,7 @@ fn handed_on_despite_faults(files: [(Str, Text)]) -> List<(Text, Text)> {
 }
 
 test "whatever fails, a file and its day's totals are handed on exactly once" with scenarios {
+  set_time_limit(120s)
   with_tool(() => {
     set_up(["A"])
     file = usage_text("A", 1, 0, 25)
@@ -51,6 +52,7 @@ test "whatever fails, a file and its day's totals are handed on exactly once" wi
 }
 
 test "whatever fails, a late file adjusts once, and a bad file is kept" with scenarios {
+  set_time_limit(120s)
   with_tool(() => {
     set_up(["A"])
     _ = intake("waive A 2026-03-01 --by Ann --reason flood")

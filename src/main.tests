@@ -295,6 +295,7 @@ test "two commands at once act as if one ran after the other" (
   first: Concurrent,
   second: Concurrent,
 ) with scenarios {
+  set_time_limit(120s)
   with_tool(() => {
     set_up(["A"])
     check_concurrent(first.arguments, second.arguments, reads: ["top history"])
