@@ -210,6 +210,37 @@ pub fn Ledger.judge(self, found: Usage, now: Second) -> Outcome {
   :accepted(Accepted { usage: found, day, is_late: period.from < @open_from })
 }
 
+// All that an event may do to the exchange with this name.
+spec fn changes_only_by(event: Event, name: Str, before: Exchange, after: Exchange) -> Bool {
+  until = if event is :retired(own) and own.exchange == name {
+    some(own.until)
+  } else {
+    before.until
+  }
+
+  counter = if event is :renumbered(own) and own.exchange == name {
+    own.counter
+  } else {
+    before.counter
+  }
+
+  after.since == before.since
+    and after.until == until
+    and after.counter == counter
+    and (every date, waiver in before.waivers { after.waivers.get(date) == waiver })
+    and every file: UsageFile {
+      after.sequence.files.has(file)
+        == (before.sequence.files.has(file) or accepts(event, name, file))
+    }
+}
+
+spec fn accepts(event: Event, name: Str, file: UsageFile) -> Bool {
+  event is :arrived(arrival)
+    and arrival.outcome is :accepted(accepted)
+    and accepted.usage.exchange == name
+    and accepted.usage.file == file
+}
+
 pub fn Ledger.apply(edit self, event: Event) {
   // A file is only recorded as accepted if its period is new, and as late if its day is closed.
   claim if succeeds and event is :arrived(arrival) and arrival.outcome is :accepted(accepted) {
@@ -223,6 +254,28 @@ pub fn Ledger.apply(edit self, event: Event) {
     every date, _ in exchange.waivers {
       ((old @exchanges).get(name) is some(before) and before.waivers.has(date))
         or (event is :waived(waiver) and waiver.exchange == name and waiver.day == date)
+    }
+  }
+
+  claim if fails { identical(self, old self) }
+
+  // An exchange appears only by its own enrollment, on the terms given there and with no files.
+  claim every name, exchange in @exchanges {
+    (old @exchanges).has(name)
+      or (event is :enrolled(enrollment)
+        and enrollment.exchange == name
+        and exchange.counter == enrollment.counter
+        and exchange.since == enrollment.since
+        and exchange.until is none
+        and exchange.sequence.files.is_empty())
+  }
+
+  claim if succeeds and event is :enrolled(enrollment) { @exchanges.has(enrollment.exchange) }
+
+  // It then stays enrolled, and only its own events change it.
+  claim if succeeds {
+    every name, before in old @exchanges {
+      @exchanges.get(name) is some(after) and changes_only_by(event, name, before, after)
     }
   }
 

@@ -82,6 +82,20 @@ test "an exchange is enrolled once, and not for a day that's closed" {
   expect ledger.enroll_from("B", -1) fails :day_closed
 }
 
+test "no event counts for an exchange that isn't enrolled" {
+  var ledger = ledger_with(["A"])
+  (exchange, day) = ("Z", ledger.open_day)
+  found = Usage { exchange, file: sample_file(1, at(0), at(1)) }
+  outcome = Outcome.accepted(Accepted { usage: found, day, is_late: false })
+  event = each(
+    Event.retired(Retirement { exchange, until: at(1) }),
+    Event.renumbered(Renumbering { exchange, counter: Counter { first: 0, last: 9 } }),
+    Event.waived(Waiver { exchange, day, by: "Ann", reason: "lost" }),
+    Event.arrived(Arrival { serial: 1, name: "file", outcome }),
+  )
+  expect ledger.apply(event) fails :not_enrolled
+}
+
 expect opening("Mars", date("2026-03-01")) fails :unknown_zone
 expect opening("UTC", date("1900-03-01")) fails :out_of_range
 

@@ -49,6 +49,7 @@ pub fn Sequence.add(edit self, file: UsageFile) -> Bool {
   }
 
   claim every earlier in old @files { @files.has(earlier) }
+  claim every kept in @files { kept == file or (old @files).has(kept) }
 
   if @overlap(file.period) is not none { return false }
   @files.insert(@position(file.period.from), file)
