@@ -6,11 +6,12 @@
 - **Which day gets a file that spans midnight?** The day in which its period starts, whole.
 - **Is an exchange's downtime a gap?** We say yes. When the counter restarts and some time is uncovered, nothing shows whether files were lost in it, so it takes a file or a waiver.
 - **What if a file covers time that's already covered, with other records?** It may be a correction or a fault, and billing both would charge calls twice. The first one stands, and the second is held for a person.
+- **Can a retired exchange come back, or a counter's first number change, once days have closed on the old terms?** Not if that would break its run on a day that closed without a waiver for it, since a closed day can't be waived. Files that don't fit the old terms are then held. To allow it, an exchange would need a history of terms, each with its own start.
 
 ## Rules that must always hold
 1. A resent file is never handed on twice, whatever it's called. No second of an exchange's time is billed twice.
 2. A file for a new period is accepted, even if its number has been used before.
-3. No day closes over an unexplained gap: every exchange has an unbroken run past midnight, or a waiver on record.
+3. No day closes over an unexplained gap: every exchange has an unbroken run past midnight, or a waiver on record. That stays true after the day has closed.
 4. Once a day is closed its totals never change. A file that arrives for it goes into a separate adjustment.
 5. No file is lost. Each one that's taken from the inbox ends up in exactly one place, with a line in the ledger, even if the program is killed or the power fails.
 6. A file that's still being written, or that's cut short, is never handed on.
@@ -28,6 +29,6 @@
 - Only regular files directly in the inbox are taken. A name that begins with a dot, or ends in ~, .part, .filepart or .tmp, is left alone.
 - Linux only reports an open writer to root or the file's owner, on a local disk. Otherwise the settle time and the record count are the only guards against an unfinished delivery.
 - A delivered name is recorded with _ in place of any byte but a letter, a digit, . or -, and is cut to 200 bytes.
-- An exchange can't enter service in a closed day, or retire before its latest file ends. Retiring it again moves the time. `renumber` has to keep every number that's been accepted in range.
+- An exchange can't enter service in a closed day, or retire before its latest file ends. Retiring it again moves the time. `renumber` has to keep every number that's been accepted in range. Neither may break its run on a day that closed without a waiver for it.
 - The time zone is fixed at `init`, and its rules are those built into the program.
 - The program stops, rather than guess, if the ledger is damaged or a name that it needs is taken.

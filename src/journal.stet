@@ -102,6 +102,8 @@ fn Journal.replay(edit self, line: [u8]) -> Entry {
 // Catches up with other runs, and then records the event that `decide` returns, if any. No other
 // run can record anything in between. The whole ledger is on the disk when this returns.
 pub fn Journal.record<E>(edit self, decide: fn(Ledger, Second) -> Event? fails E) -> Event? {
+  claim before io.Appender.add(_, _) { Ledger.admit returned _ }
+
   bookmark = @bookmark.take()
   had_bookmark = bookmark is not none
   var log = begin_turn(@layout, bookmark)
@@ -117,7 +119,7 @@ pub fn Journal.record<E>(edit self, decide: fn(Ledger, Second) -> Event? fails E
   at = times.now()
   decided = decide(@ledger, at)
   if decided is some(event) {
-    @ledger.apply(event)
+    @ledger.admit(event)
     line = @position.line_for(json.encode(Entry { at, event }))
     log.add(line)
     sync(@layout, edit log)

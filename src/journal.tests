@@ -1,5 +1,5 @@
 import system { FakeDisk }
-import ./events { Enrollment }
+import ./events { Enrollment, Retirement }
 import ./runs { Counter }
 import ./samples { date }
 
@@ -81,4 +81,16 @@ test "a ledger that's missing isn't taken for an empty one" {
   io.remove("ledger")
   expect journal.enroll("B") fails Fault.no_ledger
   expect Journal.open(here()) fails Fault.no_ledger
+}
+
+// An earlier version wrote this. It accepted a file of B's that starts in 1970. After two days had
+// closed, it let a second retirement break A's run on them, and a new range break B's.
+const lenient_ledger: [u8] = embed "golden/lenient.ledger"
+
+test "a ledger is still read and added to, though it has events that would now be refused" {
+  io.save("ledger", lenient_ledger)
+  var journal = Journal.open(here())
+  until = journal.ledger.open_from + 86_400
+  _ = journal.record((_, _) => :retired(Retirement { exchange: each("A", "B"), until }))
+  expect saved_exchanges() == "A B"
 }

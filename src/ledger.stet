@@ -1,5 +1,6 @@
-// All that's known about the exchanges, their files and the billing days. It uses no ports, and
-// only changes in `apply`, which refuses any event that would break a rule.
+// All that's known about the exchanges, their files and the billing days. It uses no ports. A new
+// event goes through `admit`, which refuses any that would break a rule. One that's on record goes
+// straight to `apply`, which has to take all that any version of this program has admitted.
 import time { Date }
 import ./calendar { Calendar, Day }
 import ./events {
@@ -44,6 +45,10 @@ pub type Ledger {
   // So a file that starts in a closed day is late.
   claim every closing in @closings { closing.day.to <= @open_from }
 
+  claim every closing in @closings {
+    every total in closing.totals { @exchanges.has(total.exchange) }
+  }
+
   // Time only becomes closed if every exchange has accounted for it.
   claim every method {
     if @open_from != old @open_from or @closings.size != old @closings.size {
@@ -64,6 +69,11 @@ pub type Ledger {
     }
   }
 
+  // What a closing says of each exchange's run is true when it's made, and stays true.
+  claim every pub method except [apply] {
+    if (old self).closings_stand() { @closings_stand() }
+  }
+
 pub table Refusal  | message: Str {
   unknown_zone     | "that isn't a time zone's name, such as Europe/London or UTC"
   out_of_range     | "that day is too far in the past or the future"
@@ -72,6 +82,7 @@ pub table Refusal  | message: Str {
   not_enrolled     | "that exchange isn't enrolled"
   numbers_in_use   | "that exchange has sent a number outside that range"
   retired_early    | "that's before the exchange entered service, or before its latest file ends"
+  breaks_closed    | "that would break the exchange's run on a day that has closed without a waiver"
   day_closed       | "that's before the first open day"
   out_of_turn      | "it doesn't follow from the entries before it"
   covered_already  | "some of that period is covered already"
@@ -87,6 +98,8 @@ pub fn opening(zone: Str, first_day: Date) -> Opening {
 }
 
 pub fn Ledger.new(start: Opening) -> Ledger {
+  claim if succeeds { result.closings_stand() }
+
   days = Calendar.of_zone(start.zone) else fail Refusal.unknown_zone
   Ledger { calendar: days, open_day: start.first_day, open_from: start.from }
 }
@@ -107,6 +120,30 @@ pub spec fn Ledger.is_accounted_for(self, day: Day) -> Bool {
   }
 }
 
+// By all that's known now, no exchange has a broken run on a closed day, unless it has a waiver and
+// the day's totals say so.
+pub spec fn Ledger.closings_stand(self) -> Bool {
+  every closing in @closings {
+    every name, exchange in @exchanges { stands(closing, name, exchange) }
+  }
+}
+
+spec fn stands(closing: Closing, name: Str, exchange: Exchange) -> Bool {
+  if shows_break(closing.totals, name) {
+    exchange.waivers.has(closing.day.date)
+  } else {
+    exchange.runs_past_midnight(closing.day)
+  }
+}
+
+spec fn shows_break(totals: [Total], name: Str) -> Bool {
+  any total in totals { total.exchange == name and not total.is_unbroken }
+}
+
+fn Ledger.exchange(self, name: Str) -> read Exchange {
+  @exchanges.get(name) else fail Refusal.not_enrolled
+}
+
 // Returns the bounds of a day that's still open, or is yet to come.
 pub fn Ledger.day(self, date: Date) -> Day {
   if date < @open_day { fail Refusal.day_closed }
@@ -125,8 +162,21 @@ pub fn Ledger.open_days(self, now: Second) -> List<Day> {
 }
 
 pub fn Ledger.totals(self, day: Day) -> List<Total> {
+  claim every total in result { @exchanges.has(total.exchange) }
+  claim every name, exchange in @exchanges {
+    exchange.runs_past_midnight(day) != shows_break(result, name)
+  }
+
   var totals = List<Total>()
   for name, exchange in @exchanges {
+    invariant every total in totals {
+      @exchanges.has(total.exchange) and not _rest.has(total.exchange)
+    }
+
+    invariant every done, known in @exchanges {
+      _rest.has(done) or known.runs_past_midnight(day) != shows_break(totals, done)
+    }
+
     files = exchange.files_of(day)
     if files.is_empty() and exchange.owed(day) is none { continue }
     is_unbroken = exchange.is_unbroken(day)
@@ -159,7 +209,7 @@ pub fn Ledger.closing(self, now: Second) -> Closing? {
 
 // A waiver can only be for holes that its author can already see, so the day has to be over.
 pub fn Ledger.check_waiver(self, waiver: Waiver, now: Second) {
-  exchange = @exchanges.get(waiver.exchange) else fail Refusal.not_enrolled
+  exchange = @exchange(waiver.exchange)
   day = @day(waiver.day)
   if now < day.to { fail Refusal.day_not_over }
   if exchange.is_unbroken(day) { fail Refusal.nothing_to_waive }
@@ -208,6 +258,52 @@ pub fn Ledger.judge(self, found: Usage, now: Second) -> Outcome {
 
   day = @calendar.day_of(period.from)
   :accepted(Accepted { usage: found, day, is_late: period.from < @open_from })
+}
+
+// Applies an event that's about to be recorded.
+pub fn Ledger.admit(edit self, event: Event) {
+  // So all of `apply`'s claims hold here too, and a later run that replays the event agrees.
+  claim if succeeds { identical(self, (old self).after(event)) } else { identical(self, old self) }
+
+  match event {
+    :renumbered(Renumbering { exchange: name, counter }) =>
+      @check_closed_days(name, Exchange { ..@exchange(name), counter })
+    :retired(Retirement { exchange: name, until }) =>
+      @check_closed_days(name, Exchange { ..@exchange(name), until })
+    :enrolled(_) | :arrived(_) | :waived(_) | :closed(_) => {}
+  }
+
+  spec before = self
+  @apply(event)
+  prove every name, earlier in before.exchanges {
+    runs.keeps_runs(earlier.sequence, @exchanges[name].sequence)
+  } by {
+    runs.more_files_break_no_run(earlier.sequence, @exchanges[name].sequence)
+  }
+}
+
+fn Ledger.after(self, event: Event) -> Ledger {
+  var next = copy self
+  next.apply(event)
+  next
+}
+
+// A closed day can't be waived and has no holes listed, so a break in it would never be explained.
+fn Ledger.check_closed_days(self, name: Str, changed: Exchange) {
+  claim if succeeds and @exchanges.get(name) is some(current) {
+    every closing in @closings {
+      if not shows_break(closing.totals, name) and current.runs_past_midnight(closing.day) {
+        changed.runs_past_midnight(closing.day)
+      }
+    }
+  }
+
+  exchange = @exchange(name)
+  for closing in @closings {
+    was_waived = closing.totals.any(total => total.exchange == name and not total.is_unbroken)
+    would_break = exchange.is_unbroken(closing.day) and not changed.is_unbroken(closing.day)
+    if would_break and not was_waived { fail Refusal.breaks_closed }
+  }
 }
 
 // All that an event may do to the exchange with this name.

@@ -11,7 +11,7 @@ fn ledger_with(names: [Str]) -> Ledger {
 }
 
 fn Ledger.enroll_from(edit self, exchange: Str, hour: Int) {
-  @apply(:enrolled(Enrollment {
+  @admit(:enrolled(Enrollment {
     exchange,
     counter: Counter { first: 1, last: 9 },
     since: at(hour),
@@ -22,7 +22,7 @@ fn Ledger.enroll_from(edit self, exchange: Str, hour: Int) {
 fn Ledger.send(edit self, exchange: Str, number: Int, from: Int, to: Int, records: u8 = 1) -> Text {
   found = Usage { exchange, file: sample_file(number, at(from), at(to), records) }
   outcome = @judge(found, at(100))
-  @apply(:arrived(Arrival { serial: @arrivals + 1, name: "file", outcome }))
+  @admit(:arrived(Arrival { serial: @arrivals + 1, name: "file", outcome }))
   match outcome {
     :accepted(accepted) => if accepted.is_late {
       "adjusts {accepted.day}"
@@ -105,7 +105,7 @@ fn Ledger.close_at(edit self, hour: Int) -> Text {
   while @closing(at(hour)) is some(closing) {
     totals = closing.totals.map(total => "{total.exchange}={total.records}").join(" ")
     lines.push("{closing.day.date} {totals}")
-    @apply(:closed(closing))
+    @admit(:closed(closing))
   }
 
   lines.join(", ")
@@ -114,7 +114,7 @@ fn Ledger.close_at(edit self, hour: Int) -> Text {
 fn Ledger.waive_at(edit self, hour: Int, exchange: Str, day: Str) {
   waiver = Waiver { exchange, day: date(day), by: "Ann", reason: "lost" }
   @check_waiver(waiver, at(hour))
-  @apply(:waived(waiver))
+  @admit(:waived(waiver))
 }
 
 test "a day closes once every exchange's run is past midnight" {
@@ -186,4 +186,56 @@ test "an exchange owes nothing before it's in service" {
   ledger.enroll_from("A", 48)
   _ = ledger.send("A", 1, 47, 49)
   expect ledger.close_at(100) == "1970-01-02 , 1970-01-03 A=1"
+}
+
+fn Ledger.retire_at(edit self, exchange: Str, until: Second) {
+  @admit(:retired(Retirement { exchange, until }))
+}
+
+test "a retirement can't be moved so that a closed day is owed more" {
+  var ledger = ledger_with(["A"])
+  hour = each(12, 24)  // At midnight it would be owed the number that follows.
+  _ = ledger.send("A", 1, 0, hour)
+  ledger.retire_at("A", at(hour))
+  expect ledger.close_at(24) == "1970-01-02 A=1"
+  expect ledger.retire_at("A", each(at(hour) + 1, at(90))) fails :breaks_closed
+}
+
+test "a retirement can be moved if the closed days are covered all the same" {
+  var ledger = ledger_with(["A"])
+  ledger.retire_at("A", each(at(12), at(24) + 1))
+  _ = ledger.send("A", 1, 0, 25)
+  expect ledger.close_at(24) == "1970-01-02 A=1"
+  ledger.retire_at("A", at(90))
+  expect ledger.send("A", 2, 25, 26) == "1970-01-03"
+}
+
+test "a retirement can be moved back and forth over a day that closed on a waiver" {
+  var ledger = ledger_with(["A"])
+  ledger.waive_at(24, "A", "1970-01-02")
+  expect ledger.close_at(24) == "1970-01-02 A=0"
+  ledger.retire_at("A", at(0))
+  expect ledger.retire_at("A", at(90)) succeeds
+}
+
+test "a waiver that its day didn't need doesn't excuse a later break" {
+  var ledger = ledger_with(["A"])
+  _ = ledger.send("A", 1, 0, 12)
+  ledger.waive_at(24, "A", "1970-01-02")
+  ledger.retire_at("A", at(12))
+  expect ledger.close_at(24) == "1970-01-02 A=1"
+  expect ledger.retire_at("A", at(90)) fails :breaks_closed
+}
+
+fn Ledger.renumber_as(edit self, exchange: Str, first: Int, last: Int) {
+  @admit(:renumbered(Renumbering { exchange, counter: Counter { first, last } }))
+}
+
+test "a new range can't turn a closed day's wrap into a skipped number" {
+  var ledger = ledger_with(["A"])
+  _ = ledger.send("A", 9, 0, 12)
+  _ = ledger.send("A", 1, 12, 25)
+  expect ledger.close_at(24) == "1970-01-02 A=2"
+  expect ledger.renumber_as("A", 0, 9) fails :breaks_closed
+  expect ledger.renumber_as("A", 1, 99) succeeds
 }

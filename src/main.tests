@@ -271,6 +271,20 @@ test "a retired exchange holds no day up, once it has covered its time in servic
   })
 }
 
+test "a retired exchange can't be put back in service on days that have closed" with scenarios {
+  with_tool(() => {
+    set_up(["A"])
+    deliver("a", usage_text("A", 1, 0, 12))
+    _ = intake("retire A 2026-03-01T12:00:00Z")
+    _ = intake("once")
+    expect files_in("closed") == ["2026-03-01.json", "2026-03-02.json"]
+    expect refusal("retire A 2026-04-01T00:00:00Z")
+      == "that would break the exchange's run on a day that has closed without a waiver"
+    deliver("e", usage_text("A", 5, 48, 50))
+    expect intake("once") == "#2 e: held, because A wasn't in service then\n"
+  })
+}
+
 test "a counter's range can be corrected" with scenarios {
   with_tool(() => {
     set_up(["A"])

@@ -82,7 +82,7 @@ fn receive(edit real: Ledger, sent: Sent) -> Text {
   (from, to) = (sent.from * shift_seconds, (sent.from + sent.shifts) * shift_seconds)
   file = sample_file(sent.number, from, to, u8(sent.records))
   outcome = real.judge(Usage { exchange: sent.name.name, file }, now)
-  real.apply(:arrived(Arrival { serial: real.arrivals + 1, name: "file", outcome }))
+  real.admit(:arrived(Arrival { serial: real.arrivals + 1, name: "file", outcome }))
   match outcome {
     :accepted(accepted) =>
       "{if accepted.is_late { "adjusts" } else { "billed in" }} {accepted.day.day_number()}"
@@ -94,7 +94,7 @@ fn receive(edit real: Ledger, sent: Sent) -> Text {
 fn waive(edit real: Ledger, name: Name, day: Int) -> Bool {
   waiver = Waiver { exchange: name.name, day: date_of(day), by: "Ann", reason: "lost" }
   real.check_waiver(waiver, now) catch _ { return false }
-  real.apply(:waived(waiver)) catch _ { return false }
+  real.admit(:waived(waiver)) catch _ { return false }
   true
 }
 
@@ -118,13 +118,13 @@ test "the ledger agrees with the model" (steps: List<Step>) {
   var real = Ledger.new(ledger.opening("UTC", date_of(0))), model = Model {}
   for name in Name.all {
     counter = Counter { first: 1, last: 3 }
-    real.apply(:enrolled(Enrollment { exchange: name.name, counter, since: 0 }))
+    real.admit(:enrolled(Enrollment { exchange: name.name, counter, since: 0 }))
   }
 
   for step in steps.first_items(100) {
     take_step(edit real, edit model, step)
     model.close_days()
-    while real.closing(now) is some(closing) { real.apply(:closed(closing)) }
+    while real.closing(now) is some(closing) { real.admit(:closed(closing)) }
     expect real.closings.map(closing => closing.totals.sum(total => total.records)) == model.closed
 
     // Whoever holds a day up is asked for something, and nobody else is.

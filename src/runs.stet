@@ -59,3 +59,28 @@ pub fn is_unbroken(sequence: Sequence, counter: Counter, span: Period) -> Bool {
 
   true
 }
+
+pub spec fn keeps_runs(before: Sequence, after: Sequence) -> Bool {
+  every counter: Counter {
+    every from: Int {
+      every to: Int {
+        if is_unbroken_run(before.files, counter, from, to) {
+          is_unbroken_run(after.files, counter, from, to)
+        }
+      }
+    }
+  }
+}
+
+// An unbroken run has no room in it for another file.
+pub proof fn more_files_break_no_run(before: Sequence, after: Sequence) {
+  require every file in before.files { after.files.has(file) }
+
+  claim keeps_runs(before, after)
+
+  prove every file in after.files {
+    if is_covered(before.files, file.period.from) or is_covered(before.files, file.period.to - 1) {
+      before.files.has(file)
+    }
+  }
+}
