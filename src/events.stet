@@ -47,5 +47,9 @@ pub data Waiver { exchange: ExchangeName, day: Date, by: Statement, reason: Stat
 
 pub data Closing { day: Day, totals: List<Total> }
 
+pub fn Closing.was_broken(self, exchange: Str) -> Bool {
+  @totals.any(total => total.exchange == exchange and not total.is_unbroken)
+}
+
 // `waiver` is only there if the run is broken.
 pub data Total { exchange: Text, files: Size, records: Int, is_unbroken: Bool, waiver: Waiver? }

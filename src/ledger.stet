@@ -300,9 +300,8 @@ fn Ledger.check_closed_days(self, name: Str, changed: Exchange) {
 
   exchange = @exchange(name)
   for closing in @closings {
-    was_waived = closing.totals.any(total => total.exchange == name and not total.is_unbroken)
     would_break = exchange.is_unbroken(closing.day) and not changed.is_unbroken(closing.day)
-    if would_break and not was_waived { fail Refusal.breaks_closed }
+    if would_break and not closing.was_broken(name) { fail Refusal.breaks_closed }
   }
 }
 

@@ -285,6 +285,23 @@ test "a retired exchange can't be put back in service on days that have closed" 
   })
 }
 
+const lenient_ledger: [u8] = embed "golden/lenient.ledger"
+
+test "a day's report names the runs that an earlier version broke after it closed" with scenarios {
+  with_tool(() => {
+    write_file("top/ledger", lenient_ledger)
+    expect intake("day 2027-01-05") == """
+      2027-01-05 is closed, with 2 files and 2 records
+      exchange  files  records  run
+      A             1        1  unbroken
+      B             1        1  unbroken
+      A's run has since been broken by retire or renumber
+      B's run has since been broken by retire or renumber
+
+      """
+  })
+}
+
 test "a counter's range can be corrected" with scenarios {
   with_tool(() => {
     set_up(["A"])

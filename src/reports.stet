@@ -68,6 +68,7 @@ pub fn totals_json(closing: Closing) -> Text {
 pub fn day(known: Ledger, date: Date) -> Text {
   var report = if known.closings.first_where(closing => closing.day.date == date) is some(closing) {
     "{date} is closed, with {sum_of(closing.totals)}\n{totals_table(closing.totals)}"
+      + later_breaks(known, closing)
   } else if date < known.open_day {
     "{date} is before the first billing day\n"
   } else {
@@ -85,6 +86,17 @@ pub fn day(known: Ledger, date: Date) -> Text {
   }
 
   report
+}
+
+// These can only be in a ledger that an earlier version wrote.
+fn later_breaks(known: Ledger, closing: Closing) -> Text {
+  var lines = ""
+  for name, exchange in known.exchanges {
+    if exchange.is_unbroken(closing.day) or closing.was_broken(name) { continue }
+    lines.add("{name}'s run has since been broken by retire or renumber\n")
+  }
+
+  lines
 }
 
 fn totals_table(totals: [Total]) -> Text {
