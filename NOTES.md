@@ -3,7 +3,8 @@
 ## Open questions
 - **What does a usage file look like?** SPEC.md gives no format. We use a header line and then one line for each record, and never look inside a record.
 - **Is a run that ends exactly at midnight "past midnight"?** We say no: the day waits for the file that covers midnight itself, since only that one shows that no number was skipped. An exchange that sends one file a day therefore holds each day up until the next one's file.
-- **Which day gets a file that spans midnight?** The day in which its period starts, whole.
+- **Which day gets a file that spans midnight?** The day in which its period starts, whole. So a day that lies inside one long file closes unbroken, with no files of its own.
+- **How far back may an exchange's first file reach?** We say 24 hours before it entered service. One that starts earlier probably comes from a clock that wasn't set, so it's held for a person.
 - **Is an exchange's downtime a gap?** We say yes. When the counter restarts and some time is uncovered, nothing shows whether files were lost in it, so it takes a file or a waiver.
 - **What if a file covers time that's already covered, with other records?** It may be a correction or a fault, and billing both would charge calls twice. The first one stands, and the second is held for a person.
 - **Can a retired exchange come back, or a counter's first number change, once days have closed on the old terms?** Not if that would break its run on a day that closed without a waiver for it, since a closed day can't be waived. Files that don't fit the old terms are then held. To allow it, an exchange would need a history of terms, each with its own start.
@@ -23,9 +24,9 @@
 - A hole leaves the list once every day that it breaks is waived. A number that's skipped exactly at midnight breaks the earlier day.
 - A lower number after missing time is listed as a gap across the wrap if the files in between would fit at twice their neighbors' pace, and otherwise as a restart.
 - A file with the same period and records as an accepted one is a resend, even under another number.
-- A file is held if it overlaps an accepted one, its exchange isn't enrolled or wasn't in service, its number is out of range, its period ends over an hour in the future, or it can't be read. A held file doesn't keep a day open, but any hole that it leaves does.
+- A file is held if it overlaps an accepted one, its exchange isn't enrolled or wasn't in service, its number is out of range, its period ends over an hour in the future or starts over 24 hours before its exchange entered service, or it can't be read. A held file doesn't keep a day open, but any hole that it leaves does.
 - A file is also held unless its header is at most 1,024 bytes and has each field once, its times are whole seconds in RFC 3339, its period isn't empty, its count is exact and its last line is ended. Other fields in the header are ignored.
-- A file that spans the start of the first billing day is an adjustment to the day before.
+- A file that spans the start of the first billing day is an adjustment to the day in which it starts.
 - Only regular files directly in the inbox are taken. A name that begins with a dot, or ends in ~, .part, .filepart or .tmp, is left alone.
 - Linux only reports an open writer to root or the file's owner, on a local disk. Otherwise the settle time and the record count are the only guards against an unfinished delivery.
 - A delivered name is recorded with _ in place of any byte but a letter, a digit, . or -, and is cut to 200 bytes.

@@ -17,6 +17,10 @@ import ./usage { Usage, UsageFile }
 // claimed to run until 2099 would hide every gap, and shut out every real file, until then.
 const max_clock_lead = 3600
 
+// How long before its exchange entered service a file may start, in seconds. It's billed in the day
+// that it starts in, so a clock that was still at 1970 would send real calls there.
+const max_head_start = 86_400
+
 pub type Ledger {
   pub readonly calendar: Calendar,
   pub readonly exchanges: Map<Text, Exchange> = Map(),
@@ -223,13 +227,14 @@ pub fn Ledger.judge(self, found: Usage, now: Second) -> Outcome {
       file.period == found.file.period and file.digest == found.file.digest
     })
 
-  // Whether a number has been used before plays no part in accepting a file. The hour is written
-  // out so that a slip in `max_clock_lead` can't change this claim too.
+  // Whether a number has been used before plays no part in accepting a file. The hour and the day
+  // are written out so that a slip in a constant can't change this claim too.
   claim (result is :accepted(_))
     == (@is_new_period(found)
       and @exchanges.get(found.exchange) is some(exchange)
       and exchange.counter.first <= found.file.number <= exchange.counter.last
       and exchange.since < found.file.period.to <= now + 3600
+      and exchange.since - 24 * 3600 <= found.file.period.from
       and if exchange.until is some(end) { found.file.period.from < end })
   claim if result is :accepted(accepted) {
     accepted.usage == found and accepted.is_late == (found.file.period.from < @open_from)
@@ -252,6 +257,10 @@ pub fn Ledger.judge(self, found: Usage, now: Second) -> Outcome {
 
   if period.to <= exchange.since or (exchange.until is some(end) and end <= period.from) {
     return :held("{found.exchange} wasn't in service then")
+  }
+
+  if period.from < exchange.since - max_head_start {
+    return :held("its period starts over 24 hours before {found.exchange} entered service")
   }
 
   if period.to > now + max_clock_lead { return :held("its period ends in the future") }

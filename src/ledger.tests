@@ -68,6 +68,14 @@ test "a file that doesn't fit is held, and takes no place in the sequence" {
   expect ledger.send("A", 2, 2, 101) == "1970-01-02"
 }
 
+test "a file may start up to 24 hours before its exchange enters service" {
+  var ledger = ledger_with([])
+  ledger.enroll_from("A", 30)
+  early = Usage { exchange: "A", file: sample_file(1, at(6) - 1, at(31)) }
+  expect ledger.judge(early, at(100)) is :held(_)
+  expect ledger.send("A", 1, 6, 31) == "1970-01-02"
+}
+
 test "an event that would bill a file twice is refused" {
   var ledger = ledger_with(["A"])
   _ = ledger.send("A", 1, 0, 1)

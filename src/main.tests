@@ -302,6 +302,17 @@ test "a day's report names the runs that an earlier version broke after it close
   })
 }
 
+test "a first file that reaches back to 1970 is held, and closes no day" with scenarios {
+  with_tool(() => {
+    set_up(["A"])
+    deliver("a", usage_text("A", 1, 0, 50).replace("from=2026-03-01", "from=1970-01-01"))
+    expect intake("once")
+      == "#1 a: held, because its period starts over 24 hours before A entered service\n"
+    expect files_in("adjustments").is_empty() and files_in("closed").is_empty()
+    expect hole_kinds() == ["awaited"]
+  })
+}
+
 test "a counter's range can be corrected" with scenarios {
   with_tool(() => {
     set_up(["A"])
