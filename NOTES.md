@@ -32,5 +32,5 @@
 - A delivered name is recorded with _ in place of any byte but a letter, a digit, . or -, and is cut to 200 bytes.
 - An exchange can't enter service in a closed day, or retire before its latest file ends. Retiring it again moves the time. `renumber` has to keep every number that's been accepted in range. Neither may break its run on a day that closed without a waiver for it.
 - A ledger from before that rule is still read, and `day` names any run that was broken after the day closed.
-- The time zone is fixed at `init`, and its rules are those built into the program.
+- The time zone is fixed at `init`, and its rules are those built into the program. If a new version changes them, closed days keep their bounds.
 - The program stops, rather than guess, if the ledger is damaged or a name that it needs is taken.

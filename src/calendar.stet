@@ -19,6 +19,10 @@ pub fn Calendar.start_of(self, day: Date) -> Second? {
 
 pub fn Calendar.end_of(self, day: Date) -> Second? { @start_of(try day.plus_days(1)) }
 
+pub fn Calendar.has_ended(self, day: Date, second: Second) -> Bool {
+  @end_of(day) is some(end) and end <= second
+}
+
 pub fn Calendar.day_of(self, second: Second) -> Date {
   moment = Moment.from_seconds(second)
   shown = @zone.to_local(moment).date
@@ -30,4 +34,8 @@ pub fn Calendar.day_of(self, second: Second) -> Date {
 
 pub fn day_after(day: Date) -> Date {
   day.plus_days(1) else panic("billing days end before the calendar does")
+}
+
+pub fn day_before(day: Date) -> Date {
+  day.plus_days(-1) else panic("billing days begin after the calendar does")
 }

@@ -47,7 +47,17 @@ pub type Ledger {
   }
 
   // So a file that starts in a closed day is late.
-  claim every closing in @closings { closing.day.to <= @open_from }
+  claim every closing in @closings {
+    closing.day.to <= @open_from and closing.day.date < @open_day
+  }
+
+  // No date is closed twice, and no second is in two closed days.
+  claim every later in 0..@closings.size {
+    every earlier in 0..later {
+      @closings[earlier].day.date < @closings[later].day.date
+        and @closings[earlier].day.to <= @closings[later].day.from
+    }
+  }
 
   claim every closing in @closings {
     every total in closing.totals { @exchanges.has(total.exchange) }
@@ -165,6 +175,45 @@ pub fn Ledger.open_days(self, now: Second) -> List<Day> {
   @open_day.through(@calendar.day_of(now)).map(date => @day(date))
 }
 
+// A closed day has the bounds that it was closed with, even if the zone's rules have changed since.
+// Any later second is in the first open day that hasn't ended by then.
+pub spec fn Ledger.is_in_day(self, second: Second, date: Date) -> Bool {
+  if second < @open_from {
+    date < @open_day and every closing in @closings {
+      (closing.day.date == date) == (closing.day.from <= second < closing.day.to)
+    }
+  } else {
+    @open_day <= date and not @calendar.has_ended(date, second) and every earlier: Date {
+      if @open_day <= earlier < date { @calendar.has_ended(earlier, second) }
+    }
+  }
+}
+
+fn Ledger.day_of(self, second: Second) -> Date {
+  claim @is_in_day(second, result)
+
+  if second < @open_from {
+    if @closings.last_where(closed => closed.day.from <= second < closed.day.to) is some(closing) {
+      return closing.day.date
+    }
+
+    first_day = @closings.first()?.day.date else @open_day
+    shown = @calendar.day_of(second)
+    return if shown < first_day { shown } else { calendar.day_before(first_day) }
+  }
+
+  var date = @open_day
+  while @calendar.has_ended(date, second) {
+    invariant @open_day <= date and every earlier: Date {
+      if @open_day <= earlier < date { @calendar.has_ended(earlier, second) }
+    }
+
+    date = calendar.day_after(date)
+  }
+
+  date
+}
+
 pub fn Ledger.totals(self, day: Day) -> List<Total> {
   claim every total in result { @exchanges.has(total.exchange) }
   claim every name, exchange in @exchanges {
@@ -237,7 +286,9 @@ pub fn Ledger.judge(self, found: Usage, now: Second) -> Outcome {
       and exchange.since - 24 * 3600 <= found.file.period.from
       and if exchange.until is some(end) { found.file.period.from < end })
   claim if result is :accepted(accepted) {
-    accepted.usage == found and accepted.is_late == (found.file.period.from < @open_from)
+    accepted.usage == found
+      and accepted.is_late == (found.file.period.from < @open_from)
+      and @is_in_day(found.file.period.from, accepted.day)
   }
 
   UsageFile { number, period, digest, .. } = found.file
@@ -265,7 +316,7 @@ pub fn Ledger.judge(self, found: Usage, now: Second) -> Outcome {
 
   if period.to > now + max_clock_lead { return :held("its period ends in the future") }
 
-  day = @calendar.day_of(period.from)
+  day = @day_of(period.from)
   :accepted(Accepted { usage: found, day, is_late: period.from < @open_from })
 }
 

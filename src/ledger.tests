@@ -247,3 +247,22 @@ test "a new range can't turn a closed day's wrap into a skipped number" {
   expect ledger.renumber_as("A", 0, 9) fails :breaks_closed
   expect ledger.renumber_as("A", 1, 99) succeeds
 }
+
+test "a closed day keeps its files and gains none, though the zone's rules move its midnight" {
+  var ledger = ledger_with(["A"])
+  ledger.waive_at(24, "A", "1970-01-02")
+  midnight = each(23, 25)  // This is where an earlier version's rules had it.
+  day = Day { date: ledger.open_day, from: at(0), to: at(midnight) }
+  ledger.apply(:closed(Closing { day, totals: ledger.totals(day) }))
+  expect ledger.send("A", 1, midnight - 1, midnight) == "adjusts 1970-01-02"
+  expect ledger.send("A", 2, midnight, midnight + 1) == "1970-01-03"
+}
+
+test "the first day keeps its start, though the zone's rules move that midnight" {
+  midnight = each(-1, 1)
+  var ledger =
+    Ledger.new(Opening { zone: "UTC", first_day: date("1970-01-02"), from: at(midnight) })
+  ledger.enroll_from("A", midnight)
+  (from, fate) = each((midnight - 1, "adjusts 1970-01-01"), (midnight, "1970-01-02"))
+  expect ledger.send("A", 1, from, 5) == fate
+}
