@@ -70,9 +70,7 @@ pub fn Exchange.count_links(self, link: Link) -> Size {
 
 // A file counts in the day that its period starts in.
 pub fn Exchange.files_of(self, day: Day) -> [UsageFile] {
-  claim every file in @sequence.files {
-    result.has(file) == (day.from <= file.period.from < day.to)
-  }
+  claim result == @sequence.files.filter(file => day.from <= file.period.from < day.to)
 
   files = @sequence.files
   first = files.partition_point(file => file.period.from < day.from)

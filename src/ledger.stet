@@ -154,6 +154,16 @@ spec fn shows_break(totals: [Total], name: Str) -> Bool {
   any total in totals { total.exchange == name and not total.is_unbroken }
 }
 
+// The totals give this exchange just these files and their records, in one row at most.
+spec fn adds_up(totals: [Total], name: Str, files: [UsageFile]) -> Bool {
+  rows = totals.count(total => total.exchange == name)
+  (rows == 1 or (rows == 0 and files.is_empty())) and every total in totals {
+    if total.exchange == name {
+      total.files == files.size and total.records == files.sum(file => file.records)
+    }
+  }
+}
+
 fn Ledger.exchange(self, name: Str) -> read Exchange {
   @exchanges.get(name) else fail Refusal.not_enrolled
 }
@@ -220,6 +230,8 @@ pub fn Ledger.totals(self, day: Day) -> List<Total> {
     exchange.runs_past_midnight(day) != shows_break(result, name)
   }
 
+  claim every name, exchange in @exchanges { adds_up(result, name, exchange.files_of(day)) }
+
   var totals = List<Total>()
   for name, exchange in @exchanges {
     invariant every total in totals {
@@ -228,6 +240,10 @@ pub fn Ledger.totals(self, day: Day) -> List<Total> {
 
     invariant every done, known in @exchanges {
       _rest.has(done) or known.runs_past_midnight(day) != shows_break(totals, done)
+    }
+
+    invariant every done, known in @exchanges {
+      _rest.has(done) or adds_up(totals, done, known.files_of(day))
     }
 
     files = exchange.files_of(day)
