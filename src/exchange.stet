@@ -1,7 +1,7 @@
 // What one exchange owes for a billing day, and what it has delivered.
 import time { Date }
 import ./calendar { Day }
-import ./events { Waiver }
+import ./events { Accepted, Waiver }
 import ./holes { Hole }
 import ./runs { Counter, Link, is_unbroken_run }
 import ./sequence { Sequence }
@@ -14,6 +14,8 @@ pub data Exchange {
   until: Second? = none,
   sequence: Sequence,
   waivers: Map<Date, Waiver> = Map(),
+  // What was decided of each of its files, which says the folder that it was handed on to.
+  accepted: ProofOnly<List<Accepted>> = proof_only([]),
 }
 
 // Returns the time that the exchange's run has to cover, or none if it wasn't in service that day.
@@ -76,4 +78,9 @@ pub fn Exchange.files_of(self, day: Day) -> [UsageFile] {
   first = files.partition_point(file => file.period.from < day.from)
   end = files.partition_point(file => file.period.from < day.to)
   files[first..end]
+}
+
+// Returns the files that were handed on for that day, and not for an adjustment to it.
+pub spec fn Exchange.billed_in(self, date: Date) -> [UsageFile] {
+  @accepted.filter(entry => entry.day == date and not entry.is_late).map(entry => entry.usage.file)
 }

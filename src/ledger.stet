@@ -1,6 +1,8 @@
 // All that's known about the exchanges, their files and the billing days. It uses no ports. A new
 // event goes through `admit`, which refuses any that would break a rule. One that's on record goes
 // straight to `apply`, which has to take all that any version of this program has admitted.
+part proofs/ledger
+
 import time { Date }
 import ./calendar { Calendar, Day }
 import ./events {
@@ -88,6 +90,21 @@ pub type Ledger {
     if (old self).closings_stand() { @closings_stand() }
   }
 
+  // An exchange's sequence has just the files that were accepted for it, once each.
+  claim every _, exchange in @exchanges {
+    is_permutation(exchange.sequence.files, exchange.accepted.map(entry => entry.usage.file))
+      and every entry in exchange.accepted {
+        if entry.is_late { entry.usage.file.period.from < @open_from }
+      }
+  }
+
+  // A closed day's totals are those of exactly the files that were ever handed on for it.
+  claim every pub method except [apply] {
+    if (old self).days_are_right() {
+      @days_are_right() and if (old self).totals_are_right() { @totals_are_right() }
+    }
+  }
+
 pub table Refusal  | message: Str {
   unknown_zone     | "that isn't a time zone's name, such as Europe/London or UTC"
   out_of_range     | "that day is too far in the past or the future"
@@ -112,7 +129,9 @@ pub fn opening(zone: Str, first_day: Date) -> Opening {
 }
 
 pub fn Ledger.new(start: Opening) -> Ledger {
-  claim if succeeds { result.closings_stand() }
+  claim if succeeds {
+    result.closings_stand() and result.days_are_right() and result.totals_are_right()
+  }
 
   days = Calendar.of_zone(start.zone) else fail Refusal.unknown_zone
   Ledger { calendar: days, open_day: start.first_day, open_from: start.from }
@@ -152,6 +171,20 @@ spec fn stands(closing: Closing, name: Str, exchange: Exchange) -> Bool {
 
 spec fn shows_break(totals: [Total], name: Str) -> Bool {
   any total in totals { total.exchange == name and not total.is_unbroken }
+}
+
+pub spec fn Ledger.days_are_right(self) -> Bool {
+  every _, exchange in @exchanges {
+    every entry in exchange.accepted { @is_in_day(entry.usage.file.period.from, entry.day) }
+  }
+}
+
+pub spec fn Ledger.totals_are_right(self) -> Bool {
+  every closing in @closings {
+    every name, exchange in @exchanges {
+      adds_up(closing.totals, name, exchange.billed_in(closing.day.date))
+    }
+  }
 }
 
 // The totals give this exchange just these files and their records, in one row at most.
@@ -346,7 +379,11 @@ pub fn Ledger.admit(edit self, event: Event) {
       @check_closed_days(name, Exchange { ..@exchange(name), counter })
     :retired(Retirement { exchange: name, until }) =>
       @check_closed_days(name, Exchange { ..@exchange(name), until })
-    :enrolled(_) | :arrived(_) | :waived(_) | :closed(_) => {}
+    :arrived(arrival) => if arrival.outcome is :accepted(accepted) {
+      if accepted.day != @day_of(accepted.usage.file.period.from) { fail Refusal.out_of_turn }
+    }
+    :closed(closing) => if closing.day != @day(@open_day) { fail Refusal.out_of_turn }
+    :enrolled(_) | :waived(_) => {}
   }
 
   spec before = self
@@ -355,6 +392,14 @@ pub fn Ledger.admit(edit self, event: Event) {
     runs.keeps_runs(earlier.sequence, @exchanges[name].sequence)
   } by {
     runs.more_files_break_no_run(earlier.sequence, @exchanges[name].sequence)
+  }
+
+  proof if before.days_are_right() {
+    if event is :closed(closing) {
+      closing_keeps_books(before, closing, self)
+    } else {
+      open_day_keeps_books(before, event, self)
+    }
   }
 }
 
@@ -395,21 +440,27 @@ spec fn changes_only_by(event: Event, name: Str, before: Exchange, after: Exchan
     before.counter
   }
 
+  accepted = if accepted_for(event, name) is some(own) {
+    before.accepted + [own]
+  } else {
+    before.accepted
+  }
+
   after.since == before.since
+    and after.accepted == accepted
     and after.until == until
     and after.counter == counter
     and (every date, waiver in before.waivers { after.waivers.get(date) == waiver })
     and every file: UsageFile {
       after.sequence.files.has(file)
-        == (before.sequence.files.has(file) or accepts(event, name, file))
+        == (before.sequence.files.has(file) or accepted_for(event, name)?.usage.file == file)
     }
 }
 
-spec fn accepts(event: Event, name: Str, file: UsageFile) -> Bool {
-  event is :arrived(arrival)
-    and arrival.outcome is :accepted(accepted)
-    and accepted.usage.exchange == name
-    and accepted.usage.file == file
+spec fn accepted_for(event: Event, name: Str) -> Accepted? {
+  :arrived(arrival) = event else return none
+  :accepted(accepted) = arrival.outcome else return none
+  if accepted.usage.exchange == name { accepted } else { none }
 }
 
 pub fn Ledger.apply(edit self, event: Event) {
@@ -501,6 +552,7 @@ fn Ledger.accept(edit self, accepted: Accepted) {
   if accepted.is_late != (file.period.from < @open_from) { fail Refusal.out_of_turn }
   edit exchange = @exchanges.get(accepted.usage.exchange) else fail Refusal.not_enrolled
   if not exchange.sequence.add(file) { fail Refusal.covered_already }
+  exchange.accepted = proof_only(exchange.accepted + [accepted])
   if accepted.is_late { @adjustments.push(accepted) }
 }
 

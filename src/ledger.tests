@@ -266,3 +266,24 @@ test "the first day keeps its start, though the zone's rules move that midnight"
   (from, fate) = each((midnight - 1, "adjusts 1970-01-01"), (midnight, "1970-01-02"))
   expect ledger.send("A", 1, from, 5) == fate
 }
+
+test "a file isn't recorded for another day, or on the wrong side of a closing" {
+  var ledger = ledger_with(["A"])
+  found = Usage { exchange: "A", file: sample_file(1, at(0), at(25)) }
+  (day, is_late) = each(("1970-01-01", false), ("1970-01-03", false), ("1970-01-02", true))
+  outcome = Outcome.accepted(Accepted { usage: found, day: date(day), is_late })
+  expect ledger.admit(:arrived(Arrival { serial: 1, name: "file", outcome })) fails :out_of_turn
+}
+
+test "a day isn't closed with other bounds or totals" {
+  var ledger = ledger_with(["A"])
+  _ = ledger.send("A", 1, 0, 50)
+  Closing { day, totals } = ledger.closing(at(24)) else panic("the day is ready")
+  wrong = each(
+    Closing { day, totals: [] },
+    Closing { day: Day { ..day, date: date("1970-01-03") }, totals },
+    Closing { day: Day { ..day, from: day.from - 1 }, totals },
+    Closing { day: Day { ..day, to: day.to + 1 }, totals },
+  )
+  expect ledger.admit(:closed(wrong)) fails :out_of_turn
+}
