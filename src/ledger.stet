@@ -304,6 +304,10 @@ pub fn Ledger.closing(self, now: Second) -> Closing? {
     (result is not none) == (day.to <= now and not @exchanges.is_empty() and @is_accounted_for(day))
   }
 
+  claim if succeeds and result is some(closing) {
+    closing.day == @day(@open_day) and closing.totals == @totals(closing.day)
+  }
+
   day = @day(@open_day)
   if now < day.to or @exchanges.is_empty() or not @can_close(day) { return none }
   Closing { day, totals: @totals(day) }

@@ -85,3 +85,18 @@ proof fn same_files(exchange: Exchange, day: Day) {
 
   claim is_permutation(exchange.files_of(day), exchange.billed_in(day.date))
 }
+
+// What the ledger itself has decided is never refused.
+pub fn admits_own_judgment(take known: Ledger, found: Usage, now: Second, name: Str) {
+  claim succeeds
+
+  outcome = known.judge(found, now)
+  known.admit(:arrived(Arrival { serial: known.arrivals + 1, name, outcome }))
+}
+
+pub fn admits_own_closing(take known: Ledger, now: Second) {
+  claim succeeds
+
+  offered = known.closing(now) catch _ { none }
+  if offered is some(closing) { known.admit(:closed(closing)) }
+}
