@@ -18,10 +18,18 @@ fn Ledger.enroll_from(edit self, exchange: Str, hour: Int) {
   }))
 }
 
-// Judges a file at hour 100, records it, and says what became of it.
-fn Ledger.send(edit self, exchange: Str, number: Int, from: Int, to: Int, records: u8 = 1) -> Text {
+// Judges a file, records it, and says what became of it.
+fn Ledger.send(
+  edit self,
+  exchange: Str,
+  number: Int,
+  from: Int,
+  to: Int,
+  records: u8 = 1,
+  now: Int = 100,
+) -> Text {
   found = Usage { exchange, file: sample_file(number, at(from), at(to), records) }
-  outcome = @judge(found, at(100))
+  outcome = @judge(found, at(now))
   @admit(:arrived(Arrival { serial: @arrivals + 1, name: "file", outcome }))
   match outcome {
     :accepted(accepted) => if accepted.is_late {
@@ -286,4 +294,13 @@ test "a day isn't closed with other bounds or totals" {
     Closing { day: Day { ..day, to: day.to + 1 }, totals },
   )
   expect ledger.admit(:closed(wrong)) fails :out_of_turn
+}
+
+test "a date that the zone left out closes with no files" {
+  var ledger = Ledger.new(opening("Pacific/Apia", date("2011-12-29")))
+  start = ledger.open_from / 3600 - 24
+  ledger.enroll_from("A", start)
+  expect ledger.send("A", 1, start, start + 24, now: start + 50) == "2011-12-29"
+  expect ledger.send("A", 2, start + 24, start + 49, now: start + 50) == "2011-12-31"
+  expect ledger.close_at(start + 50) == "2011-12-29 A=1, 2011-12-30 A=0, 2011-12-31 A=1"
 }

@@ -1,45 +1,94 @@
-// Compares the ledger with a slow, plain model of the rules. Time goes in shifts, of which a day
-// has three, from the start of 1970. Counters run from 1 to 3, so they wrap all the time.
+// Compares the ledger with a slow, plain model of the rules. Time goes in slots, of which a day has
+// four: its first second, its morning, its afternoon and its last second. Slot 0 begins the first
+// billing day. Counters only run up to 3 or 4, so they wrap all the time.
 import time { Date }
-import ./events { Arrival, Enrollment, Waiver }
+import ./events { Arrival, Enrollment, Event, Renumbering, Retirement, Waiver }
 import ./ledger { Ledger }
 import ./runs { Counter }
 import ./samples { date, sample_file }
+import ./times
 import ./usage { Usage }
 
-const shift_seconds = 8 * 3600
-const days = 6
+// These are written out so that the model doesn't share the calendar's mistakes. Santiago's second
+// day has no midnight, and St John's has two.
+table Place | zone: Str          | first_day: Str | begins: Str            | second_day_hours: Int {
+  utc       | "UTC"              | "1970-01-03"   | "1970-01-03T00:00:00Z" | 24
+  kathmandu | "Asia/Kathmandu"   | "2026-12-30"   | "2026-12-29T18:15:00Z" | 24
+  london    | "Europe/London"    | "2026-03-28"   | "2026-03-28T00:00:00Z" | 23
+  new_york  | "America/New_York" | "2026-10-31"   | "2026-10-31T04:00:00Z" | 25
+  santiago  | "America/Santiago" | "2026-09-05"   | "2026-09-05T04:00:00Z" | 23
+  st_johns  | "America/St_Johns" | "2006-10-28"   | "2006-10-28T02:30:00Z" | 25
+}
 
-// Late enough that no file is from the future.
-const now = 1000 * shift_seconds
+// Returns the second at which a slot begins.
+fn Place.second(self, slot: Int) -> Int {
+  day = (slot + 1).floor_div(4)
+  start = times.parse(@begins) else panic("that's a time")
+  midnight = start + 3600 * (24 * day + if day > 1 { @second_day_hours - 24 } else { 0 })
+  midnight + [0, 1, 12 * 3600, -1][slot.floor_mod(4)]
+}
+
+fn Place.date(self, day: Int) -> Date {
+  date(@first_day).plus_days(day) else panic("that's a date")
+}
 
 type Name = a | b
 type Small = Int where 1 <= it <= 3
-type Shift = Int where 0 <= it < 3 * days
+type Number = Int where 0 <= it <= 4
+type Length = Int where 1 <= it <= 6
+type Offset = Int where -8 <= it <= 24  // This counts slots from the start of the first open day.
+type Nearby = Int where -4 <= it <= 8
 
-data Sent { name: Name, number: Small, from: Size, shifts: Small, records: Small }
-
-type Step =
-  | send(Name, number: Small, from: Shift, shifts: Small, records: Small)
-  | send_next(Name, shifts: Small)  // Random files alone would seldom make a run.
-  | resend(which: u8)
-  | waive(Name, days_ahead: Small)
-
-data Model {
-  accepted: List<Sent> = [],
-  waivers: List<(Name, Int)> = [],
-  closed: List<Int> = [],  // Each closed day's count of records.
+table Numbering | first: Int | last: Int {
+  usual         | 1          | 3
+  from_zero     | 0          | 3
+  from_two      | 2          | 4
+  to_four       | 1          | 4
 }
 
-fn Model.file_at(self, name: Name, shift: Int) -> Sent? {
-  @accepted.first_where(sent => sent.name == name and sent.from <= shift < sent.from + sent.shifts)
+type Step =
+  | send(Name, Number, from: Offset, Length, records: Small)
+  | send_next(Name, Length)  // Random files alone would seldom make a run,
+  | send_day(Name, Length)   // and this sends as many as it takes to get past midnight.
+  | resend(which: u8, Number)
+  | waive(Name, Nearby)
+  | enroll(Name, Numbering, since: Nearby)
+  | retire(Name, until: Nearby)
+  | renumber(Name, Numbering)
+  | wait(Length)
+
+data Sent { name: Name, number: Number, from: Int, to: Int, records: Small }
+data Terms { range: Numbering, since: Int, until: Int? = none }
+data Row { name: Text, files: Int, records: Int, is_unbroken: Bool, is_waived: Bool }
+
+data Model {
+  place: Place,
+  now: Int,
+  terms: Map<Name, Terms> = Map(),
+  accepted: List<Sent> = [],
+  waivers: List<(Name, Int)> = [],
+  closed: List<List<Row>> = [],
+}
+
+fn Model.open_from(self) -> Int { 4 * @closed.size }
+
+fn Model.file_at(self, name: Name, slot: Int) -> Sent? {
+  @accepted.first_where(sent => sent.name == name and sent.from <= slot < sent.to)
+}
+
+fn Model.serves(self, name: Name, slot: Int) -> Bool {
+  @terms.get(name) is some(terms) and terms.since <= slot < (terms.until else (slot + 1))
 }
 
 fn Model.is_unbroken(self, name: Name, day: Int) -> Bool {
-  for shift in (3 * day)..(3 * day + 3) {
-    this = @file_at(name, shift) else return false
-    next = @file_at(name, shift + 1) else return false
-    if next != this and next.number != this.number + 1 and next.number != 1 { return false }
+  for slot in (4 * day)..(4 * day + 4) {
+    if not @serves(name, slot) { continue }
+    this = @file_at(name, slot) else return false
+    if not @serves(name, slot + 1) { continue }
+    next = @file_at(name, slot + 1) else return false
+    if next != this and next.number != this.number + 1 and next.number != @terms[name].range.first {
+      return false
+    }
   }
 
   true
@@ -50,89 +99,199 @@ fn Model.blocks(self, name: Name, day: Int) -> Bool {
 }
 
 fn Model.receive(edit self, sent: Sent) -> Text {
+  terms = @terms.get(sent.name) else return "held"
   if @accepted.any(earlier => Sent { ..earlier, number: sent.number } == sent) { return "resent" }
-  for shift in sent.from..(sent.from + sent.shifts) {
-    if @file_at(sent.name, shift) is not none { return "held" }
+  for slot in sent.from..sent.to {
+    if @file_at(sent.name, slot) is not none { return "held" }
   }
+
+  if not (terms.range.first <= sent.number <= terms.range.last) { return "held" }
+  if sent.to <= terms.since or (terms.until is some(end) and end <= sent.from) { return "held" }
+  if @place.second(terms.since) - @place.second(sent.from) > 24 * 3600 { return "held" }
+  if @place.second(sent.to) - @place.second(@now) > 3600 { return "held" }
 
   @accepted.push(sent)
-  day = sent.from / 3
-  if day < @closed.size { "adjusts {day}" } else { "billed in {day}" }
+  day = @place.date(sent.from.floor_div(4))
+  if sent.from < @open_from() { "adjusts {day}" } else { "billed in {day}" }
 }
 
-fn Model.close_days(edit self) {
-  while not Name.all.any(name => @blocks(name, @closed.size)) {
-    day = @closed.size
-    @closed.push(@accepted.filter(sent => sent.from / 3 == day).sum(sent => sent.records))
-  }
-}
-
-fn Model.next_file(self, name: Name, shifts: Small) -> Sent {
-  var from: Size = 3 * @closed.size
-  while @file_at(name, from) is not none { from += 1 }
-  number = if @file_at(name, from - 1) is some(before) { before.number % 3 + 1 } else { 1 }
-  Sent { name, number, from, shifts, records: shifts }
-}
-
-fn date_of(day: Int) -> Date {
-  date("1970-01-01").plus_days(day) else panic("that's a date")
-}
-
-fn receive(edit real: Ledger, sent: Sent) -> Text {
-  (from, to) = (sent.from * shift_seconds, (sent.from + sent.shifts) * shift_seconds)
-  file = sample_file(sent.number, from, to, u8(sent.records))
-  outcome = real.judge(Usage { exchange: sent.name.name, file }, now)
-  real.admit(:arrived(Arrival { serial: real.arrivals + 1, name: "file", outcome }))
-  match outcome {
-    :accepted(accepted) =>
-      "{if accepted.is_late { "adjusts" } else { "billed in" }} {accepted.day.day_number()}"
-    :resent(_) => "resent"
-    :held(_) => "held"
-  }
-}
-
-fn waive(edit real: Ledger, name: Name, day: Int) -> Bool {
-  waiver = Waiver { exchange: name.name, day: date_of(day), by: "Ann", reason: "lost" }
-  real.check_waiver(waiver, now) catch _ { return false }
-  real.admit(:waived(waiver)) catch _ { return false }
+fn Model.waive(edit self, name: Name, day: Int) -> Bool {
+  if day < @closed.size or @now < 4 * day + 4 or not @blocks(name, day) { return false }
+  @waivers.push((name, day))
   true
 }
 
-fn take_step(edit real: Ledger, edit model: Model, step: Step) {
-  sent = match step {
-    :send(name, number, from, shifts, records) => Sent { name, number, from, shifts, records }
-    :send_next(name, shifts) => model.next_file(name, shifts)
-    :resend(which) => copy (model.accepted.get(Int(which) % (model.accepted.size + 1)) else return)
-    :waive(name, days_ahead) => {
-      day = model.closed.size + days_ahead - 1
-      expect waive(edit real, name, day) == model.blocks(name, day)
-      if model.blocks(name, day) { model.waivers.push((name, day)) }
-      return
-    }
-  }
-
-  expect receive(edit real, sent) == model.receive(sent)
+fn Model.enroll(edit self, name: Name, terms: Terms) -> Bool {
+  if @terms.has(name) or terms.since < @open_from() { return false }
+  @terms[name] = terms
+  true
 }
 
-test "the ledger agrees with the model" (steps: List<Step>) {
-  var real = Ledger.new(ledger.opening("UTC", date_of(0))), model = Model {}
-  for name in Name.all {
-    counter = Counter { first: 1, last: 3 }
-    real.admit(:enrolled(Enrollment { exchange: name.name, counter, since: 0 }))
+fn Model.retire(edit self, name: Name, until: Int) -> Bool {
+  terms = @terms.get(name) else return false
+  if until < terms.since or @accepted.any(sent => sent.name == name and until < sent.to) {
+    return false
   }
 
-  for step in steps.first_items(100) {
-    take_step(edit real, edit model, step)
-    model.close_days()
-    while real.closing(now) is some(closing) { real.admit(:closed(closing)) }
-    expect real.closings.map(closing => closing.totals.sum(total => total.records)) == model.closed
+  @change_terms(name, Terms { ..terms, until })
+}
 
-    // Whoever holds a day up is asked for something, and nobody else is.
-    for day in model.closed.size..(model.closed.size + 3) {
-      for name in Name.all {
-        requested = real.exchanges[name.name].holes_to_request([real.day(date_of(day))], now)
-        expect requested.is_empty() != model.blocks(name, day)
+fn Model.renumber(edit self, name: Name, range: Numbering) -> Bool {
+  terms = @terms.get(name) else return false
+  @accepted.all(sent => sent.name != name or range.first <= sent.number <= range.last)
+    and @change_terms(name, Terms { ..terms, range })
+}
+
+// Takes the change back if a closed day would have a gap that its totals don't explain.
+fn Model.change_terms(edit self, name: Name, terms: Terms) -> Bool {
+  before = replace(edit @terms[name], terms)
+  for day in 0..@closed.size {
+    if @is_unbroken(name, day) { continue }
+    if @closed[day].any(row => row.name == name.name and row.is_waived) { continue }
+    @terms[name] = before
+    return false
+  }
+
+  true
+}
+
+fn Model.close_days(edit self) {
+  while @open_from() + 4 <= @now and not Name.all.any(name => @blocks(name, @closed.size)) {
+    day = @closed.size
+    var rows = List<Row>()
+    for name, _ in @terms {
+      files = @accepted.filter(sent => sent.name == name and sent.from.floor_div(4) == day)
+      if files.is_empty() and not [0, 1, 2, 3].any(slot => @serves(name, 4 * day + slot)) {
+        continue
       }
+
+      (records, is_unbroken) = (files.sum(sent => sent.records), @is_unbroken(name, day))
+      rows.push(Row {
+        name: name.name,
+        files: files.size,
+        records,
+        is_unbroken,
+        is_waived: not is_unbroken,
+      })
     }
+
+    @closed.push(rows)
+  }
+}
+
+fn Model.next_file(self, name: Name, length: Length) -> Sent? {
+  terms = try @terms.get(name)
+  var from = max(@open_from(), terms.since)
+  while @file_at(name, from) is not none { from += 1 }
+  previous = @file_at(name, from - 1)?.number else terms.range.last
+  number = if previous < terms.range.last { previous + 1 } else { terms.range.first }
+  Sent { name, number, from, to: from + length, records: number % 3 + 1 }
+}
+
+data Pair { real: Ledger, model: Model }
+
+fn Pair.now(self) -> Int { @model.place.second(@model.now) }
+
+fn Pair.admits(edit self, event: Event) -> Bool {
+  @real.admit(event) catch _ { return false }
+  true
+}
+
+fn Pair.waives(edit self, waiver: Waiver) -> Bool {
+  @real.check_waiver(waiver, @now()) catch _ { return false }
+  @admits(:waived(waiver))
+}
+
+fn Pair.send(edit self, sent: Sent) {
+  place = @model.place
+  file = sample_file(sent.number, place.second(sent.from), place.second(sent.to), u8(sent.records))
+  outcome = @real.judge(Usage { exchange: sent.name.name, file }, @now())
+  @real.admit(:arrived(Arrival { serial: @real.arrivals + 1, name: "file", outcome }))
+  fate: Text = match outcome {
+    :accepted(accepted) => "{if accepted.is_late { "adjusts" } else { "billed in" }} {accepted.day}"
+    :resent(_) => "resent"
+    :held(_) => "held"
+  }
+
+  expect fate == @model.receive(sent)
+}
+
+fn Pair.take_step(edit self, step: Step) {
+  (place, base) = (@model.place, @model.open_from())
+  match step {
+    :send(name, number, from, length, records) =>
+      @send(Sent { name, number, from: base + from, to: base + from + length, records })
+    :send_next(name, length) => if @model.next_file(name, length) is some(sent) { @send(sent) }
+    :send_day(name, length) => for _ in 0..5 {
+      if @model.next_file(name, length) is some(sent) and sent.from <= base + 4 { @send(sent) }
+    }
+    :resend(which, number) => {
+      sent = @model.accepted.get(Int(which) % (@model.accepted.size + 1)) else return
+      @send(Sent { ..sent, number })
+    }
+    :waive(name, offset) => {
+      day = (base + offset).floor_div(4)
+      waiver = Waiver { exchange: name.name, day: place.date(day), by: "Ann", reason: "lost" }
+      expect @waives(waiver) == @model.waive(name, day)
+    }
+    :enroll(name, range, offset) => {
+      counter = Counter { first: range.first, last: range.last }
+      enrollment = Enrollment { exchange: name.name, counter, since: place.second(base + offset) }
+      expect @admits(:enrolled(enrollment))
+        == @model.enroll(name, Terms { range, since: base + offset })
+    }
+    :retire(name, offset) => {
+      retirement = Retirement { exchange: name.name, until: place.second(base + offset) }
+      expect @admits(:retired(retirement)) == @model.retire(name, base + offset)
+    }
+    :renumber(name, range) => {
+      counter = Counter { first: range.first, last: range.last }
+      renumbering = Renumbering { exchange: name.name, counter }
+      expect @admits(:renumbered(renumbering)) == @model.renumber(name, range)
+    }
+    :wait(length) => @model.now += length
+  }
+}
+
+fn Pair.close_days(edit self) {
+  @model.close_days()
+  while @real.closing(@now()) is some(closing) { @real.admit(:closed(closing)) }
+  closed = @real.closings.map(closing => closing.totals.map(total => Row {
+    name: total.exchange,
+    files: total.files,
+    records: total.records,
+    is_unbroken: total.is_unbroken,
+    is_waived: total.waiver is not none,
+  }))
+
+  expect closed == @model.closed
+}
+
+// Whoever holds a day up is asked for something once it's over, and nobody else ever is.
+fn Pair.check_holes(self) {
+  for day in @model.closed.size..(@model.closed.size + 3) {
+    bounds = @real.day(@model.place.date(day))
+    for name, _ in @model.terms {
+      is_asked = not @real.exchanges[name.name].holes_to_request([bounds], @now()).is_empty()
+      if is_asked or 4 * day + 4 <= @model.now { expect is_asked == @model.blocks(name, day) }
+    }
+  }
+}
+
+// With a backlog, the clock is so far ahead that it holds nothing up.
+test "the ledger agrees with the model" (
+  place: Place,
+  has_backlog: Bool,
+  starts_with_b: Bool,
+  steps: List<Step>,
+) {
+  real = Ledger.new(ledger.opening(place.zone, place.date(0)))
+  var pair = Pair { real, model: Model { place, now: if has_backlog { 80 } else { 3 } } }
+  pair.take_step(:enroll(:a, :usual, 0))
+  if starts_with_b { pair.take_step(:enroll(:b, :usual, 0)) }
+  for step in steps.first_items(100) {
+    pair.take_step(step)
+    pair.close_days()
+    pair.check_holes()
   }
 }
