@@ -8,6 +8,7 @@
 - **Is an exchange's downtime a gap?** We say yes. When the counter restarts and some time is uncovered, nothing shows whether files were lost in it, so it takes a file or a waiver.
 - **What if a file covers time that's already covered, with other records?** It may be a correction or a fault, and billing both would charge calls twice. The first one stands, and the second is held for a person.
 - **Can a retired exchange come back, or a counter's first number change, once days have closed on the old terms?** Not if that would break its run on a day that closed without a waiver for it, since a closed day can't be waived. Files that don't fit the old terms are then held. To allow it, an exchange would need a history of terms, each with its own start.
+- **How long should a waived day wait for a file that never settles?** Until it settles or is removed, since a closing can't be undone.
 
 ## Rules that must always hold
 1. A resent file is never handed on twice, whatever it's called. No second of an exchange's time is billed twice.
@@ -21,6 +22,7 @@
 - Days close in order, so a hole holds up the days after it too. No day closes before its midnight by this machine's clock, or before any exchange is enrolled.
 - A file is handed on at once, even if there's a hole before it.
 - A waiver covers all of one exchange's holes on one day, and can't be withdrawn. It's refused unless that day is over, is still open, and has a broken run. The watcher acts on it within about five seconds.
+- A day that needs a waiver first waits for the files that are in the inbox when it becomes ready, and says so. Later files don't hold it up. `once` gives those files one more settle time, and then leaves the day open.
 - A hole leaves the list once every day that it breaks is waived. A number that's skipped exactly at midnight breaks the earlier day.
 - A lower number after missing time is listed as a gap across the wrap if the files in between would fit at twice their neighbors' pace, and otherwise as a restart.
 - A file with the same period and records as an accepted one is a resend, even under another number.

@@ -106,11 +106,12 @@ fn Handover.deliver(self, arrival: Arrival) {
   }
 }
 
-// Closes the earliest open day if it's ready, and returns whether it was.
-pub fn Handover.close_day(edit self) -> Bool {
+// Closes the earliest open day if it's ready and `may_close` agrees, and returns whether it did.
+pub fn Handover.close_day<E>(edit self, may_close: fn(Closing) -> Bool fails E) -> Bool {
   layout = @layout
   recorded = @log.record((known, now) => {
     closing = try known.closing(now)
+    if not may_close(closing) { return none }
     io.save(layout.draft(closing.day.date), reports.totals_json(closing))
     :closed(closing)
   })

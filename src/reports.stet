@@ -24,6 +24,10 @@ pub fn describe(event: Event) -> Text {
   }
 }
 
+pub fn waiting(date: Date, files: Size) -> Text {
+  "{date} is waiting for {files.with_noun("file", "files")} in the inbox to settle"
+}
+
 fn describe_outcome(arrival: Arrival) -> Text {
   match arrival.outcome {
     :accepted(accepted) => {

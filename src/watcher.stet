@@ -3,9 +3,11 @@ import file_watch
 import io
 import sockets
 import tasks
+import ./events { Waiver }
 import ./folders { Folders }
 import ./handover { Handover }
 import ./inbox { Inbox }
+import ./reports
 
 // inotify only tells us to look sooner. Every round lists the whole inbox, so a lost event or a
 // network disk delays a file by one interval at most. Waivers and midnight are noticed then too.
@@ -20,7 +22,12 @@ const grace = 30s
 
 pub type Mode = once | keep_watching
 
-type Watcher { work: Handover, arrivals: Inbox }
+// A day that's ready to close on these waivers waits for the files that were in the inbox when it
+// became ready, since any of them may be its own. Later files don't count, or a busy inbox would
+// keep it open for good.
+data Delay { waivers: List<Waiver>, names: Set<Text> }
+
+type Watcher { work: Handover, arrivals: Inbox, delay: Delay? = none }
 
 // A signal stops the work between two files, and then ends the program.
 pub fn run(layout: Folders, settle_time: Duration, mode: Mode) {
@@ -37,39 +44,66 @@ fn serve(layout: Folders, settle_time: Duration, mode: Mode) {
     arrivals: Inbox.new(layout.inbox(), settle_time),
   }
 
-  // What came while nobody was watching has to settle before any day closes, or a waived day would
-  // close without files that are already here.
+  // What came while nobody was watching has to settle before any day closes.
   if not watcher.arrivals.look().is_empty() { _ = tasks.sleep(settle_time) }
-  if mode is :once {
-    _ = watcher.round()
-    return
-  }
+  if mode is :once { return watcher.run_once(settle_time) }
 
-  var events = file_watch.watch_tree(layout.inbox(), [])
+  var notices = file_watch.watch_tree(layout.inbox(), [])
   while not tasks.is_canceled() {
-    interval = if watcher.round() == 0 { idle_interval } else { settling_interval }
+    interval = if watcher.round() { settling_interval } else { idle_interval }
     _ = tasks.sleep(shortest_interval)
-    changes = tasks.limit_waits(interval, () => events.next()) else []
+    changes = tasks.limit_waits(interval, () => notices.next()) else []
     if changes.any(change => change.kind is :watch_ended) {
-      events = file_watch.watch_tree(layout.inbox(), [])
+      notices = file_watch.watch_tree(layout.inbox(), [])
     }
   }
 }
 
+// Each day that's delayed gets one more settle time. If that's not enough it's left for a later
+// run.
+fn Watcher.run_once(edit self, settle_time: Duration) {
+  _ = @round()
+  while @delay?.waivers is some(waivers) and tasks.sleep(settle_time) is :woke {
+    _ = @round()
+    if @delay?.waivers == waivers { return }
+  }
+}
+
 // Takes the files that have settled, closes the days that are ready, and updates the list of holes.
-// Returns how many files it left to settle.
-fn Watcher.round(edit self) -> Size {
-  var unsettled: Size = 0
+// Returns whether it left any file to settle.
+fn Watcher.round(edit self) -> Bool {
+  var unsettled = Set<Text>()
   for name in @arrivals.look() {
     if tasks.is_canceled() { break }
     if @arrivals.is_settled(name) {
       tasks.uncanceled(forever, () => @work.receive(name))
     } else {
-      unsettled += 1
+      unsettled.add(name)
     }
   }
 
-  while not tasks.is_canceled() and tasks.uncanceled(forever, () => @work.close_day()) {}
+  if edit @delay is some(delay) { delay.names.retain(name => unsettled.has(name)) }
+  while not tasks.is_canceled() and tasks.uncanceled(forever, () => @close_day()) {}
   @work.list_holes()
-  unsettled
+  not unsettled.is_empty() or @delay is not none
+}
+
+// The inbox is listed after the waivers have been read, so no file that came before one is missed.
+fn Watcher.close_day(edit self) -> Bool {
+  earlier = @delay.take()
+  @work.close_day(closing => {
+    waivers = closing.totals.filter_map(total => total.waiver)
+    if waivers.is_empty() { return true }
+    delay = if earlier is some(same) and same.waivers == waivers {
+      same
+    } else {
+      names = Set.of(@arrivals.look())
+      if not names.is_empty() { Console.print(reports.waiting(closing.day.date, names.size)) }
+      Delay { waivers, names }
+    }
+
+    if delay.names.is_empty() { return true }
+    @delay = delay
+    false
+  })
 }

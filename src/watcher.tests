@@ -1,5 +1,6 @@
 // These tests run the real main as a daemon, on a simulated machine.
-import server/scenarios { HostProcess, read_file, start_command, wait }
+import sim
+import server/scenarios { HostProcess, read_file, remove_file, start_command, wait }
 import ./main
 import ./scenes { deliver, files_in, intake, refusal, set_clock, set_up, usage_text }
 
@@ -80,5 +81,114 @@ test "a backlog is taken before a waived day closes" with scenarios {
     watcher = start_command("top watch")
     wait(12s)
     expect watcher.stdout().ends_with("2026-03-01 closed with 1 file and 1 record\n")
+  })
+}
+
+const waive = "waive A 2026-03-01 --by Ann --reason flood"
+
+test "a waived day waits for a file that's settling as the waiver is given" with scenarios {
+  with_watcher(watcher => {
+    deliver("a", usage_text("A", 1, 0, 10))
+    wait(each(0s, 50ms, 1s, 9s))
+    _ = intake(waive)
+    wait(12s)
+    expect watcher.stdout().ends_with("2026-03-01 closed with 1 file and 1 record\n")
+  })
+}
+
+test "it waits though the file and the waiver both come in the middle of a round" with scenarios {
+  scenarios.run(main.main, autostart: false, () => {
+    set_up(["A"])
+    deliver("a", usage_text("A", 1, 0, 5))
+    watcher = start_command("top watch --settle 2s")
+    wait(1s)
+    operation = each(1..=200)
+    (_, interruption) = sim.pause_at_file_operation(
+      operation,
+      1s,
+      () => wait(2s),
+      _ => {
+        deliver("b", usage_text("A", 2, 5, 10))
+        _ = intake(waive)
+      },
+    )
+
+    if operation == 200 { expect interruption is none }  // So no operation was left out.
+    if interruption is none { return }
+    wait(10s)
+    expect watcher.stdout().ends_with("2026-03-01 closed with 2 files and 2 records\n")
+  })
+}
+
+test "a day that was waived earlier waits too, when another exchange completes it" with scenarios {
+  with_watcher(watcher => {
+    _ = intake("enroll B --last 99")
+    _ = intake(waive)
+    wait(20s)
+    deliver("b", usage_text("B", 1, 0, 25))
+    wait(5s)
+    deliver("a", usage_text("A", 1, 0, 10))
+    wait(12s)
+    expect watcher.stdout().ends_with("2026-03-01 closed with 2 files and 2 records\n")
+  })
+}
+
+test "a second waiver waits for the files that have come since the first" with scenarios {
+  with_watcher(watcher => {
+    deliver("a", usage_text("A", 1, 0, 10))
+    _ = intake(waive)
+    wait(5s)
+    deliver("b", usage_text("B", 1, 0, 10))
+    _ = intake("enroll B --last 99")
+    _ = intake("waive B 2026-03-01 --by Bob --reason fire")
+    wait(12s)
+    expect watcher.stdout().ends_with("2026-03-01 closed with 2 files and 2 records\n")
+  })
+}
+
+test "an inbox that's never empty doesn't keep a waived day open" with scenarios {
+  with_watcher(_ => {
+    for number in 1..=4 {
+      deliver("a{number}", usage_text("A", number, 30 + number, 31 + number))
+      if number == 1 { _ = intake(waive) }
+      wait(4s)
+    }
+
+    expect files_in("closed") == ["2026-03-01.json"] and files_in("inbox") == ["a3", "a4"]
+  })
+}
+
+test "a waived day waits for a slow delivery, and says so, until it's done or gone" with scenarios {
+  with_watcher(watcher => {
+    whole = usage_text("A", 1, 0, 10)
+    for size in 1..=5 {
+      deliver("a", whole[..size])
+      if size == 1 { _ = intake(waive) }
+      wait(8s)
+    }
+
+    expect watcher.stdout() == "2026-03-01 is waiting for 1 file in the inbox to settle\n"
+    is_done = each(true, false)
+    if is_done { deliver("a", whole) } else { remove_file("top/inbox/a") }
+    wait(12s)
+    expect watcher.stdout()
+      .contains(if is_done { "closed with 1 file" } else { "closed with 0 files" })
+  })
+}
+
+test "a single run gives such a file one settle time, and then leaves the day open" with scenarios {
+  scenarios.run(main.main, autostart: false, () => {
+    set_up(["A"])
+    deliver("a", usage_text("A", 1, 0, 5))
+    once = start_command("top once")
+    wait(5s)
+    deliver("b", usage_text("A", 2, 5, 10))
+    _ = intake(waive)
+    wait(8s)
+    settles = each(true, false)
+    deliver(if settles { "c" } else { "b" }, "USAGE")
+    expect once.wait_for_exit(8s) == 0
+    expect files_in("out").size == if settles { 2 } else { 1 }
+    expect files_in("closed").is_empty() != settles
   })
 }
