@@ -66,7 +66,18 @@ fn Handover.recover(edit self) {
   for work_name in io.list_names(@layout.work()) {
     (serial, name) = folders.split_serial(work_name) else continue
     if serial != @log.ledger.arrivals + 1 { fail Fault.stray(work_name) }
+    @finish_taking(serial, name)
     @account_for(serial, name)
+  }
+}
+
+// A power cut in step 1 can leave the file in the inbox too, where it would pass for a second one.
+fn Handover.finish_taking(self, serial: Int, name: Str) {
+  taken = io.stat_no_follow(@work_file(serial, name)) else return
+  for entry in io.list(@layout.inbox()) {
+    if entry.stat.is_same_file(taken) and folders.plain_name(entry.name) == name {
+      io.remove("{@layout.inbox()}/{entry.name}")
+    }
   }
 }
 

@@ -1,9 +1,10 @@
 // These tests kill the real main, cut its power and fail its disk, at each of its file operations.
+import file_details
 import io
 import tasks
 import server/scenarios {
   check_all_or_nothing, main_host, power_loss, read_file, remove_file, run_command, start_command,
-  wait,
+  wait, write_file,
 }
 import ./main
 import ./scenes { deliver, files_in, intake, set_up, usage_text }
@@ -39,6 +40,21 @@ fn handed_on_despite_faults(files: [(Str, Text)]) -> List<(Text, Text)> {
   taken.sorted()
 }
 
+// Returns the contents of the files in held/ or resent/. Each has to have its line in the history,
+// and each such line its file.
+fn set_aside_in(folder: Str, wording: Str) -> List<Text> {
+  recorded = intake("history").lines().filter(line => line.contains(wording)).map(line => {
+    words = line.words().list()
+    "{words[1].trim_prefix("#").pad_start(8, '0')}-{words[2].trim_suffix(":")}"
+  })
+
+  expect files_in(folder) == recorded
+  recorded.map(name => read_file("top/{folder}/{name}") else panic("it was listed"))
+}
+
+fn held() -> List<Text> { set_aside_in("held", "held, because") }
+fn resent() -> List<Text> { set_aside_in("resent", "is a resend") }
+
 test "whatever fails, a file and its day's totals are handed on exactly once" with scenarios {
   set_time_limit(120s)
   with_tool(() => {
@@ -48,6 +64,7 @@ test "whatever fails, a file and its day's totals are handed on exactly once" wi
     expect taken.map(((path, _)) => path)
       == ["closed/2026-03-01.json", "out/2026-03-01/A_20260301T000000Z_1.usage"]
     expect taken[0].1.contains(`"files":1,"records":1`) and taken[1].1 == file
+    expect resent() == [file] and held().is_empty()
   })
 }
 
@@ -61,8 +78,39 @@ test "whatever fails, a late file adjusts once, and a bad file is kept" with sce
     file = usage_text("A", 1, 0, 5)
     expect handed_on_despite_faults([("a", file), ("b", "junk")])
       == [("adjustments/2026-03-01/A_20260301T000000Z_1.usage", file)]
-    expect files_in("held").size >= 2
+    expect resent() == [file] and held() == ["junk", "junk"]
     expect intake("day 2026-03-01").starts_with("2026-03-01 is closed, with 0 files")
+  })
+}
+
+test "whatever fails, a resend is set aside once, and never handed on" with scenarios {
+  set_time_limit(120s)
+  with_tool(() => {
+    set_up(["A"])
+    (original, resend) = (usage_text("A", 1, 0, 5), usage_text("A", 2, 0, 5))
+    deliver("a", original)
+    _ = intake("once --settle 0s")
+    expect handed_on_despite_faults([("again", resend)])
+      == [("out/2026-03-01/A_20260301T000000Z_1.usage", original)]
+    expect resent() == [resend, resend] and held().is_empty()
+  })
+}
+
+test "a file that's left in both the inbox and work/ counts once, but a new one is kept"
+    with scenarios {
+  with_tool(() => {
+    set_up(["A"])
+    write_file("top/work/00000001-a_b", "junk")
+    is_new = each(false, true)
+    if is_new {
+      deliver("a b", "junk")
+    } else {
+      main_host()
+        .run_function(() => file_details.make_hard_link("top/work/00000001-a_b", "top/inbox/a b"))
+    }
+
+    _ = intake("once")
+    expect files_in("inbox").is_empty() and held().size == if is_new { 2 } else { 1 }
   })
 }
 
