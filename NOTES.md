@@ -30,6 +30,7 @@
 - A file is also held unless its header is at most 1,024 bytes and has each field once, its times are whole seconds in RFC 3339, its period isn't empty, its count is exact and its last line is ended. Other fields in the header are ignored.
 - A file that spans the start of the first billing day is an adjustment to the day in which it starts.
 - Only regular files directly in the inbox are taken. A name that begins with a dot, or ends in ~, .part, .filepart or .tmp, is left alone.
+- A file that changes or is opened for writing as it's being taken or read is held. A change after it's been read isn't noticed.
 - Linux only reports an open writer to root or the file's owner, on a local disk. Otherwise the settle time and the record count are the only guards against an unfinished delivery.
 - A delivered name is recorded with _ in place of any byte but a letter, a digit, . or -, and is cut to 200 bytes.
 - An exchange can't enter service in a closed day, or retire before its latest file ends. Retiring it again moves the time. `renumber` has to keep every number that's been accepted in range. Neither may break its run on a day that closed without a waiver for it.

@@ -67,7 +67,7 @@ fn Handover.recover(edit self) {
     (serial, name) = folders.split_serial(work_name) else continue
     if serial != @log.ledger.arrivals + 1 { fail Fault.stray(work_name) }
     @finish_taking(serial, name)
-    @account_for(serial, name)
+    @account_for(serial, name, none)
   }
 }
 
@@ -82,7 +82,7 @@ fn Handover.finish_taking(self, serial: Int, name: Str) {
 }
 
 // Takes a settled file from the inbox, unless someone has just removed it.
-pub fn Handover.receive(edit self, delivered_name: Str) {
+pub fn Handover.receive(edit self, delivered_name: Str, settled: io.Stat) {
   serial = @log.ledger.arrivals + 1
   name = folders.plain_name(delivered_name)
   source: Path = "{@layout.inbox()}/{delivered_name}"
@@ -91,15 +91,16 @@ pub fn Handover.receive(edit self, delivered_name: Str) {
     fail e
   }
 
-  @account_for(serial, name)
+  @account_for(serial, name, settled)
 }
 
 fn Handover.work_file(self, serial: Int, name: Str) -> Path {
   "{@layout.work()}/{folders.numbered(serial, name)}"
 }
 
-fn Handover.account_for(edit self, serial: Int, name: Str) {
-  reading = examine(@work_file(serial, name))
+// `settled` is how the file looked in the inbox, unless an earlier run took it.
+fn Handover.account_for(edit self, serial: Int, name: Str, settled: io.Stat?) {
+  reading = examine(@work_file(serial, name), settled)
   recorded = @log.record((known, now) => :arrived(Arrival {
     serial,
     name,
@@ -178,21 +179,33 @@ fn Reading.outcome(self, known: Ledger, now: Second) -> Outcome {
 
 // A fault of the file's own makes it unusable. A fault of the disk's stops the run instead, so that
 // the next run reads the file again.
-fn examine(path: Path) -> Reading {
-  if io.stat_no_follow(path)?.kind != :file { return :unusable("it isn't a regular file") }
-  :whole(read_usage(path)) catch e {
+fn examine(path: Path, settled: io.Stat?) -> Reading {
+  found = io.stat_no_follow(path) else return :unusable("it isn't a regular file")
+  if found.kind != :file { return :unusable("it isn't a regular file") }
+  expected = settled else found
+  changed = Reading.unusable("it changed after it had settled")
+  reading = Reading.whole(read_usage(path)) catch e {
     match e {
       usage.Defect(defect) => :unusable(defect.text())
       io.Error { reason: :denied, .. } => :unusable("we aren't allowed to read it")
-      io.Error { reason: :changed, .. } => :unusable("it changed while it was being read")
-      io.Error(error) => fail error
+      io.Error(error) => if has_changed(path, expected) { changed } else { fail error }
     }
   }
+
+  // These come last, so that they cover the move from the inbox as well as the reading.
+  if io.is_open_for_writing(path) == true { return :unusable("a writer has it open") }
+  if has_changed(path, expected) { changed } else { reading }
+}
+
+// The inode isn't compared, since a move changes it on some file systems.
+fn has_changed(path: Path, earlier: io.Stat) -> Bool {
+  now = io.stat_no_follow(path) else return true
+  now.size != earlier.size or now.modified != earlier.modified
 }
 
 fn read_usage(path: Path) -> Usage {
   file = io.open(path)
   var reader = usage.Reader.new()
-  file.fail_if_changed(() => file.read_with(piece => reader.add(piece)))
+  file.read_with(piece => reader.add(piece))
   reader.finish()
 }

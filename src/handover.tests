@@ -1,10 +1,11 @@
 // These tests kill the real main, cut its power and fail its disk, at each of its file operations.
 import file_details
 import io
+import sim
 import tasks
 import server/scenarios {
-  check_all_or_nothing, main_host, power_loss, read_file, remove_file, run_command, start_command,
-  wait, write_file,
+  check_all_or_nothing, checkpoint, main_host, power_loss, read_file, remove_file, run_command,
+  start_command, wait, write_file,
 }
 import ./main
 import ./scenes { deliver, files_in, intake, set_up, usage_text }
@@ -145,5 +146,65 @@ test "operators, readers and deliveries can all act beside the watcher at once" 
     expect watcher.exit_code() is none
     expect intake("status").contains("2 files received: 1 billed, 0 in adjustments, 1 resent")
     expect files_in("closed") == ["2026-03-01.json"] and files_in("out").size == 1
+  })
+}
+
+const operations_in_a_run = 250
+
+// Takes what's in the inbox, and calls `interrupt` before one of the run's file operations, each in
+// turn. Returns none if the run had fewer.
+fn interrupted_run<T: Owned>(interrupt: concurrent fn() -> T) -> T? {
+  operation = each(1..=operations_in_a_run)
+  (_, interruption) =
+    sim.pause_at_file_operation(operation, 1m, () => intake("once --settle 1s"), _ => interrupt())
+  if operation == operations_in_a_run { expect interruption is none }  // So none was left out.
+  interruption
+}
+
+// Returns the path of the only delivery, wherever it has got to.
+fn whereabouts() -> Text {
+  [path] = ["inbox", "work", "out", "held"].flat_map(folder => {
+    files_in(folder).map(name => "{folder}/{name}")
+  }) else panic("the file is in one place")
+
+  path
+}
+
+// This writer can't be seen to have the file open, as on a network disk.
+test "a file that changes before it's been read to its end isn't handed on" with scenarios {
+  set_time_limit(120s)
+  with_tool(() => {
+    set_up(["A"])
+
+    // It's read in several pieces, and any mix of this and the first change has the right count.
+    original = usage_text("A", 1, 0, 5).replace("call", "x".repeat(150_000))
+    changed = each(original.replace("xx", "yy"), original + "call\n", copy original[..100_000])
+    deliver("a", original)
+    started = checkpoint().at
+    (place, changed_at) = interrupted_run(() => {
+      path = whereabouts()
+      write_file("top/{path}", changed)
+      (path, checkpoint().at)
+    }) else return
+
+    if changed_at - started < 1000 { return }  // It then had time to settle again.
+    if whereabouts().starts_with("out/") {
+      deliver("again", original)
+      expect not place.starts_with("inbox/") and intake("once").contains("is a resend")
+    } else {
+      expect files_in("inbox") == ["a"] or held() == [changed]
+    }
+  })
+}
+
+test "a file that a writer opens just as it's taken isn't handed on" with scenarios {
+  with_tool(() => {
+    set_up(["A"])
+    deliver("a", usage_text("A", 1, 0, 5))
+    writers = interrupted_run(() => files_in("inbox").map(name => {
+      main_host().run_function(() => io.open_to_write("top/inbox/{name}"))
+    })) else return
+
+    if not writers.is_empty() { expect whereabouts() is "inbox/a" | "held/00000001-a" }
   })
 }

@@ -33,12 +33,14 @@ pub fn Inbox.look(edit self) -> List<Text> {
   @sightings.keys()
 }
 
-// Ask this just before taking the file. Linux only says who has a file open to its owner or to
-// root, and only on a local disk. Otherwise the settle time has to do.
-pub fn Inbox.is_settled(self, name: Str) -> Bool {
-  sighting = @sightings.get(name) else return false
+// Returns how the file looks, if it has settled. Ask this just before taking it. Linux only says
+// who has a file open to its owner or to root, and only on a local disk. Otherwise the settle time
+// has to do.
+pub fn Inbox.settled(self, name: Str) -> io.Stat? {
+  sighting = try @sightings.get(name)
   path: Path = "{@folder}/{name}"
-  Clock.monotonic() - sighting.since >= @settle_time
+  is_settled = Clock.monotonic() - sighting.since >= @settle_time
     and io.stat_no_follow(path) == sighting.stat
     and io.is_open_for_writing(path) != true
+  if is_settled { sighting.stat } else { none }
 }

@@ -89,6 +89,18 @@ test "a file that can't be read is held, and can be delivered again" with scenar
   })
 }
 
+test "a file that's cut short is held, and the whole one is then taken" with scenarios {
+  with_tool(() => {
+    set_up(["A"])
+    whole = usage_text("A", 7, 0, 1, records: 2)
+    (unsent, reason) = each((1, "its last line is cut short"), (5, "it states 2 records but has 1"))
+    deliver("a", whole[..whole.size - unsent])
+    expect intake("once") == "#1 a: held, because {reason}\n" and files_in("out").is_empty()
+    deliver("a", whole)
+    expect intake("once").contains("is billed in")
+  })
+}
+
 test "the run stops, and replaces nothing, if the folders don't match the ledger" with scenarios {
   with_tool(() => {
     set_up(["A"])

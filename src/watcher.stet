@@ -75,8 +75,8 @@ fn Watcher.round(edit self) -> Bool {
   var unsettled = Set<Text>()
   for name in @arrivals.look() {
     if tasks.is_canceled() { break }
-    if @arrivals.is_settled(name) {
-      tasks.uncanceled(forever, () => @work.receive(name))
+    if @arrivals.settled(name) is some(stat) {
+      tasks.uncanceled(forever, () => @work.receive(name, stat))
     } else {
       unsettled.add(name)
     }
