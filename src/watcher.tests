@@ -146,6 +146,30 @@ test "a second waiver waits for the files that have come since the first" with s
   })
 }
 
+test "a day that becomes ready a second time waits afresh" with scenarios {
+  with_watcher(watcher => {
+    deliver("a", usage_text("A", 1, 0, 5))
+    _ = intake(waive)
+    wait(2s)
+    _ = intake("enroll B --last 99")
+    deliver("b", usage_text("B", 1, 0, 25))
+    wait(5s)
+    deliver("c", usage_text("A", 2, 5, 10))
+    wait(12s)
+    expect watcher.stdout().ends_with("2026-03-01 closed with 3 files and 3 records\n")
+  })
+}
+
+test "a day that needs no waiver doesn't wait for the inbox" with scenarios {
+  with_watcher(_ => {
+    deliver("a", usage_text("A", 1, 0, 25))
+    wait(8s)
+    deliver("b", usage_text("A", 2, 25, 26))
+    wait(4s)
+    expect files_in("closed") == ["2026-03-01.json"] and files_in("inbox") == ["b"]
+  })
+}
+
 test "an inbox that's never empty doesn't keep a waived day open" with scenarios {
   with_watcher(_ => {
     for number in 1..=4 {
