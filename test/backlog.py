@@ -30,7 +30,7 @@ def header(exchange, slot, records):
 
 def collect(taken):
     for path in Path("top/out").glob("*/[!.]*"):
-        taken.append(path.read_text())
+        taken.append((path.parent.name, path.read_text()))
         path.unlink()
 
 
@@ -58,12 +58,19 @@ for _ in range(40):
 
 intake("once", "--settle", "0s")
 collect(taken)
-assert sorted(taken) == sorted(originals)
+assert sorted(contents for _, contents in taken) == sorted(originals)
 assert len(os.listdir("top/resent")) == 100
 assert os.listdir("top/inbox") == []
 assert sorted(os.listdir("top/closed")) == ["2024-03-01.json", "2024-03-02.json"]
 for path in Path("top/closed").iterdir():
-    assert json.loads(path.read_text())["records"] == len(EXCHANGES) * FILES_PER_DAY * 3
+    totals = json.loads(path.read_text())
+    assert totals["records"] == len(EXCHANGES) * FILES_PER_DAY * 3
+    billed = [contents for day, contents in taken if day == path.stem]
+    assert totals["files"] == len(billed)
+    assert all(f"from={path.stem}T" in contents for contents in billed)
+    for row in totals["exchanges"]:
+        own = [contents for contents in billed if f"exchange={row['exchange']} " in contents]
+        assert (row["files"], row["records"]) == (len(own), sum(text.count("\n") - 1 for text in own))
 
 # A file of 256 MB is read in pieces, so it takes far less memory than that.
 with open("top/inbox/large", "w") as large:
