@@ -35,6 +35,11 @@ pub type Ledger {
   pub readonly held: Size = 0,
   pub readonly last_arrival: Arrival? = none,
 }
+  // No exchange is ever dropped, or has the start of its service moved.
+  claim every method {
+    every name, exchange in old @exchanges { @exchanges.get(name)?.since == exchange.since }
+  }
+
   // An accepted file is never forgotten, so it's recognized however late it's resent.
   claim every method {
     every name, exchange in old @exchanges {
@@ -61,6 +66,7 @@ pub type Ledger {
     }
   }
 
+  // An exchange that's enrolled later is in no closed day's totals.
   claim every closing in @closings {
     every total in closing.totals { @exchanges.has(total.exchange) }
   }
