@@ -65,25 +65,53 @@ a counter that goes back to its first number has wrapped or been reset, and neit
 
 ## What's proved
 
-These are about the ledger's decisions, for any files in any order.
+These are about the ledger's decisions, for any files and commands in any order.
 
 - No second of an exchange's time is accepted twice, and an accepted file is never forgotten.
 - A file is judged a resend exactly when its period and its records' hash match an accepted file's.
-- A file for a new period is judged acceptable whatever numbers were used before, if its exchange is
-  enrolled and in service, its number is in the counter's range, and it ends at most an hour from now.
+- A file for a new period is accepted whatever numbers were used before, if its exchange is enrolled
+  and in service, its number is in the counter's range, it ends at most an hour from now, and it
+  starts at most 24 hours before the exchange entered service.
+- An exchange stays enrolled, from the same time. Its retirement and its counter change only by its
+  own `retire` and `renumber`, it gains a file only by that file's arrival, and it loses no waiver.
 - The ledger closes a day only if every exchange in service has an unbroken run past midnight (or up
   to its retirement), or a waiver that was recorded for that exchange and day. Once that's so and
-  the first open day is over, it offers to close it, provided that some exchange is enrolled.
-- A closed day's totals never change in the ledger, and an accepted file is marked late exactly when
-  it starts before the first open day.
+  the first open day is over, it offers to close it and won't refuse that closing, provided that
+  some exchange is enrolled.
+- A file that starts on or after the first billing day gets the day in which it starts. It's marked
+  late exactly when it starts before the first open day.
+- A closed day's totals never change in the ledger.
+
+Two more are proved of a new ledger, and of every event that this version adds to it:
+
+- A run that was unbroken when its day closed stays so, whatever files and commands come later.
+- A closed day's totals give each exchange the count and the records of exactly the files that were
+  accepted for that day and weren't late.
+
+Those two don't cover what an earlier version has recorded, which is read back without the newer
+checks. The second also supposes that an upgrade doesn't move the midnight of an open day that
+already has files.
+
+The proofs take the time zone's midnights and the clock as given, and don't rule out a panic. They
+start after a file has been read, and stop before anything is written.
 
 ## What's only tested
 
-- Reading a file, checking its count, finding midnight in a time zone, adding up the totals and
-  listing the holes. The ledger's decisions, totals and holes are compared with a plain model.
-- Saving the ledger, and moving each file to the right folder exactly once. The tests simulate kills,
-  power cuts and disk failures at file operations, and also kill the real program.
-- Waiting for a file to settle, and running commands beside the watcher.
+- Reading a file, checking its count, finding midnight in a time zone, dating a file from before the
+  first billing day, listing the holes, and that fair commands aren't refused. The ledger is compared
+  with a plain model on all its events, in six zones, with times one second either side of midnight.
+- Saving the ledger, writing the totals, and moving each file to the right folder exactly once, with
+  one line in the ledger. That includes held/ and resent/. The tests simulate kills, power cuts and
+  disk failures at file operations, and also kill the real program.
+- Waiting for a file to settle, keeping a waived day open for the files that are already in the
+  inbox, and running commands beside the watcher.
+
+## What's checked as it runs
+
+- After each file is read, it's checked for a writer and for a change in its size or time, and held
+  if it has either. The tests change a file before each of the program's file operations. A change
+  after that check isn't noticed, and nor is one that keeps the size and the time.
+- Each line of the ledger is checked against its checksum and the lines before it.
 
 ## Size
 
