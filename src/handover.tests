@@ -115,6 +115,27 @@ test "a file that's left in both the inbox and work/ counts once, but a new one 
   })
 }
 
+// A sender needn't sync what it delivers, so our sync may be the first.
+fn deliver_unsynced(name: Str, contents: Str) {
+  main_host().run_function(() => io.save("top/inbox/{name}", contents, durable: false))
+}
+
+test "a file that the disk failed to save isn't handed on until it's really there" with scenarios {
+  with_tool(() => {
+    set_up(["A"])
+    file = usage_text("A", 1, 0, 5)
+    deliver_unsynced("a", file)
+    changes_before = each(0..60)
+    main_host().edit_disk((edit disk) => disk.failing_changes = [changes_before])
+    ended = run_command("top once --settle 0s")
+    if changes_before == 59 { expect ended.exit_code == 0 }  // So no change was left out.
+    main_host().edit_disk((edit disk) => disk.failing_changes = [])
+    _ = intake("once --settle 0s")
+    power_loss()
+    expect read_file("top/out/2026-03-01/A_20260301T000000Z_1.usage") == file
+  })
+}
+
 test "whatever fails, an operator's decision is recorded whole or not at all" with scenarios {
   with_tool(() => {
     set_up(["A"])
