@@ -117,7 +117,7 @@ test "a file that's left in both the inbox and work/ counts once, but a new one 
 
 // A sender needn't sync what it delivers, so our sync may be the first.
 fn deliver_unsynced(name: Str, contents: Str) {
-  main_host().run_function(() => io.save("top/inbox/{name}", contents, durable: false))
+  main_host().run_function(() => io.create_new("top/inbox/{name}", replacing: none).add(contents))
 }
 
 test "a file that the disk failed to save isn't handed on until it's really there" with scenarios {
@@ -133,6 +133,25 @@ test "a file that the disk failed to save isn't handed on until it's really ther
     _ = intake("once --settle 0s")
     power_loss()
     expect read_file("top/out/2026-03-01/A_20260301T000000Z_1.usage") == file
+  })
+}
+
+// A fault may destroy such a delivery before it's recorded, but then its resend has to be billed.
+test "whatever fails, billing gets the very bytes that were sent, even unsynced" with scenarios {
+  set_time_limit(120s)
+  with_tool(() => {
+    set_up(["A"])
+    file = usage_text("A", 1, 0, 5)
+    deliver_unsynced("a", file)
+    simulate(() => { _ = run_command("top once --settle 0s") })
+    _ = intake("once --settle 0s")
+    power_loss()
+    deliver("again", file)
+    _ = intake("once --settle 0s")
+    var taken = List<(Text, Text)>()
+    collect(edit taken)
+    expect taken == [("out/2026-03-01/A_20260301T000000Z_1.usage", file)]
+    expect files_in("inbox").is_empty() and files_in("work").is_empty()
   })
 }
 
