@@ -16,6 +16,9 @@ pub fn Folders.closed(self) -> Path { "{@top}/closed" }
 // Where a day's totals wait until the ledger has closed it.
 pub fn Folders.draft(self, day: Date) -> Path { "{@work()}/totals-{day}.json" }
 
+// Where a file is copied before the copy replaces it.
+pub fn Folders.spare(self) -> Path { "{@work()}/spare" }
+
 pub fn Folders.create(self) {
   for folder in [@inbox(), @work(), @closed()] { io.make_folders(folder) }
 }

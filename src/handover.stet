@@ -1,7 +1,7 @@
 // Moves each file from the inbox to where it belongs, exactly once. There are four steps, and each
 // is on the disk before the next begins:
 //
-// 1. The file is renamed into work/, under the next serial.
+// 1. The file is renamed into work/, under the next serial, and is synced and read there.
 // 2. The ledger records what's to become of that serial.
 // 3. The file is renamed into its folder, under a hidden name.
 // 4. It's renamed to its real name, which is what hands it on.
@@ -67,7 +67,7 @@ fn Handover.recover(edit self) {
     (serial, name) = folders.split_serial(work_name) else continue
     if serial != @log.ledger.arrivals + 1 { fail Fault.stray(work_name) }
     @finish_taking(serial, name)
-    @account_for(serial, name, none)
+    @account_for(serial, name, examine_again(@work_file(serial, name), @layout.spare()))
   }
 }
 
@@ -86,21 +86,22 @@ pub fn Handover.receive(edit self, delivered_name: Str, settled: io.Stat) {
   serial = @log.ledger.arrivals + 1
   name = folders.plain_name(delivered_name)
   source: Path = "{@layout.inbox()}/{delivered_name}"
-  io.rename_new(source, @work_file(serial, name)) catch e {
+
+  // The contents aren't synced yet. If that failed in the inbox, the next run couldn't tell.
+  io.rename_new(source, @work_file(serial, name), durable: false) catch e {
     if e.reason is :missing and io.exists(@layout.work()) { return }
     fail e
   }
 
-  @account_for(serial, name, settled)
+  for folder in [@layout.work(), @layout.inbox()] { io.sync(folder) }
+  @account_for(serial, name, examine(@work_file(serial, name), settled))
 }
 
 fn Handover.work_file(self, serial: Int, name: Str) -> Path {
   "{@layout.work()}/{folders.numbered(serial, name)}"
 }
 
-// `settled` is how the file looked in the inbox, unless an earlier run took it.
-fn Handover.account_for(edit self, serial: Int, name: Str, settled: io.Stat?) {
-  reading = examine(@work_file(serial, name), settled)
+fn Handover.account_for(edit self, serial: Int, name: Str, reading: Reading) {
   recorded = @log.record((known, now) => :arrived(Arrival {
     serial,
     name,
@@ -170,6 +171,8 @@ fn move_once(source: Path, target: Path) {
 
 type Reading = whole(Usage) | unusable(reason: Text)
 
+const changed = Reading.unusable("it changed after it had settled")
+
 fn Reading.outcome(self, known: Ledger, now: Second) -> Outcome {
   match self {
     :whole(found) => known.judge(found, now)
@@ -178,13 +181,12 @@ fn Reading.outcome(self, known: Ledger, now: Second) -> Outcome {
 }
 
 // A fault of the file's own makes it unusable. A fault of the disk's stops the run instead, so that
-// the next run reads the file again.
+// the next run reads the file again. `settled` is how it looked in the inbox, if this run took it.
 fn examine(path: Path, settled: io.Stat?) -> Reading {
   found = io.stat_no_follow(path) else return :unusable("it isn't a regular file")
   if found.kind != :file { return :unusable("it isn't a regular file") }
   expected = settled else found
-  changed = Reading.unusable("it changed after it had settled")
-  reading = Reading.whole(read_usage(path)) catch e {
+  reading = Reading.whole(sync_and_read(path)) catch e {
     match e {
       usage.Defect(defect) => :unusable(defect.text())
       io.Error { reason: :denied, .. } => :unusable("we aren't allowed to read it")
@@ -197,14 +199,38 @@ fn examine(path: Path, settled: io.Stat?) -> Reading {
   if has_changed(path, expected) { changed } else { reading }
 }
 
+// An earlier run took this file, and may have failed to sync it. Its bytes would then read back
+// although no later sync will ever save them, so it's replaced by a copy, which is made at `spare`.
+fn examine_again(path: Path, spare: Path) -> Reading {
+  io.remove(spare)
+  reading = examine(path, none)
+  if reading is :unusable(_) { return reading }
+
+  write_copy(path, spare)
+  if examine(spare, none) != reading {
+    io.remove(spare)
+    return changed
+  }
+
+  io.rename(spare, path)
+  reading
+}
+
+// `io.copy_file` might only share the original's blocks.
+fn write_copy(original: Path, spare: Path) {
+  written = io.create_new(spare, replacing: original)
+  io.open(original).read_with(piece => written.add(piece))
+}
+
 // The inode isn't compared, since a move changes it on some file systems.
 fn has_changed(path: Path, earlier: io.Stat) -> Bool {
   now = io.stat_no_follow(path) else return true
   now.size != earlier.size or now.modified != earlier.modified
 }
 
-fn read_usage(path: Path) -> Usage {
+fn sync_and_read(path: Path) -> Usage {
   file = io.open(path)
+  file.sync()
   var reader = usage.Reader.new()
   file.read_with(piece => reader.add(piece))
   reader.finish()

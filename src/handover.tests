@@ -155,6 +155,22 @@ test "whatever fails, billing gets the very bytes that were sent, even unsynced"
   })
 }
 
+test "a file that an earlier run took keeps its permissions, even if it's read-only"
+    with scenarios {
+  with_tool(() => {
+    set_up(["A"])
+    write_file("top/work/00000001-a", usage_text("A", 1, 0, 5))
+    write_file("top/work/spare", "what a killed run left")
+    main_host().run_function(() => file_details.chmod("top/work/00000001-a", 0o440))
+    expect intake("once").contains("is billed in") and files_in("work").is_empty()
+    billed = main_host().run_function(() => {
+      file_details.metadata("top/out/2026-03-01/A_20260301T000000Z_1.usage", follow: false)
+    })
+
+    expect billed?.mode == 0o440
+  })
+}
+
 test "whatever fails, an operator's decision is recorded whole or not at all" with scenarios {
   with_tool(() => {
     set_up(["A"])
@@ -246,5 +262,24 @@ test "a file that a writer opens just as it's taken isn't handed on" with scenar
     })) else return
 
     if not writers.is_empty() { expect whereabouts() is "inbox/a" | "held/00000001-a" }
+  })
+}
+
+test "a file that an earlier run took is billed as it was judged, if it then changes"
+    with scenarios {
+  with_tool(() => {
+    set_up(["A"])
+    original = usage_text("A", 1, 0, 5)
+    rewritten = original.replace("call", "text")
+    write_file("top/work/00000001-a", original)
+    was_copying = interrupted_run(() => {
+      if read_file("top/work/spare") is none { return false }
+      write_file("top/work/00000001-a", rewritten)
+      true
+    })
+
+    if was_copying != true { return }
+    place = whereabouts()
+    expect read_file("top/{place}") == if place.starts_with("out/") { original } else { rewritten }
   })
 }
