@@ -1,6 +1,6 @@
 // These tests run the real main as a daemon, on a simulated machine.
 import sim
-import server/scenarios { HostProcess, read_file, remove_file, start_command, wait }
+import server/scenarios { HostProcess, main_host, read_file, remove_file, start_command, wait }
 import ./main
 import ./scenes { deliver, files_in, intake, refusal, set_clock, set_up, usage_text }
 
@@ -63,6 +63,21 @@ test "a day waits for our own midnight, though the exchange's clock is ahead" wi
     set_clock("2026-03-03T00:00:00Z")
     wait(6s)
     expect files_in("closed").size == 2
+  })
+}
+
+fn limit_watches(limit: Int?) {
+  main_host().edit_disk((edit disk) => disk.max_watches = limit)
+}
+
+test "files are still taken if the system has no inotify watch to spare" with scenarios {
+  scenarios.run(main.main, autostart: false, () => {
+    set_up(["A"])
+    limit_watches(0)
+    deliver("a", usage_text("A", 1, 0, 25))
+    watcher = start_command("top watch")
+    wait(12s)
+    expect files_in("closed") == ["2026-03-01.json"] and watcher.exit_code() is none
   })
 }
 
