@@ -1,4 +1,5 @@
 // These tests run the real main as a daemon, on a simulated machine.
+import io
 import sim
 import server/scenarios { HostProcess, main_host, read_file, remove_file, start_command, wait }
 import ./main
@@ -78,6 +79,44 @@ test "files are still taken if the system has no inotify watch to spare" with sc
     watcher = start_command("top watch")
     wait(12s)
     expect files_in("closed") == ["2026-03-01.json"] and watcher.exit_code() is none
+  })
+}
+
+type Upset = no_watches | one_watch | any_watches | add_folder | replace_inbox
+
+fn Upset.happen(self, round: Int) {
+  match self {
+    :no_watches => limit_watches(0)
+    :one_watch => limit_watches(1)
+    :any_watches => limit_watches(none)
+    :add_folder => deliver("folder{round}/inside/a", "")
+    :replace_inbox => main_host().run_function(() => {
+      io.make_folders("top/old{round}")
+      expect io.swap("top/old{round}", "top/inbox")
+      io.remove_tree("top/old{round}")
+    })
+  }
+}
+
+test "whatever becomes of inotify, each file is taken within a round of settling" (
+  first: Upset,
+  later: [Upset; 3],
+) with scenarios {
+  set_time_limit(120s)
+  scenarios.run(main.main, autostart: false, () => {
+    set_up(["A"])
+    first.happen(0)
+    watcher = start_command("top watch --settle 1s")
+    wait(1s)
+    for hour, upset in later {
+      upset.happen(hour + 1)
+      deliver("a", usage_text("A", hour + 1, hour, hour + 1))
+      wait(8s)
+      expect files_in("out").size == hour + 1
+    }
+
+    watcher.signal(:term)
+    expect watcher.wait_for_exit(1s) == 143
   })
 }
 
