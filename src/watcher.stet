@@ -1,5 +1,4 @@
 // Decides when to look in the inbox, and when to stop.
-import file_watch
 import io
 import sockets
 import tasks
@@ -7,6 +6,7 @@ import ./events { Waiver }
 import ./folders { Folders }
 import ./handover { Handover }
 import ./inbox { Inbox }
+import ./notices { Notices }
 import ./reports
 
 // inotify only tells us to look sooner. Every round lists the whole inbox, so a lost event or a
@@ -48,14 +48,11 @@ fn serve(layout: Folders, settle_time: Duration, mode: Mode) {
   if not watcher.arrivals.look().is_empty() { _ = tasks.sleep(settle_time) }
   if mode is :once { return watcher.run_once(settle_time) }
 
-  var notices = file_watch.watch_tree(layout.inbox(), [])
+  var changes = Notices.new(layout.inbox())
   while not tasks.is_canceled() {
     interval = if watcher.round() { settling_interval } else { idle_interval }
     _ = tasks.sleep(shortest_interval)
-    changes = tasks.limit_waits(interval, () => notices.next()) else []
-    if changes.any(change => change.kind is :watch_ended) {
-      notices = file_watch.watch_tree(layout.inbox(), [])
-    }
+    changes.wait(interval)
   }
 }
 

@@ -82,6 +82,19 @@ test "files are still taken if the system has no inotify watch to spare" with sc
   })
 }
 
+test "one watch is enough to notice a file at once, whatever folders the inbox has" with scenarios {
+  scenarios.run(main.main, autostart: false, () => {
+    set_up(["A"])
+    limit_watches(1)
+    deliver("folder/inside/a", "")
+    _ = start_command("top watch --settle 0s")
+    wait(1s)
+    deliver("a", usage_text("A", 1, 0, 1))
+    wait(1s)
+    expect files_in("out").size == 1
+  })
+}
+
 type Upset = no_watches | one_watch | any_watches | add_folder | replace_inbox
 
 fn Upset.happen(self, round: Int) {
