@@ -267,6 +267,21 @@ test "a waived day waits for a slow delivery, and says so, until it's done or go
   })
 }
 
+fn rename_in_inbox(from: Str, to: Str) {
+  main_host().run_function(() => io.rename("top/inbox/{from}", "top/inbox/{to}"))
+}
+
+test "a waived day goes on waiting for a file that its sender renames" with scenarios {
+  with_watcher(watcher => {
+    deliver("a.uploading", usage_text("A", 1, 0, 10))
+    _ = intake(waive)
+    wait(5s)
+    rename_in_inbox("a.uploading", "a")
+    wait(12s)
+    expect watcher.stdout().ends_with("2026-03-01 closed with 1 file and 1 record\n")
+  })
+}
+
 test "a single run gives such a file one settle time, and then leaves the day open" with scenarios {
   scenarios.run(main.main, autostart: false, () => {
     set_up(["A"])
