@@ -282,6 +282,45 @@ test "a waived day goes on waiting for a file that its sender renames" with scen
   })
 }
 
+type SenderStep = rename | rewrite | replace
+
+fn SenderStep.take_on(self, name: Str, contents: Str) {
+  match self {
+    :rename => rename_in_inbox(name, "renamed")
+    :rewrite => deliver(name, contents)
+    :replace => main_host().run_function(() => io.save("top/inbox/{name}", contents))
+  }
+}
+
+test "whatever a sender does to a file, and whenever, its waived day waits for it" with scenarios {
+  set_time_limit(120s)
+  scenarios.run(main.main, autostart: false, () => {
+    set_up(["A"])
+    _ = start_command("top watch --settle 2s")
+    wait(1s)
+    file = usage_text("A", 1, 0, 10)
+    deliver("a", file)
+    _ = intake(waive)
+    (step, operation) = (each(SenderStep.all), each(1..=300))
+    (_, interruption) = sim.pause_at_file_operation(
+      operation,
+      1s,
+      () => wait(3s),
+      _ => {
+        if files_in("inbox") == ["a"] { step.take_on("a", file) }
+      },
+    )
+
+    if operation == 300 { expect interruption is none }  // So no operation was left out.
+    wait(5s)
+
+    // A file that changes just as it's taken is held.
+    is_held = step is not :rename and intake("history").contains("changed after it had settled")
+    expect files_in("out").size == if is_held { 0 } else { 1 }
+    expect files_in("closed") == ["2026-03-01.json"] and files_in("adjustments").is_empty()
+  })
+}
+
 test "a single run gives such a file one settle time, and then leaves the day open" with scenarios {
   scenarios.run(main.main, autostart: false, () => {
     set_up(["A"])
