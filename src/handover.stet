@@ -81,20 +81,21 @@ fn Handover.finish_taking(self, serial: Int, name: Str) {
   }
 }
 
-// Takes a settled file from the inbox, unless someone has just removed it.
-pub fn Handover.receive(edit self, delivered_name: Str, settled: io.Stat) {
+// Takes a settled file from the inbox, and returns false if someone has just removed or renamed it.
+pub fn Handover.receive(edit self, delivered_name: Str, settled: io.Stat) -> Bool {
   serial = @log.ledger.arrivals + 1
   name = folders.plain_name(delivered_name)
   source: Path = "{@layout.inbox()}/{delivered_name}"
 
   // The contents aren't synced yet. If that failed in the inbox, the next run couldn't tell.
   io.rename_new(source, @work_file(serial, name), durable: false) catch e {
-    if e.reason is :missing and io.exists(@layout.work()) { return }
+    if e.reason is :missing and io.exists(@layout.work()) { return false }
     fail e
   }
 
   for folder in [@layout.work(), @layout.inbox()] { io.sync(folder) }
   @account_for(serial, name, examine(@work_file(serial, name), settled))
+  true
 }
 
 fn Handover.work_file(self, serial: Int, name: Str) -> Path {

@@ -33,6 +33,29 @@ pub fn Inbox.look(edit self) -> List<Text> {
   @sightings.keys()
 }
 
+// Some of the inbox's files. A sender may rename one or replace it, so either its name or its inode
+// identifies it.
+pub type Batch { inodes: Map<Text, Int> }
+
+pub fn Batch.size(self) -> Size { @inodes.size }
+pub fn Batch.remove(edit self, name: Str) { _ = @inodes.swap_remove(name) }
+
+pub fn Batch.keep_those_in(edit self, earlier: Batch) {
+  inodes = Set.of(earlier.inodes.values())
+  @inodes.retain((name, inode) => earlier.inodes.has(name) or inodes.has(inode))
+}
+
+// Returns all the files that are there now. It looks twice, since a listing can miss a file that's
+// being renamed.
+pub fn Inbox.contents(edit self) -> Batch {
+  var inodes = Map<Text, Int>()
+  for _ in 0..2 {
+    for name in @look() { inodes[name] = @sightings[name].stat.inode }
+  }
+
+  Batch { inodes }
+}
+
 // Returns how the file looks, if it has settled. Ask this just before taking it. Linux only says
 // who has a file open to its owner or to root, and only on a local disk. Otherwise the settle time
 // has to do.

@@ -5,7 +5,7 @@ import tasks
 import ./events { Waiver }
 import ./folders { Folders }
 import ./handover { Handover }
-import ./inbox { Inbox }
+import ./inbox { Batch, Inbox }
 import ./notices { Notices }
 import ./reports
 
@@ -25,7 +25,7 @@ pub type Mode = once | keep_watching
 // A day that's ready to close on these waivers waits for the files that were in the inbox when it
 // became ready, since any of them may be its own. Later files don't count, or a busy inbox would
 // keep it open for good.
-data Delay { waivers: List<Waiver>, names: Set<Text> }
+data Delay { waivers: List<Waiver>, files: Batch }
 
 type Watcher { work: Handover, arrivals: Inbox, delay: Delay? = none }
 
@@ -69,20 +69,20 @@ fn Watcher.run_once(edit self, settle_time: Duration) {
 // Takes the files that have settled, closes the days that are ready, and updates the list of holes.
 // Returns whether it left any file to settle.
 fn Watcher.round(edit self) -> Bool {
-  var unsettled = Set<Text>()
+  var has_left_any = false
   for name in @arrivals.look() {
     if tasks.is_canceled() { break }
-    if @arrivals.settled(name) is some(stat) {
-      tasks.uncanceled(forever, () => @work.receive(name, stat))
+    if @arrivals.settled(name) is some(stat)
+        and tasks.uncanceled(forever, () => @work.receive(name, stat)) {
+      if edit @delay is some(delay) { delay.files.remove(name) }
     } else {
-      unsettled.add(name)
+      has_left_any = true
     }
   }
 
-  if edit @delay is some(delay) { delay.names.retain(name => unsettled.has(name)) }
   while not tasks.is_canceled() and tasks.uncanceled(forever, () => @close_day()) {}
   @work.list_holes()
-  not unsettled.is_empty() or @delay is not none
+  has_left_any or @delay is not none
 }
 
 // The inbox is listed after the waivers have been read, so no file that came before one is missed.
@@ -91,16 +91,15 @@ fn Watcher.close_day(edit self) -> Bool {
   @work.close_day(closing => {
     waivers = closing.totals.filter_map(total => total.waiver)
     if waivers.is_empty() { return true }
-    delay = if earlier is some(same) and same.waivers == waivers {
-      same
-    } else {
-      names = Set.of(@arrivals.look())
-      if not names.is_empty() { Console.print(reports.waiting(closing.day.date, names.size)) }
-      Delay { waivers, names }
+    var files = @arrivals.contents()
+    if earlier is some(same) and same.waivers == waivers {
+      files.keep_those_in(same.files)
+    } else if files.size() > 0 {
+      Console.print(reports.waiting(closing.day.date, files.size()))
     }
 
-    if delay.names.is_empty() { return true }
-    @delay = delay
+    if files.size() == 0 { return true }
+    @delay = Delay { waivers, files }
     false
   })
 }
