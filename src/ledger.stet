@@ -263,6 +263,11 @@ fn Ledger.day_of(self, second: Second) -> Date {
   date
 }
 
+spec fn Ledger.shows_its_waiver(self, total: Total, date: Date) -> Bool {
+  @exchanges.get(total.exchange) is some(exchange)
+    and total.waiver == if total.is_unbroken { none } else { exchange.waivers.get(date) }
+}
+
 pub fn Ledger.totals(self, day: Day) -> List<Total> {
   claim every total in result { @exchanges.has(total.exchange) }
   claim every name, exchange in @exchanges {
@@ -271,12 +276,16 @@ pub fn Ledger.totals(self, day: Day) -> List<Total> {
 
   claim every name, exchange in @exchanges { adds_up(result, name, exchange.files_of(day)) }
 
+  // Billing is shown the waiver that excuses a broken run, and the watcher waits on seeing it.
+  claim every total in result { @shows_its_waiver(total, day.date) }
+
   var totals = List<Total>()
   for name, exchange in @exchanges {
     invariant every total in totals {
       @exchanges.has(total.exchange) and not _rest.has(total.exchange)
     }
 
+    invariant every total in totals { @shows_its_waiver(total, day.date) }
     invariant every done, known in @exchanges {
       _rest.has(done) or known.runs_past_midnight(day) != shows_break(totals, done)
     }
@@ -305,6 +314,7 @@ fn Ledger.can_close(self, day: Day) -> Bool {
 // Returns the closing of the earliest open day, if that day is ready. Until an exchange is
 // enrolled nothing is, or the days would run past an operator who's still setting up.
 pub fn Ledger.closing(self, now: Second) -> Closing? {
+  claim if @calendar.end_of(@open_day) is not none { succeeds }
   claim if succeeds {
     day = @day(@open_day)
     (result is not none) == (day.to <= now and not @exchanges.is_empty() and @is_accounted_for(day))
@@ -321,6 +331,8 @@ pub fn Ledger.closing(self, now: Second) -> Closing? {
 
 // A waiver can only be for holes that its author can already see, so the day has to be over.
 pub fn Ledger.check_waiver(self, waiver: Waiver, now: Second) {
+  claim if succeeds { @calendar.has_ended(waiver.day, now) }
+
   exchange = @exchange(waiver.exchange)
   day = @day(waiver.day)
   if now < day.to { fail Refusal.day_not_over }
@@ -487,6 +499,21 @@ pub fn Ledger.apply(edit self, event: Event) {
       ((old @exchanges).get(name) is some(before) and before.waivers.has(date))
         or (event is :waived(waiver) and waiver.exchange == name and waiver.day == date)
     }
+  }
+
+  // The adjustments are just the late files, once each.
+  claim if succeeds {
+    if event is :arrived(arrival) and arrival.outcome is :accepted(accepted) and accepted.is_late {
+      @adjustments == old @adjustments + [accepted]
+    } else {
+      @adjustments == old @adjustments
+    }
+  }
+
+  // A retirement never cuts off a file that's been accepted, and so can't hide a hole before it.
+  claim if succeeds and event is :retired(retirement) {
+    @exchanges.get(retirement.exchange) is some(exchange)
+      and every file in exchange.sequence.files { file.period.to <= retirement.until }
   }
 
   claim if fails { identical(self, old self) }
