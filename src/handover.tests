@@ -283,3 +283,30 @@ test "a file that an earlier run took is billed as it was judged, if it then cha
     expect read_file("top/{place}") == if place.starts_with("out/") { original } else { rewritten }
   })
 }
+
+test "a run that's told to stop at any step leaves the rest for the next" with scenarios {
+  set_time_limit(120s)
+  with_tool(() => {
+    set_up(["A"])
+    (taken, waiting) = (usage_text("A", 1, 0, 5), usage_text("A", 2, 5, 25))
+    write_file("top/work/00000001-a", taken)
+    deliver("b", waiting)
+    once = start_command("top once --settle 0s")
+    operation = each(1..=400)
+    (exit_code, interruption) = sim.pause_at_file_operation(
+      operation,
+      1s,
+      () => once.wait_for_exit(10s),
+      _ => once.signal(:term),
+    )
+
+    if operation == 400 { expect interruption is none }  // So no operation was left out.
+    expect exit_code == if interruption is none { 0 } else { 143 }
+    expect once.stderr() == ""
+    _ = intake("once --settle 0s")
+    var billed = List<(Text, Text)>()
+    collect(edit billed)
+    expect billed.size == 3 and billed[0].1 == taken and billed[1].1 == waiting
+    expect billed[2].1.contains(`"files":2,"records":2`) and files_in("work").is_empty()
+  })
+}
