@@ -3,12 +3,17 @@
 ## Open questions
 - **What does a usage file look like?** SPEC.md gives no format. We use a header line and then one line for each record, and never look inside a record.
 - **Is a run that ends exactly at midnight "past midnight"?** We say no: the day waits for the file that covers midnight itself, since only that one shows that no number was skipped. An exchange that sends one file a day therefore holds each day up until the next one's file.
-- **Which day gets a file that spans midnight?** The day in which its period starts, whole. So a day that lies inside one long file closes unbroken, with no files of its own.
+- **Which day gets a file that spans midnight?** The day in which its period starts, whole. So a day that lies inside one long file closes unbroken, with no files of its own. Nothing limits a file's length, so one that wrongly states four days closes them all, and their real files are held. A longest period for each exchange would prevent that.
 - **How far back may an exchange's first file reach?** We say 24 hours before it entered service. One that starts earlier probably comes from a clock that wasn't set, so it's held for a person.
 - **Is an exchange's downtime a gap?** We say yes. When the counter restarts and some time is uncovered, nothing shows whether files were lost in it, so it takes a file or a waiver.
-- **What if a file covers time that's already covered, with other records?** It may be a correction or a fault, and billing both would charge calls twice. The first one stands, and the second is held for a person.
+- **What if a file covers time that's already covered, with other records?** It may be a correction or a fault, and billing both would charge calls twice. The first one stands, even if it has no records, and the second is held for a person.
+- **Should a held file keep its day open?** We say no. So a day can close unbroken while a file for it is in held/, and only `status`, `history` and the watcher's output say so. The alternative is to require a waiver or a dismissal for each.
+- **Is a file with the same records, but another period, a resend?** We say no, since SPEC.md accepts a new period. An exchange that stamped new times on a resend would be billed twice. The alternative is to hold any file whose records aren't empty and match an accepted file's.
 - **Can a retired exchange come back, or a counter's first number change, once days have closed on the old terms?** Not if that would break its run on a day that closed without a waiver for it, since a closed day can't be waived. Files that don't fit the old terms are then held. To allow it, an exchange would need a history of terms, each with its own start.
-- **How long should a waived day wait for a file that never settles?** Until it settles or is removed, since a closing can't be undone.
+- **Can a wrong `enroll --since` be corrected?** Not at present, even before any day has closed. If it's too late, days close without that exchange and its files are held. A command could move it within the days that are still open.
+- **How long should a waived day wait for a file that never settles?** Until it settles or is removed, since a closing can't be undone. It doesn't wait for one with a temporary name, such as x.part, since those are often abandoned.
+- **Should one file that the disk can't read stop all the others?** We say yes, since the disk may be failing. Each run exits and names it, until it can be read or someone moves it out of work/. The alternative is to hold it at the second failure.
+- **Can a sender still change a file that's been handed on?** Yes, through a hard link or a writer that we can't see, since files are moved and not copied. Copying each would prevent that, and double the writing.
 
 ## Rules that must always hold
 1. A resent file is never handed on twice, whatever it's called. No second of an exchange's time is billed twice.
@@ -22,15 +27,17 @@
 - Days close in order, so a hole holds up the days after it too. No day closes before its midnight by this machine's clock, or before any exchange is enrolled.
 - A file is handed on at once, even if there's a hole before it.
 - A waiver covers all of one exchange's holes on one day, and can't be withdrawn. It's refused unless that day is over, is still open, and has a broken run. The watcher acts on it within about five seconds.
-- A day that needs a waiver first waits for the files that are in the inbox when it becomes ready, and says so. Later files don't hold it up. `once` gives those files one more settle time, and then leaves the day open.
+- A day that needs a waiver first waits for the files that are in the inbox when it becomes ready, and says so. It follows one that's renamed, unless to a temporary name. Later files don't hold it up. `once` gives those files one more settle time, and then leaves the day open.
 - A hole leaves the list once every day that it breaks is waived. A number that's skipped exactly at midnight breaks the earlier day.
 - A lower number after missing time is listed as a gap across the wrap if the files in between would fit at twice their neighbors' pace, and otherwise as a restart.
 - A file with the same period and records as an accepted one is a resend, even under another number.
-- A file is held if it overlaps an accepted one, its exchange isn't enrolled or wasn't in service, its number is out of range, its period ends over an hour in the future or starts over 24 hours before its exchange entered service, or it can't be read. A held file doesn't keep a day open, but any hole that it leaves does.
+- A file is held if it overlaps an accepted one, its exchange isn't enrolled or wasn't in service, its number is out of range, its period ends over an hour in the future or starts over 24 hours before its exchange entered service, or we aren't allowed to read it. A held file doesn't keep a day open, but any hole that it leaves does.
 - A file is also held unless its header is at most 1,024 bytes and has each field once, its times are whole seconds in RFC 3339, its period isn't empty, its count is exact and its last line is ended. Other fields in the header are ignored.
 - A file that spans the start of the first billing day is an adjustment to the day in which it starts.
 - Only regular files directly in the inbox are taken. A name that begins with a dot, or ends in ~, .part, .filepart or .tmp, is left alone.
 - A file that changes or is opened for writing as it's being taken or read is held. A change after it's been read isn't noticed.
+- A file that was in work/ and not yet recorded when a run ended is handed on as a fresh copy, with the same permissions.
+- Without inotify the watcher carries on, and notices a file up to five seconds later.
 - Linux only reports an open writer to root or the file's owner, on a local disk. Otherwise the settle time and the record count are the only guards against an unfinished delivery.
 - A delivered name is recorded with _ in place of any byte but a letter, a digit, . or -, and is cut to 200 bytes.
 - An exchange can't enter service in a closed day, or retire before its latest file ends. Retiring it again moves the time. `renumber` has to keep every number that's been accepted in range. Neither may break its run on a day that closed without a waiver for it.

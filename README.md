@@ -36,7 +36,7 @@ other commands but `once` work beside it, including `status`, `history`, `renumb
 
 ## The folder
 
-It all has to be on one file system.
+It all has to be on one file system, and none of these may be a link to somewhere outside it.
 
 | Path | What's there |
 |-|-|
@@ -53,6 +53,8 @@ It all has to be on one file system.
 
 A file's period places it, and its number confirms that nothing is missing. If no time is missing,
 a counter that goes back to its first number has wrapped or been reset, and neither is a hole.
+Request a hole by its times. The numbers beside them may not be all that's missing, since a whole
+lap or a restart can lie inside it.
 
 | Kind | Meaning |
 |-|-|
@@ -74,12 +76,14 @@ These are about the ledger's decisions, for any files and commands in any order.
   starts at most 24 hours before the exchange entered service.
 - An exchange stays enrolled, from the same time. Its retirement and its counter change only by its
   own `retire` and `renumber`, it gains a file only by that file's arrival, and it loses no waiver.
+  It can't be retired before the end of a file that's already been accepted.
 - The ledger closes a day only if every exchange in service has an unbroken run past midnight (or up
   to its retirement), or a waiver that was recorded for that exchange and day. Once that's so and
   the first open day is over, it offers to close it and won't refuse that closing, provided that
-  some exchange is enrolled.
+  some exchange is enrolled. The totals show the waiver for each broken run.
+- The check on a waiver refuses it unless its day is over.
 - A file that starts on or after the first billing day gets the day in which it starts. It's marked
-  late exactly when it starts before the first open day.
+  late exactly when it starts before the first open day, and the adjustments are just the late files.
 - A closed day's totals never change in the ledger.
 
 Two more are proved of a new ledger, and of every event that this version adds to it:
@@ -102,9 +106,10 @@ start after a file has been read, and stop before anything is written.
   with a plain model on all its events, in six zones, with times one second either side of midnight.
 - Saving the ledger, writing the totals, and moving each file to the right folder exactly once, with
   one line in the ledger. That includes held/ and resent/. The tests simulate kills, power cuts and
-  disk failures at file operations, and also kill the real program.
+  disk failures at file operations, including for a delivery that its sender didn't sync, and also
+  kill the real program.
 - Waiting for a file to settle, keeping a waived day open for the files that are already in the
-  inbox, and running commands beside the watcher.
+  inbox, carrying on without inotify, and running commands beside the watcher.
 
 ## What's checked as it runs
 
@@ -117,5 +122,5 @@ start after a file has been read, and stop before anything is written.
 
 A day's backlog from 100 exchanges (9,700 files, 1 GB) took about 10 s on a small server. The ledger
 is never trimmed, and each command reads all of it as it starts. After a year at that rate it's 1 GB,
-and reading it takes about 7 s and 220 MB of memory. Leave room for a second copy, which may be made
-after a crash.
+and reading it takes about 7 s and 220 MB of memory. Leave room for a second copy of it, and of the
+largest usage file, which may be made after a crash.

@@ -9,8 +9,8 @@ import ./inbox { Batch, Inbox }
 import ./notices { Notices }
 import ./reports
 
-// inotify only tells us to look sooner. Every round lists the whole inbox, so a lost event or a
-// network disk delays a file by one interval at most. Waivers and midnight are noticed then too.
+// Every round lists the whole inbox, so a lost notice or a network disk delays a file by one
+// interval at most. Waivers and midnight are noticed then too.
 const idle_interval = 5s
 const settling_interval = 1s
 
