@@ -1,19 +1,9 @@
 # Notes
 
 ## Open questions
-- **What does a usage file look like?** SPEC.md gives no format. We use a header line and then one line for each record, and never look inside a record.
-- **Is a run that ends exactly at midnight "past midnight"?** We say no: the day waits for the file that covers midnight itself, since only that one shows that no number was skipped. An exchange that sends one file a day therefore holds each day up until the next one's file.
-- **Which day gets a file that spans midnight?** The day in which its period starts, whole. So a day that lies inside one long file closes unbroken, with no files of its own. Nothing limits a file's length, so one that wrongly states four days closes them all, and their real files are held. A longest period for each exchange would prevent that.
-- **How far back may an exchange's first file reach?** We say 24 hours before it entered service. One that starts earlier probably comes from a clock that wasn't set, so it's held for a person.
-- **Is an exchange's downtime a gap?** We say yes. When the counter restarts and some time is uncovered, nothing shows whether files were lost in it, so it takes a file or a waiver.
-- **What if a file covers time that's already covered, with other records?** It may be a correction or a fault, and billing both would charge calls twice. The first one stands, even if it has no records, and the second is held for a person.
-- **Should a held file keep its day open?** We say no. So a day can close unbroken while a file for it is in held/, and only `status`, `history` and the watcher's output say so. The alternative is to require a waiver or a dismissal for each.
-- **Is a file with the same records, but another period, a resend?** We say no, since SPEC.md accepts a new period. An exchange that stamped new times on a resend would be billed twice. The alternative is to hold any file whose records aren't empty and match an accepted file's.
+- **How long may a file be?** Nothing limits it, so one that wrongly states four days closes them all, and their real files are held.
 - **Can a retired exchange come back, or a counter's first number change, once days have closed on the old terms?** Not if that would break its run on a day that closed without a waiver for it, since a closed day can't be waived. Files that don't fit the old terms are then held. To allow it, an exchange would need a history of terms, each with its own start.
 - **Can a wrong `enroll --since` be corrected?** Not at present, even before any day has closed. If it's too late, days close without that exchange and its files are held. A command could move it within the days that are still open.
-- **How long should a waived day wait for a file that never settles?** Until it settles or is removed, since a closing can't be undone. It doesn't wait for one with a temporary name, such as x.part, since those are often abandoned.
-- **Should one file that the disk can't read stop all the others?** We say yes, since the disk may be failing. Each run exits and names it, until it can be read or someone moves it out of work/. The alternative is to hold it at the second failure.
-- **Can a sender still change a file that's been handed on?** Yes, through a hard link or a writer that we can't see, since files are moved and not copied. Copying each would prevent that, and double the writing.
 
 ## Rules that must always hold
 1. A resent file is never handed on twice, whatever it's called. No second of an exchange's time is billed twice.
@@ -44,3 +34,16 @@
 - A ledger from before that rule is still read, and `day` names any run that was broken after the day closed.
 - The time zone is fixed at `init`, and its rules are those built into the program. If a new version changes them, closed days keep their bounds.
 - The program stops, rather than guess, if the ledger is damaged or a name that it needs is taken.
+
+### Settled by the owner
+- A usage file is a header line and then one line for each record. We never look inside a record.
+- A run that ends exactly at midnight isn't past it. The day waits for the file that covers midnight itself, since only that one shows that no number was skipped.
+- A file that spans midnight goes whole to the day in which it starts. A day that lies inside one file closes unbroken, with no files of its own.
+- An exchange's first file may start up to 24 hours before it entered service. One that starts earlier is held.
+- Downtime is a gap. When the counter restarts and some time is uncovered, it takes a file or a waiver.
+- If a file covers time that's already covered, with other records, the first stands, even if it has no records, and the second is held.
+- A held file doesn't keep its day open.
+- A file with the same records but another period isn't a resend, and is billed.
+- A waived day waits for a file in the inbox until it settles or is removed. It doesn't wait for one with a temporary name, such as x.part.
+- One file that the disk can't read stops all the others. Each run exits and names it, until it can be read or someone moves it out of work/.
+- Files are moved and not copied, so a sender can still change one that's been handed on, through a hard link or a writer that we can't see.

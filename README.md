@@ -49,6 +49,11 @@ It all has to be on one file system, and none of these may be a link to somewher
 | holes.csv | What to request again |
 | ledger, work/ | The program's own. Never edit the ledger, or go back to an older copy: it's the only memory of what's been billed |
 
+## What it won't notice
+
+- **The same records under a new period are billed again.** A resend is only recognized if it states
+  the period that the original did.
+
 ## Holes
 
 A file's period places it, and its number confirms that nothing is missing. If no time is missing,
