@@ -5,13 +5,14 @@ import ./events { Accepted, Waiver }
 import ./holes { Hole }
 import ./runs { Counter, Link, is_unbroken_run }
 import ./sequence { Sequence }
-import ./times { Period, Second }
+import ./times { Length, Period, Second }
 import ./usage { UsageFile }
 
 pub data Exchange {
   counter: Counter,
   since: Second,
   until: Second? = none,
+  limit: Length = 26 * 3600,  // The longest period that a new file may state.
   sequence: Sequence,
   waivers: Map<Date, Waiver> = Map(),
   // What was decided of each of its files, which says the folder that it was handed on to.

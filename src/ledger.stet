@@ -362,6 +362,12 @@ pub fn Ledger.judge(self, found: Usage, now: Second) -> Outcome {
       and @is_in_day(found.file.period.from, accepted.day)
   }
 
+  // Whatever a file states, it can't account for more of an exchange's time than its limit.
+  claim if result is :accepted(accepted) {
+    @exchanges.get(accepted.usage.exchange) is some(exchange)
+      and accepted.usage.file.period.to <= accepted.usage.file.period.from + exchange.limit
+  }
+
   UsageFile { number, period, digest, .. } = found.file
   exchange = @exchanges.get(found.exchange) else return :held("{found.exchange} isn't enrolled")
   if exchange.sequence.overlap(period) is some(earlier) {
@@ -526,6 +532,7 @@ pub fn Ledger.apply(edit self, event: Event) {
         and exchange.counter == enrollment.counter
         and exchange.since == enrollment.since
         and exchange.until is none
+        and exchange.limit == 26 * 3600
         and exchange.sequence.files.is_empty())
   }
 

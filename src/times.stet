@@ -9,6 +9,9 @@ pub type Second = Int where 0 <= it <= 253_370_764_799
 // `from` is the first second that's covered, and `to` is the first that isn't.
 pub data Period { from: Second, to: Second } where from < to
 
+// A length of time, in seconds.
+pub type Length = Int where it > 0
+
 pub fn Period.length(self) -> Int { @to - @from }
 pub fn Period.text(self) -> Text { "{format(@from)} to {format(@to)}" }
 
