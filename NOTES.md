@@ -1,13 +1,12 @@
 # Notes
 
 ## Open questions
-- **How long may a file be?** Nothing limits it, so one that wrongly states four days closes them all, and their real files are held.
 - **Can a retired exchange come back, or a counter's first number change, once days have closed on the old terms?** Not if that would break its run on a day that closed without a waiver for it, since a closed day can't be waived. Files that don't fit the old terms are then held. To allow it, an exchange would need a history of terms, each with its own start.
 - **Can a wrong `enroll --since` be corrected?** Not at present, even before any day has closed. If it's too late, days close without that exchange and its files are held. A command could move it within the days that are still open.
 
 ## Rules that must always hold
 1. A resent file is never handed on twice, whatever it's called. No second of an exchange's time is billed twice.
-2. A file for a new period is accepted, even if its number has been used before.
+2. A file for a new period is accepted, even if its number has been used before. But no file is accepted that's longer than its exchange's limit at the time.
 3. No day closes over an unexplained gap: every exchange has an unbroken run past midnight, or a waiver on record. That stays true after the day has closed.
 4. Once a day is closed its totals never change. A file that arrives for it goes into a separate adjustment.
 5. No file is lost. Each one that's taken from the inbox ends up in exactly one place, with a line in the ledger, even if the program is killed or the power fails.
@@ -22,6 +21,7 @@
 - A lower number after missing time is listed as a gap across the wrap if the files in between would fit at twice their neighbors' pace, and otherwise as a restart.
 - A file with the same period and records as an accepted one is a resend, even under another number.
 - A file is held if it overlaps an accepted one, its exchange isn't enrolled or wasn't in service, its number is out of range, its period ends over an hour in the future or starts over 24 hours before its exchange entered service, or we aren't allowed to read it. A held file doesn't keep a day open, but any hole that it leaves does.
+- The limit is only given as the reason for holding a file that has no other fault. A file that's been accepted stays so under a lower limit, and its copies are still resends.
 - A file is also held unless its header is at most 1,024 bytes and has each field once, its times are whole seconds in RFC 3339, its period isn't empty, its count is exact and its last line is ended. Other fields in the header are ignored.
 - A file that spans the start of the first billing day is an adjustment to the day in which it starts.
 - Only regular files directly in the inbox are taken. A name that begins with a dot, or ends in ~, .part, .filepart or .tmp, is left alone.

@@ -49,8 +49,19 @@ It all has to be on one file system, and none of these may be a link to somewher
 | holes.csv | What to request again |
 | ledger, work/ | The program's own. Never edit the ledger, or go back to an older copy: it's the only memory of what's been billed |
 
+## Putting an exchange's terms right
+
+Each of these prints one line, and shows in `history`. None of them changes a closed day, or takes a
+file out of held/. Move it to inbox/ to have it judged again.
+
+- `limit EXCHANGE DURATION` sets the longest period that a file may state, such as `30m` or `96h`.
+  It's 26 hours at first. A longer file is held.
+
 ## What it won't notice
 
+- **A wrong period within the limit goes unnoticed.** The file is billed, a day can close on it as
+  unbroken, and the real files for that time are held. So keep each exchange's limit close to the
+  length of its files.
 - **The same records under a new period are billed again.** A resend is only recognized if it states
   the period that the original did.
 

@@ -4,7 +4,7 @@ import json { Json }
 import time { Date }
 import ./calendar { Day }
 import ./runs { Counter }
-import ./times { Second }
+import ./times { Length, Second }
 import ./usage { ExchangeName, Usage }
 
 pub data Entry { at: Second, event: Event }
@@ -14,6 +14,7 @@ pub type Event =
   | enrolled(Enrollment)
   | renumbered(Renumbering)
   | retired(Retirement)
+  | limited(Limit)
   | arrived(Arrival)
   | waived(Waiver)
   | closed(Closing)
@@ -28,6 +29,9 @@ pub data Renumbering { exchange: ExchangeName, counter: Counter }
 
 // The exchange owes no files from `until` on. A later retirement replaces this one.
 pub data Retirement { exchange: ExchangeName, until: Second }
+
+// From now on, a file of the exchange's is held if its period is longer than this.
+pub data Limit { exchange: ExchangeName, seconds: Length }
 
 // Every file that's taken from the inbox gets the next serial, starting at 1.
 pub data Arrival { serial: Int, name: Text, outcome: Outcome }

@@ -6,8 +6,8 @@ part proofs/ledger
 import time { Date }
 import ./calendar { Calendar, Day }
 import ./events {
-  Accepted, Arrival, Closing, Enrollment, Event, Opening, Outcome, Renumbering, Retirement, Total,
-  Waiver,
+  Accepted, Arrival, Closing, Enrollment, Event, Limit, Opening, Outcome, Renumbering, Retirement,
+  Total, Waiver,
 }
 import ./exchange { Exchange }
 import ./runs { is_covered }
@@ -354,6 +354,7 @@ pub fn Ledger.judge(self, found: Usage, now: Second) -> Outcome {
       and @exchanges.get(found.exchange) is some(exchange)
       and exchange.counter.first <= found.file.number <= exchange.counter.last
       and exchange.since < found.file.period.to <= now + 3600
+      and found.file.period.length() <= exchange.limit
       and exchange.since - 24 * 3600 <= found.file.period.from
       and if exchange.until is some(end) { found.file.period.from < end })
   claim if result is :accepted(accepted) {
@@ -392,6 +393,10 @@ pub fn Ledger.judge(self, found: Usage, now: Second) -> Outcome {
   }
 
   if period.to > now + max_clock_lead { return :held("its period ends in the future") }
+  if period.length() > exchange.limit {
+    limit = times.format_length(exchange.limit)
+    return :held("its period is longer than {found.exchange}'s limit of {limit}")
+  }
 
   day = @day_of(period.from)
   :accepted(Accepted { usage: found, day, is_late: period.from < @open_from })
@@ -411,7 +416,7 @@ pub fn Ledger.admit(edit self, event: Event) {
       if accepted.day != @day_of(accepted.usage.file.period.from) { fail Refusal.out_of_turn }
     }
     :closed(closing) => if closing.day != @day(@open_day) { fail Refusal.out_of_turn }
-    :enrolled(_) | :waived(_) => {}
+    :enrolled(_) | :limited(_) | :waived(_) => {}
   }
 
   spec before = self
@@ -468,6 +473,7 @@ spec fn changes_only_by(event: Event, name: Str, before: Exchange, after: Exchan
     before.counter
   }
 
+  limit = if event is :limited(own) and own.exchange == name { own.seconds } else { before.limit }
   accepted = if accepted_for(event, name) is some(own) {
     before.accepted + [own]
   } else {
@@ -478,6 +484,7 @@ spec fn changes_only_by(event: Event, name: Str, before: Exchange, after: Exchan
     and after.accepted == accepted
     and after.until == until
     and after.counter == counter
+    and after.limit == limit
     and (every date, waiver in before.waivers { after.waivers.get(date) == waiver })
     and every file: UsageFile {
       after.sequence.files.has(file)
@@ -549,6 +556,7 @@ pub fn Ledger.apply(edit self, event: Event) {
     :enrolled(enrollment) => @enroll(enrollment)
     :renumbered(renumbering) => @renumber(renumbering)
     :retired(retirement) => @retire(retirement)
+    :limited(limit) => @set_limit(limit)
     :arrived(arrival) => @note_arrival(arrival)
     :waived(waiver) => @waive(waiver)
     :closed(closing) => @close(closing)
@@ -577,6 +585,11 @@ fn Ledger.retire(edit self, retirement: Retirement) {
   earliest = exchange.sequence.files.last()?.period.to else exchange.since
   if retirement.until < earliest { fail Refusal.retired_early }
   exchange.until = retirement.until
+}
+
+fn Ledger.set_limit(edit self, limit: Limit) {
+  edit exchange = @exchanges.get(limit.exchange) else fail Refusal.not_enrolled
+  exchange.limit = limit.seconds
 }
 
 fn Ledger.note_arrival(edit self, arrival: Arrival) {

@@ -10,12 +10,15 @@ fn ledger_with(names: [Str]) -> Ledger {
   ledger
 }
 
+// Its limit is high, so that one file can cover several days.
 fn Ledger.enroll_from(edit self, exchange: Str, hour: Int) {
   @admit(:enrolled(Enrollment {
     exchange,
     counter: Counter { first: 1, last: 9 },
     since: at(hour),
   }))
+
+  @admit(:limited(Limit { exchange, seconds: 100 * 3600 }))
 }
 
 // Judges a file, records it, and says what became of it.
@@ -106,6 +109,7 @@ test "no event counts for an exchange that isn't enrolled" {
   event = each(
     Event.retired(Retirement { exchange, until: at(1) }),
     Event.renumbered(Renumbering { exchange, counter: Counter { first: 0, last: 9 } }),
+    Event.limited(Limit { exchange, seconds: 1 }),
     Event.waived(Waiver { exchange, day, by: "Ann", reason: "lost" }),
     Event.arrived(Arrival { serial: 1, name: "file", outcome }),
   )

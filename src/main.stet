@@ -5,7 +5,7 @@ import cli
 import io
 import system
 import time { Date }
-import ./events { Enrollment, Event, Renumbering, Retirement, Statement, Waiver }
+import ./events { Enrollment, Event, Limit, Renumbering, Retirement, Statement, Waiver }
 import ./folders { Folders }
 import ./handover
 import ./journal { Journal }
@@ -24,6 +24,7 @@ type Command =
   | enroll(exchange: ExchangeName, Enroll)  // expect files from an exchange
   | renumber(exchange: ExchangeName, Renumber)  // correct the range of an exchange's counter
   | retire(exchange: ExchangeName, time: Moment)  // expect no files from that time on
+  | limit(exchange: ExchangeName, duration: LongestPeriod)  // hold its files that are longer
   | watch(Settling)  // take files as they settle, and close days, until stopped
   | once(Settling)  // do that for what's in the inbox now, and exit
   | status  // print how far each exchange has got
@@ -58,6 +59,9 @@ data Waive {
 }
 
 type SettleTime = Duration where it >= 0s
+
+type LongestPeriod = Duration
+  where it > 0s and it.round_down(1s) == it, "must be a whole number of seconds, above zero"
 
 Options is cli.Cli { folder as "FOLDER", command as "COMMAND" }
 Init is cli.Cli { first_day as "--first-day DATE", zone as "--zone NAME" }
@@ -115,6 +119,8 @@ fn run(layout: Folders, command: Command) {
     )
     :retire(exchange, moment) =>
       record(layout, (_, _) => :retired(Retirement { exchange, until: second_of(moment) }))
+    :limit(exchange, duration) =>
+      record(layout, (_, _) => :limited(Limit { exchange, seconds: duration.seconds() }))
     :watch(options) => watcher.run(layout, options.settle, :keep_watching)
     :once(options) => watcher.run(layout, options.settle, :once)
     :waive(exchange, day, Waive { by, reason }) =>

@@ -252,6 +252,7 @@ test "there are no holes before the first day" with scenarios {
 test "the status counts gaps, resends, wraps and resets apart" with scenarios {
   with_tool(() => {
     set_up(["A", "B"])
+    _ = intake("limit A 50h")
     files = [(99, -1, 1), (1, 1, 2), (1, 1, 2), (1, 2, 3), (1, 3, 4), (3, 5, 50), (4, 6, 7)]
     for at, (number, from, to) in files { deliver("a{at}", usage_text("A", number, from, to)) }
     _ = intake("once")
@@ -269,6 +270,7 @@ test "the status counts gaps, resends, wraps and resets apart" with scenarios {
 test "a retired exchange holds no day up, once it has covered its time in service" with scenarios {
   with_tool(() => {
     set_up(["A", "B"])
+    _ = intake("limit A 50h")
     deliver("a", usage_text("A", 1, 0, 50))
     deliver("b", usage_text("B", 2, 5, 24))
     _ = intake("once")

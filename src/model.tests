@@ -2,7 +2,7 @@
 // four: its first second, its morning, its afternoon and its last second. Slot 0 begins the first
 // billing day. Counters only run up to 3 or 4, so they wrap all the time.
 import time { Date }
-import ./events { Arrival, Enrollment, Event, Renumbering, Retirement, Waiver }
+import ./events { Arrival, Enrollment, Event, Limit, Renumbering, Retirement, Waiver }
 import ./ledger { Ledger }
 import ./runs { Counter }
 import ./samples { date, sample_file }
@@ -46,6 +46,14 @@ table Numbering | first: Int | last: Int {
   to_four       | 1          | 4
 }
 
+// All but the last are the length of some files, and a second short of others.
+table Longest    | seconds: Int {
+  half_day       | 43_200
+  day            | 86_400
+  day_and_a_half | 129_600
+  ample          | 1_000_000
+}
+
 type Step =
   | send(Name, Number, from: Offset, Length, records: Small)
   | send_next(Name, Length)  // Random files alone would seldom make a run,
@@ -55,6 +63,7 @@ type Step =
   | enroll(Name, Numbering, since: Nearby)
   | retire(Name, until: Nearby)
   | renumber(Name, Numbering)
+  | limit(Name, Longest)
   | wait(Length)
 
 data Sent { name: Name, number: Number, from: Int, to: Int, records: Small }
@@ -65,6 +74,7 @@ data Model {
   place: Place,
   now: Int,
   terms: Map<Name, Terms> = Map(),
+  limits: Map<Name, Int> = Map(),
   accepted: List<Sent> = [],
   waivers: List<(Name, Int)> = [],
   closed: List<List<Row>> = [],
@@ -109,6 +119,8 @@ fn Model.receive(edit self, sent: Sent) -> Text {
   if sent.to <= terms.since or (terms.until is some(end) and end <= sent.from) { return "held" }
   if @place.second(terms.since) - @place.second(sent.from) > 24 * 3600 { return "held" }
   if @place.second(sent.to) - @place.second(@now) > 3600 { return "held" }
+  limit = @limits.get(sent.name) else (26 * 3600)
+  if @place.second(sent.to) - @place.second(sent.from) > limit { return "held" }
 
   @accepted.push(sent)
   day = @place.date(sent.from.floor_div(4))
@@ -140,6 +152,12 @@ fn Model.renumber(edit self, name: Name, range: Numbering) -> Bool {
   terms = @terms.get(name) else return false
   @accepted.all(sent => sent.name != name or range.first <= sent.number <= range.last)
     and @change_terms(name, Terms { ..terms, range })
+}
+
+fn Model.limit(edit self, name: Name, seconds: Int) -> Bool {
+  if not @terms.has(name) { return false }
+  @limits[name] = seconds
+  true
 }
 
 // Takes the change back if a closed day would have a gap that its totals don't explain.
@@ -248,6 +266,10 @@ fn Pair.take_step(edit self, step: Step) {
       counter = Counter { first: range.first, last: range.last }
       renumbering = Renumbering { exchange: name.name, counter }
       expect @admits(:renumbered(renumbering)) == @model.renumber(name, range)
+    }
+    :limit(name, longest) => {
+      limit = Limit { exchange: name.name, seconds: longest.seconds }
+      expect @admits(:limited(limit)) == @model.limit(name, longest.seconds)
     }
     :wait(length) => @model.now += length
   }

@@ -18,6 +18,7 @@ pub fn describe(event: Event) -> Text {
       "{renumbering.exchange} has numbers {renumbering.counter.first}-{renumbering.counter.last}"
     }
     :retired(retirement) => "{retirement.exchange} retires at {times.format(retirement.until)}"
+    :limited(limit) => "{limit.exchange}'s longest period is {times.format_length(limit.seconds)}"
     :arrived(arrival) => "#{arrival.serial} {arrival.name}: {describe_outcome(arrival)}"
     :waived(waiver) => "{waiver.exchange} waived for {waiver.day} by {waiver.by}: {waiver.reason}"
     :closed(closing) => "{closing.day.date} closed with {sum_of(closing.totals)}"

@@ -1,7 +1,7 @@
 // These tests put an exchange's terms right, by running the real main on a simulated machine.
-import server/scenarios
+import server/scenarios { read_file, remove_file, run_command }
 import ./main
-import ./scenes { deliver, files_in, intake, set_clock }
+import ./scenes { deliver, files_in, intake, refusal, set_clock }
 
 // Starts a ledger on 2026-03-01. It's then April, so the clock holds no day of March up.
 fn with_ledger(enrollment: Str, scene: fn()) {
@@ -34,6 +34,29 @@ fn send(exchange: Str, number: Int, from: Str, to: Str) -> Text {
   send_period(exchange, number, march(from), march(to))
 }
 
+// Moves the only held file back to the inbox.
+fn send_held_again() -> Text {
+  [name] = files_in("held") else panic("one file is held")
+  deliver(name, read_file("top/held/{name}") else panic("it was just listed"))
+  remove_file("top/held/{name}")
+  take_file()
+}
+
+// Returns why a command is refused, which has to leave the ledger as it was.
+fn refused(command: Str) -> Text {
+  before = read_file("top/ledger")
+  reason = refusal(command)
+  expect read_file("top/ledger") == before
+  reason
+}
+
+// Returns the one line that a command prints, which has to end the history too.
+fn recorded(command: Str) -> Text {
+  printed = intake(command)
+  expect printed.lines().size == 1 and intake("history").ends_with("Z {printed}")
+  printed.trim()
+}
+
 fn closed_days() -> Size { files_in("closed").size }
 
 const over_26_hours = "held, because its period is longer than A's limit of 26h"
@@ -44,5 +67,38 @@ test "a file that wrongly states a month closes no day, and shuts no file out" w
     expect send_period("A", 2, march("01T12:00"), "2026-04-01T12:15:00Z") == over_26_hours
     expect closed_days() == 0
     expect send("A", 3, "01T12:15", "01T12:30") == "is billed in 2026-03-01"
+  })
+}
+
+test "a file may be as long as the limit, and stays accepted if that's lowered" with scenarios {
+  with_ledger("enroll A --last 9999", () => {
+    expect send("A", 1, "01T00:00", "02T02:00:01") == over_26_hours and closed_days() == 0
+    expect send("A", 1, "01T00:00", "02T02:00") == "is billed in 2026-03-01" and closed_days() == 1
+    expect recorded("limit A 1h") == "A's longest period is 1h"
+    expect send("A", 1, "01T00:00", "02T02:00") == "is a resend" and files_in("resent").size == 1
+    expect send("A", 2, "02T02:00", "02T03:00:01")
+      == "held, because its period is longer than A's limit of 1h"
+    expect send("A", 2, "02T02:00", "02T03:00") == "is billed in 2026-03-02"
+  })
+}
+
+test "a file that was too long is billed once the limit is raised" with scenarios {
+  with_ledger("enroll A --last 9999", () => {
+    expect send("A", 1, "01T00:00", "05T00:00") == over_26_hours
+    _ = recorded("limit A 96h")
+    expect send_held_again() == "is billed in 2026-03-01" and closed_days() == 3
+  })
+}
+
+test "a limit is whole seconds above zero, for an exchange that's been enrolled" with scenarios {
+  with_ledger("enroll A --last 9999", () => {
+    for wrong in ["0s", "-1h", "1.5s", "1000001us", "90", "long"] {
+      expect run_command("top limit A {wrong}").exit_code == 2
+    }
+
+    expect refused("limit Z 1h") == "that exchange isn't enrolled"
+    expect recorded("limit A 1.5h") == "A's longest period is 1h30m"
+    expect recorded("limit A 1000ms") == "A's longest period is 1s"
+    expect recorded("limit A 2000000h") == "A's longest period is 2000000h"
   })
 }

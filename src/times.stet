@@ -32,6 +32,14 @@ pub fn format(second: Second) -> Text {
   time.format(Moment.from_seconds(second)).replace(".000", "")
 }
 
+// Writes a length as it would be typed, as in 26h or 1h30m.
+pub fn format_length(length: Length) -> Text {
+  time.format_duration(Duration.from_seconds(length)).replace("m0s", "m").replace("h0m", "h")
+}
+
+expect [93_600, 4200, 3601, 600, 10].map(length => format_length(length)).join(" ")
+  == "26h 1h10m 1h1s 10m 10s"
+
 expect parse("1970-01-01T01:01:00+01:00") == 60
 expect format(60) == "1970-01-01T00:01:00Z"
 expect parse("2026-03-01T00:00:00.5Z") is none

@@ -47,6 +47,7 @@ test "a hole is listed, and the day closes when it's filled" with scenarios {
 test "an operator's decisions reach a watcher that's running" with scenarios {
   with_watcher(_ => {
     _ = intake("enroll B --last 99")
+    _ = intake("limit B 30h")
     deliver("b", usage_text("B", 1, 0, 30))
     wait(12s)
     _ = intake("waive A 2026-03-01 --by Ann --reason flood")
@@ -58,6 +59,7 @@ test "an operator's decisions reach a watcher that's running" with scenarios {
 test "a day waits for our own midnight, though the exchange's clock is ahead" with scenarios {
   with_watcher(_ => {
     set_clock("2026-03-02T23:00:00Z")
+    _ = intake("limit A 50h")
     deliver("a", usage_text("A", 1, 0, 49).replace("T01:00:00Z", "T00:00:01Z"))
     wait(12s)
     expect files_in("closed") == ["2026-03-01.json"]
