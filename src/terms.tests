@@ -59,6 +59,13 @@ fn recorded(command: Str) -> Text {
 
 fn closed_days() -> Size { files_in("closed").size }
 
+// Returns each exchange's name, files, records and run on a day in March, which has to be closed.
+fn closed_rows(day: Str) -> List<Text> {
+  report = intake("day 2026-03-{day}")
+  expect report.contains("is closed")
+  report.lines()[2..].map(row => row.words().list().join(" "))
+}
+
 const over_26_hours = "held, because its period is longer than A's limit of 26h"
 
 test "a file that wrongly states a month closes no day, and shuts no file out" with scenarios {
@@ -100,5 +107,25 @@ test "a limit is whole seconds above zero, for an exchange that's been enrolled"
     expect recorded("limit A 1.5h") == "A's longest period is 1h30m"
     expect recorded("limit A 1000ms") == "A's longest period is 1s"
     expect recorded("limit A 2000000h") == "A's longest period is 2000000h"
+  })
+}
+
+const breaks_closed =
+  "that would break the exchange's run on a day that has closed without a waiver"
+
+test "a counter can change after a day has closed on its old wrap" with scenarios {
+  with_ledger("enroll A --last 9999", () => {
+    _ = send("A", 9999, "01T00:00", "01T12:00")
+    _ = send("A", 1, "01T12:00", "02T06:00")
+    expect send("A", 0, "02T06:00", "02T12:00") == "held, because A's numbers don't include 0"
+    expect send("A", 1, "02T12:00", "03T06:00") == "is billed in 2026-03-02" and closed_days() == 1
+
+    renumber = "renumber A --first 0 --last 9999"
+    expect refused(renumber) == breaks_closed
+    expect refused("{renumber} --since {march("01T12:00")}") == breaks_closed
+    expect recorded("{renumber} --since {march("02T06:00")}")
+      == "A has numbers 0-9999 from 2026-03-02T06:00:00Z"
+    expect send_held_again() == "is billed in 2026-03-02"
+    expect closed_rows("02") == ["A 2 2 unbroken"]
   })
 }
