@@ -25,7 +25,8 @@ pub Opening is Json { is_saved = true }
 // The exchange owes files for all the time from `since` on.
 pub data Enrollment { exchange: ExchangeName, counter: Counter, since: Second }
 
-pub data Renumbering { exchange: ExchangeName, counter: Counter }
+// The range is that of every file that starts at or after `since`, or else of all the files.
+pub data Renumbering { exchange: ExchangeName, counter: Counter, since: Second? = none }
 
 // The exchange owes no files from `until` on. A later retirement replaces this one.
 pub data Retirement { exchange: ExchangeName, until: Second }

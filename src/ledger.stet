@@ -408,7 +408,7 @@ pub fn Ledger.admit(edit self, event: Event) {
   claim if succeeds { identical(self, (old self).after(event)) } else { identical(self, old self) }
 
   match event {
-    :renumbered(Renumbering { exchange: name, counter }) =>
+    :renumbered(Renumbering { exchange: name, counter, since: _ }) =>
       @check_closed_days(name, Exchange { ..@exchange(name), counter })
     :retired(Retirement { exchange: name, until }) =>
       @check_closed_days(name, Exchange { ..@exchange(name), until })

@@ -62,13 +62,28 @@ type Step =
   | waive(Name, Nearby)
   | enroll(Name, Numbering, since: Nearby)
   | retire(Name, until: Nearby)
-  | renumber(Name, Numbering)
+  | renumber(Name, Numbering, since: Nearby?)
   | limit(Name, Longest)
   | wait(Length)
 
 data Sent { name: Name, number: Number, from: Int, to: Int, records: Small }
-data Terms { range: Numbering, since: Int, until: Int? = none }
+data Terms { ranges: List<(Numbering, Int?)>, since: Int, until: Int? = none }
 data Row { name: Text, files: Int, records: Int, is_unbroken: Bool, is_waived: Bool }
+
+// Each range is laid over the ones before it, from its slot on, or everywhere if it has none.
+fn Terms.range_at(self, slot: Int) -> Numbering {
+  var found = @ranges[0].0
+  for (range, since) in @ranges {
+    if (since else slot) <= slot { found = range }
+  }
+
+  found
+}
+
+fn Terms.has_number(self, sent: Sent) -> Bool {
+  range = @range_at(sent.from)
+  range.first <= sent.number <= range.last
+}
 
 data Model {
   place: Place,
@@ -96,9 +111,8 @@ fn Model.is_unbroken(self, name: Name, day: Int) -> Bool {
     this = @file_at(name, slot) else return false
     if not @serves(name, slot + 1) { continue }
     next = @file_at(name, slot + 1) else return false
-    if next != this and next.number != this.number + 1 and next.number != @terms[name].range.first {
-      return false
-    }
+    first = @terms[name].range_at(next.from).first
+    if next != this and next.number != this.number + 1 and next.number != first { return false }
   }
 
   true
@@ -115,7 +129,7 @@ fn Model.receive(edit self, sent: Sent) -> Text {
     if @file_at(sent.name, slot) is not none { return "held" }
   }
 
-  if not (terms.range.first <= sent.number <= terms.range.last) { return "held" }
+  if not terms.has_number(sent) { return "held" }
   if sent.to <= terms.since or (terms.until is some(end) and end <= sent.from) { return "held" }
   if @place.second(terms.since) - @place.second(sent.from) > 24 * 3600 { return "held" }
   if @place.second(sent.to) - @place.second(@now) > 3600 { return "held" }
@@ -148,10 +162,10 @@ fn Model.retire(edit self, name: Name, until: Int) -> Bool {
   @change_terms(name, Terms { ..terms, until })
 }
 
-fn Model.renumber(edit self, name: Name, range: Numbering) -> Bool {
-  terms = @terms.get(name) else return false
-  @accepted.all(sent => sent.name != name or range.first <= sent.number <= range.last)
-    and @change_terms(name, Terms { ..terms, range })
+fn Model.renumber(edit self, name: Name, range: Numbering, since: Int?) -> Bool {
+  var terms = copy @terms.get(name) else return false
+  terms.ranges.push((range, since))
+  @accepted.all(sent => sent.name != name or terms.has_number(sent)) and @change_terms(name, terms)
 }
 
 fn Model.limit(edit self, name: Name, seconds: Int) -> Bool {
@@ -201,8 +215,9 @@ fn Model.next_file(self, name: Name, length: Length) -> Sent? {
   terms = try @terms.get(name)
   var from = max(@open_from(), terms.since)
   while @file_at(name, from) is not none { from += 1 }
-  previous = @file_at(name, from - 1)?.number else terms.range.last
-  number = if previous < terms.range.last { previous + 1 } else { terms.range.first }
+  range = terms.range_at(from)
+  previous = @file_at(name, from - 1)?.number else range.last
+  number = if range.first <= previous < range.last { previous + 1 } else { range.first }
   Sent { name, number, from, to: from + length, records: number % 3 + 1 }
 }
 
@@ -256,16 +271,22 @@ fn Pair.take_step(edit self, step: Step) {
       counter = Counter { first: range.first, last: range.last }
       enrollment = Enrollment { exchange: name.name, counter, since: place.second(base + offset) }
       expect @admits(:enrolled(enrollment))
-        == @model.enroll(name, Terms { range, since: base + offset })
+        == @model.enroll(name, Terms { ranges: [(range, none)], since: base + offset })
     }
     :retire(name, offset) => {
       retirement = Retirement { exchange: name.name, until: place.second(base + offset) }
       expect @admits(:retired(retirement)) == @model.retire(name, base + offset)
     }
-    :renumber(name, range) => {
+    :renumber(name, range, offset) => {
       counter = Counter { first: range.first, last: range.last }
-      renumbering = Renumbering { exchange: name.name, counter }
-      expect @admits(:renumbered(renumbering)) == @model.renumber(name, range)
+      since = offset.map(slots => base + slots)
+      renumbering = Renumbering {
+        exchange: name.name,
+        counter,
+        since: since.map(slot => place.second(slot)),
+      }
+
+      expect @admits(:renumbered(renumbering)) == @model.renumber(name, range, since)
     }
     :limit(name, longest) => {
       limit = Limit { exchange: name.name, seconds: longest.seconds }
