@@ -1,7 +1,7 @@
 # Notes
 
 ## Open questions
-- **Can a retired exchange come back, or a counter's first number change, once days have closed on the old terms?** Not if that would break its run on a day that closed without a waiver for it, since a closed day can't be waived. Files that don't fit the old terms are then held. To allow it, an exchange would need a history of terms, each with its own start.
+- **Can a retired exchange come back once days have closed on the old terms?** Not if that would break its run on a day that closed without a waiver for it, since a closed day can't be waived. Files that don't fit the old terms are then held. To allow it, an exchange would need a history of terms, each with its own start.
 - **Can a wrong `enroll --since` be corrected?** Not at present, even before any day has closed. If it's too late, days close without that exchange and its files are held. A command could move it within the days that are still open.
 
 ## Rules that must always hold
@@ -19,6 +19,7 @@
 - A day that needs a waiver first waits for the files that are in the inbox when it becomes ready, and says so. It follows one that's renamed, unless to a temporary name. Later files don't hold it up. `once` gives those files one more settle time, and then leaves the day open.
 - A hole leaves the list once every day that it breaks is waived. A number that's skipped exactly at midnight breaks the earlier day.
 - A lower number after missing time is listed as a gap across the wrap if the files in between would fit at twice their neighbors' pace, and otherwise as a restart.
+- A new range replaces any that was set for a later time. A hole across a change of range lists only numbers of the later range, and is a restart if time is missing and that range can't go on from the earlier number.
 - A file with the same period and records as an accepted one is a resend, even under another number.
 - A file is held if it overlaps an accepted one, its exchange isn't enrolled or wasn't in service, its number is out of range, its period ends over an hour in the future or starts over 24 hours before its exchange entered service, or we aren't allowed to read it. A held file doesn't keep a day open, but any hole that it leaves does.
 - The limit is only given as the reason for holding a file that has no other fault. A file that's been accepted stays so under a lower limit, and its copies are still resends.

@@ -56,6 +56,10 @@ file out of held/. Move it to inbox/ to have it judged again.
 
 - `limit EXCHANGE DURATION` sets the longest period that a file may state, such as `30m` or `96h`.
   It's 26 hours at first. A longer file is held.
+- `renumber EXCHANGE --first N --last N` changes the counter's range for all time, or with
+  `--since TIME` for the files that start then or later. Whether one file follows another is judged by
+  the later one's range. It's refused if an accepted file would be out of range, or a closed day's
+  unbroken run would break.
 
 ## What it won't notice
 

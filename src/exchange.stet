@@ -3,13 +3,13 @@ import time { Date }
 import ./calendar { Day }
 import ./events { Accepted, Waiver }
 import ./holes { Hole }
-import ./runs { Counter, Link, is_unbroken_run }
+import ./runs { Counters, Link, is_unbroken_run }
 import ./sequence { Sequence }
 import ./times { Length, Period, Second }
 import ./usage { UsageFile }
 
 pub data Exchange {
-  counter: Counter,
+  counters: Counters,
   since: Second,
   until: Second? = none,
   limit: Length = 26 * 3600,  // The longest period that a new file may state.
@@ -34,14 +34,14 @@ pub spec fn Exchange.serves(self, second: Int) -> Bool {
 // An exchange that retires by midnight only has to run until it retires.
 pub spec fn Exchange.runs_past_midnight(self, day: Day) -> Bool {
   end = if @until is some(retired) and retired <= day.to { retired } else { day.to + 1 }
-  @since >= day.to or is_unbroken_run(@sequence.files, @counter, max(day.from, @since), end)
+  @since >= day.to or is_unbroken_run(@sequence.files, @counters, max(day.from, @since), end)
 }
 
 pub fn Exchange.is_unbroken(self, day: Day) -> Bool {
   claim result == @runs_past_midnight(day)
 
   span = @owed(day) else return true
-  runs.is_unbroken(@sequence, @counter, span)
+  runs.is_unbroken(@sequence, @counters, span)
 }
 
 // Returns the holes that break one of these days, which are in order, unless that day is waived.
@@ -51,7 +51,7 @@ pub fn Exchange.holes_to_request(self, days: [Day], now: Second) -> List<Hole> {
   for day in days {
     if @waivers.has(day.date) { continue }
     span = @owed(day) else continue
-    for hole in holes.find(@sequence, @counter, span) {
+    for hole in holes.find(@sequence, @counters, span) {
       if hole.kind is :awaited and now < day.to { continue }
       if found.last() is some(last) and last.is_same_as(hole) { continue }
       found.push(hole)
@@ -65,7 +65,7 @@ pub fn Exchange.count_links(self, link: Link) -> Size {
   files = @sequence.files
   var count: Size = 0
   for at in 1..files.size {
-    if @counter.link(files[at - 1], files[at]) == link { count += 1 }
+    if @counters.at(files[at].period.from).link(files[at - 1], files[at]) == link { count += 1 }
   }
 
   count

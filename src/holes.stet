@@ -1,5 +1,5 @@
 // Says where a run is broken, and what to ask the exchange for.
-import ./runs { Counter }
+import ./runs { Counter, Counters }
 import ./sequence { Sequence }
 import ./times { Period, Second }
 import ./usage { FileNumber, UsageFile }
@@ -39,7 +39,7 @@ pub fn Hole.missing_text(self) -> Text {
 }
 
 // Returns the holes that break the span, in order.
-pub fn find(sequence: Sequence, counter: Counter, span: Period) -> List<Hole> {
+pub fn find(sequence: Sequence, counters: Counters, span: Period) -> List<Hole> {
   files = sequence.files
   (some(first), some(last)) = (files.first(), files.last())
     else return [Hole { kind: :awaited, from: span.from, to: span.to }]
@@ -51,6 +51,7 @@ pub fn find(sequence: Sequence, counter: Counter, span: Period) -> List<Hole> {
 
   for at in max(sequence.position(span.from), 1)..files.size {
     if files[at - 1].period.to >= span.to { break }
+    counter = counters.at(files[at].period.from)
     if between(counter, files[at - 1], files[at]) is some(hole) and hole.breaks(span) {
       found.push(hole)
     }
@@ -68,11 +69,15 @@ fn between(counter: Counter, before: UsageFile, after: UsageFile) -> Hole? {
   if link.is_unbroken { return none }
 
   (previous, next) = (before.number, after.number)
-  has_restarted = next <= previous and not could_have_wrapped(counter, before, after)
-  missing = if next > previous {
-    numbers(previous + 1, next - 1)
-  } else if has_restarted {
+
+  // If the range has changed in between, the counter may not be able to go on from that number.
+  can_go_on = counter.first - 1 <= previous <= counter.last
+  has_restarted =
+    not can_go_on or (next <= previous and not could_have_wrapped(counter, before, after))
+  missing = if has_restarted {
     numbers(counter.first, next - 1)
+  } else if next > previous {
+    numbers(previous + 1, next - 1)
   } else {
     numbers(previous + 1, counter.last) + numbers(counter.first, next - 1)
   }

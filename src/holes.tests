@@ -25,10 +25,25 @@ expect hole_between(90, 3, 25) == "restart 1-2"
 expect hole_between(41, 43, 0) == "skip 42"
 expect hole_between(41, 3, 0) == "skip 1-2"
 
+test "a hole across a change of range only lists numbers of the later one" {
+  (previous, next, listed) = each(
+    (5, 102, "restart 100-101"),
+    (5000, 102, "restart 100-101"),
+    (99, 102, "gap 100-101"),
+    (5, 100, "restart "),
+  )
+  counters =
+    Counters.new(Counter { first: 1, last: 9999 }).changed_to(Counter { first: 100, last: 199 }, 20)
+  sequence = sequence_of([sample_file(previous, 0, 10), sample_file(next, 30, 40)])
+  found = find(sequence, counters, Period { from: 0, to: 40 })
+  expect found.map(hole => "{hole.kind.name} {hole.missing_text()}") == [listed]
+}
+
 test "the time before the first file and after the last is missing too" {
   span = Period { from: 0, to: 30 }
-  expect find(sequence_of([]), two_digits, span) == [Hole { kind: :awaited, from: 0, to: 30 }]
-  expect find(sequence_of([sample_file(5, 10, 20)]), two_digits, span) == [
+  expect find(sequence_of([]), Counters.new(two_digits), span)
+    == [Hole { kind: :awaited, from: 0, to: 30 }]
+  expect find(sequence_of([sample_file(5, 10, 20)]), Counters.new(two_digits), span) == [
     Hole { kind: :start, from: 0, to: 10, next: 5 },
     Hole { kind: :awaited, from: 20, to: 30, previous: 5 },
   ]
@@ -37,12 +52,13 @@ test "the time before the first file and after the last is missing too" {
 test "a file that fills part of a hole splits it" {
   var sequence = sequence_of([sample_file(1, 0, 10), sample_file(5, 40, 50)])
   expect sequence.add(sample_file(3, 20, 30))
-  found = find(sequence, two_digits, Period { from: 0, to: 50 })
+  found = find(sequence, Counters.new(two_digits), Period { from: 0, to: 50 })
   expect found.map(hole => hole.missing_text()) == ["2", "4"]
 }
 
 // Each of four seconds has no file, or a file with one of four numbers.
 test "a hole is found exactly when the run is broken" {
+  later = Counter { first: each(1, 2), last: 4 }
   for layout in 0..5.pow(4) {
     var sequence = Sequence.new()
     for second in 1..=4 {
@@ -50,12 +66,12 @@ test "a hole is found exactly when the run is broken" {
       if number > 0 { expect sequence.add(sample_file(number, second, second + 1)) }
     }
 
-    counter = Counter { first: 1, last: 4 }
+    counters = Counters.new(Counter { first: 1, last: 4 }).changed_to(later, 3)
     for to in 1..=6 {
       for from in 0..to {
         span = Period { from, to }
-        found = find(sequence, counter, span)
-        expect found.is_empty() == runs.is_unbroken(sequence, counter, span)
+        found = find(sequence, counters, span)
+        expect found.is_empty() == runs.is_unbroken(sequence, counters, span)
         expect found.all(hole => hole.breaks(span))
       }
     }

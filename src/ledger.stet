@@ -10,7 +10,7 @@ import ./events {
   Total, Waiver,
 }
 import ./exchange { Exchange }
-import ./runs { is_covered }
+import ./runs { Counters, is_covered }
 import ./sequence { Sequence, share_time }
 import ./times { Second }
 import ./usage { Usage, UsageFile }
@@ -352,7 +352,8 @@ pub fn Ledger.judge(self, found: Usage, now: Second) -> Outcome {
   claim (result is :accepted(_))
     == (@is_new_period(found)
       and @exchanges.get(found.exchange) is some(exchange)
-      and exchange.counter.first <= found.file.number <= exchange.counter.last
+      and exchange.counters.at(found.file.period.from).first <= found.file.number
+      and found.file.number <= exchange.counters.at(found.file.period.from).last
       and exchange.since < found.file.period.to <= now + 3600
       and found.file.period.length() <= exchange.limit
       and exchange.since - 24 * 3600 <= found.file.period.from
@@ -380,7 +381,7 @@ pub fn Ledger.judge(self, found: Usage, now: Second) -> Outcome {
     return :held("file {earlier.number} covers the same period with other records")
   }
 
-  if not exchange.counter.has(number) {
+  if not exchange.counters.allows(found.file) {
     return :held("{found.exchange}'s numbers don't include {number}")
   }
 
@@ -408,8 +409,10 @@ pub fn Ledger.admit(edit self, event: Event) {
   claim if succeeds { identical(self, (old self).after(event)) } else { identical(self, old self) }
 
   match event {
-    :renumbered(Renumbering { exchange: name, counter, since: _ }) =>
-      @check_closed_days(name, Exchange { ..@exchange(name), counter })
+    :renumbered(Renumbering { exchange: name, counter, since }) => {
+      counters = @exchange(name).counters.changed_to(counter, since)
+      @check_closed_days(name, Exchange { ..@exchange(name), counters })
+    }
     :retired(Retirement { exchange: name, until }) =>
       @check_closed_days(name, Exchange { ..@exchange(name), until })
     :arrived(arrival) => if arrival.outcome is :accepted(accepted) {
@@ -467,10 +470,10 @@ spec fn changes_only_by(event: Event, name: Str, before: Exchange, after: Exchan
     before.until
   }
 
-  counter = if event is :renumbered(own) and own.exchange == name {
-    own.counter
+  counters = if event is :renumbered(own) and own.exchange == name {
+    before.counters.changed_to(own.counter, own.since)
   } else {
-    before.counter
+    before.counters
   }
 
   limit = if event is :limited(own) and own.exchange == name { own.seconds } else { before.limit }
@@ -483,7 +486,7 @@ spec fn changes_only_by(event: Event, name: Str, before: Exchange, after: Exchan
   after.since == before.since
     and after.accepted == accepted
     and after.until == until
-    and after.counter == counter
+    and after.counters == counters
     and after.limit == limit
     and (every date, waiver in before.waivers { after.waivers.get(date) == waiver })
     and every file: UsageFile {
@@ -529,6 +532,15 @@ pub fn Ledger.apply(edit self, event: Event) {
       and every file in exchange.sequence.files { file.period.to <= retirement.until }
   }
 
+  // No event puts an accepted file's number out of range.
+  claim every name, before in old @exchanges {
+    every file in before.sequence.files {
+      if before.counters.allows(file) {
+        @exchanges.get(name) is some(after) and after.counters.allows(file)
+      }
+    }
+  }
+
   claim if fails { identical(self, old self) }
 
   // An exchange appears only by its own enrollment, on the terms given there and with no files.
@@ -536,7 +548,7 @@ pub fn Ledger.apply(edit self, event: Event) {
     (old @exchanges).has(name)
       or (event is :enrolled(enrollment)
         and enrollment.exchange == name
-        and exchange.counter == enrollment.counter
+        and exchange.counters == Counters.new(enrollment.counter)
         and exchange.since == enrollment.since
         and exchange.until is none
         and exchange.limit == 26 * 3600
@@ -567,16 +579,18 @@ fn Ledger.enroll(edit self, enrollment: Enrollment) {
   Enrollment { exchange, counter, since } = enrollment
   if @exchanges.has(exchange) { fail Refusal.enrolled_twice }
   if since < @open_from { fail Refusal.day_closed }
-  @exchanges[exchange] = Exchange { counter, since, sequence: Sequence.new() }
+  @exchanges[exchange] = Exchange {
+    counters: Counters.new(counter),
+    since,
+    sequence: Sequence.new(),
+  }
 }
 
 fn Ledger.renumber(edit self, renumbering: Renumbering) {
   edit exchange = @exchanges.get(renumbering.exchange) else fail Refusal.not_enrolled
-  if not exchange.sequence.files.all(file => renumbering.counter.has(file.number)) {
-    fail Refusal.numbers_in_use
-  }
-
-  exchange.counter = renumbering.counter
+  counters = exchange.counters.changed_to(renumbering.counter, renumbering.since)
+  if not exchange.sequence.files.all(file => counters.allows(file)) { fail Refusal.numbers_in_use }
+  exchange.counters = counters
 }
 
 // Retiring an exchange before its latest file would hide any holes in between.

@@ -22,7 +22,7 @@ data Options { folder: cli.File, command: Command }
 type Command =
   | init(Init)  // start a ledger in the folder
   | enroll(exchange: ExchangeName, Enroll)  // expect files from an exchange
-  | renumber(exchange: ExchangeName, Renumber)  // correct the range of an exchange's counter
+  | renumber(exchange: ExchangeName, Renumber)  // change the range of an exchange's counter
   | retire(exchange: ExchangeName, time: Moment)  // expect no files from that time on
   | limit(exchange: ExchangeName, duration: LongestPeriod)  // hold its files that are longer
   | watch(Settling)  // take files as they settle, and close days, until stopped
@@ -47,6 +47,7 @@ data Enroll {
 data Renumber {
   first: FileNumber,  // the number that its counter starts from
   last: FileNumber,   // the number after which its counter wraps
+  since: Moment?,     // leave the files that start before this time with the range that they have
 } where first < last, "--first has to be below --last"
 
 data Settling {
@@ -67,6 +68,7 @@ Options is cli.Cli { folder as "FOLDER", command as "COMMAND" }
 Init is cli.Cli { first_day as "--first-day DATE", zone as "--zone NAME" }
 Waive is cli.Cli { by as "--by NAME" }
 Enroll is cli.Cli { since as "--since TIME" }
+Renumber is cli.Cli { since as "--since TIME" }
 
 fn init(layout: Folders, options: Init) {
   opening = ledger.opening(options.zone, options.first_day)
@@ -92,6 +94,12 @@ fn enroll(layout: Folders, exchange: ExchangeName, options: Enroll) {
   })
 }
 
+fn renumber(layout: Folders, exchange: ExchangeName, options: Renumber) {
+  counter = Counter { first: options.first, last: options.last }
+  since = options.since.map(moment => second_of(moment))
+  record(layout, (_, _) => :renumbered(Renumbering { exchange, counter, since }))
+}
+
 fn waive(layout: Folders, waiver: Waiver) {
   record(layout, (known, now) => {
     known.check_waiver(waiver, now)
@@ -113,10 +121,7 @@ fn run(layout: Folders, command: Command) {
   match command {
     :init(options) => init(layout, options)
     :enroll(exchange, options) => enroll(layout, exchange, options)
-    :renumber(exchange, Renumber { first, last }) => record(
-      layout,
-      (_, _) => :renumbered(Renumbering { exchange, counter: Counter { first, last } }),
-    )
+    :renumber(exchange, options) => renumber(layout, exchange, options)
     :retire(exchange, moment) =>
       record(layout, (_, _) => :retired(Retirement { exchange, until: second_of(moment) }))
     :limit(exchange, duration) =>

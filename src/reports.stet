@@ -15,7 +15,9 @@ pub fn describe(event: Event) -> Text {
       "{enrollment.exchange} enrolled from {times.format(enrollment.since)}, with numbers {numbers}"
     }
     :renumbered(renumbering) => {
-      "{renumbering.exchange} has numbers {renumbering.counter.first}-{renumbering.counter.last}"
+      numbers = "{renumbering.counter.first}-{renumbering.counter.last}"
+      from: Text = if renumbering.since is some(since) { " from {times.format(since)}" } else { "" }
+      "{renumbering.exchange} has numbers {numbers}{from}"
     }
     :retired(retirement) => "{retirement.exchange} retires at {times.format(retirement.until)}"
     :limited(limit) => "{limit.exchange}'s longest period is {times.format_length(limit.seconds)}"

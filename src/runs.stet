@@ -1,6 +1,6 @@
 // How each file connects to the one before it, and whether a run of them is unbroken.
 import ./sequence { Sequence }
-import ./times { Period }
+import ./times { Period, Second }
 import ./usage { FileNumber, UsageFile }
 
 // An exchange numbers its files from `first` to `last`, and then starts again.
@@ -8,6 +8,34 @@ pub data Counter { first: FileNumber, last: FileNumber }
   where first < last, "the first number has to be below the last"
 
 pub fn Counter.has(self, number: FileNumber) -> Bool { @first <= number <= @last }
+
+// The counters that an exchange has had. A change overrides all that were made before it, from its
+// own time on.
+pub type Counters { original: Counter, changes: List<Change> = [] }
+data Change { since: Second, counter: Counter }
+
+pub fn Counters.new(original: Counter) -> Counters {
+  claim every second: Second { result.at(second) == original }
+
+  Counters { original }
+}
+
+// Returns the counter of a file that starts at that second.
+pub fn Counters.at(self, second: Second) -> Counter {
+  @changes.last_where(change => change.since <= second)?.counter else @original
+}
+
+// With no time, the change is for all time.
+pub fn Counters.changed_to(self, counter: Counter, since: Second?) -> Counters {
+  claim every second: Second {
+    result.at(second) == if since is some(start) and second < start { @at(second) } else { counter }
+  }
+
+  start = since else return Counters.new(counter)
+  Counters { ..self, changes: @changes + [Change { since: start, counter }] }
+}
+
+pub fn Counters.allows(self, file: UsageFile) -> Bool { @at(file.period.from).has(file.number) }
 
 pub table Link | is_unbroken: Bool {
   next         | true
@@ -17,7 +45,8 @@ pub table Link | is_unbroken: Bool {
   gap          | false  // Some time is missing, whatever the numbers say.
 }
 
-// Says how a file connects to the one that's before it in the sequence.
+// Says how a file connects to the one that's before it in the sequence. The counter is the later
+// file's.
 pub fn Counter.link(self, before: UsageFile, after: UsageFile) -> Link {
   if before.period.to != after.period.from { return :gap }
   if after.number == before.number + 1 { return :next }
@@ -26,12 +55,12 @@ pub fn Counter.link(self, before: UsageFile, after: UsageFile) -> Link {
 }
 
 // Every second of the span is in some file. Wherever one file gives way to another inside it, the
-// number goes up by one or starts again.
-pub spec fn is_unbroken_run(files: [UsageFile], counter: Counter, from: Int, to: Int) -> Bool {
+// number goes up by one, or is the first of the later file's counter.
+pub spec fn is_unbroken_run(files: [UsageFile], counters: Counters, from: Int, to: Int) -> Bool {
   (every second in from..to { is_covered(files, second) }) and every before in files {
     every after in files {
       if before.period.to == after.period.from and from < after.period.from < to {
-        after.number == before.number + 1 or after.number == counter.first
+        after.number == before.number + 1 or after.number == counters.at(after.period.from).first
       }
     }
   }
@@ -41,8 +70,8 @@ pub spec fn is_covered(files: [UsageFile], second: Int) -> Bool {
   any file in files { file.period.from <= second < file.period.to }
 }
 
-pub fn is_unbroken(sequence: Sequence, counter: Counter, span: Period) -> Bool {
-  claim result == is_unbroken_run(sequence.files, counter, span.from, span.to)
+pub fn is_unbroken(sequence: Sequence, counters: Counters, span: Period) -> Bool {
+  claim result == is_unbroken_run(sequence.files, counters, span.from, span.to)
 
   files = sequence.files
   start = sequence.position(span.from)
@@ -50,10 +79,8 @@ pub fn is_unbroken(sequence: Sequence, counter: Counter, span: Period) -> Bool {
 
   var at = start
   while files[at].period.to < span.to {
-    if at + 1 == files.size or not counter.link(files[at], files[at + 1]).is_unbroken {
-      return false
-    }
-
+    next = files.get(at + 1) else return false
+    if not counters.at(next.period.from).link(files[at], next).is_unbroken { return false }
     at += 1
   }
 
@@ -61,11 +88,11 @@ pub fn is_unbroken(sequence: Sequence, counter: Counter, span: Period) -> Bool {
 }
 
 pub spec fn keeps_runs(before: Sequence, after: Sequence) -> Bool {
-  every counter: Counter {
+  every counters: Counters {
     every from: Int {
       every to: Int {
-        if is_unbroken_run(before.files, counter, from, to) {
-          is_unbroken_run(after.files, counter, from, to)
+        if is_unbroken_run(before.files, counters, from, to) {
+          is_unbroken_run(after.files, counters, from, to)
         }
       }
     }

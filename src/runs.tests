@@ -17,7 +17,7 @@ expect link_between(41, 42, seconds_missing: 1) == :gap
 expect link_between(41, 1, seconds_missing: 1) == :gap
 
 fn has_run(files: [UsageFile], from: Int, to: Int) -> Bool {
-  is_unbroken(sequence_of(files), two_digits, Period { from, to })
+  is_unbroken(sequence_of(files), Counters.new(two_digits), Period { from, to })
 }
 
 test "a run goes on through a wrap and a reset, but not beyond its files" {

@@ -129,3 +129,16 @@ test "a counter can change after a day has closed on its old wrap" with scenario
     expect closed_rows("02") == ["A 2 2 unbroken"]
   })
 }
+
+test "a file has the range of the time that it starts at, however late it arrives" with scenarios {
+  with_ledger("enroll A --last 9999", () => {
+    _ = recorded("renumber A --first 0 --last 99 --since {march("01T12:00")}")
+    expect send("A", 500, "01T12:00", "01T13:00") == "held, because A's numbers don't include 500"
+    expect send("A", 0, "01T11:59:59", "01T13:00") == "held, because A's numbers don't include 0"
+    expect send("A", 500, "01T11:59:59", "01T13:00") == "is billed in 2026-03-01"
+    expect refused("renumber A --first 0 --last 99 --since {march("01T11:59:59")}")
+      == "that exchange has sent a number outside that range"
+    expect refused("renumber A --first 0 --last 99 --since {march("02T00:00:00.5")}")
+      .contains("whole second")
+  })
+}
