@@ -142,3 +142,49 @@ test "a file has the range of the time that it starts at, however late it arrive
       .contains("whole second")
   })
 }
+
+fn holes() -> List<Text> { intake("holes").lines()[1..].map(row => copy row) }
+
+const out_of_service = "held, because A wasn't in service then"
+const before_open_day = "that's before the first open day"
+
+test "a retired exchange returns, after days have closed without it" with scenarios {
+  with_ledger("enroll A --last 9999", () => {
+    _ = intake("enroll B --last 9999")
+    _ = send("A", 1, "01T00:00", "02T00:00")
+    _ = recorded("retire A {march("02T00:00")}")
+    for day in 1..=4 { _ = send("B", day, "0{day}T00:00", "0{day + 1}T00:00") }
+    totals = ["01", "02", "03"].map(day => closed_rows(day))
+
+    expect refused("enroll A --last 99 --since {march("03T00:00")}") == before_open_day
+    expect recorded("enroll A --last 99")
+      == "A enrolled from 2026-03-04T00:00:00Z, with numbers 1-99"
+    expect refused("enroll A --last 99") == "that exchange is enrolled already"
+    _ = send("B", 5, "05T00:00", "06T00:00")
+    expect send("A", 2, "02T00:00", "03T00:00") == out_of_service
+    expect send("A", 1, "01T00:00", "02T00:00") == "is a resend"
+    expect send("A", 41, "04T06:00", "05T06:00") == "is billed in 2026-03-04"
+    expect holes().has("A,start,2026-03-04T00:00:00Z,2026-03-04T06:00:00Z,,41,")
+    expect closed_days() == 3
+
+    _ = send("A", 40, "04T00:00", "04T06:00")
+    expect closed_rows("04") == ["A 2 2 unbroken", "B 1 1 unbroken"]
+    expect ["01", "02", "03"].map(day => closed_rows(day)) == totals
+  })
+}
+
+test "an earlier term keeps its holes, and nothing is owed between terms" with scenarios {
+  with_ledger("enroll A --last 9999", () => {
+    _ = send("A", 1, "01T00:00", "01T04:00")
+    _ = send("A", 3, "01T06:00", "01T08:00")
+    _ = recorded("retire A {march("01T08:00")}")
+    _ = recorded("enroll A --last 9999 --since {march("01T16:00")}")
+    expect send("A", 70, "01T16:00", "02T04:00") == "is billed in 2026-03-01" and closed_days() == 0
+    expect holes() == [
+      "A,gap,2026-03-01T04:00:00Z,2026-03-01T06:00:00Z,1,3,2",
+      "A,awaited,2026-03-02T04:00:00Z,,70,,",
+    ]
+    _ = send("A", 2, "01T04:00", "01T06:00")
+    expect closed_rows("01") == ["A 4 4 unbroken"]
+  })
+}
