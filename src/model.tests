@@ -62,13 +62,17 @@ type Step =
   | waive(Name, Nearby)
   | enroll(Name, Numbering, since: Nearby)
   | retire(Name, until: Nearby)
+  | pause(Name, Numbering, until: Nearby, slots: Number)  // It retires, and is enrolled again.
   | renumber(Name, Numbering, since: Nearby?)
   | limit(Name, Longest)
   | wait(Length)
 
 data Sent { name: Name, number: Number, from: Int, to: Int, records: Small }
-data Terms { ranges: List<(Numbering, Int?)>, since: Int, until: Int? = none }
+data Term { since: Int, until: Int? = none }
+data Terms { ranges: List<(Numbering, Int?)>, earlier: List<Term> = [], latest: Term }
 data Row { name: Text, files: Int, records: Int, is_unbroken: Bool, is_waived: Bool }
+
+fn Terms.all(self) -> List<Term> { @earlier + [@latest] }
 
 // Each range is laid over the ones before it, from its slot on, or everywhere if it has none.
 fn Terms.range_at(self, slot: Int) -> Numbering {
@@ -101,15 +105,18 @@ fn Model.file_at(self, name: Name, slot: Int) -> Sent? {
   @accepted.first_where(sent => sent.name == name and sent.from <= slot < sent.to)
 }
 
-fn Model.serves(self, name: Name, slot: Int) -> Bool {
-  @terms.get(name) is some(terms) and terms.since <= slot < (terms.until else (slot + 1))
+fn Model.term_at(self, name: Name, slot: Int) -> Term? {
+  terms = try @terms.get(name)
+  terms.all().first_where(term => term.since <= slot < (term.until else (slot + 1)))
 }
+
+fn Model.serves(self, name: Name, slot: Int) -> Bool { @term_at(name, slot) is not none }
 
 fn Model.is_unbroken(self, name: Name, day: Int) -> Bool {
   for slot in (4 * day)..(4 * day + 4) {
     if not @serves(name, slot) { continue }
     this = @file_at(name, slot) else return false
-    if not @serves(name, slot + 1) { continue }
+    if @term_at(name, slot + 1) != @term_at(name, slot) { continue }
     next = @file_at(name, slot + 1) else return false
     first = @terms[name].range_at(next.from).first
     if next != this and next.number != this.number + 1 and next.number != first { return false }
@@ -122,6 +129,11 @@ fn Model.blocks(self, name: Name, day: Int) -> Bool {
   not @is_unbroken(name, day) and not @waivers.has((name, day))
 }
 
+fn Model.takes(self, term: Term, sent: Sent) -> Bool {
+  if sent.to <= term.since or (term.until is some(end) and end <= sent.from) { return false }
+  @place.second(term.since) - @place.second(sent.from) <= 24 * 3600
+}
+
 fn Model.receive(edit self, sent: Sent) -> Text {
   terms = @terms.get(sent.name) else return "held"
   if @accepted.any(earlier => Sent { ..earlier, number: sent.number } == sent) { return "resent" }
@@ -130,8 +142,7 @@ fn Model.receive(edit self, sent: Sent) -> Text {
   }
 
   if not terms.has_number(sent) { return "held" }
-  if sent.to <= terms.since or (terms.until is some(end) and end <= sent.from) { return "held" }
-  if @place.second(terms.since) - @place.second(sent.from) > 24 * 3600 { return "held" }
+  if not terms.all().any(term => @takes(term, sent)) { return "held" }
   if @place.second(sent.to) - @place.second(@now) > 3600 { return "held" }
   limit = @limits.get(sent.name) else (26 * 3600)
   if @place.second(sent.to) - @place.second(sent.from) > limit { return "held" }
@@ -147,19 +158,27 @@ fn Model.waive(edit self, name: Name, day: Int) -> Bool {
   true
 }
 
-fn Model.enroll(edit self, name: Name, terms: Terms) -> Bool {
-  if @terms.has(name) or terms.since < @open_from() { return false }
-  @terms[name] = terms
+fn Model.enroll(edit self, name: Name, range: Numbering, since: Int) -> Bool {
+  if since < @open_from() { return false }
+  if edit @terms.get(name) is some(terms) {
+    retirement = terms.latest.until else return false
+    if since < retirement { return false }
+    terms.ranges.push((range, retirement))
+    terms.earlier.push(replace(edit terms.latest, Term { since }))
+  } else {
+    @terms[name] = Terms { ranges: [(range, none)], latest: Term { since } }
+  }
+
   true
 }
 
 fn Model.retire(edit self, name: Name, until: Int) -> Bool {
   terms = @terms.get(name) else return false
-  if until < terms.since or @accepted.any(sent => sent.name == name and until < sent.to) {
+  if until < terms.latest.since or @accepted.any(sent => sent.name == name and until < sent.to) {
     return false
   }
 
-  @change_terms(name, Terms { ..terms, until })
+  @change_terms(name, Terms { ..terms, latest: Term { ..terms.latest, until } })
 }
 
 fn Model.renumber(edit self, name: Name, range: Numbering, since: Int?) -> Bool {
@@ -213,8 +232,12 @@ fn Model.close_days(edit self) {
 
 fn Model.next_file(self, name: Name, length: Length) -> Sent? {
   terms = try @terms.get(name)
-  var from = max(@open_from(), terms.since)
-  while @file_at(name, from) is not none { from += 1 }
+  var from = @open_from()
+  while @file_at(name, from) is not none
+      or (from < terms.latest.since and not @serves(name, from)) {
+    from += 1
+  }
+
   range = terms.range_at(from)
   previous = @file_at(name, from - 1)?.number else range.last
   number = if range.first <= previous < range.last { previous + 1 } else { range.first }
@@ -270,12 +293,15 @@ fn Pair.take_step(edit self, step: Step) {
     :enroll(name, range, offset) => {
       counter = Counter { first: range.first, last: range.last }
       enrollment = Enrollment { exchange: name.name, counter, since: place.second(base + offset) }
-      expect @admits(:enrolled(enrollment))
-        == @model.enroll(name, Terms { ranges: [(range, none)], since: base + offset })
+      expect @admits(:enrolled(enrollment)) == @model.enroll(name, range, base + offset)
     }
     :retire(name, offset) => {
       retirement = Retirement { exchange: name.name, until: place.second(base + offset) }
       expect @admits(:retired(retirement)) == @model.retire(name, base + offset)
+    }
+    :pause(name, range, offset, slots) => {
+      @take_step(:retire(name, offset))
+      if Nearby.of(offset + slots) is some(since) { @take_step(:enroll(name, range, since)) }
     }
     :renumber(name, range, offset) => {
       counter = Counter { first: range.first, last: range.last }
