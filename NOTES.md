@@ -1,14 +1,14 @@
 # Notes
 
 ## Open questions
-- **Can a retired exchange come back once days have closed on the old terms?** Not if that would break its run on a day that closed without a waiver for it, since a closed day can't be waived. Files that don't fit the old terms are then held. To allow it, an exchange would need a history of terms, each with its own start.
+- **Whose is a file that reaches into two terms?** We say both terms'. It's billed once, but it's the later term's first file, so the next one has to follow its number. If that one doesn't, `redate` the later term to where it starts, or waive the day.
 - **Can a wrong `enroll --since` be corrected?** Not at present, even before any day has closed. If it's too late, days close without that exchange and its files are held. A command could move it within the days that are still open.
 
 ## Rules that must always hold
-1. A resent file is never handed on twice, whatever it's called. No second of an exchange's time is billed twice.
+1. A resent file is never handed on twice, whatever it's called and whatever happens to its exchange's terms. No second of an exchange's time is billed twice.
 2. A file for a new period is accepted, even if its number has been used before. But no file is accepted that's longer than its exchange's limit at the time.
-3. No day closes over an unexplained gap: every exchange has an unbroken run past midnight, or a waiver on record. That stays true after the day has closed.
-4. Once a day is closed its totals never change. A file that arrives for it goes into a separate adjustment.
+3. No day closes over an unexplained gap: in each of its terms of service, every exchange has an unbroken run past midnight or up to its retirement, or else it has a waiver on record. That stays true after the day has closed.
+4. Once a day is closed its totals never change, and no command changes it. A file that arrives for it goes into a separate adjustment.
 5. No file is lost. Each one that's taken from the inbox ends up in exactly one place, with a line in the ledger, even if the program is killed or the power fails.
 6. A file that's still being written, or that's cut short, is never handed on.
 
@@ -19,6 +19,7 @@
 - A day that needs a waiver first waits for the files that are in the inbox when it becomes ready, and says so. It follows one that's renamed, unless to a temporary name. Later files don't hold it up. `once` gives those files one more settle time, and then leaves the day open.
 - A hole leaves the list once every day that it breaks is waived. A number that's skipped exactly at midnight breaks the earlier day.
 - A lower number after missing time is listed as a gap across the wrap if the files in between would fit at twice their neighbors' pace, and otherwise as a restart.
+- Each term's holes are listed as if it were the only one, so a term that has ended short of its retirement has an `awaited` hole. `status` counts no wrap or reset from one term to the next.
 - A new range replaces any that was set for a later time. A hole across a change of range lists only numbers of the later range, and is a restart if time is missing and that range can't go on from the earlier number.
 - A file with the same period and records as an accepted one is a resend, even under another number.
 - A file is held if it overlaps an accepted one, its exchange isn't enrolled or wasn't in service, its number is out of range, its period ends over an hour in the future or starts over 24 hours before its exchange entered service, or we aren't allowed to read it. A held file doesn't keep a day open, but any hole that it leaves does.
@@ -31,7 +32,7 @@
 - Without inotify the watcher carries on, and notices a file up to five seconds later.
 - Linux only reports an open writer to root or the file's owner, on a local disk. Otherwise the settle time and the record count are the only guards against an unfinished delivery.
 - A delivered name is recorded with _ in place of any byte but a letter, a digit, . or -, and is cut to 200 bytes.
-- An exchange can't enter service in a closed day, or retire before its latest file ends. Retiring it again moves the time. `renumber` has to keep every number that's been accepted in range. Neither may break its run on a day that closed without a waiver for it.
+- An exchange can't enter service in a closed day, or retire before its latest file ends. Retiring it again moves the end of its latest term. `renumber` has to keep every number that's been accepted in range. Neither may break its run on a day that closed without a waiver for it.
 - A ledger from before that rule is still read, and `day` names any run that was broken after the day closed.
 - The time zone is fixed at `init`, and its rules are those built into the program. If a new version changes them, closed days keep their bounds.
 - The program stops, rather than guess, if the ledger is damaged or a name that it needs is taken.

@@ -56,6 +56,13 @@ file out of held/. Move it to inbox/ to have it judged again.
 
 - `limit EXCHANGE DURATION` sets the longest period that a file may state, such as `30m` or `96h`.
   It's 26 hours at first. A longer file is held.
+- `enroll` of an exchange that has a retirement on record begins another term of service. That starts
+  at the retirement or the first open day, whichever is later, unless `--since` is later still. Its
+  range applies to the files that start from the retirement on, and its limit, files and waivers carry
+  over. Each term owes its own run, which may begin with any number in range. Nothing is owed between
+  terms, and a file that's wholly there is held. One row of a day's totals, and one waiver, cover all
+  its terms.
+- `retire EXCHANGE TIME` ends the latest term, or moves its end.
 - `renumber EXCHANGE --first N --last N` changes the counter's range for all time, or with
   `--since TIME` for the files that start then or later. Whether one file follows another is judged by
   the later one's range. It's refused if an accepted file would be out of range, or a closed day's
@@ -82,8 +89,8 @@ lap or a restart can lie inside it.
 | restart | The counter started again in the missing time, so more may be missing than is listed |
 | silence | Time is missing but no number is. The exchange was idle, or a whole lap of numbers is lost |
 | skip | The number is wrong, though no time is missing |
-| start | The first file doesn't reach back to when the exchange entered service |
-| awaited | A day is over, and the exchange hasn't reached past its midnight |
+| start | A term's first file doesn't reach back to the term's start |
+| awaited | A day is over, and the exchange hasn't reached past its midnight, or up to its retirement |
 
 ## What's proved
 

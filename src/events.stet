@@ -22,13 +22,14 @@ pub type Event =
 pub data Opening { zone: Text, first_day: Date, from: Second }
 pub Opening is Json { is_saved = true }
 
-// The exchange owes files for all the time from `since` on.
+// The exchange owes files for all the time from `since` on. If it has retired, this begins another
+// term of service, and the counter is that of the files from the retirement on.
 pub data Enrollment { exchange: ExchangeName, counter: Counter, since: Second }
 
 // The range is that of every file that starts at or after `since`, or else of all the files.
 pub data Renumbering { exchange: ExchangeName, counter: Counter, since: Second? = none }
 
-// The exchange owes no files from `until` on. A later retirement replaces this one.
+// The exchange's latest term ends at `until`, in place of any end that it had.
 pub data Retirement { exchange: ExchangeName, until: Second }
 
 // From now on, a file of the exchange's is held if its period is longer than this.

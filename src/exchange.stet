@@ -5,13 +5,13 @@ import ./events { Accepted, Waiver }
 import ./holes { Hole }
 import ./runs { Counters, Link, is_unbroken_run }
 import ./sequence { Sequence }
-import ./times { Length, Period, Second }
+import ./service { Service, Term }
+import ./times { Length, Second }
 import ./usage { UsageFile }
 
 pub data Exchange {
   counters: Counters,
-  since: Second,
-  until: Second? = none,
+  service: Service,
   limit: Length = 26 * 3600,  // The longest period that a new file may state.
   sequence: Sequence,
   waivers: Map<Date, Waiver> = Map(),
@@ -19,39 +19,45 @@ pub data Exchange {
   accepted: ProofOnly<List<Accepted>> = proof_only([]),
 }
 
-// Returns the time that the exchange's run has to cover, or none if it wasn't in service that day.
-// It includes the next day's first second, since the run has to go past midnight.
-pub fn Exchange.owed(self, day: Day) -> Period? {
-  from = max(day.from, @since)
-  to = if @until is some(end) { min(end, day.to + 1) } else { day.to + 1 }
-  if @since < day.to and from < to { Period { from, to } } else { none }
-}
-
 pub spec fn Exchange.serves(self, second: Int) -> Bool {
-  @since <= second and if @until is some(end) { second < end }
+  any term in @service.terms { term.serves(second) }
 }
 
-// An exchange that retires by midnight only has to run until it retires.
+pub fn Exchange.owes(self, day: Day) -> Bool {
+  @service.terms.any(term => term.owed(day) is not none)
+}
+
+// Each term has a run of its own. One that ends by midnight only has to run until it ends.
 pub spec fn Exchange.runs_past_midnight(self, day: Day) -> Bool {
-  end = if @until is some(retired) and retired <= day.to { retired } else { day.to + 1 }
-  @since >= day.to or is_unbroken_run(@sequence.files, @counters, max(day.from, @since), end)
+  every term in @service.terms {
+    end = if term.until is some(retired) and retired <= day.to { retired } else { day.to + 1 }
+    term.since >= day.to
+      or is_unbroken_run(@sequence.files, @counters, max(day.from, term.since), end)
+  }
 }
 
 pub fn Exchange.is_unbroken(self, day: Day) -> Bool {
   claim result == @runs_past_midnight(day)
 
-  span = @owed(day) else return true
-  runs.is_unbroken(@sequence, @counters, span)
+  @service.terms.all(term => {
+    span = term.owed(day) else return true
+    runs.is_unbroken(@sequence, @counters, span)
+  })
 }
 
 // Returns the holes that break one of these days, which are in order, unless that day is waived.
 // The next file isn't asked for until a day that's over is waiting for it.
 pub fn Exchange.holes_to_request(self, days: [Day], now: Second) -> List<Hole> {
+  @service.terms.flat_map(term => @holes_in(term, days, now))
+}
+
+fn Exchange.holes_in(self, term: Term, days: [Day], now: Second) -> List<Hole> {
+  files = term.files_among(@sequence.files)
   var found = List<Hole>()
   for day in days {
     if @waivers.has(day.date) { continue }
-    span = @owed(day) else continue
-    for hole in holes.find(@sequence, @counters, span) {
+    span = term.owed(day) else continue
+    for hole in holes.find(files, @counters, span) {
       if hole.kind is :awaited and now < day.to { continue }
       if found.last() is some(last) and last.is_same_as(hole) { continue }
       found.push(hole)
@@ -61,11 +67,14 @@ pub fn Exchange.holes_to_request(self, days: [Day], now: Second) -> List<Hole> {
   found
 }
 
+// A term's first file has no link to the term before it.
 pub fn Exchange.count_links(self, link: Link) -> Size {
-  files = @sequence.files
   var count: Size = 0
-  for at in 1..files.size {
-    if @counters.at(files[at].period.from).link(files[at - 1], files[at]) == link { count += 1 }
+  for term in @service.terms {
+    files = term.files_among(@sequence.files)
+    for at in 1..files.size {
+      if @counters.at(files[at].period.from).link(files[at - 1], files[at]) == link { count += 1 }
+    }
   }
 
   count

@@ -1,6 +1,5 @@
 // Says where a run is broken, and what to ask the exchange for.
 import ./runs { Counter, Counters }
-import ./sequence { Sequence }
 import ./times { Period, Second }
 import ./usage { FileNumber, UsageFile }
 
@@ -38,9 +37,8 @@ pub fn Hole.missing_text(self) -> Text {
     .join(" ")
 }
 
-// Returns the holes that break the span, in order.
-pub fn find(sequence: Sequence, counters: Counters, span: Period) -> List<Hole> {
-  files = sequence.files
+// Returns the holes that break the span, in order. The files have to be in order too.
+pub fn find(files: [UsageFile], counters: Counters, span: Period) -> List<Hole> {
   (some(first), some(last)) = (files.first(), files.last())
     else return [Hole { kind: :awaited, from: span.from, to: span.to }]
 
@@ -49,7 +47,8 @@ pub fn find(sequence: Sequence, counters: Counters, span: Period) -> List<Hole> 
     found.push(Hole { kind: :start, from: span.from, to: first.period.from, next: first.number })
   }
 
-  for at in max(sequence.position(span.from), 1)..files.size {
+  start = files.partition_point(file => file.period.to <= span.from)
+  for at in max(start, 1)..files.size {
     if files[at - 1].period.to >= span.to { break }
     counter = counters.at(files[at].period.from)
     if between(counter, files[at - 1], files[at]) is some(hole) and hole.breaks(span) {

@@ -1,4 +1,5 @@
 import ./samples { sample_file, sequence_of }
+import ./sequence { Sequence }
 
 const two_digits = Counter { first: 1, last: 99 }
 
@@ -35,15 +36,14 @@ test "a hole across a change of range only lists numbers of the later one" {
   counters =
     Counters.new(Counter { first: 1, last: 9999 }).changed_to(Counter { first: 100, last: 199 }, 20)
   sequence = sequence_of([sample_file(previous, 0, 10), sample_file(next, 30, 40)])
-  found = find(sequence, counters, Period { from: 0, to: 40 })
+  found = find(sequence.files, counters, Period { from: 0, to: 40 })
   expect found.map(hole => "{hole.kind.name} {hole.missing_text()}") == [listed]
 }
 
 test "the time before the first file and after the last is missing too" {
   span = Period { from: 0, to: 30 }
-  expect find(sequence_of([]), Counters.new(two_digits), span)
-    == [Hole { kind: :awaited, from: 0, to: 30 }]
-  expect find(sequence_of([sample_file(5, 10, 20)]), Counters.new(two_digits), span) == [
+  expect find([], Counters.new(two_digits), span) == [Hole { kind: :awaited, from: 0, to: 30 }]
+  expect find([sample_file(5, 10, 20)], Counters.new(two_digits), span) == [
     Hole { kind: :start, from: 0, to: 10, next: 5 },
     Hole { kind: :awaited, from: 20, to: 30, previous: 5 },
   ]
@@ -52,7 +52,7 @@ test "the time before the first file and after the last is missing too" {
 test "a file that fills part of a hole splits it" {
   var sequence = sequence_of([sample_file(1, 0, 10), sample_file(5, 40, 50)])
   expect sequence.add(sample_file(3, 20, 30))
-  found = find(sequence, Counters.new(two_digits), Period { from: 0, to: 50 })
+  found = find(sequence.files, Counters.new(two_digits), Period { from: 0, to: 50 })
   expect found.map(hole => hole.missing_text()) == ["2", "4"]
 }
 
@@ -70,7 +70,7 @@ test "a hole is found exactly when the run is broken" {
     for to in 1..=6 {
       for from in 0..to {
         span = Period { from, to }
-        found = find(sequence, counters, span)
+        found = find(sequence.files, counters, span)
         expect found.is_empty() == runs.is_unbroken(sequence, counters, span)
         expect found.all(hole => hole.breaks(span))
       }

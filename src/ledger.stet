@@ -12,6 +12,7 @@ import ./events {
 import ./exchange { Exchange }
 import ./runs { Counters, is_covered }
 import ./sequence { Sequence, share_time }
+import ./service { Service, Term }
 import ./times { Second }
 import ./usage { Usage, UsageFile }
 
@@ -35,9 +36,13 @@ pub type Ledger {
   pub readonly held: Size = 0,
   pub readonly last_arrival: Arrival? = none,
 }
-  // No exchange is ever dropped, or has the start of its service moved.
+  // No exchange is ever dropped, or has the start of a term moved.
   claim every method {
-    every name, exchange in old @exchanges { @exchanges.get(name)?.since == exchange.since }
+    every name, exchange in old @exchanges {
+      @exchanges.get(name) is some(kept)
+        and kept.service.terms.size >= exchange.service.terms.size
+        and every at, term in exchange.service.terms { kept.service.terms[at].since == term.since }
+    }
   }
 
   // An accepted file is never forgotten, so it's recognized however late it's resent.
@@ -116,9 +121,10 @@ pub table Refusal  | message: Str {
   out_of_range     | "that day is too far in the past or the future"
   bad_time         | "a time has to be a whole second in the years 1970 to 9998"
   enrolled_twice   | "that exchange is enrolled already"
+  terms_overlap    | "that's before the exchange retired"
   not_enrolled     | "that exchange isn't enrolled"
   numbers_in_use   | "that exchange has sent a number outside that range"
-  retired_early    | "that's before the exchange entered service, or before its latest file ends"
+  retired_early    | "that's before the exchange last entered service, or before its latest file ends"
   breaks_closed    | "that would break the exchange's run on a day that has closed without a waiver"
   day_closed       | "that's before the first open day"
   out_of_turn      | "it doesn't follow from the entries before it"
@@ -295,7 +301,7 @@ pub fn Ledger.totals(self, day: Day) -> List<Total> {
     }
 
     files = exchange.files_of(day)
-    if files.is_empty() and exchange.owed(day) is none { continue }
+    if files.is_empty() and not exchange.owes(day) { continue }
     is_unbroken = exchange.is_unbroken(day)
     waiver = if is_unbroken { none } else { exchange.waivers.get(day.date) }
     records = files.sum(file => file.records)
@@ -339,6 +345,12 @@ pub fn Ledger.check_waiver(self, waiver: Waiver, now: Second) {
   if exchange.is_unbroken(day) { fail Refusal.nothing_to_waive }
 }
 
+// Returns the earliest time that an exchange can be enrolled from.
+pub fn Ledger.earliest_start(self, name: Str) -> Second {
+  retirement = @exchanges.get(name)?.service.latest().until else return @open_from
+  max(retirement, @open_from)
+}
+
 // Decides what becomes of a whole, well-formed file.
 pub fn Ledger.judge(self, found: Usage, now: Second) -> Outcome {
   // A file is a resend if its period and records have been accepted before, under any number.
@@ -354,10 +366,14 @@ pub fn Ledger.judge(self, found: Usage, now: Second) -> Outcome {
       and @exchanges.get(found.exchange) is some(exchange)
       and exchange.counters.at(found.file.period.from).first <= found.file.number
       and found.file.number <= exchange.counters.at(found.file.period.from).last
-      and exchange.since < found.file.period.to <= now + 3600
+      and found.file.period.to <= now + 3600
       and found.file.period.length() <= exchange.limit
-      and exchange.since - 24 * 3600 <= found.file.period.from
-      and if exchange.until is some(end) { found.file.period.from < end })
+      and any term in exchange.service.terms {
+        term.since < found.file.period.to
+          and term.since - 24 * 3600 <= found.file.period.from
+          and if term.until is some(end) { found.file.period.from < end }
+      })
+
   claim if result is :accepted(accepted) {
     accepted.usage == found
       and accepted.is_late == (found.file.period.from < @open_from)
@@ -385,11 +401,9 @@ pub fn Ledger.judge(self, found: Usage, now: Second) -> Outcome {
     return :held("{found.exchange}'s numbers don't include {number}")
   }
 
-  if period.to <= exchange.since or (exchange.until is some(end) and end <= period.from) {
-    return :held("{found.exchange} wasn't in service then")
-  }
-
-  if period.from < exchange.since - max_head_start {
+  term = exchange.service.terms.first_where(term => term.meets(period))
+    else return :held("{found.exchange} wasn't in service then")
+  if period.from < term.since - max_head_start {
     return :held("its period starts over 24 hours before {found.exchange} entered service")
   }
 
@@ -413,8 +427,10 @@ pub fn Ledger.admit(edit self, event: Event) {
       counters = @exchange(name).counters.changed_to(counter, since)
       @check_closed_days(name, Exchange { ..@exchange(name), counters })
     }
-    :retired(Retirement { exchange: name, until }) =>
-      @check_closed_days(name, Exchange { ..@exchange(name), until })
+    :retired(Retirement { exchange: name, until }) => {
+      retired = retired_service(@exchange(name), until)
+      @check_closed_days(name, Exchange { ..@exchange(name), service: retired })
+    }
     :arrived(arrival) => if arrival.outcome is :accepted(accepted) {
       if accepted.day != @day_of(accepted.usage.file.period.from) { fail Refusal.out_of_turn }
     }
@@ -464,16 +480,18 @@ fn Ledger.check_closed_days(self, name: Str, changed: Exchange) {
 
 // All that an event may do to the exchange with this name.
 spec fn changes_only_by(event: Event, name: Str, before: Exchange, after: Exchange) -> Bool {
-  until = if event is :retired(own) and own.exchange == name {
-    some(own.until)
-  } else {
-    before.until
+  (earlier, latest) =
+    (before.service.terms[..before.service.terms.size - 1], before.service.latest())
+  terms = match event {
+    :enrolled(own) if own.exchange == name => earlier + [latest, Term { since: own.since }]
+    :retired(own) if own.exchange == name => earlier + [Term { ..latest, until: own.until }]
+    else => before.service.terms
   }
 
-  counters = if event is :renumbered(own) and own.exchange == name {
-    before.counters.changed_to(own.counter, own.since)
-  } else {
-    before.counters
+  counters = match event {
+    :enrolled(own) if own.exchange == name => before.counters.changed_to(own.counter, latest.until)
+    :renumbered(own) if own.exchange == name => before.counters.changed_to(own.counter, own.since)
+    else => before.counters
   }
 
   limit = if event is :limited(own) and own.exchange == name { own.seconds } else { before.limit }
@@ -483,9 +501,8 @@ spec fn changes_only_by(event: Event, name: Str, before: Exchange, after: Exchan
     before.accepted
   }
 
-  after.since == before.since
+  after.service.terms == terms
     and after.accepted == accepted
-    and after.until == until
     and after.counters == counters
     and after.limit == limit
     and (every date, waiver in before.waivers { after.waivers.get(date) == waiver })
@@ -549,8 +566,7 @@ pub fn Ledger.apply(edit self, event: Event) {
       or (event is :enrolled(enrollment)
         and enrollment.exchange == name
         and exchange.counters == Counters.new(enrollment.counter)
-        and exchange.since == enrollment.since
-        and exchange.until is none
+        and exchange.service.terms == [Term { since: enrollment.since }]
         and exchange.limit == 26 * 3600
         and exchange.sequence.files.is_empty())
   }
@@ -576,13 +592,19 @@ pub fn Ledger.apply(edit self, event: Event) {
 }
 
 fn Ledger.enroll(edit self, enrollment: Enrollment) {
-  Enrollment { exchange, counter, since } = enrollment
-  if @exchanges.has(exchange) { fail Refusal.enrolled_twice }
-  if since < @open_from { fail Refusal.day_closed }
-  @exchanges[exchange] = Exchange {
-    counters: Counters.new(counter),
-    since,
-    sequence: Sequence.new(),
+  Enrollment { exchange: name, counter, since } = enrollment
+  if edit @exchanges.get(name) is some(exchange) {
+    retirement = exchange.service.latest().until else fail Refusal.enrolled_twice
+    if since < @open_from { fail Refusal.day_closed }
+    exchange.service = exchange.service.resumed_at(since) else fail Refusal.terms_overlap
+    exchange.counters = exchange.counters.changed_to(counter, retirement)
+  } else {
+    if since < @open_from { fail Refusal.day_closed }
+    @exchanges[name] = Exchange {
+      counters: Counters.new(counter),
+      service: Service.new(since),
+      sequence: Sequence.new(),
+    }
   }
 }
 
@@ -593,12 +615,19 @@ fn Ledger.renumber(edit self, renumbering: Renumbering) {
   exchange.counters = counters
 }
 
-// Retiring an exchange before its latest file would hide any holes in between.
 fn Ledger.retire(edit self, retirement: Retirement) {
   edit exchange = @exchanges.get(retirement.exchange) else fail Refusal.not_enrolled
-  earliest = exchange.sequence.files.last()?.period.to else exchange.since
-  if retirement.until < earliest { fail Refusal.retired_early }
-  exchange.until = retirement.until
+  exchange.service = retired_service(exchange, retirement.until)
+}
+
+// Retiring an exchange before its latest file would hide any holes in between.
+fn retired_service(exchange: Exchange, until: Second) -> Service {
+  if exchange.sequence.files.last() is some(file) and until < file.period.to {
+    fail Refusal.retired_early
+  }
+
+  exchange.service.with_latest(exchange.service.latest().since, until)
+    else fail Refusal.retired_early
 }
 
 fn Ledger.set_limit(edit self, limit: Limit) {

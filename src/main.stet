@@ -21,7 +21,8 @@ data Options { folder: cli.File, command: Command }
 
 type Command =
   | init(Init)  // start a ledger in the folder
-  | enroll(exchange: ExchangeName, Enroll)  // expect files from an exchange
+  // expect files from an exchange that's new or has retired
+  | enroll(exchange: ExchangeName, Enroll)
   | renumber(exchange: ExchangeName, Renumber)  // change the range of an exchange's counter
   | retire(exchange: ExchangeName, time: Moment)  // expect no files from that time on
   | limit(exchange: ExchangeName, duration: LongestPeriod)  // hold its files that are longer
@@ -40,8 +41,8 @@ data Init {
 
 data Enroll {
   first: FileNumber = 1,  // the number that its counter starts from
-  last: FileNumber,       // the number after which its counter wraps
-  since: Moment?,         // when it entered service, if that's after the first open day began
+  last: FileNumber,  // the number after which its counter wraps
+  since: Moment?,  // when it entered service, if later than the first open day and its retirement
 } where first < last, "--first has to be below --last"
 
 data Renumber {
@@ -89,7 +90,12 @@ fn second_of(moment: Moment) -> Second { times.of(moment) else fail Refusal.bad_
 fn enroll(layout: Folders, exchange: ExchangeName, options: Enroll) {
   counter = Counter { first: options.first, last: options.last }
   record(layout, (known, _) => {
-    since = if options.since is some(moment) { second_of(moment) } else { known.open_from }
+    since = if options.since is some(moment) {
+      second_of(moment)
+    } else {
+      known.earliest_start(exchange)
+    }
+
     :enrolled(Enrollment { exchange, counter, since })
   })
 }

@@ -32,7 +32,7 @@ pub fn Counters.changed_to(self, counter: Counter, since: Second?) -> Counters {
   }
 
   start = since else return Counters.new(counter)
-  Counters { ..self, changes: @changes + [Change { since: start, counter }] }
+  Counters { ..self, changes: copy @changes + [Change { since: start, counter }] }
 }
 
 pub fn Counters.allows(self, file: UsageFile) -> Bool { @at(file.period.from).has(file.number) }

@@ -188,3 +188,41 @@ test "an earlier term keeps its holes, and nothing is owed between terms" with s
     expect closed_rows("01") == ["A 4 4 unbroken"]
   })
 }
+
+test "a term can begin as the last one ends, with any number in its own range" with scenarios {
+  with_ledger("enroll A --last 9999", () => {
+    _ = recorded("limit A 20h")
+    _ = recorded("retire A {march("01T08:00")}")
+    expect refused("enroll A --last 99 --since {march("01T07:59:59")}")
+      == "that's before the exchange retired"
+    expect recorded("enroll A --last 99").starts_with("A enrolled from 2026-03-01T08:00:00Z")
+    expect send("A", 501, "01T08:00", "02T04:00") == "held, because A's numbers don't include 501"
+    expect send("A", 7, "01T08:00", "02T05:00").ends_with("limit of 20h")
+    _ = send("A", each(1, 7), "01T08:00", "02T04:00")
+    _ = send("A", 500, "01T00:00", "01T08:00")
+    expect closed_rows("01") == ["A 2 2 unbroken"]
+
+    // No wrap or reset.
+    expect intake("status").lines()[3].words().list()[..4] == ["A", "2", "0", "0"]
+  })
+}
+
+test "each term's holes are listed apart, and one waiver covers them all" with scenarios {
+  with_ledger("enroll A --last 9999", () => {
+    _ = send("A", 2, "01T02:00", "01T04:00")
+    _ = recorded("retire A {march("01T08:00")}")
+    _ = recorded("enroll A --last 9999 --since {march("01T16:00")}")
+    expect refused("retire A {march("01T15:59:59")}").contains("last entered service")
+    _ = send("A", 71, "01T18:00", "01T20:00")
+    expect holes() == [
+      "A,start,2026-03-01T00:00:00Z,2026-03-01T02:00:00Z,,2,",
+      "A,awaited,2026-03-01T04:00:00Z,,2,,",
+      "A,start,2026-03-01T16:00:00Z,2026-03-01T18:00:00Z,,71,",
+      "A,awaited,2026-03-01T20:00:00Z,,71,,",
+    ]
+
+    _ = recorded("waive A 2026-03-01 --by Ann --reason lost")
+    _ = intake("once")
+    expect closed_rows("01") == ["A 2 2 waived by Ann: lost"]
+  })
+}

@@ -100,3 +100,13 @@ pub fn admits_own_closing(take known: Ledger, now: Second) {
   offered = known.closing(now) catch _ { none }
   if offered is some(closing) { known.admit(:closed(closing)) }
 }
+
+// However many days have closed without it, a retired exchange can be enrolled again.
+pub fn admits_return(take known: Ledger, exchange: usage.ExchangeName, counter: runs.Counter) {
+  require known.exchanges.get(exchange) is some(retired)
+    and retired.service.latest().until is not none
+
+  claim succeeds
+
+  known.admit(:enrolled(Enrollment { exchange, counter, since: known.earliest_start(exchange) }))
+}
