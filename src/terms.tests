@@ -226,3 +226,23 @@ test "each term's holes are listed apart, and one waiver covers them all" with s
     expect closed_rows("01") == ["A 2 2 waived by Ann: lost"]
   })
 }
+
+test "a wrong start can be corrected until a day closes on it" with scenarios {
+  with_ledger("enroll A --last 9999 --since 2026-04-01T00:00:00Z", () => {
+    expect refused("redate A 2026-02-28T00:00:00Z") == before_open_day
+    expect recorded("redate A {march("01T00:00")}")
+      == "A's latest term starts at 2026-03-01T00:00:00Z"
+    expect send("A", 1, "01T06:00", "01T12:00") == "is billed in 2026-03-01"
+    expect send("A", 2, "01T12:00", "02T06:00") == "is billed in 2026-03-01"
+    expect closed_days() == 0 and holes()[0].starts_with("A,start,")
+
+    expect refused("redate A {march("01T12:00")}")
+      == "that would leave an accepted file out of service"
+    _ = recorded("redate A {march("01T06:00")}")
+    _ = intake("once")
+    expect closed_rows("01") == ["A 2 2 unbroken"]
+    for time in ["01T05:00", "02T01:00"] {
+      expect refused("redate A {march(time)}") == "that term started before the first open day"
+    }
+  })
+}
