@@ -14,6 +14,7 @@ pub type Event =
   | enrolled(Enrollment)
   | renumbered(Renumbering)
   | retired(Retirement)
+  | redated(Redating)
   | limited(Limit)
   | arrived(Arrival)
   | waived(Waiver)
@@ -31,6 +32,9 @@ pub data Renumbering { exchange: ExchangeName, counter: Counter, since: Second? 
 
 // The exchange's latest term ends at `until`, in place of any end that it had.
 pub data Retirement { exchange: ExchangeName, until: Second }
+
+// The exchange's latest term starts at `since` instead.
+pub data Redating { exchange: ExchangeName, since: Second }
 
 // From now on, a file of the exchange's is held if its period is longer than this.
 pub data Limit { exchange: ExchangeName, seconds: Length }

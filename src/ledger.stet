@@ -6,7 +6,7 @@ part proofs/ledger
 import time { Date }
 import ./calendar { Calendar, Day }
 import ./events {
-  Accepted, Arrival, Closing, Enrollment, Event, Limit, Opening, Outcome, Renumbering, Retirement,
+  Accepted, Arrival, Closing, Enrollment, Event, Limit, Opening, Outcome, Redating, Renumbering, Retirement,
   Total, Waiver,
 }
 import ./exchange { Exchange }
@@ -435,7 +435,7 @@ pub fn Ledger.admit(edit self, event: Event) {
       if accepted.day != @day_of(accepted.usage.file.period.from) { fail Refusal.out_of_turn }
     }
     :closed(closing) => if closing.day != @day(@open_day) { fail Refusal.out_of_turn }
-    :enrolled(_) | :limited(_) | :waived(_) => {}
+    :enrolled(_) | :redated(_) | :limited(_) | :waived(_) => {}
   }
 
   spec before = self
@@ -584,6 +584,7 @@ pub fn Ledger.apply(edit self, event: Event) {
     :enrolled(enrollment) => @enroll(enrollment)
     :renumbered(renumbering) => @renumber(renumbering)
     :retired(retirement) => @retire(retirement)
+    :redated(_) => fail Refusal.enrolled_twice
     :limited(limit) => @set_limit(limit)
     :arrived(arrival) => @note_arrival(arrival)
     :waived(waiver) => @waive(waiver)

@@ -2,7 +2,7 @@
 // four: its first second, its morning, its afternoon and its last second. Slot 0 begins the first
 // billing day. Counters only run up to 3 or 4, so they wrap all the time.
 import time { Date }
-import ./events { Arrival, Enrollment, Event, Limit, Renumbering, Retirement, Waiver }
+import ./events { Arrival, Enrollment, Event, Limit, Redating, Renumbering, Retirement, Waiver }
 import ./ledger { Ledger }
 import ./runs { Counter }
 import ./samples { date, sample_file }
@@ -63,6 +63,7 @@ type Step =
   | enroll(Name, Numbering, since: Nearby)
   | retire(Name, until: Nearby)
   | pause(Name, Numbering, until: Nearby, slots: Number)  // It retires, and is enrolled again.
+  | redate(Name, since: Nearby)
   | renumber(Name, Numbering, since: Nearby?)
   | limit(Name, Longest)
   | wait(Length)
@@ -179,6 +180,27 @@ fn Model.retire(edit self, name: Name, until: Int) -> Bool {
   }
 
   @change_terms(name, Terms { ..terms, latest: Term { ..terms.latest, until } })
+}
+
+fn Model.redate(edit self, name: Name, since: Int) -> Bool {
+  terms = @terms.get(name) else return false
+  if terms.latest.since < @open_from() or since < @open_from() { return false }
+  if terms.earlier.last()?.until is some(retirement) and since < retirement { return false }
+  if terms.latest.until is some(retirement) and retirement < since { return false }
+
+  var moved = copy self
+  moved.terms[name].latest.since = since
+  if @accepted.any(sent => @is_in_service(sent) and not moved.is_in_service(sent)) { return false }
+  self = moved
+  true
+}
+
+fn Model.is_in_service(self, sent: Sent) -> Bool {
+  for slot in sent.from..sent.to {
+    if @serves(sent.name, slot) { return true }
+  }
+
+  false
 }
 
 fn Model.renumber(edit self, name: Name, range: Numbering, since: Int?) -> Bool {
@@ -302,6 +324,10 @@ fn Pair.take_step(edit self, step: Step) {
     :pause(name, range, offset, slots) => {
       @take_step(:retire(name, offset))
       if Nearby.of(offset + slots) is some(since) { @take_step(:enroll(name, range, since)) }
+    }
+    :redate(name, offset) => {
+      redating = Redating { exchange: name.name, since: place.second(base + offset) }
+      expect @admits(:redated(redating)) == @model.redate(name, base + offset)
     }
     :renumber(name, range, offset) => {
       counter = Counter { first: range.first, last: range.last }
