@@ -2,7 +2,6 @@
 
 ## Open questions
 - **Whose is a file that reaches into two terms?** We say both terms'. It's billed once, but it's the later term's first file, so the next one has to follow its number. If that one doesn't, `redate` the later term to where it starts, or waive the day.
-- **Can a wrong `enroll --since` be corrected?** Not at present, even before any day has closed. If it's too late, days close without that exchange and its files are held. A command could move it within the days that are still open.
 
 ## Rules that must always hold
 1. A resent file is never handed on twice, whatever it's called and whatever happens to its exchange's terms. No second of an exchange's time is billed twice.
@@ -19,6 +18,7 @@
 - A day that needs a waiver first waits for the files that are in the inbox when it becomes ready, and says so. It follows one that's renamed, unless to a temporary name. Later files don't hold it up. `once` gives those files one more settle time, and then leaves the day open.
 - A hole leaves the list once every day that it breaks is waived. A number that's skipped exactly at midnight breaks the earlier day.
 - A lower number after missing time is listed as a gap across the wrap if the files in between would fit at twice their neighbors' pace, and otherwise as a restart.
+- A term may end as it starts, and then owes nothing. A file that reaches across that moment is still accepted, but `redate` won't empty a term if that's all the service that an accepted file has.
 - Each term's holes are listed as if it were the only one, so a term that has ended short of its retirement has an `awaited` hole. `status` counts no wrap or reset from one term to the next.
 - A new range replaces any that was set for a later time. A hole across a change of range lists only numbers of the later range, and is a restart if time is missing and that range can't go on from the earlier number.
 - A file with the same period and records as an accepted one is a resend, even under another number.

@@ -63,6 +63,9 @@ file out of held/. Move it to inbox/ to have it judged again.
   terms, and a file that's wholly there is held. One row of a day's totals, and one waiver, cover all
   its terms.
 - `retire EXCHANGE TIME` ends the latest term, or moves its end.
+- `redate EXCHANGE TIME` moves the start of the latest term, earlier or later. It's refused if the old
+  or the new start is before the first open day, if TIME is before the previous term's retirement or
+  after this term's own, or if an accepted file would be left wholly out of service.
 - `renumber EXCHANGE --first N --last N` changes the counter's range for all time, or with
   `--since TIME` for the files that start then or later. Whether one file follows another is judged by
   the later one's range. It's refused if an accepted file would be out of range, or a closed day's

@@ -19,10 +19,6 @@ pub data Exchange {
   accepted: ProofOnly<List<Accepted>> = proof_only([]),
 }
 
-pub spec fn Exchange.serves(self, second: Int) -> Bool {
-  any term in @service.terms { term.serves(second) }
-}
-
 pub fn Exchange.owes(self, day: Day) -> Bool {
   @service.terms.any(term => term.owed(day) is not none)
 }

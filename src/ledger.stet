@@ -6,8 +6,8 @@ part proofs/ledger
 import time { Date }
 import ./calendar { Calendar, Day }
 import ./events {
-  Accepted, Arrival, Closing, Enrollment, Event, Limit, Opening, Outcome, Redating, Renumbering, Retirement,
-  Total, Waiver,
+  Accepted, Arrival, Closing, Enrollment, Event, Limit, Opening, Outcome, Redating, Renumbering,
+  Retirement, Total, Waiver,
 }
 import ./exchange { Exchange }
 import ./runs { Counters, is_covered }
@@ -36,12 +36,15 @@ pub type Ledger {
   pub readonly held: Size = 0,
   pub readonly last_arrival: Arrival? = none,
 }
-  // No exchange is ever dropped, or has the start of a term moved.
+  // No exchange is ever dropped, and nor is a term. Its start only moves within the open days.
   claim every method {
     every name, exchange in old @exchanges {
       @exchanges.get(name) is some(kept)
         and kept.service.terms.size >= exchange.service.terms.size
-        and every at, term in exchange.service.terms { kept.service.terms[at].since == term.since }
+        and every at, term in exchange.service.terms {
+          since = kept.service.terms[at].since
+          since == term.since or min(since, term.since) >= old @open_from
+        }
     }
   }
 
@@ -91,7 +94,7 @@ pub type Ledger {
   claim every method {
     every _, exchange in old @exchanges {
       exchange.waivers.has(old @open_day) or every second in (old @open_from)..@open_from {
-        if exchange.serves(second) { is_covered(exchange.sequence.files, second) }
+        if exchange.service.serves(second) { is_covered(exchange.sequence.files, second) }
       }
     }
   }
@@ -125,6 +128,9 @@ pub table Refusal  | message: Str {
   not_enrolled     | "that exchange isn't enrolled"
   numbers_in_use   | "that exchange has sent a number outside that range"
   retired_early    | "that's before the exchange last entered service, or before its latest file ends"
+  term_closed      | "that term started before the first open day"
+  outside_term     | "that's before the previous term's retirement, or after this term's"
+  strands_file     | "that would leave an accepted file out of service"
   breaks_closed    | "that would break the exchange's run on a day that has closed without a waiver"
   day_closed       | "that's before the first open day"
   out_of_turn      | "it doesn't follow from the entries before it"
@@ -485,6 +491,7 @@ spec fn changes_only_by(event: Event, name: Str, before: Exchange, after: Exchan
   terms = match event {
     :enrolled(own) if own.exchange == name => earlier + [latest, Term { since: own.since }]
     :retired(own) if own.exchange == name => earlier + [Term { ..latest, until: own.until }]
+    :redated(own) if own.exchange == name => earlier + [Term { ..latest, since: own.since }]
     else => before.service.terms
   }
 
@@ -558,6 +565,15 @@ pub fn Ledger.apply(edit self, event: Event) {
     }
   }
 
+  // Nor does one leave such a file wholly out of service.
+  claim every name, before in old @exchanges {
+    every file in before.sequence.files {
+      if before.service.serves_some_of(file.period) {
+        @exchanges.get(name) is some(after) and after.service.serves_some_of(file.period)
+      }
+    }
+  }
+
   claim if fails { identical(self, old self) }
 
   // An exchange appears only by its own enrollment, on the terms given there and with no files.
@@ -584,7 +600,7 @@ pub fn Ledger.apply(edit self, event: Event) {
     :enrolled(enrollment) => @enroll(enrollment)
     :renumbered(renumbering) => @renumber(renumbering)
     :retired(retirement) => @retire(retirement)
-    :redated(_) => fail Refusal.enrolled_twice
+    :redated(redating) => @redate(redating)
     :limited(limit) => @set_limit(limit)
     :arrived(arrival) => @note_arrival(arrival)
     :waived(waiver) => @waive(waiver)
@@ -629,6 +645,21 @@ fn retired_service(exchange: Exchange, until: Second) -> Service {
 
   exchange.service.with_latest(exchange.service.latest().since, until)
     else fail Refusal.retired_early
+}
+
+fn Ledger.redate(edit self, redating: Redating) {
+  edit exchange = @exchanges.get(redating.exchange) else fail Refusal.not_enrolled
+  Term { since, until } = exchange.service.latest()
+  if since < @open_from { fail Refusal.term_closed }
+  if redating.since < @open_from { fail Refusal.day_closed }
+  moved = exchange.service.with_latest(redating.since, until) else fail Refusal.outside_term
+  for file in exchange.sequence.files {
+    if exchange.service.serves_some_of(file.period) and not moved.serves_some_of(file.period) {
+      fail Refusal.strands_file
+    }
+  }
+
+  exchange.service = moved
 }
 
 fn Ledger.set_limit(edit self, limit: Limit) {

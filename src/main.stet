@@ -5,7 +5,7 @@ import cli
 import io
 import system
 import time { Date }
-import ./events { Enrollment, Event, Limit, Renumbering, Retirement, Statement, Waiver }
+import ./events { Enrollment, Event, Limit, Redating, Renumbering, Retirement, Statement, Waiver }
 import ./folders { Folders }
 import ./handover
 import ./journal { Journal }
@@ -25,6 +25,7 @@ type Command =
   | enroll(exchange: ExchangeName, Enroll)
   | renumber(exchange: ExchangeName, Renumber)  // change the range of an exchange's counter
   | retire(exchange: ExchangeName, time: Moment)  // expect no files from that time on
+  | redate(exchange: ExchangeName, time: Moment)  // move the start of its latest term of service
   | limit(exchange: ExchangeName, duration: LongestPeriod)  // hold its files that are longer
   | watch(Settling)  // take files as they settle, and close days, until stopped
   | once(Settling)  // do that for what's in the inbox now, and exit
@@ -130,6 +131,8 @@ fn run(layout: Folders, command: Command) {
     :renumber(exchange, options) => renumber(layout, exchange, options)
     :retire(exchange, moment) =>
       record(layout, (_, _) => :retired(Retirement { exchange, until: second_of(moment) }))
+    :redate(exchange, moment) =>
+      record(layout, (_, _) => :redated(Redating { exchange, since: second_of(moment) }))
     :limit(exchange, duration) =>
       record(layout, (_, _) => :limited(Limit { exchange, seconds: duration.seconds() }))
     :watch(options) => watcher.run(layout, options.settle, :keep_watching)

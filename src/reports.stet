@@ -20,7 +20,8 @@ pub fn describe(event: Event) -> Text {
       "{renumbering.exchange} has numbers {numbers}{from}"
     }
     :retired(retirement) => "{retirement.exchange} retires at {times.format(retirement.until)}"
-    :redated(redating) => "{redating.exchange}'s latest term starts at {times.format(redating.since)}"
+    :redated(redating) =>
+      "{redating.exchange}'s latest term starts at {times.format(redating.since)}"
     :limited(limit) => "{limit.exchange}'s longest period is {times.format_length(limit.seconds)}"
     :arrived(arrival) => "#{arrival.serial} {arrival.name}: {describe_outcome(arrival)}"
     :waived(waiver) => "{waiver.exchange} waived for {waiver.day} by {waiver.by}: {waiver.reason}"

@@ -46,6 +46,17 @@ pub fn Service.new(since: Second) -> Service { Service { terms: [Term { since }]
 
 pub fn Service.latest(self) -> Term { @terms[@terms.size - 1] }
 
+pub spec fn Service.serves(self, second: Int) -> Bool {
+  any term in @terms { term.serves(second) }
+}
+
+// A term that ends as it starts serves no time, even in a period that reaches across it.
+pub fn Service.serves_some_of(self, period: Period) -> Bool {
+  claim result == any second in period.from..period.to { @serves(second) }
+
+  @terms.any(term => term.meets(period) and not term.has_ended(term.since))
+}
+
 // Begins another term. Returns none unless the latest has ended by then.
 pub fn Service.resumed_at(self, since: Second) -> Service? {
   if not @latest().has_ended(since) { return none }

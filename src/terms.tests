@@ -246,3 +246,35 @@ test "a wrong start can be corrected until a day closes on it" with scenarios {
     }
   })
 }
+
+test "a start can be moved as far as the retirement on either side of it" with scenarios {
+  with_ledger("enroll A --last 9999", () => {
+    _ = recorded("retire A {march("01T08:00")}")
+    _ = recorded("enroll A --last 99 --since {march("01T16:00")}")
+    _ = recorded("retire A {march("01T20:00")}")
+    for time in ["01T07:59:59", "01T20:00:01"] {
+      expect refused("redate A {march(time)}")
+        == "that's before the previous term's retirement, or after this term's"
+    }
+
+    expect refused("redate Z {march("01T12:00")}") == "that exchange isn't enrolled"
+    _ = recorded("redate A {march("01T20:00")}")
+    expect send("A", 1, "01T08:00", "01T20:00") == out_of_service
+    _ = recorded("redate A {march("01T08:00")}")
+    expect send_held_again() == "is billed in 2026-03-01"
+  })
+}
+
+test "a file that reaches into two terms is the later one's first, until that's redated"
+    with scenarios {
+  with_ledger("enroll A --last 9999", () => {
+    _ = recorded("retire A {march("01T08:00")}")
+    _ = recorded("enroll A --last 9999")
+    _ = send("A", 1, "01T00:00", "01T10:00")
+    _ = send("A", 70, "01T10:00", "02T04:00")
+    expect holes()[0].starts_with("A,skip,") and closed_days() == 0
+    _ = recorded("redate A {march("01T10:00")}")
+    expect send("A", 1, "01T00:00", "01T10:00") == "is a resend"
+    expect closed_rows("01") == ["A 2 2 unbroken"]
+  })
+}
