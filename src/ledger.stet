@@ -112,6 +112,13 @@ pub type Ledger {
       }
   }
 
+  // No accepted file starts after a retirement, so the next term's range applies to none of them.
+  claim every _, exchange in @exchanges {
+    every file in exchange.sequence.files {
+      not exchange.service.latest().has_ended(file.period.from)
+    }
+  }
+
   // A closed day's totals are those of exactly the files that were ever handed on for it.
   claim every pub method except [apply] {
     if (old self).days_are_right() {
@@ -683,6 +690,7 @@ fn Ledger.accept(edit self, accepted: Accepted) {
   file = accepted.usage.file
   if accepted.is_late != (file.period.from < @open_from) { fail Refusal.out_of_turn }
   edit exchange = @exchanges.get(accepted.usage.exchange) else fail Refusal.not_enrolled
+  if exchange.service.latest().has_ended(file.period.from) { fail Refusal.out_of_turn }
   if not exchange.sequence.add(file) { fail Refusal.covered_already }
   exchange.accepted = proof_only(exchange.accepted + [accepted])
   if accepted.is_late { @adjustments.push(accepted) }

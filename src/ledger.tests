@@ -288,6 +288,13 @@ test "a file isn't recorded for another day, or on the wrong side of a closing" 
   expect ledger.admit(:arrived(Arrival { serial: 1, name: "file", outcome })) fails :out_of_turn
 }
 
+test "a file isn't recorded as accepted if it starts after its exchange retired" {
+  var ledger = ledger_with(["A"])
+  outcome = ledger.judge(Usage { exchange: "A", file: sample_file(1, at(5), at(6)) }, at(100))
+  ledger.retire_at("A", at(5))
+  expect ledger.admit(:arrived(Arrival { serial: 1, name: "file", outcome })) fails :out_of_turn
+}
+
 test "a day isn't closed with other bounds or totals" {
   var ledger = ledger_with(["A"])
   _ = ledger.send("A", 1, 0, 50)

@@ -54,6 +54,12 @@ pub spec fn Service.serves(self, second: Int) -> Bool {
 pub fn Service.serves_some_of(self, period: Period) -> Bool {
   claim result == any second in period.from..period.to { @serves(second) }
 
+  prove every term in @terms {
+    if term.meets(period) and not term.has_ended(term.since) {
+      @serves(max(term.since, period.from))
+    }
+  }
+
   @terms.any(term => term.meets(period) and not term.has_ended(term.since))
 }
 
@@ -66,6 +72,10 @@ pub fn Service.resumed_at(self, since: Second) -> Service? {
 // Gives the latest term these bounds. Returns none if they're out of order, or reach into the term
 // before it.
 pub fn Service.with_latest(self, since: Second, until: Second?) -> Service? {
+  claim if result is some(changed) {
+    changed.terms == @terms[..@terms.size - 1] + [Term { since, until }]
+  }
+
   if until is some(end) and end < since { return none }
   var terms = copy @terms[..@terms.size - 1]
   if not terms.all(term => term.has_ended(since)) { return none }
