@@ -205,6 +205,35 @@ test "operators, readers and deliveries can all act beside the watcher at once" 
   })
 }
 
+test "terms can be put right beside the watcher, by several operators at once" with scenarios {
+  with_tool(() => {
+    set_up(["A", "B"])
+    _ = intake("retire A 2026-03-01T00:00:00Z")
+    watcher = start_command("top watch --settle 0s")
+    simulate(only: [], () => {
+      _ = tasks.map_index(6, actor => match actor {
+        0 => {
+          _ = intake("enroll A --last 99 --since 2026-03-01T05:00:00Z")
+        }
+        1 => { _ = intake("limit A 30h") }
+        2 => { _ = intake("redate B 2026-03-01T02:00:00Z") }
+        3 => {
+          _ = intake("renumber B --first 0 --last 99 --since 2026-03-01T12:00:00Z")
+        }
+        else => deliver("b{actor}", usage_text("B", 99, 2, 12))
+      })
+    })
+
+    // Without any one of those commands, these wouldn't close the day.
+    deliver("a", usage_text("A", 7, 5, 35))
+    deliver("b", usage_text("B", 0, 12, 25))
+    wait(16s)
+    expect watcher.exit_code() is none
+    expect intake("status").contains("4 files received: 3 billed, 0 in adjustments, 1 resent")
+    expect files_in("closed") == ["2026-03-01.json"] and files_in("out").size == 3
+  })
+}
+
 const operations_in_a_run = 250
 
 // Takes what's in the inbox, and calls `interrupt` before one of the run's file operations, each in

@@ -316,6 +316,19 @@ test "a day's report names the runs that an earlier version broke after it close
   })
 }
 
+test "a long file that an earlier version accepted stays so, but a new one is held" with scenarios {
+  with_tool(() => {
+    write_file("top/ledger", lenient_ledger)
+    set_clock("2027-01-09T00:00:00Z")
+    deliver(
+      "a",
+      "USAGE exchange=B number=2 from=2027-01-07T01:00:00Z to=2027-01-08T03:00:01Z records=0\n",
+    )
+    expect intake("once") == "#4 a: held, because its period is longer than B's limit of 26h\n"
+    expect intake("status").contains("2 billed, 1 in adjustments, 0 resent, 1 held")
+  })
+}
+
 test "a first file that reaches back to 1970 is held, and closes no day" with scenarios {
   with_tool(() => {
     set_up(["A"])

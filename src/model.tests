@@ -378,11 +378,13 @@ test "the ledger agrees with the model" (
   place: Place,
   has_backlog: Bool,
   starts_with_b: Bool,
+  first_limit: Longest?,
   steps: List<Step>,
 ) {
   real = Ledger.new(ledger.opening(place.zone, place.date(0)))
   var pair = Pair { real, model: Model { place, now: if has_backlog { 80 } else { 3 } } }
   pair.take_step(:enroll(:a, :usual, 0))
+  if first_limit is some(longest) { pair.take_step(:limit(:a, longest)) }
   if starts_with_b { pair.take_step(:enroll(:b, :usual, 0)) }
   for step in steps.first_items(100) {
     pair.take_step(step)
