@@ -31,8 +31,11 @@ waive it the day closes, and if it turns up after all it goes into an adjustment
 
 In production, enroll every exchange, and then leave `intake billing watch` running under a
 supervisor that restarts it. It exits with 1 if the disk fails, and the next run carries on. All the
-other commands but `once` work beside it, including `status`, `history`, `renumber` and `retire`.
+other commands but `once` work beside it, including those that put an exchange's terms right.
 `intake --help` lists them. A refused command exits with 1, and a wrong command line with 2.
+
+Stop the watcher before you upgrade, and don't go back. An earlier version can't read a `limit`, a
+`redate` or a second term, and would take a `renumber --since` to be for all time.
 
 ## The folder
 
@@ -102,13 +105,19 @@ These are about the ledger's decisions, for any files and commands in any order.
 - No second of an exchange's time is accepted twice, and an accepted file is never forgotten.
 - A file is judged a resend exactly when its period and its records' hash match an accepted file's.
 - A file for a new period is accepted whatever numbers were used before, if its exchange is enrolled
-  and in service, its number is in the counter's range, it ends at most an hour from now, and it
-  starts at most 24 hours before the exchange entered service.
-- An exchange stays enrolled, from the same time. Its retirement and its counter change only by its
-  own `retire` and `renumber`, it gains a file only by that file's arrival, and it loses no waiver.
-  It can't be retired before the end of a file that's already been accepted.
-- The ledger closes a day only if every exchange in service has an unbroken run past midnight (or up
-  to its retirement), or a waiver that was recorded for that exchange and day. Once that's so and
+  and in service, its number is in the range for its start, it ends at most an hour from now, it
+  starts at most 24 hours before its term of service, and it's within the limit.
+- A file that's longer than its exchange's limit at the time is never judged to be accepted. The limit
+  is 26 hours until that exchange's own `limit` changes it.
+- An exchange is never dropped. Its terms and its ranges change only by its own `enroll`, `retire`,
+  `redate` and `renumber`, it gains a file only by that file's arrival, and it loses no waiver.
+- Terms never overlap, only the latest can change, and its start only moves within the open days. A
+  new range leaves the files that start before its time with the range that they had.
+- An exchange can't be retired before the end of a file that's already been accepted. No command puts
+  such a file's number out of range, or takes the last of its period out of service.
+- A retired exchange can always be enrolled again, from the default time.
+- The ledger closes a day only if every term of service has an unbroken run past midnight (or up to
+  its retirement), or a waiver was recorded for that exchange and day. Once that's so and
   the first open day is over, it offers to close it and won't refuse that closing, provided that
   some exchange is enrolled. The totals show the waiver for each broken run.
 - The check on a waiver refuses it unless its day is over.
@@ -132,8 +141,9 @@ start after a file has been read, and stop before anything is written.
 ## What's only tested
 
 - Reading a file, checking its count, finding midnight in a time zone, dating a file from before the
-  first billing day, listing the holes, and that fair commands aren't refused. The ledger is compared
-  with a plain model on all its events, in six zones, with times one second either side of midnight.
+  first billing day, listing the holes, and that other fair commands aren't refused. The ledger is
+  compared with a plain model on all its events, in six zones, with times one second either side of
+  midnight.
 - Saving the ledger, writing the totals, and moving each file to the right folder exactly once, with
   one line in the ledger. That includes held/ and resent/. The tests simulate kills, power cuts and
   disk failures at file operations, including for a delivery that its sender didn't sync, and also
