@@ -114,8 +114,9 @@ These are about the ledger's decisions, for any files and commands in any order.
 - Terms never overlap, only the latest can change, and its start only moves within the open days. A
   new range leaves the files that start before its time with the range that they had.
 - An exchange can't be retired before the end of a file that's already been accepted. No command puts
-  such a file's number out of range, or takes the last of its period out of service.
-- A retired exchange can always be enrolled again, from the default time.
+  such a file's number out of range, or leaves it wholly out of service.
+- A retired exchange can always be enrolled again. That the default start is the earliest allowed is
+  only tested.
 - The ledger closes a day only if every term of service has an unbroken run past midnight (or up to
   its retirement), or a waiver was recorded for that exchange and day. Once that's so and
   the first open day is over, it offers to close it and won't refuse that closing, provided that
