@@ -1,15 +1,18 @@
 # Notes
 
 ## Open questions
-- **Whose is a file that reaches into two terms?** We say both terms'. It's billed once, but it's the later term's first file, so the next one has to follow its number. If that one doesn't, `redate` the later term to where it starts, or waive the day.
+- **What if a file is changed or taken away after `release` or `correct`, before the watcher has moved it?** We say the decision stands. So the command makes a checked copy, which is what billing gets, and the watcher removes whatever then has that name in held/. That's an exception to "moved and not copied", below.
+- **Can a wrong correction be undone?** We say not by sending the earlier version again, since copies of every version are resends. It takes a version whose records differ from all the others, if only in their order.
 
 ## Rules that must always hold
-1. A resent file is never handed on twice, whatever it's called and whatever happens to its exchange's terms. No second of an exchange's time is billed twice.
-2. A file for a new period is accepted, even if its number has been used before. But no file is accepted that's longer than its exchange's limit at the time.
+1. A resent file is never handed on twice, whatever it's called and whatever happens to its exchange's terms. No file at all is handed on twice, and only a recorded release or correction may overlap time that's been billed.
+2. A file for a new period is accepted, even if its number has been used before. But no file is accepted that's longer than its exchange's limit at the time. A released file is measured by the stretch that it's placed in, and a correction accepts no new time.
 3. No day closes over an unexplained gap: in each of its terms of service, every exchange has an unbroken run past midnight or up to its retirement, or else it has a waiver on record. That stays true after the day has closed.
-4. Once a day is closed its totals never change, and no command changes it. A file that arrives for it goes into a separate adjustment.
+4. Once a day is closed its totals never change, and no command or decision changes it. A file that arrives for it goes into a separate adjustment.
 5. No file is lost. Each one that's taken from the inbox ends up in exactly one place, with a line in the ledger, even if the program is killed or the power fails.
 6. A file that's still being written, or that's cut short, is never handed on.
+7. A held file gets one decision at most, and ends up in exactly one place, even after a kill or a power cut.
+8. No day closes while a listed file starts in it.
 
 ## Other rules
 - Days close in order, so a hole holds up the days after it too. No day closes before its midnight by this machine's clock, or before any exchange is enrolled.
@@ -22,7 +25,14 @@
 - Each term's holes are listed as if it were the only one, so a term that has ended short of its retirement has an `awaited` hole. `status` counts no wrap or reset from one term to the next.
 - A new range replaces any that was set for a later time. A hole across a change of range lists only numbers of the later range, and is a restart if time is missing and that range can't go on from the earlier number.
 - A file with the same period and records as an accepted one is a resend, even under another number.
-- A file is held if it overlaps an accepted one, its exchange isn't enrolled or wasn't in service, its number is out of range, its period ends over an hour in the future or starts over 24 hours before its exchange entered service, or we aren't allowed to read it. A held file doesn't keep a day open, but any hole that it leaves does.
+- A file is held if it overlaps an accepted one, its exchange isn't enrolled or wasn't in service, its number is out of range, its period ends over an hour in the future or starts over 24 hours before its exchange entered service, or we aren't allowed to read it.
+- `held` lists each held file until it gets a decision or would be judged a resend, wherever it's been moved by hand. Files that an earlier version held aren't listed, and can't be decided. The reason shown is the one that it was held for.
+- A listed file keeps open the day in which its stated period starts, even under a waiver or if its exchange isn't enrolled. One that has no period, or starts before the first open day, holds up nothing.
+- `dismiss` succeeds even if the file has gone. It excuses no hole, leaves any copies on the list, and a later copy is judged afresh.
+- `release` judges a file again by today's terms. Accepted files may cover up to 60 seconds at each end of it, if what's left is one stretch. It's then judged, named, dated and placed as if it had stated that stretch, which is also all that a later file can overlap. Its copies and corrections are recognized by either period. It's refused if it has records, and they're those of any version of a file that it overlaps.
+- `correct` takes a file with an accepted file's exchange and period as its new version, whatever its number or the limit. It goes into the adjustments of the original's day, open or closed, after a notice. The run and the totals don't change, and `day` counts it as one file and the difference in records, which may be negative. Copies of every version are resends.
+- `release` and `correct` refuse a file that has no period, has gone, has changed by any byte since it was held, or is seen to be open for writing.
+- A decided file has moved by the end of the watcher's next round, or of the next `once`, and before its day's totals appear. `status` counts it where it's going as soon as it's decided. A file that left the list as a resend still counts as held.
 - The limit is only given as the reason for holding a file that has no other fault. A file that's been accepted stays so under a lower limit, and its copies are still resends.
 - A file is also held unless its header is at most 1,024 bytes and has each field once, its times are whole seconds in RFC 3339, its period isn't empty, its count is exact and its last line is ended. Other fields in the header are ignored.
 - A file that spans the start of the first billing day is an adjustment to the day in which it starts.
@@ -43,8 +53,8 @@
 - A file that spans midnight goes whole to the day in which it starts. A day that lies inside one file closes unbroken, with no files of its own.
 - An exchange's first file may start up to 24 hours before it entered service. One that starts earlier is held.
 - Downtime is a gap. When the counter restarts and some time is uncovered, it takes a file or a waiver.
-- If a file covers time that's already covered, with other records, the first stands, even if it has no records, and the second is held.
-- A held file doesn't keep its day open.
+- If a file covers time that's already covered, with other records, the first stands, even if it has no records, and the second is held for a decision.
+- A file that reaches into two terms is both terms'. It's billed once, but it's the later term's first file, so the next one has to follow its number. If that one doesn't, `redate` the later term to where it starts, or waive the day.
 - A file with the same records but another period isn't a resend, and is billed.
 - A waived day waits for a file in the inbox until it settles or is removed. It doesn't wait for one with a temporary name, such as x.part.
 - One file that the disk can't read stops all the others. Each run exits and names it, until it can be read or someone moves it out of work/.
