@@ -34,8 +34,9 @@ supervisor that restarts it. It exits with 1 if the disk fails, and the next run
 other commands but `once` work beside it, including those that put an exchange's terms right.
 `intake --help` lists them. A refused command exits with 1, and a wrong command line with 2.
 
-Stop the watcher before you upgrade, and don't go back. An earlier version can't read a `limit`, a
-`redate` or a second term, and would take a `renumber --since` to be for all time.
+Stop the watcher before you upgrade, and don't go back. An earlier version can't read the entry for
+a held file, a decision, a `limit`, a `redate` or a second term, and would take a `renumber --since`
+to be for all time.
 
 ## The folder
 
@@ -51,6 +52,13 @@ It all has to be on one file system, and none of these may be a link to somewher
 | held/ | Files that are malformed or don't fit. `history` says why. Mend one and move it to inbox/ to have it judged again |
 | holes.csv | What to request again |
 | ledger, work/ | The program's own. Never edit the ledger, or go back to an older copy: it's the only memory of what's been billed |
+
+## Deciding on held files
+
+`held` prints the held files that await a decision, as CSV. One that wasn't read as whole and
+well-formed has only its serial and the reason. A file leaves the list by a decision, or once it
+would be judged a resend, and then it stays in held/. Moving it by hand doesn't take it off. Files
+that an earlier version held aren't listed.
 
 ## Putting an exchange's terms right
 

@@ -5,7 +5,7 @@ import time { Date }
 import ./calendar { Day }
 import ./runs { Counter }
 import ./times { Length, Second }
-import ./usage { ExchangeName, Usage }
+import ./usage { Contents, ExchangeName, Usage }
 
 pub data Entry { at: Second, event: Event }
 pub Entry is Json { is_saved = true }
@@ -42,7 +42,12 @@ pub data Limit { exchange: ExchangeName, seconds: Length }
 // Every file that's taken from the inbox gets the next serial, starting at 1.
 pub data Arrival { serial: Int, name: Text, outcome: Outcome }
 
-pub type Outcome = accepted(Accepted) | resent(Usage) | held(reason: Text)
+// A file that's held is recorded as `listed`. Earlier versions recorded only the reason, so the
+// files that they held await no decision.
+pub type Outcome = accepted(Accepted) | resent(Usage) | held(reason: Text) | listed(Held)
+
+// It has no contents unless it was read as whole and well-formed.
+pub data Held { reason: Text, contents: Contents? = none }
 
 // A file is late if its day was already closed, and it then goes into an adjustment.
 pub data Accepted { usage: Usage, day: Date, is_late: Bool }

@@ -76,6 +76,12 @@ pub fn Exchange.count_links(self, link: Link) -> Size {
   count
 }
 
+pub fn Exchange.is_resend(self, file: UsageFile) -> Bool {
+  @sequence.overlap(file.period) is some(earlier)
+    and earlier.period == file.period
+    and earlier.digest == file.digest
+}
+
 // A file counts in the day that its period starts in.
 pub fn Exchange.files_of(self, day: Day) -> [UsageFile] {
   claim result == @sequence.files.filter(file => day.from <= file.period.from < day.to)

@@ -35,7 +35,7 @@ pub fn Folders.destination(self, arrival: Arrival) -> (Path, Text) {
       (folder, "{accepted.usage.exchange}_{start}_{file.number}.usage")
     }
     :resent(_) => ("{@top}/resent", numbered(arrival.serial, arrival.name))
-    :held(_) => ("{@top}/held", numbered(arrival.serial, arrival.name))
+    :held(_) | :listed(_) => ("{@top}/held", numbered(arrival.serial, arrival.name))
   }
 }
 

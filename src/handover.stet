@@ -13,13 +13,13 @@
 // on what billing has left in out/, so it may take files as soon as they appear. A closed day's
 // totals are handed on in the same way.
 import io
-import ./events { Arrival, Closing, Outcome }
+import ./events { Arrival, Closing, Held, Outcome }
 import ./folders { Folders }
 import ./journal { Journal }
 import ./ledger { Ledger }
 import ./reports
 import ./times { Second }
-import ./usage { Usage }
+import ./usage { Contents }
 
 pub type Fault = already_running | stray(name: Text)
 
@@ -170,14 +170,14 @@ fn move_once(source: Path, target: Path) {
   }
 }
 
-type Reading = whole(Usage) | unusable(reason: Text)
+type Reading = whole(Contents) | unusable(reason: Text)
 
 const changed = Reading.unusable("it changed after it had settled")
 
 fn Reading.outcome(self, known: Ledger, now: Second) -> Outcome {
   match self {
-    :whole(found) => known.judge(found, now)
-    :unusable(reason) => :held(reason)
+    :whole(contents) => known.outcome_of(contents, now)
+    :unusable(reason) => :listed(Held { reason })
   }
 }
 
@@ -229,10 +229,10 @@ fn has_changed(path: Path, earlier: io.Stat) -> Bool {
   now.size != earlier.size or now.modified != earlier.modified
 }
 
-fn sync_and_read(path: Path) -> Usage {
+fn sync_and_read(path: Path) -> Contents {
   file = io.open(path)
   file.sync()
   var reader = usage.Reader.new()
   file.read_with(piece => reader.add(piece))
-  reader.finish()
+  reader.contents()
 }

@@ -6,15 +6,15 @@ part proofs/ledger
 import time { Date }
 import ./calendar { Calendar, Day }
 import ./events {
-  Accepted, Arrival, Closing, Enrollment, Event, Limit, Opening, Outcome, Redating, Renumbering,
-  Retirement, Total, Waiver,
+  Accepted, Arrival, Closing, Enrollment, Event, Held, Limit, Opening, Outcome, Redating,
+  Renumbering, Retirement, Total, Waiver,
 }
 import ./exchange { Exchange }
 import ./runs { Counters, is_covered }
 import ./sequence { Sequence, share_time }
 import ./service { Service, Term }
 import ./times { Second }
-import ./usage { Usage, UsageFile }
+import ./usage { Contents, Usage, UsageFile }
 
 // How far an exchange's clock may run ahead of ours, in seconds. Without a limit, one file that
 // claimed to run until 2099 would hide every gap, and shut out every real file, until then.
@@ -23,6 +23,9 @@ const max_clock_lead = 3600
 // How long before its exchange entered service a file may start, in seconds. It's billed in the day
 // that it starts in, so a clock that was still at 1970 would send real calls there.
 const max_head_start = 86_400
+
+// A held file that has had no decision, with the name that it came with.
+pub data Undecided { serial: Int, name: Text, reason: Text, contents: Contents? }
 
 pub type Ledger {
   pub readonly calendar: Calendar,
@@ -34,6 +37,7 @@ pub type Ledger {
   pub readonly arrivals: Size = 0,
   pub readonly resent: Size = 0,
   pub readonly held: Size = 0,
+  pub readonly undecided: Map<Int, Undecided> = Map(),
   pub readonly last_arrival: Arrival? = none,
 }
   // No exchange is ever dropped, and nor is a term. Its start only moves within the open days.
@@ -399,14 +403,14 @@ pub fn Ledger.judge(self, found: Usage, now: Second) -> Outcome {
       and accepted.usage.file.period.to <= accepted.usage.file.period.from + exchange.limit
   }
 
-  UsageFile { number, period, digest, .. } = found.file
+  UsageFile { number, period, .. } = found.file
   exchange = @exchanges.get(found.exchange) else return :held("{found.exchange} isn't enrolled")
   if exchange.sequence.overlap(period) is some(earlier) {
+    if exchange.is_resend(found.file) { return :resent(found) }
     if earlier.period != period {
       return :held("it overlaps file {earlier.number}, which covers {earlier.period.text()}")
     }
 
-    if earlier.digest == digest { return :resent(found) }
     return :held("file {earlier.number} covers the same period with other records")
   }
 
@@ -430,6 +434,23 @@ pub fn Ledger.judge(self, found: Usage, now: Second) -> Outcome {
   :accepted(Accepted { usage: found, day, is_late: period.from < @open_from })
 }
 
+// Returns what to record of a whole, well-formed file.
+pub fn Ledger.outcome_of(self, contents: Contents, now: Second) -> Outcome {
+  outcome = @judge(contents.usage, now)
+  if outcome is :held(reason) { :listed(Held { reason, contents }) } else { outcome }
+}
+
+// A held file needs no decision once it would be judged a resend, which it then always would be.
+fn Ledger.needs_decision(self, file: Undecided) -> Bool {
+  found = file.contents?.usage else return true
+  not (@exchanges.get(found.exchange) is some(exchange) and exchange.is_resend(found.file))
+}
+
+// Returns the held files that await a decision, by serial.
+pub fn Ledger.listed(self) -> List<Undecided> {
+  @undecided.values().filter(file => @needs_decision(file)).sorted_by(file => file.serial)
+}
+
 // Applies an event that's about to be recorded.
 pub fn Ledger.admit(edit self, event: Event) {
   // So all of `apply`'s claims hold here too, and a later run that replays the event agrees.
@@ -444,8 +465,10 @@ pub fn Ledger.admit(edit self, event: Event) {
       retired = retired_service(@exchange(name), until)
       @check_closed_days(name, Exchange { ..@exchange(name), service: retired })
     }
-    :arrived(arrival) => if arrival.outcome is :accepted(accepted) {
-      if accepted.day != @day_of(accepted.usage.file.period.from) { fail Refusal.out_of_turn }
+    :arrived(arrival) => match arrival.outcome {
+      :accepted(accepted) => @check_day(accepted)
+      :held(_) => fail Refusal.out_of_turn  // It has to be listed.
+      :resent(_) | :listed(_) => {}
     }
     :closed(closing) => if closing.day != @day(@open_day) { fail Refusal.out_of_turn }
     :enrolled(_) | :redated(_) | :limited(_) | :waived(_) => {}
@@ -472,6 +495,10 @@ fn Ledger.after(self, event: Event) -> Ledger {
   var next = copy self
   next.apply(event)
   next
+}
+
+fn Ledger.check_day(self, accepted: Accepted) {
+  if accepted.day != @day_of(accepted.usage.file.period.from) { fail Refusal.out_of_turn }
 }
 
 // A closed day can't be waived and has no holes listed, so a break in it would never be explained.
@@ -675,11 +702,16 @@ fn Ledger.set_limit(edit self, limit: Limit) {
 }
 
 fn Ledger.note_arrival(edit self, arrival: Arrival) {
-  if arrival.serial != @arrivals + 1 { fail Refusal.out_of_turn }
-  match arrival.outcome {
+  Arrival { serial, name, outcome } = arrival
+  if serial != @arrivals + 1 { fail Refusal.out_of_turn }
+  match outcome {
     :accepted(accepted) => @accept(accepted)
     :resent(_) => @resent += 1
     :held(_) => @held += 1
+    :listed(Held { reason, contents }) => {
+      @undecided[serial] = Undecided { serial, name, reason, contents }
+      @held += 1
+    }
   }
 
   @arrivals += 1

@@ -1,5 +1,5 @@
 import ./runs { Counter }
-import ./samples { date, sample_file }
+import ./samples { contents_of, date, sample_file }
 
 // Times here are in hours from the start of the first day, which is 1970-01-02.
 fn at(hour: Int) -> Second { (24 + hour) * 3600 }
@@ -31,8 +31,8 @@ fn Ledger.send(
   records: u8 = 1,
   now: Int = 100,
 ) -> Text {
-  found = Usage { exchange, file: sample_file(number, at(from), at(to), records) }
-  outcome = @judge(found, at(now))
+  found = contents_of(exchange, sample_file(number, at(from), at(to), records))
+  outcome = @outcome_of(found, at(now))
   @admit(:arrived(Arrival { serial: @arrivals + 1, name: "file", outcome }))
   match outcome {
     :accepted(accepted) => if accepted.is_late {
@@ -41,7 +41,8 @@ fn Ledger.send(
       "{accepted.day}"
     }
     :resent(_) => "resent"
-    :held(reason) => reason
+    :listed(held) => held.reason
+    :held(_) => panic("a held file is listed")
   }
 }
 
@@ -315,4 +316,10 @@ test "a date that the zone left out closes with no files" {
   expect ledger.send("A", 1, start, start + 24, now: start + 50) == "2011-12-29"
   expect ledger.send("A", 2, start + 24, start + 49, now: start + 50) == "2011-12-31"
   expect ledger.close_at(start + 50) == "2011-12-29 A=1, 2011-12-30 A=0, 2011-12-31 A=1"
+}
+
+test "a file isn't recorded as held without being listed" {
+  var ledger = ledger_with(["A"])
+  unlisted = Event.arrived(Arrival { serial: 1, name: "file", outcome: :held("it's odd") })
+  expect ledger.admit(unlisted) fails :out_of_turn
 }

@@ -32,6 +32,7 @@ type Command =
   | status  // print how far each exchange has got
   | holes  // print the holes to request again, as CSV
   | waive(exchange: ExchangeName, date: Date, Waive)  // let a day close over an exchange's holes
+  | held  // print the held files that await a decision, as CSV
   | day(date: Date)  // print a day's totals and adjustments
   | history  // print all that the ledger has recorded
 
@@ -141,6 +142,7 @@ fn run(layout: Folders, command: Command) {
       waive(layout, Waiver { exchange, day, by, reason })
     :status => print_report(layout, known => reports.status(known, times.now()))
     :holes => print_report(layout, known => reports.holes_csv(known, times.now()))
+    :held => print_report(layout, known => reports.held_csv(known))
     :day(date) => print_report(layout, known => reports.day(known, date))
     :history => print_history(layout)
   }

@@ -5,9 +5,8 @@ import time { Date }
 import ./events { Arrival, Enrollment, Event, Limit, Redating, Renumbering, Retirement, Waiver }
 import ./ledger { Ledger }
 import ./runs { Counter }
-import ./samples { date, sample_file }
+import ./samples { contents_of, date, sample_file }
 import ./times
-import ./usage { Usage }
 
 // These are written out so that the model doesn't share the calendar's mistakes. Santiago's second
 // day has no midnight, and St John's has two.
@@ -96,6 +95,8 @@ data Model {
   terms: Map<Name, Terms> = Map(),
   limits: Map<Name, Int> = Map(),
   accepted: List<Sent> = [],
+  arrivals: Int = 0,
+  listed: List<(Int, Sent)> = [],  // Each has its serial.
   waivers: List<(Name, Int)> = [],
   closed: List<List<Row>> = [],
 }
@@ -135,9 +136,26 @@ fn Model.takes(self, term: Term, sent: Sent) -> Bool {
   @place.second(term.since) - @place.second(sent.from) <= 24 * 3600
 }
 
+fn Model.is_resend(self, sent: Sent) -> Bool {
+  @accepted.any(earlier => Sent { ..earlier, number: sent.number } == sent)
+}
+
 fn Model.receive(edit self, sent: Sent) -> Text {
+  @arrivals += 1
+  fate = @judge(sent)
+  if fate == "held" { @listed.push((@arrivals, sent)) }
+  @drop_resends()
+  fate
+}
+
+fn Model.drop_resends(edit self) {
+  @listed = @listed.filter(((_, sent)) => not @is_resend(sent))
+}
+
+// It accepts the file too, if it can.
+fn Model.judge(edit self, sent: Sent) -> Text {
   terms = @terms.get(sent.name) else return "held"
-  if @accepted.any(earlier => Sent { ..earlier, number: sent.number } == sent) { return "resent" }
+  if @is_resend(sent) { return "resent" }
   for slot in sent.from..sent.to {
     if @file_at(sent.name, slot) is not none { return "held" }
   }
@@ -283,12 +301,13 @@ fn Pair.waives(edit self, waiver: Waiver) -> Bool {
 fn Pair.send(edit self, sent: Sent) {
   place = @model.place
   file = sample_file(sent.number, place.second(sent.from), place.second(sent.to), u8(sent.records))
-  outcome = @real.judge(Usage { exchange: sent.name.name, file }, @now())
+  outcome = @real.outcome_of(contents_of(sent.name.name, file), @now())
   @real.admit(:arrived(Arrival { serial: @real.arrivals + 1, name: "file", outcome }))
   fate: Text = match outcome {
     :accepted(accepted) => "{if accepted.is_late { "adjusts" } else { "billed in" }} {accepted.day}"
     :resent(_) => "resent"
-    :held(_) => "held"
+    :listed(_) => "held"
+    :held(_) => "held but not listed"
   }
 
   expect fate == @model.receive(sent)
@@ -373,6 +392,10 @@ fn Pair.check_holes(self) {
   }
 }
 
+fn Pair.check_list(self) {
+  expect @real.listed().map(file => file.serial) == @model.listed.map(((serial, _)) => serial)
+}
+
 // With a backlog, the clock is so far ahead that it holds nothing up.
 test "the ledger agrees with the model" (
   place: Place,
@@ -390,5 +413,6 @@ test "the ledger agrees with the model" (
     pair.take_step(step)
     pair.close_days()
     pair.check_holes()
+    pair.check_list()
   }
 }

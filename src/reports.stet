@@ -3,7 +3,7 @@ import csv
 import json { Json }
 import time { Date }
 import unicode
-import ./events { Arrival, Closing, Event, Total }
+import ./events { Arrival, Closing, Event, Held, Total }
 import ./ledger { Ledger }
 import ./times { Second }
 import ./usage { Usage }
@@ -40,7 +40,7 @@ fn describe_outcome(arrival: Arrival) -> Text {
       "{describe_usage(accepted.usage)} {fate} {accepted.day}"
     }
     :resent(found) => "{describe_usage(found)} is a resend"
-    :held(reason) => "held, because {reason}"
+    :held(reason) | :listed(Held { reason, .. }) => "held, because {reason}"
   }
 }
 
@@ -148,6 +148,24 @@ pub fn holes_csv(known: Ledger, now: Second) -> Text {
 
 fn number_cell(number: Int?) -> Text {
   if number is some(known) { "{known}" } else { "" }
+}
+
+// The held files that await a decision.
+pub fn held_csv(known: Ledger) -> Text {
+  var rows = csv.Writer.for_programs(',', line_ending: :lf)
+  rows.write_row(["serial", "exchange", "number", "from", "to", "records", "reason"])
+  for held in known.listed() {
+    stated: List<Text> = if held.contents?.usage is some(Usage { exchange, file }) {
+      (from, to) = (times.format(file.period.from), times.format(file.period.to))
+      [exchange, "{file.number}", from, to, "{file.records}"]
+    } else {
+      ["", "", "", "", ""]
+    }
+
+    rows.write_row(["{held.serial}"] + stated + [held.reason])
+  }
+
+  rows.take_text()
 }
 
 // Where every file has gone, and how far each exchange has got.

@@ -2,11 +2,15 @@
 import time { Date }
 import ./sequence { Sequence }
 import ./times { Period }
-import ./usage { UsageFile }
+import ./usage { Contents, Usage, UsageFile }
 
 // Files with the same number of records stand for files with the same records.
 pub fn sample_file(number: Int, from: Int, to: Int, records: u8 = 1) -> UsageFile {
   UsageFile { number, period: Period { from, to }, records, digest: [records; 32] }
+}
+
+pub fn contents_of(exchange: Str, file: UsageFile) -> Contents {
+  Contents { usage: Usage { exchange, file }, header_digest: [0; 32] }
 }
 
 pub fn sequence_of(files: [UsageFile]) -> Sequence {

@@ -1,7 +1,8 @@
 // Helpers for the tests that run the real main on a simulated machine, in the folder "top".
 import server/scenarios {
-  CommandResult, checkpoint, main_host, move_clock, run_command, write_file,
+  CommandResult, checkpoint, main_host, move_clock, read_file, run_command, write_file,
 }
+import ./main
 import ./times
 
 pub fn set_clock(time: Str) {
@@ -45,4 +46,41 @@ pub fn files_in(folder: Str) -> List<Text> {
   prefix = "top/{folder}/"
   paths = main_host().edit_disk((edit disk) => disk.files.keys())
   paths.filter(path => path.starts_with(prefix)).map(path => copy path.trim_prefix(prefix)).sorted()
+}
+
+// Starts a ledger on 2026-03-01. It's then April, so the clock holds no day of March up.
+pub fn with_ledger(enrollment: Str, scene: fn()) {
+  scenarios.run(main.main, autostart: false, () => {
+    set_clock("2026-04-10T00:00:00Z")
+    _ = intake("init --first-day 2026-03-01 --zone UTC")
+    _ = intake(enrollment)
+    scene()
+  })
+}
+
+// Writes out a time in March 2026, such as "02T06:00" or "02T06:00:01".
+pub fn march(time: Str) -> Text {
+  if time.count(":") == 1 { "2026-03-{time}:00Z" } else { "2026-03-{time}Z" }
+}
+
+// Returns why a command is refused, which has to leave the ledger as it was.
+pub fn refused(command: Str) -> Text {
+  before = read_file("top/ledger")
+  reason = refusal(command)
+  expect read_file("top/ledger") == before
+  reason
+}
+
+// Returns the one line that a command prints, which has to end the history too.
+pub fn recorded(command: Str) -> Text {
+  printed = intake(command)
+  expect printed.lines().size == 1 and intake("history").ends_with("Z {printed}")
+  printed.trim()
+}
+
+// Returns each exchange's name, files, records and run on a day in March, which has to be closed.
+pub fn closed_rows(day: Str) -> List<Text> {
+  report = intake("day 2026-03-{day}")
+  expect report.contains("is closed")
+  report.lines()[2..].map(row => row.words().list().join(" "))
 }

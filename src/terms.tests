@@ -1,22 +1,6 @@
 // These tests put an exchange's terms right, by running the real main on a simulated machine.
 import server/scenarios { read_file, remove_file, run_command }
-import ./main
-import ./scenes { deliver, files_in, intake, refusal, set_clock }
-
-// Starts a ledger on 2026-03-01. It's then April, so the clock holds no day of March up.
-fn with_ledger(enrollment: Str, scene: fn()) {
-  scenarios.run(main.main, autostart: false, () => {
-    set_clock("2026-04-10T00:00:00Z")
-    _ = intake("init --first-day 2026-03-01 --zone UTC")
-    _ = intake(enrollment)
-    scene()
-  })
-}
-
-// Writes out a time in March 2026, such as "02T06:00" or "02T06:00:01".
-fn march(time: Str) -> Text {
-  if time.count(":") == 1 { "2026-03-{time}:00Z" } else { "2026-03-{time}Z" }
-}
+import ./scenes { closed_rows, deliver, files_in, intake, march, recorded, refused, with_ledger }
 
 // Runs `once` on one file, and returns what it says became of it.
 fn take_file() -> Text {
@@ -42,29 +26,7 @@ fn send_held_again() -> Text {
   take_file()
 }
 
-// Returns why a command is refused, which has to leave the ledger as it was.
-fn refused(command: Str) -> Text {
-  before = read_file("top/ledger")
-  reason = refusal(command)
-  expect read_file("top/ledger") == before
-  reason
-}
-
-// Returns the one line that a command prints, which has to end the history too.
-fn recorded(command: Str) -> Text {
-  printed = intake(command)
-  expect printed.lines().size == 1 and intake("history").ends_with("Z {printed}")
-  printed.trim()
-}
-
 fn closed_days() -> Size { files_in("closed").size }
-
-// Returns each exchange's name, files, records and run on a day in March, which has to be closed.
-fn closed_rows(day: Str) -> List<Text> {
-  report = intake("day 2026-03-{day}")
-  expect report.contains("is closed")
-  report.lines()[2..].map(row => row.words().list().join(" "))
-}
 
 const over_26_hours = "held, because its period is longer than A's limit of 26h"
 

@@ -16,6 +16,9 @@ pub type FileNumber = Int where 0 <= it <= 999_999_999_999_999_999
 pub data UsageFile { number: FileNumber, period: Period, records: Size, digest: [u8; 32] }
 pub data Usage { exchange: ExchangeName, file: UsageFile }
 
+// With the header's SHA-256 too, this differs if any byte of the file does.
+pub data Contents { usage: Usage, header_digest: [u8; 32] }
+
 pub type Defect =
   | no_header
   | bad_field(name: Text)
@@ -91,6 +94,10 @@ pub fn Reader.finish(self) -> Usage {
 
   file = UsageFile { number, period: Period { from, to }, records, digest: @hash.digest() }
   Usage { exchange, file }
+}
+
+pub fn Reader.contents(self) -> Contents {
+  Contents { usage: @finish(), header_digest: sha256.sha256(@header) }
 }
 
 // Fails unless the header has the field exactly once.

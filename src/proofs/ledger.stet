@@ -87,10 +87,10 @@ proof fn same_files(exchange: Exchange, day: Day) {
 }
 
 // What the ledger itself has decided is never refused.
-pub fn admits_own_judgment(take known: Ledger, found: Usage, now: Second, name: Str) {
+pub fn admits_own_judgment(take known: Ledger, found: Contents, now: Second, name: Str) {
   claim succeeds
 
-  outcome = known.judge(found, now)
+  outcome = known.outcome_of(found, now)
   known.admit(:arrived(Arrival { serial: known.arrivals + 1, name, outcome }))
 }
 

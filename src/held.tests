@@ -1,0 +1,68 @@
+// These tests list held files and decide on them, by running the real main on a simulated machine.
+import server/scenarios { read_file, remove_file, write_file }
+import ./scenes { deliver, files_in, intake, march, with_ledger }
+
+fn with_a(scene: fn()) { with_ledger("enroll A --last 9999", scene) }
+
+// Returns a file of A's. Its records are its own, unless it's given another file's `calls`.
+fn file(number: Int, from: Str, to: Str, records: Size = 1, calls: Str? = none) -> Text {
+  "USAGE exchange=A number={number} from={march(from)} to={march(to)} records={records}\n"
+    + "{calls else "a call in file {number}, from {from} to {to}"}\n".repeat(records)
+}
+
+// Delivers a file named f, and returns what `once` says became of it.
+fn send(contents: Str) -> Text {
+  deliver("f", contents)
+  line = copy intake("once").lines()[0]
+  if line.contains(": held, because ") { return "held" }
+  line.cut_text(") ").1 else panic("a file was taken")
+}
+
+fn held_path(serial: Int) -> Text { "top/held/{serial.zero_pad(8)}-f" }
+
+fn listed() -> List<Text> {
+  rows = intake("held").lines().map(row => copy row)
+  expect rows[0] == "serial,exchange,number,from,to,records,reason"
+  copy rows[1..]
+}
+
+fn listed_serials() -> Text { listed().map(row => copy row.cut(',').0).join(" ") }
+
+test "the list has what each held file states, and why it was held" with scenarios {
+  with_a(() => {
+    expect listed().is_empty()
+    _ = send(file(1, "01T00:00", "01T12:00"))
+    _ = send(file(2, "01T11:00", "01T13:00", records: 3))
+    _ = send(file(2, "01T12:00", "01T13:00").trim_end())
+    _ = send(file(7, "01T00:00", "01T01:00").replace("=A", "=N"))
+    remove_file(held_path(2))
+    expect listed() == [
+      `2,A,2,2026-03-01T11:00:00Z,2026-03-01T13:00:00Z,3,"it overlaps file 1, which covers `
+        + `2026-03-01T00:00:00Z to 2026-03-01T12:00:00Z"`,
+      "3,,,,,,its last line is cut short",
+      "4,N,7,2026-03-01T00:00:00Z,2026-03-01T01:00:00Z,1,N isn't enrolled",
+    ]
+  })
+}
+
+test "a file leaves the list, but not held/, once it would be judged a resend" with scenarios {
+  with_a(() => {
+    _ = send(file(10_000, "01T00:00", "01T12:00", calls: "the same"))
+    _ = send(file(10_000, "01T00:00", "01T12:00", calls: "others"))
+    expect send(file(1, "01T00:00", "01T12:00", calls: "the same")) == "is billed in 2026-03-01"
+    expect listed_serials() == "2" and files_in("held").size == 2
+  })
+}
+
+// The version before the list wrote this. It has A's file 1, from 00:00 to 12:00 on the 1st, and
+// then held a file for the same period.
+const unlisted_ledger: [u8] = embed "golden/unlisted.ledger"
+
+test "a file that an earlier version held isn't listed" with scenarios {
+  with_a(() => {
+    write_file("top/ledger", unlisted_ledger)
+    expect listed().is_empty() and intake("history").contains("#2 f: held, because file 1 covers")
+    _ = send("junk")
+    expect listed_serials() == "3"
+  })
+}
