@@ -50,6 +50,7 @@ It all has to be on one file system, and none of these may be a link to somewher
 | adjustments/DAY/ | Files that came after their day had closed |
 | resent/ | Copies of files that were handed on before |
 | held/ | Files that are malformed or don't fit. `history` says why. Mend one and move it to inbox/ to have it judged again |
+| dismissed/ | Held files that someone has decided not to bill |
 | holes.csv | What to request again |
 | ledger, work/ | The program's own. Never edit the ledger, or go back to an older copy: it's the only memory of what's been billed |
 
@@ -59,6 +60,12 @@ It all has to be on one file system, and none of these may be a link to somewher
 well-formed has only its serial and the reason. A file leaves the list by a decision, or once it
 would be judged a resend, and then it stays in held/. Moving it by hand doesn't take it off. Files
 that an earlier version held aren't listed.
+
+A listed file gets one decision, which takes `SERIAL --by NAME --reason TEXT`, prints one line and
+shows in `history`. The file has moved by the end of the watcher's next round, or of the next `once`.
+
+- `dismiss` moves it to dismissed/, and succeeds even if it has gone. That excuses no hole, and a
+  later copy is judged afresh.
 
 ## Putting an exchange's terms right
 

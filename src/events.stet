@@ -17,6 +17,7 @@ pub type Event =
   | redated(Redating)
   | limited(Limit)
   | arrived(Arrival)
+  | decided(Decision)
   | waived(Waiver)
   | closed(Closing)
 
@@ -56,6 +57,11 @@ pub data Accepted { usage: Usage, day: Date, is_late: Bool }
 pub type Statement = Text where is_one_line(it), "must be one line, and can't be blank"
 
 fn is_one_line(text: Str) -> Bool { not text.is_blank() and text.bytes.all(byte => byte >= ' ') }
+
+// What a person has decided to do with a listed file, whose serial and name are its arrival's.
+pub data Decision { serial: Int, name: Text, ruling: Ruling, by: Statement, reason: Statement }
+
+pub type Ruling = | dismissed
 
 // A person's decision that a day may close although this exchange's run is broken.
 pub data Waiver { exchange: ExchangeName, day: Date, by: Statement, reason: Statement }

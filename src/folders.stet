@@ -1,7 +1,7 @@
 // Where everything is kept, below the folder that the operator names.
 import io
 import time { Date }
-import ./events { Arrival }
+import ./events { Arrival, Decision }
 import ./times
 
 pub data Folders { top: Path }
@@ -11,6 +11,7 @@ pub fn Folders.sync_mark(self) -> Path { "{@top}/ledger.syncing" }
 pub fn Folders.holes(self) -> Path { "{@top}/holes.csv" }
 pub fn Folders.inbox(self) -> Path { "{@top}/inbox" }
 pub fn Folders.work(self) -> Path { "{@top}/work" }
+pub fn Folders.held(self) -> Path { "{@top}/held" }
 pub fn Folders.closed(self) -> Path { "{@top}/closed" }
 
 // Where a day's totals wait until the ledger has closed it.
@@ -18,6 +19,23 @@ pub fn Folders.draft(self, day: Date) -> Path { "{@work()}/totals-{day}.json" }
 
 // Where a file is copied before the copy replaces it.
 pub fn Folders.spare(self) -> Path { "{@work()}/spare" }
+
+// It's there from just before a decision is recorded until that's been carried out.
+pub fn Folders.decision_mark(self, serial: Int) -> Path { "{@work()}/decided-{serial}" }
+
+// Returns the serial that a name in work/ belongs to, if it's a decision's.
+pub fn decided_serial(work_name: Str) -> Int? {
+  (try work_name.strip_prefix("decided-")).parse_digits(10)
+}
+
+// Where a file is read, before it goes to its folder.
+pub fn Folders.work_file(self, serial: Int, name: Str) -> Path {
+  "{@work()}/{numbered(serial, name)}"
+}
+
+pub fn Folders.held_file(self, serial: Int, name: Str) -> Path {
+  "{@held()}/{numbered(serial, name)}"
+}
 
 pub fn Folders.create(self) {
   for folder in [@inbox(), @work(), @closed()] { io.make_folders(folder) }
@@ -35,7 +53,14 @@ pub fn Folders.destination(self, arrival: Arrival) -> (Path, Text) {
       (folder, "{accepted.usage.exchange}_{start}_{file.number}.usage")
     }
     :resent(_) => ("{@top}/resent", numbered(arrival.serial, arrival.name))
-    :held(_) | :listed(_) => ("{@top}/held", numbered(arrival.serial, arrival.name))
+    :held(_) | :listed(_) => (@held(), numbered(arrival.serial, arrival.name))
+  }
+}
+
+// Returns the folder and the name that a decision sends a held file to.
+pub fn Folders.decided_destination(self, decision: Decision) -> (Path, Text) {
+  match decision.ruling {
+    :dismissed => ("{@top}/dismissed", numbered(decision.serial, decision.name))
   }
 }
 

@@ -11,12 +11,12 @@
 //
 // After a crash, the file's place and the ledger together show which step is next. Nothing depends
 // on what billing has left in out/, so it may take files as soon as they appear. A closed day's
-// totals are handed on in the same way.
+// totals are handed on in the same way, and so is a held file once it's had a decision.
 import io
-import ./events { Arrival, Closing, Held, Outcome }
+import ./events { Arrival, Closing, Decision, Held, Outcome }
 import ./folders { Folders }
 import ./journal { Journal }
-import ./ledger { Ledger }
+import ./ledger { Ledger, Undecided }
 import ./reports
 import ./times { Second }
 import ./usage { Contents }
@@ -48,32 +48,37 @@ pub fn Handover.start(layout: Folders) -> Handover {
 }
 
 fn Handover.recover(edit self) {
-  _ = @log.record((_, _) => none)
+  decisions = @unfinished_decisions()
 
-  // A run that was killed may have made its last rename without syncing it.
-  if @log.ledger.last_arrival is some(arrival) {
-    (folder, _) = @layout.destination(arrival)
-    io.sync(folder) catch io.Error { reason: :missing, .. } {}
-  }
+  // A run that was killed may have made its last rename without syncing it. The folder that a file
+  // went to is synced before the one that it left.
+  for decision in decisions { sync_if_there(@layout.decided_destination(decision).0) }
+  if not decisions.is_empty() { sync_if_there(@layout.held()) }
+  if @log.ledger.last_arrival is some(arrival) { sync_if_there(@layout.destination(arrival).0) }
 
   for folder in [@layout.closed(), @layout.work(), @layout.inbox()] { io.sync(folder) }
 
-  // Only the latest of each can be unfinished, since any failure ends the run. Totals that were
-  // written but never recorded are left to be written over.
+  // Only the latest arrival and closing can be unfinished, since any failure ends the run. Totals
+  // that were written but never recorded are left to be written over.
   if @log.ledger.last_arrival is some(arrival) { @deliver(arrival) }
+  for decision in decisions { @carry_out(decision) }
   if @log.ledger.closings.last() is some(closing) { @publish(closing) }
 
   for work_name in io.list_names(@layout.work()) {
     (serial, name) = folders.split_serial(work_name) else continue
     if serial != @log.ledger.arrivals + 1 { fail Fault.stray(work_name) }
     @finish_taking(serial, name)
-    @account_for(serial, name, examine_again(@work_file(serial, name), @layout.spare()))
+    @account_for(serial, name, examine_again(@layout.work_file(serial, name), @layout.spare()))
   }
+}
+
+fn sync_if_there(folder: Path) {
+  io.sync(folder) catch io.Error { reason: :missing, .. } {}
 }
 
 // A power cut in step 1 can leave the file in the inbox too, where it would pass for a second one.
 fn Handover.finish_taking(self, serial: Int, name: Str) {
-  taken = io.stat_no_follow(@work_file(serial, name)) else return
+  taken = io.stat_no_follow(@layout.work_file(serial, name)) else return
   for entry in io.list(@layout.inbox()) {
     if entry.stat.is_same_file(taken) and folders.plain_name(entry.name) == name {
       io.remove("{@layout.inbox()}/{entry.name}")
@@ -88,18 +93,14 @@ pub fn Handover.receive(edit self, delivered_name: Str, settled: io.Stat) -> Boo
   source: Path = "{@layout.inbox()}/{delivered_name}"
 
   // The contents aren't synced yet. If that failed in the inbox, the next run couldn't tell.
-  io.rename_new(source, @work_file(serial, name), durable: false) catch e {
+  io.rename_new(source, @layout.work_file(serial, name), durable: false) catch e {
     if e.reason is :missing and io.exists(@layout.work()) { return false }
     fail e
   }
 
   for folder in [@layout.work(), @layout.inbox()] { io.sync(folder) }
-  @account_for(serial, name, examine(@work_file(serial, name), settled))
+  @account_for(serial, name, examine(@layout.work_file(serial, name), settled))
   true
-}
-
-fn Handover.work_file(self, serial: Int, name: Str) -> Path {
-  "{@layout.work()}/{folders.numbered(serial, name)}"
 }
 
 fn Handover.account_for(edit self, serial: Int, name: Str, reading: Reading) {
@@ -115,9 +116,46 @@ fn Handover.account_for(edit self, serial: Int, name: Str, reading: Reading) {
 
 fn Handover.deliver(self, arrival: Arrival) {
   (folder, name) = @layout.destination(arrival)
-  if hand_on(@work_file(arrival.serial, arrival.name), folder, name) {
+  if hand_on(@layout.work_file(arrival.serial, arrival.name), folder, name) {
     Console.print(reports.describe(:arrived(arrival)))
   }
+}
+
+// A command calls this in its turn at the ledger, just before it records a decision on that file.
+pub fn prepare_decision(layout: Folders, held: Undecided) {
+  _ = io.open_to_write(layout.decision_mark(held.serial))
+}
+
+// Moves the file of every decision that's been recorded so far.
+pub fn Handover.carry_out_decisions(edit self) {
+  for decision in @unfinished_decisions() { @carry_out(decision) }
+}
+
+// Catches up with the ledger, and returns the decisions that still have a mark, in order. A command
+// only prepares one in its own turn at the ledger. So in ours, what has no entry was left by a
+// command that never finished, and is cleared away.
+fn Handover.unfinished_decisions(edit self) -> List<Decision> {
+  layout = @layout
+  var unfinished = List<Decision>()
+  _ = @log.record((known, _) => {
+    marked = Set.of(io.list_names(layout.work()).filter_map(name => folders.decided_serial(name)))
+    for serial in marked {
+      if known.undecided.has(serial) { io.remove(layout.decision_mark(serial), durable: false) }
+    }
+
+    unfinished = known.decisions.filter(decision => marked.has(decision.serial))
+    none
+  })
+
+  unfinished
+}
+
+// Takes whichever steps are left. Without the mark, a file that someone has put back in held/ would
+// be moved a second time.
+fn Handover.carry_out(self, decision: Decision) {
+  (folder, name) = @layout.decided_destination(decision)
+  _ = hand_on(@layout.held_file(decision.serial, decision.name), folder, name)
+  io.remove(@layout.decision_mark(decision.serial))
 }
 
 // Closes the earliest open day if it's ready and `may_close` agrees, and returns whether it did.

@@ -339,3 +339,45 @@ test "a run that's told to stop at any step leaves the rest for the next" with s
     expect billed[2].1.contains(`"files":2,"records":2`) and files_in("work").is_empty()
   })
 }
+
+// The decision meets the faults, or else the run that carries it out does. Billing takes what's
+// been handed on, the work is finished, and then the power fails. Returns all that billing got.
+fn decided_despite_faults(decision: Str) -> List<(Text, Text)> {
+  var taken = List<(Text, Text)>()
+  command = "top {decision} --by Ann --reason checked"
+  main_host().run_function(() => io.sync_tree("top"))
+  if each(true, false) {
+    ended = simulate(() => run_command(command))
+    _ = intake("once --settle 0s")
+    expect files_in("work").is_empty()
+    is_recorded = intake("history").contains("by Ann: checked")
+    expect is_recorded or (ended.exit_code != 0 and files_in("held").size == 1)
+    expect run_command(command).exit_code == if is_recorded { 1 } else { 0 }
+  } else {
+    expect run_command(command).exit_code == 0
+    simulate(() => { _ = run_command("top once --settle 0s") })
+  }
+
+  for _ in 0..2 {
+    collect(edit taken)
+    _ = intake("once --settle 0s")
+    power_loss()
+  }
+
+  collect(edit taken)
+  expect intake("history").count("by Ann: checked") == 1
+  for folder in ["held", "work", "out", "adjustments"] { expect files_in(folder).is_empty() }
+  taken
+}
+
+test "whatever fails, a dismissed file ends up in dismissed/ alone" with scenarios {
+  set_time_limit(120s)
+  with_tool(() => {
+    set_up(["A"])
+    deliver("a", "junk")
+    _ = intake("once --settle 0s")
+    expect decided_despite_faults("dismiss 1").is_empty()
+    expect files_in("dismissed") == ["00000001-a"]
+    expect read_file("top/dismissed/00000001-a") == "junk"
+  })
+}

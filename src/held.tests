@@ -1,6 +1,6 @@
 // These tests list held files and decide on them, by running the real main on a simulated machine.
-import server/scenarios { read_file, remove_file, write_file }
-import ./scenes { deliver, files_in, intake, march, with_ledger }
+import server/scenarios { read_file, remove_file, run_command, write_file }
+import ./scenes { deliver, files_in, intake, march, recorded, refused, with_ledger }
 
 fn with_a(scene: fn()) { with_ledger("enroll A --last 9999", scene) }
 
@@ -28,6 +28,26 @@ fn listed() -> List<Text> {
 
 fn listed_serials() -> Text { listed().map(row => copy row.cut(',').0).join(" ") }
 
+// Makes a decision and runs `once`. Returns what the decision printed.
+fn decide(command: Str) -> Text {
+  printed = recorded("{command} --by Ann --reason checked")
+  _ = intake("once")
+  expect files_in("work").is_empty()
+  printed
+}
+
+// Returns why a decision is refused, which has to leave every file as it was.
+fn refuse(command: Str) -> Text {
+  before = files_in("held")
+  reason = refused("{command} --by Ann --reason checked")
+  expect files_in("held") == before and files_in("work").is_empty()
+  reason
+}
+
+const not_listed = "that isn't the serial of a file that awaits a decision"
+
+fn counts() -> Text { copy intake("status").lines()[1] }
+
 test "the list has what each held file states, and why it was held" with scenarios {
   with_a(() => {
     expect listed().is_empty()
@@ -51,6 +71,7 @@ test "a file leaves the list, but not held/, once it would be judged a resend" w
     _ = send(file(10_000, "01T00:00", "01T12:00", calls: "others"))
     expect send(file(1, "01T00:00", "01T12:00", calls: "the same")) == "is billed in 2026-03-01"
     expect listed_serials() == "2" and files_in("held").size == 2
+    expect refuse("dismiss 1") == not_listed
   })
 }
 
@@ -62,7 +83,46 @@ test "a file that an earlier version held isn't listed" with scenarios {
   with_a(() => {
     write_file("top/ledger", unlisted_ledger)
     expect listed().is_empty() and intake("history").contains("#2 f: held, because file 1 covers")
+    expect refuse("dismiss 2") == not_listed
     _ = send("junk")
     expect listed_serials() == "3"
+  })
+}
+
+test "a dismissed file is moved once, and a later copy is judged afresh" with scenarios {
+  with_a(() => {
+    stray = file(1, "01T00:00", "01T12:00").replace("=A", "=N")
+    for _ in 0..3 { _ = send(stray) }
+    expect decide("dismiss 1") == "#1 is dismissed, by Ann: checked"
+    expect read_file("top/dismissed/00000001-f") == stray and files_in("held").size == 2
+    expect listed_serials() == "2 3"
+    expect counts() == "3 files received: 0 billed, 0 in adjustments, 0 resent, 2 held, 1 dismissed"
+    for serial in [1, 0, -1, 4] { expect refuse("dismiss {serial}") == not_listed }
+
+    write_file(held_path(1), stray)
+    _ = intake("enroll N --last 99")
+    expect send(stray) == "is billed in 2026-03-01"
+    expect files_in("dismissed") == ["00000001-f"] and files_in("held").size == 3
+  })
+}
+
+test "a file can be dismissed though it goes, before the decision or after" with scenarios {
+  with_a(() => {
+    _ = send("junk")
+    goes_first = each(true, false)
+    if goes_first { remove_file(held_path(1)) }
+    _ = recorded("dismiss 1 --by Ann --reason junk")
+    if not goes_first { remove_file(held_path(1)) }
+    expect intake("once") == "" and listed().is_empty()
+    expect files_in("dismissed").is_empty() and files_in("work").is_empty()
+  })
+}
+
+test "a decision needs a serial, a name and a reason" with scenarios {
+  with_a(() => {
+    _ = send("junk")
+    for wrong in ["1 --by Ann", "1 --reason junk", "1 --by= --reason junk", "f --by A --reason b"] {
+      expect run_command("top dismiss {wrong}").exit_code == 2
+    }
   })
 }

@@ -6,7 +6,7 @@ part proofs/ledger
 import time { Date }
 import ./calendar { Calendar, Day }
 import ./events {
-  Accepted, Arrival, Closing, Enrollment, Event, Held, Limit, Opening, Outcome, Redating,
+  Accepted, Arrival, Closing, Decision, Enrollment, Event, Held, Limit, Opening, Outcome, Redating,
   Renumbering, Retirement, Total, Waiver,
 }
 import ./exchange { Exchange }
@@ -38,6 +38,7 @@ pub type Ledger {
   pub readonly resent: Size = 0,
   pub readonly held: Size = 0,
   pub readonly undecided: Map<Int, Undecided> = Map(),
+  pub readonly decisions: List<Decision> = [],
   pub readonly last_arrival: Arrival? = none,
 }
   // No exchange is ever dropped, and nor is a term. Its start only moves within the open days.
@@ -146,6 +147,7 @@ pub table Refusal  | message: Str {
   day_closed       | "that's before the first open day"
   out_of_turn      | "it doesn't follow from the entries before it"
   covered_already  | "some of that period is covered already"
+  not_listed       | "that isn't the serial of a file that awaits a decision"
   day_not_over     | "that day isn't over yet"
   nothing_to_waive | "that exchange's run is unbroken on that day"
   waived_twice     | "that exchange has a waiver for that day already"
@@ -451,6 +453,12 @@ pub fn Ledger.listed(self) -> List<Undecided> {
   @undecided.values().filter(file => @needs_decision(file)).sorted_by(file => file.serial)
 }
 
+pub fn Ledger.listed_file(self, serial: Int) -> Undecided {
+  file = @undecided.get(serial) else fail Refusal.not_listed
+  if not @needs_decision(file) { fail Refusal.not_listed }
+  file
+}
+
 // Applies an event that's about to be recorded.
 pub fn Ledger.admit(edit self, event: Event) {
   // So all of `apply`'s claims hold here too, and a later run that replays the event agrees.
@@ -471,7 +479,7 @@ pub fn Ledger.admit(edit self, event: Event) {
       :resent(_) | :listed(_) => {}
     }
     :closed(closing) => if closing.day != @day(@open_day) { fail Refusal.out_of_turn }
-    :enrolled(_) | :redated(_) | :limited(_) | :waived(_) => {}
+    :enrolled(_) | :redated(_) | :limited(_) | :decided(_) | :waived(_) => {}
   }
 
   spec before = self
@@ -637,6 +645,7 @@ pub fn Ledger.apply(edit self, event: Event) {
     :redated(redating) => @redate(redating)
     :limited(limit) => @set_limit(limit)
     :arrived(arrival) => @note_arrival(arrival)
+    :decided(decision) => @decide(decision)
     :waived(waiver) => @waive(waiver)
     :closed(closing) => @close(closing)
   }
@@ -726,6 +735,13 @@ fn Ledger.accept(edit self, accepted: Accepted) {
   if not exchange.sequence.add(file) { fail Refusal.covered_already }
   exchange.accepted = proof_only(exchange.accepted + [accepted])
   if accepted.is_late { @adjustments.push(accepted) }
+}
+
+fn Ledger.decide(edit self, decision: Decision) {
+  if @listed_file(decision.serial).name != decision.name { fail Refusal.out_of_turn }
+  _ = @undecided.swap_remove(decision.serial)
+  @held -= 1
+  @decisions.push(decision)
 }
 
 fn Ledger.waive(edit self, waiver: Waiver) {

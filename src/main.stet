@@ -5,7 +5,9 @@ import cli
 import io
 import system
 import time { Date }
-import ./events { Enrollment, Event, Limit, Redating, Renumbering, Retirement, Statement, Waiver }
+import ./events {
+  Decision, Enrollment, Event, Limit, Redating, Renumbering, Retirement, Ruling, Statement, Waiver,
+}
 import ./folders { Folders }
 import ./handover
 import ./journal { Journal }
@@ -33,6 +35,7 @@ type Command =
   | holes  // print the holes to request again, as CSV
   | waive(exchange: ExchangeName, date: Date, Waive)  // let a day close over an exchange's holes
   | held  // print the held files that await a decision, as CSV
+  | dismiss(serial: Int, Decide)  // set a held file aside for good
   | day(date: Date)  // print a day's totals and adjustments
   | history  // print all that the ledger has recorded
 
@@ -62,6 +65,11 @@ data Waive {
   reason: Statement,  // why the files will never come, or aren't worth waiting for
 }
 
+data Decide {
+  by: Statement,      // who decided
+  reason: Statement,  // why
+}
+
 type SettleTime = Duration where it >= 0s
 
 type LongestPeriod = Duration
@@ -70,6 +78,7 @@ type LongestPeriod = Duration
 Options is cli.Cli { folder as "FOLDER", command as "COMMAND" }
 Init is cli.Cli { first_day as "--first-day DATE", zone as "--zone NAME" }
 Waive is cli.Cli { by as "--by NAME" }
+Decide is cli.Cli { by as "--by NAME" }
 Enroll is cli.Cli { since as "--since TIME" }
 Renumber is cli.Cli { since as "--since TIME" }
 
@@ -115,6 +124,21 @@ fn waive(layout: Folders, waiver: Waiver) {
   })
 }
 
+// Records a decision on a held file, and leaves the watcher to move it.
+fn decide<E>(
+  layout: Folders,
+  serial: Int,
+  options: Decide,
+  rule: fn(Ledger, Second) -> Ruling fails E,
+) {
+  record(layout, (known, now) => {
+    held = known.listed_file(serial)
+    ruling = rule(known, now)
+    handover.prepare_decision(layout, held)
+    :decided(Decision { serial, name: held.name, ruling, by: options.by, reason: options.reason })
+  })
+}
+
 fn print_report<E>(layout: Folders, report: fn(Ledger) -> Text fails E) {
   Console.print(report(Journal.open(layout).ledger).trim_end())
 }
@@ -140,6 +164,7 @@ fn run(layout: Folders, command: Command) {
     :once(options) => watcher.run(layout, options.settle, :once)
     :waive(exchange, day, Waive { by, reason }) =>
       waive(layout, Waiver { exchange, day, by, reason })
+    :dismiss(serial, options) => decide(layout, serial, options, (_, _) => :dismissed)
     :status => print_report(layout, known => reports.status(known, times.now()))
     :holes => print_report(layout, known => reports.holes_csv(known, times.now()))
     :held => print_report(layout, known => reports.held_csv(known))

@@ -258,7 +258,7 @@ test "the status counts gaps, resends, wraps and resets apart" with scenarios {
     _ = intake("once")
     expect intake("status") == """
       The first open day is 2026-03-01
-      7 files received: 4 billed, 1 in adjustments, 1 resent, 1 held
+      7 files received: 4 billed, 1 in adjustments, 1 resent, 1 held, 0 dismissed
       exchange  files  wraps  resets  holes  latest  up to
       A             5      1       2      1       3  2026-03-03T02:00:00Z
       B             0      0       0      1

@@ -2,7 +2,9 @@
 // four: its first second, its morning, its afternoon and its last second. Slot 0 begins the first
 // billing day. Counters only run up to 3 or 4, so they wrap all the time.
 import time { Date }
-import ./events { Arrival, Enrollment, Event, Limit, Redating, Renumbering, Retirement, Waiver }
+import ./events {
+  Arrival, Decision, Enrollment, Event, Limit, Redating, Renumbering, Retirement, Ruling, Waiver,
+}
 import ./ledger { Ledger }
 import ./runs { Counter }
 import ./samples { contents_of, date, sample_file }
@@ -58,6 +60,7 @@ type Step =
   | send_next(Name, Length)  // Random files alone would seldom make a run,
   | send_day(Name, Length)   // and this sends as many as it takes to get past midnight.
   | resend(which: u8, Number)
+  | dismiss(which: u8)
   | waive(Name, Nearby)
   | enroll(Name, Numbering, since: Nearby)
   | retire(Name, until: Nearby)
@@ -169,6 +172,17 @@ fn Model.judge(edit self, sent: Sent) -> Text {
   @accepted.push(sent)
   day = @place.date(sent.from.floor_div(4))
   if sent.from < @open_from() { "adjusts {day}" } else { "billed in {day}" }
+}
+
+// Mostly returns a serial that's listed, and otherwise any at all.
+fn Model.serial_for(self, which: u8) -> Int {
+  @listed.get(Int(which) % (@listed.size + 1))?.0 else (Int(which) % (@arrivals + 2))
+}
+
+fn Model.dismiss(edit self, serial: Int) -> Bool {
+  at = @listed.find_where(((listed, _)) => listed == serial) else return false
+  _ = @listed.remove(at)
+  true
 }
 
 fn Model.waive(edit self, name: Name, day: Int) -> Bool {
@@ -298,6 +312,14 @@ fn Pair.waives(edit self, waiver: Waiver) -> Bool {
   @admits(:waived(waiver))
 }
 
+fn decision(serial: Int, ruling: Ruling) -> Event {
+  :decided(Decision { serial, name: "file", ruling, by: "Ann", reason: "I looked" })
+}
+
+fn Pair.dismiss(edit self, serial: Int) {
+  expect @admits(decision(serial, :dismissed)) == @model.dismiss(serial)
+}
+
 fn Pair.send(edit self, sent: Sent) {
   place = @model.place
   file = sample_file(sent.number, place.second(sent.from), place.second(sent.to), u8(sent.records))
@@ -326,6 +348,7 @@ fn Pair.take_step(edit self, step: Step) {
       sent = @model.accepted.get(Int(which) % (@model.accepted.size + 1)) else return
       @send(Sent { ..sent, number })
     }
+    :dismiss(which) => @dismiss(@model.serial_for(which))
     :waive(name, offset) => {
       day = (base + offset).floor_div(4)
       waiver = Waiver { exchange: name.name, day: place.date(day), by: "Ann", reason: "lost" }

@@ -3,7 +3,7 @@ import csv
 import json { Json }
 import time { Date }
 import unicode
-import ./events { Arrival, Closing, Event, Held, Total }
+import ./events { Arrival, Closing, Decision, Event, Held, Total }
 import ./ledger { Ledger }
 import ./times { Second }
 import ./usage { Usage }
@@ -24,6 +24,8 @@ pub fn describe(event: Event) -> Text {
       "{redating.exchange}'s latest term starts at {times.format(redating.since)}"
     :limited(limit) => "{limit.exchange}'s longest period is {times.format_length(limit.seconds)}"
     :arrived(arrival) => "#{arrival.serial} {arrival.name}: {describe_outcome(arrival)}"
+    :decided(decision) =>
+      "#{decision.serial} {describe_ruling(decision)}, by {decision.by}: {decision.reason}"
     :waived(waiver) => "{waiver.exchange} waived for {waiver.day} by {waiver.by}: {waiver.reason}"
     :closed(closing) => "{closing.day.date} closed with {sum_of(closing.totals)}"
   }
@@ -41,6 +43,12 @@ fn describe_outcome(arrival: Arrival) -> Text {
     }
     :resent(found) => "{describe_usage(found)} is a resend"
     :held(reason) | :listed(Held { reason, .. }) => "held, because {reason}"
+  }
+}
+
+fn describe_ruling(decision: Decision) -> Text {
+  match decision.ruling {
+    :dismissed => "is dismissed"
   }
 }
 
@@ -194,11 +202,13 @@ pub fn status(known: Ledger, now: Second) -> Text {
   }
 
   late = known.adjustments.size
+  dismissed = known.decisions.count(decision => decision.ruling is :dismissed)
   fates = [
     "{(accepted - late).with_commas()} billed",
     "{late.with_commas()} in adjustments",
     "{known.resent.with_commas()} resent",
     "{known.held.with_commas()} held",
+    "{dismissed.with_commas()} dismissed",
   ]
   "The first open day is {known.open_day}\n"
     + "{known.arrivals.with_noun("file", "files")} received: {fates.join(", ")}\n"

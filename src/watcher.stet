@@ -10,7 +10,7 @@ import ./notices { Notices }
 import ./reports
 
 // Every round lists the whole inbox, so a lost notice or a network disk delays a file by one
-// interval at most. Waivers and midnight are noticed then too.
+// interval at most. Waivers, decisions and midnight are noticed then too.
 const idle_interval = 5s
 const settling_interval = 1s
 
@@ -66,8 +66,8 @@ fn Watcher.run_once(edit self, settle_time: Duration) {
   }
 }
 
-// Takes the files that have settled, closes the days that are ready, and updates the list of holes.
-// Returns whether it left any file to settle.
+// Takes the files that have settled, moves those that have had a decision, closes the days that are
+// ready, and updates the list of holes. Returns whether it left any file to settle.
 fn Watcher.round(edit self) -> Bool {
   var has_left_any = false
   for name in @arrivals.look() {
@@ -80,6 +80,7 @@ fn Watcher.round(edit self) -> Bool {
     }
   }
 
+  if not tasks.is_canceled() { tasks.uncanceled(forever, () => @work.carry_out_decisions()) }
   while not tasks.is_canceled() and tasks.uncanceled(forever, () => @close_day()) {}
   @work.list_holes()
   has_left_any or @delay is not none
