@@ -61,6 +61,11 @@ well-formed has only its serial and the reason. A file leaves the list by a deci
 would be judged a resend, and then it stays in held/. Moving it by hand doesn't take it off. Files
 that an earlier version held aren't listed.
 
+A listed file keeps open the day in which its stated period starts, even under a waiver, and even if
+its exchange isn't enrolled. `day` names those serials. One that has no period, or starts before the
+first open day, holds up nothing. If you mend a file and deliver it again, its entry stays on the list
+until you dismiss it, unless you left its exchange, period and records as they were.
+
 A listed file gets one decision, which takes `SERIAL --by NAME --reason TEXT`, prints one line and
 shows in `history`. The file has moved by the end of the watcher's next round, or of the next `once`.
 

@@ -1,6 +1,6 @@
 // These tests list held files and decide on them, by running the real main on a simulated machine.
 import server/scenarios { read_file, remove_file, run_command, write_file }
-import ./scenes { deliver, files_in, intake, march, recorded, refused, with_ledger }
+import ./scenes { closed_rows, deliver, files_in, intake, march, recorded, refused, with_ledger }
 
 fn with_a(scene: fn()) { with_ledger("enroll A --last 9999", scene) }
 
@@ -46,6 +46,13 @@ fn refuse(command: Str) -> Text {
 
 const not_listed = "that isn't the serial of a file that awaits a decision"
 
+// Returns the serials that keep a day in March open, which it has to be.
+fn kept_open(day: Str) -> Text {
+  report = intake("day 2026-03-{day}")
+  expect report.contains("is open") and not files_in("closed").has("2026-03-{day}.json")
+  report.cut_text("Kept open for a decision on ").1?.cut('\n').0 else ""
+}
+
 fn counts() -> Text { copy intake("status").lines()[1] }
 
 test "the list has what each held file states, and why it was held" with scenarios {
@@ -85,7 +92,8 @@ test "a file that an earlier version held isn't listed" with scenarios {
     expect listed().is_empty() and intake("history").contains("#2 f: held, because file 1 covers")
     expect refuse("dismiss 2") == not_listed
     _ = send("junk")
-    expect listed_serials() == "3"
+    _ = send(file(2, "01T12:00", "02T06:00"))
+    expect listed_serials() == "3" and closed_rows("01") == ["A 2 2 unbroken"]
   })
 }
 
@@ -124,5 +132,59 @@ test "a decision needs a serial, a name and a reason" with scenarios {
     for wrong in ["1 --by Ann", "1 --reason junk", "1 --by= --reason junk", "f --by A --reason b"] {
       expect run_command("top dismiss {wrong}").exit_code == 2
     }
+  })
+}
+
+test "a listed file keeps open just the day that it starts in, whoever's it is" with scenarios {
+  with_a(() => {
+    for from in ["02T00:00", "02T23:59:59", "03T00:00"] {
+      _ = send(file(1, from, "03T01:00").replace("=A", "=N"))
+    }
+
+    _ = send(file(1, "01T00:00", "02T01:00").replace("from=2026-03-01", "from=2026-02-28"))
+    _ = send(file(1, "01T00:00", "02T01:00"))
+    _ = send(file(2, "02T01:00", "03T01:00"))
+    expect closed_rows("01") == ["A 1 1 unbroken"] and listed_serials() == "1 2 3 4"
+    expect kept_open("02") == "#1, #2" and kept_open("03") == "#3"
+    _ = decide("dismiss 1")
+    expect kept_open("02") == "#2"
+    _ = decide("dismiss 2")
+    expect closed_rows("02") == ["A 1 1 unbroken"]
+  })
+}
+
+// File 2 is missing, from 06:00 to 12:00.
+fn send_around_a_hole() {
+  expect send(file(1, "01T00:00", "01T06:00", calls: "the first")) == "is billed in 2026-03-01"
+  expect send(file(3, "01T12:00", "02T06:00")) == "is billed in 2026-03-01"
+}
+
+test "dismissing a file excuses no hole" with scenarios {
+  with_a(() => {
+    send_around_a_hole()
+    _ = send(file(10_000, "01T06:00", "01T12:00"))
+    _ = decide("dismiss 3")
+    expect kept_open("01") == "" and intake("holes").contains("A,gap,")
+  })
+}
+
+test "a waived day waits for a listed file, unless that has no period" with scenarios {
+  with_a(() => {
+    send_around_a_hole()
+    _ = send(file(2, "01T06:00", "01T12:00").trim_end())
+    expect listed() == ["3,,,,,,its last line is cut short"]
+    expect send(file(10_000, "01T06:00", "01T12:00")) == "held"
+    expect refuse("dismiss 1") == not_listed
+    _ = decide("waive A 2026-03-01")
+    expect kept_open("01") == "#4"
+
+    _ = decide("dismiss 4")
+    expect files_in("dismissed") == ["00000004-f"]
+    expect closed_rows("01") == ["A 2 2 waived by Ann: checked"] and listed_serials() == "3"
+
+    remove_file(held_path(3))
+    expect intake("once") == "" and listed_serials() == "3"
+    _ = decide("dismiss 3")
+    expect listed().is_empty()
   })
 }

@@ -27,6 +27,10 @@ const max_head_start = 86_400
 // A held file that has had no decision, with the name that it came with.
 pub data Undecided { serial: Int, name: Text, reason: Text, contents: Contents? }
 
+pub fn Undecided.starts_in(self, day: Day) -> Bool {
+  @contents?.usage.file.period.from is some(from) and day.from <= from < day.to
+}
+
 pub type Ledger {
   pub readonly calendar: Calendar,
   pub readonly exchanges: Map<Text, Exchange> = Map(),
@@ -152,6 +156,7 @@ pub table Refusal  | message: Str {
   nothing_to_waive | "that exchange's run is unbroken on that day"
   waived_twice     | "that exchange has a waiver for that day already"
   incomplete       | "an exchange has a broken run and no waiver"
+  kept_open        | "a file that starts in that day awaits a decision"
 }
 
 pub fn opening(zone: Str, first_day: Date) -> Opening {
@@ -336,13 +341,21 @@ fn Ledger.can_close(self, day: Day) -> Bool {
   @exchanges.all((_, exchange) => exchange.is_unbroken(day) or exchange.waivers.has(day.date))
 }
 
+fn Ledger.is_kept_open(self, day: Day) -> Bool {
+  @undecided.any((_, file) => file.starts_in(day) and @needs_decision(file))
+}
+
 // Returns the closing of the earliest open day, if that day is ready. Until an exchange is
 // enrolled nothing is, or the days would run past an operator who's still setting up.
 pub fn Ledger.closing(self, now: Second) -> Closing? {
   claim if @calendar.end_of(@open_day) is not none { succeeds }
   claim if succeeds {
     day = @day(@open_day)
-    (result is not none) == (day.to <= now and not @exchanges.is_empty() and @is_accounted_for(day))
+    (result is not none)
+      == (day.to <= now
+        and not @exchanges.is_empty()
+        and @is_accounted_for(day)
+        and not @is_kept_open(day))
   }
 
   claim if succeeds and result is some(closing) {
@@ -350,7 +363,10 @@ pub fn Ledger.closing(self, now: Second) -> Closing? {
   }
 
   day = @day(@open_day)
-  if now < day.to or @exchanges.is_empty() or not @can_close(day) { return none }
+  if now < day.to or @exchanges.is_empty() or not @can_close(day) or @is_kept_open(day) {
+    return none
+  }
+
   Closing { day, totals: @totals(day) }
 }
 
@@ -755,6 +771,7 @@ fn Ledger.close(edit self, closing: Closing) {
   day = closing.day
   if day.date != @open_day or day.from != @open_from { fail Refusal.out_of_turn }
   if not @can_close(day) { fail Refusal.incomplete }
+  if @is_kept_open(day) { fail Refusal.kept_open }
   if closing.totals != @totals(day) { fail Refusal.out_of_turn }
   @open_day = calendar.day_after(day.date)
   @open_from = day.to

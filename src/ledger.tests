@@ -323,3 +323,11 @@ test "a file isn't recorded as held without being listed" {
   unlisted = Event.arrived(Arrival { serial: 1, name: "file", outcome: :held("it's odd") })
   expect ledger.admit(unlisted) fails :out_of_turn
 }
+
+test "a day isn't recorded as closed while a listed file starts in it" {
+  var ledger = ledger_with(["A"])
+  _ = ledger.send("A", 1, 0, 50)
+  closing = ledger.closing(at(24)) else panic("the day is ready")
+  _ = ledger.send("Z", 1, each(0, 23), 30)
+  expect ledger.apply(:closed(closing)) fails :kept_open
+}

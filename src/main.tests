@@ -281,6 +281,8 @@ test "a retired exchange holds no day up, once it has covered its time in servic
     deliver("b", usage_text("B", 1, 0, 5))
     deliver("c", usage_text("B", 3, 24, 25))
     expect intake("once").contains("held, because B wasn't in service then")
+    _ = intake("dismiss 4 --by Ann --reason retired")
+    _ = intake("once")
     expect files_in("closed") == ["2026-03-01.json", "2026-03-02.json"]
   })
 }

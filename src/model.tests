@@ -263,6 +263,7 @@ fn Model.change_terms(edit self, name: Name, terms: Terms) -> Bool {
 fn Model.close_days(edit self) {
   while @open_from() + 4 <= @now and not Name.all.any(name => @blocks(name, @closed.size)) {
     day = @closed.size
+    if @listed.any(((_, sent)) => sent.from.floor_div(4) == day) { return }
     var rows = List<Row>()
     for name, _ in @terms {
       files = @accepted.filter(sent => sent.name == name and sent.from.floor_div(4) == day)
@@ -419,11 +420,13 @@ fn Pair.check_list(self) {
   expect @real.listed().map(file => file.serial) == @model.listed.map(((serial, _)) => serial)
 }
 
-// With a backlog, the clock is so far ahead that it holds nothing up.
+// With a backlog, the clock is so far ahead that it holds nothing up. Held files keep days open,
+// so in half the runs each is dismissed at once.
 test "the ledger agrees with the model" (
   place: Place,
   has_backlog: Bool,
   starts_with_b: Bool,
+  dismisses_all: Bool,
   first_limit: Longest?,
   steps: List<Step>,
 ) {
@@ -434,6 +437,7 @@ test "the ledger agrees with the model" (
   if starts_with_b { pair.take_step(:enroll(:b, :usual, 0)) }
   for step in steps.first_items(100) {
     pair.take_step(step)
+    while dismisses_all and pair.model.listed.first() is some((serial, _)) { pair.dismiss(serial) }
     pair.close_days()
     pair.check_holes()
     pair.check_list()

@@ -3,6 +3,7 @@ import csv
 import json { Json }
 import time { Date }
 import unicode
+import ./calendar { Day }
 import ./events { Arrival, Closing, Decision, Event, Held, Total }
 import ./ledger { Ledger }
 import ./times { Second }
@@ -89,8 +90,10 @@ pub fn day(known: Ledger, date: Date) -> Text {
   } else if date < known.open_day {
     "{date} is before the first billing day\n"
   } else {
-    totals = known.totals(known.day(date))
+    bounds = known.day(date)
+    totals = known.totals(bounds)
     "{date} is open, with {sum_of(totals)} so far\n{totals_table(totals)}"
+      + keeping_open(known, bounds)
   }
 
   late = known.adjustments.filter(accepted => accepted.day == date).map(accepted => accepted.usage)
@@ -103,6 +106,11 @@ pub fn day(known: Ledger, date: Date) -> Text {
   }
 
   report
+}
+
+fn keeping_open(known: Ledger, bounds: Day) -> Text {
+  serials = known.listed().filter(file => file.starts_in(bounds)).map(file => "#{file.serial}")
+  if serials.is_empty() { "" } else { "Kept open for a decision on {serials.join(", ")}\n" }
 }
 
 // These can only be in a ledger that an earlier version wrote.

@@ -26,6 +26,9 @@ fn send_held_again() -> Text {
   take_file()
 }
 
+// Until then, a held file keeps its day open.
+fn dismiss(serial: Int) { _ = recorded("dismiss {serial} --by Ann --reason wrong") }
+
 fn closed_days() -> Size { files_in("closed").size }
 
 const over_26_hours = "held, because its period is longer than A's limit of 26h"
@@ -34,7 +37,8 @@ test "a file that wrongly states a month closes no day, and shuts no file out" w
   with_ledger("enroll A --last 9999", () => {
     _ = send("A", 1, "01T00:00", "01T12:00")
     expect send_period("A", 2, march("01T12:00"), "2026-04-01T12:15:00Z") == over_26_hours
-    expect closed_days() == 0
+    dismiss(2)
+    expect intake("once") == "" and closed_days() == 0
     expect send("A", 3, "01T12:15", "01T12:30") == "is billed in 2026-03-01"
   })
 }
@@ -42,6 +46,7 @@ test "a file that wrongly states a month closes no day, and shuts no file out" w
 test "a file may be as long as the limit, and stays accepted if that's lowered" with scenarios {
   with_ledger("enroll A --last 9999", () => {
     expect send("A", 1, "01T00:00", "02T02:00:01") == over_26_hours and closed_days() == 0
+    dismiss(1)
     expect send("A", 1, "01T00:00", "02T02:00") == "is billed in 2026-03-01" and closed_days() == 1
     expect recorded("limit A 1h") == "A's longest period is 1h"
     expect send("A", 1, "01T00:00", "02T02:00") == "is a resend" and files_in("resent").size == 1
@@ -160,6 +165,7 @@ test "a term can begin as the last one ends, with any number in its own range" w
     expect recorded("enroll A --last 99").starts_with("A enrolled from 2026-03-01T08:00:00Z")
     expect send("A", 501, "01T08:00", "02T04:00") == "held, because A's numbers don't include 501"
     expect send("A", 7, "01T08:00", "02T05:00").ends_with("limit of 20h")
+    dismiss(2)
     _ = send("A", each(1, 7), "01T08:00", "02T04:00")
     _ = send("A", 500, "01T00:00", "01T08:00")
     expect closed_rows("01") == ["A 2 2 unbroken"]
