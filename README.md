@@ -49,7 +49,7 @@ It all has to be on one file system, and none of these may be a link to somewher
 | closed/DAY.json | A closed day's totals. It appears after all of that day's files |
 | adjustments/DAY/ | Files that came after their day had closed |
 | resent/ | Copies of files that were handed on before |
-| held/ | Files that are malformed or don't fit. `history` says why. Mend one and move it to inbox/ to have it judged again |
+| held/ | Files that are malformed or don't fit. `held` says why |
 | dismissed/ | Held files that someone has decided not to bill |
 | holes.csv | What to request again |
 | ledger, work/ | The program's own. Never edit the ledger, or go back to an older copy: it's the only memory of what's been billed |
@@ -71,11 +71,13 @@ shows in `history`. The file has moved by the end of the watcher's next round, o
 
 - `dismiss` moves it to dismissed/, and succeeds even if it has gone. That excuses no hole, and a
   later copy is judged afresh.
+- `release` judges it again by today's terms, and hands it on. It's refused, with the reason, if the
+  file would still be held.
 
 ## Putting an exchange's terms right
 
 Each of these prints one line, and shows in `history`. None of them changes a closed day, or takes a
-file out of held/. Move it to inbox/ to have it judged again.
+file out of held/. `release` it to have it judged again.
 
 - `limit EXCHANGE DURATION` sets the longest period that a file may state, such as `30m` or `96h`.
   It's 26 hours at first. A longer file is held.

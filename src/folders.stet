@@ -1,8 +1,9 @@
 // Where everything is kept, below the folder that the operator names.
 import io
 import time { Date }
-import ./events { Arrival, Decision }
+import ./events { Accepted, Arrival, Decision }
 import ./times
+import ./usage { Usage }
 
 pub data Folders { top: Path }
 
@@ -23,9 +24,12 @@ pub fn Folders.spare(self) -> Path { "{@work()}/spare" }
 // It's there from just before a decision is recorded until that's been carried out.
 pub fn Folders.decision_mark(self, serial: Int) -> Path { "{@work()}/decided-{serial}" }
 
+// The checked copy of a held file, which is what a decision hands on.
+pub fn Folders.decided_copy(self, serial: Int) -> Path { "{@work()}/decided-{serial}.usage" }
+
 // Returns the serial that a name in work/ belongs to, if it's a decision's.
 pub fn decided_serial(work_name: Str) -> Int? {
-  (try work_name.strip_prefix("decided-")).parse_digits(10)
+  (try work_name.strip_prefix("decided-")).trim_suffix(".usage").parse_digits(10)
 }
 
 // Where a file is read, before it goes to its folder.
@@ -41,17 +45,10 @@ pub fn Folders.create(self) {
   for folder in [@inbox(), @work(), @closed()] { io.make_folders(folder) }
 }
 
-// Returns the folder and the name that a file is handed on to. An accepted file is named by what's
-// in it, since the name that it came with means nothing.
+// Returns the folder and the name that a file is handed on to.
 pub fn Folders.destination(self, arrival: Arrival) -> (Path, Text) {
   match arrival.outcome {
-    :accepted(accepted) => {
-      day = "{accepted.day}"
-      folder: Path = if accepted.is_late { "{@top}/adjustments/{day}" } else { "{@top}/out/{day}" }
-      file = accepted.usage.file
-      start = times.format(file.period.from).replace("-", "").replace(":", "")
-      (folder, "{accepted.usage.exchange}_{start}_{file.number}.usage")
-    }
+    :accepted(accepted) => @accepted_destination(accepted)
     :resent(_) => ("{@top}/resent", numbered(arrival.serial, arrival.name))
     :held(_) | :listed(_) => (@held(), numbered(arrival.serial, arrival.name))
   }
@@ -61,7 +58,20 @@ pub fn Folders.destination(self, arrival: Arrival) -> (Path, Text) {
 pub fn Folders.decided_destination(self, decision: Decision) -> (Path, Text) {
   match decision.ruling {
     :dismissed => ("{@top}/dismissed", numbered(decision.serial, decision.name))
+    :released(accepted) => @accepted_destination(accepted)
   }
+}
+
+fn Folders.accepted_destination(self, accepted: Accepted) -> (Path, Text) {
+  day = "{accepted.day}"
+  folder: Path = if accepted.is_late { "{@top}/adjustments/{day}" } else { "{@top}/out/{day}" }
+  (folder, "{stem(accepted.usage)}.usage")
+}
+
+// An accepted file is named by what's in it, since the name that it came with means nothing.
+fn stem(found: Usage) -> Text {
+  start = times.format(found.file.period.from).replace("-", "").replace(":", "")
+  "{found.exchange}_{start}_{found.file.number}"
 }
 
 pub fn numbered(serial: Int, name: Str) -> Text { "{serial.zero_pad(8)}-{name}" }

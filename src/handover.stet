@@ -13,7 +13,7 @@
 // on what billing has left in out/, so it may take files as soon as they appear. A closed day's
 // totals are handed on in the same way, and so is a held file once it's had a decision.
 import io
-import ./events { Arrival, Closing, Decision, Held, Outcome }
+import ./events { Arrival, Closing, Decision, Held, Outcome, Ruling }
 import ./folders { Folders }
 import ./journal { Journal }
 import ./ledger { Ledger, Undecided }
@@ -21,12 +21,14 @@ import ./reports
 import ./times { Second }
 import ./usage { Contents }
 
-pub type Fault = already_running | stray(name: Text)
+pub type Fault = already_running | stray(name: Text) | gone | altered
 
 pub fn Fault.text(self) -> Text {
   match self {
     :already_running => "another watcher is running in that folder"
     :stray(name) => "work/{name} doesn't match the ledger, which may be an old copy"
+    :gone => "that file has gone from held/"
+    :altered => "that file has changed since it was held, or a writer has it open"
   }
 }
 
@@ -122,8 +124,42 @@ fn Handover.deliver(self, arrival: Arrival) {
 }
 
 // A command calls this in its turn at the ledger, just before it records a decision on that file.
-pub fn prepare_decision(layout: Folders, held: Undecided) {
+// People handle what's in held/, and a recorded decision can't be taken back. So a file that's to
+// be handed on is copied out of their way, and it's the copy that's checked.
+pub fn prepare_decision(layout: Folders, held: Undecided, ruling: Ruling) {
+  duplicate = layout.decided_copy(held.serial)
+  io.remove(duplicate)
+  if ruling is not :dismissed {
+    copy_held(layout, held, duplicate) catch e {
+      io.remove(duplicate)
+      fail e
+    }
+  }
+
   _ = io.open_to_write(layout.decision_mark(held.serial))
+}
+
+// A file is listed from step 2 on, so it may still be on its way to held/.
+fn copy_held(layout: Folders, held: Undecided, duplicate: Path) {
+  contents = held.contents else panic("only a whole file is handed on")
+  places = [
+    layout.work_file(held.serial, held.name),
+    hidden(layout.held(), folders.numbered(held.serial, held.name)),
+    layout.held_file(held.serial, held.name),
+  ]
+  for place in places {
+    found = io.stat_no_follow(place) else continue
+    if found.kind != :file or io.is_open_for_writing(place) == true { fail Fault.altered }
+    write_copy(place, duplicate) catch io.Error { reason: :missing, .. } {
+      io.remove(duplicate)
+      continue
+    }
+
+    if examine(duplicate, none) != :whole(contents) { fail Fault.altered }
+    return
+  }
+
+  fail Fault.gone
 }
 
 // Moves the file of every decision that's been recorded so far.
@@ -140,7 +176,9 @@ fn Handover.unfinished_decisions(edit self) -> List<Decision> {
   _ = @log.record((known, _) => {
     marked = Set.of(io.list_names(layout.work()).filter_map(name => folders.decided_serial(name)))
     for serial in marked {
-      if known.undecided.has(serial) { io.remove(layout.decision_mark(serial), durable: false) }
+      if not known.undecided.has(serial) { continue }
+      io.remove(layout.decided_copy(serial), durable: false)
+      io.remove(layout.decision_mark(serial), durable: false)
     }
 
     unfinished = known.decisions.filter(decision => marked.has(decision.serial))
@@ -154,7 +192,14 @@ fn Handover.unfinished_decisions(edit self) -> List<Decision> {
 // be moved a second time.
 fn Handover.carry_out(self, decision: Decision) {
   (folder, name) = @layout.decided_destination(decision)
-  _ = hand_on(@layout.held_file(decision.serial, decision.name), folder, name)
+  original = @layout.held_file(decision.serial, decision.name)
+  if decision.ruling is :dismissed {
+    _ = hand_on(original, folder, name)
+  } else {
+    io.remove(original)
+    _ = hand_on(@layout.decided_copy(decision.serial), folder, name)
+  }
+
   io.remove(@layout.decision_mark(decision.serial))
 }
 
@@ -169,6 +214,9 @@ pub fn Handover.close_day<E>(edit self, may_close: fn(Closing) -> Bool fails E) 
   })
 
   some(:closed(closing)) = recorded else return false
+
+  // One of the day's files may have been released just now, and the totals have to come last.
+  @carry_out_decisions()
   @publish(closing)
   true
 }
@@ -188,17 +236,18 @@ pub fn Handover.list_holes(self) {
 
 // Takes whichever of steps 3 and 4 are left, and returns false if neither was.
 fn hand_on(source: Path, folder: Path, name: Str) -> Bool {
-  hidden: Path = "{folder}/.{name}"
   if io.exists(source) {
     io.make_folders(folder)
-    move_once(source, hidden)
-  } else if not io.exists(hidden) {
+    move_once(source, hidden(folder, name))
+  } else if not io.exists(hidden(folder, name)) {
     return false
   }
 
-  move_once(hidden, "{folder}/{name}")
+  move_once(hidden(folder, name), "{folder}/{name}")
   true
 }
+
+fn hidden(folder: Path, name: Str) -> Path { "{folder}/.{name}" }
 
 // Never replaces a file. If a power cut has left this one under both names, the old name goes.
 fn move_once(source: Path, target: Path) {

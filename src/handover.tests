@@ -237,11 +237,16 @@ test "terms can be put right beside the watcher, by several operators at once" w
 const operations_in_a_run = 250
 
 // Takes what's in the inbox, and calls `interrupt` before one of the run's file operations, each in
-// turn. Returns none if the run had fewer.
-fn interrupted_run<T: Owned>(interrupt: concurrent fn() -> T) -> T? {
+// turn. Returns none if the run had fewer. A command that needs the run's turn at the ledger has to
+// wait out the pause.
+fn interrupted_run<T: Owned>(pause: Duration = 1m, interrupt: concurrent fn() -> T) -> T? {
   operation = each(1..=operations_in_a_run)
-  (_, interruption) =
-    sim.pause_at_file_operation(operation, 1m, () => intake("once --settle 1s"), _ => interrupt())
+  (_, interruption) = sim.pause_at_file_operation(
+    operation,
+    pause,
+    () => intake("once --settle 1s"),
+    _ => interrupt(),
+  )
   if operation == operations_in_a_run { expect interruption is none }  // So none was left out.
   interruption
 }
@@ -379,5 +384,54 @@ test "whatever fails, a dismissed file ends up in dismissed/ alone" with scenari
     expect decided_despite_faults("dismiss 1").is_empty()
     expect files_in("dismissed") == ["00000001-a"]
     expect read_file("top/dismissed/00000001-a") == "junk"
+  })
+}
+
+const released_path = "out/2026-03-01/A_20260301T000000Z_1.usage"
+
+// Returns a file that's too long for A's limit at first. It would close the first day.
+fn long_file() -> Text { usage_text("A", 1, 0, 30) }
+
+fn hold_long_file() {
+  set_up(["A"])
+  deliver("a", long_file())
+  _ = intake("once --settle 0s")
+  _ = intake("limit A 30h")
+}
+
+test "whatever fails, a released file is handed on exactly once" with scenarios {
+  set_time_limit(120s)
+  with_tool(() => {
+    hold_long_file()
+    taken = decided_despite_faults("release 1").sorted()
+    expect taken.map(((path, _)) => path) == ["closed/2026-03-01.json", released_path]
+    expect taken[1].1 == long_file()
+  })
+}
+
+test "a file can be released as soon as it's listed, wherever the run has got to" with scenarios {
+  set_time_limit(120s)
+  with_tool(() => {
+    set_up(["A"])
+    deliver("a", long_file())
+    _ = interrupted_run(1s, () => {
+      if not intake("held").contains("limit") { return }
+      _ = intake("limit A 30h")
+      _ = intake("release 1 --by Ann --reason checked")
+    })
+
+    if not intake("history").contains("is released") { return }
+    _ = intake("once")
+    expect read_file("top/{released_path}") == long_file()
+    expect files_in("held").is_empty() and files_in("work").is_empty()
+  })
+}
+
+test "a day's totals come after its released file, whenever that's released" with scenarios {
+  set_time_limit(120s)
+  with_tool(() => {
+    hold_long_file()
+    _ = interrupted_run(1s, () => intake("release 1 --by Ann --reason checked")) else return
+    if not files_in("closed").is_empty() { expect read_file("top/{released_path}") == long_file() }
   })
 }

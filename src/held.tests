@@ -1,5 +1,6 @@
 // These tests list held files and decide on them, by running the real main on a simulated machine.
-import server/scenarios { read_file, remove_file, run_command, write_file }
+import io
+import server/scenarios { main_host, read_file, remove_file, run_command, write_file }
 import ./scenes { closed_rows, deliver, files_in, intake, march, recorded, refused, with_ledger }
 
 fn with_a(scene: fn()) { with_ledger("enroll A --last 9999", scene) }
@@ -45,6 +46,8 @@ fn refuse(command: Str) -> Text {
 }
 
 const not_listed = "that isn't the serial of a file that awaits a decision"
+const still_held = "that file would still be held, because"
+const altered = "that file has changed since it was held, or a writer has it open"
 
 // Returns the serials that keep a day in March open, which it has to be.
 fn kept_open(day: Str) -> Text {
@@ -174,6 +177,8 @@ test "a waived day waits for a listed file, unless that has no period" with scen
     _ = send(file(2, "01T06:00", "01T12:00").trim_end())
     expect listed() == ["3,,,,,,its last line is cut short"]
     expect send(file(10_000, "01T06:00", "01T12:00")) == "held"
+    expect refuse("release 3").ends_with("so it can only be dismissed")
+    expect refuse("release 4") == "{still_held} A's numbers don't include 10000"
     expect refuse("dismiss 1") == not_listed
     _ = decide("waive A 2026-03-01")
     expect kept_open("01") == "#4"
@@ -186,5 +191,75 @@ test "a waived day waits for a listed file, unless that has no period" with scen
     expect intake("once") == "" and listed_serials() == "3"
     _ = decide("dismiss 3")
     expect listed().is_empty()
+  })
+}
+
+test "a file is released once its exchange is enrolled, and its day then closes" with scenarios {
+  with_a(() => {
+    stray = file(1, "01T00:00", "02T01:00").replace("=A", "=N")
+    expect send(stray) == "held"
+    expect send(file(1, "01T00:00", "02T01:00")) == "is billed in 2026-03-01"
+    expect kept_open("01") == "#1" and refuse("release 1") == "{still_held} N isn't enrolled"
+
+    _ = intake("enroll N --last 99")
+    expect decide("release 1")
+      == "#1 is released, and N file 1 (2026-03-01T00:00:00Z to "
+        + "2026-03-02T01:00:00Z) is billed in 2026-03-01, by Ann: checked"
+    expect read_file("top/out/2026-03-01/N_20260301T000000Z_1.usage") == stray
+    expect closed_rows("01") == ["A 1 1 unbroken", "N 1 1 unbroken"] and files_in("held").is_empty()
+    expect counts() == "2 files received: 2 billed, 0 in adjustments, 0 resent, 0 held, 0 dismissed"
+    for again in ["release 1", "dismiss 1"] { expect refuse(again) == not_listed }
+  })
+}
+
+// Has a file held as #1 for its length, raises the limit, and returns the file.
+fn hold_long_file() -> Text {
+  long = file(1, "01T00:00", "05T00:00")
+  expect send(long) == "held"
+  _ = intake("limit A 96h")
+  long
+}
+
+test "a file that has changed or gone isn't released, but can be delivered again" with scenarios {
+  with_a(() => {
+    long = hold_long_file()
+    for changed in [long.replace("call", "ball"), long.replace("=1 ", "=01 "), long.trim_end()] {
+      write_file(held_path(1), changed)
+      expect refuse("release 1") == altered
+    }
+
+    remove_file(held_path(1))
+    expect refuse("release 1") == "that file has gone from held/"
+    expect send(long) == "is billed in 2026-03-01"
+    expect listed().is_empty() and files_in("closed").size == 3
+  })
+}
+
+test "a file isn't released while a writer has it open" with scenarios {
+  with_a(() => {
+    _ = hold_long_file()
+    writer = main_host().run_function(() => io.open_to_write("top/held/00000001-f"))
+    expect refuse("release 1") == altered
+    _ = take writer
+  })
+}
+
+type Meddling = edit_it | remove_it | deliver_it
+
+test "billing gets the file that was released, whatever is then done in held/" with scenarios {
+  with_a(() => {
+    long = hold_long_file()
+    _ = recorded("release 1 --by Ann --reason checked")
+    meddling = each(Meddling.all)
+    if meddling is :edit_it { write_file(held_path(1), "junk") } else { remove_file(held_path(1)) }
+    if meddling is :deliver_it { deliver("f", long) }
+    _ = intake("once")
+    expect read_file("top/out/2026-03-01/A_20260301T000000Z_1.usage") == long
+    expect files_in("held").is_empty() and files_in("out").size == 1
+
+    // Nor is it handed on again if it's put back.
+    remove_file("top/out/2026-03-01/A_20260301T000000Z_1.usage")
+    write_file(held_path(1), long)
+    expect intake("once") == "" and files_in("out").is_empty()
   })
 }

@@ -152,12 +152,16 @@ pub table Refusal  | message: Str {
   out_of_turn      | "it doesn't follow from the entries before it"
   covered_already  | "some of that period is covered already"
   not_listed       | "that isn't the serial of a file that awaits a decision"
+  no_period        | "that file wasn't read as whole and well-formed, so it can only be dismissed"
   day_not_over     | "that day isn't over yet"
   nothing_to_waive | "that exchange's run is unbroken on that day"
   waived_twice     | "that exchange has a waiver for that day already"
   incomplete       | "an exchange has a broken run and no waiver"
   kept_open        | "a file that starts in that day awaits a decision"
 }
+
+// Why a file can't be released.
+pub data StillHeld { reason: Text }
 
 pub fn opening(zone: Str, first_day: Date) -> Opening {
   days = Calendar.of_zone(zone) else fail Refusal.unknown_zone
@@ -475,6 +479,19 @@ pub fn Ledger.listed_file(self, serial: Int) -> Undecided {
   file
 }
 
+fn Ledger.listed_usage(self, serial: Int) -> Usage {
+  @listed_file(serial).contents?.usage else fail Refusal.no_period
+}
+
+// Judges a listed file again, by today's terms.
+pub fn Ledger.release(self, serial: Int, now: Second) -> Accepted {
+  match @judge(@listed_usage(serial), now) {
+    :accepted(accepted) => accepted
+    :held(reason) => fail StillHeld { reason }
+    :resent(_) | :listed(_) => panic("a listed file is no resend, and judging lists nothing")
+  }
+}
+
 // Applies an event that's about to be recorded.
 pub fn Ledger.admit(edit self, event: Event) {
   // So all of `apply`'s claims hold here too, and a later run that replays the event agrees.
@@ -494,8 +511,9 @@ pub fn Ledger.admit(edit self, event: Event) {
       :held(_) => fail Refusal.out_of_turn  // It has to be listed.
       :resent(_) | :listed(_) => {}
     }
+    :decided(decision) => if decision.ruling is :released(accepted) { @check_day(accepted) }
     :closed(closing) => if closing.day != @day(@open_day) { fail Refusal.out_of_turn }
-    :enrolled(_) | :redated(_) | :limited(_) | :decided(_) | :waived(_) => {}
+    :enrolled(_) | :redated(_) | :limited(_) | :waived(_) => {}
   }
 
   spec before = self
@@ -578,14 +596,22 @@ spec fn changes_only_by(event: Event, name: Str, before: Exchange, after: Exchan
 }
 
 spec fn accepted_for(event: Event, name: Str) -> Accepted? {
-  :arrived(arrival) = event else return none
-  :accepted(accepted) = arrival.outcome else return none
+  accepted = try accepted_by(event)
   if accepted.usage.exchange == name { accepted } else { none }
+}
+
+// A file joins its exchange's run as it arrives, or as it's released.
+spec fn accepted_by(event: Event) -> Accepted? {
+  match event {
+    :arrived(Arrival { outcome: :accepted(accepted), .. }) => accepted
+    :decided(Decision { ruling: :released(accepted), .. }) => accepted
+    else => none
+  }
 }
 
 pub fn Ledger.apply(edit self, event: Event) {
   // A file is only recorded as accepted if its period is new, and as late if its day is closed.
-  claim if succeeds and event is :arrived(arrival) and arrival.outcome is :accepted(accepted) {
+  claim if succeeds and accepted_by(event) is some(accepted) {
     (old self).is_new_period(accepted.usage)
       and @has_accepted(accepted.usage.exchange, accepted.usage.file)
       and accepted.is_late == (accepted.usage.file.period.from < @open_from)
@@ -601,7 +627,7 @@ pub fn Ledger.apply(edit self, event: Event) {
 
   // The adjustments are just the late files, once each.
   claim if succeeds {
-    if event is :arrived(arrival) and arrival.outcome is :accepted(accepted) and accepted.is_late {
+    if accepted_by(event) is some(accepted) and accepted.is_late {
       @adjustments == old @adjustments + [accepted]
     } else {
       @adjustments == old @adjustments
@@ -755,6 +781,14 @@ fn Ledger.accept(edit self, accepted: Accepted) {
 
 fn Ledger.decide(edit self, decision: Decision) {
   if @listed_file(decision.serial).name != decision.name { fail Refusal.out_of_turn }
+  match decision.ruling {
+    :dismissed => {}
+    :released(accepted) => {
+      if accepted.usage != @listed_usage(decision.serial) { fail Refusal.out_of_turn }
+      @accept(accepted)
+    }
+  }
+
   _ = @undecided.swap_remove(decision.serial)
   @held -= 1
   @decisions.push(decision)

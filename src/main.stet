@@ -11,7 +11,7 @@ import ./events {
 import ./folders { Folders }
 import ./handover
 import ./journal { Journal }
-import ./ledger { Ledger, Refusal }
+import ./ledger { Ledger, Refusal, StillHeld }
 import ./reports
 import ./runs { Counter }
 import ./times { Second }
@@ -36,6 +36,7 @@ type Command =
   | waive(exchange: ExchangeName, date: Date, Waive)  // let a day close over an exchange's holes
   | held  // print the held files that await a decision, as CSV
   | dismiss(serial: Int, Decide)  // set a held file aside for good
+  | release(serial: Int, Decide)  // judge a held file again, and hand it on
   | day(date: Date)  // print a day's totals and adjustments
   | history  // print all that the ledger has recorded
 
@@ -134,7 +135,7 @@ fn decide<E>(
   record(layout, (known, now) => {
     held = known.listed_file(serial)
     ruling = rule(known, now)
-    handover.prepare_decision(layout, held)
+    handover.prepare_decision(layout, held, ruling)
     :decided(Decision { serial, name: held.name, ruling, by: options.by, reason: options.reason })
   })
 }
@@ -165,6 +166,8 @@ fn run(layout: Folders, command: Command) {
     :waive(exchange, day, Waive { by, reason }) =>
       waive(layout, Waiver { exchange, day, by, reason })
     :dismiss(serial, options) => decide(layout, serial, options, (_, _) => :dismissed)
+    :release(serial, options) =>
+      decide(layout, serial, options, (known, now) => :released(known.release(serial, now)))
     :status => print_report(layout, known => reports.status(known, times.now()))
     :holes => print_report(layout, known => reports.holes_csv(known, times.now()))
     :held => print_report(layout, known => reports.held_csv(known))
@@ -178,6 +181,7 @@ fn main() -> u8 {
   run(Folders { top: options.folder.path() }, options.command) catch e {
     message: Text = match e {
       Refusal(refusal) => refusal.message
+      StillHeld(held) => "that file would still be held, because {held.reason}"
       journal.Fault(fault) => fault.text()
       handover.Fault(fault) => fault.text()
       io.Error(error) => error.unquoted()

@@ -3,7 +3,8 @@
 // billing day. Counters only run up to 3 or 4, so they wrap all the time.
 import time { Date }
 import ./events {
-  Arrival, Decision, Enrollment, Event, Limit, Redating, Renumbering, Retirement, Ruling, Waiver,
+  Accepted, Arrival, Decision, Enrollment, Event, Limit, Redating, Renumbering, Retirement, Ruling,
+  Waiver,
 }
 import ./ledger { Ledger }
 import ./runs { Counter }
@@ -61,6 +62,7 @@ type Step =
   | send_day(Name, Length)   // and this sends as many as it takes to get past midnight.
   | resend(which: u8, Number)
   | dismiss(which: u8)
+  | release(which: u8)
   | waive(Name, Nearby)
   | enroll(Name, Numbering, since: Nearby)
   | retire(Name, until: Nearby)
@@ -183,6 +185,19 @@ fn Model.dismiss(edit self, serial: Int) -> Bool {
   at = @listed.find_where(((listed, _)) => listed == serial) else return false
   _ = @listed.remove(at)
   true
+}
+
+fn Model.listed_file(self, serial: Int) -> Sent? {
+  @listed.first_where(((listed, _)) => listed == serial)?.1
+}
+
+fn Model.release(edit self, serial: Int) -> Text {
+  sent = @listed_file(serial) else return "refused"
+  fate = @judge(sent)
+  if fate == "held" { return "refused" }
+  _ = @dismiss(serial)
+  @drop_resends()
+  fate
 }
 
 fn Model.waive(edit self, name: Name, day: Int) -> Bool {
@@ -321,13 +336,23 @@ fn Pair.dismiss(edit self, serial: Int) {
   expect @admits(decision(serial, :dismissed)) == @model.dismiss(serial)
 }
 
+fn Pair.releases(edit self, serial: Int) -> Text {
+  accepted = @real.release(serial, @now()) catch _ { return "refused" }
+  @real.admit(decision(serial, :released(accepted)))
+  fate_of(accepted)
+}
+
+fn fate_of(accepted: Accepted) -> Text {
+  "{if accepted.is_late { "adjusts" } else { "billed in" }} {accepted.day}"
+}
+
 fn Pair.send(edit self, sent: Sent) {
   place = @model.place
   file = sample_file(sent.number, place.second(sent.from), place.second(sent.to), u8(sent.records))
   outcome = @real.outcome_of(contents_of(sent.name.name, file), @now())
   @real.admit(:arrived(Arrival { serial: @real.arrivals + 1, name: "file", outcome }))
   fate: Text = match outcome {
-    :accepted(accepted) => "{if accepted.is_late { "adjusts" } else { "billed in" }} {accepted.day}"
+    :accepted(accepted) => fate_of(accepted)
     :resent(_) => "resent"
     :listed(_) => "held"
     :held(_) => "held but not listed"
@@ -350,6 +375,10 @@ fn Pair.take_step(edit self, step: Step) {
       @send(Sent { ..sent, number })
     }
     :dismiss(which) => @dismiss(@model.serial_for(which))
+    :release(which) => {
+      serial = @model.serial_for(which)
+      expect @releases(serial) == @model.release(serial)
+    }
     :waive(name, offset) => {
       day = (base + offset).floor_div(4)
       waiver = Waiver { exchange: name.name, day: place.date(day), by: "Ann", reason: "lost" }

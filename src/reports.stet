@@ -4,7 +4,7 @@ import json { Json }
 import time { Date }
 import unicode
 import ./calendar { Day }
-import ./events { Arrival, Closing, Decision, Event, Held, Total }
+import ./events { Accepted, Arrival, Closing, Decision, Event, Held, Total }
 import ./ledger { Ledger }
 import ./times { Second }
 import ./usage { Usage }
@@ -38,10 +38,7 @@ pub fn waiting(date: Date, files: Size) -> Text {
 
 fn describe_outcome(arrival: Arrival) -> Text {
   match arrival.outcome {
-    :accepted(accepted) => {
-      fate = if accepted.is_late { "adjusts" } else { "is billed in" }
-      "{describe_usage(accepted.usage)} {fate} {accepted.day}"
-    }
+    :accepted(accepted) => describe_accepted(accepted)
     :resent(found) => "{describe_usage(found)} is a resend"
     :held(reason) | :listed(Held { reason, .. }) => "held, because {reason}"
   }
@@ -50,7 +47,13 @@ fn describe_outcome(arrival: Arrival) -> Text {
 fn describe_ruling(decision: Decision) -> Text {
   match decision.ruling {
     :dismissed => "is dismissed"
+    :released(accepted) => "is released, and {describe_accepted(accepted)}"
   }
+}
+
+fn describe_accepted(accepted: Accepted) -> Text {
+  fate = if accepted.is_late { "adjusts" } else { "is billed in" }
+  "{describe_usage(accepted.usage)} {fate} {accepted.day}"
 }
 
 fn describe_usage(found: Usage) -> Text {

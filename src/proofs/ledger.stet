@@ -1,7 +1,7 @@
 // Why each event leaves every file in its own day, and every closed day's totals right.
 part of ledger
 
-// Only an arrival adds a file, and if that isn't late then its day is still open.
+// Only an arrival or a release adds a file, and if that isn't late then its day is still open.
 proof fn open_day_keeps_books(before: Ledger, event: Event, after: Ledger) {
   require identical(after.calendar, before.calendar) and after.closings == before.closings
   require after.open_day == before.open_day and after.open_from == before.open_from
@@ -13,7 +13,7 @@ proof fn open_day_keeps_books(before: Ledger, event: Event, after: Ledger) {
     }
   }
 
-  require if event is :arrived(arrival) and arrival.outcome is :accepted(entry) {
+  require if accepted_by(event) is some(entry) {
     before.is_in_day(entry.usage.file.period.from, entry.day)
       and entry.is_late == (entry.usage.file.period.from < before.open_from)
   }
