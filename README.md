@@ -72,7 +72,11 @@ shows in `history`. The file has moved by the end of the watcher's next round, o
 - `dismiss` moves it to dismissed/, and succeeds even if it has gone. That excuses no hole, and a
   later copy is judged afresh.
 - `release` judges it again by today's terms, and hands it on. It's refused, with the reason, if the
-  file would still be held.
+  file would still be held. But it forgives a clock step: accepted files may cover up to 60 seconds at
+  its start and up to 60 at its end, if what's left is one stretch. The file is then judged, named,
+  dated and placed as if it had stated that stretch, and its bytes don't change. Its copies and
+  corrections are recognized by either period. It's refused if it has records, and they're those of
+  any version of a file that it overlaps.
 
 ## Putting an exchange's terms right
 

@@ -61,6 +61,7 @@ fn is_one_line(text: Str) -> Bool { not text.is_blank() and text.bytes.all(byte 
 // What a person has decided to do with a listed file, whose serial and name are its arrival's.
 pub data Decision { serial: Int, name: Text, ruling: Ruling, by: Statement, reason: Statement }
 
+// A released file is accepted for the part of its period that no other file covers.
 pub type Ruling = dismissed | released(Accepted)
 
 // A person's decision that a day may close although this exchange's run is broken.

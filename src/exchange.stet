@@ -6,14 +6,19 @@ import ./holes { Hole }
 import ./runs { Counters, Link, is_unbroken_run }
 import ./sequence { Sequence }
 import ./service { Service, Term }
-import ./times { Length, Second }
+import ./times { Length, Period, Second }
 import ./usage { UsageFile }
+
+// How much of a released file, at each end, accepted files may cover already. It's in seconds.
+const max_clock_step = 60
 
 pub data Exchange {
   counters: Counters,
   service: Service,
   limit: Length = 26 * 3600,  // The longest period that a new file may state.
   sequence: Sequence,
+  // For each file that was released, its period in the sequence and the one that it states.
+  stated: Map<Period, Period> = Map(),
   waivers: Map<Date, Waiver> = Map(),
   // What was decided of each of its files, which says the folder that it was handed on to.
   accepted: ProofOnly<List<Accepted>> = proof_only([]),
@@ -76,10 +81,38 @@ pub fn Exchange.count_links(self, link: Link) -> Size {
   count
 }
 
+// A released file's copies and corrections are recognized by either of its periods.
+fn Exchange.is_known_by(self, accepted: UsageFile, period: Period) -> Bool {
+  accepted.period == period or @stated.get(accepted.period) == period
+}
+
+// Returns the accepted file that has this period.
+pub fn Exchange.file_for(self, period: Period) -> UsageFile? {
+  @sequence.overlapping(period).first_where(accepted => @is_known_by(accepted, period))
+}
+
+fn Exchange.has_records_of(self, accepted: UsageFile, file: UsageFile) -> Bool {
+  accepted.digest == file.digest
+}
+
 pub fn Exchange.is_resend(self, file: UsageFile) -> Bool {
-  @sequence.overlap(file.period) is some(earlier)
-    and earlier.period == file.period
-    and earlier.digest == file.digest
+  @sequence.overlapping(file.period).any(accepted => {
+    @is_known_by(accepted, file.period) and @has_records_of(accepted, file)
+  })
+}
+
+// Returns an accepted file that this one overlaps, and whose calls it would bill again.
+pub fn Exchange.repeated_by(self, file: UsageFile) -> UsageFile? {
+  if file.records == 0 { return none }
+  @sequence.overlapping(file.period).first_where(accepted => @has_records_of(accepted, file))
+}
+
+// Returns what's left of the period, if accepted files cover no more of it than a step of the
+// exchange's clock would explain. Otherwise it returns the whole period.
+pub fn Exchange.without_clock_step(self, period: Period) -> Period {
+  stretch = @sequence.uncovered(period) else return period
+  covered = max(stretch.from - period.from, period.to - stretch.to)
+  if covered <= max_clock_step { stretch } else { period }
 }
 
 // A file counts in the day that its period starts in.

@@ -263,3 +263,78 @@ test "billing gets the file that was released, whatever is then done in held/" w
     expect intake("once") == "" and files_in("out").is_empty()
   })
 }
+
+test "a release forgives a clock step, and the file is then known by both periods" with scenarios {
+  with_a(() => {
+    stepped = file(2, "01T23:59:59", "02T12:00")
+    _ = send(file(1, "01T00:00", "02T00:00"))
+    expect send(stepped) == "held" and send(stepped) == "held"
+    _ = decide("release 2")
+    expect read_file("top/out/2026-03-02/A_20260302T000000Z_2.usage") == stepped
+    expect listed().is_empty() and refuse("release 3") == not_listed
+    expect files_in("held") == ["00000003-f"] and closed_rows("01") == ["A 1 1 unbroken"]
+
+    expect send(stepped) == "is a resend"
+    expect send(stepped.replace("from=2026-03-01T23:59:59Z", "from=2026-03-02T00:00:00Z"))
+      == "is a resend"
+    expect counts() == "5 files received: 2 billed, 0 in adjustments, 2 resent, 1 held, 0 dismissed"
+  })
+}
+
+test "a release forgives a minute at each end, but not more, nor the same records" with scenarios {
+  with_a(() => {
+    send_around_a_hole()
+    expect send(file(2, "01T05:58:59", "01T12:00")) == "held"
+    expect send(file(2, "01T05:59", "01T12:01", calls: "the first")) == "held"
+    expect send(file(2, "01T05:59", "01T12:01")) == "held"
+    expect refuse("release 3").starts_with("{still_held} it overlaps file 1, which covers")
+    expect refuse("release 4") == "{still_held} it overlaps file 1, and has the same records"
+
+    _ = decide("release 5")
+    expect not intake("holes").contains("A,gap") and kept_open("01") == "#3, #4"
+    _ = decide("dismiss 3")
+    _ = decide("dismiss 4")
+    expect closed_rows("01") == ["A 3 3 unbroken"]
+  })
+}
+
+test "a file isn't released if too much is covered, or what's left isn't one stretch"
+    with scenarios {
+  with_a(() => {
+    _ = send(file(1, "01T06:00:10", "01T06:00:20"))
+    _ = send(file(3, "01T12:00", "01T18:00"))
+    (from, to) =
+      each(("01T07:00", "01T12:01:01"), ("01T06:00", "01T07:00"), ("01T12:00", "01T12:00:30"))
+    expect send(file(2, from, to)) == "held" and refuse("release 3").starts_with(still_held)
+  })
+}
+
+test "a released file has the limit and the range of its stretch, and may be empty" with scenarios {
+  with_a(() => {
+    _ = send(file(1, "01T00:00", "01T06:00", records: 0))
+    _ = send(file(0, "01T05:59", "01T12:00", records: 0))
+    _ = intake("renumber A --first 0 --last 99 --since {march("01T06:00")}")
+    _ = intake("limit A 5h59m59s")
+    expect refuse("release 2").ends_with("limit of 5h59m59s")
+    _ = intake("limit A 6h")
+    _ = decide("release 2")
+    expect files_in("out").has("2026-03-01/A_20260301T060000Z_0.usage")
+  })
+}
+
+test "a file that's released for a closed day adjusts it" with scenarios {
+  with_a(() => {
+    send_around_a_hole()
+    _ = decide("waive A 2026-03-01")
+    (report, totals) = (intake("day 2026-03-01"), read_file("top/closed/2026-03-01.json"))
+    expect report.starts_with("2026-03-01 is closed, with 2 files")
+    expect send(file(2, "01T05:59:58", "01T12:00")) == "held"
+    _ = send(file(4, "02T06:00", "03T06:00"))
+    expect closed_rows("02") == ["A 1 1 unbroken"]
+
+    _ = decide("release 3")
+    expect files_in("adjustments") == ["2026-03-01/A_20260301T060000Z_2.usage"]
+    expect intake("day 2026-03-01").starts_with("{report}Adjustments, of 1 file and 1 record\n")
+    expect read_file("top/closed/2026-03-01.json") == totals
+  })
+}

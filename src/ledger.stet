@@ -429,11 +429,11 @@ pub fn Ledger.judge(self, found: Usage, now: Second) -> Outcome {
   exchange = @exchanges.get(found.exchange) else return :held("{found.exchange} isn't enrolled")
   if exchange.sequence.overlap(period) is some(earlier) {
     if exchange.is_resend(found.file) { return :resent(found) }
-    if earlier.period != period {
-      return :held("it overlaps file {earlier.number}, which covers {earlier.period.text()}")
+    if exchange.file_for(period) is some(same) {
+      return :held("file {same.number} covers the same period with other records")
     }
 
-    return :held("file {earlier.number} covers the same period with other records")
+    return :held("it overlaps file {earlier.number}, which covers {earlier.period.text()}")
   }
 
   if not exchange.counters.allows(found.file) {
@@ -483,9 +483,20 @@ fn Ledger.listed_usage(self, serial: Int) -> Usage {
   @listed_file(serial).contents?.usage else fail Refusal.no_period
 }
 
-// Judges a listed file again, by today's terms.
+// Returns the file as a release would place it.
+fn Ledger.placed(self, found: Usage) -> Usage {
+  exchange = @exchanges.get(found.exchange) else return found
+  if exchange.repeated_by(found.file) is some(earlier) {
+    fail StillHeld { reason: "it overlaps file {earlier.number}, and has the same records" }
+  }
+
+  period = exchange.without_clock_step(found.file.period)
+  Usage { ..found, file: UsageFile { ..found.file, period } }
+}
+
+// Judges a listed file again, by today's terms, and forgives it a step of its exchange's clock.
 pub fn Ledger.release(self, serial: Int, now: Second) -> Accepted {
-  match @judge(@listed_usage(serial), now) {
+  match @judge(@placed(@listed_usage(serial)), now) {
     :accepted(accepted) => accepted
     :held(reason) => fail StillHeld { reason }
     :resent(_) | :listed(_) => panic("a listed file is no resend, and judging lists nothing")
@@ -511,7 +522,10 @@ pub fn Ledger.admit(edit self, event: Event) {
       :held(_) => fail Refusal.out_of_turn  // It has to be listed.
       :resent(_) | :listed(_) => {}
     }
-    :decided(decision) => if decision.ruling is :released(accepted) { @check_day(accepted) }
+    :decided(decision) => if decision.ruling is :released(accepted) {
+      if accepted.usage != @placed(@listed_usage(decision.serial)) { fail Refusal.out_of_turn }
+      @check_day(accepted)
+    }
     :closed(closing) => if closing.day != @day(@open_day) { fail Refusal.out_of_turn }
     :enrolled(_) | :redated(_) | :limited(_) | :waived(_) => {}
   }
@@ -784,8 +798,9 @@ fn Ledger.decide(edit self, decision: Decision) {
   match decision.ruling {
     :dismissed => {}
     :released(accepted) => {
-      if accepted.usage != @listed_usage(decision.serial) { fail Refusal.out_of_turn }
+      stated = @listed_usage(decision.serial).file.period
       @accept(accepted)
+      @exchanges[accepted.usage.exchange].stated[accepted.usage.file.period] = stated
     }
   }
 

@@ -35,7 +35,7 @@ fn Place.date(self, day: Int) -> Date {
 }
 
 type Name = a | b
-type Small = Int where 1 <= it <= 3
+type Small = Int where 0 <= it <= 3
 type Number = Int where 0 <= it <= 4
 type Length = Int where 1 <= it <= 6
 type Offset = Int where -8 <= it <= 24  // This counts slots from the start of the first open day.
@@ -61,6 +61,10 @@ type Step =
   | send_next(Name, Length)  // Random files alone would seldom make a run,
   | send_day(Name, Length)   // and this sends as many as it takes to get past midnight.
   | resend(which: u8, Number)
+  // The next file reaches this many slots further at its start and its end, and is released.
+  | send_stepped(Name, Length, before: Small, after: Small, records: Small)
+  | send_ahead(Name, Length)  // It's the file after next, which leaves a hole.
+  | send_version(which: u8, Number, records: Small)  // It has a period that a file is known by.
   | dismiss(which: u8)
   | release(which: u8)
   | waive(Name, Nearby)
@@ -100,6 +104,8 @@ data Model {
   terms: Map<Name, Terms> = Map(),
   limits: Map<Name, Int> = Map(),
   accepted: List<Sent> = [],
+  // Each accepted file, with every period that it's known by.
+  periods: List<(Sent, Int, Int)> = [],
   arrivals: Int = 0,
   listed: List<(Int, Sent)> = [],  // Each has its serial.
   waivers: List<(Name, Int)> = [],
@@ -141,8 +147,16 @@ fn Model.takes(self, term: Term, sent: Sent) -> Bool {
   @place.second(term.since) - @place.second(sent.from) <= 24 * 3600
 }
 
+fn Model.original_of(self, sent: Sent) -> Sent? {
+  @periods.first_where(
+    ((file, from, to)) => (file.name, from, to) == (sent.name, sent.from, sent.to)
+  )?.0
+}
+
+fn Model.has_version(self, original: Sent, records: Small) -> Bool { original.records == records }
+
 fn Model.is_resend(self, sent: Sent) -> Bool {
-  @accepted.any(earlier => Sent { ..earlier, number: sent.number } == sent)
+  @original_of(sent) is some(original) and @has_version(original, sent.records)
 }
 
 fn Model.receive(edit self, sent: Sent) -> Text {
@@ -172,6 +186,7 @@ fn Model.judge(edit self, sent: Sent) -> Text {
   if @place.second(sent.to) - @place.second(sent.from) > limit { return "held" }
 
   @accepted.push(sent)
+  @periods.push((sent, sent.from, sent.to))
   day = @place.date(sent.from.floor_div(4))
   if sent.from < @open_from() { "adjusts {day}" } else { "billed in {day}" }
 }
@@ -193,8 +208,25 @@ fn Model.listed_file(self, serial: Int) -> Sent? {
 
 fn Model.release(edit self, serial: Int) -> Text {
   sent = @listed_file(serial) else return "refused"
-  fate = @judge(sent)
+  var free = List<Int>()
+  for slot in sent.from..sent.to {
+    if @file_at(sent.name, slot) is some(other) {
+      if sent.records > 0 and @has_version(other, sent.records) { return "refused" }
+    } else {
+      free.push(slot)
+    }
+  }
+
+  (some(from), some(last)) = (free.first(), free.last()) else return "refused"
+  to = last + 1
+  if free.size != to - from { return "refused" }
+  if @place.second(from) - @place.second(sent.from) > 60 { return "refused" }
+  if @place.second(sent.to) - @place.second(to) > 60 { return "refused" }
+
+  placed = Sent { ..sent, from, to }
+  fate = @judge(placed)
   if fate == "held" { return "refused" }
+  @periods.push((placed, sent.from, sent.to))
   _ = @dismiss(serial)
   @drop_resends()
   fate
@@ -373,6 +405,18 @@ fn Pair.take_step(edit self, step: Step) {
     :resend(which, number) => {
       sent = @model.accepted.get(Int(which) % (@model.accepted.size + 1)) else return
       @send(Sent { ..sent, number })
+    }
+    :send_stepped(name, length, before, after, records) => {
+      next = @model.next_file(name, length) else return
+      @send(Sent { ..next, from: next.from - before, to: next.to + after, records })
+      expect @releases(@model.arrivals) == @model.release(@model.arrivals)
+    }
+    :send_ahead(name, length) => if @model.next_file(name, length) is some(next) {
+      @send(Sent { ..next, number: next.number % 3 + 1, from: next.to, to: next.to + length })
+    }
+    :send_version(which, number, records) => {
+      (file, from, to) = @model.periods.get(Int(which) % (@model.periods.size + 1)) else return
+      @send(Sent { name: file.name, number, from, to, records })
     }
     :dismiss(which) => @dismiss(@model.serial_for(which))
     :release(which) => {

@@ -39,6 +39,29 @@ pub fn Sequence.overlap(self, period: Period) -> UsageFile? {
   if next.period.from < period.to { next } else { none }
 }
 
+// Returns all the files that cover any part of the period.
+pub fn Sequence.overlapping(self, period: Period) -> [UsageFile] {
+  end = @files.partition_point(file => file.period.from < period.to)
+  @files[@position(period.from)..end]
+}
+
+// Returns the part of the period that no file covers, if there is one and it's a single stretch.
+pub fn Sequence.uncovered(self, period: Period) -> Period? {
+  covering = @overlapping(period)
+  var from = period.from, to = period.to
+  for file in covering {
+    if file.period.from <= from { from = file.period.to }
+  }
+
+  for file in reverse covering {
+    if to <= file.period.to { to = file.period.from }
+  }
+
+  if to <= from { return none }
+  stretch = Period { from, to }
+  if @overlap(stretch) is none { stretch } else { none }
+}
+
 // Returns false, and changes nothing, if any of the file's period is covered already.
 pub fn Sequence.add(edit self, file: UsageFile) -> Bool {
   claim result == every earlier in old @files { not share_time(earlier.period, file.period) }

@@ -13,3 +13,20 @@ test "a file is refused if it shares even a second with another" {
   expect not sequence.add(sample_file(2, from, to))
   expect sequence.files.size == 1
 }
+
+test "what's uncovered of a period is found if it's one stretch" {
+  covered = [(2, 4), (4, 5), (7, 8), (9, 11), (11, 12)]
+  sequence = sequence_of(covered.map(((from, to)) => sample_file(1, from, to)))
+  for from in 0..14 {
+    for to in (from + 1)..=14 {
+      var free = List<Int>()
+      for second in from..to {
+        if not covered.any(((start, end)) => start <= second < end) { free.push(second) }
+      }
+
+      is_one_stretch = free.last() is some(last) and last - free[0] + 1 == free.size
+      expect sequence.uncovered(Period { from, to })
+        == if is_one_stretch { Period { from: free[0], to: free[0] + free.size } } else { none }
+    }
+  }
+}
