@@ -47,7 +47,7 @@ It all has to be on one file system, and none of these may be a link to somewher
 | inbox/ | Deliveries. A file is taken once it's been unchanged for `--settle` (10s), and no writer is seen to have it open |
 | out/DAY/ | Files to bill. Billing may take any whose name doesn't begin with a dot, here and in the next two |
 | closed/DAY.json | A closed day's totals. It appears after all of that day's files |
-| adjustments/DAY/ | Files that came after their day had closed |
+| adjustments/DAY/ | Files that came after their day had closed, and corrections with their notices |
 | resent/ | Copies of files that were handed on before |
 | held/ | Files that are malformed or don't fit. `held` says why |
 | dismissed/ | Held files that someone has decided not to bill |
@@ -77,6 +77,16 @@ shows in `history`. The file has moved by the end of the watcher's next round, o
   dated and placed as if it had stated that stretch, and its bytes don't change. Its copies and
   corrections are recognized by either period. It's refused if it has records, and they're those of
   any version of a file that it overlaps.
+- `correct` takes a file that has an accepted file's exchange and period as a new version of it,
+  whatever its number or the limit. It goes into the adjustments of the original's day, open or
+  closed, under the original's name with `_c` and its serial before `.usage`. A notice appears there
+  first, named alike but ending in `.json`, with `replaces` (the name of the version before it),
+  `records_before` and `records_after`. The run and the day's totals don't change, and `day` counts it
+  among the adjustments as one file and the difference in records. Copies of every version are
+  resends.
+
+`release` and `correct` refuse a file that has no period, or has gone or changed since it was held.
+They hand on a checked copy, with the same permissions, so it needs room until the file has moved.
 
 ## Putting an exchange's terms right
 

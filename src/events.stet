@@ -62,7 +62,17 @@ fn is_one_line(text: Str) -> Bool { not text.is_blank() and text.bytes.all(byte 
 pub data Decision { serial: Int, name: Text, ruling: Ruling, by: Statement, reason: Statement }
 
 // A released file is accepted for the part of its period that no other file covers.
-pub type Ruling = dismissed | released(Accepted)
+pub type Ruling = dismissed | released(Accepted) | corrected(Correction)
+
+// A new version of an accepted file, for the adjustments of that file's day.
+pub data Correction {
+  original: Usage,
+  day: Date,
+  // The serial of the correction that it replaces, unless it replaces the original.
+  previous: Int?,
+  records_before: Size,
+  records_after: Size,
+}
 
 // A person's decision that a day may close although this exchange's run is broken.
 pub data Waiver { exchange: ExchangeName, day: Date, by: Statement, reason: Statement }

@@ -12,6 +12,9 @@ import ./usage { UsageFile }
 // How much of a released file, at each end, accepted files may cover already. It's in seconds.
 const max_clock_step = 60
 
+// A correction of an accepted file.
+pub data Version { serial: Int, file: UsageFile }
+
 pub data Exchange {
   counters: Counters,
   service: Service,
@@ -19,6 +22,8 @@ pub data Exchange {
   sequence: Sequence,
   // For each file that was released, its period in the sequence and the one that it states.
   stated: Map<Period, Period> = Map(),
+  // The later versions of each file that has any, oldest first, by its period in the sequence.
+  corrections: Map<Period, List<Version>> = Map(),
   waivers: Map<Date, Waiver> = Map(),
   // What was decided of each of its files, which says the folder that it was handed on to.
   accepted: ProofOnly<List<Accepted>> = proof_only([]),
@@ -91,8 +96,11 @@ pub fn Exchange.file_for(self, period: Period) -> UsageFile? {
   @sequence.overlapping(period).first_where(accepted => @is_known_by(accepted, period))
 }
 
+// Whether any version of the accepted file has this one's records.
 fn Exchange.has_records_of(self, accepted: UsageFile, file: UsageFile) -> Bool {
   accepted.digest == file.digest
+    or (@corrections.get(accepted.period) is some(versions)
+      and versions.any(version => version.file.digest == file.digest))
 }
 
 pub fn Exchange.is_resend(self, file: UsageFile) -> Bool {

@@ -14,6 +14,8 @@ pub fn Folders.inbox(self) -> Path { "{@top}/inbox" }
 pub fn Folders.work(self) -> Path { "{@top}/work" }
 pub fn Folders.held(self) -> Path { "{@top}/held" }
 pub fn Folders.closed(self) -> Path { "{@top}/closed" }
+fn Folders.out(self, day: Date) -> Path { "{@top}/out/{day}" }
+fn Folders.adjustments(self, day: Date) -> Path { "{@top}/adjustments/{day}" }
 
 // Where a day's totals wait until the ledger has closed it.
 pub fn Folders.draft(self, day: Date) -> Path { "{@work()}/totals-{day}.json" }
@@ -59,20 +61,25 @@ pub fn Folders.decided_destination(self, decision: Decision) -> (Path, Text) {
   match decision.ruling {
     :dismissed => ("{@top}/dismissed", numbered(decision.serial, decision.name))
     :released(accepted) => @accepted_destination(accepted)
+    :corrected(correction) =>
+      (@adjustments(correction.day), usage_name(correction.original, decision.serial))
   }
 }
 
 fn Folders.accepted_destination(self, accepted: Accepted) -> (Path, Text) {
-  day = "{accepted.day}"
-  folder: Path = if accepted.is_late { "{@top}/adjustments/{day}" } else { "{@top}/out/{day}" }
-  (folder, "{stem(accepted.usage)}.usage")
+  folder = if accepted.is_late { @adjustments(accepted.day) } else { @out(accepted.day) }
+  (folder, usage_name(accepted.usage))
 }
 
-// An accepted file is named by what's in it, since the name that it came with means nothing.
-fn stem(found: Usage) -> Text {
-  start = times.format(found.file.period.from).replace("-", "").replace(":", "")
-  "{found.exchange}_{start}_{found.file.number}"
+// An accepted file is named by what's in it, since the name that it came with means nothing. A
+// correction has the original's name, with its own serial added.
+pub fn usage_name(original: Usage, correction: Int? = none) -> Text {
+  start = times.format(original.file.period.from).replace("-", "").replace(":", "")
+  version: Text = if correction is some(serial) { "_c{serial}" } else { "" }
+  "{original.exchange}_{start}_{original.file.number}{version}.usage"
 }
+
+pub fn notice_name(correction_name: Str) -> Text { "{correction_name.trim_suffix(".usage")}.json" }
 
 pub fn numbered(serial: Int, name: Str) -> Text { "{serial.zero_pad(8)}-{name}" }
 

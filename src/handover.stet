@@ -13,7 +13,7 @@
 // on what billing has left in out/, so it may take files as soon as they appear. A closed day's
 // totals are handed on in the same way, and so is a held file once it's had a decision.
 import io
-import ./events { Arrival, Closing, Decision, Held, Outcome, Ruling }
+import ./events { Arrival, Closing, Correction, Decision, Held, Outcome, Ruling }
 import ./folders { Folders }
 import ./journal { Journal }
 import ./ledger { Ledger, Undecided }
@@ -193,11 +193,12 @@ fn Handover.unfinished_decisions(edit self) -> List<Decision> {
 fn Handover.carry_out(self, decision: Decision) {
   (folder, name) = @layout.decided_destination(decision)
   original = @layout.held_file(decision.serial, decision.name)
-  if decision.ruling is :dismissed {
-    _ = hand_on(original, folder, name)
-  } else {
-    io.remove(original)
-    _ = hand_on(@layout.decided_copy(decision.serial), folder, name)
+  duplicate = @layout.decided_copy(decision.serial)
+  if decision.ruling is not :dismissed { io.remove(original) }
+  match decision.ruling {
+    :dismissed => { _ = hand_on(original, folder, name) }
+    :released(_) => { _ = hand_on(duplicate, folder, name) }
+    :corrected(correction) => hand_on_with_notice(duplicate, folder, name, correction)
   }
 
   io.remove(@layout.decision_mark(decision.serial))
@@ -239,10 +240,27 @@ fn hand_on(source: Path, folder: Path, name: Str) -> Bool {
   if io.exists(source) {
     io.make_folders(folder)
     move_once(source, hidden(folder, name))
-  } else if not io.exists(hidden(folder, name)) {
-    return false
   }
 
+  unhide(folder, name)
+}
+
+// The notice is only written before step 3 and only shown after it, so it appears just once.
+fn hand_on_with_notice(source: Path, folder: Path, name: Str, correction: Correction) {
+  notice = folders.notice_name(name)
+  if io.exists(source) {
+    io.make_folders(folder)
+    io.save(hidden(folder, notice), reports.notice_json(correction))
+    move_once(source, hidden(folder, name))
+  }
+
+  _ = unhide(folder, notice)
+  _ = unhide(folder, name)
+}
+
+// Takes step 4, and returns false if it's been taken already.
+fn unhide(folder: Path, name: Str) -> Bool {
+  if not io.exists(hidden(folder, name)) { return false }
   move_once(hidden(folder, name), "{folder}/{name}")
   true
 }

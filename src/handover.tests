@@ -435,3 +435,36 @@ test "a day's totals come after its released file, whenever that's released" wit
     if not files_in("closed").is_empty() { expect read_file("top/{released_path}") == long_file() }
   })
 }
+
+const correction_stem = "adjustments/2026-03-01/A_20260301T000000Z_1_c2"
+
+// Billing has taken the first version, and the second is held as #2.
+fn hold_second_version() {
+  set_up(["A"])
+  for records in [1, 2] { deliver("a{records}", usage_text("A", 1, 0, 5, records)) }
+  _ = intake("once --settle 0s")
+  remove_file("top/out/2026-03-01/A_20260301T000000Z_1.usage")
+}
+
+test "whatever fails, a correction and its notice are handed on exactly once" with scenarios {
+  set_time_limit(120s)
+  with_tool(() => {
+    hold_second_version()
+    notice = `{"replaces":"A_20260301T000000Z_1.usage","records_before":1,"records_after":2}`
+    expect decided_despite_faults("correct 2") == [
+      ("{correction_stem}.json", "{notice}\n"),
+      ("{correction_stem}.usage", usage_text("A", 1, 0, 5, records: 2)),
+    ]
+  })
+}
+
+test "a correction is never there without its notice" with scenarios {
+  with_tool(() => {
+    hold_second_version()
+    _ = intake("correct 2 --by Ann --reason checked")
+    _ = interrupted_run(() => {
+      if read_file("top/{correction_stem}.usage") is none { return }
+      expect read_file("top/{correction_stem}.json") is not none
+    })
+  })
+}

@@ -133,7 +133,9 @@ test "a decision needs a serial, a name and a reason" with scenarios {
   with_a(() => {
     _ = send("junk")
     for wrong in ["1 --by Ann", "1 --reason junk", "1 --by= --reason junk", "f --by A --reason b"] {
-      expect run_command("top dismiss {wrong}").exit_code == 2
+      for verb in ["dismiss", "release", "correct"] {
+        expect run_command("top {verb} {wrong}").exit_code == 2
+      }
     }
   })
 }
@@ -177,7 +179,10 @@ test "a waived day waits for a listed file, unless that has no period" with scen
     _ = send(file(2, "01T06:00", "01T12:00").trim_end())
     expect listed() == ["3,,,,,,its last line is cut short"]
     expect send(file(10_000, "01T06:00", "01T12:00")) == "held"
-    expect refuse("release 3").ends_with("so it can only be dismissed")
+    for verb in ["release", "correct"] {
+      expect refuse("{verb} 3").ends_with("so it can only be dismissed")
+    }
+
     expect refuse("release 4") == "{still_held} A's numbers don't include 10000"
     expect refuse("dismiss 1") == not_listed
     _ = decide("waive A 2026-03-01")
@@ -289,6 +294,7 @@ test "a release forgives a minute at each end, but not more, nor the same record
     expect send(file(2, "01T05:59", "01T12:01")) == "held"
     expect refuse("release 3").starts_with("{still_held} it overlaps file 1, which covers")
     expect refuse("release 4") == "{still_held} it overlaps file 1, and has the same records"
+    expect refuse("correct 5") == "no accepted file has that file's exchange and period"
 
     _ = decide("release 5")
     expect not intake("holes").contains("A,gap") and kept_open("01") == "#3, #4"
@@ -336,5 +342,90 @@ test "a file that's released for a closed day adjusts it" with scenarios {
     expect files_in("adjustments") == ["2026-03-01/A_20260301T060000Z_2.usage"]
     expect intake("day 2026-03-01").starts_with("{report}Adjustments, of 1 file and 1 record\n")
     expect read_file("top/closed/2026-03-01.json") == totals
+  })
+}
+
+fn adjustment(name: Str) -> Text? { read_file("top/adjustments/{name}") }
+
+fn notice(replaces: Str, before: Int, after: Int) -> Text {
+  `{"replaces":"`
+    + "{replaces}"
+    + `","records_before":`
+    + "{before}"
+    + `,"records_after":`
+    + "{after}\}\n"
+}
+
+test "an empty file is corrected by the real one, and that by another" with scenarios {
+  with_a(() => {
+    (empty, real) =
+      (file(1, "01T00:00", "01T12:00", records: 0), file(1, "01T00:00", "01T12:00", records: 3))
+    expect send(empty) == "is billed in 2026-03-01" and send(real) == "held"
+    expect send(file(2, "01T12:00", "02T06:00")) == "is billed in 2026-03-01"
+    reason = "file 1 covers the same period with other records"
+    expect kept_open("01") == "#2"
+    expect listed() == ["2,A,1,2026-03-01T00:00:00Z,2026-03-01T12:00:00Z,3,{reason}"]
+    expect refuse("release 2") == "{still_held} {reason}"
+
+    described = "A file 1 (2026-03-01T00:00:00Z to 2026-03-01T12:00:00Z)"
+    expect decide("correct 2") == "#2 corrects {described}, and adjusts 2026-03-01, by Ann: checked"
+    stem = "A_20260301T000000Z_1"
+    expect adjustment("2026-03-01/{stem}_c2.usage") == real
+    expect adjustment("2026-03-01/{stem}_c2.json") == notice("{stem}.usage", 0, 3)
+    totals = read_file("top/closed/2026-03-01.json") else panic("the day has closed")
+    expect totals.contains(`"files":2,"records":1,`)
+    expect intake("day 2026-03-01").contains("Adjustments, of 1 file and 3 records\n")
+    for again in ["correct 2", "dismiss 2"] { expect refuse(again) == not_listed }
+
+    expect send(empty) == "is a resend" and send(real) == "is a resend"
+    expect send(file(7, "01T00:00", "01T12:00", records: 2)) == "held"
+    _ = decide("correct 6")
+    expect adjustment("2026-03-01/{stem}_c6.usage") == file(7, "01T00:00", "01T12:00", records: 2)
+    expect adjustment("2026-03-01/{stem}_c6.json") == notice("{stem}_c2.usage", 3, 2)
+    expect read_file("top/closed/2026-03-01.json") == totals
+    expect intake("day 2026-03-01") == """
+      2026-03-01 is closed, with 2 files and 1 record
+      exchange  files  records  run
+      A             2        1  unbroken
+      Adjustments, of 2 files and 2 records
+      {described} is corrected by #2, from 0 to 3 records
+      {described} is corrected by #6, from 3 to 2 records
+
+      """
+    expect counts() == "6 files received: 2 billed, 2 in adjustments, 2 resent, 0 held, 0 dismissed"
+  })
+}
+
+test "a released file is corrected by either period, whatever the number or limit" with scenarios {
+  with_a(() => {
+    _ = send(file(1, "01T00:00", "02T00:00"))
+    _ = send(file(2, "01T23:59:59", "02T12:00", records: 5))
+    _ = decide("release 2")
+    _ = intake("limit A 1h")
+    (from, other) = each(("01T23:59:59", "02T00:00"), ("02T00:00", "01T23:59:59"))
+    _ = send(file(10_000, from, "02T12:00", records: 2, calls: "mended"))
+    _ = send(file(2, other, "02T12:00", records: 2, calls: "mended"))
+    expect listed().all(row => row.ends_with("file 2 covers the same period with other records"))
+    _ = decide("correct 3")
+    expect adjustment("2026-03-02/A_20260302T000000Z_2_c3.json")
+      == notice("A_20260302T000000Z_2.usage", 5, 2)
+    expect listed().is_empty() and kept_open("02") == ""
+    expect intake("day 2026-03-02").contains("Adjustments, of 1 file and -3 records\n")
+
+    // Nor can the correction's records come in again, a clock step later.
+    _ = intake("limit A 26h")
+    _ = send(file(3, "02T11:59:59", "02T18:00", records: 2, calls: "mended"))
+    expect refuse("release 5") == "{still_held} it overlaps file 2, and has the same records"
+  })
+}
+
+test "a file that has changed or gone isn't taken as a correction" with scenarios {
+  with_a(() => {
+    _ = send(file(1, "01T00:00", "01T12:00"))
+    _ = send(file(1, "01T00:00", "01T12:00", calls: "mended"))
+    write_file(held_path(2), file(1, "01T00:00", "01T12:00", calls: "bended"))
+    expect refuse("correct 2") == altered
+    remove_file(held_path(2))
+    expect refuse("correct 2") == "that file has gone from held/"
   })
 }

@@ -6,10 +6,10 @@ part proofs/ledger
 import time { Date }
 import ./calendar { Calendar, Day }
 import ./events {
-  Accepted, Arrival, Closing, Decision, Enrollment, Event, Held, Limit, Opening, Outcome, Redating,
-  Renumbering, Retirement, Total, Waiver,
+  Accepted, Arrival, Closing, Correction, Decision, Enrollment, Event, Held, Limit, Opening,
+  Outcome, Redating, Renumbering, Retirement, Total, Waiver,
 }
-import ./exchange { Exchange }
+import ./exchange { Exchange, Version }
 import ./runs { Counters, is_covered }
 import ./sequence { Sequence, share_time }
 import ./service { Service, Term }
@@ -153,6 +153,7 @@ pub table Refusal  | message: Str {
   covered_already  | "some of that period is covered already"
   not_listed       | "that isn't the serial of a file that awaits a decision"
   no_period        | "that file wasn't read as whole and well-formed, so it can only be dismissed"
+  no_original      | "no accepted file has that file's exchange and period"
   day_not_over     | "that day isn't over yet"
   nothing_to_waive | "that exchange's run is unbroken on that day"
   waived_twice     | "that exchange has a waiver for that day already"
@@ -503,6 +504,21 @@ pub fn Ledger.release(self, serial: Int, now: Second) -> Accepted {
   }
 }
 
+// Takes a listed file as the new version of the accepted file that has its exchange and period.
+pub fn Ledger.correction(self, serial: Int) -> Correction {
+  found = @listed_usage(serial)
+  exchange = @exchanges.get(found.exchange) else fail Refusal.no_original
+  original = exchange.file_for(found.file.period) else fail Refusal.no_original
+  previous = exchange.corrections.get(original.period)?.last()
+  Correction {
+    original: Usage { ..found, file: original },
+    day: @day_of(original.period.from),
+    previous: previous?.serial,
+    records_before: previous?.file.records else original.records,
+    records_after: found.file.records,
+  }
+}
+
 // Applies an event that's about to be recorded.
 pub fn Ledger.admit(edit self, event: Event) {
   // So all of `apply`'s claims hold here too, and a later run that replays the event agrees.
@@ -522,10 +538,7 @@ pub fn Ledger.admit(edit self, event: Event) {
       :held(_) => fail Refusal.out_of_turn  // It has to be listed.
       :resent(_) | :listed(_) => {}
     }
-    :decided(decision) => if decision.ruling is :released(accepted) {
-      if accepted.usage != @placed(@listed_usage(decision.serial)) { fail Refusal.out_of_turn }
-      @check_day(accepted)
-    }
+    :decided(decision) => @check_ruling(decision)
     :closed(closing) => if closing.day != @day(@open_day) { fail Refusal.out_of_turn }
     :enrolled(_) | :redated(_) | :limited(_) | :waived(_) => {}
   }
@@ -555,6 +568,19 @@ fn Ledger.after(self, event: Event) -> Ledger {
 
 fn Ledger.check_day(self, accepted: Accepted) {
   if accepted.day != @day_of(accepted.usage.file.period.from) { fail Refusal.out_of_turn }
+}
+
+fn Ledger.check_ruling(self, decision: Decision) {
+  match decision.ruling {
+    :dismissed => {}
+    :released(accepted) => {
+      if accepted.usage != @placed(@listed_usage(decision.serial)) { fail Refusal.out_of_turn }
+      @check_day(accepted)
+    }
+    :corrected(correction) => if correction != @correction(decision.serial) {
+      fail Refusal.out_of_turn
+    }
+  }
 }
 
 // A closed day can't be waived and has no holes listed, so a break in it would never be explained.
@@ -801,6 +827,11 @@ fn Ledger.decide(edit self, decision: Decision) {
       stated = @listed_usage(decision.serial).file.period
       @accept(accepted)
       @exchanges[accepted.usage.exchange].stated[accepted.usage.file.period] = stated
+    }
+    :corrected(Correction { original, .. }) => {
+      version = Version { serial: decision.serial, file: @listed_usage(decision.serial).file }
+      edit exchange = @exchanges.get(original.exchange) else fail Refusal.not_enrolled
+      exchange.corrections.get_or_insert(original.file.period, []).push(version)
     }
   }
 

@@ -37,6 +37,7 @@ type Command =
   | held  // print the held files that await a decision, as CSV
   | dismiss(serial: Int, Decide)  // set a held file aside for good
   | release(serial: Int, Decide)  // judge a held file again, and hand it on
+  | correct(serial: Int, Decide)  // take a held file as the new version of an accepted one
   | day(date: Date)  // print a day's totals and adjustments
   | history  // print all that the ledger has recorded
 
@@ -168,6 +169,8 @@ fn run(layout: Folders, command: Command) {
     :dismiss(serial, options) => decide(layout, serial, options, (_, _) => :dismissed)
     :release(serial, options) =>
       decide(layout, serial, options, (known, now) => :released(known.release(serial, now)))
+    :correct(serial, options) =>
+      decide(layout, serial, options, (known, _) => :corrected(known.correction(serial)))
     :status => print_report(layout, known => reports.status(known, times.now()))
     :holes => print_report(layout, known => reports.holes_csv(known, times.now()))
     :held => print_report(layout, known => reports.held_csv(known))

@@ -64,9 +64,10 @@ type Step =
   // The next file reaches this many slots further at its start and its end, and is released.
   | send_stepped(Name, Length, before: Small, after: Small, records: Small)
   | send_ahead(Name, Length)  // It's the file after next, which leaves a hole.
-  | send_version(which: u8, Number, records: Small)  // It has a period that a file is known by.
+  | send_version(which: u8, Number, records: Small, corrects: Bool)  // Its period is known.
   | dismiss(which: u8)
   | release(which: u8)
+  | correct(which: u8)
   | waive(Name, Nearby)
   | enroll(Name, Numbering, since: Nearby)
   | retire(Name, until: Nearby)
@@ -106,6 +107,7 @@ data Model {
   accepted: List<Sent> = [],
   // Each accepted file, with every period that it's known by.
   periods: List<(Sent, Int, Int)> = [],
+  corrections: List<(Sent, Int, Small)> = [],  // Each has its original, serial and records.
   arrivals: Int = 0,
   listed: List<(Int, Sent)> = [],  // Each has its serial.
   waivers: List<(Name, Int)> = [],
@@ -153,7 +155,10 @@ fn Model.original_of(self, sent: Sent) -> Sent? {
   )?.0
 }
 
-fn Model.has_version(self, original: Sent, records: Small) -> Bool { original.records == records }
+fn Model.has_version(self, original: Sent, records: Small) -> Bool {
+  original.records == records
+    or @corrections.any(((of, _, has)) => of == original and has == records)
+}
 
 fn Model.is_resend(self, sent: Sent) -> Bool {
   @original_of(sent) is some(original) and @has_version(original, sent.records)
@@ -230,6 +235,24 @@ fn Model.release(edit self, serial: Int) -> Text {
   _ = @dismiss(serial)
   @drop_resends()
   fate
+}
+
+// Returns the original's number and start, its day, the version that's replaced and both counts.
+fn Model.correct(edit self, serial: Int) -> Text {
+  sent = @listed_file(serial) else return "refused"
+  original = @original_of(sent) else return "refused"
+  var previous = 0, before = original.records
+  for (of, earlier, records) in @corrections {
+    if of != original { continue }
+    previous = earlier
+    before = records
+  }
+
+  @corrections.push((original, serial, sent.records))
+  _ = @dismiss(serial)
+  @drop_resends()
+  day = @place.date(original.from.floor_div(4))
+  "{original.number} {@place.second(original.from)} {day} {previous} {before} {sent.records}"
 }
 
 fn Model.waive(edit self, name: Name, day: Int) -> Bool {
@@ -374,6 +397,13 @@ fn Pair.releases(edit self, serial: Int) -> Text {
   fate_of(accepted)
 }
 
+fn Pair.corrects(edit self, serial: Int) -> Text {
+  made = @real.correction(serial) catch _ { return "refused" }
+  @real.admit(decision(serial, :corrected(made)))
+  original = "{made.original.file.number} {made.original.file.period.from} {made.day}"
+  "{original} {made.previous else 0} {made.records_before} {made.records_after}"
+}
+
 fn fate_of(accepted: Accepted) -> Text {
   "{if accepted.is_late { "adjusts" } else { "billed in" }} {accepted.day}"
 }
@@ -414,14 +444,21 @@ fn Pair.take_step(edit self, step: Step) {
     :send_ahead(name, length) => if @model.next_file(name, length) is some(next) {
       @send(Sent { ..next, number: next.number % 3 + 1, from: next.to, to: next.to + length })
     }
-    :send_version(which, number, records) => {
+    :send_version(which, number, records, corrects) => {
       (file, from, to) = @model.periods.get(Int(which) % (@model.periods.size + 1)) else return
       @send(Sent { name: file.name, number, from, to, records })
+      if corrects {
+        expect @corrects(@model.arrivals) == @model.correct(@model.arrivals)
+      }
     }
     :dismiss(which) => @dismiss(@model.serial_for(which))
     :release(which) => {
       serial = @model.serial_for(which)
       expect @releases(serial) == @model.release(serial)
+    }
+    :correct(which) => {
+      serial = @model.serial_for(which)
+      expect @corrects(serial) == @model.correct(serial)
     }
     :waive(name, offset) => {
       day = (base + offset).floor_div(4)

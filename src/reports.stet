@@ -4,7 +4,8 @@ import json { Json }
 import time { Date }
 import unicode
 import ./calendar { Day }
-import ./events { Accepted, Arrival, Closing, Decision, Event, Held, Total }
+import ./events { Accepted, Arrival, Closing, Correction, Decision, Event, Held, Total }
+import ./folders
 import ./ledger { Ledger }
 import ./times { Second }
 import ./usage { Usage }
@@ -48,6 +49,8 @@ fn describe_ruling(decision: Decision) -> Text {
   match decision.ruling {
     :dismissed => "is dismissed"
     :released(accepted) => "is released, and {describe_accepted(accepted)}"
+    :corrected(correction) =>
+      "corrects {describe_usage(correction.original)}, and adjusts {correction.day}"
   }
 }
 
@@ -85,9 +88,24 @@ pub fn totals_json(closing: Closing) -> Text {
   "{json.encode(totals)}\n"
 }
 
+data Notice { replaces: Text, records_before: Size, records_after: Size }
+Notice is Json
+
+// What billing is given just before a correction.
+pub fn notice_json(correction: Correction) -> Text {
+  Correction { original, previous, records_before, records_after, .. } = correction
+  notice = Notice {
+    replaces: folders.usage_name(original, previous),
+    records_before,
+    records_after,
+  }
+
+  "{json.encode(notice)}\n"
+}
+
 // A day's totals for each exchange, and then its adjustments.
 pub fn day(known: Ledger, date: Date) -> Text {
-  var report = if known.closings.first_where(closing => closing.day.date == date) is some(closing) {
+  report = if known.closings.first_where(closing => closing.day.date == date) is some(closing) {
     "{date} is closed, with {sum_of(closing.totals)}\n{totals_table(closing.totals)}"
       + later_breaks(known, closing)
   } else if date < known.open_day {
@@ -99,16 +117,33 @@ pub fn day(known: Ledger, date: Date) -> Text {
       + keeping_open(known, bounds)
   }
 
-  late = known.adjustments.filter(accepted => accepted.day == date).map(accepted => accepted.usage)
-  if not late.is_empty() {
-    report.add("Adjustments, of {amount(late.size, late.sum(found => found.file.records))}\n")
+  report + adjustments(known, date)
+}
+
+// A correction counts as one file, and as the difference that it makes in records.
+fn adjustments(known: Ledger, date: Date) -> Text {
+  var lines = List<Text>(), records = 0
+  for accepted in known.adjustments {
+    if accepted.day != date { continue }
+    found = accepted.usage
+    lines.push("{describe_usage(found)} has {found.file.records.with_noun("record", "records")}\n")
+    records += found.file.records
   }
 
-  for found in late {
-    report.add("{describe_usage(found)} has {found.file.records.with_noun("record", "records")}\n")
+  for decision in known.decisions {
+    :corrected(correction) = decision.ruling else continue
+    if correction.day != date { continue }
+    Correction { original, records_before, records_after, .. } = correction
+    change = "from {records_before.with_commas()} to {records_after.with_noun("record", "records")}"
+    lines.push("{describe_usage(original)} is corrected by #{decision.serial}, {change}\n")
+    records += records_after - records_before
   }
 
-  report
+  if lines.is_empty() {
+    ""
+  } else {
+    "Adjustments, of {amount(lines.size, records)}\n{lines.join("")}"
+  }
 }
 
 fn keeping_open(known: Ledger, bounds: Day) -> Text {
@@ -213,10 +248,11 @@ pub fn status(known: Ledger, now: Second) -> Text {
   }
 
   late = known.adjustments.size
+  corrected = known.decisions.count(decision => decision.ruling is :corrected(_))
   dismissed = known.decisions.count(decision => decision.ruling is :dismissed)
   fates = [
     "{(accepted - late).with_commas()} billed",
-    "{late.with_commas()} in adjustments",
+    "{(late + corrected).with_commas()} in adjustments",
     "{known.resent.with_commas()} resent",
     "{known.held.with_commas()} held",
     "{dismissed.with_commas()} dismissed",
