@@ -4,8 +4,8 @@ import io
 import sim
 import tasks
 import server/scenarios {
-  check_all_or_nothing, checkpoint, main_host, power_loss, read_file, remove_file, run_command,
-  start_command, wait, write_file,
+  check_all_or_nothing, check_concurrent, checkpoint, main_host, power_loss, read_file, remove_file,
+  run_command, start_command, wait, write_file,
 }
 import ./main
 import ./scenes { deliver, files_in, intake, set_up, usage_text }
@@ -253,7 +253,7 @@ fn interrupted_run<T: Owned>(pause: Duration = 1m, interrupt: concurrent fn() ->
 
 // Returns the path of the only delivery, wherever it has got to.
 fn whereabouts() -> Text {
-  [path] = ["inbox", "work", "out", "held"].flat_map(folder => {
+  [path] = ["inbox", "work", "out", "held", "dismissed"].flat_map(folder => {
     files_in(folder).map(name => "{folder}/{name}")
   }) else panic("the file is in one place")
 
@@ -466,5 +466,56 @@ test "a correction is never there without its notice" with scenarios {
       if read_file("top/{correction_stem}.usage") is none { return }
       expect read_file("top/{correction_stem}.json") is not none
     })
+  })
+}
+
+test "two decisions on one file at once act as if one ran after the other" with scenarios {
+  set_time_limit(120s)
+  with_tool(() => {
+    hold_long_file()
+    (first, second) = each(("release", "dismiss"), ("dismiss", "release"), ("release", "release"))
+    check_concurrent(
+      "top {first} 1 --by Ann --reason checked",
+      "top {second} 1 --by Bob --reason checked",
+      reads: ["top history"],
+    )
+  })
+}
+
+test "beside the watcher, each file gets just one of several operators' decisions" with scenarios {
+  set_time_limit(120s)
+  with_tool(() => {
+    hold_long_file()
+    for records in [1, 2, 3] { deliver("b{records}", usage_text("A", 2, 30, 35, records)) }
+    watcher = start_command("top watch --settle 0s")
+    wait(1s)
+    commands = ["release 1", "dismiss 1", "correct 3", "dismiss 3", "correct 4"]
+    codes = simulate(only: [], () => {
+      ended = tasks.map(commands, command => run_command("top {command} --by Ann --reason checked"))
+      wait(6s)
+      ended.map(each => each.exit_code)
+    })
+
+    wait(6s)
+    expect codes[0] + codes[1] == 1 and codes[2] + codes[3] == 1 and codes[4] == 0
+    (released, corrected) = (Int(codes[1]), 1 + Int(codes[3]))
+    expect files_in("out").size == 1 + released and files_in("closed").size == released
+    expect files_in("adjustments").size == 2 * corrected
+    expect files_in("dismissed").size == 3 - released - corrected
+    expect files_in("held").is_empty() and files_in("work").is_empty()
+    expect watcher.exit_code() is none
+  })
+}
+
+test "a decision that was prepared but never recorded is cleared away, or overridden"
+    with scenarios {
+  with_tool(() => {
+    hold_long_file()
+    for name in ["decided-1", "decided-1.usage"] { write_file("top/work/{name}", "unfinished") }
+    decision = each("", "dismiss", "release")
+    if decision != "" { _ = intake("{decision} 1 --by Ann --reason checked") }
+    _ = intake("once")
+    expect read_file("top/{whereabouts()}") == long_file() and files_in("work").is_empty()
+    expect files_in("held").is_empty() == (decision != "")
   })
 }

@@ -1,6 +1,7 @@
 #!/usr/bin/env python3
 """Kills the built program again and again as it works through a shuffled backlog with resends,
-while billing takes files away. Then gives it one very large file. It runs in an empty folder."""
+while billing takes files away, and as it carries out decisions. Then gives it one very large file, and
+a correction of that. It runs in an empty folder."""
 import json
 import os
 import random
@@ -28,10 +29,21 @@ def header(exchange, slot, records):
     return f"USAGE exchange={exchange} number={number} from={start.isoformat()} to={end.isoformat()} records={records}\n"
 
 
-def collect(taken):
-    for path in Path("top/out").glob("*/[!.]*"):
+def collect(taken, folder="out"):
+    for path in Path("top", folder).glob("*/[!.]*"):
         taken.append((path.parent.name, path.read_text()))
         path.unlink()
+
+
+def kill_soon(*arguments, within):
+    process = subprocess.Popen([PROGRAM, "top", *arguments], stdout=subprocess.DEVNULL)
+    time.sleep(rng.uniform(0, within))
+    process.kill()
+    return process.wait()
+
+
+def listed():
+    return [row.split(",")[0] for row in intake("held").splitlines()[1:]]
 
 
 intake("init", "--first-day", "2024-03-01", "--zone", "UTC")
@@ -50,10 +62,7 @@ for index, contents in enumerate(deliveries):
 
 taken = []
 for _ in range(40):
-    watcher = subprocess.Popen([PROGRAM, "top", "watch", "--settle", "0s"], stdout=subprocess.DEVNULL)
-    time.sleep(rng.uniform(0, 0.05))
-    watcher.kill()
-    assert watcher.wait() == -9
+    assert kill_soon("watch", "--settle", "0s", within=0.05) == -9
     collect(taken)
 
 intake("once", "--settle", "0s")
@@ -72,11 +81,41 @@ for path in Path("top/closed").iterdir():
         own = [contents for contents in billed if f"exchange={row['exchange']} " in contents]
         assert (row["files"], row["records"]) == (len(own), sum(text.count("\n") - 1 for text in own))
 
-# A file of 256 MB is read in pieces, so it takes far less memory than that.
-with open("top/inbox/large", "w") as large:
-    large.write(header("A", DAYS * FILES_PER_DAY + 1, 2_560_000))
-    for _ in range(256):
-        large.write(("x" * 99 + "\n") * 10_000)
+# Each correction, and the run that carries it out, may be killed. It's made again if it was lost.
+versions = [header("B", slot, 1) + f"mended call {slot}\n" for slot in range(30)]
+for index, contents in enumerate(versions):
+    Path(f"top/inbox/{index:05}").write_text(contents)
 
-assert "is billed in 2024-03-03" in intake("once", "--settle", "0s")
+intake("once", "--settle", "0s")
+adjusted = []
+for serial in listed():
+    decision = ["correct", serial, "--by", "Ann", "--reason", "mended"]
+    assert kill_soon(*decision, within=0.02) in (0, -9)
+    if serial in listed():
+        intake(*decision)
+    assert kill_soon("watch", "--settle", "0s", within=0.03) == -9
+    collect(adjusted, "adjustments")
+
+intake("once", "--settle", "0s")
+collect(adjusted, "adjustments")
+assert sorted(contents for _, contents in adjusted if contents.startswith("USAGE")) == sorted(versions)
+assert len(set(adjusted)) == len(adjusted) == 2 * len(versions)
+assert os.listdir("top/held") == [] and list(Path("top/work").glob("decided-*")) == []
+
+
+def deliver_large(letter):
+    with open("top/inbox/large", "w") as large:
+        large.write(header("A", DAYS * FILES_PER_DAY + 1, 2_560_000))
+        for _ in range(256):
+            large.write((letter * 99 + "\n") * 10_000)
+    return intake("once", "--settle", "0s")
+
+
+# A file of 256 MB is read and copied in pieces, so it takes far less memory than that.
+assert "is billed in 2024-03-03" in deliver_large("x")
+assert "held" in deliver_large("y")
+intake("correct", *listed(), "--by", "Ann", "--reason", "mended")
+intake("once", "--settle", "0s")
+[correction] = Path("top/adjustments/2024-03-03").glob("*.usage")
+assert correction.stat().st_size > 256_000_000
 assert resource.getrusage(resource.RUSAGE_CHILDREN).ru_maxrss < 128 * 1024

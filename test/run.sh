@@ -65,9 +65,37 @@ usage 1 01T06 01T12 > top/inbox/late
 wait_for test -e top/adjustments/2024-03-01/A_20240301T060000Z_1.usage
 cmp totals top/closed/2024-03-01.json
 
+# A held file is released beside the watcher, but not as a link or a pipe, which can be dismissed.
+usage 3 02T06 02T12 | sed 's/T06:00:00Z/T05:59:59Z/' > stepped
+cp stepped top/inbox/stepped
+wait_for test -e top/held/00000005-stepped
+rm top/held/00000005-stepped
+ln -s ../../stepped top/held/00000005-stepped
+if intake release 5 --by Ann --reason 'a clock step' 2> err; then exit 1; fi
+grep -q 'has changed' err
+rm top/held/00000005-stepped
+mkfifo top/held/00000005-stepped
+if intake release 5 --by Ann --reason 'a clock step' 2> err; then exit 1; fi
+grep -q 'has changed' err
+rm top/held/00000005-stepped
+install -m 440 stepped top/held/00000005-stepped
+intake release 5 --by Ann --reason 'a clock step'
+wait_for test -e top/out/2024-03-02/A_20240302T060000Z_3.usage
+cmp stepped top/out/2024-03-02/A_20240302T060000Z_3.usage
+test "$(stat -c %a top/out/2024-03-02/A_20240302T060000Z_3.usage)" = 440
+
+echo junk | tee top/inbox/junk1 > top/inbox/junk2
+wait_for test -e top/held/00000007-junk2
+ln -sf ../../stepped top/held/00000006-junk1
+rm top/held/00000007-junk2
+mkfifo top/held/00000007-junk2
+for serial in 6 7; do intake dismiss $serial --by Ann --reason junk; done
+wait_for test -p top/dismissed/00000007-junk2
+test -L top/dismissed/00000006-junk1
+
 kill -TERM $watcher
 status=0
 wait $watcher || status=$?
 trap - EXIT
 test $status = 143  # This is how the shell reports SIGTERM.
-intake status | grep -q '4 files received: 2 billed, 1 in adjustments, 1 resent, 0 held'
+intake status | grep -q '7 files received: 3 billed, 1 in adjustments, 1 resent, 0 held, 2 dismissed'
