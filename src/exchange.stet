@@ -4,7 +4,7 @@ import ./calendar { Day }
 import ./events { Accepted, Waiver }
 import ./holes { Hole }
 import ./runs { Counters, Link, is_unbroken_run }
-import ./sequence { Sequence }
+import ./sequence { Sequence, share_time }
 import ./service { Service, Term }
 import ./times { Length, Period, Second }
 import ./usage { UsageFile }
@@ -86,6 +86,25 @@ pub fn Exchange.count_links(self, link: Link) -> Size {
   count
 }
 
+// Some version of the accepted file has the records with this hash.
+pub spec fn Exchange.has_version(self, accepted: UsageFile, digest: [u8; 32]) -> Bool {
+  accepted.digest == digest
+    or (@corrections.get(accepted.period) is some(versions)
+      and any version in versions { version.file.digest == digest })
+}
+
+// The accepted file has this period, or stated it before it was released for a part of it.
+pub spec fn Exchange.has_period(self, accepted: UsageFile, period: Period) -> Bool {
+  accepted.period == period
+    or (@stated.get(accepted.period) == period and share_time(accepted.period, period))
+}
+
+pub spec fn Exchange.has_original_of(self, file: UsageFile) -> Bool {
+  any accepted in @sequence.files {
+    @has_period(accepted, file.period) and @has_version(accepted, file.digest)
+  }
+}
+
 // A released file's copies and corrections are recognized by either of its periods.
 fn Exchange.is_known_by(self, accepted: UsageFile, period: Period) -> Bool {
   accepted.period == period or @stated.get(accepted.period) == period
@@ -93,6 +112,11 @@ fn Exchange.is_known_by(self, accepted: UsageFile, period: Period) -> Bool {
 
 // Returns the accepted file that has this period.
 pub fn Exchange.file_for(self, period: Period) -> UsageFile? {
+  claim (result is not none) == any accepted in @sequence.files { @has_period(accepted, period) }
+  claim if result is some(accepted) {
+    @sequence.files.has(accepted) and @has_period(accepted, period)
+  }
+
   @sequence.overlapping(period).first_where(accepted => @is_known_by(accepted, period))
 }
 
@@ -104,13 +128,36 @@ fn Exchange.has_records_of(self, accepted: UsageFile, file: UsageFile) -> Bool {
 }
 
 pub fn Exchange.is_resend(self, file: UsageFile) -> Bool {
+  claim result == @has_original_of(file)
+
   @sequence.overlapping(file.period).any(accepted => {
     @is_known_by(accepted, file.period) and @has_records_of(accepted, file)
   })
 }
 
+pub fn Exchange.add_version(edit self, original: UsageFile, version: Version) {
+  claim identical(self, Exchange { ..old self, corrections: @corrections })
+  claim @has_version(original, version.file.digest)
+  claim every file: UsageFile {
+    if (old self).has_original_of(file) { @has_original_of(file) }
+  }
+
+  @corrections.get_or_insert(original.period, []).push(version)
+  prove @corrections[original.period].last() == version
+  prove every accepted: UsageFile {
+    every digest: [u8; 32] {
+      if (old self).has_version(accepted, digest) { @has_version(accepted, digest) }
+    }
+  }
+}
+
 // Returns an accepted file that this one overlaps, and whose calls it would bill again.
 pub fn Exchange.repeated_by(self, file: UsageFile) -> UsageFile? {
+  claim (result is not none)
+    == (file.records > 0 and any accepted in @sequence.files {
+      share_time(accepted.period, file.period) and @has_version(accepted, file.digest)
+    })
+
   if file.records == 0 { return none }
   @sequence.overlapping(file.period).first_where(accepted => @has_records_of(accepted, file))
 }

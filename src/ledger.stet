@@ -64,6 +64,45 @@ pub type Ledger {
     }
   }
 
+  // Nor is any version of one, or either period of one that was released.
+  claim every method {
+    every found: Usage {
+      if (old self).has_handed_on(found) { @has_handed_on(found) }
+    }
+  }
+
+  // A held file gets one decision at most.
+  claim every serial, file in @undecided { file.serial == serial and serial <= @arrivals }
+  claim every decision in @decisions {
+    decision.serial <= @arrivals and not @undecided.has(decision.serial)
+  }
+
+  claim every later in 0..@decisions.size {
+    every earlier in 0..later { @decisions[earlier].serial != @decisions[later].serial }
+  }
+
+  // It's kept as it was held until it has that decision, which is then kept for good.
+  claim every method {
+    every serial, file in old @undecided {
+      @undecided.get(serial) == file or @decisions.last()?.serial == serial
+    }
+  }
+
+  claim every method {
+    @decisions.size >= old @decisions.size
+      and every at, decision in old @decisions { @decisions[at] == decision }
+  }
+
+  // No held file is left to hide real calls in a closed day, unless they've been handed on.
+  claim every method {
+    every _, file in old @undecided {
+      if file.contents is some(contents)
+          and old @open_from <= contents.usage.file.period.from < @open_from {
+        (old self).has_handed_on(contents.usage)
+      }
+    }
+  }
+
   // A closed day's totals never change.
   claim every method {
     @closings.size >= old @closings.size
@@ -180,6 +219,17 @@ pub fn Ledger.new(start: Opening) -> Ledger {
 
 pub spec fn Ledger.has_accepted(self, name: Str, file: UsageFile) -> Bool {
   @exchanges.get(name) is some(exchange) and exchange.sequence.files.has(file)
+}
+
+// A file with this exchange, this period and these records has been accepted, released or taken as
+// a correction.
+pub spec fn Ledger.has_handed_on(self, found: Usage) -> Bool {
+  @exchanges.get(found.exchange) is some(exchange) and exchange.has_original_of(found.file)
+}
+
+pub spec fn Ledger.is_listed(self, serial: Int) -> Bool {
+  @undecided.get(serial) is some(file)
+    and if file.contents is some(contents) { not @has_handed_on(contents.usage) }
 }
 
 // The exchange is enrolled, and none of its accepted files shares a second with this one.
@@ -347,6 +397,12 @@ fn Ledger.can_close(self, day: Day) -> Bool {
 }
 
 fn Ledger.is_kept_open(self, day: Day) -> Bool {
+  claim result == any serial, file in @undecided {
+    @is_listed(serial)
+      and file.contents is some(contents)
+      and day.from <= contents.usage.file.period.from < day.to
+  }
+
   @undecided.any((_, file) => file.starts_in(day) and @needs_decision(file))
 }
 
@@ -394,10 +450,7 @@ pub fn Ledger.earliest_start(self, name: Str) -> Second {
 // Decides what becomes of a whole, well-formed file.
 pub fn Ledger.judge(self, found: Usage, now: Second) -> Outcome {
   // A file is a resend if its period and records have been accepted before, under any number.
-  claim (result is :resent(_))
-    == (@exchanges.get(found.exchange) is some(exchange) and any file in exchange.sequence.files {
-      file.period == found.file.period and file.digest == found.file.digest
-    })
+  claim (result is :resent(_)) == @has_handed_on(found)
 
   // Whether a number has been used before plays no part in accepting a file. The hour and the day
   // are written out so that a slip in a constant can't change this claim too.
@@ -459,6 +512,11 @@ pub fn Ledger.judge(self, found: Usage, now: Second) -> Outcome {
 
 // Returns what to record of a whole, well-formed file.
 pub fn Ledger.outcome_of(self, contents: Contents, now: Second) -> Outcome {
+  claim match @judge(contents.usage, now) {
+    :held(_) => result is :listed(held) and held.contents == contents
+    else => result == @judge(contents.usage, now)
+  }
+
   outcome = @judge(contents.usage, now)
   if outcome is :held(reason) { :listed(Held { reason, contents }) } else { outcome }
 }
@@ -471,10 +529,14 @@ fn Ledger.needs_decision(self, file: Undecided) -> Bool {
 
 // Returns the held files that await a decision, by serial.
 pub fn Ledger.listed(self) -> List<Undecided> {
+  claim every serial, file in @undecided { result.has(file) == @is_listed(serial) }
+
   @undecided.values().filter(file => @needs_decision(file)).sorted_by(file => file.serial)
 }
 
 pub fn Ledger.listed_file(self, serial: Int) -> Undecided {
+  claim succeeds == @is_listed(serial)
+
   file = @undecided.get(serial) else fail Refusal.not_listed
   if not @needs_decision(file) { fail Refusal.not_listed }
   file
@@ -486,6 +548,8 @@ fn Ledger.listed_usage(self, serial: Int) -> Usage {
 
 // Returns the file as a release would place it.
 fn Ledger.placed(self, found: Usage) -> Usage {
+  claim if succeeds { is_placed_as(found, result) and not @repeats_records(found) }
+
   exchange = @exchanges.get(found.exchange) else return found
   if exchange.repeated_by(found.file) is some(earlier) {
     fail StillHeld { reason: "it overlaps file {earlier.number}, and has the same records" }
@@ -495,8 +559,32 @@ fn Ledger.placed(self, found: Usage) -> Usage {
   Usage { ..found, file: UsageFile { ..found.file, period } }
 }
 
+// It has records, and they're those of some version of a file that it overlaps.
+spec fn Ledger.repeats_records(self, found: Usage) -> Bool {
+  found.file.records > 0
+    and @exchanges.get(found.exchange) is some(exchange)
+    and any file in exchange.sequence.files {
+      share_time(file.period, found.file.period) and exchange.has_version(file, found.file.digest)
+    }
+}
+
+spec fn is_placed_as(found: Usage, placed: Usage) -> Bool {
+  (stated, stretch) = (found.file.period, placed.file.period)
+  placed == Usage { ..found, file: UsageFile { ..found.file, period: stretch } }
+    and stated.from <= stretch.from <= stated.from + 60
+    and stated.to - 60 <= stretch.to <= stated.to
+}
+
 // Judges a listed file again, by today's terms, and forgives it a step of its exchange's clock.
 pub fn Ledger.release(self, serial: Int, now: Second) -> Accepted {
+  // Only its period changes, by a minute at most at each end, and to time that's still unbilled.
+  claim if succeeds {
+    @undecided.get(serial)?.contents is some(contents)
+      and is_placed_as(contents.usage, result.usage)
+  }
+
+  claim if succeeds { @judge(result.usage, now) == :accepted(result) }
+
   match @judge(@placed(@listed_usage(serial)), now) {
     :accepted(accepted) => accepted
     :held(reason) => fail StillHeld { reason }
@@ -506,6 +594,16 @@ pub fn Ledger.release(self, serial: Int, now: Second) -> Accepted {
 
 // Takes a listed file as the new version of the accepted file that has its exchange and period.
 pub fn Ledger.correction(self, serial: Int) -> Correction {
+  claim succeeds
+    == (@is_listed(serial)
+      and @undecided[serial].contents?.usage is some(found)
+      and @exchanges.get(found.exchange) is some(exchange)
+      and any accepted in exchange.sequence.files {
+        exchange.has_period(accepted, found.file.period)
+      })
+
+  claim if succeeds { @is_in_day(result.original.file.period.from, result.day) }
+
   found = @listed_usage(serial)
   exchange = @exchanges.get(found.exchange) else fail Refusal.no_original
   original = exchange.file_for(found.file.period) else fail Refusal.no_original
@@ -523,6 +621,9 @@ pub fn Ledger.correction(self, serial: Int) -> Correction {
 pub fn Ledger.admit(edit self, event: Event) {
   // So all of `apply`'s claims hold here too, and a later run that replays the event agrees.
   claim if succeeds { identical(self, (old self).after(event)) } else { identical(self, old self) }
+  claim if succeeds and event is :decided(decision) and decision.ruling is not :dismissed {
+    (old self).is_fair(decision)
+  }
 
   match event {
     :renumbered(Renumbering { exchange: name, counter, since }) => {
@@ -551,6 +652,18 @@ pub fn Ledger.admit(edit self, event: Event) {
     runs.more_files_break_no_run(earlier.sequence, @exchanges[name].sequence)
   }
 
+  prove if before.closings_stand() and event is :limited(_) { @closings_stand() }
+  prove if before.closings_stand() and event is :waived(_) { @closings_stand() }
+  prove if before.closings_stand() and event is :arrived(_) { @closings_stand() }
+  prove if before.closings_stand() and event is :decided(_) { @closings_stand() }
+  prove if before.closings_stand() and event is :renumbered(_) { @closings_stand() }
+  prove if before.closings_stand() and event is :retired(_) { @closings_stand() }
+  proof if before.closings_stand() and event is :enrolled(_) | :redated(_) {
+    open_terms_keep_closings(before, event, self)
+  }
+
+  prove if before.closings_stand() and event is :closed(_) { @closings_stand() }
+
   proof if before.days_are_right() {
     if event is :closed(closing) {
       closing_keeps_books(before, closing, self)
@@ -570,7 +683,22 @@ fn Ledger.check_day(self, accepted: Accepted) {
   if accepted.day != @day_of(accepted.usage.file.period.from) { fail Refusal.out_of_turn }
 }
 
+// A release overlaps billed time only by a clock step, and never with that time's records. A
+// correction is of the accepted file that has its exchange and period.
+spec fn Ledger.is_fair(self, decision: Decision) -> Bool {
+  found = @undecided.get(decision.serial)?.contents?.usage else return false
+  match decision.ruling {
+    :dismissed => true
+    :released(accepted) => is_placed_as(found, accepted.usage) and not @repeats_records(found)
+    :corrected(correction) => correction.original.exchange == found.exchange
+      and @has_accepted(found.exchange, correction.original.file)
+      and @exchanges[found.exchange].has_period(correction.original.file, found.file.period)
+  }
+}
+
 fn Ledger.check_ruling(self, decision: Decision) {
+  claim if succeeds and decision.ruling is not :dismissed { @is_fair(decision) }
+
   match decision.ruling {
     :dismissed => {}
     :released(accepted) => {
@@ -700,6 +828,44 @@ pub fn Ledger.apply(edit self, event: Event) {
 
   claim if fails { identical(self, old self) }
 
+  // Only a closing moves the days on.
+  claim identical(@calendar, old @calendar)
+  claim if succeeds {
+    if event is :closed(closing) {
+      @closings == old @closings + [closing]
+        and (old @open_day).plus_days(1) == @open_day
+        and @open_from == closing.day.to
+        and identical(@exchanges, old @exchanges)
+        and every name, exchange in @exchanges {
+          adds_up(closing.totals, name, exchange.files_of(closing.day))
+        }
+    } else {
+      @closings == old @closings and @open_day == old @open_day and @open_from == old @open_from
+    }
+  }
+
+  claim if succeeds and event is :enrolled(enrollment) { @open_from <= enrollment.since }
+
+  // Only a decision gives a file another version or period, and so makes more files resends.
+  claim every name, exchange in @exchanges {
+    event is :decided(_)
+      or if (old @exchanges).get(name) is some(before) {
+        identical(exchange.stated, before.stated)
+          and identical(exchange.corrections, before.corrections)
+      } else {
+        exchange.stated.is_empty() and exchange.corrections.is_empty()
+      }
+  }
+
+  // Every file that's held is kept for a decision, and only one that's listed gets one.
+  claim if succeeds and event is :arrived(arrival) and arrival.outcome is :listed(held) {
+    @undecided.get(arrival.serial) is some(file) and file.contents == held.contents
+  }
+
+  claim if succeeds and event is :decided(decision) {
+    (old self).is_listed(decision.serial) and @decisions == old @decisions + [decision]
+  }
+
   // An exchange appears only by its own enrollment, on the terms given there and with no files.
   claim every name, exchange in @exchanges {
     (old @exchanges).has(name)
@@ -820,24 +986,46 @@ fn Ledger.accept(edit self, accepted: Accepted) {
 }
 
 fn Ledger.decide(edit self, decision: Decision) {
+  // What a decision hands on was no resend, and its copies then are.
+  claim if succeeds and (old self).is_fair(decision) and decision.ruling is not :dismissed {
+    (old @undecided).get(decision.serial)?.contents?.usage is some(found)
+      and not (old self).has_handed_on(found)
+      and @has_handed_on(found)
+  }
+
   if @listed_file(decision.serial).name != decision.name { fail Refusal.out_of_turn }
   match decision.ruling {
     :dismissed => {}
-    :released(accepted) => {
-      stated = @listed_usage(decision.serial).file.period
-      @accept(accepted)
-      @exchanges[accepted.usage.exchange].stated[accepted.usage.file.period] = stated
-    }
-    :corrected(Correction { original, .. }) => {
-      version = Version { serial: decision.serial, file: @listed_usage(decision.serial).file }
-      edit exchange = @exchanges.get(original.exchange) else fail Refusal.not_enrolled
-      exchange.corrections.get_or_insert(original.file.period, []).push(version)
-    }
+    :released(accepted) => @accept_release(accepted, @listed_usage(decision.serial))
+    :corrected(correction) => @add_version(correction.original, Version {
+      serial: decision.serial,
+      file: @listed_usage(decision.serial).file,
+    })
   }
 
   _ = @undecided.swap_remove(decision.serial)
   @held -= 1
   @decisions.push(decision)
+}
+
+fn Ledger.accept_release(edit self, accepted: Accepted, found: Usage) {
+  claim if succeeds and is_placed_as(found, accepted.usage) { @has_handed_on(found) }
+
+  Usage { exchange: name, file } = accepted.usage
+  spec before = self
+  @accept(accepted)
+  @exchanges[name].stated[file.period] = found.file.period
+  proof stated_keeps_originals(before.exchanges[name], @exchanges[name], file.period)
+  prove if is_placed_as(found, accepted.usage) {
+    @exchanges[name].sequence.files.has(file)
+      and @exchanges[name].has_period(file, found.file.period)
+      and @exchanges[name].has_version(file, found.file.digest)
+  }
+}
+
+fn Ledger.add_version(edit self, original: Usage, version: Version) {
+  edit exchange = @exchanges.get(original.exchange) else fail Refusal.not_enrolled
+  exchange.add_version(original.file, version)
 }
 
 fn Ledger.waive(edit self, waiver: Waiver) {

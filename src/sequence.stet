@@ -41,12 +41,19 @@ pub fn Sequence.overlap(self, period: Period) -> UsageFile? {
 
 // Returns all the files that cover any part of the period.
 pub fn Sequence.overlapping(self, period: Period) -> [UsageFile] {
+  claim every file in result { @files.has(file) and share_time(file.period, period) }
+  claim every file in @files {
+    if share_time(file.period, period) { result.has(file) }
+  }
+
   end = @files.partition_point(file => file.period.from < period.to)
   @files[@position(period.from)..end]
 }
 
 // Returns the part of the period that no file covers, if there is one and it's a single stretch.
 pub fn Sequence.uncovered(self, period: Period) -> Period? {
+  claim if result is some(stretch) { period.from <= stretch.from and stretch.to <= period.to }
+
   covering = @overlapping(period)
   var from = period.from, to = period.to
   for file in covering {

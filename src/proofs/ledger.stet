@@ -86,6 +86,71 @@ proof fn same_files(exchange: Exchange, day: Day) {
   claim is_permutation(exchange.files_of(day), exchange.billed_in(day.date))
 }
 
+// A term only begins, or has its start moved, within the open days.
+proof fn open_terms_keep_closings(before: Ledger, event: Event, after: Ledger) {
+  require event is :enrolled(_) | :redated(_)
+  require after.closings == before.closings and before.closings_stand()
+  require every name, exchange in after.exchanges {
+    if before.exchanges.get(name) is some(earlier) {
+      changes_only_by(event, name, earlier, exchange)
+        and starts_are_open(earlier, exchange, before.open_from)
+        and keeps_ranges(earlier, exchange)
+    } else {
+      every term in exchange.service.terms { before.open_from <= term.since }
+    }
+  }
+
+  claim after.closings_stand()
+
+  prove every closing in after.closings {
+    every name, exchange in after.exchanges { stands(closing, name, exchange) }
+  } by {
+    if before.exchanges.get(name) is some(earlier) {
+      open_term_keeps_run(event, name, earlier, exchange, closing.day, before.open_from)
+    }
+  }
+}
+
+spec fn starts_are_open(before: Exchange, after: Exchange, open_from: Second) -> Bool {
+  every at, term in after.service.terms {
+    if before.service.terms.get(at) is some(earlier) {
+      term.since == earlier.since or open_from <= min(term.since, earlier.since)
+    } else {
+      open_from <= term.since
+    }
+  }
+}
+
+spec fn keeps_ranges(before: Exchange, after: Exchange) -> Bool {
+  every second: Second {
+    before.service.latest().has_ended(second)
+      or after.counters.at(second) == before.counters.at(second)
+  }
+}
+
+proof fn open_term_keeps_run(
+  event: Event,
+  name: Str,
+  before: Exchange,
+  after: Exchange,
+  day: Day,
+  open_from: Second,
+) {
+  require event is :enrolled(_) | :redated(_)
+  require changes_only_by(event, name, before, after) and starts_are_open(before, after, open_from)
+  require keeps_ranges(before, after)
+  require day.to <= open_from
+
+  claim if before.runs_past_midnight(day) { after.runs_past_midnight(day) }
+
+  runs.more_files_break_no_run(before.sequence, after.sequence)
+  prove every term in before.service.terms {
+    every second: Second {
+      term.has_ended(second) or after.counters.at(second) == before.counters.at(second)
+    }
+  }
+}
+
 // What the ledger itself has decided is never refused.
 pub fn admits_own_judgment(take known: Ledger, found: Contents, now: Second, name: Str) {
   claim succeeds
@@ -109,4 +174,29 @@ pub fn admits_return(take known: Ledger, exchange: usage.ExchangeName, counter: 
   claim succeeds
 
   known.admit(:enrolled(Enrollment { exchange, counter, since: known.earliest_start(exchange) }))
+}
+
+// A listed file can always be dismissed, so none has to keep its day open for good.
+pub fn admits_dismissal(take known: Ledger, serial: Int, by: events.Statement) {
+  claim succeeds
+
+  name = (known.listed_file(serial).name) catch _ { return }
+  known.admit(:decided(Decision { serial, name, ruling: :dismissed, by, reason: by }))
+}
+
+// A release is noted under a period that no earlier file has, so it changes how none is recognized.
+proof fn stated_keeps_originals(before: Exchange, after: Exchange, placed: times.Period) {
+  require every file in before.sequence.files {
+    after.sequence.files.has(file) and not share_time(file.period, placed)
+  }
+
+  require every other: times.Period {
+    other == placed or after.stated.get(other) == before.stated.get(other)
+  }
+
+  require identical(after.corrections, before.corrections)
+
+  claim every file: UsageFile {
+    if before.has_original_of(file) { after.has_original_of(file) }
+  }
 }
