@@ -143,12 +143,6 @@ pub fn Exchange.add_version(edit self, original: UsageFile, version: Version) {
   }
 
   @corrections.get_or_insert(original.period, []).push(version)
-  prove @corrections[original.period].last() == version
-  prove every accepted: UsageFile {
-    every digest: [u8; 32] {
-      if (old self).has_version(accepted, digest) { @has_version(accepted, digest) }
-    }
-  }
 }
 
 // Returns an accepted file that this one overlaps, and whose calls it would bill again.

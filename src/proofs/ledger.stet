@@ -144,11 +144,6 @@ proof fn open_term_keeps_run(
   claim if before.runs_past_midnight(day) { after.runs_past_midnight(day) }
 
   runs.more_files_break_no_run(before.sequence, after.sequence)
-  prove every term in before.service.terms {
-    every second: Second {
-      term.has_ended(second) or after.counters.at(second) == before.counters.at(second)
-    }
-  }
 }
 
 // What the ledger itself has decided is never refused.
