@@ -652,17 +652,11 @@ pub fn Ledger.admit(edit self, event: Event) {
     runs.more_files_break_no_run(earlier.sequence, @exchanges[name].sequence)
   }
 
-  prove if before.closings_stand() and event is :limited(_) { @closings_stand() }
-  prove if before.closings_stand() and event is :waived(_) { @closings_stand() }
-  prove if before.closings_stand() and event is :arrived(_) { @closings_stand() }
-  prove if before.closings_stand() and event is :decided(_) { @closings_stand() }
-  prove if before.closings_stand() and event is :renumbered(_) { @closings_stand() }
-  prove if before.closings_stand() and event is :retired(_) { @closings_stand() }
   proof if before.closings_stand() and event is :enrolled(_) | :redated(_) {
     open_terms_keep_closings(before, event, self)
   }
 
-  prove if before.closings_stand() and event is :closed(_) { @closings_stand() }
+  prove if before.closings_stand() { @closings_stand() } by { cases event }
 
   proof if before.days_are_right() {
     if event is :closed(closing) {
