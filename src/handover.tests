@@ -380,8 +380,12 @@ test "whatever fails, a dismissed file ends up in dismissed/ alone" with scenari
   with_tool(() => {
     set_up(["A"])
     deliver("a", "junk")
+
+    // This comes last, so that held/ isn't synced just for being the latest arrival's folder.
+    deliver("b", usage_text("A", 1, 0, 5))
     _ = intake("once --settle 0s")
-    expect decided_despite_faults("dismiss 1").is_empty()
+    expect decided_despite_faults("dismiss 1")
+      == [("out/2026-03-01/A_20260301T000000Z_1.usage", usage_text("A", 1, 0, 5))]
     expect files_in("dismissed") == ["00000001-a"]
     expect read_file("top/dismissed/00000001-a") == "junk"
   })
