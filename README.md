@@ -2,8 +2,8 @@
 
 Accounts for every usage file that telephone exchanges deliver to a billing group. It places each
 settled file in its exchange's sequence, hands it on once, lists the holes to request again, and
-closes a billing day when every exchange has an unbroken run past midnight or a recorded waiver.
-It runs on Linux.
+closes a billing day when every exchange has an unbroken run past midnight or a recorded waiver, and
+no held file of that day's awaits a decision. It runs on Linux.
 
 ## Trying it
 
@@ -31,8 +31,9 @@ waive it the day closes, and if it turns up after all it goes into an adjustment
 
 In production, enroll every exchange, and then leave `intake billing watch` running under a
 supervisor that restarts it. It exits with 1 if the disk fails, and the next run carries on. All the
-other commands but `once` work beside it, including those that put an exchange's terms right.
-`intake --help` lists them. A refused command exits with 1, and a wrong command line with 2.
+other commands but `once` work beside it, including those that decide on a held file or put an
+exchange's terms right. `intake --help` lists them. A refused command exits with 1 and records
+nothing, and a wrong command line exits with 2.
 
 Stop the watcher before you upgrade, and don't go back. An earlier version can't read the entry for
 a held file, a decision, a `limit`, a `redate` or a second term, and would take a `renumber --since`
@@ -86,7 +87,8 @@ shows in `history`. The file has moved by the end of the watcher's next round, o
   resends.
 
 `release` and `correct` refuse a file that has no period, or has gone or changed since it was held.
-They hand on a checked copy, with the same permissions, so it needs room until the file has moved.
+Billing gets a checked copy with the same permissions, which waits in work/ for the watcher. So
+whoever decides has to be able to write there, and later changes in held/ make no difference.
 
 ## Putting an exchange's terms right
 
@@ -116,7 +118,7 @@ file out of held/. `release` it to have it judged again.
   unbroken, and the real files for that time are held. So keep each exchange's limit close to the
   length of its files.
 - **The same records under a new period are billed again.** A resend is only recognized if it states
-  the period that the original did.
+  the period that the original did, or that it was released for.
 
 ## Holes
 
@@ -138,15 +140,27 @@ lap or a restart can lie inside it.
 
 These are about the ledger's decisions, for any files and commands in any order.
 
-- No second of an exchange's time is accepted twice, and an accepted file is never forgotten.
-- A file is judged a resend exactly when its period and its records' hash match an accepted file's.
+- No second of an exchange's time is accepted twice, and an accepted file is never forgotten. Here
+  and below, a released file is accepted for its stretch. A correction changes no run and no totals.
+- A file is judged a resend exactly when it has either period of an accepted file, and the records'
+  hash of any version of it. It then always would be. Only a decision adds a version or a period.
+- A file that's held is listed until it gets a decision or would be judged a resend. Only a listed
+  file gets a decision, it gets one at most, and it can always be dismissed.
+- No day closes while a listed file starts in it.
+- A release that's recorded takes at most 60 seconds off each end of the file's period, and changes
+  nothing else that it states. If the file has records, they aren't those of any version of a file
+  that it overlaps. `release` only offers a stretch that would be accepted as a new file.
+- A listed file is offered as a correction exactly when it has an accepted file's exchange and
+  period, and then for the day in which that file starts.
+- What a release or a correction hands on was no resend, and its copies then are.
 - A file for a new period is accepted whatever numbers were used before, if its exchange is enrolled
   and in service, its number is in the range for its start, it ends at most an hour from now, it
   starts at most 24 hours before its term of service, and it's within the limit.
 - A file that's longer than its exchange's limit at the time is never judged to be accepted. The limit
   is 26 hours until that exchange's own `limit` changes it.
 - An exchange is never dropped. Its terms and its ranges change only by its own `enroll`, `retire`,
-  `redate` and `renumber`, it gains a file only by that file's arrival, and it loses no waiver.
+  `redate` and `renumber`, it gains a file only by that file's arrival or release, and it loses no
+  waiver.
 - Terms never overlap, only the latest can change, and its start only moves within the open days. A
   new range leaves the files that start before its time with the range that they had.
 - An exchange can't be retired before the end of a file that's already been accepted. No command puts
@@ -156,10 +170,11 @@ These are about the ledger's decisions, for any files and commands in any order.
 - The ledger closes a day only if every term of service has an unbroken run past midnight (or up to
   its retirement), or a waiver was recorded for that exchange and day. Once that's so and
   the first open day is over, it offers to close it and won't refuse that closing, provided that
-  some exchange is enrolled. The totals show the waiver for each broken run.
+  some exchange is enrolled and no listed file starts in it. The totals show the waiver for each broken run.
 - The check on a waiver refuses it unless its day is over.
 - A file that starts on or after the first billing day gets the day in which it starts. It's marked
-  late exactly when it starts before the first open day, and the adjustments are just the late files.
+  late exactly when it starts before the first open day. Apart from corrections, the adjustments are
+  just the late files.
 - A closed day's totals never change in the ledger.
 
 Two more are proved of a new ledger, and of every event that this version adds to it:
@@ -181,10 +196,12 @@ start after a file has been read, and stop before anything is written.
   first billing day, listing the holes, and that other fair commands aren't refused. The ledger is
   compared with a plain model on all its events, in six zones, with times one second either side of
   midnight.
+- That a fair release or correction isn't refused, that a release takes off just the time that's
+  covered, what a notice says, and the counts in `status` and `day`.
 - Saving the ledger, writing the totals, and moving each file to the right folder exactly once, with
-  one line in the ledger. That includes held/ and resent/. The tests simulate kills, power cuts and
-  disk failures at file operations, including for a delivery that its sender didn't sync, and also
-  kill the real program.
+  one line in the ledger. That includes held/ and resent/, carrying out each decision, and a notice
+  coming first. The tests simulate kills, power cuts and disk failures at file operations, including
+  for a delivery that its sender didn't sync, and also kill the real program.
 - Waiting for a file to settle, keeping a waived day open for the files that are already in the
   inbox, carrying on without inotify, and running commands beside the watcher.
 
@@ -193,6 +210,8 @@ start after a file has been read, and stop before anything is written.
 - After each file is read, it's checked for a writer and for a change in its size or time, and held
   if it has either. The tests change a file before each of the program's file operations. A change
   after that check isn't noticed, and nor is one that keeps the size and the time.
+- The copy that a release or a correction hands on is checked against the hashes of the header and
+  the records that were held.
 - Each line of the ledger is checked against its checksum and the lines before it.
 
 ## Size
@@ -200,4 +219,5 @@ start after a file has been read, and stop before anything is written.
 A day's backlog from 100 exchanges (9,700 files, 1 GB) took about 10 s on a small server. The ledger
 is never trimmed, and each command reads all of it as it starts. After a year at that rate it's 1 GB,
 and reading it takes about 7 s and 220 MB of memory. Leave room for a second copy of it, and of the
-largest usage file, which may be made after a crash.
+largest usage file, which may be made after a crash. A file that's released or corrected is there twice
+until it has moved, and the watcher and other commands wait while it's copied, for about 3 s a GB.
