@@ -144,8 +144,8 @@ These are about the ledger's decisions, for any files and commands in any order.
   and below, a released file is accepted for its stretch. A correction changes no run and no totals.
 - A file is judged a resend exactly when it has either period of an accepted file, and the records'
   hash of any version of it. It then always would be. Only a decision adds a version or a period.
-- A file that's held is listed until it gets a decision or would be judged a resend. Only a listed
-  file gets a decision, it gets one at most, and it can always be dismissed.
+- A file that this version holds is listed until it gets a decision or would be judged a resend. Only
+  a listed file gets a decision, it gets one at most, and it can always be dismissed.
 - No day closes while a listed file starts in it.
 - A release that's recorded takes at most 60 seconds off each end of the file's period, and changes
   nothing else that it states. If the file has records, they aren't those of any version of a file

@@ -530,6 +530,7 @@ fn Ledger.needs_decision(self, file: Undecided) -> Bool {
 // Returns the held files that await a decision, by serial.
 pub fn Ledger.listed(self) -> List<Undecided> {
   claim every serial, file in @undecided { result.has(file) == @is_listed(serial) }
+  claim every file in result { @undecided.get(file.serial) == file }
 
   @undecided.values().filter(file => @needs_decision(file)).sorted_by(file => file.serial)
 }
@@ -621,6 +622,7 @@ pub fn Ledger.correction(self, serial: Int) -> Correction {
 pub fn Ledger.admit(edit self, event: Event) {
   // So all of `apply`'s claims hold here too, and a later run that replays the event agrees.
   claim if succeeds { identical(self, (old self).after(event)) } else { identical(self, old self) }
+  claim if succeeds and event is :arrived(arrival) { arrival.outcome is not :held(_) }
   claim if succeeds and event is :decided(decision) and decision.ruling is not :dismissed {
     (old self).is_fair(decision)
   }
