@@ -1,24 +1,30 @@
 # Notes
 
 ## Open questions
-- **What if a file is changed or taken away after `release` or `correct`, before the watcher has moved it?** We say the decision stands. So the command makes a checked copy, which is what billing gets, and the watcher removes whatever then has that name in held/. That's an exception to "moved and not copied", below.
-- **Can a wrong correction be undone?** We say not by sending the earlier version again, since copies of every version are resends. It takes a version whose records differ from all the others, if only in their order.
+- **Does the slack forgive a stretch across which a number is skipped, or the counter restarts?** We say not, since a lost file may lie there (rule 3), and downtime is settled as a gap. The later file has to have the next number, or wrap from the last to the first. Any other hole is listed as it would be with no slack.
+- **Does a lower slack apply to days that have closed?** We say not, since their runs have to stay unbroken (rule 3). A closed day keeps the slack that it closed with, so lowering it is never refused.
+- **What if a file turns up inside a stretch that was forgiven?** We say it's accepted like any other (rule 2). An open day then judges its number against both neighbors. A closed day's run stays as it was (rule 3), so no hole is listed for that day.
 
 ## Rules that must always hold
 1. A resent file is never handed on twice, whatever it's called and whatever happens to its exchange's terms. No file at all is handed on twice, and only a recorded release or correction may overlap time that's been billed.
 2. A file for a new period is accepted, even if its number has been used before. But no file is accepted that's longer than its exchange's limit at the time. A released file is measured by the stretch that it's placed in, and a correction accepts no new time.
-3. No day closes over an unexplained gap: in each of its terms of service, every exchange has an unbroken run past midnight or up to its retirement, or else it has a waiver on record. That stays true after the day has closed.
+3. No day closes over an unexplained gap: in each of its terms of service, every exchange has an unbroken run past midnight or up to its retirement, or else it has a waiver on record. The only time that an unbroken run may lack is what its exchange's slack forgives. That stays true after the day has closed.
 4. Once a day is closed its totals never change, and no command or decision changes it. A file that arrives for it goes into a separate adjustment.
 5. No file is lost. Each one that's taken from the inbox ends up in exactly one place, with a line in the ledger, even if the program is killed or the power fails.
 6. A file that's still being written, or that's cut short, is never handed on.
 7. A held file gets one decision at most, and ends up in exactly one place, even after a kill or a power cut.
 8. No day closes while a listed file starts in it.
+9. Nothing is forgiven an exchange whose slack has never been set.
+10. The slack changes no file's name, day or bytes.
 
 ## Other rules
 - Days close in order, so a hole holds up the days after it too. No day closes before its midnight by this machine's clock, or before any exchange is enrolled.
 - A file is handed on at once, even if there's a hole before it.
 - A waiver covers all of one exchange's holes on one day, and can't be withdrawn. It's refused unless that day is over, is still open, and has a broken run. The watcher acts on it within about five seconds.
 - A day that needs a waiver first waits for the files that are in the inbox when it becomes ready, and says so. It follows one that's renamed, unless to a temporary name. Later files don't hold it up. `once` gives those files one more settle time, and then leaves the day open.
+- An exchange's slack is from 0 to 60 whole seconds, and carries over to a later term. It forgives the time between two neighboring files of one term, if that's no longer than the slack. Each stretch is measured alone and whole, even across midnight. A change applies at once to every open day.
+- If the slack is lowered after only the earlier day of a stretch across midnight has closed, the whole stretch is listed as a hole, and breaks the later day.
+- `status` counts a wrap across missing time if today's slack would forgive it, even in a closed day.
 - A hole leaves the list once every day that it breaks is waived. A number that's skipped exactly at midnight breaks the earlier day.
 - A lower number after missing time is listed as a gap across the wrap if the files in between would fit at twice their neighbors' pace, and otherwise as a restart.
 - A term may end as it starts, and then owes nothing. A file that reaches across that moment is still accepted, but `redate` won't empty a term if that's all the service that an accepted file has.
@@ -59,3 +65,5 @@
 - A waived day waits for a file in the inbox until it settles or is removed. It doesn't wait for one with a temporary name, such as x.part.
 - One file that the disk can't read stops all the others. Each run exits and names it, until it can be read or someone moves it out of work/.
 - Files are moved and not copied, so a sender can still change one that's been handed on, through a hard link or a writer that we can't see.
+- The exception is `release` and `correct`, whose decision stands even if the file is changed or taken away before the watcher has moved it. The command makes a checked copy, which is what billing gets, and the watcher removes whatever then has that name in held/.
+- A wrong correction can't be undone by sending the earlier version again, since copies of every version are resends. It takes a version whose records differ from all the others, if only in their order.
