@@ -90,6 +90,12 @@ shows in `history`. The file has moved by the end of the watcher's next round, o
 Billing gets a checked copy with the same permissions, which waits in work/ for the watcher. So
 whoever decides has to be able to write there, and later changes in held/ make no difference.
 
+A wrong correction is put right by another. Deliver the right records under the same exchange and
+period, and `correct` that file once it's held. Its notice tells billing that it replaces the wrong
+version. Its records have to differ from those of every earlier version, or it's set aside as a
+resend, so to go back to one, put its records in another order. Changing the header isn't enough. If
+there's no other order, as with one record or none, you have to settle it with billing yourself.
+
 ## Putting an exchange's terms right
 
 Each of these prints one line, and shows in `history`. None of them changes a closed day, or takes a

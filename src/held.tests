@@ -396,6 +396,20 @@ test "an empty file is corrected by the real one, and that by another" with scen
   })
 }
 
+test "a wrong correction is put right by the earlier records in another order" with scenarios {
+  with_a(() => {
+    header = "USAGE exchange=A number=1 from={march("01T00:00")} to={march("01T12:00")} records=2"
+    _ = send("{header}\nfirst\nsecond\n")
+    _ = send(file(1, "01T00:00", "01T12:00", calls: "wrong"))
+    _ = decide("correct 2")
+    expect send("{header} note=again\nfirst\nsecond\n") == "is a resend"
+    expect send("{header}\nsecond\nfirst\n") == "held"
+    _ = decide("correct 4")
+    expect adjustment("2026-03-01/A_20260301T000000Z_1_c4.json")
+      == notice("A_20260301T000000Z_1_c2.usage", 1, 2)
+  })
+}
+
 test "a released file is corrected by either period, whatever the number or limit" with scenarios {
   with_a(() => {
     _ = send(file(1, "01T00:00", "02T00:00"))
