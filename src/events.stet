@@ -4,6 +4,7 @@ import json { Json }
 import time { Date }
 import ./calendar { Day }
 import ./runs { Counter }
+import ./slack { SlackSeconds }
 import ./times { Length, Second }
 import ./usage { Contents, ExchangeName, Usage }
 
@@ -16,6 +17,7 @@ pub type Event =
   | retired(Retirement)
   | redated(Redating)
   | limited(Limit)
+  | slack_set(SlackSetting)
   | arrived(Arrival)
   | decided(Decision)
   | waived(Waiver)
@@ -39,6 +41,9 @@ pub data Redating { exchange: ExchangeName, since: Second }
 
 // From now on, a file of the exchange's is held if its period is longer than this.
 pub data Limit { exchange: ExchangeName, seconds: Length }
+
+// The exchange has this slack on every day that's still open, or is yet to come.
+pub data SlackSetting { exchange: ExchangeName, seconds: SlackSeconds }
 
 // Every file that's taken from the inbox gets the next serial, starting at 1.
 pub data Arrival { serial: Int, name: Text, outcome: Outcome }

@@ -6,6 +6,7 @@ import ./holes { Hole }
 import ./runs { Counters, Link, is_unbroken_run }
 import ./sequence { Sequence, share_time }
 import ./service { Service, Term }
+import ./slack { Slack }
 import ./times { Length, Period, Second }
 import ./usage { UsageFile }
 
@@ -19,6 +20,7 @@ pub data Exchange {
   counters: Counters,
   service: Service,
   limit: Length = 26 * 3600,  // The longest period that a new file may state.
+  slack: Slack,
   sequence: Sequence,
   // For each file that was released, its period in the sequence and the one that it states.
   stated: Map<Period, Period> = Map(),

@@ -7,12 +7,13 @@ import time { Date }
 import ./calendar { Calendar, Day }
 import ./events {
   Accepted, Arrival, Closing, Correction, Decision, Enrollment, Event, Held, Limit, Opening,
-  Outcome, Redating, Renumbering, Retirement, Total, Waiver,
+  Outcome, Redating, Renumbering, Retirement, SlackSetting, Total, Waiver,
 }
 import ./exchange { Exchange, Version }
 import ./runs { Counters, is_covered }
 import ./sequence { Sequence, share_time }
 import ./service { Service, Term }
+import ./slack { Slack }
 import ./times { Second }
 import ./usage { Contents, Usage, UsageFile }
 
@@ -643,7 +644,7 @@ pub fn Ledger.admit(edit self, event: Event) {
     }
     :decided(decision) => @check_ruling(decision)
     :closed(closing) => if closing.day != @day(@open_day) { fail Refusal.out_of_turn }
-    :enrolled(_) | :redated(_) | :limited(_) | :waived(_) => {}
+    :enrolled(_) | :redated(_) | :limited(_) | :slack_set(_) | :waived(_) => {}
   }
 
   spec before = self
@@ -853,6 +854,20 @@ pub fn Ledger.apply(edit self, event: Event) {
       }
   }
 
+  // An exchange has no slack until its own is set, and that changes it for just the open days.
+  claim if succeeds {
+    every name, exchange in @exchanges {
+      every date: Date {
+        exchange.slack.on(date)
+          == if event is :slack_set(own) and own.exchange == name and @open_day <= date {
+            own.seconds
+          } else {
+            (old @exchanges).get(name)?.slack.on(date) else 0
+          }
+      }
+    }
+  }
+
   // Every file that's held is kept for a decision, and only one that's listed gets one.
   claim if succeeds and event is :arrived(arrival) and arrival.outcome is :listed(held) {
     @undecided.get(arrival.serial) is some(file) and file.contents == held.contents
@@ -888,6 +903,7 @@ pub fn Ledger.apply(edit self, event: Event) {
     :retired(retirement) => @retire(retirement)
     :redated(redating) => @redate(redating)
     :limited(limit) => @set_limit(limit)
+    :slack_set(setting) => @set_slack(setting)
     :arrived(arrival) => @note_arrival(arrival)
     :decided(decision) => @decide(decision)
     :waived(waiver) => @waive(waiver)
@@ -907,6 +923,7 @@ fn Ledger.enroll(edit self, enrollment: Enrollment) {
     @exchanges[name] = Exchange {
       counters: Counters.new(counter),
       service: Service.new(since),
+      slack: Slack.new(),
       sequence: Sequence.new(),
     }
   }
@@ -952,6 +969,11 @@ fn Ledger.redate(edit self, redating: Redating) {
 fn Ledger.set_limit(edit self, limit: Limit) {
   edit exchange = @exchanges.get(limit.exchange) else fail Refusal.not_enrolled
   exchange.limit = limit.seconds
+}
+
+fn Ledger.set_slack(edit self, setting: SlackSetting) {
+  edit exchange = @exchanges.get(setting.exchange) else fail Refusal.not_enrolled
+  exchange.slack = exchange.slack.changed_to(setting.seconds, @open_day)
 }
 
 fn Ledger.note_arrival(edit self, arrival: Arrival) {

@@ -112,6 +112,7 @@ test "no event counts for an exchange that isn't enrolled" {
     Event.renumbered(Renumbering { exchange, counter: Counter { first: 0, last: 9 } }),
     Event.redated(Redating { exchange, since: at(1) }),
     Event.limited(Limit { exchange, seconds: 1 }),
+    Event.slack_set(SlackSetting { exchange, seconds: 1 }),
     Event.waived(Waiver { exchange, day, by: "Ann", reason: "lost" }),
     Event.arrived(Arrival { serial: 1, name: "file", outcome }),
   )

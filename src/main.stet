@@ -6,7 +6,8 @@ import io
 import system
 import time { Date }
 import ./events {
-  Decision, Enrollment, Event, Limit, Redating, Renumbering, Retirement, Ruling, Statement, Waiver,
+  Decision, Enrollment, Event, Limit, Redating, Renumbering, Retirement, Ruling, SlackSetting,
+  Statement, Waiver,
 }
 import ./folders { Folders }
 import ./handover
@@ -14,6 +15,7 @@ import ./journal { Journal }
 import ./ledger { Ledger, Refusal, StillHeld }
 import ./reports
 import ./runs { Counter }
+import ./slack { max_slack }
 import ./times { Second }
 import ./usage { ExchangeName, FileNumber }
 import ./watcher
@@ -29,6 +31,7 @@ type Command =
   | retire(exchange: ExchangeName, time: Moment)  // expect no files from that time on
   | redate(exchange: ExchangeName, time: Moment)  // move the start of its latest term of service
   | limit(exchange: ExchangeName, duration: LongestPeriod)  // hold its files that are longer
+  | slack(exchange: ExchangeName, duration: SlackTime)  // forgive this much time between its files
   | watch(Settling)  // take files as they settle, and close days, until stopped
   | once(Settling)  // do that for what's in the inbox now, and exit
   | status  // print how far each exchange has got
@@ -76,6 +79,10 @@ type SettleTime = Duration where it >= 0s
 
 type LongestPeriod = Duration
   where it > 0s and it.round_down(1s) == it, "must be a whole number of seconds, above zero"
+
+type SlackTime = Duration
+  where 0s <= it and it.seconds() <= max_slack and it.round_down(1s) == it,
+    "must be a whole number of seconds, from 0s to 60s"
 
 Options is cli.Cli { folder as "FOLDER", command as "COMMAND" }
 Init is cli.Cli { first_day as "--first-day DATE", zone as "--zone NAME" }
@@ -162,6 +169,8 @@ fn run(layout: Folders, command: Command) {
       record(layout, (_, _) => :redated(Redating { exchange, since: second_of(moment) }))
     :limit(exchange, duration) =>
       record(layout, (_, _) => :limited(Limit { exchange, seconds: duration.seconds() }))
+    :slack(exchange, duration) =>
+      record(layout, (_, _) => :slack_set(SlackSetting { exchange, seconds: duration.seconds() }))
     :watch(options) => watcher.run(layout, options.settle, :keep_watching)
     :once(options) => watcher.run(layout, options.settle, :once)
     :waive(exchange, day, Waive { by, reason }) =>

@@ -359,6 +359,7 @@ table Concurrent | arguments: Str {
   enroll_b       | "top enroll B --last 9"
   enroll_c       | "top enroll C --last 9"
   waive          | "top waive A 2026-03-01 --by Ann --reason flood"
+  slack          | "top slack A 5s"
   history        | "top history"
 }
 

@@ -25,6 +25,7 @@ pub fn describe(event: Event) -> Text {
     :redated(redating) =>
       "{redating.exchange}'s latest term starts at {times.format(redating.since)}"
     :limited(limit) => "{limit.exchange}'s longest period is {times.format_length(limit.seconds)}"
+    :slack_set(setting) => "{setting.exchange}'s slack is {setting.seconds}s"
     :arrived(arrival) => "#{arrival.serial} {arrival.name}: {describe_outcome(arrival)}"
     :decided(decision) =>
       "#{decision.serial} {describe_ruling(decision)}, by {decision.by}: {decision.reason}"
