@@ -40,8 +40,18 @@ pub spec fn Exchange.runs_past_midnight(self, day: Day) -> Bool {
   every term in @service.terms {
     end = if term.until is some(retired) and retired <= day.to { retired } else { day.to + 1 }
     term.since >= day.to
-      or is_unbroken_run(@sequence.files, @counters, max(day.from, term.since), end)
+      or is_unbroken_run(
+        @run_of(term),
+        @counters,
+        @slack.on(day.date),
+        max(day.from, term.since),
+        end,
+      )
   }
+}
+
+pub spec fn Exchange.run_of(self, term: Term) -> [UsageFile] {
+  @sequence.files.filter(file => term.meets(file.period))
 }
 
 pub fn Exchange.is_unbroken(self, day: Day) -> Bool {
@@ -49,7 +59,13 @@ pub fn Exchange.is_unbroken(self, day: Day) -> Bool {
 
   @service.terms.all(term => {
     span = term.owed(day) else return true
-    runs.is_unbroken(@sequence, @counters, span)
+    runs.is_unbroken(
+      @sequence,
+      @counters,
+      @slack.on(day.date),
+      span,
+      file => term.meets(file.period),
+    )
   })
 }
 
@@ -65,7 +81,7 @@ fn Exchange.holes_in(self, term: Term, days: [Day], now: Second) -> List<Hole> {
   for day in days {
     if @waivers.has(day.date) { continue }
     span = term.owed(day) else continue
-    for hole in holes.find(files, @counters, span) {
+    for hole in holes.find(files, @counters, @slack.on(day.date), span) {
       if hole.kind is :awaited and now < day.to { continue }
       if found.last() is some(last) and last.is_same_as(hole) { continue }
       found.push(hole)
@@ -75,13 +91,15 @@ fn Exchange.holes_in(self, term: Term, days: [Day], now: Second) -> List<Hole> {
   found
 }
 
-// A term's first file has no link to the term before it.
-pub fn Exchange.count_links(self, link: Link) -> Size {
+// A term's first file has no link to the term before it. Every link is judged by that day's slack.
+pub fn Exchange.count_links(self, link: Link, date: Date) -> Size {
+  seconds = @slack.on(date)
   var count: Size = 0
   for term in @service.terms {
     files = term.files_among(@sequence.files)
     for at in 1..files.size {
-      if @counters.at(files[at].period.from).link(files[at - 1], files[at]) == link { count += 1 }
+      counter = @counters.at(files[at].period.from)
+      if counter.link(files[at - 1], files[at], seconds) == link { count += 1 }
     }
   }
 

@@ -1,5 +1,6 @@
 // Says where a run is broken, and what to ask the exchange for.
 import ./runs { Counter, Counters }
+import ./slack { SlackSeconds }
 import ./times { Period, Second }
 import ./usage { FileNumber, UsageFile }
 
@@ -38,7 +39,12 @@ pub fn Hole.missing_text(self) -> Text {
 }
 
 // Returns the holes that break the span, in order. The files have to be in order too.
-pub fn find(files: [UsageFile], counters: Counters, span: Period) -> List<Hole> {
+pub fn find(
+  files: [UsageFile],
+  counters: Counters,
+  slack: SlackSeconds,
+  span: Period,
+) -> List<Hole> {
   (some(first), some(last)) = (files.first(), files.last())
     else return [Hole { kind: :awaited, from: span.from, to: span.to }]
 
@@ -51,7 +57,7 @@ pub fn find(files: [UsageFile], counters: Counters, span: Period) -> List<Hole> 
   for at in max(start, 1)..files.size {
     if files[at - 1].period.to >= span.to { break }
     counter = counters.at(files[at].period.from)
-    if between(counter, files[at - 1], files[at]) is some(hole) and hole.breaks(span) {
+    if between(counter, files[at - 1], files[at], slack) is some(hole) and hole.breaks(span) {
       found.push(hole)
     }
   }
@@ -63,8 +69,8 @@ pub fn find(files: [UsageFile], counters: Counters, span: Period) -> List<Hole> 
   found
 }
 
-fn between(counter: Counter, before: UsageFile, after: UsageFile) -> Hole? {
-  link = counter.link(before, after)
+fn between(counter: Counter, before: UsageFile, after: UsageFile, slack: SlackSeconds) -> Hole? {
+  link = counter.link(before, after, slack)
   if link.is_unbroken { return none }
 
   (previous, next) = (before.number, after.number)

@@ -4,7 +4,7 @@
 import time { Date }
 import ./events {
   Accepted, Arrival, Decision, Enrollment, Event, Limit, Redating, Renumbering, Retirement, Ruling,
-  Waiver,
+  SlackSetting, Waiver,
 }
 import ./ledger { Ledger }
 import ./runs { Counter }
@@ -64,6 +64,9 @@ type Step =
   // The next file reaches this many slots further at its start and its end, and is released.
   | send_stepped(Name, Length, before: Small, after: Small, records: Small)
   | send_ahead(Name, Length)  // It's the file after next, which leaves a hole.
+  // A file ends at the next midnight or a second before, and another starts then or a second after.
+  // That one has the next number, unless it's given one.
+  | send_around_midnight(Name, ends_early: Bool, starts_late: Bool, Number?)
   | send_version(which: u8, Number, records: Small, corrects: Bool)  // Its period is known.
   | dismiss(which: u8)
   | release(which: u8)
@@ -75,12 +78,15 @@ type Step =
   | redate(Name, since: Nearby)
   | renumber(Name, Numbering, since: Nearby?)
   | limit(Name, Longest)
+  | slack(Name, seconds: Small)
   | wait(Length)
 
 data Sent { name: Name, number: Number, from: Int, to: Int, records: Small }
 data Term { since: Int, until: Int? = none }
 data Terms { ranges: List<(Numbering, Int?)>, earlier: List<Term> = [], latest: Term }
 data Row { name: Text, files: Int, records: Int, is_unbroken: Bool, is_waived: Bool }
+
+fn Term.meets(self, sent: Sent) -> Bool { @since < sent.to and sent.from < (@until else sent.to) }
 
 fn Terms.all(self) -> List<Term> { @earlier + [@latest] }
 
@@ -104,6 +110,7 @@ data Model {
   now: Int,
   terms: Map<Name, Terms> = Map(),
   limits: Map<Name, Int> = Map(),
+  slacks: Map<Name, Int> = Map(),
   accepted: List<Sent> = [],
   // Each accepted file, with every period that it's known by.
   periods: List<(Sent, Int, Int)> = [],
@@ -112,6 +119,7 @@ data Model {
   listed: List<(Int, Sent)> = [],  // Each has its serial.
   waivers: List<(Name, Int)> = [],
   closed: List<List<Row>> = [],
+  closed_slacks: List<Map<Name, Int>> = [],
 }
 
 fn Model.open_from(self) -> Int { 4 * @closed.size }
@@ -127,12 +135,30 @@ fn Model.term_at(self, name: Name, slot: Int) -> Term? {
 
 fn Model.serves(self, name: Name, slot: Int) -> Bool { @term_at(name, slot) is not none }
 
+fn Model.slack_on(self, name: Name, day: Int) -> Int {
+  (@closed_slacks.get(day) else @slacks).get(name) else 0
+}
+
+// The slot, which is in service, has no file and isn't forgiven for that day.
+fn Model.is_missing(self, name: Name, slot: Int, day: Int) -> Bool {
+  if @file_at(name, slot) is not none { return false }
+  term = @term_at(name, slot) else panic("the slot is in service")
+  files = @accepted.filter(sent => sent.name == name and term.meets(sent))
+  before = files.filter(sent => sent.to <= slot).max_by(sent => sent.to) else return true
+  after = files.filter(sent => slot < sent.from).min_by(sent => sent.from) else return true
+  range = @terms[name].range_at(after.from)
+  expected = if before.number == range.last { range.first } else { before.number + 1 }
+  after.number != expected
+    or @place.second(after.from) - @place.second(before.to) > @slack_on(name, day)
+}
+
 fn Model.is_unbroken(self, name: Name, day: Int) -> Bool {
   for slot in (4 * day)..(4 * day + 4) {
     if not @serves(name, slot) { continue }
-    this = @file_at(name, slot) else return false
+    if @is_missing(name, slot, day) { return false }
     if @term_at(name, slot + 1) != @term_at(name, slot) { continue }
-    next = @file_at(name, slot + 1) else return false
+    if @is_missing(name, slot + 1, day) { return false }
+    (some(this), some(next)) = (@file_at(name, slot), @file_at(name, slot + 1)) else continue
     first = @terms[name].range_at(next.from).first
     if next != this and next.number != this.number + 1 and next.number != first { return false }
   }
@@ -145,8 +171,7 @@ fn Model.blocks(self, name: Name, day: Int) -> Bool {
 }
 
 fn Model.takes(self, term: Term, sent: Sent) -> Bool {
-  if sent.to <= term.since or (term.until is some(end) and end <= sent.from) { return false }
-  @place.second(term.since) - @place.second(sent.from) <= 24 * 3600
+  term.meets(sent) and @place.second(term.since) - @place.second(sent.from) <= 24 * 3600
 }
 
 fn Model.original_of(self, sent: Sent) -> Sent? {
@@ -317,6 +342,12 @@ fn Model.limit(edit self, name: Name, seconds: Int) -> Bool {
   true
 }
 
+fn Model.set_slack(edit self, name: Name, seconds: Int) -> Bool {
+  if not @terms.has(name) { return false }
+  @slacks[name] = seconds
+  true
+}
+
 // Takes the change back if a closed day would have a gap that its totals don't explain.
 fn Model.change_terms(edit self, name: Name, terms: Terms) -> Bool {
   before = replace(edit @terms[name], terms)
@@ -352,6 +383,7 @@ fn Model.close_days(edit self) {
     }
 
     @closed.push(rows)
+    @closed_slacks.push(@slacks)
   }
 }
 
@@ -359,7 +391,8 @@ fn Model.next_file(self, name: Name, length: Length) -> Sent? {
   terms = try @terms.get(name)
   var from = @open_from()
   while @file_at(name, from) is not none
-      or (from < terms.latest.since and not @serves(name, from)) {
+      or (from < terms.latest.since and not @serves(name, from))
+      or (@serves(name, from) and not @is_missing(name, from, from / 4)) {
     from += 1
   }
 
@@ -444,6 +477,14 @@ fn Pair.take_step(edit self, step: Step) {
     :send_ahead(name, length) => if @model.next_file(name, length) is some(next) {
       @send(Sent { ..next, number: next.number % 3 + 1, from: next.to, to: next.to + length })
     }
+    :send_around_midnight(name, ends_early, starts_late, number) => {
+      first = @model.next_file(name, 1) else return
+      midnight = (first.from + 2).round_up(4)
+      @send(Sent { ..first, to: if ends_early { midnight - 1 } else { midnight } })
+      next = @model.next_file(name, 1) else return
+      from = if starts_late { midnight + 1 } else { midnight }
+      @send(Sent { ..next, number: number else next.number, from, to: midnight + 2 })
+    }
     :send_version(which, number, records, corrects) => {
       (file, from, to) = @model.periods.get(Int(which) % (@model.periods.size + 1)) else return
       @send(Sent { name: file.name, number, from, to, records })
@@ -497,6 +538,10 @@ fn Pair.take_step(edit self, step: Step) {
       limit = Limit { exchange: name.name, seconds: longest.seconds }
       expect @admits(:limited(limit)) == @model.limit(name, longest.seconds)
     }
+    :slack(name, seconds) => {
+      setting = SlackSetting { exchange: name.name, seconds }
+      expect @admits(:slack_set(setting)) == @model.set_slack(name, seconds)
+    }
     :wait(length) => @model.now += length
   }
 }
@@ -538,12 +583,14 @@ test "the ledger agrees with the model" (
   starts_with_b: Bool,
   dismisses_all: Bool,
   first_limit: Longest?,
+  first_slack: Small?,
   steps: List<Step>,
 ) {
   real = Ledger.new(ledger.opening(place.zone, place.date(0)))
   var pair = Pair { real, model: Model { place, now: if has_backlog { 80 } else { 3 } } }
   pair.take_step(:enroll(:a, :usual, 0))
   if first_limit is some(longest) { pair.take_step(:limit(:a, longest)) }
+  if first_slack is some(seconds) { pair.take_step(:slack(:a, seconds)) }
   if starts_with_b { pair.take_step(:enroll(:b, :usual, 0)) }
   for step in steps.first_items(100) {
     pair.take_step(step)

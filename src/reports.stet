@@ -241,8 +241,8 @@ pub fn status(known: Ledger, now: Second) -> Text {
 
     counts = [
       files.size,
-      exchange.count_links(:wrap),
-      exchange.count_links(:reset),
+      exchange.count_links(:wrap, known.open_day),
+      exchange.count_links(:reset, known.open_day),
       exchange.holes_to_request(days, now).size,
     ]
     rows.push([name] + counts.map(count => "{count}") + latest)

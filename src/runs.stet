@@ -1,5 +1,6 @@
 // How each file connects to the one before it, and whether a run of them is unbroken.
 import ./sequence { Sequence }
+import ./slack { SlackSeconds }
 import ./times { Period, Second }
 import ./usage { FileNumber, UsageFile }
 
@@ -42,57 +43,96 @@ pub table Link | is_unbroken: Bool {
   wrap         | true
   reset        | true   // The counter started again, and no time is missing.
   skip         | false  // No time is missing, but the number is wrong.
-  gap          | false  // Some time is missing, whatever the numbers say.
+  gap          | false  // Some time is missing, and isn't forgiven.
 }
 
 // Says how a file connects to the one that's before it in the sequence. The counter is the later
 // file's.
-pub fn Counter.link(self, before: UsageFile, after: UsageFile) -> Link {
-  if before.period.to != after.period.from { return :gap }
+pub fn Counter.link(self, before: UsageFile, after: UsageFile, slack: SlackSeconds) -> Link {
+  seconds_missing = after.period.from - before.period.to
+  if seconds_missing > slack { return :gap }
   if after.number == before.number + 1 { return :next }
-  if after.number != @first { return :skip }
-  if before.number == @last { :wrap } else { :reset }
+  if before.number == @last and after.number == @first { return :wrap }
+
+  // However short the time is, these numbers can't show that no file was lost in it.
+  if seconds_missing > 0 { return :gap }
+  if after.number == @first { :reset } else { :skip }
 }
 
-// Every second of the span is in some file. Wherever one file gives way to another inside it, the
-// number goes up by one, or is the first of the later file's counter.
-pub spec fn is_unbroken_run(files: [UsageFile], counters: Counters, from: Int, to: Int) -> Bool {
-  (every second in from..to { is_covered(files, second) }) and every before in files {
-    every after in files {
-      if before.period.to == after.period.from and from < after.period.from < to {
-        after.number == before.number + 1 or after.number == counters.at(after.period.from).first
+// Every second of the span is in some file, or is forgiven. Wherever one file gives way to another
+// inside it, the number goes up by one, or is the first of the later file's counter.
+pub spec fn is_unbroken_run(
+  files: [UsageFile],
+  counters: Counters,
+  slack: Int,
+  from: Int,
+  to: Int,
+) -> Bool {
+  (every second in from..to {
+    is_covered(files, second) or is_forgiven(files, counters, slack, second)
+  })
+    and every before in files {
+      every after in files {
+        if before.period.to == after.period.from and from < after.period.from < to {
+          after.number == before.number + 1 or after.number == counters.at(after.period.from).first
+        }
       }
     }
-  }
 }
 
 pub spec fn is_covered(files: [UsageFile], second: Int) -> Bool {
   any file in files { file.period.from <= second < file.period.to }
 }
 
-pub fn is_unbroken(sequence: Sequence, counters: Counters, span: Period) -> Bool {
-  claim result == is_unbroken_run(sequence.files, counters, span.from, span.to)
+// The second is between two neighbors, which are within the slack of each other.
+pub spec fn is_forgiven(files: [UsageFile], counters: Counters, slack: Int, second: Int) -> Bool {
+  any before in files {
+    any after in files {
+      before.period.to <= second < after.period.from
+        and after.period.from - before.period.to <= slack
+        and is_next_number(counters.at(after.period.from), before.number, after.number)
+        and every other in files {
+          other.period.to <= before.period.to or after.period.from <= other.period.from
+        }
+    }
+  }
+}
+
+pub spec fn is_next_number(counter: Counter, before: Int, after: Int) -> Bool {
+  after == before + 1 or (before == counter.last and after == counter.first)
+}
+
+// The run is made of the files that `belongs` picks.
+pub fn is_unbroken(
+  sequence: Sequence,
+  counters: Counters,
+  slack: SlackSeconds,
+  span: Period,
+  belongs: fn(UsageFile) -> Bool,
+) -> Bool {
+  claim result
+    == is_unbroken_run(sequence.files.filter(belongs), counters, slack, span.from, span.to)
 
   files = sequence.files
-  start = sequence.position(span.from)
-  if start == files.size or files[start].period.from > span.from { return false }
-
-  var at = start
-  while files[at].period.to < span.to {
-    next = files.get(at + 1) else return false
-    if not counters.at(next.period.from).link(files[at], next).is_unbroken { return false }
-    at += 1
+  start = files.partition_point(file => file.period.from <= span.from)
+  var latest = files[..start].last_where(belongs) else return false
+  for at in start..files.size {
+    if span.to <= latest.period.to { break }
+    next = files[at]
+    if not belongs(next) { continue }
+    if not counters.at(next.period.from).link(latest, next, slack).is_unbroken { return false }
+    latest = next
   }
 
-  true
+  span.to <= latest.period.to
 }
 
 pub spec fn keeps_runs(before: Sequence, after: Sequence) -> Bool {
   every counters: Counters {
     every from: Int {
       every to: Int {
-        if is_unbroken_run(before.files, counters, from, to) {
-          is_unbroken_run(after.files, counters, from, to)
+        if is_unbroken_run(before.files, counters, 0, from, to) {
+          is_unbroken_run(after.files, counters, 0, from, to)
         }
       }
     }

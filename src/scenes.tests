@@ -84,3 +84,6 @@ pub fn closed_rows(day: Str) -> List<Text> {
   expect report.contains("is closed")
   report.lines()[2..].map(row => row.words().list().join(" "))
 }
+
+// Returns the rows of the list of holes, without its header.
+pub fn holes() -> List<Text> { intake("holes").lines()[1..].map(row => copy row) }

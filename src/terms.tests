@@ -1,6 +1,8 @@
 // These tests put an exchange's terms right, by running the real main on a simulated machine.
 import server/scenarios { read_file, remove_file, run_command }
-import ./scenes { closed_rows, deliver, files_in, intake, march, recorded, refused, with_ledger }
+import ./scenes {
+  closed_rows, deliver, files_in, holes, intake, march, recorded, refused, with_ledger,
+}
 
 // Runs `once` on one file, and returns what it says became of it.
 fn take_file() -> Text {
@@ -109,8 +111,6 @@ test "a file has the range of the time that it starts at, however late it arrive
       .contains("whole second")
   })
 }
-
-fn holes() -> List<Text> { intake("holes").lines()[1..].map(row => copy row) }
 
 const out_of_service = "held, because A wasn't in service then"
 const before_open_day = "that's before the first open day"

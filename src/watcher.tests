@@ -56,6 +56,19 @@ test "an operator's decisions reach a watcher that's running" with scenarios {
   })
 }
 
+test "a new slack reaches a watcher that's running" with scenarios {
+  with_watcher(_ => {
+    deliver("a", usage_text("A", 1, 0, 12))
+    deliver("b", usage_text("A", 2, 12, 30).replace("T12:00:00Z", "T12:00:02Z"))
+    wait(12s)
+    expect read_file("top/holes.csv") is some(holes) and holes.contains("silence")
+    _ = intake("slack A 2s")
+    wait(6s)
+    expect read_file("top/holes.csv") is some(holes) and not holes.contains("silence")
+    expect files_in("closed") == ["2026-03-01.json"]
+  })
+}
+
 test "a day waits for our own midnight, though the exchange's clock is ahead" with scenarios {
   with_watcher(_ => {
     set_clock("2026-03-02T23:00:00Z")
