@@ -6,7 +6,7 @@ import ./holes { Hole }
 import ./runs { Counters, Link, is_unbroken_run }
 import ./sequence { Sequence, share_time }
 import ./service { Service, Term }
-import ./slack { Slack }
+import ./slack { Slack, max_slack }
 import ./times { Length, Period, Second }
 import ./usage { UsageFile }
 
@@ -26,6 +26,9 @@ pub data Exchange {
   stated: Map<Period, Period> = Map(),
   // The later versions of each file that has any, oldest first, by its period in the sequence.
   corrections: Map<Period, List<Version>> = Map(),
+  // For each file that may lie in time that a closed day was forgiven, its period and the day that
+  // was the first open one when it was accepted.
+  latecomers: Map<Period, Date> = Map(),
   waivers: Map<Date, Waiver> = Map(),
   // What was decided of each of its files, which says the folder that it was handed on to.
   accepted: ProofOnly<List<Accepted>> = proof_only([]),
@@ -41,7 +44,7 @@ pub spec fn Exchange.runs_past_midnight(self, day: Day) -> Bool {
     end = if term.until is some(retired) and retired <= day.to { retired } else { day.to + 1 }
     term.since >= day.to
       or is_unbroken_run(
-        @run_of(term),
+        @run_of(term, day.date),
         @counters,
         @slack.on(day.date),
         max(day.from, term.since),
@@ -50,8 +53,21 @@ pub spec fn Exchange.runs_past_midnight(self, day: Day) -> Bool {
   }
 }
 
-pub spec fn Exchange.run_of(self, term: Term) -> [UsageFile] {
-  @sequence.files.filter(file => term.meets(file.period))
+pub spec fn Exchange.run_of(self, term: Term, date: Date) -> [UsageFile] {
+  @sequence.files.filter(file => @is_in_run(file, term, date))
+}
+
+// Forgiven time has room for a file, whose number could break the run. So a day that has closed
+// leaves out any later file that's short enough to fit there.
+fn Exchange.is_in_run(self, file: UsageFile, term: Term, date: Date) -> Bool {
+  is_left_out = file.period.length() <= @slack.on(date)
+    and @latecomers.get(file.period) is some(open_day)
+    and date < open_day
+  term.meets(file.period) and not is_left_out
+}
+
+pub fn Exchange.note_if_latecomer(edit self, period: Period, open_day: Date, open_from: Second) {
+  if period.to <= open_from + max_slack { @latecomers[period] = open_day }
 }
 
 pub fn Exchange.is_unbroken(self, day: Day) -> Bool {
@@ -64,7 +80,7 @@ pub fn Exchange.is_unbroken(self, day: Day) -> Bool {
       @counters,
       @slack.on(day.date),
       span,
-      file => term.meets(file.period),
+      file => @is_in_run(file, term, day.date),
     )
   })
 }

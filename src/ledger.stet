@@ -999,6 +999,7 @@ fn Ledger.accept(edit self, accepted: Accepted) {
   edit exchange = @exchanges.get(accepted.usage.exchange) else fail Refusal.not_enrolled
   if exchange.service.latest().has_ended(file.period.from) { fail Refusal.out_of_turn }
   if not exchange.sequence.add(file) { fail Refusal.covered_already }
+  exchange.note_if_latecomer(file.period, @open_day, @open_from)
   exchange.accepted = proof_only(exchange.accepted + [accepted])
   if accepted.is_late { @adjustments.push(accepted) }
 }

@@ -332,3 +332,22 @@ test "a day isn't recorded as closed while a listed file starts in it" {
   _ = ledger.send("Z", 1, each(0, 23), 30)
   expect ledger.apply(:closed(closing)) fails :kept_open
 }
+
+test "no file breaks a closed day's run, even at the far end of the longest stretch" {
+  var ledger = ledger_with(["A"])
+  ledger.admit(:slack_set(SlackSetting { exchange: "A", seconds: 60 }))
+  midnight = at(24)
+  files = [
+    (1, at(0), midnight),
+    (2, midnight + 60, at(30)),
+    (7, midnight + each(0, 59), midnight + 60),
+  ]
+  for (number, from, to) in files {
+    outcome = ledger.outcome_of(contents_of("A", sample_file(number, from, to)), at(30))
+    expect outcome is :accepted(_)
+    ledger.admit(:arrived(Arrival { serial: ledger.arrivals + 1, name: "file", outcome }))
+    _ = ledger.close_at(30)
+  }
+
+  expect ledger.exchanges["A"].is_unbroken(ledger.closings[0].day)
+}

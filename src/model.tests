@@ -67,6 +67,7 @@ type Step =
   // A file ends at the next midnight or a second before, and another starts then or a second after.
   // That one has the next number, unless it's given one.
   | send_around_midnight(Name, ends_early: Bool, starts_late: Bool, Number?)
+  | send_second(Name, Number, is_before_midnight: Bool)  // It touches the first open day's start.
   | send_version(which: u8, Number, records: Small, corrects: Bool)  // Its period is known.
   | dismiss(which: u8)
   | release(which: u8)
@@ -120,6 +121,7 @@ data Model {
   waivers: List<(Name, Int)> = [],
   closed: List<List<Row>> = [],
   closed_slacks: List<Map<Name, Int>> = [],
+  closed_files: List<List<Sent>> = [],
 }
 
 fn Model.open_from(self) -> Int { 4 * @closed.size }
@@ -348,11 +350,21 @@ fn Model.set_slack(edit self, name: Name, seconds: Int) -> Bool {
   true
 }
 
+// Leaves out the files that have come since that day closed, and would fit in its slack.
+fn Model.without_latecomers(self, day: Int) -> Model {
+  accepted = @accepted.filter(sent => {
+    seconds = @place.second(sent.to) - @place.second(sent.from)
+    @closed_files[day].has(sent) or seconds > @slack_on(sent.name, day)
+  })
+
+  Model { ..self, accepted }
+}
+
 // Takes the change back if a closed day would have a gap that its totals don't explain.
 fn Model.change_terms(edit self, name: Name, terms: Terms) -> Bool {
   before = replace(edit @terms[name], terms)
   for day in 0..@closed.size {
-    if @is_unbroken(name, day) { continue }
+    if @without_latecomers(day).is_unbroken(name, day) { continue }
     if @closed[day].any(row => row.name == name.name and row.is_waived) { continue }
     @terms[name] = before
     return false
@@ -384,6 +396,7 @@ fn Model.close_days(edit self) {
 
     @closed.push(rows)
     @closed_slacks.push(@slacks)
+    @closed_files.push(@accepted)
   }
 }
 
@@ -485,6 +498,8 @@ fn Pair.take_step(edit self, step: Step) {
       from = if starts_late { midnight + 1 } else { midnight }
       @send(Sent { ..next, number: number else next.number, from, to: midnight + 2 })
     }
+    :send_second(name, number, is_before_midnight) =>
+      @take_step(:send(name, number, if is_before_midnight { -1 } else { 0 }, 1, 1))
     :send_version(which, number, records, corrects) => {
       (file, from, to) = @model.periods.get(Int(which) % (@model.periods.size + 1)) else return
       @send(Sent { name: file.name, number, from, to, records })
@@ -571,6 +586,14 @@ fn Pair.check_holes(self) {
   }
 }
 
+fn Pair.check_closed_runs(self) {
+  for closing in @real.closings {
+    for name, exchange in @real.exchanges {
+      expect closing.was_broken(name) or exchange.is_unbroken(closing.day)
+    }
+  }
+}
+
 fn Pair.check_list(self) {
   expect @real.listed().map(file => file.serial) == @model.listed.map(((serial, _)) => serial)
 }
@@ -597,6 +620,7 @@ test "the ledger agrees with the model" (
     while dismisses_all and pair.model.listed.first() is some((serial, _)) { pair.dismiss(serial) }
     pair.close_days()
     pair.check_holes()
+    pair.check_closed_runs()
     pair.check_list()
   }
 }

@@ -178,3 +178,27 @@ test "a day that closed on a waiver stays so when the slack is raised" with scen
     expect closed_rows("01") == ["A 2 2 waived by Ann: late"]
   })
 }
+
+test "a file that turns up in a closed day's forgiven stretch doesn't break its run"
+    with scenarios {
+  with_a(() => {
+    (from, to, folder, holes_left) = each(
+      ("01T23:59:59", "02T00:00:02", "adjustments/2026-03-01", 0),
+      ("01T23:59:30", "02T00:00", "adjustments/2026-03-01", 1),
+      ("02T00:00:01", "02T00:00:02", "out/2026-03-02", 1),
+    )
+    command("slack A 3s")
+    send(9999, "01T00:00", "01T23:59:59")
+    send(1, "02T00:00:02", "02T12:00")
+    report = intake("day 2026-03-01")
+    send(7, from, to)
+    if from == "01T23:59:30" { command("release 3 --by Ann --reason stepped") }
+    expect files_in(folder).any(name => name.ends_with("_7.usage"))
+    expect intake("day 2026-03-01").cut_text("Adjustments").0 == report
+    expect refused("renumber A --first 0 --last 9999").starts_with("that would break")
+
+    // The next day is open, so there its number counts. If it fills the stretch, 1 is a reset.
+    send(2, "02T12:00", "03T06:00")
+    expect holes_but_awaited().size == holes_left and closed_days() == 2 - holes_left
+  })
+}
