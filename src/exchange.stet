@@ -3,7 +3,7 @@ import time { Date }
 import ./calendar { Day }
 import ./events { Accepted, Waiver }
 import ./holes { Hole }
-import ./runs { Counters, Link, is_unbroken_run }
+import ./runs { Counters, Link, is_next_number, is_unbroken_run }
 import ./sequence { Sequence, share_time }
 import ./service { Service, Term }
 import ./slack { Slack, max_slack }
@@ -38,18 +38,32 @@ pub fn Exchange.owes(self, day: Day) -> Bool {
   @service.terms.any(term => term.owed(day) is not none)
 }
 
-// Each term has a run of its own. One that ends by midnight only has to run until it ends.
+// Each term has a run of its own.
 pub spec fn Exchange.runs_past_midnight(self, day: Day) -> Bool {
-  every term in @service.terms {
-    end = if term.until is some(retired) and retired <= day.to { retired } else { day.to + 1 }
-    term.since >= day.to
-      or is_unbroken_run(
-        @run_of(term, day.date),
-        @counters,
-        @slack.on(day.date),
-        max(day.from, term.since),
-        end,
-      )
+  every term in @service.terms { @term_runs(term, day) }
+}
+
+pub spec fn Exchange.term_runs(self, term: Term, day: Day) -> Bool {
+  (from, to) = (max(day.from, term.since), run_end(term, day))
+  term.since >= day.to
+    or is_unbroken_run(@run_of(term, day.date), @counters, @slack.on(day.date), from, to)
+}
+
+// A term that ends by midnight only has to run until it ends.
+pub spec fn run_end(term: Term, day: Day) -> Int {
+  if term.until is some(retired) and retired <= day.to { retired } else { day.to + 1 }
+}
+
+// The second is between two files of one term. They're within that day's slack of each other, and
+// never over a minute apart, and their numbers leave no room for a lost file.
+pub spec fn Exchange.excuses(self, second: Int, date: Date) -> Bool {
+  any before in @sequence.files {
+    any after in @sequence.files {
+      before.period.to <= second < after.period.from
+        and after.period.from - before.period.to <= min(@slack.on(date), 60)
+        and is_next_number(@counters.at(after.period.from), before.number, after.number)
+        and any term in @service.terms { term.meets(before.period) and term.meets(after.period) }
+    }
   }
 }
 

@@ -9,7 +9,7 @@ import ./events {
   Accepted, Arrival, Closing, Correction, Decision, Enrollment, Event, Held, Limit, Opening,
   Outcome, Redating, Renumbering, Retirement, SlackSetting, Total, Waiver,
 }
-import ./exchange { Exchange, Version }
+import ./exchange { Exchange, Version, run_end }
 import ./runs { Counters, is_covered }
 import ./sequence { Sequence, share_time }
 import ./service { Service, Term }
@@ -139,11 +139,13 @@ pub type Ledger {
     }
   }
 
-  // Nobody finds out later that some of a closed day was never delivered, and never waived.
+  // Nobody finds out later that some of a closed day was never delivered, forgiven or waived.
   claim every method {
     every _, exchange in old @exchanges {
       exchange.waivers.has(old @open_day) or every second in (old @open_from)..@open_from {
-        if exchange.service.serves(second) { is_covered(exchange.sequence.files, second) }
+        if exchange.service.serves(second) {
+          is_covered(exchange.sequence.files, second) or exchange.excuses(second, old @open_day)
+        }
       }
     }
   }
@@ -649,14 +651,20 @@ pub fn Ledger.admit(edit self, event: Event) {
 
   spec before = self
   @apply(event)
-  prove every name, earlier in before.exchanges {
-    runs.keeps_runs(earlier.sequence, @exchanges[name].sequence)
-  } by {
-    runs.more_files_break_no_run(earlier.sequence, @exchanges[name].sequence)
+  proof if before.closings_stand() and needs_no_check(event) {
+    open_days_keep_closings(before, event, self)
   }
 
-  proof if before.closings_stand() and event is :enrolled(_) | :redated(_) {
-    open_terms_keep_closings(before, event, self)
+  proof if event is :retired(Retirement { exchange: name, until }) {
+    earlier = before.exchanges[name]
+    prove identical(@exchanges[name], Exchange {
+      ..earlier,
+      service: retired_service(earlier, until),
+    })
+
+    prove every other, exchange in @exchanges {
+      other == name or identical(exchange, before.exchanges[other])
+    }
   }
 
   prove if before.closings_stand() { @closings_stand() } by { cases event }
@@ -758,6 +766,22 @@ spec fn changes_only_by(event: Event, name: Str, before: Exchange, after: Exchan
       after.sequence.files.has(file)
         == (before.sequence.files.has(file) or accepted_for(event, name)?.usage.file == file)
     }
+}
+
+// Each new file that could lie in a closed day's forgiven time is noted, and no other note changes.
+spec fn notes_latecomers(
+  before: Exchange,
+  after: Exchange,
+  open_day: Date,
+  open_from: Second,
+) -> Bool {
+  every file in after.sequence.files {
+    if before.sequence.files.has(file) {
+      after.latecomers.get(file.period) == before.latecomers.get(file.period)
+    } else {
+      file.period.to > open_from + 60 or after.latecomers.get(file.period) == open_day
+    }
+  }
 }
 
 spec fn accepted_for(event: Event, name: Str) -> Accepted? {
@@ -865,6 +889,22 @@ pub fn Ledger.apply(edit self, event: Event) {
             (old @exchanges).get(name)?.slack.on(date) else 0
           }
       }
+    }
+  }
+
+  claim if succeeds {
+    every name, before in old @exchanges {
+      @exchanges.get(name) is some(after) and notes_latecomers(before, after, @open_day, @open_from)
+    }
+  }
+
+  claim if succeeds and event is :renumbered(_) | :retired(_) {
+    every name, before in old @exchanges {
+      @exchanges.get(name) is some(after) and identical(after, Exchange {
+        ..before,
+        counters: after.counters,
+        service: after.service,
+      })
     }
   }
 
@@ -1060,6 +1100,12 @@ fn Ledger.close(edit self, closing: Closing) {
   if not @can_close(day) { fail Refusal.incomplete }
   if @is_kept_open(day) { fail Refusal.kept_open }
   if closing.totals != @totals(day) { fail Refusal.out_of_turn }
+  prove every _, exchange in @exchanges {
+    if exchange.runs_past_midnight(day) { leaves_nothing_out(exchange, day) }
+  } by {
+    run_leaves_nothing_out(exchange, day)
+  }
+
   @open_day = calendar.day_after(day.date)
   @open_from = day.to
   @closings.push(closing)

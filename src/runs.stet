@@ -1,4 +1,6 @@
 // How each file connects to the one before it, and whether a run of them is unbroken.
+part proofs/runs
+
 import ./sequence { Sequence }
 import ./slack { SlackSeconds }
 import ./times { Period, Second }
@@ -115,39 +117,37 @@ pub fn is_unbroken(
 
   files = sequence.files
   start = files.partition_point(file => file.period.from <= span.from)
-  var latest = files[..start].last_where(belongs) else return false
+  var latest = files[..start].last_where(belongs) else {
+    proof no_run_before_files(files.filter(belongs), counters, slack, span)
+    return false
+  }
+
   for at in start..files.size {
+    invariant files.has(latest) and belongs(latest)
+    invariant every earlier in 0..at {
+      if belongs(files[earlier]) { files[earlier].period.to <= latest.period.to }
+    }
+
+    invariant every later in at..files.size { latest.period.to <= files[later].period.from }
+    invariant is_unbroken_run(
+      files.filter(belongs),
+      counters,
+      slack,
+      span.from,
+      min(latest.period.to, span.to),
+    )
+
     if span.to <= latest.period.to { break }
     next = files[at]
     if not belongs(next) { continue }
+    proof link_decides_run(files.filter(belongs), counters, slack, span, latest, next)
     if not counters.at(next.period.from).link(latest, next, slack).is_unbroken { return false }
     latest = next
   }
 
+  proof if latest.period.to < span.to {
+    no_run_after_files(files.filter(belongs), counters, slack, span)
+  }
+
   span.to <= latest.period.to
-}
-
-pub spec fn keeps_runs(before: Sequence, after: Sequence) -> Bool {
-  every counters: Counters {
-    every from: Int {
-      every to: Int {
-        if is_unbroken_run(before.files, counters, 0, from, to) {
-          is_unbroken_run(after.files, counters, 0, from, to)
-        }
-      }
-    }
-  }
-}
-
-// An unbroken run has no room in it for another file.
-pub proof fn more_files_break_no_run(before: Sequence, after: Sequence) {
-  require every file in before.files { after.files.has(file) }
-
-  claim keeps_runs(before, after)
-
-  prove every file in after.files {
-    if is_covered(before.files, file.period.from) or is_covered(before.files, file.period.to - 1) {
-      before.files.has(file)
-    }
-  }
 }

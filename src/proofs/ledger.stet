@@ -86,15 +86,24 @@ proof fn same_files(exchange: Exchange, day: Day) {
   claim is_permutation(exchange.files_of(day), exchange.billed_in(day.date))
 }
 
-// A term only begins, or has its start moved, within the open days.
-proof fn open_terms_keep_closings(before: Ledger, event: Event, after: Ledger) {
-  require event is :enrolled(_) | :redated(_)
+spec fn needs_no_check(event: Event) -> Bool {
+  event is not :renumbered(_) | :retired(_) | :closed(_)
+}
+
+// A term only begins, or has its start moved, within the open days, and the slack only changes for
+// them. A new file either has no room in a closed day's run, or is left out of it.
+proof fn open_days_keep_closings(before: Ledger, event: Event, after: Ledger) {
+  require needs_no_check(event)
   require after.closings == before.closings and before.closings_stand()
   require every name, exchange in after.exchanges {
     if before.exchanges.get(name) is some(earlier) {
       changes_only_by(event, name, earlier, exchange)
         and starts_are_open(earlier, exchange, before.open_from)
         and keeps_ranges(earlier, exchange)
+        and notes_latecomers(earlier, exchange, before.open_day, before.open_from)
+        and every date: Date {
+          if date < before.open_day { exchange.slack.on(date) == earlier.slack.on(date) }
+        }
     } else {
       every term in exchange.service.terms { before.open_from <= term.since }
     }
@@ -106,7 +115,9 @@ proof fn open_terms_keep_closings(before: Ledger, event: Event, after: Ledger) {
     every name, exchange in after.exchanges { stands(closing, name, exchange) }
   } by {
     if before.exchanges.get(name) is some(earlier) {
-      open_term_keeps_run(event, name, earlier, exchange, closing.day, before.open_from)
+      open_term_keeps_run(
+        event, name, earlier, exchange, closing.day, before.open_day, before.open_from,
+      )
     }
   }
 }
@@ -134,16 +145,84 @@ proof fn open_term_keeps_run(
   before: Exchange,
   after: Exchange,
   day: Day,
+  open_day: Date,
   open_from: Second,
 ) {
-  require event is :enrolled(_) | :redated(_)
+  require needs_no_check(event)
   require changes_only_by(event, name, before, after) and starts_are_open(before, after, open_from)
   require keeps_ranges(before, after)
-  require day.to <= open_from
+  require notes_latecomers(before, after, open_day, open_from)
+  require after.slack.on(day.date) == before.slack.on(day.date)
+  require day.date < open_day and day.to <= open_from
 
   claim if before.runs_past_midnight(day) { after.runs_past_midnight(day) }
 
-  runs.more_files_break_no_run(before.sequence, after.sequence)
+  prove every term in before.service.terms {
+    if before.term_runs(term, day) { after.term_runs(term, day) }
+  } by {
+    term_keeps_run(before, after, term, day, open_day, open_from)
+  }
+}
+
+proof fn term_keeps_run(
+  before: Exchange,
+  after: Exchange,
+  term: Term,
+  day: Day,
+  open_day: Date,
+  open_from: Second,
+) {
+  require every file in before.sequence.files {
+    after.sequence.files.has(file)
+      and if term.meets(file.period) {
+        after.counters.at(file.period.from) == before.counters.at(file.period.from)
+      }
+  }
+
+  require notes_latecomers(before, after, open_day, open_from)
+  require after.slack.on(day.date) == before.slack.on(day.date)
+  require day.date < open_day and day.to <= open_from
+  require before.term_runs(term, day)
+
+  claim after.term_runs(term, day)
+
+  if term.since < day.to {
+    runs.more_files_break_no_run(
+      before.run_of(term, day.date),
+      after.run_of(term, day.date),
+      before.counters,
+      after.counters,
+      before.slack.on(day.date),
+      max(day.from, term.since),
+      run_end(term, day),
+    )
+  }
+}
+
+spec fn leaves_nothing_out(exchange: Exchange, day: Day) -> Bool {
+  every second in day.from..day.to {
+    if exchange.service.serves(second) {
+      is_covered(exchange.sequence.files, second) or exchange.excuses(second, day.date)
+    }
+  }
+}
+
+proof fn run_leaves_nothing_out(exchange: Exchange, day: Day) {
+  require exchange.runs_past_midnight(day)
+
+  claim leaves_nothing_out(exchange, day)
+
+  prove every term in exchange.service.terms {
+    every second in day.from..day.to {
+      if term.serves(second) {
+        is_covered(exchange.sequence.files, second) or exchange.excuses(second, day.date)
+      }
+    }
+  } by {
+    run = exchange.run_of(term, day.date)
+    prove is_covered(run, second)
+      or runs.is_forgiven(run, exchange.counters, exchange.slack.on(day.date), second)
+  }
 }
 
 // What the ledger itself has decided is never refused.
