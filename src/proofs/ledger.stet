@@ -258,6 +258,41 @@ pub fn admits_dismissal(take known: Ledger, serial: Int, by: events.Statement) {
   known.admit(:decided(Decision { serial, name, ruling: :dismissed, by, reason: by }))
 }
 
+// An enrolled exchange's slack can always be raised or lowered, whatever days have closed on it.
+pub fn admits_slack(take known: Ledger, setting: SlackSetting) {
+  require known.exchanges.has(setting.exchange)
+
+  claim succeeds
+
+  known.admit(:slack_set(setting))
+}
+
+// A file is accepted for the same day, or is a resend, or is held, whatever the slack.
+pub fn slack_changes_no_fate(
+  take known: Ledger,
+  setting: SlackSetting,
+  found: Usage,
+  now: Second,
+) -> Bool {
+  claim if succeeds { result }
+
+  before = known.judge(found, now)
+  known.set_slack(setting)
+  after = known.judge(found, now)
+  if before is :held(_) { after is :held(_) } else { after == before }
+}
+
+// With no slack nothing is forgiven, and no accepted file is left out of a run.
+pub proof fn no_slack_changes_no_run(exchange: Exchange, term: Term, day: Day) {
+  require exchange.slack.on(day.date) == 0 and term.since < day.to
+
+  spec from = max(day.from, term.since)
+  spec to = run_end(term, day)
+  spec files = exchange.sequence.files
+  claim every second: Int { not runs.is_forgiven(files, exchange.counters, 0, second) }
+  claim exchange.term_runs(term, day) == runs.is_unbroken_run(files, exchange.counters, 0, from, to)
+}
+
 // A release is noted under a period that no earlier file has, so it changes how none is recognized.
 proof fn stated_keeps_originals(before: Exchange, after: Exchange, placed: times.Period) {
   require every file in before.sequence.files {
