@@ -117,13 +117,9 @@ pub fn is_unbroken(
 
   files = sequence.files
   start = files.partition_point(file => file.period.from <= span.from)
-  var latest = files[..start].last_where(belongs) else {
-    proof no_run_before_files(files.filter(belongs), counters, slack, span)
-    return false
-  }
+  var latest = files[..start].last_where(belongs) else return false
 
   for at in start..files.size {
-    invariant files.has(latest) and belongs(latest)
     invariant every earlier in 0..at {
       if belongs(files[earlier]) { files[earlier].period.to <= latest.period.to }
     }

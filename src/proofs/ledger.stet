@@ -211,18 +211,6 @@ proof fn run_leaves_nothing_out(exchange: Exchange, day: Day) {
   require exchange.runs_past_midnight(day)
 
   claim leaves_nothing_out(exchange, day)
-
-  prove every term in exchange.service.terms {
-    every second in day.from..day.to {
-      if term.serves(second) {
-        is_covered(exchange.sequence.files, second) or exchange.excuses(second, day.date)
-      }
-    }
-  } by {
-    run = exchange.run_of(term, day.date)
-    prove is_covered(run, second)
-      or runs.is_forgiven(run, exchange.counters, exchange.slack.on(day.date), second)
-  }
 }
 
 // What the ledger itself has decided is never refused.

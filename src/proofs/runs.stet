@@ -9,20 +9,10 @@ pub spec fn are_apart(files: [UsageFile]) -> Bool {
   }
 }
 
-proof fn no_run_before_files(files: [UsageFile], counters: Counters, slack: Int, span: Period) {
-  require every file in files { span.from < file.period.from }
-
-  claim not is_unbroken_run(files, counters, slack, span.from, span.to)
-
-  prove not is_covered(files, span.from) and not is_forgiven(files, counters, slack, span.from)
-}
-
 proof fn no_run_after_files(files: [UsageFile], counters: Counters, slack: Int, span: Period) {
   require every file in files { file.period.to < span.to }
 
   claim not is_unbroken_run(files, counters, slack, span.from, span.to)
-
-  prove not is_covered(files, span.to - 1) and not is_forgiven(files, counters, slack, span.to - 1)
 }
 
 // A run that has reached one file goes on through its neighbor exactly if their link is unbroken.
@@ -47,16 +37,6 @@ proof fn link_decides_run(
     is_unbroken_run(files, counters, slack, span.from, min(after.period.to, span.to))
   } else {
     not is_unbroken_run(files, counters, slack, span.from, span.to)
-  }
-
-  is_linked = counters.at(after.period.from).link(before, after, slack).is_unbroken
-  prove every second in before.period.to..after.period.from {
-    not is_covered(files, second) and is_forgiven(files, counters, slack, second) == is_linked
-  }
-
-  first = max(before.period.to, span.from)
-  prove if first < after.period.from and not is_linked {
-    not is_covered(files, first) and not is_forgiven(files, counters, slack, first)
   }
 }
 
@@ -85,14 +65,5 @@ pub proof fn more_files_break_no_run(
 
   prove every file in after {
     if from < to and from < file.period.to and file.period.from < to { before.has(file) }
-  } by {
-    second = max(from, file.period.from)
-    prove is_covered(before, second) or is_forgiven(before, counters, slack, second)
-  }
-
-  prove every second in from..to {
-    if is_forgiven(before, counters, slack, second) {
-      is_forgiven(after, later_counters, slack, second)
-    }
   }
 }
