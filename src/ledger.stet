@@ -155,6 +155,11 @@ pub type Ledger {
     if (old self).closings_stand() { @closings_stand() }
   }
 
+  // Only a day that has closed leaves a file out of its run.
+  claim every _, exchange in @exchanges {
+    every _, date in exchange.latecomers { date <= @open_day }
+  }
+
   // An exchange's sequence has just the files that were accepted for it, once each.
   claim every _, exchange in @exchanges {
     is_permutation(exchange.sequence.files, exchange.accepted.map(entry => entry.usage.file))
@@ -892,6 +897,7 @@ pub fn Ledger.apply(edit self, event: Event) {
     }
   }
 
+  // These two are what `admit` needs, to show that closed days' runs stay unbroken.
   claim if succeeds {
     every name, before in old @exchanges {
       @exchanges.get(name) is some(after) and notes_latecomers(before, after, @open_day, @open_from)
@@ -1034,6 +1040,10 @@ fn Ledger.note_arrival(edit self, arrival: Arrival) {
 }
 
 fn Ledger.accept(edit self, accepted: Accepted) {
+  claim every name, before in old @exchanges {
+    @exchanges.get(name) is some(after) and notes_latecomers(before, after, @open_day, @open_from)
+  }
+
   file = accepted.usage.file
   if accepted.is_late != (file.period.from < @open_from) { fail Refusal.out_of_turn }
   edit exchange = @exchanges.get(accepted.usage.exchange) else fail Refusal.not_enrolled
