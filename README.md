@@ -36,8 +36,8 @@ exchange's terms right. `intake --help` lists them. A refused command exits with
 nothing, and a wrong command line exits with 2.
 
 Stop the watcher before you upgrade, and don't go back. An earlier version can't read the entry for
-a held file, a decision, a `limit`, a `redate` or a second term, and would take a `renumber --since`
-to be for all time.
+a held file, a decision, a `limit`, a `slack`, a `redate` or a second term, and would take a
+`renumber --since` to be for all time.
 
 ## The folder
 
@@ -105,10 +105,10 @@ file out of held/. `release` it to have it judged again.
   It's 26 hours at first. A longer file is held.
 - `enroll` of an exchange that has a retirement on record begins another term of service. That starts
   at the retirement or the first open day, whichever is later, unless `--since` is later still. Its
-  range applies to the files that start from the retirement on, and its limit, files and waivers carry
-  over. Each term owes its own run, which may begin with any number in range. Nothing is owed between
-  terms, and a file that's wholly there is held. One row of a day's totals, and one waiver, cover all
-  its terms.
+  range applies to the files that start from the retirement on, and its limit, slack, files and
+  waivers carry over. Each term owes its own run, which may begin with any number in range. Nothing is
+  owed between terms, and a file that's wholly there is held. One row of a day's totals, and one
+  waiver, cover all its terms.
 - `retire EXCHANGE TIME` ends the latest term, or moves its end.
 - `redate EXCHANGE TIME` moves the start of the latest term, earlier or later. It's refused if the old
   or the new start is before the first open day, if TIME is before the previous term's retirement or
@@ -118,6 +118,27 @@ file out of held/. `release` it to have it judged again.
   the later one's range. It's refused if an accepted file would be out of range, or a closed day's
   unbroken run would break.
 
+## Slack
+
+When an exchange's clock steps forward, its next file starts a little late. `slack EXCHANGE DURATION`
+allows for that, in whole seconds from `0s`, as it is at first, to `60s`. It prints one line, and shows
+in `history`.
+
+If a file starts no more than the slack after the one before it ends, the time between them is
+forgiven. It's no hole and needs no waiver, and the day closes as unbroken. No file's name, day or
+bytes change.
+
+- Each stretch is measured alone. It may touch or span midnight, and the day then closes once the
+  later file has come.
+- Both files have to be in one term. Time before a term's first file, or after its latest, is owed.
+- The later file has to have the next number, or wrap from the last to the first. So only a `silence`
+  is forgiven, and never a `gap` or a `restart`.
+- A file that overlaps another is still held for a release.
+
+You can always raise or lower it. That applies at once to every open day, and to the files that are
+already accepted there. A closed day keeps the slack that it closed with. If a file turns up in time
+that a closed day was forgiven, it's handed on as usual, and that day's run stays unbroken.
+
 ## What it won't notice
 
 - **A wrong period within the limit goes unnoticed.** The file is billed, a day can close on it as
@@ -125,6 +146,8 @@ file out of held/. `release` it to have it judged again.
   length of its files.
 - **The same records under a new period are billed again.** A resend is only recognized if it states
   the period that the original did, or that it was released for.
+- **Calls that an exchange failed to record in forgiven time go unnoticed.** So keep its slack close
+  to the size of its clock's steps.
 
 ## Holes
 
@@ -137,7 +160,7 @@ lap or a restart can lie inside it.
 |-|-|
 | gap | Numbers and time are both missing |
 | restart | The counter started again in the missing time, so more may be missing than is listed |
-| silence | Time is missing but no number is. The exchange was idle, or a whole lap of numbers is lost |
+| silence | More time than the slack is missing, but no number is. The exchange was idle, or a whole lap of numbers is lost |
 | skip | The number is wrong, though no time is missing |
 | start | A term's first file doesn't reach back to the term's start |
 | awaited | A day is over, and the exchange hasn't reached past its midnight, or up to its retirement |
@@ -177,6 +200,12 @@ These are about the ledger's decisions, for any files and commands in any order.
   its retirement), or a waiver was recorded for that exchange and day. Once that's so and
   the first open day is over, it offers to close it and won't refuse that closing, provided that
   some exchange is enrolled and no listed file starts in it. The totals show the waiver for each broken run.
+- In an unbroken run, a second that no file covers is between two neighboring files of that term,
+  which are within the slack of each other, never over 60 seconds, and whose numbers go up by one or
+  wrap from the last to the first. Every such stretch is forgiven. With no slack, none is.
+- An exchange's slack is zero until its own `slack` changes it, for just the days that haven't closed.
+  That's never refused if it's enrolled. It changes no accepted file, nor whether a file would then be
+  accepted, nor for which day.
 - The check on a waiver refuses it unless its day is over.
 - A file that starts on or after the first billing day gets the day in which it starts. It's marked
   late exactly when it starts before the first open day. Apart from corrections, the adjustments are
@@ -186,6 +215,7 @@ These are about the ledger's decisions, for any files and commands in any order.
 Two more are proved of a new ledger, and of every event that this version adds to it:
 
 - A run that was unbroken when its day closed stays so, whatever files and commands come later.
+  It's judged by the slack that it closed with, and without any later file that would fit in that.
 - A closed day's totals give each exchange the count and the records of exactly the files that were
   accepted for that day and weren't late.
 
@@ -204,6 +234,7 @@ start after a file has been read, and stop before anything is written.
   midnight.
 - That a fair release or correction isn't refused, that a release takes off just the time that's
   covered, what a notice says, and the counts in `status` and `day`.
+- That forgiven time isn't listed as a hole, and that the file after it keeps its name and bytes.
 - Saving the ledger, writing the totals, and moving each file to the right folder exactly once, with
   one line in the ledger. That includes held/ and resent/, carrying out each decision, and a notice
   coming first. The tests simulate kills, power cuts and disk failures at file operations, including
