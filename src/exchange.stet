@@ -68,12 +68,23 @@ pub spec fn Exchange.excuses(self, second: Int, date: Date) -> Bool {
 }
 
 pub spec fn Exchange.run_of(self, term: Term, date: Date) -> [UsageFile] {
-  @sequence.files.filter(file => @is_in_run(file, term, date))
+  @sequence.files.filter(file => @counts_for(file, term, date))
+}
+
+pub spec fn Exchange.counts_for(self, file: UsageFile, term: Term, date: Date) -> Bool {
+  Period { from, to } = file.period
+  term.since < to
+    and (if term.until is some(end) { from < end })
+    and if @latecomers.get(file.period) is some(open_day) {
+      open_day <= date or to - from > @slack.on(date)
+    }
 }
 
 // Forgiven time has room for a file, whose number could break the run. So a day that has closed
 // leaves out any later file that's short enough to fit there.
 fn Exchange.is_in_run(self, file: UsageFile, term: Term, date: Date) -> Bool {
+  claim result == @counts_for(file, term, date)
+
   is_left_out = file.period.length() <= @slack.on(date)
     and @latecomers.get(file.period) is some(open_day)
     and date < open_day
