@@ -167,26 +167,42 @@ lap or a restart can lie inside it.
 
 ## What's proved
 
-These are about the ledger's decisions, for any files and commands in any order.
+These are about what the ledger decides, for any files and commands in any order. Reading a file or a
+command, passing it to the ledger, and saving and acting on the answer are only tested. The proofs
+suppose that the ledger's file has lost no entry, take the time zone's midnights and the clock as
+given, and don't rule out a panic.
 
-- No second of an exchange's time is accepted twice, and an accepted file is never forgotten. Here
-  and below, a released file is accepted for its stretch. A correction changes no run and no totals.
-- A file is judged a resend exactly when it has either period of an accepted file, and the records'
-  hash of any version of it. It then always would be. Only a decision adds a version or a period.
-- A file that this version holds is listed until it gets a decision or would be judged a resend. Only
-  a listed file gets a decision, it gets one at most, and it can always be dismissed.
-- No day closes while a listed file starts in it.
-- A release that's recorded takes at most 60 seconds off each end of the file's period, and changes
-  nothing else that it states. If the file has records, they aren't those of any version of a file
-  that it overlaps. `release` only offers a stretch that would be accepted as a new file.
-- A listed file is offered as a correction exactly when it has an accepted file's exchange and
-  period, and then for the day in which that file starts.
-- What a release or a correction hands on was no resend, and its copies then are.
+Records are only compared as a whole, by their hash, so nothing here stops one call from being in two
+different files. A released file's period is the stretch that it was released for.
+
+Files:
+
+- No second of an exchange's time is accepted twice, and an accepted file is never forgotten.
+- A file is judged a resend exactly when it has an accepted file's exchange and period, and the
+  records of any version of it. The period that a released file stated counts too. A resend stays one
+  for good, and only a decision gives an accepted file another version.
 - A file for a new period is accepted whatever numbers were used before, if its exchange is enrolled
   and in service, its number is in the range for its start, it ends at most an hour from now, it
   starts at most 24 hours before its term of service, and it's within the limit.
-- A file that's longer than its exchange's limit at the time is never judged to be accepted. The limit
-  is 26 hours until that exchange's own `limit` changes it.
+- A file that's longer than its exchange's limit at the time isn't accepted. The limit is 26 hours
+  until that exchange's own `limit` changes it.
+- A file that starts on or after the first billing day gets the day in which it starts. It's late
+  exactly when it starts before the first open day. Apart from corrections, the adjustments are just
+  the late files.
+
+Held files:
+
+- A file that this version holds is listed until it gets a decision or would be judged a resend. Only
+  a listed file gets a decision, it gets one at most, and it can always be dismissed.
+- A release takes at most 60 seconds off each end of the period that the file states, and changes
+  nothing else. What's left has to be acceptable as a new file. If the file has records, they differ
+  from those of every version of each file that it overlaps.
+- A listed file qualifies as a correction exactly when it has an accepted file's exchange and period.
+  The correction is for the day in which that file starts, and changes no run and no totals.
+- What a release or a correction hands on was no resend, and its copies then are.
+
+Exchanges:
+
 - An exchange is never dropped. Its terms and its ranges change only by its own `enroll`, `retire`,
   `redate` and `renumber`, it gains a file only by that file's arrival or release, and it loses no
   waiver.
@@ -194,37 +210,38 @@ These are about the ledger's decisions, for any files and commands in any order.
   new range leaves the files that start before its time with the range that they had.
 - An exchange can't be retired before the end of a file that's already been accepted. No command puts
   such a file's number out of range, or leaves it wholly out of service.
-- A retired exchange can always be enrolled again. That the default start is the earliest allowed is
-  only tested.
-- The ledger closes a day only if every term of service has an unbroken run past midnight (or up to
-  its retirement), or a waiver was recorded for that exchange and day. Once that's so and
-  the first open day is over, it offers to close it and won't refuse that closing, provided that
-  some exchange is enrolled and no listed file starts in it. The totals show the waiver for each broken run.
-- In an unbroken run, a second that no file covers is between two neighboring files of that term,
-  which are within the slack of each other, never over 60 seconds, and whose numbers go up by one or
-  wrap from the last to the first. Every such stretch is forgiven. With no slack, none is.
+- A retired exchange can always be enrolled again, though not for a day that has closed. That the
+  default start is the earliest allowed is only tested.
 - An exchange's slack is zero until its own `slack` changes it, for just the days that haven't closed.
   That's never refused if it's enrolled. It changes no accepted file, nor whether a file would then be
   accepted, nor for which day.
-- The check on a waiver refuses it unless its day is over.
-- A file that starts on or after the first billing day gets the day in which it starts. It's marked
-  late exactly when it starts before the first open day. Apart from corrections, the adjustments are
-  just the late files.
+
+Days:
+
+- A day closes only if each exchange has a waiver for it, or an unbroken run in each of its terms,
+  past midnight or up to its retirement. The totals show the waiver for each broken run, and a waiver
+  is refused until its day is over.
+- The only time that an unbroken run can lack is what's forgiven. Time is forgiven exactly when it's
+  between two neighboring files of one term that are no more than the slack apart, and whose numbers go
+  up by one or wrap from the last to the first. The slack is never over 60 seconds, and at zero it
+  forgives nothing.
+- No day closes while a listed file starts in it. That leaves out a file that's cut short or otherwise
+  malformed, whatever period its header states.
+- The first open day can always close once it's over, if some exchange is enrolled, every run is
+  unbroken or waived, and no listed file starts in it.
 - A closed day's totals never change in the ledger.
 
 Two more are proved of a new ledger, and of every event that this version adds to it:
 
-- A run that was unbroken when its day closed stays so, whatever files and commands come later.
-  It's judged by the slack that it closed with, and without any later file that would fit in that.
+- A run that was unbroken when its day closed stays so, whatever files and commands come later. The
+  day keeps the slack that it closed with. Its run ignores a file that later turns up in forgiven
+  time, even one whose number doesn't fit.
 - A closed day's totals give each exchange the count and the records of exactly the files that were
   accepted for that day and weren't late.
 
 Those two don't cover what an earlier version has recorded, which is read back without the newer
 checks. The second also supposes that an upgrade doesn't move the midnight of an open day that
 already has files.
-
-The proofs take the time zone's midnights and the clock as given, and don't rule out a panic. They
-start after a file has been read, and stop before anything is written.
 
 ## What's only tested
 
@@ -249,7 +266,9 @@ start after a file has been read, and stop before anything is written.
   after that check isn't noticed, and nor is one that keeps the size and the time.
 - The copy that a release or a correction hands on is checked against the hashes of the header and
   the records that were held.
-- Each line of the ledger is checked against its checksum and the lines before it.
+- Each line of the ledger is checked against its checksum and the lines before it. But a loss at
+  its end isn't noticed as the program starts, and a last line that's unfinished or has zero bytes in
+  it is dropped without a warning. A resend can then be billed again, or a day closed again.
 
 ## Size
 
