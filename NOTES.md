@@ -1,9 +1,7 @@
 # Notes
 
 ## Open questions
-- **Does the slack forgive a stretch across which a number is skipped, or the counter restarts?** We say not, since a lost file may lie there (rule 3), and downtime is settled as a gap. The later file has to have the next number, or wrap from the last to the first. Any other hole is listed as it would be with no slack.
-- **Does a lower slack apply to days that have closed?** We say not, since their runs have to stay unbroken (rule 3). A closed day keeps the slack that it closed with, so lowering it is never refused.
-- **What if a file turns up inside a stretch that was forgiven?** We say it's accepted like any other (rule 2). An open day then judges its number against both neighbors. A closed day's run stays as it was (rule 3), so no hole is listed for that day.
+None.
 
 ## Rules that must always hold
 1. A resent file is never handed on twice, whatever it's called and whatever happens to its exchange's terms. No file at all is handed on twice, and only a recorded release or correction may overlap time that's been billed.
@@ -67,3 +65,6 @@
 - Files are moved and not copied, so a sender can still change one that's been handed on, through a hard link or a writer that we can't see.
 - The exception is `release` and `correct`, whose decision stands even if the file is changed or taken away before the watcher has moved it. The command makes a checked copy, which is what billing gets, and the watcher removes whatever then has that name in held/.
 - A wrong correction can't be undone by sending the earlier version again, since copies of every version are resends. It takes a version whose records differ from all the others, if only in their order.
+- The slack doesn't forgive a stretch across which a number is skipped or the counter restarts, since a lost file may lie there. The later file has to have the next number, or wrap from the last to the first. Any other hole is listed as it would be with no slack.
+- A closed day keeps the slack that it closed with, so lowering it is never refused.
+- A file that turns up inside a stretch that was forgiven is accepted like any other. An open day then judges its number against both neighbors. A closed day's run stays as it was, so no hole is listed for that day.
