@@ -1,5 +1,7 @@
 // These tests damage the end of the ledger, and run the real main on a simulated machine.
-import server/scenarios { main_host, read_file, remove_file, run_command, write_file }
+import server/scenarios {
+  main_host, read_file, remove_file, run_command, start_command, wait, write_file,
+}
 import ./scenes { deliver, files_in, intake, usage_text, with_ledger }
 
 fn with_a(scene: fn()) { with_ledger("enroll A --last 9999", scene) }
@@ -67,5 +69,104 @@ test "a day isn't closed again if its closing is damaged" with scenarios {
     _ = intake("once")
     expect files_in("adjustments") == ["2026-03-01/A_20260301T010000Z_2.usage"]
     expect files_in("closed").is_empty()
+  })
+}
+
+type Extent = Int where 1 <= it <= 3000
+type Damage = cut_bytes(Extent) | cut_line | zero_end(Extent) | zero_byte(back: Extent) | remove
+
+// Returns what the ledger had in it.
+fn damage_ledger(damage: Damage) -> Text {
+  whole = ledger_text()
+  match damage {
+    :cut_bytes(bytes) => write_file("top/ledger", cut(whole, min(bytes, whole.size)))
+    :cut_line => write_file("top/ledger", cut(whole, last_line_size(whole)))
+    :zero_end(bytes) =>
+      write_file("top/ledger", zeroed(whole, min(bytes, whole.size), min(bytes, whole.size)))
+    :zero_byte(back) => write_file("top/ledger", zeroed(whole, min(back, whole.size), 1))
+    :remove => remove_file("top/ledger")
+  }
+
+  whole
+}
+
+// In this order, each of these records something.
+const recording: List<Text> = [
+  "once",
+  "limit A 30h",
+  "slack A 1s",
+  "correct 2 --by Ann --reason checked",
+  "release 3 --by Ann --reason checked",
+  "dismiss 4 --by Ann --reason checked",
+  "enroll B --last 9",
+  "renumber B --first 0 --last 9",
+  "redate B 2026-03-01T01:00:00Z",
+  "retire B 2026-03-05T00:00:00Z",
+  "waive B 2026-03-01 --by Ann --reason lost",
+  "once",
+]
+
+const reporting: List<Text> = ["status", "holes", "held", "day 2026-03-01", "history"]
+
+test "whatever was recorded last, and whatever is lost, every command stops until it's back" (
+  last: u8,
+  damage: Damage,
+) with scenarios {
+  set_time_limit(120s)
+  with_a(() => {
+    files = [
+      usage_text("A", 1, 0, 1),
+      usage_text("A", 1, 0, 1, 2),
+      usage_text("A", 2, 1, 30),
+      "junk",
+    ]
+    for at, file in files { deliver("f{at}", file) }
+    for command in recording[..Int(last) % recording.size + 1] { _ = intake(command) }
+    history = intake("history")
+    whole = damage_ledger(damage)
+    deliver("again", files[0])
+    for command in recording + reporting + ["watch"] { expect_stop(command) }
+    expect run_command("top init --first-day 2026-03-01 --zone UTC").exit_code == 1
+
+    write_file("top/ledger", whole)
+    expect intake("history") == history and intake("once").contains("is a resend")
+  })
+}
+
+test "a watcher that's already running stops too, and takes nothing" (
+  is_own_entry: Bool,
+  damage: Damage,
+) with scenarios {
+  set_time_limit(120s)
+  with_a(() => {
+    deliver("a", usage_text("A", 1, 0, 1))
+    watcher = start_command("top watch --settle 0s")
+    wait(2s)
+    if not is_own_entry { _ = intake("slack A 1s") }
+    _ = damage_ledger(damage)
+    deliver("b", usage_text("A", 2, 1, 2))
+    before = all_files()
+    wait(10s)
+    expect watcher.exit_code() == 1 and watcher.stderr().contains("the ledger")
+    expect all_files() == before
+  })
+}
+
+test "whatever fails, an entry is missed as soon as anything has come of it" with scenarios {
+  set_time_limit(120s)
+  with_a(() => {
+    deliver("a", usage_text("A", 1, 0, 1))
+    command = each("once --settle 0s", "slack A 1s")
+    ended = simulate(() => run_command("top {command}"))
+    has_had_effect =
+      ended.stdout != "" or not files_in("out").is_empty() or intake("history").lines().size == 2
+    if has_had_effect {
+      whole = damage_ledger(:cut_line)
+      expect_stop("once")
+      write_file("top/ledger", whole)
+    }
+
+    _ = intake("once")
+    expect files_in("out") == ["2026-03-01/A_20260301T000000Z_1.usage"]
   })
 }
