@@ -4,11 +4,11 @@
 None.
 
 ## Rules that must always hold
-1. A resent file is never handed on twice, whatever it's called and whatever happens to its exchange's terms. No file at all is handed on twice, and only a recorded release or correction may overlap time that's been billed.
+1. A resent file is never handed on twice, whatever it's called and whatever happens to its exchange's terms. No file at all, and no day's totals, are handed on twice, even if the ledger's end is damaged. Only a recorded release or correction may overlap time that's been billed.
 2. A file for a new period is accepted, even if its number has been used before. But no file is accepted that's longer than its exchange's limit at the time. A released file is measured by the stretch that it's placed in, and a correction accepts no new time.
 3. No day closes over an unexplained gap: in each of its terms of service, every exchange has an unbroken run past midnight or up to its retirement, or else it has a waiver on record. The only time that an unbroken run may lack is what its exchange's slack forgives. That stays true after the day has closed.
 4. Once a day is closed its totals never change, and no command or decision changes it. A file that arrives for it goes into a separate adjustment.
-5. No file is lost. Each one that's taken from the inbox ends up in exactly one place, with a line in the ledger, even if the program is killed or the power fails.
+5. No file is lost. Each one that's taken from the inbox ends up in exactly one place, with a line in the ledger, even if the program is killed or the power fails. The next run then carries on by itself.
 6. A file that's still being written, or that's cut short, is never handed on.
 7. A held file gets one decision at most, and ends up in exactly one place, even after a kill or a power cut.
 8. No day closes while a listed file starts in it.
@@ -50,6 +50,8 @@ None.
 - A ledger from before that rule is still read, and `day` names any run that was broken after the day closed.
 - The time zone is fixed at `init`, and its rules are those built into the program. If a new version changes them, closed days keep their bounds.
 - The program stops, rather than guess, if the ledger is damaged or a name that it needs is taken.
+- If any part of an entry that was acted on or shown is lost, every command that reads the ledger says so, exits with 1 and changes nothing, until the whole ledger is back. So does a running watcher, and `init` won't replace such a ledger if it has gone. `history` first prints the entries that are left.
+- An entry that was written whole, by a run that then stopped, stands. One that was left unfinished is dropped. A user who can't write to the ledger isn't shown the first kind until someone who can has run a command.
 
 ### Settled by the owner
 - A usage file is a header line and then one line for each record. We never look inside a record.

@@ -53,7 +53,23 @@ It all has to be on one file system, and none of these may be a link to somewher
 | held/ | Files that are malformed or don't fit. `held` says why |
 | dismissed/ | Held files that someone has decided not to bill |
 | holes.csv | What to request again |
-| ledger, work/ | The program's own. Never edit the ledger, or go back to an older copy: it's the only memory of what's been billed |
+| ledger, ledger.end, work/ | The program's own. Never edit the ledger, or go back to an older copy: it's the only memory of what's been billed |
+
+## If the ledger is damaged
+
+ledger.end says how far the ledger went when anything was last acted on or reported. If any of that is
+lost, every command says so, exits with 1 and changes nothing. Put the whole ledger back, and it
+carries on. An entry that a kill or a power cut left unfinished needs no help. ledger.end is made with
+the ledger's permissions, so if you change one's, change the other's.
+
+A ledger with no ledger.end is taken as it stands, less an unfinished last line, and is guarded from
+the next `once`, `watch` or command that records something. So these losses aren't noticed, and a resend
+can then be billed again, or a day closed again:
+
+- A loss from an earlier version's ledger, before that first run.
+- Putting back an older ledger together with its ledger.end, as with a whole folder from a backup.
+- A loss while ledger.end is missing. If that file is reported as damaged, remove it only once you're
+  sure that the ledger is whole.
 
 ## Deciding on held files
 
@@ -266,9 +282,8 @@ already has files.
   after that check isn't noticed, and nor is one that keeps the size and the time.
 - The copy that a release or a correction hands on is checked against the hashes of the header and
   the records that were held.
-- Each line of the ledger is checked against its checksum and the lines before it. But a loss at
-  its end isn't noticed as the program starts, and a last line that's unfinished or has zero bytes in
-  it is dropped without a warning. A resend can then be billed again, or a day closed again.
+- Each line of the ledger is checked against its checksum and the lines before it. Its end is checked
+  against ledger.end. The tests cut, zero and remove it after each kind of entry.
 
 ## Size
 

@@ -1,4 +1,5 @@
 // These tests damage the end of the ledger, and run the real main on a simulated machine.
+import io
 import server/scenarios {
   main_host, read_file, remove_file, run_command, start_command, wait, write_file,
 }
@@ -17,7 +18,11 @@ fn zeroed(whole: Str, back: Size, bytes: Size) -> Text {
 
 fn last_line_size(whole: Str) -> Size { (whole.lines().last() else panic("it has one")).size + 1 }
 
-fn all_files() -> Map<Text, List<u8>> { main_host().edit_disk((edit disk) => copy disk.files) }
+fn all_files() -> Map<Text, List<u8>> {
+  var files = main_host().edit_disk((edit disk) => copy disk.files)
+  files.retain((path, _) => path.starts_with("top/"))  // The fake also lists a removed file.
+  files
+}
 
 // The command has to name the ledger, exit with 1 and change nothing.
 fn expect_stop(command: Str) {
@@ -156,11 +161,15 @@ test "whatever fails, an entry is missed as soon as anything has come of it" wit
   set_time_limit(120s)
   with_a(() => {
     deliver("a", usage_text("A", 1, 0, 1))
+    is_upgraded = each(false, true)
+    if is_upgraded { remove_file("top/ledger.end") }
     command = each("once --settle 0s", "slack A 1s")
     ended = simulate(() => run_command("top {command}"))
     has_had_effect =
       ended.stdout != "" or not files_in("out").is_empty() or intake("history").lines().size == 2
     if has_had_effect {
+      // The simulation may yet cut the power, and what that undid would pass for a change.
+      main_host().run_function(() => io.sync_tree("top"))
       whole = damage_ledger(:cut_line)
       expect_stop("once")
       write_file("top/ledger", whole)

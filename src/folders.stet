@@ -8,6 +8,8 @@ import ./usage { Usage }
 pub data Folders { top: Path }
 
 pub fn Folders.ledger(self) -> Path { "{@top}/ledger" }
+pub fn Folders.ledger_end(self) -> Path { "{@top}/ledger.end" }
+pub fn Folders.new_ledger_end(self) -> Path { "{@top}/ledger.end.new" }
 pub fn Folders.sync_mark(self) -> Path { "{@top}/ledger.syncing" }
 pub fn Folders.holes(self) -> Path { "{@top}/holes.csv" }
 pub fn Folders.inbox(self) -> Path { "{@top}/inbox" }

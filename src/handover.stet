@@ -90,6 +90,7 @@ fn Handover.finish_taking(self, serial: Int, name: Str) {
 
 // Takes a settled file from the inbox, and returns false if someone has just removed or renamed it.
 pub fn Handover.receive(edit self, delivered_name: Str, settled: io.Stat) -> Bool {
+  _ = @log.record((_, _) => none)  // If the ledger has been damaged, the file stays where it is.
   serial = @log.ledger.arrivals + 1
   name = folders.plain_name(delivered_name)
   source: Path = "{@layout.inbox()}/{delivered_name}"

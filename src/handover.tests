@@ -326,7 +326,7 @@ test "a run that's told to stop at any step leaves the rest for the next" with s
     write_file("top/work/00000001-a", taken)
     deliver("b", waiting)
     once = start_command("top once --settle 0s")
-    operation = each(1..=400)
+    operation = each(1..=500)
     (exit_code, interruption) = sim.pause_at_file_operation(
       operation,
       1s,
@@ -334,7 +334,7 @@ test "a run that's told to stop at any step leaves the rest for the next" with s
       _ => once.signal(:term),
     )
 
-    if operation == 400 { expect interruption is none }  // So no operation was left out.
+    if operation == 500 { expect interruption is none }  // So no operation was left out.
     expect exit_code == if interruption is none { 0 } else { 143 }
     expect once.stderr() == ""
     _ = intake("once --settle 0s")

@@ -92,6 +92,7 @@ const unlisted_ledger: [u8] = embed "golden/unlisted.ledger"
 test "a file that an earlier version held isn't listed" with scenarios {
   with_a(() => {
     write_file("top/ledger", unlisted_ledger)
+    remove_file("top/ledger.end")  // That version kept none.
     expect listed().is_empty() and intake("history").contains("#2 f: held, because file 1 covers")
     expect refuse("dismiss 2") == not_listed
     _ = send("junk")

@@ -1,6 +1,9 @@
 // The ledger's file, which only grows. Its first line is the Opening, and each of the others is an
 // Entry. A line is a checksum and then JSON. Each checksum carries on from the one before it, so a
 // line that's removed or moved is noticed too.
+//
+// The file alone can't tell a last line that's been lost from one that was never finished. So its
+// end is noted in ledger.end, once each entry is on the disk and before anything comes of it.
 import crc
 import io
 import json { Json }
@@ -9,18 +12,20 @@ import ./folders { Folders }
 import ./ledger { Ledger }
 import ./times { Second }
 
-pub type Fault = no_ledger | damaged(line: Size) | shortened
+pub type Fault = no_ledger | damaged(line: Size) | shortened | damaged_note
 
 pub fn Fault.text(self) -> Text {
   match self {
     :no_ledger => "that folder has no ledger, so run init first"
     :damaged(line) => "line {line} of the ledger is damaged, or is from a newer version"
-    :shortened => "the ledger has lost entries since it was last read"
+    :shortened => "the ledger has lost some of what it had recorded, so put the whole of it back"
+    :damaged_note => "ledger.end is damaged, so there's no telling whether the ledger is whole"
   }
 }
 
 // How far the file has been read: to the end of its last whole line.
 data Position { bytes: Size = 0, lines: Size = 0, checksum: u32 = 0 }
+Position is Json { is_saved = true }
 
 // Returns the line that goes here.
 fn Position.line_for(self, text: Str) -> Text { "{crc.crc32(@checksum, text).hex(8)} {text}\n" }
@@ -34,6 +39,48 @@ fn Position.pass(edit self, line: [u8]) -> [u8] {
   text
 }
 
+// The note is written in place, since replacing it for each entry is slow. It's there twice, in a
+// sector each, so that a write that's cut short leaves one that's whole.
+const sector_bytes = 512
+
+fn note_end(layout: Folders, end: Position) {
+  note = Position {}.line_for(json.encode(end)).pad_end(sector_bytes).repeat(2)
+  if not io.exists(layout.ledger_end()) { return create_note(layout, note) }
+  file = io.open_to_write(layout.ledger_end(), create: false)
+  file.lock()
+  file.write_at(0, note)
+  file.sync()
+}
+
+// It gets the ledger's permissions, since whoever may write one has to write the other.
+fn create_note(layout: Folders, note: Str) {
+  draft = layout.new_ledger_end()
+  io.remove(draft, durable: false)
+  io.create_new(draft, replacing: layout.ledger()).add(note)
+  io.rename(draft, layout.ledger_end())
+}
+
+// There's none if the ledger is new, or only an earlier version has written to it.
+fn noted_end(layout: Folders) -> Position? {
+  file = io.open(layout.ledger_end()) catch io.Error { reason: :missing, .. } { return none }
+  file.lock(shared: true)
+  ends = file.read_all().chunks(sector_bytes).filter_map(sector => end_in(sector))
+  ends.max_by(end => end.bytes) else fail Fault.damaged_note
+}
+
+fn end_in(sector: [u8]) -> Position? {
+  var start = Position {}
+  json.decode_saved<Position>(start.pass(sector.cut('\n').0)) catch _ { none }
+}
+
+// Fails if there was a ledger, and it has gone.
+fn has_ledger(layout: Folders) -> Bool {
+  had_one = io.exists(layout.ledger_end())
+  has_one = io.exists(layout.ledger())
+  if had_one and not has_one { fail Fault.shortened }
+  has_one
+}
+
 // After any failure the ledger may be ahead of the file, so drop the Journal.
 pub type Journal {
   layout: Folders,
@@ -44,21 +91,46 @@ pub type Journal {
 
 // Fails with :exists if there's a ledger already.
 pub fn create(layout: Folders, opening: Opening) {
+  _ = has_ledger(layout)
   io.save_new(layout.ledger(), Position {}.line_for(json.encode(opening)))
 }
 
-// Reads the ledger without changing its file, and shows each entry to `visit` on the way.
+// Reads the ledger without changing its bytes, and shows each entry to `visit` on the way.
 pub fn Journal.read<E>(layout: Folders, visit: fn(Entry) fails E) -> Journal {
-  file = io.open(layout.ledger()) catch io.Error { reason: :missing, .. } { fail Fault.no_ledger }
+  if not has_ledger(layout) { fail Fault.no_ledger }
+  end = noted_end(layout)  // This comes first, since other runs may be adding entries.
+  file = io.open(layout.ledger())
 
   // The lock is only held to find the end, so that a slow reader can't hold up the watcher.
   file.lock(shared: true)
   size = file.size()
+  is_unsynced = io.exists(layout.sync_mark())
   file.unlock()
 
   var journal = Journal.at_opening(layout, file)
-  journal.read_on(file, size, visit)
+  if end is some(noted) {
+    journal.read_to(noted, file, size, visit)
+    if size > noted.bytes or is_unsynced {
+      for entry in journal.note_the_rest() { visit(entry) }
+    }
+  } else {
+    journal.read_on(file, size, visit)
+  }
+
   journal
+}
+
+// A run may have been stopped between writing an entry and noting it. That's done here, so that the
+// entry can be shown. A reader that isn't allowed to write goes without it.
+fn Journal.note_the_rest(edit self) -> List<Entry> {
+  var log = begin_turn(@layout, none) catch io.Error { reason: :denied | :read_only, .. } {
+    return []
+  }
+
+  var entries = List<Entry>()
+  @catch_up(log, entry => entries.push(entry))
+  @sync(edit log)
+  entries
 }
 
 pub fn Journal.open(layout: Folders) -> Journal {
@@ -71,6 +143,18 @@ fn Journal.at_opening(layout: Folders, file: io.File) -> Journal {
   text = position.pass(line)
   opening = json.decode_saved<Opening>(text) catch _ { fail Fault.damaged(1) }
   Journal { layout, ledger: Ledger.new(opening), position }
+}
+
+// Fails unless the file still has all that it had up to `end`.
+fn Journal.read_to<E>(
+  edit self,
+  end: Position,
+  file: io.File,
+  size: Size,
+  visit: fn(Entry) fails E,
+) {
+  @read_on(file, min(size, end.bytes), visit)
+  if @position != end { fail Fault.shortened }
 }
 
 // Stops before a torn end. That's a last line that was never finished, or one in which a power cut
@@ -100,7 +184,8 @@ fn Journal.replay(edit self, line: [u8]) -> Entry {
 }
 
 // Catches up with other runs, and then records the event that `decide` returns, if any. No other
-// run can record anything in between. The whole ledger is on the disk when this returns.
+// run can record anything in between. The whole ledger is on the disk when this returns, and so is
+// the note of its end.
 pub fn Journal.record<E>(edit self, decide: fn(Ledger, Second) -> Event? fails E) -> Event? {
   claim before io.Appender.add(_, _) { Ledger.admit returned _ }
 
@@ -108,12 +193,12 @@ pub fn Journal.record<E>(edit self, decide: fn(Ledger, Second) -> Event? fails E
   had_bookmark = bookmark is not none
   var log = begin_turn(@layout, bookmark)
   if log.change is :other and had_bookmark { @read_again(log.file, log.size) }
+  @catch_up(log, _ => {})
   if log.change is not :same {
-    @read_on(log.file, log.size, _ => {})
     if log.size > @position.bytes { log.cut_to(@position.bytes) }
 
     // The run that wrote the last entry may have been killed before it synced.
-    sync(@layout, edit log)
+    @sync(edit log)
   }
 
   at = times.now()
@@ -122,26 +207,36 @@ pub fn Journal.record<E>(edit self, decide: fn(Ledger, Second) -> Event? fails E
     @ledger.admit(event)
     line = @position.line_for(json.encode(Entry { at, event }))
     log.add(line)
-    sync(@layout, edit log)
     _ = @position.pass(line.trim_suffix("\n"))
+    @sync(edit log)
   }
 
   @bookmark = log.into_bookmark()
   decided
 }
 
+// Another run's entry may have come and been lost, so the note counts even if the file is the same.
+fn Journal.catch_up<E>(edit self, log: io.Appender, visit: fn(Entry) fails E) {
+  if noted_end(@layout) is some(end) and end.bytes > @position.bytes {
+    @read_to(end, log.file, log.size, visit)
+  }
+
+  @read_on(log.file, log.size, visit)
+}
+
 // After a failed sync, bytes may read back although no later sync will ever save them. The Appender
 // cuts them off, but that can fail too, or be killed. So a mark stands for as long as a sync
 // hasn't succeeded, and a run that finds it makes a new copy of the ledger before it goes on.
 // The mark needn't survive a power cut, because those bytes don't either.
-fn sync(layout: Folders, edit log: io.Appender) {
-  io.save(layout.sync_mark(), "", durable: false)
+fn Journal.sync(self, edit log: io.Appender) {
+  io.save(@layout.sync_mark(), "", durable: false)
   log.sync()
-  io.remove(layout.sync_mark(), durable: false)
+  note_end(@layout, @position)
+  io.remove(@layout.sync_mark(), durable: false)
 }
 
 fn begin_turn(layout: Folders, take bookmark: io.Bookmark?) -> io.Appender {
-  if not io.exists(layout.ledger()) { fail Fault.no_ledger }
+  if not has_ledger(layout) { fail Fault.no_ledger }
   var log = io.open_appender(layout.ledger(), bookmark)
   while io.exists(layout.sync_mark()) {
     io.save_with(layout.ledger(), add => log.file.read_with(piece => add(piece)))
@@ -156,6 +251,5 @@ fn begin_turn(layout: Folders, take bookmark: io.Bookmark?) -> io.Appender {
 // Something has replaced or edited the file. Going on from an older copy could bill files twice.
 fn Journal.read_again(edit self, file: io.File, size: Size) {
   var fresh = Journal.at_opening(@layout, file)
-  fresh.read_on(file, min(size, @position.bytes), _ => {})
-  if fresh.position != @position { fail Fault.shortened }
+  fresh.read_to(@position, file, size, _ => {})
 }

@@ -1,3 +1,4 @@
+import file_details
 import system { FakeDisk }
 import ./events { Enrollment, Retirement }
 import ./runs { Counter }
@@ -79,8 +80,59 @@ test "an entry whose sync failed isn't built on until it's really on the disk" {
 test "a ledger that's missing isn't taken for an empty one" {
   var journal = journal_with(["A"])
   io.remove("ledger")
+  expect journal.enroll("B") fails Fault.shortened
+  expect Journal.open(here()) fails Fault.shortened
+
+  io.remove("ledger.end")
   expect journal.enroll("B") fails Fault.no_ledger
   expect Journal.open(here()) fails Fault.no_ledger
+}
+
+test "a ledger is taken as it stands if its note is missing or behind, and is then guarded again" {
+  var journal = journal_with(["A"])
+  older = io.read("ledger.end")
+  for exchange in ["B", "C"] { journal.enroll(exchange) }
+  if each(true, false) { io.remove("ledger.end") } else { io.save("ledger.end", older) }
+  Fs.files["ledger"].extend("1234")
+  journal = Journal.open(here())
+  _ = journal.record((_, _) => none)
+  expect saved_exchanges() == "A B C"
+  _ = Fs.files["ledger"].pop()
+  expect Journal.open(here()) fails Fault.shortened
+}
+
+test "a damaged note isn't taken for a missing one, or for a damaged ledger" {
+  _ = journal_with(["A"])
+  note = io.read_text("ledger.end")
+  io.save("ledger.end", each("", "\0\0\0", note[..20], note.replace(`"lines":2`, `"lines":3`)))
+  expect Journal.open(here()) fails Fault.damaged_note
+}
+
+test "a note that's cut short as it's written over needs nobody's help" {
+  var journal = journal_with(["A"])
+  older = io.read("ledger.end")
+  journal.enroll("B")
+  written = each(0, sector_bytes) + each(0..70)
+  io.save("ledger.end", concat([io.read("ledger.end")[..written], older[written..]]))
+  expect saved_exchanges() == "A B"
+}
+
+test "the note gets the ledger's permissions" {
+  var journal = journal_with([])
+  file_details.chmod("ledger", 0o660)
+  journal.enroll("A")
+  expect file_details.metadata("ledger.end", follow: false)?.mode == 0o660
+}
+
+test "a reader that can't write isn't shown an entry until that's been noted" {
+  var journal = journal_with(["A"])
+  older = io.read("ledger.end")
+  journal.enroll("B")
+  io.save("ledger.end", older)
+  file_details.chmod("ledger", 0o444)
+  expect saved_exchanges() == "A"
+  file_details.chmod("ledger", 0o644)
+  expect saved_exchanges() == "A B"
 }
 
 // An earlier version wrote this. It accepted a file of B's that starts in 1970. After two days had

@@ -184,7 +184,7 @@ test "it waits though the file and the waiver both come in the middle of a round
     deliver("a", usage_text("A", 1, 0, 5))
     watcher = start_command("top watch --settle 2s")
     wait(1s)
-    operation = each(1..=200)
+    operation = each(1..=300)
     (_, interruption) = sim.pause_at_file_operation(
       operation,
       1s,
@@ -195,7 +195,7 @@ test "it waits though the file and the waiver both come in the middle of a round
       },
     )
 
-    if operation == 200 { expect interruption is none }  // So no operation was left out.
+    if operation == 300 { expect interruption is none }  // So no operation was left out.
     if interruption is none { return }
     wait(10s)
     expect watcher.stdout().ends_with("2026-03-01 closed with 2 files and 2 records\n")
@@ -316,7 +316,7 @@ test "whatever a sender does to a file, and whenever, its waived day waits for i
     file = usage_text("A", 1, 0, 10)
     deliver("a", file)
     _ = intake(waive)
-    (step, operation) = (each(SenderStep.all), each(1..=300))
+    (step, operation) = (each(SenderStep.all), each(1..=400))
     (_, interruption) = sim.pause_at_file_operation(
       operation,
       1s,
@@ -326,7 +326,7 @@ test "whatever a sender does to a file, and whenever, its waived day waits for i
       },
     )
 
-    if operation == 300 { expect interruption is none }  // So no operation was left out.
+    if operation == 400 { expect interruption is none }  // So no operation was left out.
     wait(5s)
 
     // A file that changes just as it's taken is held.
