@@ -4,7 +4,7 @@
 None.
 
 ## Rules that must always hold
-1. A resent file is never handed on twice, whatever it's called and whatever happens to its exchange's terms. No file at all, and no day's totals, are handed on twice, even if the ledger's end is damaged. Only a recorded release or correction may overlap time that's been billed.
+1. A resent file is never handed on twice, whatever it's called and whatever happens to its exchange's terms. No file at all, and no day's totals, are handed on twice, even if the ledger's end is damaged or billing hides what it has taken. Only a recorded release or correction may overlap time that's been billed.
 2. A file for a new period is accepted, even if its number has been used before. But no file is accepted that's longer than its exchange's limit at the time. A released file is measured by the stretch that it's placed in, and a correction accepts no new time.
 3. No day closes over an unexplained gap: in each of its terms of service, every exchange has an unbroken run past midnight or up to its retirement, or else it has a waiver on record. The only time that an unbroken run may lack is what its exchange's slack forgives. That stays true after the day has closed.
 4. Once a day is closed its totals never change, and no command or decision changes it. A file that arrives for it goes into a separate adjustment.
@@ -18,6 +18,7 @@ None.
 ## Other rules
 - Days close in order, so a hole holds up the days after it too. No day closes before its midnight by this machine's clock, or before any exchange is enrolled.
 - A file is handed on at once, even if there's a hole before it.
+- Once a file, a notice or totals have appeared, billing may put a dot before the name, or make a mark with that name. Such a name in billing's folders is always left alone, even if an earlier version was stopped before it could take the dot off.
 - A waiver covers all of one exchange's holes on one day, and can't be withdrawn. It's refused unless that day is over, is still open, and has a broken run. The watcher acts on it within about five seconds.
 - A day that needs a waiver first waits for the files that are in the inbox when it becomes ready, and says so. It follows one that's renamed, unless to a temporary name. Later files don't hold it up. `once` gives those files one more settle time, and then leaves the day open.
 - An exchange's slack is from 0 to 60 whole seconds, and carries over to a later term. It forgives the time between two neighboring files of one term, if that's no longer than the slack. Each stretch is measured alone and whole, even across midnight. A change applies at once to every open day.

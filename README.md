@@ -55,6 +55,14 @@ It all has to be on one file system, and none of these may be a link to somewher
 | holes.csv | What to request again |
 | ledger, ledger.end, work/ | The program's own. Never edit the ledger, or go back to an older copy: it's the only memory of what's been billed |
 
+Once a file, a notice or totals have appeared, billing may move or remove them, put a dot before the
+name, or make a mark with that name. It mustn't make or touch a name that has `.intake-pending` in it,
+since that's a file on its way in.
+
+Earlier versions used the dot alone for that, and this one takes every such name for billing's. So let
+the earlier version finish a `once` before you upgrade. If it was killed or failed instead, the last
+thing that it was handing on may still have its dot. Take that off by hand, if billing never got it.
+
 ## If the ledger is damaged
 
 ledger.end says how far the ledger went when anything was last acted on or reported. If any of that is

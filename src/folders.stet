@@ -41,36 +41,60 @@ pub fn Folders.work_file(self, serial: Int, name: Str) -> Path {
   "{@work()}/{numbered(serial, name)}"
 }
 
-pub fn Folders.held_file(self, serial: Int, name: Str) -> Path {
-  "{@held()}/{numbered(serial, name)}"
-}
-
 pub fn Folders.create(self) {
   for folder in [@inbox(), @work(), @closed()] { io.make_folders(folder) }
 }
 
-// Returns the folder and the name that a file is handed on to.
-pub fn Folders.destination(self, arrival: Arrival) -> (Path, Text) {
+// Where a file is going, and the name that it has in that folder until it's handed on.
+pub data Destination { folder: Path, name: Text, hidden_name: Text }
+
+pub fn Destination.path(self) -> Path { "{@folder}/{@name}" }
+pub fn Destination.hidden(self) -> Path { "{@folder}/{@hidden_name}" }
+
+// Billing may put a dot before a name itself, so a dot alone doesn't show that a file is still
+// ours.
+fn for_billing(folder: Path, name: Str) -> Destination {
+  Destination { folder, name, hidden_name: ".{name}.intake-pending" }
+}
+
+fn set_aside(folder: Path, serial: Int, delivered_name: Str) -> Destination {
+  name = numbered(serial, delivered_name)
+  Destination { folder, name, hidden_name: ".{name}" }
+}
+
+pub fn Folders.destination(self, arrival: Arrival) -> Destination {
   match arrival.outcome {
     :accepted(accepted) => @accepted_destination(accepted)
-    :resent(_) => ("{@top}/resent", numbered(arrival.serial, arrival.name))
-    :held(_) | :listed(_) => (@held(), numbered(arrival.serial, arrival.name))
+    :resent(_) => set_aside("{@top}/resent", arrival.serial, arrival.name)
+    :held(_) | :listed(_) => @held_destination(arrival.serial, arrival.name)
   }
 }
 
-// Returns the folder and the name that a decision sends a held file to.
-pub fn Folders.decided_destination(self, decision: Decision) -> (Path, Text) {
+pub fn Folders.held_destination(self, serial: Int, name: Str) -> Destination {
+  set_aside(@held(), serial, name)
+}
+
+// Where a decision sends a held file.
+pub fn Folders.decided_destination(self, decision: Decision) -> Destination {
   match decision.ruling {
-    :dismissed => ("{@top}/dismissed", numbered(decision.serial, decision.name))
+    :dismissed => set_aside("{@top}/dismissed", decision.serial, decision.name)
     :released(accepted) => @accepted_destination(accepted)
     :corrected(correction) =>
-      (@adjustments(correction.day), usage_name(correction.original, decision.serial))
+      for_billing(@adjustments(correction.day), usage_name(correction.original, decision.serial))
   }
 }
 
-fn Folders.accepted_destination(self, accepted: Accepted) -> (Path, Text) {
+fn Folders.accepted_destination(self, accepted: Accepted) -> Destination {
   folder = if accepted.is_late { @adjustments(accepted.day) } else { @out(accepted.day) }
-  (folder, usage_name(accepted.usage))
+  for_billing(folder, usage_name(accepted.usage))
+}
+
+pub fn Folders.totals_destination(self, day: Date) -> Destination {
+  for_billing(@closed(), "{day}.json")
+}
+
+pub fn notice_destination(correction: Destination) -> Destination {
+  for_billing(correction.folder, "{correction.name.trim_suffix(".usage")}.json")
 }
 
 // An accepted file is named by what's in it, since the name that it came with means nothing. A
@@ -80,8 +104,6 @@ pub fn usage_name(original: Usage, correction: Int? = none) -> Text {
   version: Text = if correction is some(serial) { "_c{serial}" } else { "" }
   "{original.exchange}_{start}_{original.file.number}{version}.usage"
 }
-
-pub fn notice_name(correction_name: Str) -> Text { "{correction_name.trim_suffix(".usage")}.json" }
 
 pub fn numbered(serial: Int, name: Str) -> Text { "{serial.zero_pad(8)}-{name}" }
 

@@ -14,7 +14,7 @@
 // totals are handed on in the same way, and so is a held file once it's had a decision.
 import io
 import ./events { Arrival, Closing, Correction, Decision, Held, Outcome, Ruling }
-import ./folders { Folders }
+import ./folders { Destination, Folders }
 import ./journal { Journal }
 import ./ledger { Ledger, Undecided }
 import ./reports
@@ -54,9 +54,11 @@ fn Handover.recover(edit self) {
 
   // A run that was killed may have made its last rename without syncing it. The folder that a file
   // went to is synced before the one that it left.
-  for decision in decisions { sync_if_there(@layout.decided_destination(decision).0) }
+  for decision in decisions { sync_if_there(@layout.decided_destination(decision).folder) }
   if not decisions.is_empty() { sync_if_there(@layout.held()) }
-  if @log.ledger.last_arrival is some(arrival) { sync_if_there(@layout.destination(arrival).0) }
+  if @log.ledger.last_arrival is some(arrival) {
+    sync_if_there(@layout.destination(arrival).folder)
+  }
 
   for folder in [@layout.closed(), @layout.work(), @layout.inbox()] { io.sync(folder) }
 
@@ -118,8 +120,7 @@ fn Handover.account_for(edit self, serial: Int, name: Str, reading: Reading) {
 }
 
 fn Handover.deliver(self, arrival: Arrival) {
-  (folder, name) = @layout.destination(arrival)
-  if hand_on(@layout.work_file(arrival.serial, arrival.name), folder, name) {
+  if hand_on(@layout.work_file(arrival.serial, arrival.name), @layout.destination(arrival)) {
     Console.print(reports.describe(:arrived(arrival)))
   }
 }
@@ -143,12 +144,8 @@ pub fn prepare_decision(layout: Folders, held: Undecided, ruling: Ruling) {
 // A file is listed from step 2 on, so it may still be on its way to held/.
 fn copy_held(layout: Folders, held: Undecided, duplicate: Path) {
   contents = held.contents else panic("only a whole file is handed on")
-  places = [
-    layout.work_file(held.serial, held.name),
-    hidden(layout.held(), folders.numbered(held.serial, held.name)),
-    layout.held_file(held.serial, held.name),
-  ]
-  for place in places {
+  target = layout.held_destination(held.serial, held.name)
+  for place in [layout.work_file(held.serial, held.name), target.hidden(), target.path()] {
     found = io.stat_no_follow(place) else continue
     if found.kind != :file or io.is_open_for_writing(place) == true { fail Fault.altered }
     write_copy(place, duplicate) catch io.Error { reason: :missing, .. } {
@@ -192,14 +189,14 @@ fn Handover.unfinished_decisions(edit self) -> List<Decision> {
 // Takes whichever steps are left. Without the mark, a file that someone has put back in held/ would
 // be moved a second time.
 fn Handover.carry_out(self, decision: Decision) {
-  (folder, name) = @layout.decided_destination(decision)
-  original = @layout.held_file(decision.serial, decision.name)
+  target = @layout.decided_destination(decision)
+  original = @layout.held_destination(decision.serial, decision.name).path()
   duplicate = @layout.decided_copy(decision.serial)
   if decision.ruling is not :dismissed { io.remove(original) }
   match decision.ruling {
-    :dismissed => { _ = hand_on(original, folder, name) }
-    :released(_) => { _ = hand_on(duplicate, folder, name) }
-    :corrected(correction) => hand_on_with_notice(duplicate, folder, name, correction)
+    :dismissed => { _ = hand_on(original, target) }
+    :released(_) => { _ = hand_on(duplicate, target) }
+    :corrected(correction) => hand_on_with_notice(duplicate, target, correction)
   }
 
   io.remove(@layout.decision_mark(decision.serial))
@@ -224,7 +221,8 @@ pub fn Handover.close_day<E>(edit self, may_close: fn(Closing) -> Bool fails E) 
 }
 
 fn Handover.publish(self, closing: Closing) {
-  if hand_on(@layout.draft(closing.day.date), @layout.closed(), "{closing.day.date}.json") {
+  date = closing.day.date
+  if hand_on(@layout.draft(date), @layout.totals_destination(date)) {
     Console.print(reports.describe(:closed(closing)))
   }
 }
@@ -237,36 +235,34 @@ pub fn Handover.list_holes(self) {
 }
 
 // Takes whichever of steps 3 and 4 are left, and returns false if neither was.
-fn hand_on(source: Path, folder: Path, name: Str) -> Bool {
+fn hand_on(source: Path, target: Destination) -> Bool {
   if io.exists(source) {
-    io.make_folders(folder)
-    move_once(source, hidden(folder, name))
+    io.make_folders(target.folder)
+    move_once(source, target.hidden())
   }
 
-  unhide(folder, name)
+  unhide(target)
 }
 
 // The notice is only written before step 3 and only shown after it, so it appears just once.
-fn hand_on_with_notice(source: Path, folder: Path, name: Str, correction: Correction) {
-  notice = folders.notice_name(name)
+fn hand_on_with_notice(source: Path, target: Destination, correction: Correction) {
+  notice = folders.notice_destination(target)
   if io.exists(source) {
-    io.make_folders(folder)
-    io.save(hidden(folder, notice), reports.notice_json(correction))
-    move_once(source, hidden(folder, name))
+    io.make_folders(target.folder)
+    io.save(notice.hidden(), reports.notice_json(correction))
+    move_once(source, target.hidden())
   }
 
-  _ = unhide(folder, notice)
-  _ = unhide(folder, name)
+  _ = unhide(notice)
+  _ = unhide(target)
 }
 
 // Takes step 4, and returns false if it's been taken already.
-fn unhide(folder: Path, name: Str) -> Bool {
-  if not io.exists(hidden(folder, name)) { return false }
-  move_once(hidden(folder, name), "{folder}/{name}")
+fn unhide(target: Destination) -> Bool {
+  if not io.exists(target.hidden()) { return false }
+  move_once(target.hidden(), target.path())
   true
 }
-
-fn hidden(folder: Path, name: Str) -> Path { "{folder}/.{name}" }
 
 // Never replaces a file. If a power cut has left this one under both names, the old name goes.
 fn move_once(source: Path, target: Path) {
