@@ -444,3 +444,28 @@ test "a file that has changed or gone isn't taken as a correction" with scenario
     expect refuse("correct 2") == "that file has gone from held/"
   })
 }
+
+test "a file isn't corrected to the records that another has now" with scenarios {
+  with_a(() => {
+    _ = send(file(1, "01T00:00", "01T06:00", calls: "a"))
+    _ = send(file(2, "01T06:00", "01T12:00", calls: "b"))
+    expect send(file(2, "01T06:00", "01T12:00", calls: "a")) == "held"
+    expect refuse("correct 3")
+      == "{still_held} billing already has its records as file 1, "
+        + "which covers 2026-03-01T00:00:00Z to 2026-03-01T06:00:00Z"
+    expect listed_serials() == "3"
+
+    expect send(file(1, "01T00:00", "01T06:00", calls: "c")) == "held"
+    _ = decide("correct 4")
+    expect decide("correct 3").starts_with("#3 corrects A file 2")
+  })
+}
+
+test "a file can be corrected to no records, though another has none" with scenarios {
+  with_a(() => {
+    _ = send(file(1, "01T00:00", "01T06:00", records: 0))
+    _ = send(file(2, "01T06:00", "01T12:00"))
+    _ = send(file(2, "01T06:00", "01T12:00", records: 0))
+    expect decide("correct 3").starts_with("#3 corrects A file 2")
+  })
+}
