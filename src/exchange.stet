@@ -154,6 +154,15 @@ pub spec fn Exchange.has_version(self, accepted: UsageFile, digest: [u8; 32]) ->
       and any version in versions { version.file.digest == digest })
 }
 
+// The version of an accepted file that billing has now.
+pub spec fn Exchange.latest_version(self, accepted: UsageFile) -> UsageFile {
+  if @corrections.get(accepted.period) is some(versions) and not versions.is_empty() {
+    versions[versions.size - 1].file
+  } else {
+    accepted
+  }
+}
+
 // The accepted file has this period, or stated it before it was released for a part of it.
 pub spec fn Exchange.has_period(self, accepted: UsageFile, period: Period) -> Bool {
   accepted.period == period
@@ -199,6 +208,11 @@ pub fn Exchange.is_resend(self, file: UsageFile) -> Bool {
 pub fn Exchange.add_version(edit self, original: UsageFile, version: Version) {
   claim identical(self, Exchange { ..old self, corrections: @corrections })
   claim @has_version(original, version.file.digest)
+  claim every file: UsageFile {
+    @latest_version(file)
+      == if file.period == original.period { version.file } else { (old self).latest_version(file) }
+  }
+
   claim every file: UsageFile {
     if (old self).has_original_of(file) { @has_original_of(file) }
   }

@@ -577,6 +577,15 @@ spec fn Ledger.repeats_records(self, found: Usage) -> Bool {
     }
 }
 
+// It has records, and they're those of the latest version of one of its exchange's files.
+spec fn Ledger.is_billed_already(self, found: Usage) -> Bool {
+  found.file.records > 0
+    and @exchanges.get(found.exchange) is some(exchange)
+    and any file in exchange.sequence.files {
+      exchange.latest_version(file).digest == found.file.digest
+    }
+}
+
 spec fn is_placed_as(found: Usage, placed: Usage) -> Bool {
   (stated, stretch) = (found.file.period, placed.file.period)
   placed == Usage { ..found, file: UsageFile { ..found.file, period: stretch } }
@@ -633,6 +642,12 @@ pub fn Ledger.admit(edit self, event: Event) {
   claim if succeeds and event is :arrived(arrival) { arrival.outcome is not :held(_) }
   claim if succeeds and event is :decided(decision) and decision.ruling is not :dismissed {
     (old self).is_fair(decision)
+  }
+
+  // A correction never gives billing the very records that it already has of that exchange's.
+  claim if succeeds and event is :decided(decision) and decision.ruling is :corrected(_) {
+    (old @undecided).get(decision.serial)?.contents?.usage is some(found)
+      and not (old self).is_billed_already(found)
   }
 
   match event {

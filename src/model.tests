@@ -264,10 +264,20 @@ fn Model.release(edit self, serial: Int) -> Text {
   fate
 }
 
+fn Model.latest_records(self, original: Sent) -> Small {
+  @corrections.last_where(((of, _, _)) => of == original)?.2 else original.records
+}
+
 // Returns the original's number and start, its day, the version that's replaced and both counts.
 fn Model.correct(edit self, serial: Int) -> Text {
   sent = @listed_file(serial) else return "refused"
   original = @original_of(sent) else return "refused"
+  if sent.records > 0 and @accepted.any(other => {
+    other.name == sent.name and other != original and @latest_records(other) == sent.records
+  }) {
+    return "refused"
+  }
+
   var previous = 0, before = original.records
   for (of, earlier, records) in @corrections {
     if of != original { continue }
