@@ -14,6 +14,7 @@ None.
 8. No day closes while a listed file starts in it.
 9. Nothing is forgiven an exchange whose slack has never been set.
 10. The slack changes no file's name, day or bytes.
+11. A correction never gives billing the very records that it already has as another of that exchange's files.
 
 ## Other rules
 - Days close in order, so a hole holds up the days after it too. No day closes before its midnight by this machine's clock, or before any exchange is enrolled.
@@ -36,6 +37,7 @@ None.
 - `dismiss` succeeds even if the file has gone. It excuses no hole, leaves any copies on the list, and a later copy is judged afresh.
 - `release` judges a file again by today's terms. Accepted files may cover up to 60 seconds at each end of it, if what's left is one stretch. It's then judged, named, dated and placed as if it had stated that stretch, which is also all that a later file can overlap. Its copies and corrections are recognized by either period. It's refused if it has records, and they're those of any version of a file that it overlaps.
 - `correct` takes a file with an accepted file's exchange and period as its new version, whatever its number or the limit. It goes into the adjustments of the original's day, open or closed, after a notice. The run and the totals don't change, and `day` counts it as one file and the difference in records, which may be negative. Copies of every version are resends.
+- `correct` refuses a file that has records, if they're those of the latest version of another of that exchange's accepted files, on any day. It names the earliest such file by number and period, and the held one stays listed.
 - `release` and `correct` refuse a file that has no period, has gone, has changed by any byte since it was held, or is seen to be open for writing.
 - A decided file has moved by the end of the watcher's next round, or of the next `once`, and before its day's totals appear. `status` counts it where it's going as soon as it's decided. A file that left the list as a resend still counts as held.
 - The limit is only given as the reason for holding a file that has no other fault. A file that's been accepted stays so under a lower limit, and its copies are still resends.

@@ -108,7 +108,8 @@ shows in `history`. The file has moved by the end of the watcher's next round, o
   first, named alike but ending in `.json`, with `replaces` (the name of the version before it),
   `records_before` and `records_after`. The run and the day's totals don't change, and `day` counts it
   among the adjustments as one file and the difference in records. Copies of every version are
-  resends.
+  resends. It's refused if it has records, and they're those of the latest version of another of that
+  exchange's files, on any day. The refusal names that file, and the held one stays listed.
 
 `release` and `correct` refuse a file that has no period, or has gone or changed since it was held.
 Billing gets a checked copy with the same permissions, which waits in work/ for the watcher. So
@@ -221,8 +222,9 @@ Held files:
 - A release takes at most 60 seconds off each end of the period that the file states, and changes
   nothing else. What's left has to be acceptable as a new file. If the file has records, they differ
   from those of every version of each file that it overlaps.
-- A listed file qualifies as a correction exactly when it has an accepted file's exchange and period.
-  The correction is for the day in which that file starts, and changes no run and no totals.
+- A listed file qualifies as a correction exactly when it has an accepted file's exchange and period,
+  and either has no records, or has other records than the latest version of each of that exchange's
+  files. The correction is for the day in which that file starts, and changes no run and no totals.
 - What a release or a correction hands on was no resend, and its copies then are.
 
 Exchanges:

@@ -231,6 +231,20 @@ pub fn Exchange.repeated_by(self, file: UsageFile) -> UsageFile? {
   @sequence.overlapping(file.period).first_where(accepted => @has_records_of(accepted, file))
 }
 
+// Returns an accepted file other than `original`, whose latest version has this one's calls.
+pub fn Exchange.twin_of(self, file: UsageFile, original: UsageFile) -> UsageFile? {
+  claim (result is not none)
+    == (file.records > 0 and any accepted in @sequence.files {
+      accepted != original and @latest_version(accepted).digest == file.digest
+    })
+
+  if file.records == 0 { return none }
+  @sequence.files.first_where(accepted => {
+    latest = @corrections.get(accepted.period)?.last()?.file else accepted
+    accepted != original and latest.digest == file.digest
+  })
+}
+
 // Returns what's left of the period, if accepted files cover no more of it than a step of the
 // exchange's clock would explain. Otherwise it returns the whole period.
 pub fn Exchange.without_clock_step(self, period: Period) -> Period {

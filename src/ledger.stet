@@ -208,7 +208,7 @@ pub table Refusal  | message: Str {
   kept_open        | "a file that starts in that day awaits a decision"
 }
 
-// Why a file can't be released.
+// Why a file can't be released, or taken as a correction.
 pub data StillHeld { reason: Text }
 
 pub fn opening(zone: Str, first_day: Date) -> Opening {
@@ -618,13 +618,15 @@ pub fn Ledger.correction(self, serial: Int) -> Correction {
       and @exchanges.get(found.exchange) is some(exchange)
       and any accepted in exchange.sequence.files {
         exchange.has_period(accepted, found.file.period)
-      })
+      }
+      and not @is_billed_already(found))
 
   claim if succeeds { @is_in_day(result.original.file.period.from, result.day) }
 
   found = @listed_usage(serial)
   exchange = @exchanges.get(found.exchange) else fail Refusal.no_original
   original = exchange.file_for(found.file.period) else fail Refusal.no_original
+  check_not_anothers(exchange, found.file, original)
   previous = exchange.corrections.get(original.period)?.last()
   Correction {
     original: Usage { ..found, file: original },
@@ -633,6 +635,13 @@ pub fn Ledger.correction(self, serial: Int) -> Correction {
     records_before: previous?.file.records else original.records,
     records_after: found.file.records,
   }
+}
+
+// Numbers come round again, so the other file is named by its period too.
+fn check_not_anothers(exchange: Exchange, version: UsageFile, original: UsageFile) {
+  other = exchange.twin_of(version, original) else return
+  named = "file {other.number}, which covers {other.period.text()}"
+  fail StillHeld { reason: "billing already has its records as {named}" }
 }
 
 // Applies an event that's about to be recorded.
@@ -723,6 +732,10 @@ spec fn Ledger.is_fair(self, decision: Decision) -> Bool {
 
 fn Ledger.check_ruling(self, decision: Decision) {
   claim if succeeds and decision.ruling is not :dismissed { @is_fair(decision) }
+  claim if succeeds and decision.ruling is :corrected(_) {
+    @undecided.get(decision.serial)?.contents?.usage is some(found)
+      and not @is_billed_already(found)
+  }
 
   match decision.ruling {
     :dismissed => {}
