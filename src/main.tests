@@ -1,7 +1,7 @@
 // These tests run the real main on a simulated machine.
 import file_details
 import server/scenarios {
-  check_concurrent, main_host, read_file, remove_file, run_command, write_file,
+  check_concurrent, main_host, read_file, read_file_bytes, remove_file, run_command, write_file,
 }
 import ./scenes { deliver, files_in, intake, refusal, set_clock, set_up, usage_text }
 
@@ -98,6 +98,22 @@ test "a file that's cut short is held, and the whole one is then taken" with sce
     expect intake("once") == "#1 a: held, because {reason}\n" and files_in("out").is_empty()
     deliver("a", whole)
     expect intake("once").contains("is billed in")
+  })
+}
+
+test "a Latin-1 byte in a header only matters in a required value" with scenarios {
+  with_tool(() => {
+    set_up(["A"])
+    header = "USAGE number=1 from=2026-03-01T00:00:00Z to=2026-03-02T01:00:00Z records=1 exchange=A"
+    latin = concat([header, " site=Z", [0xfc], "rich\ncall\n"])
+    deliver("a", latin)
+    expect intake("once").ends_with("2026-03-01 closed with 1 file and 1 record\n")
+    expect read_file_bytes("top/out/2026-03-01/A_20260301T000000Z_1.usage") == latin
+
+    deliver("b", "{header} site=Zürich\ncall\n")
+    expect intake("once").ends_with("is a resend\n")
+    deliver("c", concat([header, [0xfc], "\ncall\n"]))
+    expect intake("once") == "#3 c: held, because its header has no valid exchange\n"
   })
 }
 

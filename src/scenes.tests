@@ -39,7 +39,7 @@ pub fn usage_text(exchange: Str, number: Int, from: Int, to: Int, records: Size 
     + "call\n".repeat(records)
 }
 
-pub fn deliver(name: Str, contents: Str) { write_file("top/inbox/{name}", contents) }
+pub fn deliver(name: Str, contents: [u8]) { write_file("top/inbox/{name}", contents) }
 
 // Lists the files below one of the folders, sorted.
 pub fn files_in(folder: Str) -> List<Text> {
