@@ -71,3 +71,30 @@ test "a damaged file is refused or still has the count that it states" (position
   found = read_whole(contents) catch _ { return }
   expect found.file.records == contents.count(each_byte => each_byte == '\n') - 1
 }
+
+type Place = Int where 1 <= it <= 6
+type Noise = List<u8> where it.size <= 200
+
+fn header_words() -> List<List<u8>> { header.words().map(word => copy word.bytes) }
+
+fn read_with_header(words: [List<u8>]) -> Usage {
+  read_whole(concat([words.join(" "), whole.trim_prefix(header)]))
+}
+
+test "another field makes no difference, whatever its bytes" (
+  at: Place,
+  name: Noise,
+  value: Noise,
+) {
+  var words = header_words()
+  words.insert(at, concat(["x", name, "=", value]).filter(byte => not byte.is_space()))
+  expect read_with_header(words) == read_whole(whole)
+}
+
+test "a required value with any byte that isn't ASCII is named" {
+  var words = header_words()
+  at = each(1..words.size)
+  name = header.words().list()[at].cut('=').0
+  words[at].insert(each(name.size + 1, words[at].size), u8(each(0x80..=0xff)))
+  expect read_with_header(words) fails :bad_field(found) and found == name
+}
