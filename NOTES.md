@@ -41,7 +41,7 @@ None.
 - `release` and `correct` refuse a file that has no period, has gone, has changed by any byte since it was held, or is seen to be open for writing.
 - A decided file has moved by the end of the watcher's next round, or of the next `once`, and before its day's totals appear. `status` counts it where it's going as soon as it's decided. A file that left the list as a resend still counts as held.
 - The limit is only given as the reason for holding a file that has no other fault. A file that's been accepted stays so under a lower limit, and its copies are still resends.
-- A file is also held unless its header is at most 1,024 bytes and has each field once, its times are whole seconds in RFC 3339, its period isn't empty, its count is exact and its last line is ended. Other fields in the header are ignored.
+- A file is also held unless its header is at most 1,024 bytes and has each field once, its times are whole seconds in RFC 3339, its period isn't empty, its count is exact and its last line is ended. Other fields in the header are ignored, whatever their encoding. A byte that isn't ASCII in one of the five required values holds the file, and the reason names that field.
 - A file that spans the start of the first billing day is an adjustment to the day in which it starts.
 - Only regular files directly in the inbox are taken. A name that begins with a dot, or ends in ~, .part, .filepart or .tmp, is left alone.
 - A file that changes or is opened for writing as it's being taken or read is held. A change after it's been read isn't noticed.

@@ -79,7 +79,8 @@ pub fn Reader.finish(self) -> Usage {
     result.file.records == @records and @is_past_header and not @is_inside_record
   }
 
-  header = @header.utf8() else fail Defect.no_header
+  // Other fields may be in any encoding. A byte that's replaced here is valid in no required value.
+  header = @header.utf8_lossy()
   words = header.words().list()
   if words.first() != "USAGE" { fail Defect.no_header }
   if not @is_past_header or @is_inside_record { fail Defect.cut_short }
