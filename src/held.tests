@@ -469,3 +469,26 @@ test "a file can be corrected to no records, though another has none" with scena
     expect decide("correct 3").starts_with("#3 corrects A file 2")
   })
 }
+
+fn crlf(contents: Str) -> Text { contents.replace("\n", "\r\n") }
+
+test "a copy with other line ends is a resend, but a held file can't have them changed"
+    with scenarios {
+  with_a(() => {
+    first = "USAGE exchange=A number=1 from={march("01T00:00")} to={march("01T12:00")} records=2"
+      + "\nab\nc\n"
+    expect send(first) == "is billed in 2026-03-01"
+    expect send(crlf(first)) == "is a resend"
+    expect send(first.replace("c\n", "c\r\n")) == "is a resend"
+
+    second = file(2, "01T12:00", "02T06:00")
+    expect send(crlf(second)) == "is billed in 2026-03-01"
+    expect read_file("top/out/2026-03-01/A_20260301T120000Z_2.usage") == crlf(second)
+    expect closed_rows("01") == ["A 2 3 unbroken"] and send(second) == "is a resend"
+
+    other = first.replace("ab", "a\rb")
+    expect send(other) == "held"
+    write_file(held_path(6), each(crlf(other), other.replace("c\n", "c\r\n")))
+    expect refuse("correct 6") == altered
+  })
+}
