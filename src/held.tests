@@ -492,3 +492,52 @@ test "a copy with other line ends is a resend, but a held file can't have them c
     expect refuse("correct 6") == altered
   })
 }
+
+table Letter | text: Str {
+  a          | "a"
+  space      | " "
+  cr         | "\r"
+}
+
+type Call = List<Letter> where it.size <= 2
+type Calls = List<Call> where 1 <= it.size <= 2
+
+// Returns a file with these records. One that ends in CR can only be written with CRLF after it.
+fn spelled(number: Int, from: Str, to: Str, calls: Calls, has_crlf: [Bool; 2]) -> Text {
+  var text = file(number, from, to, records: 0).replace("records=0", "records={calls.size}")
+  for at, call in calls {
+    text.add(call.map(letter => letter.text).join(""))
+    text.add(if has_crlf[at] or call.last() == :cr { "\r\n" } else { "\n" })
+  }
+
+  text
+}
+
+test "wherever records are compared, only their line ends make no difference" (
+  billed: Calls,
+  others: Calls?,
+  billed_ends: [Bool; 2],
+  later_ends: [Bool; 2],
+  is_correction: Bool,
+) with scenarios {
+  set_time_limit(120s)
+  with_a(() => {
+    _ = send(if is_correction { file(1, "01T00:00", "01T06:00") } else { "junk" })
+    _ = send(spelled(1, "01T00:00", "01T06:00", billed, billed_ends))
+    if is_correction { _ = decide("correct 2") }
+    _ = send(file(3, "01T12:00", "01T18:00"))
+
+    later = others else billed
+    _ = send(spelled(3, "01T12:00", "01T18:00", later, later_ends))
+    _ = send(spelled(2, "01T05:59:59", "01T12:00", later, later_ends))
+    fate = send(spelled(1, "01T00:00", "01T06:00", later, later_ends))
+    expect fate == if later == billed { "is a resend" } else { "held" }
+    for decision in ["correct 4", "release 5"] {
+      if later == billed {
+        expect refuse(decision).contains("file 1")
+      } else {
+        _ = decide(decision)
+      }
+    }
+  })
+}
