@@ -31,6 +31,8 @@ None.
 - Each term's holes are listed as if it were the only one, so a term that has ended short of its retirement has an `awaited` hole. `status` counts no wrap or reset from one term to the next.
 - A new range replaces any that was set for a later time. A hole across a change of range lists only numbers of the later range, and is a restart if time is missing and that range can't go on from the earlier number.
 - A file with the same period and records as an accepted one is a resend, even under another number.
+- Wherever two files' records are compared, a line end of CR and LF counts the same as LF alone. Any other CR is part of its record, even one just before such a line end.
+- A file whose records had CRLF when an earlier version read it is only matched by the very same line ends. If it's listed it stays so, but `release` and `correct` read it again, and refuse it if it repeats another file's records.
 - A file is held if it overlaps an accepted one, its exchange isn't enrolled or wasn't in service, its number is out of range, its period ends over an hour in the future or starts over 24 hours before its exchange entered service, or we aren't allowed to read it.
 - `held` lists each held file until it gets a decision or would be judged a resend, wherever it's been moved by hand. Files that an earlier version held aren't listed, and can't be decided. The reason shown is the one that it was held for.
 - A listed file keeps open the day in which its stated period starts, even under a waiver or if its exchange isn't enrolled. One that has no period, or starts before the first open day, holds up nothing.

@@ -8,7 +8,8 @@ no held file of that day's awaits a decision. It runs on Linux.
 ## Trying it
 
 Build it with `stet release -o out/intake`, and put out/ on your PATH. A usage file is a header
-line, and then one line for each record. Each period begins where the one before it ends.
+line, and then one line for each record. Each period begins where the one before it ends. Lines
+may end in LF or CRLF, which count the same when records are compared. No file's bytes are changed.
 
     intake billing init --first-day 2026-03-01 --zone Europe/London
     intake billing enroll LON1 --last 9999
@@ -118,8 +119,9 @@ whoever decides has to be able to write there, and later changes in held/ make n
 A wrong correction is put right by another. Deliver the right records under the same exchange and
 period, and `correct` that file once it's held. Its notice tells billing that it replaces the wrong
 version. Its records have to differ from those of every earlier version, or it's set aside as a
-resend, so to go back to one, put its records in another order. Changing the header isn't enough. If
-there's no other order, as with one record or none, you have to settle it with billing yourself.
+resend, so to go back to one, put its records in another order. Changing the header or the line
+ends isn't enough. If there's no other order, as with one record or none, you have to settle it with
+billing yourself.
 
 ## Putting an exchange's terms right
 
@@ -171,6 +173,10 @@ that a closed day was forgiven, it's handed on as usual, and that day's run stay
   length of its files.
 - **The same records under a new period are billed again.** A resend is only recognized if it states
   the period that the original did, or that it was released for.
+- **Records that an earlier version read with CRLF only match the very same line ends.** Everywhere
+  else CRLF and LF count alike, but of those files the ledger has just a hash of the bytes. An exact copy
+  is a resend, while one with other line ends is held, and `release` and `correct` can't tell that it
+  repeats them. A CRLF resend that an earlier version held stays listed, so dismiss it.
 - **Calls that an exchange failed to record in forgiven time go unnoticed.** So keep its slack close
   to the size of its clock's steps.
 
@@ -198,7 +204,8 @@ suppose that the ledger's file has lost no entry, take the time zone's midnights
 given, and don't rule out a panic.
 
 Records are only compared as a whole, by their hash, so nothing here stops one call from being in two
-different files. A released file's period is the stretch that it was released for.
+different files. That comparison, and how it treats line ends, is only tested. A released file's period
+is the stretch that it was released for.
 
 Files:
 
@@ -299,6 +306,6 @@ already has files.
 
 A day's backlog from 100 exchanges (9,700 files, 1 GB) took about 10 s on a small server. The ledger
 is never trimmed, and each command reads all of it as it starts. After a year at that rate it's 1 GB,
-and reading it takes about 7 s and 220 MB of memory. Leave room for a second copy of it, and of the
+and reading it takes about 7 s and 250 MB of memory. Leave room for a second copy of it, and of the
 largest usage file, which may be made after a crash. A file that's released or corrected is there twice
 until it has moved, and the watcher and other commands wait while it's copied, for about 3 s a GB.

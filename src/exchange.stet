@@ -8,7 +8,7 @@ import ./sequence { Sequence, share_time }
 import ./service { Service, Term }
 import ./slack { Slack, max_slack }
 import ./times { Length, Period, Second }
-import ./usage { UsageFile }
+import ./usage { UsageFile, same_records }
 
 // How much of a released file, at each end, accepted files may cover already. It's in seconds.
 const max_clock_step = 60
@@ -147,11 +147,11 @@ pub fn Exchange.count_links(self, link: Link, date: Date) -> Size {
   count
 }
 
-// Some version of the accepted file has the records with this hash.
-pub spec fn Exchange.has_version(self, accepted: UsageFile, digest: [u8; 32]) -> Bool {
-  accepted.digest == digest
+// Some version of the accepted file has this one's records.
+pub spec fn Exchange.has_version(self, accepted: UsageFile, file: UsageFile) -> Bool {
+  same_records(accepted, file)
     or (@corrections.get(accepted.period) is some(versions)
-      and any version in versions { version.file.digest == digest })
+      and any version in versions { same_records(version.file, file) })
 }
 
 // The version of an accepted file that billing has now.
@@ -171,7 +171,7 @@ pub spec fn Exchange.has_period(self, accepted: UsageFile, period: Period) -> Bo
 
 pub spec fn Exchange.has_original_of(self, file: UsageFile) -> Bool {
   any accepted in @sequence.files {
-    @has_period(accepted, file.period) and @has_version(accepted, file.digest)
+    @has_period(accepted, file.period) and @has_version(accepted, file)
   }
 }
 
@@ -192,9 +192,9 @@ pub fn Exchange.file_for(self, period: Period) -> UsageFile? {
 
 // Whether any version of the accepted file has this one's records.
 fn Exchange.has_records_of(self, accepted: UsageFile, file: UsageFile) -> Bool {
-  accepted.digest == file.digest
+  same_records(accepted, file)
     or (@corrections.get(accepted.period) is some(versions)
-      and versions.any(version => version.file.digest == file.digest))
+      and versions.any(version => same_records(version.file, file)))
 }
 
 pub fn Exchange.is_resend(self, file: UsageFile) -> Bool {
@@ -207,7 +207,7 @@ pub fn Exchange.is_resend(self, file: UsageFile) -> Bool {
 
 pub fn Exchange.add_version(edit self, original: UsageFile, version: Version) {
   claim identical(self, Exchange { ..old self, corrections: @corrections })
-  claim @has_version(original, version.file.digest)
+  claim @has_version(original, version.file)
   claim every file: UsageFile {
     @latest_version(file)
       == if file.period == original.period { version.file } else { (old self).latest_version(file) }
@@ -224,7 +224,7 @@ pub fn Exchange.add_version(edit self, original: UsageFile, version: Version) {
 pub fn Exchange.repeated_by(self, file: UsageFile) -> UsageFile? {
   claim (result is not none)
     == (file.records > 0 and any accepted in @sequence.files {
-      share_time(accepted.period, file.period) and @has_version(accepted, file.digest)
+      share_time(accepted.period, file.period) and @has_version(accepted, file)
     })
 
   if file.records == 0 { return none }
@@ -235,13 +235,13 @@ pub fn Exchange.repeated_by(self, file: UsageFile) -> UsageFile? {
 pub fn Exchange.twin_of(self, file: UsageFile, original: UsageFile) -> UsageFile? {
   claim (result is not none)
     == (file.records > 0 and any accepted in @sequence.files {
-      accepted != original and @latest_version(accepted).digest == file.digest
+      accepted != original and same_records(@latest_version(accepted), file)
     })
 
   if file.records == 0 { return none }
   @sequence.files.first_where(accepted => {
     latest = @corrections.get(accepted.period)?.last()?.file else accepted
-    accepted != original and latest.digest == file.digest
+    accepted != original and same_records(latest, file)
   })
 }
 

@@ -19,7 +19,7 @@ import ./journal { Journal }
 import ./ledger { Ledger, Undecided }
 import ./reports
 import ./times { Second }
-import ./usage { Contents }
+import ./usage { Contents, Usage }
 
 pub type Fault = already_running | stray(name: Text) | gone | altered
 
@@ -128,11 +128,11 @@ fn Handover.deliver(self, arrival: Arrival) {
 // A command calls this in its turn at the ledger, just before it records a decision on that file.
 // People handle what's in held/, and a recorded decision can't be taken back. So a file that's to
 // be handed on is copied out of their way, and it's the copy that's checked.
-pub fn prepare_decision(layout: Folders, held: Undecided, ruling: Ruling) {
+pub fn prepare_decision(layout: Folders, known: Ledger, held: Undecided, ruling: Ruling) {
   duplicate = layout.decided_copy(held.serial)
   io.remove(duplicate)
   if ruling is not :dismissed {
-    copy_held(layout, held, duplicate) catch e {
+    known.check_records(copy_held(layout, held, duplicate), ruling) catch e {
       io.remove(duplicate)
       fail e
     }
@@ -141,8 +141,9 @@ pub fn prepare_decision(layout: Folders, held: Undecided, ruling: Ruling) {
   _ = io.open_to_write(layout.decision_mark(held.serial))
 }
 
-// A file is listed from step 2 on, so it may still be on its way to held/.
-fn copy_held(layout: Folders, held: Undecided, duplicate: Path) {
+// Returns what the copy has. A file is listed from step 2 on, so it may still be on its way to
+// held/.
+fn copy_held(layout: Folders, held: Undecided, duplicate: Path) -> Usage {
   contents = held.contents else panic("only a whole file is handed on")
   target = layout.held_destination(held.serial, held.name)
   for place in [layout.work_file(held.serial, held.name), target.hidden(), target.path()] {
@@ -153,8 +154,9 @@ fn copy_held(layout: Folders, held: Undecided, duplicate: Path) {
       continue
     }
 
-    if examine(duplicate, none) != :whole(contents) { fail Fault.altered }
-    return
+    :whole(copied) = examine(duplicate, none) else fail Fault.altered
+    if not usage.same_bytes(copied, contents) { fail Fault.altered }
+    return copied.usage
   }
 
   fail Fault.gone

@@ -1,6 +1,10 @@
 // These tests list held files and decide on them, by running the real main on a simulated machine.
 import io
 import server/scenarios { main_host, read_file, remove_file, run_command, write_file }
+import ./events { Arrival, Held }
+import ./folders { Folders }
+import ./journal { Journal }
+import ./usage
 import ./scenes { closed_rows, deliver, files_in, intake, march, recorded, refused, with_ledger }
 
 fn with_a(scene: fn()) { with_ledger("enroll A --last 9999", scene) }
@@ -539,5 +543,58 @@ test "wherever records are compared, only their line ends make no difference" (
         _ = decide(decision)
       }
     }
+  })
+}
+
+// The version that compared records by their bytes wrote this. It billed file 1 with CRLF, and
+// file 2. It corrected file 2 to file 1's very records, with U+2028 in the reason, and held file 3
+// as #4.
+const bytewise_ledger: [u8] = embed "golden/bytewise.ledger"
+
+test "all that an earlier version recorded stands, and exact copies are still resends"
+    with scenarios {
+  with_a(() => {
+    first = crlf(file(1, "01T00:00", "01T06:00", calls: "a"))
+    third = crlf(file(3, "01T11:59:58", "01T18:00", calls: "c"))
+    write_file("top/ledger", bytewise_ledger)
+    remove_file("top/ledger.end")
+    write_file(held_path(4), third)
+    expect intake("history").contains("and adjusts 2026-03-01, by Ann: one\u{2028}two\n")
+    expect send(first) == "is a resend"
+    _ = decide("release 4")
+    expect read_file("top/out/2026-03-01/A_20260301T120000Z_3.usage") == third
+    expect send(third) == "is a resend"
+    expect send(first.replace("a\r", "a\r\r")) == "held"
+  })
+}
+
+// Holds a file as #3, and records it as that version would have.
+fn hold_bytewise(text: Text) {
+  write_file(held_path(3), text)
+  main_host().run_function(() => {
+    var reader = usage.Reader.new()
+    reader.add(text)
+    var contents = reader.contents()
+    contents.usage.file.lf_digest = none
+    arrival = Arrival {
+      serial: 3,
+      name: "f",
+      outcome: :listed(Held { reason: "it overlaps", contents }),
+    }
+
+    var log = Journal.open(Folders { top: "top" })
+    _ = log.record((_, _) => :arrived(arrival))
+  })
+}
+
+test "a CRLF file that an earlier version held can't bill another's records again" with scenarios {
+  with_a(() => {
+    _ = send(file(1, "01T00:00", "01T06:00", calls: "a"))
+    _ = send(file(3, "01T12:00", "01T18:00"))
+    (verb, from, to) =
+      each(("release", "01T05:59:59", "01T12:00"), ("correct", "01T12:00", "01T18:00"))
+    calls = each("a", "b")
+    hold_bytewise(crlf(file(2, from, to, calls: calls)))
+    if calls == "a" { expect refuse("{verb} 3").contains("file 1") } else { _ = decide("{verb} 3") }
   })
 }

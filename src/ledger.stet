@@ -7,7 +7,7 @@ import time { Date }
 import ./calendar { Calendar, Day }
 import ./events {
   Accepted, Arrival, Closing, Correction, Decision, Enrollment, Event, Held, Limit, Opening,
-  Outcome, Redating, Renumbering, Retirement, SlackSetting, Total, Waiver,
+  Outcome, Redating, Renumbering, Retirement, Ruling, SlackSetting, Total, Waiver,
 }
 import ./exchange { Exchange, Version, run_end }
 import ./runs { Counters, is_covered }
@@ -15,7 +15,7 @@ import ./sequence { Sequence, share_time }
 import ./service { Service, Term }
 import ./slack { Slack }
 import ./times { Second }
-import ./usage { Contents, Usage, UsageFile }
+import ./usage { Contents, Usage, UsageFile, same_records }
 
 // How far an exchange's clock may run ahead of ours, in seconds. Without a limit, one file that
 // claimed to run until 2099 would hide every gap, and shut out every real file, until then.
@@ -573,7 +573,7 @@ spec fn Ledger.repeats_records(self, found: Usage) -> Bool {
   found.file.records > 0
     and @exchanges.get(found.exchange) is some(exchange)
     and any file in exchange.sequence.files {
-      share_time(file.period, found.file.period) and exchange.has_version(file, found.file.digest)
+      share_time(file.period, found.file.period) and exchange.has_version(file, found.file)
     }
 }
 
@@ -582,7 +582,7 @@ spec fn Ledger.is_billed_already(self, found: Usage) -> Bool {
   found.file.records > 0
     and @exchanges.get(found.exchange) is some(exchange)
     and any file in exchange.sequence.files {
-      exchange.latest_version(file).digest == found.file.digest
+      same_records(exchange.latest_version(file), found.file)
     }
 }
 
@@ -642,6 +642,17 @@ fn check_not_anothers(exchange: Exchange, version: UsageFile, original: UsageFil
   other = exchange.twin_of(version, original) else return
   named = "file {other.number}, which covers {other.period.text()}"
   fail StillHeld { reason: "billing already has its records as {named}" }
+}
+
+// Compares a held file's records again, as they've just been read. If an earlier version held it,
+// what's on record doesn't say what they are without their line ends.
+pub fn Ledger.check_records(self, found: Usage, ruling: Ruling) {
+  match ruling {
+    :dismissed => {}
+    :released(_) => { _ = @placed(found) }
+    :corrected(correction) =>
+      check_not_anothers(@exchange(found.exchange), found.file, correction.original.file)
+  }
 }
 
 // Applies an event that's about to be recorded.
@@ -1116,7 +1127,7 @@ fn Ledger.accept_release(edit self, accepted: Accepted, found: Usage) {
   prove if is_placed_as(found, accepted.usage) {
     @exchanges[name].sequence.files.has(file)
       and @exchanges[name].has_period(file, found.file.period)
-      and @exchanges[name].has_version(file, found.file.digest)
+      and @exchanges[name].has_version(file, found.file)
   }
 }
 

@@ -143,7 +143,7 @@ fn decide<E>(
   record(layout, (known, now) => {
     held = known.listed_file(serial)
     ruling = rule(known, now)
-    handover.prepare_decision(layout, held, ruling)
+    handover.prepare_decision(layout, known, held, ruling)
     :decided(Decision { serial, name: held.name, ruling, by: options.by, reason: options.reason })
   })
 }

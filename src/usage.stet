@@ -13,11 +13,28 @@ pub type FileNumber = Int where 0 <= it <= 999_999_999_999_999_999
 
 // What's known of a file that was read to its end. `digest` is the SHA-256 of the records alone, so
 // it's the same if a resent file's header is spelled differently.
-pub data UsageFile { number: FileNumber, period: Period, records: Size, digest: [u8; 32] }
+pub data UsageFile {
+  number: FileNumber,
+  period: Period,
+  records: Size,
+  digest: [u8; 32],
+  // What `digest` would be with LF line ends, if that differs. Earlier versions recorded none.
+  lf_digest: Box<[u8; 32]>? = none,  // It's boxed, since every accepted file stays in memory.
+}
+
+// Line ends make no difference, except that a CRLF which an earlier version read has to be there.
+pub fn same_records(a: UsageFile, b: UsageFile) -> Bool {
+  a.digest == b.digest or (a.lf_digest?.value else a.digest) == (b.lf_digest?.value else b.digest)
+}
+
 pub data Usage { exchange: ExchangeName, file: UsageFile }
 
 // With the header's SHA-256 too, this differs if any byte of the file does.
 pub data Contents { usage: Usage, header_digest: [u8; 32] }
+
+pub fn same_bytes(a: Contents, b: Contents) -> Bool {
+  a.header_digest == b.header_digest and a.usage.file.digest == b.usage.file.digest
+}
 
 pub type Defect =
   | no_header
@@ -45,6 +62,31 @@ fn is_exchange_name(name: Str) -> Bool {
 // memory.
 const max_header_bytes = 1024
 
+// Hashes records as if their lines ended in LF. One whose own last byte is CR keeps its CRLF, or
+// it would read as a record without that byte. CRs are kept back until we see what follows them.
+type LfHash { hash: sha256.Sha256, waiting_crs: Size = 0 }
+
+fn LfHash.add(edit self, piece: [u8]) {
+  var rest = piece
+  while rest.find('\r') is some(at) {
+    @add_between_crs(rest[..at])
+    @waiting_crs += 1
+    rest = rest[at + 1..]
+  }
+
+  @add_between_crs(rest)
+}
+
+fn LfHash.add_between_crs(edit self, bytes: [u8]) {
+  next = bytes.first() else return
+  if @waiting_crs > 1 or next != '\n' {
+    for _ in 0..@waiting_crs { @hash.add("\r") }
+  }
+
+  @waiting_crs = 0
+  @hash.add(bytes)
+}
+
 // Takes a file in pieces of any size, and keeps only its header.
 pub type Reader {
   header: List<u8> = [],
@@ -52,6 +94,7 @@ pub type Reader {
   records: Size = 0,
   is_inside_record: Bool = false,
   hash: sha256.Sha256,
+  lf_hash: LfHash? = none,  // Until the first CR, it would only repeat the work of `hash`.
 }
 
 pub fn Reader.new() -> Reader { Reader { hash: sha256.Sha256.new() } }
@@ -69,6 +112,8 @@ pub fn Reader.add(edit self, piece: [u8]) {
 
 fn Reader.add_records(edit self, piece: [u8]) {
   last = piece.last() else return
+  if @lf_hash is none and piece.find('\r') is not none { @lf_hash = LfHash { hash: @hash } }
+  if edit @lf_hash is some(lf_hash) { lf_hash.add(piece) }
   @hash.add(piece)
   @records += piece.count(byte => byte == '\n')
   @is_inside_record = last != '\n'
@@ -93,7 +138,9 @@ pub fn Reader.finish(self) -> Usage {
   records = Size.of(number_field(words, "records")) else fail Defect.bad_field("records")
   if records != @records { fail Defect.wrong_count(records, @records) }
 
-  file = UsageFile { number, period: Period { from, to }, records, digest: @hash.digest() }
+  (digest, with_lf) = (@hash.digest(), @lf_hash?.hash.digest())
+  lf_digest = if with_lf is some(other) and other != digest { Box.of(other) } else { none }
+  file = UsageFile { number, period: Period { from, to }, records, digest, lf_digest }
   Usage { exchange, file }
 }
 

@@ -26,9 +26,10 @@ test "a quiet period's file has no records" {
 }
 
 test "a file reads the same in pieces of any size" {
+  contents = each(whole, "{header}\nfirst\nsecond\r\n", "{header}\r\n\ra\r\rb\r\r\n\r\n")
   var reader = Reader.new()
-  for piece in whole.bytes.chunks(each(1..whole.size)) { reader.add(piece) }
-  expect reader.finish() == read_whole(whole)
+  for piece in contents.bytes.chunks(each(1..contents.size)) { reader.add(piece) }
+  expect reader.finish() == read_whole(contents)
 }
 
 test "a file that's cut anywhere is refused" {
