@@ -598,3 +598,20 @@ test "a CRLF file that an earlier version held can't bill another's records agai
     if calls == "a" { expect refuse("{verb} 3").contains("file 1") } else { _ = decide("{verb} 3") }
   })
 }
+
+test "a name or a reason can't have a line end or a control beyond ASCII's first 32"
+    with scenarios {
+  with_a(() => {
+    _ = send("junk")
+    (command, before) = (each("dismiss 1", "waive A 2026-03-01"), read_file("top/ledger"))
+    for char in "\u{7f}\u{85}\u{9b}\u{2028}\u{2029}".chars {
+      for options in ["--by 'a{char}b' --reason c", "--by c --reason 'a{char}b'"] {
+        expect run_command("top {command} {options}").exit_code == 2
+      }
+    }
+
+    expect read_file("top/ledger") == before
+    expect recorded("{command} --by Zoë --reason 'Zürich was down'")
+      .ends_with("Zoë: Zürich was down")
+  })
+}
