@@ -1,5 +1,6 @@
 // These tests list held files and decide on them, by running the real main on a simulated machine.
 import io
+import shlex
 import server/scenarios { main_host, read_file, remove_file, run_command, write_file }
 import ./events { Arrival, Held }
 import ./folders { Folders }
@@ -613,5 +614,27 @@ test "a name or a reason can't have a line end or a control beyond ASCII's first
     expect read_file("top/ledger") == before
     expect recorded("{command} --by Zoë --reason 'Zürich was down'")
       .ends_with("Zoë: Zürich was down")
+  })
+}
+
+test "every waiver and decision rejects just the controls and line ends, as it does a newline"
+    with scenarios {
+  set_time_limit(120s)
+  with_a(() => {
+    // The ledger refuses all of these, so one that gets past the command line exits with 1.
+    command = each("waive B 2026-03-01", "dismiss 1", "release 1", "correct 1")
+    start = "top {command} {each("--reason c --by", "--by c --reason")}"
+    for (first, last) in [(1, 0x17f), (0x2000, 0x202f)] {
+      for code in first..=last {
+        char = Char.of(u32(code)) else panic("that's a character")
+        ended = run_command("{start} {shlex.join(["a{char}b"])}")
+        if code is 0..=0x1f | 0x7f..=0x9f | 0x2028 | 0x2029 {
+          expect ended.exit_code == 2 and ended.stderr.contains("must be one line")
+          expect char == '\n' or not ended.stderr.contains("{char}")
+        } else {
+          expect ended.exit_code == 1
+        }
+      }
+    }
   })
 }
