@@ -21,6 +21,7 @@ None.
 - A file is handed on at once, even if there's a hole before it.
 - Once a file, a notice or totals have appeared, billing may put a dot before the name, or make a mark with that name. Such a name in billing's folders is always left alone, even if an earlier version was stopped before it could take the dot off.
 - A waiver covers all of one exchange's holes on one day, and can't be withdrawn. It's refused unless that day is over, is still open, and has a broken run. The watcher acts on it within about five seconds.
+- `--by` and `--reason` can't be blank, or have a character below U+0020, from U+007F to U+009F, U+2028 or U+2029. Those that an earlier version recorded are shown as they were given.
 - A day that needs a waiver first waits for the files that are in the inbox when it becomes ready, and says so. It follows one that's renamed, unless to a temporary name. Later files don't hold it up. `once` gives those files one more settle time, and then leaves the day open.
 - An exchange's slack is from 0 to 60 whole seconds, and carries over to a later term. It forgives the time between two neighboring files of one term, if that's no longer than the slack. Each stretch is measured alone and whole, even across midnight. A change applies at once to every open day.
 - If the slack is lowered after only the earlier day of a stretch across midnight has closed, the whole stretch is listed as a hole, and breaks the later day.

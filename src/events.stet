@@ -58,7 +58,15 @@ pub data Held { reason: Text, contents: Contents? = none }
 // A file is late if its day was already closed, and it then goes into an adjustment.
 pub data Accepted { usage: Usage, day: Date, is_late: Bool }
 
-// It's one line, so that it can't pass for further lines of the history.
+// What a person may give as their name or their reason. It's one line, so that it can't pass for
+// further lines of the history, and has nothing that a terminal would obey.
+pub type NewStatement = Text where is_plain_line(it), "must be one line, and can't be blank"
+
+fn is_plain_line(text: Str) -> Bool {
+  is_one_line(text) and text.chars.all(char => Int(char) is not 0x7f..=0x9f | 0x2028 | 0x2029)
+}
+
+// One that's on record may be from an earlier version, which allowed more.
 pub type Statement = Text where is_one_line(it), "must be one line, and can't be blank"
 
 fn is_one_line(text: Str) -> Bool { not text.is_blank() and text.bytes.all(byte => byte >= ' ') }

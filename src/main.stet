@@ -6,8 +6,8 @@ import io
 import system
 import time { Date }
 import ./events {
-  Decision, Enrollment, Event, Limit, Redating, Renumbering, Retirement, Ruling, SlackSetting,
-  Statement, Waiver,
+  Decision, Enrollment, Event, Limit, NewStatement, Redating, Renumbering, Retirement, Ruling,
+  SlackSetting, Waiver,
 }
 import ./folders { Folders }
 import ./handover
@@ -66,13 +66,13 @@ data Settling {
 }
 
 data Waive {
-  by: Statement,      // who decided
-  reason: Statement,  // why the files will never come, or aren't worth waiting for
+  by: NewStatement,      // who decided
+  reason: NewStatement,  // why the files will never come, or aren't worth waiting for
 }
 
 data Decide {
-  by: Statement,      // who decided
-  reason: Statement,  // why
+  by: NewStatement,      // who decided
+  reason: NewStatement,  // why
 }
 
 type SettleTime = Duration where it >= 0s
