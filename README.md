@@ -34,7 +34,8 @@ In production, enroll every exchange, and then leave `intake billing watch` runn
 supervisor that restarts it. It exits with 1 if the disk fails, and the next run carries on. All the
 other commands but `once` work beside it, including those that decide on a held file or put an
 exchange's terms right. `intake --help` lists them. A refused command exits with 1 and records
-nothing, and a wrong command line exits with 2.
+nothing, and a wrong command line exits with 2. **But a command that ends in a disk error may have been
+recorded,** though it also exits with 1. `history` shows whether it was.
 
 Stop the watcher before you upgrade, and don't go back. An earlier version can't read the entry for
 a held file, a decision, a `limit`, a `slack`, a `redate` or a second term, and would take a
@@ -135,7 +136,8 @@ file out of held/. `release` it to have it judged again.
   range applies to the files that start from the retirement on, and its limit, slack, files and
   waivers carry over. Each term owes its own run, which may begin with any number in range. Nothing is
   owed between terms, and a file that's wholly there is held. One row of a day's totals, and one
-  waiver, cover all its terms.
+  waiver, cover all its terms. **`enroll` makes the retirement before it final,** even a mistyped one,
+  so check that date first.
 - `retire EXCHANGE TIME` ends the latest term, or moves its end.
 - `redate EXCHANGE TIME` moves the start of the latest term, earlier or later. It's refused if the old
   or the new start is before the first open day, if TIME is before the previous term's retirement or
