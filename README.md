@@ -35,7 +35,7 @@ supervisor that restarts it. It exits with 1 if the disk fails, and the next run
 other commands but `once` work beside it, including those that decide on a held file or put an
 exchange's terms right. `intake --help` lists them. A refused command exits with 1 and records
 nothing, and a wrong command line exits with 2. **But a command that ends in a disk error may have been
-recorded,** though it also exits with 1. `history` shows whether it was.
+recorded,** though it also exits with 1. `history` shows whether it was, once the disk works again.
 
 Stop the watcher before you upgrade, and don't go back. An earlier version can't read the entry for
 a held file, a decision, a `limit`, a `slack`, a `redate` or a second term, and would take a
@@ -291,6 +291,8 @@ already has files.
   one line in the ledger. That includes held/ and resent/, carrying out each decision, and a notice
   coming first. The tests simulate kills, power cuts and disk failures at file operations, including
   for a delivery that its sender didn't sync, and also kill the real program.
+- Leaving alone what billing has hidden or marked, and comparing the records of a file that an earlier
+  version held, as it's released or corrected.
 - Waiting for a file to settle, keeping a waived day open for the files that are already in the
   inbox, carrying on without inotify, and running commands beside the watcher.
 
