@@ -1,9 +1,7 @@
 // In these tests, billing renames or marks what it has been given.
 import io
 import server/scenarios { main_host, read_file, remove_file, run_command, write_file }
-import ./scenes { deliver, files_in, intake, usage_text, with_ledger }
-
-fn with_a(scene: fn()) { with_ledger("enroll A --last 9999", scene) }
+import ./scenes { deliver, files_in, intake, usage_text, with_a }
 
 // Returns the paths of all the files in billing's folders, hidden or not.
 fn billing_paths() -> List<Text> {

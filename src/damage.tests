@@ -3,9 +3,7 @@ import io
 import server/scenarios {
   main_host, read_file, remove_file, run_command, start_command, wait, write_file,
 }
-import ./scenes { deliver, files_in, intake, usage_text, with_ledger }
-
-fn with_a(scene: fn()) { with_ledger("enroll A --last 9999", scene) }
+import ./scenes { deliver, files_in, intake, usage_text, with_a }
 
 fn ledger_text() -> Text { read_file("top/ledger") else panic("there's a ledger") }
 

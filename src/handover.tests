@@ -7,10 +7,7 @@ import server/scenarios {
   check_all_or_nothing, check_concurrent, checkpoint, main_host, power_loss, read_file, remove_file,
   run_command, start_command, wait, write_file,
 }
-import ./main
-import ./scenes { deliver, files_in, intake, set_up, usage_text }
-
-fn with_tool(scene: fn()) { scenarios.run(main.main, autostart: false, scene) }
+import ./scenes { deliver, files_in, intake, set_up, usage_text, with_tool }
 
 // Billing takes all that's been handed on so far, and keeps each file's path and contents. It
 // leaves hidden files alone.

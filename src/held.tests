@@ -6,9 +6,7 @@ import ./events { Arrival, Held }
 import ./folders { Folders }
 import ./journal { Journal }
 import ./usage
-import ./scenes { closed_rows, deliver, files_in, intake, march, recorded, refused, with_ledger }
-
-fn with_a(scene: fn()) { with_ledger("enroll A --last 9999", scene) }
+import ./scenes { closed_rows, deliver, files_in, intake, march, recorded, refused, with_a }
 
 // Returns a file of A's. Its records are its own, unless it's given another file's `calls`.
 fn file(number: Int, from: Str, to: Str, records: Size = 1, calls: Str? = none) -> Text {

@@ -3,9 +3,7 @@ import file_details
 import server/scenarios {
   check_concurrent, main_host, read_file, read_file_bytes, remove_file, run_command, write_file,
 }
-import ./scenes { deliver, files_in, intake, refusal, set_clock, set_up, usage_text }
-
-fn with_tool(scene: fn()) { scenarios.run(main, autostart: false, scene) }
+import ./scenes { deliver, files_in, intake, refusal, set_clock, set_up, usage_text, with_tool }
 
 test "an exchange is enrolled from the first open day, or from a later time" with scenarios {
   with_tool(() => {

@@ -5,6 +5,28 @@ import server/scenarios {
 import ./main
 import ./times
 
+// The machine starts with no files, and nothing runs until the scene gives a command.
+pub fn with_tool(scene: fn()) { scenarios.run(main.main, autostart: false, scene) }
+
+// Starts a ledger on 2026-03-01. It's then April, so the clock holds no day of March up.
+pub fn with_ledger(enrollment: Str, scene: fn()) {
+  with_tool(() => {
+    set_clock("2026-04-10T00:00:00Z")
+    _ = intake("init --first-day 2026-03-01 --zone UTC")
+    _ = intake(enrollment)
+    scene()
+  })
+}
+
+pub fn with_a(scene: fn()) { with_ledger("enroll A --last 9999", scene) }
+
+// Starts a ledger on 2026-03-01, with counters that run from 1 to 99. It's then two days later.
+pub fn set_up(exchanges: [Str], zone: Str = "UTC") {
+  set_clock("2026-03-03T12:00:00Z")
+  _ = intake("init --first-day 2026-03-01 --zone {zone}")
+  for exchange in exchanges { _ = intake("enroll {exchange} --last 99") }
+}
+
 pub fn set_clock(time: Str) {
   target = times.parse(time) else panic("that's not a time")
   move_clock(Duration.from_ms(target * 1000 - checkpoint().at))
@@ -24,13 +46,6 @@ pub fn refusal(command: Str) -> Text {
   ended.stderr.trim_prefix("intake: ").trim()
 }
 
-// Starts a ledger on 2026-03-01, with counters that run from 1 to 99. It's then two days later.
-pub fn set_up(exchanges: [Str], zone: Str = "UTC") {
-  set_clock("2026-03-03T12:00:00Z")
-  _ = intake("init --first-day 2026-03-01 --zone {zone}")
-  for exchange in exchanges { _ = intake("enroll {exchange} --last 99") }
-}
-
 // Returns a usage file. Its times are in hours from the start of 2026-03-01 in UTC.
 pub fn usage_text(exchange: Str, number: Int, from: Int, to: Int, records: Size = 1) -> Text {
   start = times.parse("2026-03-01T00:00:00Z") else panic("that's a time")
@@ -46,16 +61,6 @@ pub fn files_in(folder: Str) -> List<Text> {
   prefix = "top/{folder}/"
   paths = main_host().edit_disk((edit disk) => disk.files.keys())
   paths.filter(path => path.starts_with(prefix)).map(path => copy path.trim_prefix(prefix)).sorted()
-}
-
-// Starts a ledger on 2026-03-01. It's then April, so the clock holds no day of March up.
-pub fn with_ledger(enrollment: Str, scene: fn()) {
-  scenarios.run(main.main, autostart: false, () => {
-    set_clock("2026-04-10T00:00:00Z")
-    _ = intake("init --first-day 2026-03-01 --zone UTC")
-    _ = intake(enrollment)
-    scene()
-  })
 }
 
 // Writes out a time in March 2026, such as "02T06:00" or "02T06:00:01".
@@ -77,6 +82,8 @@ pub fn recorded(command: Str) -> Text {
   expect printed.lines().size == 1 and intake("history").ends_with("Z {printed}")
   printed.trim()
 }
+
+pub fn closed_days() -> Size { files_in("closed").size }
 
 // Returns each exchange's name, files, records and run on a day in March, which has to be closed.
 pub fn closed_rows(day: Str) -> List<Text> {

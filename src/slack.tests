@@ -1,10 +1,8 @@
 // These tests give an exchange some slack, by running the real main on a simulated machine.
 import server/scenarios { read_file, run_command }
 import ./scenes {
-  closed_rows, deliver, files_in, holes, intake, march, recorded, refused, with_ledger,
+  closed_days, closed_rows, deliver, files_in, holes, intake, march, recorded, refused, with_a,
 }
-
-fn with_a(scene: fn()) { with_ledger("enroll A --last 9999", scene) }
 
 test "the slack is whole seconds up to a minute, for an exchange that's enrolled" with scenarios {
   with_a(() => {
@@ -34,8 +32,6 @@ fn command(arguments: Str) {
   _ = recorded(arguments)
   _ = intake("once")
 }
-
-fn closed_days() -> Size { files_in("closed").size }
 
 // Some later day is always waiting for a file.
 fn holes_but_awaited() -> List<Text> { holes().filter(row => not row.contains(",awaited,")) }

@@ -1,7 +1,8 @@
 // These tests put an exchange's terms right, by running the real main on a simulated machine.
 import server/scenarios { read_file, remove_file, run_command }
 import ./scenes {
-  closed_rows, deliver, files_in, holes, intake, march, recorded, refused, with_ledger,
+  closed_days, closed_rows, deliver, files_in, holes, intake, march, recorded, refused, with_a,
+  with_ledger,
 }
 
 // Runs `once` on one file, and returns what it says became of it.
@@ -31,12 +32,10 @@ fn send_held_again() -> Text {
 // Until then, a held file keeps its day open.
 fn dismiss(serial: Int) { _ = recorded("dismiss {serial} --by Ann --reason wrong") }
 
-fn closed_days() -> Size { files_in("closed").size }
-
 const over_26_hours = "held, because its period is longer than A's limit of 26h"
 
 test "a file that wrongly states a month closes no day, and shuts no file out" with scenarios {
-  with_ledger("enroll A --last 9999", () => {
+  with_a(() => {
     _ = send("A", 1, "01T00:00", "01T12:00")
     expect send_period("A", 2, march("01T12:00"), "2026-04-01T12:15:00Z") == over_26_hours
     dismiss(2)
@@ -46,7 +45,7 @@ test "a file that wrongly states a month closes no day, and shuts no file out" w
 }
 
 test "a file may be as long as the limit, and stays accepted if that's lowered" with scenarios {
-  with_ledger("enroll A --last 9999", () => {
+  with_a(() => {
     expect send("A", 1, "01T00:00", "02T02:00:01") == over_26_hours and closed_days() == 0
     dismiss(1)
     expect send("A", 1, "01T00:00", "02T02:00") == "is billed in 2026-03-01" and closed_days() == 1
@@ -59,7 +58,7 @@ test "a file may be as long as the limit, and stays accepted if that's lowered" 
 }
 
 test "a file that was too long is billed once the limit is raised" with scenarios {
-  with_ledger("enroll A --last 9999", () => {
+  with_a(() => {
     expect send("A", 1, "01T00:00", "05T00:00") == over_26_hours
     _ = recorded("limit A 96h")
     expect send_held_again() == "is billed in 2026-03-01" and closed_days() == 3
@@ -67,7 +66,7 @@ test "a file that was too long is billed once the limit is raised" with scenario
 }
 
 test "a limit is whole seconds above zero, for an exchange that's been enrolled" with scenarios {
-  with_ledger("enroll A --last 9999", () => {
+  with_a(() => {
     for wrong in ["0s", "-1h", "1.5s", "1000001us", "90", "long"] {
       expect run_command("top limit A {wrong}").exit_code == 2
     }
@@ -83,7 +82,7 @@ const breaks_closed =
   "that would break the exchange's run on a day that has closed without a waiver"
 
 test "a counter can change after a day has closed on its old wrap" with scenarios {
-  with_ledger("enroll A --last 9999", () => {
+  with_a(() => {
     _ = send("A", 9999, "01T00:00", "01T12:00")
     _ = send("A", 1, "01T12:00", "02T06:00")
     expect send("A", 0, "02T06:00", "02T12:00") == "held, because A's numbers don't include 0"
@@ -100,7 +99,7 @@ test "a counter can change after a day has closed on its old wrap" with scenario
 }
 
 test "a file has the range of the time that it starts at, however late it arrives" with scenarios {
-  with_ledger("enroll A --last 9999", () => {
+  with_a(() => {
     _ = recorded("renumber A --first 0 --last 99 --since {march("01T12:00")}")
     expect send("A", 500, "01T12:00", "01T13:00") == "held, because A's numbers don't include 500"
     expect send("A", 0, "01T11:59:59", "01T13:00") == "held, because A's numbers don't include 0"
@@ -116,7 +115,7 @@ const out_of_service = "held, because A wasn't in service then"
 const before_open_day = "that's before the first open day"
 
 test "a retired exchange returns, after days have closed without it" with scenarios {
-  with_ledger("enroll A --last 9999", () => {
+  with_a(() => {
     _ = intake("enroll B --last 9999")
     _ = send("A", 1, "01T00:00", "02T00:00")
     _ = recorded("retire A {march("02T00:00")}")
@@ -141,7 +140,7 @@ test "a retired exchange returns, after days have closed without it" with scenar
 }
 
 test "an earlier term keeps its holes, and nothing is owed between terms" with scenarios {
-  with_ledger("enroll A --last 9999", () => {
+  with_a(() => {
     _ = send("A", 1, "01T00:00", "01T04:00")
     _ = send("A", 3, "01T06:00", "01T08:00")
     _ = recorded("retire A {march("01T08:00")}")
@@ -157,7 +156,7 @@ test "an earlier term keeps its holes, and nothing is owed between terms" with s
 }
 
 test "a term can begin as the last one ends, with any number in its own range" with scenarios {
-  with_ledger("enroll A --last 9999", () => {
+  with_a(() => {
     _ = recorded("limit A 20h")
     _ = recorded("retire A {march("01T08:00")}")
     expect refused("enroll A --last 99 --since {march("01T07:59:59")}")
@@ -176,7 +175,7 @@ test "a term can begin as the last one ends, with any number in its own range" w
 }
 
 test "each term's holes are listed apart, and one waiver covers them all" with scenarios {
-  with_ledger("enroll A --last 9999", () => {
+  with_a(() => {
     _ = send("A", 2, "01T02:00", "01T04:00")
     _ = recorded("retire A {march("01T08:00")}")
     _ = recorded("enroll A --last 9999 --since {march("01T16:00")}")
@@ -216,7 +215,7 @@ test "a wrong start can be corrected until a day closes on it" with scenarios {
 }
 
 test "a start can be moved as far as the retirement on either side of it" with scenarios {
-  with_ledger("enroll A --last 9999", () => {
+  with_a(() => {
     _ = recorded("retire A {march("01T08:00")}")
     _ = recorded("enroll A --last 99 --since {march("01T16:00")}")
     _ = recorded("retire A {march("01T20:00")}")
@@ -235,7 +234,7 @@ test "a start can be moved as far as the retirement on either side of it" with s
 
 test "a file that reaches into two terms is the later one's first, until that's redated"
     with scenarios {
-  with_ledger("enroll A --last 9999", () => {
+  with_a(() => {
     _ = recorded("retire A {march("01T08:00")}")
     _ = recorded("enroll A --last 9999")
     _ = send("A", 1, "01T00:00", "01T10:00")

@@ -2,12 +2,11 @@
 import io
 import sim
 import server/scenarios { HostProcess, main_host, read_file, remove_file, start_command, wait }
-import ./main
-import ./scenes { deliver, files_in, intake, refusal, set_clock, set_up, usage_text }
+import ./scenes { deliver, files_in, intake, refusal, set_clock, set_up, usage_text, with_tool }
 
 // Runs the scene beside a watcher, with exchange A enrolled.
 fn with_watcher(scene: fn(HostProcess)) {
-  scenarios.run(main.main, autostart: false, () => {
+  with_tool(() => {
     set_up(["A"])
     watcher = start_command("top watch --settle 10s")
     wait(1s)
@@ -87,7 +86,7 @@ fn limit_watches(limit: Int?) {
 }
 
 test "files are still taken if the system has no inotify watch to spare" with scenarios {
-  scenarios.run(main.main, autostart: false, () => {
+  with_tool(() => {
     set_up(["A"])
     limit_watches(0)
     deliver("a", usage_text("A", 1, 0, 25))
@@ -98,7 +97,7 @@ test "files are still taken if the system has no inotify watch to spare" with sc
 }
 
 test "one watch is enough to notice a file at once, whatever folders the inbox has" with scenarios {
-  scenarios.run(main.main, autostart: false, () => {
+  with_tool(() => {
     set_up(["A"])
     limit_watches(1)
     deliver("folder/inside/a", "")
@@ -131,7 +130,7 @@ test "whatever becomes of inotify, each file is taken within a round of settling
   later: [Upset; 3],
 ) with scenarios {
   set_time_limit(120s)
-  scenarios.run(main.main, autostart: false, () => {
+  with_tool(() => {
     set_up(["A"])
     first.happen(0)
     watcher = start_command("top watch --settle 1s")
@@ -156,7 +155,7 @@ test "a second watcher refuses to start" with scenarios {
 }
 
 test "a backlog is taken before a waived day closes" with scenarios {
-  scenarios.run(main.main, autostart: false, () => {
+  with_tool(() => {
     set_up(["A"])
     _ = intake("waive A 2026-03-01 --by Ann --reason flood")
     deliver("a", usage_text("A", 1, 0, 10))
@@ -179,7 +178,7 @@ test "a waived day waits for a file that's settling as the waiver is given" with
 }
 
 test "it waits though the file and the waiver both come in the middle of a round" with scenarios {
-  scenarios.run(main.main, autostart: false, () => {
+  with_tool(() => {
     set_up(["A"])
     deliver("a", usage_text("A", 1, 0, 5))
     watcher = start_command("top watch --settle 2s")
@@ -309,7 +308,7 @@ fn SenderStep.take_on(self, name: Str, contents: Str) {
 
 test "whatever a sender does to a file, and whenever, its waived day waits for it" with scenarios {
   set_time_limit(120s)
-  scenarios.run(main.main, autostart: false, () => {
+  with_tool(() => {
     set_up(["A"])
     _ = start_command("top watch --settle 2s")
     wait(1s)
@@ -337,7 +336,7 @@ test "whatever a sender does to a file, and whenever, its waived day waits for i
 }
 
 test "a single run gives such a file one settle time, and then leaves the day open" with scenarios {
-  scenarios.run(main.main, autostart: false, () => {
+  with_tool(() => {
     set_up(["A"])
     deliver("a", usage_text("A", 1, 0, 5))
     once = start_command("top once")
