@@ -1,7 +1,7 @@
 // In these tests, billing renames or marks what it has been given.
 import io
 import server/scenarios { main_host, read_file, remove_file, run_command, write_file }
-import ./scenes { deliver, files_in, intake, usage_text, with_a }
+import ./scenes { at_hour, deliver, files_in, intake, usage_file, with_a }
 
 // Returns the paths of all the files in billing's folders, hidden or not.
 fn billing_paths() -> List<Text> {
@@ -68,15 +68,15 @@ type Kind = file_and_totals | late_file | released_file | correction
 fn Kind.prepare(self) -> List<Text> {
   match self {
     :file_and_totals => {
-      deliver("a", usage_text("A", 1, 0, 25))
+      deliver("a", usage_file(1, "01T00:00", "02T01:00"))
       ["closed/2026-03-01.json", "out/2026-03-01/A_20260301T000000Z_1.usage"]
     }
     :late_file => {
-      deliver("a", usage_text("A", 1, -1, 1))
+      deliver("a", usage_file(1, at_hour(-1), "01T01:00"))
       ["adjustments/2026-02-28/A_20260228T230000Z_1.usage"]
     }
     :released_file => {
-      deliver("a", usage_text("B", 1, 0, 1))
+      deliver("a", usage_file(1, "01T00:00", "01T01:00", exchange: "B"))
       for command in ["once", "enroll B --last 9", "release 1 --by Ann --reason new"] {
         _ = intake(command)
       }
@@ -84,7 +84,10 @@ fn Kind.prepare(self) -> List<Text> {
       ["out/2026-03-01/B_20260301T000000Z_1.usage"]
     }
     :correction => {
-      for records in [1, 2] { deliver("a{records}", usage_text("A", 1, 0, 1, records)) }
+      for records in [1, 2] {
+        deliver("a{records}", usage_file(1, "01T00:00", "01T01:00", records))
+      }
+
       for command in ["once", "correct 2 --by Ann --reason mended"] { _ = intake(command) }
       remove_file("top/out/2026-03-01/A_20260301T000000Z_1.usage")
       ["json", "usage"].map(ending => "adjustments/2026-03-01/A_20260301T000000Z_1_c2.{ending}")

@@ -3,7 +3,7 @@ import io
 import server/scenarios {
   main_host, read_file, remove_file, run_command, start_command, wait, write_file,
 }
-import ./scenes { deliver, files_in, intake, usage_text, with_a }
+import ./scenes { deliver, files_in, intake, usage_file, with_a }
 
 fn ledger_text() -> Text { read_file("top/ledger") else panic("there's a ledger") }
 
@@ -32,7 +32,7 @@ fn expect_stop(command: Str) {
 
 test "a resend isn't billed while the ledger's end is damaged, or afterwards" with scenarios {
   with_a(() => {
-    deliver("a", usage_text("A", 1, 0, 1))
+    deliver("a", usage_file(1, "01T00:00", "01T01:00"))
     _ = intake("once")
     remove_file("top/out/2026-03-01/A_20260301T000000Z_1.usage")
     whole = ledger_text()
@@ -47,7 +47,7 @@ test "a resend isn't billed while the ledger's end is damaged, or afterwards" wi
       ),
     )
 
-    deliver("again", usage_text("A", 1, 0, 1))
+    deliver("again", usage_file(1, "01T00:00", "01T01:00"))
     for command in ["once", "status", "slack A 1s"] { expect_stop(command) }
     write_file("top/ledger", whole)
     _ = intake("once")
@@ -57,7 +57,7 @@ test "a resend isn't billed while the ledger's end is damaged, or afterwards" wi
 
 test "a day isn't closed again if its closing is damaged" with scenarios {
   with_a(() => {
-    deliver("a", usage_text("A", 1, 0, 1))
+    deliver("a", usage_file(1, "01T00:00", "01T01:00"))
     for command in ["once", "waive A 2026-03-01 --by Ann --reason lost", "once"] {
       _ = intake(command)
     }
@@ -65,7 +65,7 @@ test "a day isn't closed again if its closing is damaged" with scenarios {
     remove_file("top/closed/2026-03-01.json")
     whole = ledger_text()
     write_file("top/ledger", cut(whole, 1))
-    deliver("b", usage_text("A", 2, 1, 2))
+    deliver("b", usage_file(2, "01T01:00", "01T02:00"))
     expect_stop("once")
 
     write_file("top/ledger", whole)
@@ -118,9 +118,9 @@ test "whatever was recorded last, and whatever is lost, every command stops unti
   set_time_limit(120s)
   with_a(() => {
     files = [
-      usage_text("A", 1, 0, 1),
-      usage_text("A", 1, 0, 1, 2),
-      usage_text("A", 2, 1, 30),
+      usage_file(1, "01T00:00", "01T01:00"),
+      usage_file(1, "01T00:00", "01T01:00", records: 2),
+      usage_file(2, "01T01:00", "02T06:00"),
       "junk",
     ]
     for at, file in files { deliver("f{at}", file) }
@@ -142,12 +142,12 @@ test "a watcher that's already running stops too, and takes nothing" (
 ) with scenarios {
   set_time_limit(120s)
   with_a(() => {
-    deliver("a", usage_text("A", 1, 0, 1))
+    deliver("a", usage_file(1, "01T00:00", "01T01:00"))
     watcher = start_command("top watch --settle 0s")
     wait(2s)
     if not is_own_entry { _ = intake("slack A 1s") }
     _ = damage_ledger(damage)
-    deliver("b", usage_text("A", 2, 1, 2))
+    deliver("b", usage_file(2, "01T01:00", "01T02:00"))
     before = all_files()
     wait(10s)
     expect watcher.exit_code() == 1 and watcher.stderr().contains("the ledger")
@@ -158,7 +158,7 @@ test "a watcher that's already running stops too, and takes nothing" (
 test "whatever fails, an entry is missed as soon as anything has come of it" with scenarios {
   set_time_limit(120s)
   with_a(() => {
-    deliver("a", usage_text("A", 1, 0, 1))
+    deliver("a", usage_file(1, "01T00:00", "01T01:00"))
     is_upgraded = each(false, true)
     if is_upgraded { remove_file("top/ledger.end") }
     command = each("once --settle 0s", "slack A 1s")

@@ -7,7 +7,7 @@ import server/scenarios {
   check_all_or_nothing, check_concurrent, checkpoint, main_host, power_loss, read_file, remove_file,
   run_command, start_command, wait, write_file,
 }
-import ./scenes { deliver, files_in, intake, set_up, usage_text, with_tool }
+import ./scenes { deliver, files_in, intake, set_up, usage_file, with_tool }
 
 // Billing takes all that's been handed on so far, and keeps each file's path and contents. It
 // leaves hidden files alone.
@@ -57,7 +57,7 @@ test "whatever fails, a file and its day's totals are handed on exactly once" wi
   set_time_limit(120s)
   with_tool(() => {
     set_up(["A"])
-    file = usage_text("A", 1, 0, 25)
+    file = usage_file(1, "01T00:00", "02T01:00")
     taken = handed_on_despite_faults([("a", file)])
     expect taken.map(((path, _)) => path)
       == ["closed/2026-03-01.json", "out/2026-03-01/A_20260301T000000Z_1.usage"]
@@ -73,7 +73,7 @@ test "whatever fails, a late file adjusts once, and a bad file is kept" with sce
     _ = intake("waive A 2026-03-01 --by Ann --reason flood")
     _ = intake("once")
     remove_file("top/closed/2026-03-01.json")
-    file = usage_text("A", 1, 0, 5)
+    file = usage_file(1, "01T00:00", "01T05:00")
     expect handed_on_despite_faults([("a", file), ("b", "junk")])
       == [("adjustments/2026-03-01/A_20260301T000000Z_1.usage", file)]
     expect resent() == [file] and held() == ["junk", "junk"]
@@ -85,7 +85,8 @@ test "whatever fails, a resend is set aside once, and never handed on" with scen
   set_time_limit(120s)
   with_tool(() => {
     set_up(["A"])
-    (original, resend) = (usage_text("A", 1, 0, 5), usage_text("A", 2, 0, 5))
+    (original, resend) =
+      (usage_file(1, "01T00:00", "01T05:00"), usage_file(2, "01T00:00", "01T05:00"))
     deliver("a", original)
     _ = intake("once --settle 0s")
     expect handed_on_despite_faults([("again", resend)])
@@ -120,7 +121,7 @@ fn deliver_unsynced(name: Str, contents: Str) {
 test "a file that the disk failed to save isn't handed on until it's really there" with scenarios {
   with_tool(() => {
     set_up(["A"])
-    file = usage_text("A", 1, 0, 5)
+    file = usage_file(1, "01T00:00", "01T05:00")
     deliver_unsynced("a", file)
     changes_before = each(0..60)
     main_host().edit_disk((edit disk) => disk.failing_changes = [changes_before])
@@ -138,7 +139,7 @@ test "whatever fails, billing gets the very bytes that were sent, even unsynced"
   set_time_limit(120s)
   with_tool(() => {
     set_up(["A"])
-    file = usage_text("A", 1, 0, 5)
+    file = usage_file(1, "01T00:00", "01T05:00")
     deliver_unsynced("a", file)
     simulate(() => { _ = run_command("top once --settle 0s") })
     _ = intake("once --settle 0s")
@@ -156,7 +157,7 @@ test "a file that an earlier run took keeps its permissions, even if it's read-o
     with scenarios {
   with_tool(() => {
     set_up(["A"])
-    write_file("top/work/00000001-a", usage_text("A", 1, 0, 5))
+    write_file("top/work/00000001-a", usage_file(1, "01T00:00", "01T05:00"))
     write_file("top/work/spare", "what a killed run left")
     main_host().run_function(() => file_details.chmod("top/work/00000001-a", 0o440))
     expect intake("once").contains("is billed in") and files_in("work").is_empty()
@@ -188,7 +189,7 @@ test "operators, readers and deliveries can all act beside the watcher at once" 
         0 => { _ = intake("waive B 2026-03-01 --by Ann --reason flood") }
         1 => { _ = intake("waive C 2026-03-01 --by Bob --reason fire") }
         2 => { _ = intake("status") }
-        else => deliver("a{actor}", usage_text("A", 1, 0, 25))
+        else => deliver("a{actor}", usage_file(1, "01T00:00", "02T01:00"))
       })
 
       wait(10s)
@@ -217,13 +218,13 @@ test "terms can be put right beside the watcher, by several operators at once" w
         3 => {
           _ = intake("renumber B --first 0 --last 99 --since 2026-03-01T12:00:00Z")
         }
-        else => deliver("b{actor}", usage_text("B", 99, 2, 12))
+        else => deliver("b{actor}", usage_file(99, "01T02:00", "01T12:00", exchange: "B"))
       })
     })
 
     // Without any one of those commands, these wouldn't close the day.
-    deliver("a", usage_text("A", 7, 5, 35))
-    deliver("b", usage_text("B", 0, 12, 25))
+    deliver("a", usage_file(7, "01T05:00", "02T11:00"))
+    deliver("b", usage_file(0, "01T12:00", "02T01:00", exchange: "B"))
     wait(16s)
     expect watcher.exit_code() is none
     expect intake("status").contains("4 files received: 3 billed, 0 in adjustments, 1 resent")
@@ -264,7 +265,7 @@ test "a file that changes before it's been read to its end isn't handed on" with
     set_up(["A"])
 
     // It's read in several pieces, and any mix of this and the first change has the right count.
-    original = usage_text("A", 1, 0, 5).replace("call", "x".repeat(150_000))
+    original = usage_file(1, "01T00:00", "01T05:00", calls: "x".repeat(150_000))
     changed = each(original.replace("xx", "yy"), original + "call\n", copy original[..100_000])
     deliver("a", original)
     started = checkpoint().at
@@ -287,7 +288,7 @@ test "a file that changes before it's been read to its end isn't handed on" with
 test "a file that a writer opens just as it's taken isn't handed on" with scenarios {
   with_tool(() => {
     set_up(["A"])
-    deliver("a", usage_text("A", 1, 0, 5))
+    deliver("a", usage_file(1, "01T00:00", "01T05:00"))
     writers = interrupted_run(() => files_in("inbox").map(name => {
       main_host().run_function(() => io.open_to_write("top/inbox/{name}"))
     })) else return
@@ -300,7 +301,7 @@ test "a file that an earlier run took is billed as it was judged, if it then cha
     with scenarios {
   with_tool(() => {
     set_up(["A"])
-    original = usage_text("A", 1, 0, 5)
+    original = usage_file(1, "01T00:00", "01T05:00")
     rewritten = original.replace("call", "text")
     write_file("top/work/00000001-a", original)
     was_copying = interrupted_run(() => {
@@ -319,7 +320,8 @@ test "a run that's told to stop at any step leaves the rest for the next" with s
   set_time_limit(120s)
   with_tool(() => {
     set_up(["A"])
-    (taken, waiting) = (usage_text("A", 1, 0, 5), usage_text("A", 2, 5, 25))
+    (taken, waiting) =
+      (usage_file(1, "01T00:00", "01T05:00"), usage_file(2, "01T05:00", "02T01:00"))
     write_file("top/work/00000001-a", taken)
     deliver("b", waiting)
     once = start_command("top once --settle 0s")
@@ -379,10 +381,10 @@ test "whatever fails, a dismissed file ends up in dismissed/ alone" with scenari
     deliver("a", "junk")
 
     // This comes last, so that held/ isn't synced just for being the latest arrival's folder.
-    deliver("b", usage_text("A", 1, 0, 5))
+    deliver("b", usage_file(1, "01T00:00", "01T05:00"))
     _ = intake("once --settle 0s")
     expect decided_despite_faults("dismiss 1")
-      == [("out/2026-03-01/A_20260301T000000Z_1.usage", usage_text("A", 1, 0, 5))]
+      == [("out/2026-03-01/A_20260301T000000Z_1.usage", usage_file(1, "01T00:00", "01T05:00"))]
     expect files_in("dismissed") == ["00000001-a"]
     expect read_file("top/dismissed/00000001-a") == "junk"
   })
@@ -391,7 +393,7 @@ test "whatever fails, a dismissed file ends up in dismissed/ alone" with scenari
 const released_path = "out/2026-03-01/A_20260301T000000Z_1.usage"
 
 // Returns a file that's too long for A's limit at first. It would close the first day.
-fn long_file() -> Text { usage_text("A", 1, 0, 30) }
+fn long_file() -> Text { usage_file(1, "01T00:00", "02T06:00") }
 
 fn hold_long_file() {
   set_up(["A"])
@@ -442,7 +444,10 @@ const correction_stem = "adjustments/2026-03-01/A_20260301T000000Z_1_c2"
 // Billing has taken the first version, and the second is held as #2.
 fn hold_second_version() {
   set_up(["A"])
-  for records in [1, 2] { deliver("a{records}", usage_text("A", 1, 0, 5, records)) }
+  for records in [1, 2] {
+    deliver("a{records}", usage_file(1, "01T00:00", "01T05:00", records))
+  }
+
   _ = intake("once --settle 0s")
   remove_file("top/out/2026-03-01/A_20260301T000000Z_1.usage")
 }
@@ -454,7 +459,7 @@ test "whatever fails, a correction and its notice are handed on exactly once" wi
     notice = `{"replaces":"A_20260301T000000Z_1.usage","records_before":1,"records_after":2}`
     expect decided_despite_faults("correct 2") == [
       ("{correction_stem}.json", "{notice}\n"),
-      ("{correction_stem}.usage", usage_text("A", 1, 0, 5, records: 2)),
+      ("{correction_stem}.usage", usage_file(1, "01T00:00", "01T05:00", records: 2)),
     ]
   })
 }
@@ -487,7 +492,10 @@ test "beside the watcher, each file gets just one of several operators' decision
   set_time_limit(120s)
   with_tool(() => {
     hold_long_file()
-    for records in [1, 2, 3] { deliver("b{records}", usage_text("A", 2, 30, 35, records)) }
+    for records in [1, 2, 3] {
+      deliver("b{records}", usage_file(2, "02T06:00", "02T11:00", records))
+    }
+
     watcher = start_command("top watch --settle 0s")
     wait(1s)
     commands = ["release 1", "dismiss 1", "correct 3", "dismiss 3", "correct 4"]

@@ -6,12 +6,8 @@ import ./events { Arrival, Held }
 import ./folders { Folders }
 import ./journal { Journal }
 import ./usage
-import ./scenes { closed_rows, deliver, files_in, intake, march, recorded, refused, with_a }
-
-// Returns a file of A's. Its records are its own, unless it's given another file's `calls`.
-fn file(number: Int, from: Str, to: Str, records: Size = 1, calls: Str? = none) -> Text {
-  "USAGE exchange=A number={number} from={march(from)} to={march(to)} records={records}\n"
-    + "{calls else "a call in file {number}, from {from} to {to}"}\n".repeat(records)
+import ./scenes {
+  closed_rows, deliver, files_in, intake, march, recorded, refused, usage_file, with_a,
 }
 
 // Delivers a file named f, and returns what `once` says became of it.
@@ -64,10 +60,10 @@ fn counts() -> Text { copy intake("status").lines()[1] }
 test "the list has what each held file states, and why it was held" with scenarios {
   with_a(() => {
     expect listed().is_empty()
-    _ = send(file(1, "01T00:00", "01T12:00"))
-    _ = send(file(2, "01T11:00", "01T13:00", records: 3))
-    _ = send(file(2, "01T12:00", "01T13:00").trim_end())
-    _ = send(file(7, "01T00:00", "01T01:00").replace("=A", "=N"))
+    _ = send(usage_file(1, "01T00:00", "01T12:00"))
+    _ = send(usage_file(2, "01T11:00", "01T13:00", records: 3))
+    _ = send(usage_file(2, "01T12:00", "01T13:00").trim_end())
+    _ = send(usage_file(7, "01T00:00", "01T01:00", exchange: "N"))
     remove_file(held_path(2))
     expect listed() == [
       `2,A,2,2026-03-01T11:00:00Z,2026-03-01T13:00:00Z,3,"it overlaps file 1, which covers `
@@ -80,9 +76,10 @@ test "the list has what each held file states, and why it was held" with scenari
 
 test "a file leaves the list, but not held/, once it would be judged a resend" with scenarios {
   with_a(() => {
-    _ = send(file(10_000, "01T00:00", "01T12:00", calls: "the same"))
-    _ = send(file(10_000, "01T00:00", "01T12:00", calls: "others"))
-    expect send(file(1, "01T00:00", "01T12:00", calls: "the same")) == "is billed in 2026-03-01"
+    _ = send(usage_file(10_000, "01T00:00", "01T12:00", calls: "the same"))
+    _ = send(usage_file(10_000, "01T00:00", "01T12:00", calls: "others"))
+    expect send(usage_file(1, "01T00:00", "01T12:00", calls: "the same"))
+      == "is billed in 2026-03-01"
     expect listed_serials() == "2" and files_in("held").size == 2
     expect refuse("dismiss 1") == not_listed
   })
@@ -99,14 +96,14 @@ test "a file that an earlier version held isn't listed" with scenarios {
     expect listed().is_empty() and intake("history").contains("#2 f: held, because file 1 covers")
     expect refuse("dismiss 2") == not_listed
     _ = send("junk")
-    _ = send(file(2, "01T12:00", "02T06:00"))
+    _ = send(usage_file(2, "01T12:00", "02T06:00"))
     expect listed_serials() == "3" and closed_rows("01") == ["A 2 2 unbroken"]
   })
 }
 
 test "a dismissed file is moved once, and a later copy is judged afresh" with scenarios {
   with_a(() => {
-    stray = file(1, "01T00:00", "01T12:00").replace("=A", "=N")
+    stray = usage_file(1, "01T00:00", "01T12:00", exchange: "N")
     for _ in 0..3 { _ = send(stray) }
     expect decide("dismiss 1") == "#1 is dismissed, by Ann: checked"
     expect read_file("top/dismissed/00000001-f") == stray and files_in("held").size == 2
@@ -147,12 +144,12 @@ test "a decision needs a serial, a name and a reason" with scenarios {
 test "a listed file keeps open just the day that it starts in, whoever's it is" with scenarios {
   with_a(() => {
     for from in ["02T00:00", "02T23:59:59", "03T00:00"] {
-      _ = send(file(1, from, "03T01:00").replace("=A", "=N"))
+      _ = send(usage_file(1, from, "03T01:00", exchange: "N"))
     }
 
-    _ = send(file(1, "01T00:00", "02T01:00").replace("from=2026-03-01", "from=2026-02-28"))
-    _ = send(file(1, "01T00:00", "02T01:00"))
-    _ = send(file(2, "02T01:00", "03T01:00"))
+    _ = send(usage_file(1, "2026-02-28T00:00:00Z", "02T01:00"))
+    _ = send(usage_file(1, "01T00:00", "02T01:00"))
+    _ = send(usage_file(2, "02T01:00", "03T01:00"))
     expect closed_rows("01") == ["A 1 1 unbroken"] and listed_serials() == "1 2 3 4"
     expect kept_open("02") == "#1, #2" and kept_open("03") == "#3"
     _ = decide("dismiss 1")
@@ -164,14 +161,15 @@ test "a listed file keeps open just the day that it starts in, whoever's it is" 
 
 // File 2 is missing, from 06:00 to 12:00.
 fn send_around_a_hole() {
-  expect send(file(1, "01T00:00", "01T06:00", calls: "the first")) == "is billed in 2026-03-01"
-  expect send(file(3, "01T12:00", "02T06:00")) == "is billed in 2026-03-01"
+  expect send(usage_file(1, "01T00:00", "01T06:00", calls: "the first"))
+    == "is billed in 2026-03-01"
+  expect send(usage_file(3, "01T12:00", "02T06:00")) == "is billed in 2026-03-01"
 }
 
 test "dismissing a file excuses no hole" with scenarios {
   with_a(() => {
     send_around_a_hole()
-    _ = send(file(10_000, "01T06:00", "01T12:00"))
+    _ = send(usage_file(10_000, "01T06:00", "01T12:00"))
     _ = decide("dismiss 3")
     expect kept_open("01") == "" and intake("holes").contains("A,gap,")
   })
@@ -180,9 +178,9 @@ test "dismissing a file excuses no hole" with scenarios {
 test "a waived day waits for a listed file, unless that has no period" with scenarios {
   with_a(() => {
     send_around_a_hole()
-    _ = send(file(2, "01T06:00", "01T12:00").trim_end())
+    _ = send(usage_file(2, "01T06:00", "01T12:00").trim_end())
     expect listed() == ["3,,,,,,its last line is cut short"]
-    expect send(file(10_000, "01T06:00", "01T12:00")) == "held"
+    expect send(usage_file(10_000, "01T06:00", "01T12:00")) == "held"
     for verb in ["release", "correct"] {
       expect refuse("{verb} 3").ends_with("so it can only be dismissed")
     }
@@ -205,9 +203,9 @@ test "a waived day waits for a listed file, unless that has no period" with scen
 
 test "a file is released once its exchange is enrolled, and its day then closes" with scenarios {
   with_a(() => {
-    stray = file(1, "01T00:00", "02T01:00").replace("=A", "=N")
+    stray = usage_file(1, "01T00:00", "02T01:00", exchange: "N")
     expect send(stray) == "held"
-    expect send(file(1, "01T00:00", "02T01:00")) == "is billed in 2026-03-01"
+    expect send(usage_file(1, "01T00:00", "02T01:00")) == "is billed in 2026-03-01"
     expect kept_open("01") == "#1" and refuse("release 1") == "{still_held} N isn't enrolled"
 
     _ = intake("enroll N --last 99")
@@ -223,7 +221,7 @@ test "a file is released once its exchange is enrolled, and its day then closes"
 
 // Has a file held as #1 for its length, raises the limit, and returns the file.
 fn hold_long_file() -> Text {
-  long = file(1, "01T00:00", "05T00:00")
+  long = usage_file(1, "01T00:00", "05T00:00")
   expect send(long) == "held"
   _ = intake("limit A 96h")
   long
@@ -275,8 +273,8 @@ test "billing gets the file that was released, whatever is then done in held/" w
 
 test "a release forgives a clock step, and the file is then known by both periods" with scenarios {
   with_a(() => {
-    stepped = file(2, "01T23:59:59", "02T12:00")
-    _ = send(file(1, "01T00:00", "02T00:00"))
+    stepped = usage_file(2, "01T23:59:59", "02T12:00")
+    _ = send(usage_file(1, "01T00:00", "02T00:00"))
     expect send(stepped) == "held" and send(stepped) == "held"
     _ = decide("release 2")
     expect read_file("top/out/2026-03-02/A_20260302T000000Z_2.usage") == stepped
@@ -293,9 +291,9 @@ test "a release forgives a clock step, and the file is then known by both period
 test "a release forgives a minute at each end, but not more, nor the same records" with scenarios {
   with_a(() => {
     send_around_a_hole()
-    expect send(file(2, "01T05:58:59", "01T12:00")) == "held"
-    expect send(file(2, "01T05:59", "01T12:01", calls: "the first")) == "held"
-    expect send(file(2, "01T05:59", "01T12:01")) == "held"
+    expect send(usage_file(2, "01T05:58:59", "01T12:00")) == "held"
+    expect send(usage_file(2, "01T05:59", "01T12:01", calls: "the first")) == "held"
+    expect send(usage_file(2, "01T05:59", "01T12:01")) == "held"
     expect refuse("release 3").starts_with("{still_held} it overlaps file 1, which covers")
     expect refuse("release 4") == "{still_held} it overlaps file 1, and has the same records"
     expect refuse("correct 5") == "no accepted file has that file's exchange and period"
@@ -311,18 +309,18 @@ test "a release forgives a minute at each end, but not more, nor the same record
 test "a file isn't released if too much is covered, or what's left isn't one stretch"
     with scenarios {
   with_a(() => {
-    _ = send(file(1, "01T06:00:10", "01T06:00:20"))
-    _ = send(file(3, "01T12:00", "01T18:00"))
+    _ = send(usage_file(1, "01T06:00:10", "01T06:00:20"))
+    _ = send(usage_file(3, "01T12:00", "01T18:00"))
     (from, to) =
       each(("01T07:00", "01T12:01:01"), ("01T06:00", "01T07:00"), ("01T12:00", "01T12:00:30"))
-    expect send(file(2, from, to)) == "held" and refuse("release 3").starts_with(still_held)
+    expect send(usage_file(2, from, to)) == "held" and refuse("release 3").starts_with(still_held)
   })
 }
 
 test "a released file has the limit and the range of its stretch, and may be empty" with scenarios {
   with_a(() => {
-    _ = send(file(1, "01T00:00", "01T06:00", records: 0))
-    _ = send(file(0, "01T05:59", "01T12:00", records: 0))
+    _ = send(usage_file(1, "01T00:00", "01T06:00", records: 0))
+    _ = send(usage_file(0, "01T05:59", "01T12:00", records: 0))
     _ = intake("renumber A --first 0 --last 99 --since {march("01T06:00")}")
     _ = intake("limit A 5h59m59s")
     expect refuse("release 2").ends_with("limit of 5h59m59s")
@@ -338,8 +336,8 @@ test "a file that's released for a closed day adjusts it" with scenarios {
     _ = decide("waive A 2026-03-01")
     (report, totals) = (intake("day 2026-03-01"), read_file("top/closed/2026-03-01.json"))
     expect report.starts_with("2026-03-01 is closed, with 2 files")
-    expect send(file(2, "01T05:59:58", "01T12:00")) == "held"
-    _ = send(file(4, "02T06:00", "03T06:00"))
+    expect send(usage_file(2, "01T05:59:58", "01T12:00")) == "held"
+    _ = send(usage_file(4, "02T06:00", "03T06:00"))
     expect closed_rows("02") == ["A 1 1 unbroken"]
 
     _ = decide("release 3")
@@ -362,10 +360,12 @@ fn notice(replaces: Str, before: Int, after: Int) -> Text {
 
 test "an empty file is corrected by the real one, and that by another" with scenarios {
   with_a(() => {
-    (empty, real) =
-      (file(1, "01T00:00", "01T12:00", records: 0), file(1, "01T00:00", "01T12:00", records: 3))
+    (empty, real) = (
+      usage_file(1, "01T00:00", "01T12:00", records: 0),
+      usage_file(1, "01T00:00", "01T12:00", records: 3),
+    )
     expect send(empty) == "is billed in 2026-03-01" and send(real) == "held"
-    expect send(file(2, "01T12:00", "02T06:00")) == "is billed in 2026-03-01"
+    expect send(usage_file(2, "01T12:00", "02T06:00")) == "is billed in 2026-03-01"
     reason = "file 1 covers the same period with other records"
     expect kept_open("01") == "#2"
     expect listed() == ["2,A,1,2026-03-01T00:00:00Z,2026-03-01T12:00:00Z,3,{reason}"]
@@ -382,9 +382,10 @@ test "an empty file is corrected by the real one, and that by another" with scen
     for again in ["correct 2", "dismiss 2"] { expect refuse(again) == not_listed }
 
     expect send(empty) == "is a resend" and send(real) == "is a resend"
-    expect send(file(7, "01T00:00", "01T12:00", records: 2)) == "held"
+    expect send(usage_file(7, "01T00:00", "01T12:00", records: 2)) == "held"
     _ = decide("correct 6")
-    expect adjustment("2026-03-01/{stem}_c6.usage") == file(7, "01T00:00", "01T12:00", records: 2)
+    expect adjustment("2026-03-01/{stem}_c6.usage")
+      == usage_file(7, "01T00:00", "01T12:00", records: 2)
     expect adjustment("2026-03-01/{stem}_c6.json") == notice("{stem}_c2.usage", 3, 2)
     expect read_file("top/closed/2026-03-01.json") == totals
     expect intake("day 2026-03-01") == """
@@ -404,7 +405,7 @@ test "a wrong correction is put right by the earlier records in another order" w
   with_a(() => {
     header = "USAGE exchange=A number=1 from={march("01T00:00")} to={march("01T12:00")} records=2"
     _ = send("{header}\nfirst\nsecond\n")
-    _ = send(file(1, "01T00:00", "01T12:00", calls: "wrong"))
+    _ = send(usage_file(1, "01T00:00", "01T12:00", calls: "wrong"))
     _ = decide("correct 2")
     expect send("{header} note=again\nfirst\nsecond\n") == "is a resend"
     expect send("{header}\nsecond\nfirst\n") == "held"
@@ -416,13 +417,13 @@ test "a wrong correction is put right by the earlier records in another order" w
 
 test "a released file is corrected by either period, whatever the number or limit" with scenarios {
   with_a(() => {
-    _ = send(file(1, "01T00:00", "02T00:00"))
-    _ = send(file(2, "01T23:59:59", "02T12:00", records: 5))
+    _ = send(usage_file(1, "01T00:00", "02T00:00"))
+    _ = send(usage_file(2, "01T23:59:59", "02T12:00", records: 5))
     _ = decide("release 2")
     _ = intake("limit A 1h")
     (from, other) = each(("01T23:59:59", "02T00:00"), ("02T00:00", "01T23:59:59"))
-    _ = send(file(10_000, from, "02T12:00", records: 2, calls: "mended"))
-    _ = send(file(2, other, "02T12:00", records: 2, calls: "mended"))
+    _ = send(usage_file(10_000, from, "02T12:00", records: 2, calls: "mended"))
+    _ = send(usage_file(2, other, "02T12:00", records: 2, calls: "mended"))
     expect listed().all(row => row.ends_with("file 2 covers the same period with other records"))
     _ = decide("correct 3")
     expect adjustment("2026-03-02/A_20260302T000000Z_2_c3.json")
@@ -432,16 +433,16 @@ test "a released file is corrected by either period, whatever the number or limi
 
     // Nor can the correction's records come in again, a clock step later.
     _ = intake("limit A 26h")
-    _ = send(file(3, "02T11:59:59", "02T18:00", records: 2, calls: "mended"))
+    _ = send(usage_file(3, "02T11:59:59", "02T18:00", records: 2, calls: "mended"))
     expect refuse("release 5") == "{still_held} it overlaps file 2, and has the same records"
   })
 }
 
 test "a file that has changed or gone isn't taken as a correction" with scenarios {
   with_a(() => {
-    _ = send(file(1, "01T00:00", "01T12:00"))
-    _ = send(file(1, "01T00:00", "01T12:00", calls: "mended"))
-    write_file(held_path(2), file(1, "01T00:00", "01T12:00", calls: "bended"))
+    _ = send(usage_file(1, "01T00:00", "01T12:00"))
+    _ = send(usage_file(1, "01T00:00", "01T12:00", calls: "mended"))
+    write_file(held_path(2), usage_file(1, "01T00:00", "01T12:00", calls: "bended"))
     expect refuse("correct 2") == altered
     remove_file(held_path(2))
     expect refuse("correct 2") == "that file has gone from held/"
@@ -450,15 +451,15 @@ test "a file that has changed or gone isn't taken as a correction" with scenario
 
 test "a file isn't corrected to the records that another has now" with scenarios {
   with_a(() => {
-    _ = send(file(1, "01T00:00", "01T06:00", calls: "a"))
-    _ = send(file(2, "01T06:00", "01T12:00", calls: "b"))
-    expect send(file(2, "01T06:00", "01T12:00", calls: "a")) == "held"
+    _ = send(usage_file(1, "01T00:00", "01T06:00", calls: "a"))
+    _ = send(usage_file(2, "01T06:00", "01T12:00", calls: "b"))
+    expect send(usage_file(2, "01T06:00", "01T12:00", calls: "a")) == "held"
     expect refuse("correct 3")
       == "{still_held} billing already has its records as file 1, "
         + "which covers 2026-03-01T00:00:00Z to 2026-03-01T06:00:00Z"
     expect listed_serials() == "3"
 
-    expect send(file(1, "01T00:00", "01T06:00", calls: "c")) == "held"
+    expect send(usage_file(1, "01T00:00", "01T06:00", calls: "c")) == "held"
     _ = decide("correct 4")
     expect decide("correct 3").starts_with("#3 corrects A file 2")
   })
@@ -466,9 +467,9 @@ test "a file isn't corrected to the records that another has now" with scenarios
 
 test "a file can be corrected to no records, though another has none" with scenarios {
   with_a(() => {
-    _ = send(file(1, "01T00:00", "01T06:00", records: 0))
-    _ = send(file(2, "01T06:00", "01T12:00"))
-    _ = send(file(2, "01T06:00", "01T12:00", records: 0))
+    _ = send(usage_file(1, "01T00:00", "01T06:00", records: 0))
+    _ = send(usage_file(2, "01T06:00", "01T12:00"))
+    _ = send(usage_file(2, "01T06:00", "01T12:00", records: 0))
     expect decide("correct 3").starts_with("#3 corrects A file 2")
   })
 }
@@ -484,7 +485,7 @@ test "a copy with other line ends is a resend, but a held file can't have them c
     expect send(crlf(first)) == "is a resend"
     expect send(first.replace("c\n", "c\r\n")) == "is a resend"
 
-    second = file(2, "01T12:00", "02T06:00")
+    second = usage_file(2, "01T12:00", "02T06:00")
     expect send(crlf(second)) == "is billed in 2026-03-01"
     expect read_file("top/out/2026-03-01/A_20260301T120000Z_2.usage") == crlf(second)
     expect closed_rows("01") == ["A 2 3 unbroken"] and send(second) == "is a resend"
@@ -507,7 +508,7 @@ type Calls = List<Call> where 1 <= it.size <= 2
 
 // Returns a file with these records. One that ends in CR can only be written with CRLF after it.
 fn spelled(number: Int, from: Str, to: Str, calls: Calls, has_crlf: [Bool; 2]) -> Text {
-  var text = file(number, from, to, records: 0).replace("records=0", "records={calls.size}")
+  var text = usage_file(number, from, to, records: 0).replace("records=0", "records={calls.size}")
   for at, call in calls {
     text.add(call.map(letter => letter.text).join(""))
     text.add(if has_crlf[at] or call.last() == :cr { "\r\n" } else { "\n" })
@@ -525,10 +526,10 @@ test "wherever records are compared, only their line ends make no difference" (
 ) with scenarios {
   set_time_limit(120s)
   with_a(() => {
-    _ = send(if is_correction { file(1, "01T00:00", "01T06:00") } else { "junk" })
+    _ = send(if is_correction { usage_file(1, "01T00:00", "01T06:00") } else { "junk" })
     _ = send(spelled(1, "01T00:00", "01T06:00", billed, billed_ends))
     if is_correction { _ = decide("correct 2") }
-    _ = send(file(3, "01T12:00", "01T18:00"))
+    _ = send(usage_file(3, "01T12:00", "01T18:00"))
 
     later = others else billed
     _ = send(spelled(3, "01T12:00", "01T18:00", later, later_ends))
@@ -553,8 +554,8 @@ const bytewise_ledger: [u8] = embed "golden/bytewise.ledger"
 test "all that an earlier version recorded stands, and exact copies are still resends"
     with scenarios {
   with_a(() => {
-    first = crlf(file(1, "01T00:00", "01T06:00", calls: "a"))
-    third = crlf(file(3, "01T11:59:58", "01T18:00", calls: "c"))
+    first = crlf(usage_file(1, "01T00:00", "01T06:00", calls: "a"))
+    third = crlf(usage_file(3, "01T11:59:58", "01T18:00", calls: "c"))
     write_file("top/ledger", bytewise_ledger)
     remove_file("top/ledger.end")
     write_file(held_path(4), third)
@@ -588,12 +589,12 @@ fn hold_bytewise(text: Text) {
 
 test "a CRLF file that an earlier version held can't bill another's records again" with scenarios {
   with_a(() => {
-    _ = send(file(1, "01T00:00", "01T06:00", calls: "a"))
-    _ = send(file(3, "01T12:00", "01T18:00"))
+    _ = send(usage_file(1, "01T00:00", "01T06:00", calls: "a"))
+    _ = send(usage_file(3, "01T12:00", "01T18:00"))
     (verb, from, to) =
       each(("release", "01T05:59:59", "01T12:00"), ("correct", "01T12:00", "01T18:00"))
     calls = each("a", "b")
-    hold_bytewise(crlf(file(2, from, to, calls: calls)))
+    hold_bytewise(crlf(usage_file(2, from, to, calls: calls)))
     if calls == "a" { expect refuse("{verb} 3").contains("file 1") } else { _ = decide("{verb} 3") }
   })
 }

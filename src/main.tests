@@ -3,7 +3,9 @@ import file_details
 import server/scenarios {
   check_concurrent, main_host, read_file, read_file_bytes, remove_file, run_command, write_file,
 }
-import ./scenes { deliver, files_in, intake, refusal, set_clock, set_up, usage_text, with_tool }
+import ./scenes {
+  at_hour, deliver, files_in, intake, refusal, set_clock, set_up, usage_file, with_tool,
+}
 
 test "an exchange is enrolled from the first open day, or from a later time" with scenarios {
   with_tool(() => {
@@ -38,10 +40,11 @@ test "mistakes in setting up are refused" with scenarios {
 test "a file is handed on whole, a resend is set aside, and a bad file is held" with scenarios {
   with_tool(() => {
     set_up(["A"])
-    deliver("a", usage_text("A", 7, 0, 1))
-    deliver("again", usage_text("A", 7, 0, 1))
+    first = usage_file(7, "01T00:00", "01T01:00", calls: "call")
+    deliver("a", first)
+    deliver("again", first)
     deliver("b ad", "hello\n")
-    deliver("c", usage_text("A", 7, 24, 25))
+    deliver("c", usage_file(7, "02T00:00", "02T01:00", calls: "call"))
     expect intake("once") == """
       #1 a: A file 7 (2026-03-01T00:00:00Z to 2026-03-01T01:00:00Z) is billed in 2026-03-01
       #2 again: A file 7 (2026-03-01T00:00:00Z to 2026-03-01T01:00:00Z) is a resend
@@ -49,7 +52,7 @@ test "a file is handed on whole, a resend is set aside, and a bad file is held" 
       #4 c: A file 7 (2026-03-02T00:00:00Z to 2026-03-02T01:00:00Z) is billed in 2026-03-02
 
       """
-    expect read_file("top/out/2026-03-01/A_20260301T000000Z_7.usage") == usage_text("A", 7, 0, 1)
+    expect read_file("top/out/2026-03-01/A_20260301T000000Z_7.usage") == first
     expect files_in("out").size == 2
     expect files_in("resent") == ["00000002-again"] and files_in("held") == ["00000003-b_ad"]
     expect files_in("inbox").is_empty() and files_in("work").is_empty()
@@ -59,10 +62,10 @@ test "a file is handed on whole, a resend is set aside, and a bad file is held" 
 test "a resend is recognized in a later run, after billing has taken the original" with scenarios {
   with_tool(() => {
     set_up(["A"])
-    deliver("a", usage_text("A", 7, 0, 1))
+    deliver("a", usage_file(7, "01T00:00", "01T01:00"))
     _ = intake("once")
     remove_file("top/out/2026-03-01/A_20260301T000000Z_7.usage")
-    deliver("a", usage_text("A", 7, 0, 1))
+    deliver("a", usage_file(7, "01T00:00", "01T01:00"))
     expect intake("once").contains("is a resend") and files_in("out").is_empty()
   })
 }
@@ -71,7 +74,7 @@ test "temporary names and subfolders are left in the inbox" with scenarios {
   with_tool(() => {
     set_up(["A"])
     names = [".a", "a.filepart", "a.part", "a.tmp", "a~", "folder/a"]
-    for name in names { deliver(name, usage_text("A", 7, 0, 1)) }
+    for name in names { deliver(name, usage_file(7, "01T00:00", "01T01:00")) }
     expect intake("once") == "" and files_in("inbox").size == names.size
   })
 }
@@ -79,10 +82,10 @@ test "temporary names and subfolders are left in the inbox" with scenarios {
 test "a file that can't be read is held, and can be delivered again" with scenarios {
   with_tool(() => {
     set_up(["A"])
-    deliver("a", usage_text("A", 7, 0, 1))
+    deliver("a", usage_file(7, "01T00:00", "01T01:00"))
     main_host().run_function(() => file_details.chmod("top/inbox/a", 0))
     expect intake("once") == "#1 a: held, because we aren't allowed to read it\n"
-    deliver("a", usage_text("A", 7, 0, 1))
+    deliver("a", usage_file(7, "01T00:00", "01T01:00"))
     expect intake("once").contains("is billed in")
   })
 }
@@ -90,7 +93,7 @@ test "a file that can't be read is held, and can be delivered again" with scenar
 test "a file that's cut short is held, and the whole one is then taken" with scenarios {
   with_tool(() => {
     set_up(["A"])
-    whole = usage_text("A", 7, 0, 1, records: 2)
+    whole = usage_file(7, "01T00:00", "01T01:00", records: 2, calls: "call")
     (unsent, reason) = each((1, "its last line is cut short"), (5, "it states 2 records but has 1"))
     deliver("a", whole[..whole.size - unsent])
     expect intake("once") == "#1 a: held, because {reason}\n" and files_in("out").is_empty()
@@ -133,8 +136,8 @@ test "the run stops, and replaces nothing, if the folders don't match the ledger
 test "a day closes on a waiver, and a late file then adjusts it" with scenarios {
   with_tool(() => {
     set_up(["A", "B"])
-    deliver("a", usage_text("A", 1, 0, 25, records: 3))
-    deliver("b", usage_text("B", 1, 0, 12, records: 20))
+    deliver("a", usage_file(1, "01T00:00", "02T01:00", records: 3))
+    deliver("b", usage_file(1, "01T00:00", "01T12:00", records: 20, exchange: "B"))
     _ = intake("once")
     expect files_in("closed").is_empty()
     expect intake("day 2026-03-01") == """
@@ -148,7 +151,7 @@ test "a day closes on a waiver, and a late file then adjusts it" with scenarios 
     expect intake("waive B 2026-03-01 --by Ann --reason flood")
       == "B waived for 2026-03-01 by Ann: flood\n"
     expect intake("once") == "2026-03-01 closed with 2 files and 23 records\n"
-    deliver("late", usage_text("B", 2, 12, 24, records: 100))
+    deliver("late", usage_file(2, "01T12:00", "02T00:00", records: 100, exchange: "B"))
     expect intake("once").ends_with("adjusts 2026-03-01\n")
     expect files_in("adjustments") == ["2026-03-01/B_20260301T120000Z_2.usage"]
     expect files_in("out").size == 2
@@ -176,10 +179,10 @@ test "a day closes on a waiver, and a late file then adjusts it" with scenarios 
 test "a day ends at the zone's midnight, and its totals are handed on once" with scenarios {
   with_tool(() => {
     set_up(["A"], zone: "America/New_York")
-    deliver("a", usage_text("A", 99, 5, 25))
-    deliver("b", usage_text("A", 1, 25, 29))
+    deliver("a", usage_file(99, "01T05:00", "02T01:00"))
+    deliver("b", usage_file(1, "02T01:00", "02T05:00"))
     expect not intake("once").contains("closed")
-    deliver("c", usage_text("A", 2, 29, 30))
+    deliver("c", usage_file(2, "02T05:00", "02T06:00"))
     expect intake("once").ends_with("2026-03-01 closed with 2 files and 2 records\n")
     expect files_in("out/2026-03-01").size == 2 and files_in("out/2026-03-02").size == 1
 
@@ -218,7 +221,10 @@ test "the list has each kind of hole, and none for a wrap or a reset" with scena
   with_tool(() => {
     set_up(["A", "B"])
     files = [(96, 1, 2), (2, 6, 7), (3, 8, 9), (5, 9, 10), (1, 10, 11), (2, 11, 12), (1, 13, 14)]
-    for (number, from, to) in files { deliver("a{from}", usage_text("A", number, from, to)) }
+    for (number, from, to) in files {
+      deliver("a{from}", usage_file(number, at_hour(from), at_hour(to)))
+    }
+
     _ = intake("once")
     expect intake("holes") == """
       exchange,kind,from,to,previous,next,missing
@@ -242,8 +248,8 @@ fn hole_kinds() -> List<Text> {
 test "a hole is listed until every day that it breaks is waived" with scenarios {
   with_tool(() => {
     set_up(["A"])
-    deliver("a", usage_text("A", 1, 0, 20))
-    deliver("b", usage_text("A", 3, 30, 50))
+    deliver("a", usage_file(1, "01T00:00", "01T20:00"))
+    deliver("b", usage_file(3, "02T06:00", "03T02:00"))
     _ = intake("once")
     expect hole_kinds() == ["gap"]
     _ = intake("waive A 2026-03-01 --by Ann --reason lost")
@@ -268,7 +274,10 @@ test "the status counts gaps, resends, wraps and resets apart" with scenarios {
     set_up(["A", "B"])
     _ = intake("limit A 50h")
     files = [(99, -1, 1), (1, 1, 2), (1, 1, 2), (1, 2, 3), (1, 3, 4), (3, 5, 50), (4, 6, 7)]
-    for at, (number, from, to) in files { deliver("a{at}", usage_text("A", number, from, to)) }
+    for at, (number, from, to) in files {
+      deliver("a{at}", usage_file(number, at_hour(from), at_hour(to)))
+    }
+
     _ = intake("once")
     expect intake("status") == """
       The first open day is 2026-03-01
@@ -285,15 +294,15 @@ test "a retired exchange holds no day up, once it has covered its time in servic
   with_tool(() => {
     set_up(["A", "B"])
     _ = intake("limit A 50h")
-    deliver("a", usage_text("A", 1, 0, 50))
-    deliver("b", usage_text("B", 2, 5, 24))
+    deliver("a", usage_file(1, "01T00:00", "03T02:00"))
+    deliver("b", usage_file(2, "01T05:00", "02T00:00", exchange: "B"))
     _ = intake("once")
     expect refusal("retire B 2026-03-01T00:00:00Z").contains("before its latest file ends")
     expect intake("retire B 2026-03-02T00:00:00Z") == "B retires at 2026-03-02T00:00:00Z\n"
     expect intake("once") == "" and hole_kinds() == ["start"]
 
-    deliver("b", usage_text("B", 1, 0, 5))
-    deliver("c", usage_text("B", 3, 24, 25))
+    deliver("b", usage_file(1, "01T00:00", "01T05:00", exchange: "B"))
+    deliver("c", usage_file(3, "02T00:00", "02T01:00", exchange: "B"))
     expect intake("once").contains("held, because B wasn't in service then")
     _ = intake("dismiss 4 --by Ann --reason retired")
     _ = intake("once")
@@ -304,13 +313,13 @@ test "a retired exchange holds no day up, once it has covered its time in servic
 test "a retired exchange can't be put back in service on days that have closed" with scenarios {
   with_tool(() => {
     set_up(["A"])
-    deliver("a", usage_text("A", 1, 0, 12))
+    deliver("a", usage_file(1, "01T00:00", "01T12:00"))
     _ = intake("retire A 2026-03-01T12:00:00Z")
     _ = intake("once")
     expect files_in("closed") == ["2026-03-01.json", "2026-03-02.json"]
     expect refusal("retire A 2026-04-01T00:00:00Z")
       == "that would break the exchange's run on a day that has closed without a waiver"
-    deliver("e", usage_text("A", 5, 48, 50))
+    deliver("e", usage_file(5, "03T00:00", "03T02:00"))
     expect intake("once") == "#2 e: held, because A wasn't in service then\n"
   })
 }
@@ -348,7 +357,7 @@ test "a long file that an earlier version accepted stays so, but a new one is he
 test "a first file that reaches back to 1970 is held, and closes no day" with scenarios {
   with_tool(() => {
     set_up(["A"])
-    deliver("a", usage_text("A", 1, 0, 50).replace("from=2026-03-01", "from=1970-01-01"))
+    deliver("a", usage_file(1, "1970-01-01T00:00:00Z", "03T02:00"))
     expect intake("once")
       == "#1 a: held, because its period starts over 24 hours before A entered service\n"
     expect files_in("adjustments").is_empty() and files_in("closed").is_empty()
@@ -359,12 +368,12 @@ test "a first file that reaches back to 1970 is held, and closes no day" with sc
 test "a counter's range can be corrected" with scenarios {
   with_tool(() => {
     set_up(["A"])
-    deliver("a", usage_text("A", 99, 0, 1))
-    deliver("b", usage_text("A", 0, 1, 25))
+    deliver("a", usage_file(99, "01T00:00", "01T01:00"))
+    deliver("b", usage_file(0, "01T01:00", "02T01:00"))
     expect intake("once").contains("A's numbers don't include 0")
     expect refusal("renumber A --first 0 --last 98").contains("outside that range")
     expect intake("renumber A --first 0 --last 99") == "A has numbers 0-99\n"
-    deliver("b", usage_text("A", 0, 1, 25))
+    deliver("b", usage_file(0, "01T01:00", "02T01:00"))
     expect intake("once").contains("2026-03-01 closed")
   })
 }

@@ -46,12 +46,34 @@ pub fn refusal(command: Str) -> Text {
   ended.stderr.trim_prefix("intake: ").trim()
 }
 
-// Returns a usage file. Its times are in hours from the start of 2026-03-01 in UTC.
-pub fn usage_text(exchange: Str, number: Int, from: Int, to: Int, records: Size = 1) -> Text {
-  start = times.parse("2026-03-01T00:00:00Z") else panic("that's a time")
-  period = "from={times.format(start + from * 3600)} to={times.format(start + to * 3600)}"
-  "USAGE exchange={exchange} number={number} {period} records={records}\n"
-    + "call\n".repeat(records)
+// Writes out a time in March 2026, such as "02T06:00" or "02T06:00:01".
+pub fn march(time: Str) -> Text {
+  if time.count(":") == 1 { "2026-03-{time}:00Z" } else { "2026-03-{time}Z" }
+}
+
+// Writes out the time that's this many hours into March 2026.
+pub fn at_hour(hour: Int) -> Text {
+  start = times.parse(march("01T00:00")) else panic("that's a time")
+  times.format(start + hour * 3600)
+}
+
+fn in_full(time: Str) -> Text {
+  if time.ends_with("Z") { time } else { march(time) }
+}
+
+// Returns a usage file. Each time is written in full, or as `march` takes it. Each record is
+// `calls`, or else a line that only files for this period have.
+pub fn usage_file(
+  number: Int,
+  from: Str,
+  to: Str,
+  records: Size = 1,
+  calls: Str? = none,
+  exchange: Str = "A",
+) -> Text {
+  (start, end) = (in_full(from), in_full(to))
+  "USAGE exchange={exchange} number={number} from={start} to={end} records={records}\n"
+    + "{calls else "a call from {start} to {end}"}\n".repeat(records)
 }
 
 pub fn deliver(name: Str, contents: [u8]) { write_file("top/inbox/{name}", contents) }
@@ -61,11 +83,6 @@ pub fn files_in(folder: Str) -> List<Text> {
   prefix = "top/{folder}/"
   paths = main_host().edit_disk((edit disk) => disk.files.keys())
   paths.filter(path => path.starts_with(prefix)).map(path => copy path.trim_prefix(prefix)).sorted()
-}
-
-// Writes out a time in March 2026, such as "02T06:00" or "02T06:00:01".
-pub fn march(time: Str) -> Text {
-  if time.count(":") == 1 { "2026-03-{time}:00Z" } else { "2026-03-{time}Z" }
 }
 
 // Returns why a command is refused, which has to leave the ledger as it was.

@@ -1,7 +1,8 @@
 // These tests give an exchange some slack, by running the real main on a simulated machine.
 import server/scenarios { read_file, run_command }
 import ./scenes {
-  closed_days, closed_rows, deliver, files_in, holes, intake, march, recorded, refused, with_a,
+  closed_days, closed_rows, deliver, files_in, holes, intake, march, recorded, refused, usage_file,
+  with_a,
 }
 
 test "the slack is whole seconds up to a minute, for an exchange that's enrolled" with scenarios {
@@ -18,13 +19,8 @@ test "the slack is whole seconds up to a minute, for an exchange that's enrolled
   })
 }
 
-fn file(exchange: Str, number: Int, from: Str, to: Str) -> Text {
-  "USAGE exchange={exchange} number={number} from={march(from)} to={march(to)} records=1\n"
-    + "a call from {from} to {to}\n"
-}
-
 fn send(number: Int, from: Str, to: Str, exchange: Str = "A") {
-  deliver("f", file(exchange, number, from, to))
+  deliver("f", usage_file(number, from, to, exchange: exchange))
   _ = intake("once")
 }
 
@@ -52,7 +48,7 @@ test "a day closes unbroken once the slack is as long as its silence" with scena
     expect holes_but_awaited().is_empty() and read_file("top/holes.csv") == intake("holes")
     expect closed_rows("01") == ["A 2 2 unbroken"]
     expect read_file("top/out/2026-03-01/A_20260301T120002Z_2.usage")
-      == file("A", 2, "01T12:00:02", "02T06:00")
+      == usage_file(2, "01T12:00:02", "02T06:00")
     expect ["1s", "2s"].all(seconds => intake("history").contains("A's slack is {seconds}\n"))
   })
 }

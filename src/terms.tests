@@ -1,8 +1,8 @@
 // These tests put an exchange's terms right, by running the real main on a simulated machine.
 import server/scenarios { read_file, remove_file, run_command }
 import ./scenes {
-  closed_days, closed_rows, deliver, files_in, holes, intake, march, recorded, refused, with_a,
-  with_ledger,
+  closed_days, closed_rows, deliver, files_in, holes, intake, march, recorded, refused, usage_file,
+  with_a, with_ledger,
 }
 
 // Runs `once` on one file, and returns what it says became of it.
@@ -11,14 +11,9 @@ fn take_file() -> Text {
   line.cut_text(") ").1 else line.cut_text(": ").1 else panic("a file was taken")
 }
 
-fn send_period(exchange: Str, number: Int, from: Str, to: Str) -> Text {
-  header = "USAGE exchange={exchange} number={number} from={from} to={to} records=1"
-  deliver("file", "{header}\na call to {exchange} from {from} to {to}\n")
-  take_file()
-}
-
 fn send(exchange: Str, number: Int, from: Str, to: Str) -> Text {
-  send_period(exchange, number, march(from), march(to))
+  deliver("file", usage_file(number, from, to, exchange: exchange))
+  take_file()
 }
 
 // Moves the only held file back to the inbox.
@@ -37,7 +32,7 @@ const over_26_hours = "held, because its period is longer than A's limit of 26h"
 test "a file that wrongly states a month closes no day, and shuts no file out" with scenarios {
   with_a(() => {
     _ = send("A", 1, "01T00:00", "01T12:00")
-    expect send_period("A", 2, march("01T12:00"), "2026-04-01T12:15:00Z") == over_26_hours
+    expect send("A", 2, "01T12:00", "2026-04-01T12:15:00Z") == over_26_hours
     dismiss(2)
     expect intake("once") == "" and closed_days() == 0
     expect send("A", 3, "01T12:15", "01T12:30") == "is billed in 2026-03-01"

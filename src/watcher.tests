@@ -2,7 +2,9 @@
 import io
 import sim
 import server/scenarios { HostProcess, main_host, read_file, remove_file, start_command, wait }
-import ./scenes { deliver, files_in, intake, refusal, set_clock, set_up, usage_text, with_tool }
+import ./scenes {
+  at_hour, deliver, files_in, intake, refusal, set_clock, set_up, usage_file, with_tool,
+}
 
 // Runs the scene beside a watcher, with exchange A enrolled.
 fn with_watcher(scene: fn(HostProcess)) {
@@ -18,7 +20,7 @@ fn with_watcher(scene: fn(HostProcess)) {
 
 test "a file is taken once it has stayed the same for the settle time" with scenarios {
   with_watcher(_ => {
-    whole = usage_text("A", 1, 0, 1, records: 4)
+    whole = usage_file(1, "01T00:00", "01T01:00", records: 4, calls: "call")
     for unsent in [20, 15, 7, 0] {
       deliver("a", whole[..whole.size - unsent])
       wait(9s)
@@ -32,11 +34,11 @@ test "a file is taken once it has stayed the same for the settle time" with scen
 
 test "a hole is listed, and the day closes when it's filled" with scenarios {
   with_watcher(watcher => {
-    deliver("a", usage_text("A", 1, 0, 10))
-    deliver("c", usage_text("A", 3, 20, 30))
+    deliver("a", usage_file(1, "01T00:00", "01T10:00"))
+    deliver("c", usage_file(3, "01T20:00", "02T06:00"))
     wait(12s)
     expect read_file("top/holes.csv") is some(holes) and holes.contains(",1,3,2\n")
-    deliver("b", usage_text("A", 2, 10, 20))
+    deliver("b", usage_file(2, "01T10:00", "01T20:00"))
     wait(12s)
     expect read_file("top/holes.csv") is some(holes) and not holes.contains(",1,3,2\n")
     expect watcher.stdout().ends_with("2026-03-01 closed with 3 files and 3 records\n")
@@ -47,7 +49,7 @@ test "an operator's decisions reach a watcher that's running" with scenarios {
   with_watcher(_ => {
     _ = intake("enroll B --last 99")
     _ = intake("limit B 30h")
-    deliver("b", usage_text("B", 1, 0, 30))
+    deliver("b", usage_file(1, "01T00:00", "02T06:00", exchange: "B"))
     wait(12s)
     _ = intake("waive A 2026-03-01 --by Ann --reason flood")
     wait(6s)
@@ -57,8 +59,8 @@ test "an operator's decisions reach a watcher that's running" with scenarios {
 
 test "a new slack reaches a watcher that's running" with scenarios {
   with_watcher(_ => {
-    deliver("a", usage_text("A", 1, 0, 12))
-    deliver("b", usage_text("A", 2, 12, 30).replace("T12:00:00Z", "T12:00:02Z"))
+    deliver("a", usage_file(1, "01T00:00", "01T12:00"))
+    deliver("b", usage_file(2, "01T12:00:02", "02T06:00"))
     wait(12s)
     expect read_file("top/holes.csv") is some(holes) and holes.contains("silence")
     _ = intake("slack A 2s")
@@ -72,7 +74,7 @@ test "a day waits for our own midnight, though the exchange's clock is ahead" wi
   with_watcher(_ => {
     set_clock("2026-03-02T23:00:00Z")
     _ = intake("limit A 50h")
-    deliver("a", usage_text("A", 1, 0, 49).replace("T01:00:00Z", "T00:00:01Z"))
+    deliver("a", usage_file(1, "01T00:00", "03T00:00:01"))
     wait(12s)
     expect files_in("closed") == ["2026-03-01.json"]
     set_clock("2026-03-03T00:00:00Z")
@@ -89,7 +91,7 @@ test "files are still taken if the system has no inotify watch to spare" with sc
   with_tool(() => {
     set_up(["A"])
     limit_watches(0)
-    deliver("a", usage_text("A", 1, 0, 25))
+    deliver("a", usage_file(1, "01T00:00", "02T01:00"))
     watcher = start_command("top watch")
     wait(12s)
     expect files_in("closed") == ["2026-03-01.json"] and watcher.exit_code() is none
@@ -103,7 +105,7 @@ test "one watch is enough to notice a file at once, whatever folders the inbox h
     deliver("folder/inside/a", "")
     _ = start_command("top watch --settle 0s")
     wait(1s)
-    deliver("a", usage_text("A", 1, 0, 1))
+    deliver("a", usage_file(1, "01T00:00", "01T01:00"))
     wait(1s)
     expect files_in("out").size == 1
   })
@@ -137,7 +139,7 @@ test "whatever becomes of inotify, each file is taken within a round of settling
     wait(1s)
     for hour, upset in later {
       upset.happen(hour + 1)
-      deliver("a", usage_text("A", hour + 1, hour, hour + 1))
+      deliver("a", usage_file(hour + 1, at_hour(hour), at_hour(hour + 1)))
       wait(8s)
       expect files_in("out").size == hour + 1
     }
@@ -158,7 +160,7 @@ test "a backlog is taken before a waived day closes" with scenarios {
   with_tool(() => {
     set_up(["A"])
     _ = intake("waive A 2026-03-01 --by Ann --reason flood")
-    deliver("a", usage_text("A", 1, 0, 10))
+    deliver("a", usage_file(1, "01T00:00", "01T10:00"))
     watcher = start_command("top watch")
     wait(12s)
     expect watcher.stdout().ends_with("2026-03-01 closed with 1 file and 1 record\n")
@@ -169,7 +171,7 @@ const waive = "waive A 2026-03-01 --by Ann --reason flood"
 
 test "a waived day waits for a file that's settling as the waiver is given" with scenarios {
   with_watcher(watcher => {
-    deliver("a", usage_text("A", 1, 0, 10))
+    deliver("a", usage_file(1, "01T00:00", "01T10:00"))
     wait(each(0s, 50ms, 1s, 9s))
     _ = intake(waive)
     wait(12s)
@@ -180,7 +182,7 @@ test "a waived day waits for a file that's settling as the waiver is given" with
 test "it waits though the file and the waiver both come in the middle of a round" with scenarios {
   with_tool(() => {
     set_up(["A"])
-    deliver("a", usage_text("A", 1, 0, 5))
+    deliver("a", usage_file(1, "01T00:00", "01T05:00"))
     watcher = start_command("top watch --settle 2s")
     wait(1s)
     operation = each(1..=300)
@@ -189,7 +191,7 @@ test "it waits though the file and the waiver both come in the middle of a round
       1s,
       () => wait(2s),
       _ => {
-        deliver("b", usage_text("A", 2, 5, 10))
+        deliver("b", usage_file(2, "01T05:00", "01T10:00"))
         _ = intake(waive)
       },
     )
@@ -206,9 +208,9 @@ test "a day that was waived earlier waits too, when another exchange completes i
     _ = intake("enroll B --last 99")
     _ = intake(waive)
     wait(20s)
-    deliver("b", usage_text("B", 1, 0, 25))
+    deliver("b", usage_file(1, "01T00:00", "02T01:00", exchange: "B"))
     wait(5s)
-    deliver("a", usage_text("A", 1, 0, 10))
+    deliver("a", usage_file(1, "01T00:00", "01T10:00"))
     wait(12s)
     expect watcher.stdout().ends_with("2026-03-01 closed with 2 files and 2 records\n")
   })
@@ -216,10 +218,10 @@ test "a day that was waived earlier waits too, when another exchange completes i
 
 test "a second waiver waits for the files that have come since the first" with scenarios {
   with_watcher(watcher => {
-    deliver("a", usage_text("A", 1, 0, 10))
+    deliver("a", usage_file(1, "01T00:00", "01T10:00"))
     _ = intake(waive)
     wait(5s)
-    deliver("b", usage_text("B", 1, 0, 10))
+    deliver("b", usage_file(1, "01T00:00", "01T10:00", exchange: "B"))
     _ = intake("enroll B --last 99")
     _ = intake("waive B 2026-03-01 --by Bob --reason fire")
     wait(12s)
@@ -229,13 +231,13 @@ test "a second waiver waits for the files that have come since the first" with s
 
 test "a day that becomes ready a second time waits afresh" with scenarios {
   with_watcher(watcher => {
-    deliver("a", usage_text("A", 1, 0, 5))
+    deliver("a", usage_file(1, "01T00:00", "01T05:00"))
     _ = intake(waive)
     wait(2s)
     _ = intake("enroll B --last 99")
-    deliver("b", usage_text("B", 1, 0, 25))
+    deliver("b", usage_file(1, "01T00:00", "02T01:00", exchange: "B"))
     wait(5s)
-    deliver("c", usage_text("A", 2, 5, 10))
+    deliver("c", usage_file(2, "01T05:00", "01T10:00"))
     wait(12s)
     expect watcher.stdout().ends_with("2026-03-01 closed with 3 files and 3 records\n")
   })
@@ -243,9 +245,9 @@ test "a day that becomes ready a second time waits afresh" with scenarios {
 
 test "a day that needs no waiver doesn't wait for the inbox" with scenarios {
   with_watcher(_ => {
-    deliver("a", usage_text("A", 1, 0, 25))
+    deliver("a", usage_file(1, "01T00:00", "02T01:00"))
     wait(8s)
-    deliver("b", usage_text("A", 2, 25, 26))
+    deliver("b", usage_file(2, "02T01:00", "02T02:00"))
     wait(4s)
     expect files_in("closed") == ["2026-03-01.json"] and files_in("inbox") == ["b"]
   })
@@ -254,7 +256,7 @@ test "a day that needs no waiver doesn't wait for the inbox" with scenarios {
 test "an inbox that's never empty doesn't keep a waived day open" with scenarios {
   with_watcher(_ => {
     for number in 1..=4 {
-      deliver("a{number}", usage_text("A", number, 30 + number, 31 + number))
+      deliver("a{number}", usage_file(number, at_hour(30 + number), at_hour(31 + number)))
       if number == 1 { _ = intake(waive) }
       wait(4s)
     }
@@ -265,7 +267,7 @@ test "an inbox that's never empty doesn't keep a waived day open" with scenarios
 
 test "a waived day waits for a slow delivery, and says so, until it's done or gone" with scenarios {
   with_watcher(watcher => {
-    whole = usage_text("A", 1, 0, 10)
+    whole = usage_file(1, "01T00:00", "01T10:00")
     for size in 1..=5 {
       deliver("a", whole[..size])
       if size == 1 { _ = intake(waive) }
@@ -287,7 +289,7 @@ fn rename_in_inbox(from: Str, to: Str) {
 
 test "a waived day goes on waiting for a file that its sender renames" with scenarios {
   with_watcher(watcher => {
-    deliver("a.uploading", usage_text("A", 1, 0, 10))
+    deliver("a.uploading", usage_file(1, "01T00:00", "01T10:00"))
     _ = intake(waive)
     wait(5s)
     rename_in_inbox("a.uploading", "a")
@@ -312,7 +314,7 @@ test "whatever a sender does to a file, and whenever, its waived day waits for i
     set_up(["A"])
     _ = start_command("top watch --settle 2s")
     wait(1s)
-    file = usage_text("A", 1, 0, 10)
+    file = usage_file(1, "01T00:00", "01T10:00")
     deliver("a", file)
     _ = intake(waive)
     (step, operation) = (each(SenderStep.all), each(1..=400))
@@ -338,10 +340,10 @@ test "whatever a sender does to a file, and whenever, its waived day waits for i
 test "a single run gives such a file one settle time, and then leaves the day open" with scenarios {
   with_tool(() => {
     set_up(["A"])
-    deliver("a", usage_text("A", 1, 0, 5))
+    deliver("a", usage_file(1, "01T00:00", "01T05:00"))
     once = start_command("top once")
     wait(5s)
-    deliver("b", usage_text("A", 2, 5, 10))
+    deliver("b", usage_file(2, "01T05:00", "01T10:00"))
     _ = intake(waive)
     wait(8s)
     settles = each(true, false)
