@@ -7,15 +7,7 @@ import ./folders { Folders }
 import ./journal { Journal }
 import ./usage
 import ./scenes {
-  closed_rows, deliver, files_in, intake, march, recorded, refused, usage_file, with_a,
-}
-
-// Delivers a file named f, and returns what `once` says became of it.
-fn send(contents: Str) -> Text {
-  deliver("f", contents)
-  line = copy intake("once").lines()[0]
-  if line.contains(": held, because ") { return "held" }
-  line.cut_text(") ").1 else panic("a file was taken")
+  closed_rows, deliver, files_in, hold, intake, march, recorded, refused, send, usage_file, with_a,
 }
 
 fn held_path(serial: Int) -> Text { "top/held/{serial.zero_pad(8)}-f" }
@@ -180,7 +172,7 @@ test "a waived day waits for a listed file, unless that has no period" with scen
     send_around_a_hole()
     _ = send(usage_file(2, "01T06:00", "01T12:00").trim_end())
     expect listed() == ["3,,,,,,its last line is cut short"]
-    expect send(usage_file(10_000, "01T06:00", "01T12:00")) == "held"
+    hold(usage_file(10_000, "01T06:00", "01T12:00"))
     for verb in ["release", "correct"] {
       expect refuse("{verb} 3").ends_with("so it can only be dismissed")
     }
@@ -204,7 +196,7 @@ test "a waived day waits for a listed file, unless that has no period" with scen
 test "a file is released once its exchange is enrolled, and its day then closes" with scenarios {
   with_a(() => {
     stray = usage_file(1, "01T00:00", "02T01:00", exchange: "N")
-    expect send(stray) == "held"
+    hold(stray)
     expect send(usage_file(1, "01T00:00", "02T01:00")) == "is billed in 2026-03-01"
     expect kept_open("01") == "#1" and refuse("release 1") == "{still_held} N isn't enrolled"
 
@@ -222,7 +214,7 @@ test "a file is released once its exchange is enrolled, and its day then closes"
 // Has a file held as #1 for its length, raises the limit, and returns the file.
 fn hold_long_file() -> Text {
   long = usage_file(1, "01T00:00", "05T00:00")
-  expect send(long) == "held"
+  hold(long)
   _ = intake("limit A 96h")
   long
 }
@@ -275,7 +267,7 @@ test "a release forgives a clock step, and the file is then known by both period
   with_a(() => {
     stepped = usage_file(2, "01T23:59:59", "02T12:00")
     _ = send(usage_file(1, "01T00:00", "02T00:00"))
-    expect send(stepped) == "held" and send(stepped) == "held"
+    for _ in 0..2 { hold(stepped) }
     _ = decide("release 2")
     expect read_file("top/out/2026-03-02/A_20260302T000000Z_2.usage") == stepped
     expect listed().is_empty() and refuse("release 3") == not_listed
@@ -291,9 +283,9 @@ test "a release forgives a clock step, and the file is then known by both period
 test "a release forgives a minute at each end, but not more, nor the same records" with scenarios {
   with_a(() => {
     send_around_a_hole()
-    expect send(usage_file(2, "01T05:58:59", "01T12:00")) == "held"
-    expect send(usage_file(2, "01T05:59", "01T12:01", calls: "the first")) == "held"
-    expect send(usage_file(2, "01T05:59", "01T12:01")) == "held"
+    hold(usage_file(2, "01T05:58:59", "01T12:00"))
+    hold(usage_file(2, "01T05:59", "01T12:01", calls: "the first"))
+    hold(usage_file(2, "01T05:59", "01T12:01"))
     expect refuse("release 3").starts_with("{still_held} it overlaps file 1, which covers")
     expect refuse("release 4") == "{still_held} it overlaps file 1, and has the same records"
     expect refuse("correct 5") == "no accepted file has that file's exchange and period"
@@ -313,7 +305,8 @@ test "a file isn't released if too much is covered, or what's left isn't one str
     _ = send(usage_file(3, "01T12:00", "01T18:00"))
     (from, to) =
       each(("01T07:00", "01T12:01:01"), ("01T06:00", "01T07:00"), ("01T12:00", "01T12:00:30"))
-    expect send(usage_file(2, from, to)) == "held" and refuse("release 3").starts_with(still_held)
+    hold(usage_file(2, from, to))
+    expect refuse("release 3").starts_with(still_held)
   })
 }
 
@@ -336,7 +329,7 @@ test "a file that's released for a closed day adjusts it" with scenarios {
     _ = decide("waive A 2026-03-01")
     (report, totals) = (intake("day 2026-03-01"), read_file("top/closed/2026-03-01.json"))
     expect report.starts_with("2026-03-01 is closed, with 2 files")
-    expect send(usage_file(2, "01T05:59:58", "01T12:00")) == "held"
+    hold(usage_file(2, "01T05:59:58", "01T12:00"))
     _ = send(usage_file(4, "02T06:00", "03T06:00"))
     expect closed_rows("02") == ["A 1 1 unbroken"]
 
@@ -364,7 +357,8 @@ test "an empty file is corrected by the real one, and that by another" with scen
       usage_file(1, "01T00:00", "01T12:00", records: 0),
       usage_file(1, "01T00:00", "01T12:00", records: 3),
     )
-    expect send(empty) == "is billed in 2026-03-01" and send(real) == "held"
+    expect send(empty) == "is billed in 2026-03-01"
+    hold(real)
     expect send(usage_file(2, "01T12:00", "02T06:00")) == "is billed in 2026-03-01"
     reason = "file 1 covers the same period with other records"
     expect kept_open("01") == "#2"
@@ -382,7 +376,7 @@ test "an empty file is corrected by the real one, and that by another" with scen
     for again in ["correct 2", "dismiss 2"] { expect refuse(again) == not_listed }
 
     expect send(empty) == "is a resend" and send(real) == "is a resend"
-    expect send(usage_file(7, "01T00:00", "01T12:00", records: 2)) == "held"
+    hold(usage_file(7, "01T00:00", "01T12:00", records: 2))
     _ = decide("correct 6")
     expect adjustment("2026-03-01/{stem}_c6.usage")
       == usage_file(7, "01T00:00", "01T12:00", records: 2)
@@ -408,7 +402,7 @@ test "a wrong correction is put right by the earlier records in another order" w
     _ = send(usage_file(1, "01T00:00", "01T12:00", calls: "wrong"))
     _ = decide("correct 2")
     expect send("{header} note=again\nfirst\nsecond\n") == "is a resend"
-    expect send("{header}\nsecond\nfirst\n") == "held"
+    hold("{header}\nsecond\nfirst\n")
     _ = decide("correct 4")
     expect adjustment("2026-03-01/A_20260301T000000Z_1_c4.json")
       == notice("A_20260301T000000Z_1_c2.usage", 1, 2)
@@ -453,13 +447,13 @@ test "a file isn't corrected to the records that another has now" with scenarios
   with_a(() => {
     _ = send(usage_file(1, "01T00:00", "01T06:00", calls: "a"))
     _ = send(usage_file(2, "01T06:00", "01T12:00", calls: "b"))
-    expect send(usage_file(2, "01T06:00", "01T12:00", calls: "a")) == "held"
+    hold(usage_file(2, "01T06:00", "01T12:00", calls: "a"))
     expect refuse("correct 3")
       == "{still_held} billing already has its records as file 1, "
         + "which covers 2026-03-01T00:00:00Z to 2026-03-01T06:00:00Z"
     expect listed_serials() == "3"
 
-    expect send(usage_file(1, "01T00:00", "01T06:00", calls: "c")) == "held"
+    hold(usage_file(1, "01T00:00", "01T06:00", calls: "c"))
     _ = decide("correct 4")
     expect decide("correct 3").starts_with("#3 corrects A file 2")
   })
@@ -491,7 +485,7 @@ test "a copy with other line ends is a resend, but a held file can't have them c
     expect closed_rows("01") == ["A 2 3 unbroken"] and send(second) == "is a resend"
 
     other = first.replace("ab", "a\rb")
-    expect send(other) == "held"
+    hold(other)
     write_file(held_path(6), each(crlf(other), other.replace("c\n", "c\r\n")))
     expect refuse("correct 6") == altered
   })
@@ -535,7 +529,8 @@ test "wherever records are compared, only their line ends make no difference" (
     _ = send(spelled(3, "01T12:00", "01T18:00", later, later_ends))
     _ = send(spelled(2, "01T05:59:59", "01T12:00", later, later_ends))
     fate = send(spelled(1, "01T00:00", "01T06:00", later, later_ends))
-    expect fate == if later == billed { "is a resend" } else { "held" }
+    held = "held, because file 1 covers the same period with other records"
+    expect fate == if later == billed { "is a resend" } else { held }
     for decision in ["correct 4", "release 5"] {
       if later == billed {
         expect refuse(decision).contains("file 1")
@@ -564,7 +559,7 @@ test "all that an earlier version recorded stands, and exact copies are still re
     _ = decide("release 4")
     expect read_file("top/out/2026-03-01/A_20260301T120000Z_3.usage") == third
     expect send(third) == "is a resend"
-    expect send(first.replace("a\r", "a\r\r")) == "held"
+    hold(first.replace("a\r", "a\r\r"))
   })
 }
 

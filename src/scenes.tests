@@ -78,6 +78,17 @@ pub fn usage_file(
 
 pub fn deliver(name: Str, contents: [u8]) { write_file("top/inbox/{name}", contents) }
 
+// Delivers a file named f, and returns what `once` says became of it, such as "is a resend" or
+// "held, because N isn't enrolled".
+pub fn send(contents: Str) -> Text {
+  deliver("f", contents)
+  line = copy intake("once").lines()[0]
+  line.cut_text(") ").1 else line.cut_text(": ").1 else panic("a file was taken")
+}
+
+// Sends a file that has to be held.
+pub fn hold(contents: Str) { expect send(contents).starts_with("held, because ") }
+
 // Lists the files below one of the folders, sorted.
 pub fn files_in(folder: Str) -> List<Text> {
   prefix = "top/{folder}/"

@@ -1,7 +1,7 @@
 // These tests give an exchange some slack, by running the real main on a simulated machine.
 import server/scenarios { read_file, run_command }
 import ./scenes {
-  closed_days, closed_rows, deliver, files_in, holes, intake, march, recorded, refused, usage_file,
+  closed_days, closed_rows, files_in, holes, intake, march, recorded, refused, send, usage_file,
   with_a,
 }
 
@@ -19,11 +19,6 @@ test "the slack is whole seconds up to a minute, for an exchange that's enrolled
   })
 }
 
-fn send(number: Int, from: Str, to: Str, exchange: Str = "A") {
-  deliver("f", usage_file(number, from, to, exchange: exchange))
-  _ = intake("once")
-}
-
 fn command(arguments: Str) {
   _ = recorded(arguments)
   _ = intake("once")
@@ -38,8 +33,8 @@ const at_noon = "2026-03-01T12:00:00Z,2026-03-01T12:00:02Z"
 
 test "a day closes unbroken once the slack is as long as its silence" with scenarios {
   with_a(() => {
-    send(1, "01T00:00", "01T12:00")
-    send(2, "01T12:00:02", "02T06:00")
+    _ = send(usage_file(1, "01T00:00", "01T12:00"))
+    _ = send(usage_file(2, "01T12:00:02", "02T06:00"))
     expect closed_days() == 0 and holes_but_awaited() == ["A,silence,{at_noon},1,2,"]
     command("slack A 1s")
     expect closed_days() == 0 and holes_but_awaited() == ["A,silence,{at_noon},1,2,"]
@@ -56,10 +51,10 @@ test "a day closes unbroken once the slack is as long as its silence" with scena
 test "each stretch is measured alone" with scenarios {
   with_a(() => {
     command("slack A 60s")
-    send(1, "01T00:00", "01T06:00")
-    send(2, "01T06:01", "01T12:00")
-    send(3, "01T12:01", "01T18:00")
-    send(4, "01T18:01:01", "02T06:00")
+    _ = send(usage_file(1, "01T00:00", "01T06:00"))
+    _ = send(usage_file(2, "01T06:01", "01T12:00"))
+    _ = send(usage_file(3, "01T12:01", "01T18:00"))
+    _ = send(usage_file(4, "01T18:01:01", "02T06:00"))
     expect closed_days() == 0
     expect holes_but_awaited() == ["A,silence,2026-03-01T18:00:00Z,2026-03-01T18:01:01Z,3,4,"]
   })
@@ -69,9 +64,9 @@ test "a stretch across midnight is forgiven on both days, once the later file ha
     with scenarios {
   with_a(() => {
     command("slack A 5s")
-    send(9999, "01T00:00", "01T23:59:59")
+    _ = send(usage_file(9999, "01T00:00", "01T23:59:59"))
     expect closed_days() == 0 and holes() == ["A,awaited,2026-03-01T23:59:59Z,,9999,,"]
-    send(1, "02T00:00:02", "03T01:00")
+    _ = send(usage_file(1, "02T00:00:02", "03T01:00"))
     for day in ["01", "02"] { expect closed_rows(day) == ["A 1 1 unbroken"] }
     expect files_in("out/2026-03-02") == ["A_20260302T000002Z_1.usage"]
     expect wraps_and_resets() == "1 0"
@@ -81,7 +76,7 @@ test "a stretch across midnight is forgiven on both days, once the later file ha
 test "the time before a term's first file and after its latest is still owed" with scenarios {
   with_a(() => {
     command("slack A 5s")
-    send(1, "01T00:00:02", "01T12:00")
+    _ = send(usage_file(1, "01T00:00:02", "01T12:00"))
     command("retire A {march("01T12:00:02")}")
     expect closed_days() == 0
     expect holes() == [
@@ -101,9 +96,9 @@ test "the slack carries over to a later term, but doesn't reach from one to the 
     command("slack A 5s")
     command("retire A {march(retirement)}")
     command("enroll A --last 9999")
-    send(1, "01T00:00", "01T12:00")
-    send(2, "01T12:00:02", "01T18:00")
-    send(3, "01T18:00:05", "02T06:00")
+    _ = send(usage_file(1, "01T00:00", "01T12:00"))
+    _ = send(usage_file(2, "01T12:00:02", "01T18:00"))
+    _ = send(usage_file(3, "01T18:00:05", "02T06:00"))
     expect closed_days() == 0 and holes() == [hole, "A,awaited,2026-03-02T06:00:00Z,,3,,"]
   })
 }
@@ -113,8 +108,8 @@ test "the slack is one exchange's own, needs no waiver, and can be lowered" with
     command("enroll B --last 9999")
     command("slack A 5s")
     for exchange in ["A", "B"] {
-      send(1, "01T00:00", "01T12:00", exchange)
-      send(2, "01T12:00:02", "02T06:00", exchange)
+      _ = send(usage_file(1, "01T00:00", "01T12:00", exchange: exchange))
+      _ = send(usage_file(2, "01T12:00:02", "02T06:00", exchange: exchange))
     }
 
     expect closed_days() == 0 and holes_but_awaited() == ["B,silence,{at_noon},1,2,"]
@@ -128,8 +123,8 @@ test "the slack is one exchange's own, needs no waiver, and can be lowered" with
 test "a file that overlaps another is held, whatever the slack" with scenarios {
   with_a(() => {
     command("slack A 5s")
-    send(1, "01T00:00", "01T12:00")
-    send(2, "01T11:59:59", "02T06:00")
+    _ = send(usage_file(1, "01T00:00", "01T12:00"))
+    _ = send(usage_file(2, "01T11:59:59", "02T06:00"))
     expect files_in("out").size == 1 and files_in("held") == ["00000002-f"]
     expect intake("held").lines()[1].starts_with("2,A,2,")
   })
@@ -140,8 +135,8 @@ test "the slack excuses no missing number, and no restart" with scenarios {
     (previous, next, kind, missing) =
       each((1, 3, "gap", "2"), (9998, 1, "gap", "9999"), (41, 1, "restart", ""))
     command("slack A 60s")
-    send(previous, "01T00:00", "01T12:00")
-    send(next, "01T12:00:02", "02T06:00")
+    _ = send(usage_file(previous, "01T00:00", "01T12:00"))
+    _ = send(usage_file(next, "01T12:00:02", "02T06:00"))
     expect closed_days() == 0 and wraps_and_resets() == "0 0"
     expect holes_but_awaited() == ["A,{kind},{at_noon},{previous},{next},{missing}"]
   })
@@ -150,10 +145,10 @@ test "the slack excuses no missing number, and no restart" with scenarios {
 test "a closed day keeps its slack when that's lowered, and the next day doesn't" with scenarios {
   with_a(() => {
     command("slack A 5s")
-    send(9999, "01T00:00", "01T23:59:59")
-    send(1, "02T00:00:02", "02T12:00")
+    _ = send(usage_file(9999, "01T00:00", "01T23:59:59"))
+    _ = send(usage_file(1, "02T00:00:02", "02T12:00"))
     command("slack A 2s")
-    send(2, "02T12:00", "03T06:00")
+    _ = send(usage_file(2, "02T12:00", "03T06:00"))
     expect closed_days() == 1 and closed_rows("01") == ["A 1 1 unbroken"]
     expect holes_but_awaited() == ["A,silence,2026-03-01T23:59:59Z,2026-03-02T00:00:02Z,9999,1,"]
     expect wraps_and_resets() == "0 0"
@@ -163,8 +158,8 @@ test "a closed day keeps its slack when that's lowered, and the next day doesn't
 
 test "a day that closed on a waiver stays so when the slack is raised" with scenarios {
   with_a(() => {
-    send(1, "01T00:00", "01T12:00")
-    send(2, "01T12:00:02", "02T06:00")
+    _ = send(usage_file(1, "01T00:00", "01T12:00"))
+    _ = send(usage_file(2, "01T12:00:02", "02T06:00"))
     command("waive A 2026-03-01 --by Ann --reason late")
     command("slack A 5s")
     expect closed_rows("01") == ["A 2 2 waived by Ann: late"]
@@ -180,17 +175,17 @@ test "a file that turns up in a closed day's forgiven stretch doesn't break its 
       ("02T00:00:01", "02T00:00:02", "out/2026-03-02", 1),
     )
     command("slack A 3s")
-    send(9999, "01T00:00", "01T23:59:59")
-    send(1, "02T00:00:02", "02T12:00")
+    _ = send(usage_file(9999, "01T00:00", "01T23:59:59"))
+    _ = send(usage_file(1, "02T00:00:02", "02T12:00"))
     report = intake("day 2026-03-01")
-    send(7, from, to)
+    _ = send(usage_file(7, from, to))
     if from == "01T23:59:30" { command("release 3 --by Ann --reason stepped") }
     expect files_in(folder).any(name => name.ends_with("_7.usage"))
     expect intake("day 2026-03-01").cut_text("Adjustments").0 == report
     expect refused("renumber A --first 0 --last 9999").starts_with("that would break")
 
     // The next day is open, so there its number counts. If it fills the stretch, 1 is a reset.
-    send(2, "02T12:00", "03T06:00")
+    _ = send(usage_file(2, "02T12:00", "03T06:00"))
     expect holes_but_awaited().size == holes_left and closed_days() == 2 - holes_left
   })
 }

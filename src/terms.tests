@@ -1,27 +1,16 @@
 // These tests put an exchange's terms right, by running the real main on a simulated machine.
 import server/scenarios { read_file, remove_file, run_command }
 import ./scenes {
-  closed_days, closed_rows, deliver, files_in, holes, intake, march, recorded, refused, usage_file,
+  closed_days, closed_rows, files_in, holes, intake, march, recorded, refused, send, usage_file,
   with_a, with_ledger,
-}
-
-// Runs `once` on one file, and returns what it says became of it.
-fn take_file() -> Text {
-  line = copy intake("once").lines()[0]
-  line.cut_text(") ").1 else line.cut_text(": ").1 else panic("a file was taken")
-}
-
-fn send(exchange: Str, number: Int, from: Str, to: Str) -> Text {
-  deliver("file", usage_file(number, from, to, exchange: exchange))
-  take_file()
 }
 
 // Moves the only held file back to the inbox.
 fn send_held_again() -> Text {
   [name] = files_in("held") else panic("one file is held")
-  deliver(name, read_file("top/held/{name}") else panic("it was just listed"))
+  contents = read_file("top/held/{name}") else panic("it was just listed")
   remove_file("top/held/{name}")
-  take_file()
+  send(contents)
 }
 
 // Until then, a held file keeps its day open.
@@ -31,30 +20,32 @@ const over_26_hours = "held, because its period is longer than A's limit of 26h"
 
 test "a file that wrongly states a month closes no day, and shuts no file out" with scenarios {
   with_a(() => {
-    _ = send("A", 1, "01T00:00", "01T12:00")
-    expect send("A", 2, "01T12:00", "2026-04-01T12:15:00Z") == over_26_hours
+    _ = send(usage_file(1, "01T00:00", "01T12:00"))
+    expect send(usage_file(2, "01T12:00", "2026-04-01T12:15:00Z")) == over_26_hours
     dismiss(2)
     expect intake("once") == "" and closed_days() == 0
-    expect send("A", 3, "01T12:15", "01T12:30") == "is billed in 2026-03-01"
+    expect send(usage_file(3, "01T12:15", "01T12:30")) == "is billed in 2026-03-01"
   })
 }
 
 test "a file may be as long as the limit, and stays accepted if that's lowered" with scenarios {
   with_a(() => {
-    expect send("A", 1, "01T00:00", "02T02:00:01") == over_26_hours and closed_days() == 0
+    expect send(usage_file(1, "01T00:00", "02T02:00:01")) == over_26_hours and closed_days() == 0
     dismiss(1)
-    expect send("A", 1, "01T00:00", "02T02:00") == "is billed in 2026-03-01" and closed_days() == 1
+    expect send(usage_file(1, "01T00:00", "02T02:00")) == "is billed in 2026-03-01"
+      and closed_days() == 1
     expect recorded("limit A 1h") == "A's longest period is 1h"
-    expect send("A", 1, "01T00:00", "02T02:00") == "is a resend" and files_in("resent").size == 1
-    expect send("A", 2, "02T02:00", "02T03:00:01")
+    expect send(usage_file(1, "01T00:00", "02T02:00")) == "is a resend"
+      and files_in("resent").size == 1
+    expect send(usage_file(2, "02T02:00", "02T03:00:01"))
       == "held, because its period is longer than A's limit of 1h"
-    expect send("A", 2, "02T02:00", "02T03:00") == "is billed in 2026-03-02"
+    expect send(usage_file(2, "02T02:00", "02T03:00")) == "is billed in 2026-03-02"
   })
 }
 
 test "a file that was too long is billed once the limit is raised" with scenarios {
   with_a(() => {
-    expect send("A", 1, "01T00:00", "05T00:00") == over_26_hours
+    expect send(usage_file(1, "01T00:00", "05T00:00")) == over_26_hours
     _ = recorded("limit A 96h")
     expect send_held_again() == "is billed in 2026-03-01" and closed_days() == 3
   })
@@ -78,10 +69,12 @@ const breaks_closed =
 
 test "a counter can change after a day has closed on its old wrap" with scenarios {
   with_a(() => {
-    _ = send("A", 9999, "01T00:00", "01T12:00")
-    _ = send("A", 1, "01T12:00", "02T06:00")
-    expect send("A", 0, "02T06:00", "02T12:00") == "held, because A's numbers don't include 0"
-    expect send("A", 1, "02T12:00", "03T06:00") == "is billed in 2026-03-02" and closed_days() == 1
+    _ = send(usage_file(9999, "01T00:00", "01T12:00"))
+    _ = send(usage_file(1, "01T12:00", "02T06:00"))
+    expect send(usage_file(0, "02T06:00", "02T12:00"))
+      == "held, because A's numbers don't include 0"
+    expect send(usage_file(1, "02T12:00", "03T06:00")) == "is billed in 2026-03-02"
+      and closed_days() == 1
 
     renumber = "renumber A --first 0 --last 9999"
     expect refused(renumber) == breaks_closed
@@ -96,9 +89,11 @@ test "a counter can change after a day has closed on its old wrap" with scenario
 test "a file has the range of the time that it starts at, however late it arrives" with scenarios {
   with_a(() => {
     _ = recorded("renumber A --first 0 --last 99 --since {march("01T12:00")}")
-    expect send("A", 500, "01T12:00", "01T13:00") == "held, because A's numbers don't include 500"
-    expect send("A", 0, "01T11:59:59", "01T13:00") == "held, because A's numbers don't include 0"
-    expect send("A", 500, "01T11:59:59", "01T13:00") == "is billed in 2026-03-01"
+    expect send(usage_file(500, "01T12:00", "01T13:00"))
+      == "held, because A's numbers don't include 500"
+    expect send(usage_file(0, "01T11:59:59", "01T13:00"))
+      == "held, because A's numbers don't include 0"
+    expect send(usage_file(500, "01T11:59:59", "01T13:00")) == "is billed in 2026-03-01"
     expect refused("renumber A --first 0 --last 99 --since {march("01T11:59:59")}")
       == "that exchange has sent a number outside that range"
     expect refused("renumber A --first 0 --last 99 --since {march("02T00:00:00.5")}")
@@ -112,23 +107,26 @@ const before_open_day = "that's before the first open day"
 test "a retired exchange returns, after days have closed without it" with scenarios {
   with_a(() => {
     _ = intake("enroll B --last 9999")
-    _ = send("A", 1, "01T00:00", "02T00:00")
+    _ = send(usage_file(1, "01T00:00", "02T00:00"))
     _ = recorded("retire A {march("02T00:00")}")
-    for day in 1..=4 { _ = send("B", day, "0{day}T00:00", "0{day + 1}T00:00") }
+    for day in 1..=4 {
+      _ = send(usage_file(day, "0{day}T00:00", "0{day + 1}T00:00", exchange: "B"))
+    }
+
     totals = ["01", "02", "03"].map(day => closed_rows(day))
 
     expect refused("enroll A --last 99 --since {march("03T00:00")}") == before_open_day
     expect recorded("enroll A --last 99")
       == "A enrolled from 2026-03-04T00:00:00Z, with numbers 1-99"
     expect refused("enroll A --last 99") == "that exchange is enrolled already"
-    _ = send("B", 5, "05T00:00", "06T00:00")
-    expect send("A", 2, "02T00:00", "03T00:00") == out_of_service
-    expect send("A", 1, "01T00:00", "02T00:00") == "is a resend"
-    expect send("A", 41, "04T06:00", "05T06:00") == "is billed in 2026-03-04"
+    _ = send(usage_file(5, "05T00:00", "06T00:00", exchange: "B"))
+    expect send(usage_file(2, "02T00:00", "03T00:00")) == out_of_service
+    expect send(usage_file(1, "01T00:00", "02T00:00")) == "is a resend"
+    expect send(usage_file(41, "04T06:00", "05T06:00")) == "is billed in 2026-03-04"
     expect holes().has("A,start,2026-03-04T00:00:00Z,2026-03-04T06:00:00Z,,41,")
     expect closed_days() == 3
 
-    _ = send("A", 40, "04T00:00", "04T06:00")
+    _ = send(usage_file(40, "04T00:00", "04T06:00"))
     expect closed_rows("04") == ["A 2 2 unbroken", "B 1 1 unbroken"]
     expect ["01", "02", "03"].map(day => closed_rows(day)) == totals
   })
@@ -136,16 +134,17 @@ test "a retired exchange returns, after days have closed without it" with scenar
 
 test "an earlier term keeps its holes, and nothing is owed between terms" with scenarios {
   with_a(() => {
-    _ = send("A", 1, "01T00:00", "01T04:00")
-    _ = send("A", 3, "01T06:00", "01T08:00")
+    _ = send(usage_file(1, "01T00:00", "01T04:00"))
+    _ = send(usage_file(3, "01T06:00", "01T08:00"))
     _ = recorded("retire A {march("01T08:00")}")
     _ = recorded("enroll A --last 9999 --since {march("01T16:00")}")
-    expect send("A", 70, "01T16:00", "02T04:00") == "is billed in 2026-03-01" and closed_days() == 0
+    expect send(usage_file(70, "01T16:00", "02T04:00")) == "is billed in 2026-03-01"
+      and closed_days() == 0
     expect holes() == [
       "A,gap,2026-03-01T04:00:00Z,2026-03-01T06:00:00Z,1,3,2",
       "A,awaited,2026-03-02T04:00:00Z,,70,,",
     ]
-    _ = send("A", 2, "01T04:00", "01T06:00")
+    _ = send(usage_file(2, "01T04:00", "01T06:00"))
     expect closed_rows("01") == ["A 4 4 unbroken"]
   })
 }
@@ -157,11 +156,12 @@ test "a term can begin as the last one ends, with any number in its own range" w
     expect refused("enroll A --last 99 --since {march("01T07:59:59")}")
       == "that's before the exchange retired"
     expect recorded("enroll A --last 99").starts_with("A enrolled from 2026-03-01T08:00:00Z")
-    expect send("A", 501, "01T08:00", "02T04:00") == "held, because A's numbers don't include 501"
-    expect send("A", 7, "01T08:00", "02T05:00").ends_with("limit of 20h")
+    expect send(usage_file(501, "01T08:00", "02T04:00"))
+      == "held, because A's numbers don't include 501"
+    expect send(usage_file(7, "01T08:00", "02T05:00")).ends_with("limit of 20h")
     dismiss(2)
-    _ = send("A", each(1, 7), "01T08:00", "02T04:00")
-    _ = send("A", 500, "01T00:00", "01T08:00")
+    _ = send(usage_file(each(1, 7), "01T08:00", "02T04:00"))
+    _ = send(usage_file(500, "01T00:00", "01T08:00"))
     expect closed_rows("01") == ["A 2 2 unbroken"]
 
     // No wrap or reset.
@@ -171,11 +171,11 @@ test "a term can begin as the last one ends, with any number in its own range" w
 
 test "each term's holes are listed apart, and one waiver covers them all" with scenarios {
   with_a(() => {
-    _ = send("A", 2, "01T02:00", "01T04:00")
+    _ = send(usage_file(2, "01T02:00", "01T04:00"))
     _ = recorded("retire A {march("01T08:00")}")
     _ = recorded("enroll A --last 9999 --since {march("01T16:00")}")
     expect refused("retire A {march("01T15:59:59")}").contains("last entered service")
-    _ = send("A", 71, "01T18:00", "01T20:00")
+    _ = send(usage_file(71, "01T18:00", "01T20:00"))
     expect holes() == [
       "A,start,2026-03-01T00:00:00Z,2026-03-01T02:00:00Z,,2,",
       "A,awaited,2026-03-01T04:00:00Z,,2,,",
@@ -194,8 +194,8 @@ test "a wrong start can be corrected until a day closes on it" with scenarios {
     expect refused("redate A 2026-02-28T00:00:00Z") == before_open_day
     expect recorded("redate A {march("01T00:00")}")
       == "A's latest term starts at 2026-03-01T00:00:00Z"
-    expect send("A", 1, "01T06:00", "01T12:00") == "is billed in 2026-03-01"
-    expect send("A", 2, "01T12:00", "02T06:00") == "is billed in 2026-03-01"
+    expect send(usage_file(1, "01T06:00", "01T12:00")) == "is billed in 2026-03-01"
+    expect send(usage_file(2, "01T12:00", "02T06:00")) == "is billed in 2026-03-01"
     expect closed_days() == 0 and holes()[0].starts_with("A,start,")
 
     expect refused("redate A {march("01T12:00")}")
@@ -221,7 +221,7 @@ test "a start can be moved as far as the retirement on either side of it" with s
 
     expect refused("redate Z {march("01T12:00")}") == "that exchange isn't enrolled"
     _ = recorded("redate A {march("01T20:00")}")
-    expect send("A", 1, "01T08:00", "01T20:00") == out_of_service
+    expect send(usage_file(1, "01T08:00", "01T20:00")) == out_of_service
     _ = recorded("redate A {march("01T08:00")}")
     expect send_held_again() == "is billed in 2026-03-01"
   })
@@ -232,11 +232,11 @@ test "a file that reaches into two terms is the later one's first, until that's 
   with_a(() => {
     _ = recorded("retire A {march("01T08:00")}")
     _ = recorded("enroll A --last 9999")
-    _ = send("A", 1, "01T00:00", "01T10:00")
-    _ = send("A", 70, "01T10:00", "02T04:00")
+    _ = send(usage_file(1, "01T00:00", "01T10:00"))
+    _ = send(usage_file(70, "01T10:00", "02T04:00"))
     expect holes()[0].starts_with("A,skip,") and closed_days() == 0
     _ = recorded("redate A {march("01T10:00")}")
-    expect send("A", 1, "01T00:00", "01T10:00") == "is a resend"
+    expect send(usage_file(1, "01T00:00", "01T10:00")) == "is a resend"
     expect closed_rows("01") == ["A 2 2 unbroken"]
   })
 }
