@@ -7,7 +7,8 @@ import ./folders { Folders }
 import ./journal { Journal }
 import ./usage
 import ./scenes {
-  closed_rows, deliver, files_in, hold, intake, march, recorded, refused, send, usage_file, with_a,
+  closed_rows, deliver, files_in, hold, intake, march, recorded, refusal_of, send, usage_file,
+  with_a,
 }
 
 fn held_path(serial: Int) -> Text { "top/held/{serial.zero_pad(8)}-f" }
@@ -29,9 +30,9 @@ fn decide(command: Str) -> Text {
 }
 
 // Returns why a decision is refused, which has to leave every file as it was.
-fn refuse(command: Str) -> Text {
+fn refusal_of_decision(command: Str) -> Text {
   before = files_in("held")
-  reason = refused("{command} --by Ann --reason checked")
+  reason = refusal_of("{command} --by Ann --reason checked")
   expect files_in("held") == before and files_in("work").is_empty()
   reason
 }
@@ -73,7 +74,7 @@ test "a file leaves the list, but not held/, once it would be judged a resend" w
     expect send(usage_file(1, "01T00:00", "01T12:00", calls: "the same"))
       == "is billed in 2026-03-01"
     expect listed_serials() == "2" and files_in("held").size == 2
-    expect refuse("dismiss 1") == not_listed
+    expect refusal_of_decision("dismiss 1") == not_listed
   })
 }
 
@@ -86,7 +87,7 @@ test "a file that an earlier version held isn't listed" with scenarios {
     write_file("top/ledger", unlisted_ledger)
     remove_file("top/ledger.end")  // That version kept none.
     expect listed().is_empty() and intake("history").contains("#2 f: held, because file 1 covers")
-    expect refuse("dismiss 2") == not_listed
+    expect refusal_of_decision("dismiss 2") == not_listed
     _ = send("junk")
     _ = send(usage_file(2, "01T12:00", "02T06:00"))
     expect listed_serials() == "3" and closed_rows("01") == ["A 2 2 unbroken"]
@@ -101,7 +102,7 @@ test "a dismissed file is moved once, and a later copy is judged afresh" with sc
     expect read_file("top/dismissed/00000001-f") == stray and files_in("held").size == 2
     expect listed_serials() == "2 3"
     expect counts() == "3 files received: 0 billed, 0 in adjustments, 0 resent, 2 held, 1 dismissed"
-    for serial in [1, 0, -1, 4] { expect refuse("dismiss {serial}") == not_listed }
+    for serial in [1, 0, -1, 4] { expect refusal_of_decision("dismiss {serial}") == not_listed }
 
     write_file(held_path(1), stray)
     _ = intake("enroll N --last 99")
@@ -174,11 +175,11 @@ test "a waived day waits for a listed file, unless that has no period" with scen
     expect listed() == ["3,,,,,,its last line is cut short"]
     hold(usage_file(10_000, "01T06:00", "01T12:00"))
     for verb in ["release", "correct"] {
-      expect refuse("{verb} 3").ends_with("so it can only be dismissed")
+      expect refusal_of_decision("{verb} 3").ends_with("so it can only be dismissed")
     }
 
-    expect refuse("release 4") == "{still_held} A's numbers don't include 10000"
-    expect refuse("dismiss 1") == not_listed
+    expect refusal_of_decision("release 4") == "{still_held} A's numbers don't include 10000"
+    expect refusal_of_decision("dismiss 1") == not_listed
     _ = decide("waive A 2026-03-01")
     expect kept_open("01") == "#4"
 
@@ -198,7 +199,8 @@ test "a file is released once its exchange is enrolled, and its day then closes"
     stray = usage_file(1, "01T00:00", "02T01:00", exchange: "N")
     hold(stray)
     expect send(usage_file(1, "01T00:00", "02T01:00")) == "is billed in 2026-03-01"
-    expect kept_open("01") == "#1" and refuse("release 1") == "{still_held} N isn't enrolled"
+    expect kept_open("01") == "#1"
+      and refusal_of_decision("release 1") == "{still_held} N isn't enrolled"
 
     _ = intake("enroll N --last 99")
     expect decide("release 1")
@@ -207,7 +209,7 @@ test "a file is released once its exchange is enrolled, and its day then closes"
     expect read_file("top/out/2026-03-01/N_20260301T000000Z_1.usage") == stray
     expect closed_rows("01") == ["A 1 1 unbroken", "N 1 1 unbroken"] and files_in("held").is_empty()
     expect counts() == "2 files received: 2 billed, 0 in adjustments, 0 resent, 0 held, 0 dismissed"
-    for again in ["release 1", "dismiss 1"] { expect refuse(again) == not_listed }
+    for again in ["release 1", "dismiss 1"] { expect refusal_of_decision(again) == not_listed }
   })
 }
 
@@ -224,11 +226,11 @@ test "a file that has changed or gone isn't released, but can be delivered again
     long = hold_long_file()
     for changed in [long.replace("call", "ball"), long.replace("=1 ", "=01 "), long.trim_end()] {
       write_file(held_path(1), changed)
-      expect refuse("release 1") == altered
+      expect refusal_of_decision("release 1") == altered
     }
 
     remove_file(held_path(1))
-    expect refuse("release 1") == "that file has gone from held/"
+    expect refusal_of_decision("release 1") == "that file has gone from held/"
     expect send(long) == "is billed in 2026-03-01"
     expect listed().is_empty() and files_in("closed").size == 3
   })
@@ -238,7 +240,7 @@ test "a file isn't released while a writer has it open" with scenarios {
   with_a(() => {
     _ = hold_long_file()
     writer = main_host().run_function(() => io.open_to_write("top/held/00000001-f"))
-    expect refuse("release 1") == altered
+    expect refusal_of_decision("release 1") == altered
     _ = take writer
   })
 }
@@ -270,7 +272,7 @@ test "a release forgives a clock step, and the file is then known by both period
     for _ in 0..2 { hold(stepped) }
     _ = decide("release 2")
     expect read_file("top/out/2026-03-02/A_20260302T000000Z_2.usage") == stepped
-    expect listed().is_empty() and refuse("release 3") == not_listed
+    expect listed().is_empty() and refusal_of_decision("release 3") == not_listed
     expect files_in("held") == ["00000003-f"] and closed_rows("01") == ["A 1 1 unbroken"]
 
     expect send(stepped) == "is a resend"
@@ -286,9 +288,12 @@ test "a release forgives a minute at each end, but not more, nor the same record
     hold(usage_file(2, "01T05:58:59", "01T12:00"))
     hold(usage_file(2, "01T05:59", "01T12:01", calls: "the first"))
     hold(usage_file(2, "01T05:59", "01T12:01"))
-    expect refuse("release 3").starts_with("{still_held} it overlaps file 1, which covers")
-    expect refuse("release 4") == "{still_held} it overlaps file 1, and has the same records"
-    expect refuse("correct 5") == "no accepted file has that file's exchange and period"
+    expect refusal_of_decision("release 3")
+      .starts_with("{still_held} it overlaps file 1, which covers")
+    expect refusal_of_decision("release 4")
+      == "{still_held} it overlaps file 1, and has the same records"
+    expect refusal_of_decision("correct 5")
+      == "no accepted file has that file's exchange and period"
 
     _ = decide("release 5")
     expect not intake("holes").contains("A,gap") and kept_open("01") == "#3, #4"
@@ -306,7 +311,7 @@ test "a file isn't released if too much is covered, or what's left isn't one str
     (from, to) =
       each(("01T07:00", "01T12:01:01"), ("01T06:00", "01T07:00"), ("01T12:00", "01T12:00:30"))
     hold(usage_file(2, from, to))
-    expect refuse("release 3").starts_with(still_held)
+    expect refusal_of_decision("release 3").starts_with(still_held)
   })
 }
 
@@ -316,7 +321,7 @@ test "a released file has the limit and the range of its stretch, and may be emp
     _ = send(usage_file(0, "01T05:59", "01T12:00", records: 0))
     _ = intake("renumber A --first 0 --last 99 --since {march("01T06:00")}")
     _ = intake("limit A 5h59m59s")
-    expect refuse("release 2").ends_with("limit of 5h59m59s")
+    expect refusal_of_decision("release 2").ends_with("limit of 5h59m59s")
     _ = intake("limit A 6h")
     _ = decide("release 2")
     expect files_in("out").has("2026-03-01/A_20260301T060000Z_0.usage")
@@ -363,7 +368,7 @@ test "an empty file is corrected by the real one, and that by another" with scen
     reason = "file 1 covers the same period with other records"
     expect kept_open("01") == "#2"
     expect listed() == ["2,A,1,2026-03-01T00:00:00Z,2026-03-01T12:00:00Z,3,{reason}"]
-    expect refuse("release 2") == "{still_held} {reason}"
+    expect refusal_of_decision("release 2") == "{still_held} {reason}"
 
     described = "A file 1 (2026-03-01T00:00:00Z to 2026-03-01T12:00:00Z)"
     expect decide("correct 2") == "#2 corrects {described}, and adjusts 2026-03-01, by Ann: checked"
@@ -373,7 +378,7 @@ test "an empty file is corrected by the real one, and that by another" with scen
     totals = read_file("top/closed/2026-03-01.json") else panic("the day has closed")
     expect totals.contains(`"files":2,"records":1,`)
     expect intake("day 2026-03-01").contains("Adjustments, of 1 file and 3 records\n")
-    for again in ["correct 2", "dismiss 2"] { expect refuse(again) == not_listed }
+    for again in ["correct 2", "dismiss 2"] { expect refusal_of_decision(again) == not_listed }
 
     expect send(empty) == "is a resend" and send(real) == "is a resend"
     hold(usage_file(7, "01T00:00", "01T12:00", records: 2))
@@ -428,7 +433,8 @@ test "a released file is corrected by either period, whatever the number or limi
     // Nor can the correction's records come in again, a clock step later.
     _ = intake("limit A 26h")
     _ = send(usage_file(3, "02T11:59:59", "02T18:00", records: 2, calls: "mended"))
-    expect refuse("release 5") == "{still_held} it overlaps file 2, and has the same records"
+    expect refusal_of_decision("release 5")
+      == "{still_held} it overlaps file 2, and has the same records"
   })
 }
 
@@ -437,9 +443,9 @@ test "a file that has changed or gone isn't taken as a correction" with scenario
     _ = send(usage_file(1, "01T00:00", "01T12:00"))
     _ = send(usage_file(1, "01T00:00", "01T12:00", calls: "mended"))
     write_file(held_path(2), usage_file(1, "01T00:00", "01T12:00", calls: "bended"))
-    expect refuse("correct 2") == altered
+    expect refusal_of_decision("correct 2") == altered
     remove_file(held_path(2))
-    expect refuse("correct 2") == "that file has gone from held/"
+    expect refusal_of_decision("correct 2") == "that file has gone from held/"
   })
 }
 
@@ -448,7 +454,7 @@ test "a file isn't corrected to the records that another has now" with scenarios
     _ = send(usage_file(1, "01T00:00", "01T06:00", calls: "a"))
     _ = send(usage_file(2, "01T06:00", "01T12:00", calls: "b"))
     hold(usage_file(2, "01T06:00", "01T12:00", calls: "a"))
-    expect refuse("correct 3")
+    expect refusal_of_decision("correct 3")
       == "{still_held} billing already has its records as file 1, "
         + "which covers 2026-03-01T00:00:00Z to 2026-03-01T06:00:00Z"
     expect listed_serials() == "3"
@@ -487,7 +493,7 @@ test "a copy with other line ends is a resend, but a held file can't have them c
     other = first.replace("ab", "a\rb")
     hold(other)
     write_file(held_path(6), each(crlf(other), other.replace("c\n", "c\r\n")))
-    expect refuse("correct 6") == altered
+    expect refusal_of_decision("correct 6") == altered
   })
 }
 
@@ -533,7 +539,7 @@ test "wherever records are compared, only their line ends make no difference" (
     expect fate == if later == billed { "is a resend" } else { held }
     for decision in ["correct 4", "release 5"] {
       if later == billed {
-        expect refuse(decision).contains("file 1")
+        expect refusal_of_decision(decision).contains("file 1")
       } else {
         _ = decide(decision)
       }
@@ -590,7 +596,11 @@ test "a CRLF file that an earlier version held can't bill another's records agai
       each(("release", "01T05:59:59", "01T12:00"), ("correct", "01T12:00", "01T18:00"))
     calls = each("a", "b")
     hold_bytewise(crlf(usage_file(2, from, to, calls: calls)))
-    if calls == "a" { expect refuse("{verb} 3").contains("file 1") } else { _ = decide("{verb} 3") }
+    if calls == "a" {
+      expect refusal_of_decision("{verb} 3").contains("file 1")
+    } else {
+      _ = decide("{verb} 3")
+    }
   })
 }
 

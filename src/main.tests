@@ -4,7 +4,8 @@ import server/scenarios {
   check_concurrent, main_host, read_file, read_file_bytes, remove_file, run_command, write_file,
 }
 import ./scenes {
-  at_hour, deliver, files_in, intake, refusal, set_clock, set_up, usage_file, with_tool,
+  at_hour, deliver, failure_of, files_in, intake, refusal_of, set_clock, set_up, usage_file,
+  with_tool,
 }
 
 test "an exchange is enrolled from the first open day, or from a later time" with scenarios {
@@ -21,14 +22,14 @@ test "an exchange is enrolled from the first open day, or from a later time" wit
 
 test "mistakes in setting up are refused" with scenarios {
   with_tool(() => {
-    expect refusal("history") == "that folder has no ledger, so run init first"
-    expect refusal("init --first-day 2026-03-01 --zone Mars").contains("time zone")
+    expect refusal_of("history") == "that folder has no ledger, so run init first"
+    expect refusal_of("init --first-day 2026-03-01 --zone Mars").contains("time zone")
     set_up(["A"])
-    expect refusal("init --first-day 2026-04-01 --zone UTC").contains("exists")
-    expect refusal("enroll A --last 9") == "that exchange is enrolled already"
-    expect refusal("enroll B --last 9 --since 2026-02-01T00:00:00Z")
+    expect refusal_of("init --first-day 2026-04-01 --zone UTC").contains("exists")
+    expect refusal_of("enroll A --last 9") == "that exchange is enrolled already"
+    expect refusal_of("enroll B --last 9 --since 2026-02-01T00:00:00Z")
       == "that's before the first open day"
-    expect refusal("enroll B --last 9 --since 2026-03-01T00:00:00.5Z").contains("whole second")
+    expect refusal_of("enroll B --last 9 --since 2026-03-01T00:00:00.5Z").contains("whole second")
     for wrong in ["enroll B --last 1", "enroll ../B --last 9", "enroll B", "nonsense"] {
       expect run_command("top {wrong}").exit_code == 2
     }
@@ -122,12 +123,12 @@ test "the run stops, and replaces nothing, if the folders don't match the ledger
   with_tool(() => {
     set_up(["A"])
     write_file("top/work/00000009-a", "")
-    expect refusal("once").starts_with("work/00000009-a doesn't match the ledger")
+    expect failure_of("once").starts_with("work/00000009-a doesn't match the ledger")
     remove_file("top/work/00000009-a")
 
     write_file("top/held/00000001-a", "earlier")
     deliver("a", "later")
-    expect refusal("once").contains("exists")
+    expect failure_of("once").contains("exists")
     expect read_file("top/held/00000001-a") == "earlier"
     expect read_file("top/held/.00000001-a") == "later"
   })
@@ -194,7 +195,7 @@ test "a day ends at the zone's midnight, and its totals are handed on once" with
 test "a waiver needs a name, a reason and a day that's over" with scenarios {
   with_tool(() => {
     set_up(["A"])
-    expect refusal("waive A 2026-03-03 --by Ann --reason flood") == "that day isn't over yet"
+    expect refusal_of("waive A 2026-03-03 --by Ann --reason flood") == "that day isn't over yet"
     for wrong in [
       "--by Ann",
       "--reason flood",
@@ -212,7 +213,7 @@ test "any date has a report, or a reason why not" with scenarios {
     expect intake("day 0001-01-01") == "0001-01-01 is before the first billing day\n"
     expect intake("day 9998-12-30").starts_with("9998-12-30 is open")
     for day in ["9998-12-31", "9999-01-01", "9999-12-31"] {
-      expect refusal("day {day}") == "that day is too far in the past or the future"
+      expect refusal_of("day {day}") == "that day is too far in the past or the future"
     }
   })
 }
@@ -297,7 +298,7 @@ test "a retired exchange holds no day up, once it has covered its time in servic
     deliver("a", usage_file(1, "01T00:00", "03T02:00"))
     deliver("b", usage_file(2, "01T05:00", "02T00:00", exchange: "B"))
     _ = intake("once")
-    expect refusal("retire B 2026-03-01T00:00:00Z").contains("before its latest file ends")
+    expect refusal_of("retire B 2026-03-01T00:00:00Z").contains("before its latest file ends")
     expect intake("retire B 2026-03-02T00:00:00Z") == "B retires at 2026-03-02T00:00:00Z\n"
     expect intake("once") == "" and hole_kinds() == ["start"]
 
@@ -317,7 +318,7 @@ test "a retired exchange can't be put back in service on days that have closed" 
     _ = intake("retire A 2026-03-01T12:00:00Z")
     _ = intake("once")
     expect files_in("closed") == ["2026-03-01.json", "2026-03-02.json"]
-    expect refusal("retire A 2026-04-01T00:00:00Z")
+    expect refusal_of("retire A 2026-04-01T00:00:00Z")
       == "that would break the exchange's run on a day that has closed without a waiver"
     deliver("e", usage_file(5, "03T00:00", "03T02:00"))
     expect intake("once") == "#2 e: held, because A wasn't in service then\n"
@@ -371,7 +372,7 @@ test "a counter's range can be corrected" with scenarios {
     deliver("a", usage_file(99, "01T00:00", "01T01:00"))
     deliver("b", usage_file(0, "01T01:00", "02T01:00"))
     expect intake("once").contains("A's numbers don't include 0")
-    expect refusal("renumber A --first 0 --last 98").contains("outside that range")
+    expect refusal_of("renumber A --first 0 --last 98").contains("outside that range")
     expect intake("renumber A --first 0 --last 99") == "A has numbers 0-99\n"
     deliver("b", usage_file(0, "01T01:00", "02T01:00"))
     expect intake("once").contains("2026-03-01 closed")

@@ -39,11 +39,19 @@ pub fn intake(command: Str) -> Text {
   ended.stdout
 }
 
-// Runs a command that has to be refused, and returns the reason.
-pub fn refusal(command: Str) -> Text {
+// Runs a command that has to exit with 1, and returns its message. It may have recorded something.
+pub fn failure_of(command: Str) -> Text {
   ended = run_command("top {command}")
   expect ended == CommandResult { exit_code: 1, stderr: ended.stderr }
   ended.stderr.trim_prefix("intake: ").trim()
+}
+
+// A refusal is a failure that leaves the ledger as it was.
+pub fn refusal_of(command: Str) -> Text {
+  before = read_file("top/ledger")
+  reason = failure_of(command)
+  expect read_file("top/ledger") == before
+  reason
 }
 
 // Writes out a time in March 2026, such as "02T06:00" or "02T06:00:01".
@@ -94,14 +102,6 @@ pub fn files_in(folder: Str) -> List<Text> {
   prefix = "top/{folder}/"
   paths = main_host().edit_disk((edit disk) => disk.files.keys())
   paths.filter(path => path.starts_with(prefix)).map(path => copy path.trim_prefix(prefix)).sorted()
-}
-
-// Returns why a command is refused, which has to leave the ledger as it was.
-pub fn refused(command: Str) -> Text {
-  before = read_file("top/ledger")
-  reason = refusal(command)
-  expect read_file("top/ledger") == before
-  reason
 }
 
 // Returns the one line that a command prints, which has to end the history too.

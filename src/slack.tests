@@ -1,7 +1,7 @@
 // These tests give an exchange some slack, by running the real main on a simulated machine.
 import server/scenarios { read_file, run_command }
 import ./scenes {
-  closed_days, closed_rows, files_in, holes, intake, march, recorded, refused, send, usage_file,
+  closed_days, closed_rows, files_in, holes, intake, march, recorded, refusal_of, send, usage_file,
   with_a,
 }
 
@@ -11,7 +11,7 @@ test "the slack is whole seconds up to a minute, for an exchange that's enrolled
       expect run_command("top slack A {wrong}").exit_code == 2
     }
 
-    expect refused("slack Z 5s") == "that exchange isn't enrolled"
+    expect refusal_of("slack Z 5s") == "that exchange isn't enrolled"
     expect not intake("history").contains("slack")
     for (typed, shown) in [("0s", "0s"), ("60s", "60s"), ("1m", "60s"), ("2000ms", "2s")] {
       expect recorded("slack A {typed}") == "A's slack is {shown}"
@@ -113,7 +113,7 @@ test "the slack is one exchange's own, needs no waiver, and can be lowered" with
     }
 
     expect closed_days() == 0 and holes_but_awaited() == ["B,silence,{at_noon},1,2,"]
-    expect refused("waive A 2026-03-01 --by Ann --reason late")
+    expect refusal_of("waive A 2026-03-01 --by Ann --reason late")
       == "that exchange's run is unbroken on that day"
     command("slack A 0s")
     expect holes_but_awaited() == ["A,silence,{at_noon},1,2,", "B,silence,{at_noon},1,2,"]
@@ -152,7 +152,7 @@ test "a closed day keeps its slack when that's lowered, and the next day doesn't
     expect closed_days() == 1 and closed_rows("01") == ["A 1 1 unbroken"]
     expect holes_but_awaited() == ["A,silence,2026-03-01T23:59:59Z,2026-03-02T00:00:02Z,9999,1,"]
     expect wraps_and_resets() == "0 0"
-    expect refused("renumber A --first 0 --last 9999").starts_with("that would break")
+    expect refusal_of("renumber A --first 0 --last 9999").starts_with("that would break")
   })
 }
 
@@ -182,7 +182,7 @@ test "a file that turns up in a closed day's forgiven stretch doesn't break its 
     if from == "01T23:59:30" { command("release 3 --by Ann --reason stepped") }
     expect files_in(folder).any(name => name.ends_with("_7.usage"))
     expect intake("day 2026-03-01").cut_text("Adjustments").0 == report
-    expect refused("renumber A --first 0 --last 9999").starts_with("that would break")
+    expect refusal_of("renumber A --first 0 --last 9999").starts_with("that would break")
 
     // The next day is open, so there its number counts. If it fills the stretch, 1 is a reset.
     _ = send(usage_file(2, "02T12:00", "03T06:00"))

@@ -1,7 +1,7 @@
 // These tests put an exchange's terms right, by running the real main on a simulated machine.
 import server/scenarios { read_file, remove_file, run_command }
 import ./scenes {
-  closed_days, closed_rows, files_in, holes, intake, march, recorded, refused, send, usage_file,
+  closed_days, closed_rows, files_in, holes, intake, march, recorded, refusal_of, send, usage_file,
   with_a, with_ledger,
 }
 
@@ -57,7 +57,7 @@ test "a limit is whole seconds above zero, for an exchange that's been enrolled"
       expect run_command("top limit A {wrong}").exit_code == 2
     }
 
-    expect refused("limit Z 1h") == "that exchange isn't enrolled"
+    expect refusal_of("limit Z 1h") == "that exchange isn't enrolled"
     expect recorded("limit A 1.5h") == "A's longest period is 1h30m"
     expect recorded("limit A 1000ms") == "A's longest period is 1s"
     expect recorded("limit A 2000000h") == "A's longest period is 2000000h"
@@ -77,8 +77,8 @@ test "a counter can change after a day has closed on its old wrap" with scenario
       and closed_days() == 1
 
     renumber = "renumber A --first 0 --last 9999"
-    expect refused(renumber) == breaks_closed
-    expect refused("{renumber} --since {march("01T12:00")}") == breaks_closed
+    expect refusal_of(renumber) == breaks_closed
+    expect refusal_of("{renumber} --since {march("01T12:00")}") == breaks_closed
     expect recorded("{renumber} --since {march("02T06:00")}")
       == "A has numbers 0-9999 from 2026-03-02T06:00:00Z"
     expect send_held_again() == "is billed in 2026-03-02"
@@ -94,9 +94,9 @@ test "a file has the range of the time that it starts at, however late it arrive
     expect send(usage_file(0, "01T11:59:59", "01T13:00"))
       == "held, because A's numbers don't include 0"
     expect send(usage_file(500, "01T11:59:59", "01T13:00")) == "is billed in 2026-03-01"
-    expect refused("renumber A --first 0 --last 99 --since {march("01T11:59:59")}")
+    expect refusal_of("renumber A --first 0 --last 99 --since {march("01T11:59:59")}")
       == "that exchange has sent a number outside that range"
-    expect refused("renumber A --first 0 --last 99 --since {march("02T00:00:00.5")}")
+    expect refusal_of("renumber A --first 0 --last 99 --since {march("02T00:00:00.5")}")
       .contains("whole second")
   })
 }
@@ -115,10 +115,10 @@ test "a retired exchange returns, after days have closed without it" with scenar
 
     totals = ["01", "02", "03"].map(day => closed_rows(day))
 
-    expect refused("enroll A --last 99 --since {march("03T00:00")}") == before_open_day
+    expect refusal_of("enroll A --last 99 --since {march("03T00:00")}") == before_open_day
     expect recorded("enroll A --last 99")
       == "A enrolled from 2026-03-04T00:00:00Z, with numbers 1-99"
-    expect refused("enroll A --last 99") == "that exchange is enrolled already"
+    expect refusal_of("enroll A --last 99") == "that exchange is enrolled already"
     _ = send(usage_file(5, "05T00:00", "06T00:00", exchange: "B"))
     expect send(usage_file(2, "02T00:00", "03T00:00")) == out_of_service
     expect send(usage_file(1, "01T00:00", "02T00:00")) == "is a resend"
@@ -153,7 +153,7 @@ test "a term can begin as the last one ends, with any number in its own range" w
   with_a(() => {
     _ = recorded("limit A 20h")
     _ = recorded("retire A {march("01T08:00")}")
-    expect refused("enroll A --last 99 --since {march("01T07:59:59")}")
+    expect refusal_of("enroll A --last 99 --since {march("01T07:59:59")}")
       == "that's before the exchange retired"
     expect recorded("enroll A --last 99").starts_with("A enrolled from 2026-03-01T08:00:00Z")
     expect send(usage_file(501, "01T08:00", "02T04:00"))
@@ -174,7 +174,7 @@ test "each term's holes are listed apart, and one waiver covers them all" with s
     _ = send(usage_file(2, "01T02:00", "01T04:00"))
     _ = recorded("retire A {march("01T08:00")}")
     _ = recorded("enroll A --last 9999 --since {march("01T16:00")}")
-    expect refused("retire A {march("01T15:59:59")}").contains("last entered service")
+    expect refusal_of("retire A {march("01T15:59:59")}").contains("last entered service")
     _ = send(usage_file(71, "01T18:00", "01T20:00"))
     expect holes() == [
       "A,start,2026-03-01T00:00:00Z,2026-03-01T02:00:00Z,,2,",
@@ -191,20 +191,20 @@ test "each term's holes are listed apart, and one waiver covers them all" with s
 
 test "a wrong start can be corrected until a day closes on it" with scenarios {
   with_ledger("enroll A --last 9999 --since 2026-04-01T00:00:00Z", () => {
-    expect refused("redate A 2026-02-28T00:00:00Z") == before_open_day
+    expect refusal_of("redate A 2026-02-28T00:00:00Z") == before_open_day
     expect recorded("redate A {march("01T00:00")}")
       == "A's latest term starts at 2026-03-01T00:00:00Z"
     expect send(usage_file(1, "01T06:00", "01T12:00")) == "is billed in 2026-03-01"
     expect send(usage_file(2, "01T12:00", "02T06:00")) == "is billed in 2026-03-01"
     expect closed_days() == 0 and holes()[0].starts_with("A,start,")
 
-    expect refused("redate A {march("01T12:00")}")
+    expect refusal_of("redate A {march("01T12:00")}")
       == "that would leave an accepted file out of service"
     _ = recorded("redate A {march("01T06:00")}")
     _ = intake("once")
     expect closed_rows("01") == ["A 2 2 unbroken"]
     for time in ["01T05:00", "02T01:00"] {
-      expect refused("redate A {march(time)}") == "that term started before the first open day"
+      expect refusal_of("redate A {march(time)}") == "that term started before the first open day"
     }
   })
 }
@@ -215,11 +215,11 @@ test "a start can be moved as far as the retirement on either side of it" with s
     _ = recorded("enroll A --last 99 --since {march("01T16:00")}")
     _ = recorded("retire A {march("01T20:00")}")
     for time in ["01T07:59:59", "01T20:00:01"] {
-      expect refused("redate A {march(time)}")
+      expect refusal_of("redate A {march(time)}")
         == "that's before the previous term's retirement, or after this term's"
     }
 
-    expect refused("redate Z {march("01T12:00")}") == "that exchange isn't enrolled"
+    expect refusal_of("redate Z {march("01T12:00")}") == "that exchange isn't enrolled"
     _ = recorded("redate A {march("01T20:00")}")
     expect send(usage_file(1, "01T08:00", "01T20:00")) == out_of_service
     _ = recorded("redate A {march("01T08:00")}")

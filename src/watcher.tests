@@ -3,7 +3,7 @@ import io
 import sim
 import server/scenarios { HostProcess, main_host, read_file, remove_file, start_command, wait }
 import ./scenes {
-  at_hour, deliver, files_in, intake, refusal, set_clock, set_up, usage_file, with_tool,
+  at_hour, deliver, files_in, intake, refusal_of, set_clock, set_up, usage_file, with_tool,
 }
 
 // Runs the scene beside a watcher, with exchange A enrolled.
@@ -151,8 +151,8 @@ test "whatever becomes of inotify, each file is taken within a round of settling
 
 test "a second watcher refuses to start" with scenarios {
   with_watcher(_ => {
-    expect refusal("watch") == "another watcher is running in that folder"
-    expect refusal("once") == "another watcher is running in that folder"
+    expect refusal_of("watch") == "another watcher is running in that folder"
+    expect refusal_of("once") == "another watcher is running in that folder"
   })
 }
 
