@@ -1,13 +1,14 @@
 // These tests kill the real main, cut its power and fail its disk, at each of its file operations.
 import file_details
 import io
-import sim
 import tasks
 import server/scenarios {
   check_all_or_nothing, check_concurrent, checkpoint, main_host, power_loss, read_file, remove_file,
   run_command, start_command, wait, write_file,
 }
-import ./scenes { deliver, files_in, intake, set_up, usage_file, with_tool }
+import ./scenes {
+  deliver, files_in, intake, interrupt_each_operation, set_up, usage_file, with_tool,
+}
 
 // Billing takes all that's been handed on so far, and keeps each file's path and contents. It
 // leaves hidden files alone.
@@ -232,21 +233,9 @@ test "terms can be put right beside the watcher, by several operators at once" w
   })
 }
 
-const operations_in_a_run = 250
-
-// Takes what's in the inbox, and calls `interrupt` before one of the run's file operations, each in
-// turn. Returns none if the run had fewer. A command that needs the run's turn at the ledger has to
-// wait out the pause.
+// Takes what's in the inbox, with an interruption. Returns none if the run ended before that.
 fn interrupted_run<T: Owned>(pause: Duration = 1m, interrupt: concurrent fn() -> T) -> T? {
-  operation = each(1..=operations_in_a_run)
-  (_, interruption) = sim.pause_at_file_operation(
-    operation,
-    pause,
-    () => intake("once --settle 1s"),
-    _ => interrupt(),
-  )
-  if operation == operations_in_a_run { expect interruption is none }  // So none was left out.
-  interruption
+  interrupt_each_operation(250, pause, () => intake("once --settle 1s"), interrupt).1
 }
 
 // Returns the path of the only delivery, wherever it has got to.
@@ -325,15 +314,8 @@ test "a run that's told to stop at any step leaves the rest for the next" with s
     write_file("top/work/00000001-a", taken)
     deliver("b", waiting)
     once = start_command("top once --settle 0s")
-    operation = each(1..=500)
-    (exit_code, interruption) = sim.pause_at_file_operation(
-      operation,
-      1s,
-      () => once.wait_for_exit(10s),
-      _ => once.signal(:term),
-    )
-
-    if operation == 500 { expect interruption is none }  // So no operation was left out.
+    (exit_code, interruption) =
+      interrupt_each_operation(500, 1s, () => once.wait_for_exit(10s), () => once.signal(:term))
     expect exit_code == if interruption is none { 0 } else { 143 }
     expect once.stderr() == ""
     _ = intake("once --settle 0s")

@@ -1,4 +1,5 @@
 // Helpers for the tests that run the real main on a simulated machine, in the folder "top".
+import sim
 import server/scenarios {
   CommandResult, checkpoint, main_host, move_clock, read_file, run_command, write_file,
 }
@@ -122,3 +123,19 @@ pub fn closed_rows(day: Str) -> List<Text> {
 
 // Returns the rows of the list of holes, without its header.
 pub fn holes() -> List<Text> { intake("holes").lines()[1..].map(row => copy row) }
+
+// Calls `run`, and pauses the program for `interrupt` before one of its file operations. The test
+// is repeated for each of them, and there have to be fewer than `limit`. Returns both results, of
+// which the second is none if the run ended first. A command that needs the program's turn at the
+// ledger has to wait out the pause.
+pub fn interrupt_each_operation<A: Owned, B: Owned>(
+  limit: Int,
+  pause: Duration,
+  run: concurrent fn() -> A,
+  interrupt: concurrent fn() -> B,
+) -> (A, B?) {
+  operation = each(1..=limit)
+  (ended, interruption) = sim.pause_at_file_operation(operation, pause, run, _ => interrupt())
+  if operation == limit { expect interruption is none }  // So none was left out.
+  (ended, interruption)
+}

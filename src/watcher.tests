@@ -1,9 +1,9 @@
 // These tests run the real main as a daemon, on a simulated machine.
 import io
-import sim
 import server/scenarios { HostProcess, main_host, read_file, remove_file, start_command, wait }
 import ./scenes {
-  at_hour, deliver, files_in, intake, refusal_of, set_clock, set_up, usage_file, with_tool,
+  at_hour, deliver, files_in, intake, interrupt_each_operation, refusal_of, set_clock, set_up,
+  usage_file, with_tool,
 }
 
 // Runs the scene beside a watcher, with exchange A enrolled.
@@ -185,18 +185,16 @@ test "it waits though the file and the waiver both come in the middle of a round
     deliver("a", usage_file(1, "01T00:00", "01T05:00"))
     watcher = start_command("top watch --settle 2s")
     wait(1s)
-    operation = each(1..=300)
-    (_, interruption) = sim.pause_at_file_operation(
-      operation,
+    (_, interruption) = interrupt_each_operation(
+      300,
       1s,
       () => wait(2s),
-      _ => {
+      () => {
         deliver("b", usage_file(2, "01T05:00", "01T10:00"))
         _ = intake(waive)
       },
     )
 
-    if operation == 300 { expect interruption is none }  // So no operation was left out.
     if interruption is none { return }
     wait(10s)
     expect watcher.stdout().ends_with("2026-03-01 closed with 2 files and 2 records\n")
@@ -317,17 +315,16 @@ test "whatever a sender does to a file, and whenever, its waived day waits for i
     file = usage_file(1, "01T00:00", "01T10:00")
     deliver("a", file)
     _ = intake(waive)
-    (step, operation) = (each(SenderStep.all), each(1..=400))
-    (_, interruption) = sim.pause_at_file_operation(
-      operation,
+    step = each(SenderStep.all)
+    _ = interrupt_each_operation(
+      400,
       1s,
       () => wait(3s),
-      _ => {
+      () => {
         if files_in("inbox") == ["a"] { step.take_on("a", file) }
       },
     )
 
-    if operation == 400 { expect interruption is none }  // So no operation was left out.
     wait(5s)
 
     // A file that changes just as it's taken is held.
