@@ -1,45 +1,10 @@
 // These tests list held files and decide on them, by running the real main on a simulated machine.
 import io
-import shlex
-import server/scenarios { main_host, read_file, remove_file, run_command, write_file }
-import ./events { Arrival, Held }
-import ./folders { Folders }
-import ./journal { Journal }
-import ./usage
+import server/scenarios { main_host, read_file, remove_file, write_file }
 import ./scenes {
-  closed_rows, deliver, files_in, hold, intake, march, recorded, refusal_of, send, usage_file,
-  with_a,
+  altered, closed_rows, decide, deliver, files_in, held_path, hold, intake, listed, listed_serials,
+  march, not_listed, recorded, refusal_of_decision, send, still_held, usage_file, with_a,
 }
-
-fn held_path(serial: Int) -> Text { "top/held/{serial.zero_pad(8)}-f" }
-
-fn listed() -> List<Text> {
-  rows = intake("held").lines().map(row => copy row)
-  expect rows[0] == "serial,exchange,number,from,to,records,reason"
-  copy rows[1..]
-}
-
-fn listed_serials() -> Text { listed().map(row => copy row.cut(',').0).join(" ") }
-
-// Makes a decision and runs `once`. Returns what the decision printed.
-fn decide(command: Str) -> Text {
-  printed = recorded("{command} --by Ann --reason checked")
-  _ = intake("once")
-  expect files_in("work").is_empty()
-  printed
-}
-
-// Returns why a decision is refused, which has to leave every file as it was.
-fn refusal_of_decision(command: Str) -> Text {
-  before = files_in("held")
-  reason = refusal_of("{command} --by Ann --reason checked")
-  expect files_in("held") == before and files_in("work").is_empty()
-  reason
-}
-
-const not_listed = "that isn't the serial of a file that awaits a decision"
-const still_held = "that file would still be held, because"
-const altered = "that file has changed since it was held, or a writer has it open"
 
 // Returns the serials that keep a day in March open, which it has to be.
 fn kept_open(day: Str) -> Text {
@@ -78,22 +43,6 @@ test "a file leaves the list, but not held/, once it would be judged a resend" w
   })
 }
 
-// The version before the list wrote this. It has A's file 1, from 00:00 to 12:00 on the 1st, and
-// then held a file for the same period.
-const unlisted_ledger: [u8] = embed "golden/unlisted.ledger"
-
-test "a file that an earlier version held isn't listed" with scenarios {
-  with_a(() => {
-    write_file("top/ledger", unlisted_ledger)
-    remove_file("top/ledger.end")  // That version kept none.
-    expect listed().is_empty() and intake("history").contains("#2 f: held, because file 1 covers")
-    expect refusal_of_decision("dismiss 2") == not_listed
-    _ = send("junk")
-    _ = send(usage_file(2, "01T12:00", "02T06:00"))
-    expect listed_serials() == "3" and closed_rows("01") == ["A 2 2 unbroken"]
-  })
-}
-
 test "a dismissed file is moved once, and a later copy is judged afresh" with scenarios {
   with_a(() => {
     stray = usage_file(1, "01T00:00", "01T12:00", exchange: "N")
@@ -120,17 +69,6 @@ test "a file can be dismissed though it goes, before the decision or after" with
     if not goes_first { remove_file(held_path(1)) }
     expect intake("once") == "" and listed().is_empty()
     expect files_in("dismissed").is_empty() and files_in("work").is_empty()
-  })
-}
-
-test "a decision needs a serial, a name and a reason" with scenarios {
-  with_a(() => {
-    _ = send("junk")
-    for wrong in ["1 --by Ann", "1 --reason junk", "1 --by= --reason junk", "f --by A --reason b"] {
-      for verb in ["dismiss", "release", "correct"] {
-        expect run_command("top {verb} {wrong}").exit_code == 2
-      }
-    }
   })
 }
 
@@ -471,174 +409,5 @@ test "a file can be corrected to no records, though another has none" with scena
     _ = send(usage_file(2, "01T06:00", "01T12:00"))
     _ = send(usage_file(2, "01T06:00", "01T12:00", records: 0))
     expect decide("correct 3").starts_with("#3 corrects A file 2")
-  })
-}
-
-fn crlf(contents: Str) -> Text { contents.replace("\n", "\r\n") }
-
-test "a copy with other line ends is a resend, but a held file can't have them changed"
-    with scenarios {
-  with_a(() => {
-    first = "USAGE exchange=A number=1 from={march("01T00:00")} to={march("01T12:00")} records=2"
-      + "\nab\nc\n"
-    expect send(first) == "is billed in 2026-03-01"
-    expect send(crlf(first)) == "is a resend"
-    expect send(first.replace("c\n", "c\r\n")) == "is a resend"
-
-    second = usage_file(2, "01T12:00", "02T06:00")
-    expect send(crlf(second)) == "is billed in 2026-03-01"
-    expect read_file("top/out/2026-03-01/A_20260301T120000Z_2.usage") == crlf(second)
-    expect closed_rows("01") == ["A 2 3 unbroken"] and send(second) == "is a resend"
-
-    other = first.replace("ab", "a\rb")
-    hold(other)
-    write_file(held_path(6), each(crlf(other), other.replace("c\n", "c\r\n")))
-    expect refusal_of_decision("correct 6") == altered
-  })
-}
-
-table Letter | text: Str {
-  a          | "a"
-  space      | " "
-  cr         | "\r"
-}
-
-type Call = List<Letter> where it.size <= 2
-type Calls = List<Call> where 1 <= it.size <= 2
-
-// Returns a file with these records. One that ends in CR can only be written with CRLF after it.
-fn spelled(number: Int, from: Str, to: Str, calls: Calls, has_crlf: [Bool; 2]) -> Text {
-  var text = usage_file(number, from, to, records: 0).replace("records=0", "records={calls.size}")
-  for at, call in calls {
-    text.add(call.map(letter => letter.text).join(""))
-    text.add(if has_crlf[at] or call.last() == :cr { "\r\n" } else { "\n" })
-  }
-
-  text
-}
-
-test "wherever records are compared, only their line ends make no difference" (
-  billed: Calls,
-  others: Calls?,
-  billed_ends: [Bool; 2],
-  later_ends: [Bool; 2],
-  is_correction: Bool,
-) with scenarios {
-  set_time_limit(120s)
-  with_a(() => {
-    _ = send(if is_correction { usage_file(1, "01T00:00", "01T06:00") } else { "junk" })
-    _ = send(spelled(1, "01T00:00", "01T06:00", billed, billed_ends))
-    if is_correction { _ = decide("correct 2") }
-    _ = send(usage_file(3, "01T12:00", "01T18:00"))
-
-    later = others else billed
-    _ = send(spelled(3, "01T12:00", "01T18:00", later, later_ends))
-    _ = send(spelled(2, "01T05:59:59", "01T12:00", later, later_ends))
-    fate = send(spelled(1, "01T00:00", "01T06:00", later, later_ends))
-    held = "held, because file 1 covers the same period with other records"
-    expect fate == if later == billed { "is a resend" } else { held }
-    for decision in ["correct 4", "release 5"] {
-      if later == billed {
-        expect refusal_of_decision(decision).contains("file 1")
-      } else {
-        _ = decide(decision)
-      }
-    }
-  })
-}
-
-// The version that compared records by their bytes wrote this. It billed file 1 with CRLF, and
-// file 2. It corrected file 2 to file 1's very records, with U+2028 in the reason, and held file 3
-// as #4.
-const bytewise_ledger: [u8] = embed "golden/bytewise.ledger"
-
-test "all that an earlier version recorded stands, and exact copies are still resends"
-    with scenarios {
-  with_a(() => {
-    first = crlf(usage_file(1, "01T00:00", "01T06:00", calls: "a"))
-    third = crlf(usage_file(3, "01T11:59:58", "01T18:00", calls: "c"))
-    write_file("top/ledger", bytewise_ledger)
-    remove_file("top/ledger.end")
-    write_file(held_path(4), third)
-    expect intake("history").contains("and adjusts 2026-03-01, by Ann: one\u{2028}two\n")
-    expect send(first) == "is a resend"
-    _ = decide("release 4")
-    expect read_file("top/out/2026-03-01/A_20260301T120000Z_3.usage") == third
-    expect send(third) == "is a resend"
-    hold(first.replace("a\r", "a\r\r"))
-  })
-}
-
-// Holds a file as #3, and records it as that version would have.
-fn hold_bytewise(text: Text) {
-  write_file(held_path(3), text)
-  main_host().run_function(() => {
-    var reader = usage.Reader.new()
-    reader.add(text)
-    var contents = reader.contents()
-    contents.usage.file.lf_digest = none
-    arrival = Arrival {
-      serial: 3,
-      name: "f",
-      outcome: :listed(Held { reason: "it overlaps", contents }),
-    }
-
-    var log = Journal.open(Folders { top: "top" })
-    _ = log.record((_, _) => :arrived(arrival))
-  })
-}
-
-test "a CRLF file that an earlier version held can't bill another's records again" with scenarios {
-  with_a(() => {
-    _ = send(usage_file(1, "01T00:00", "01T06:00", calls: "a"))
-    _ = send(usage_file(3, "01T12:00", "01T18:00"))
-    (verb, from, to) =
-      each(("release", "01T05:59:59", "01T12:00"), ("correct", "01T12:00", "01T18:00"))
-    calls = each("a", "b")
-    hold_bytewise(crlf(usage_file(2, from, to, calls: calls)))
-    if calls == "a" {
-      expect refusal_of_decision("{verb} 3").contains("file 1")
-    } else {
-      _ = decide("{verb} 3")
-    }
-  })
-}
-
-test "a name or a reason can't have a line end or a control beyond ASCII's first 32"
-    with scenarios {
-  with_a(() => {
-    _ = send("junk")
-    (command, before) = (each("dismiss 1", "waive A 2026-03-01"), read_file("top/ledger"))
-    for char in "\u{7f}\u{85}\u{9b}\u{2028}\u{2029}".chars {
-      for options in ["--by 'a{char}b' --reason c", "--by c --reason 'a{char}b'"] {
-        expect run_command("top {command} {options}").exit_code == 2
-      }
-    }
-
-    expect read_file("top/ledger") == before
-    expect recorded("{command} --by Zoë --reason 'Zürich was down'")
-      .ends_with("Zoë: Zürich was down")
-  })
-}
-
-test "every waiver and decision rejects just the controls and line ends, as it does a newline"
-    with scenarios {
-  set_time_limit(120s)
-  with_a(() => {
-    // The ledger refuses all of these, so one that gets past the command line exits with 1.
-    command = each("waive B 2026-03-01", "dismiss 1", "release 1", "correct 1")
-    start = "top {command} {each("--reason c --by", "--by c --reason")}"
-    for (first, last) in [(1, 0x17f), (0x2000, 0x202f)] {
-      for code in first..=last {
-        char = Char.of(u32(code)) else panic("that's a character")
-        ended = run_command("{start} {shlex.join(["a{char}b"])}")
-        if code is 0..=0x1f | 0x7f..=0x9f | 0x2028 | 0x2029 {
-          expect ended.exit_code == 2 and ended.stderr.contains("must be one line")
-          expect char == '\n' or not ended.stderr.contains("{char}")
-        } else {
-          expect ended.exit_code == 1
-        }
-      }
-    }
   })
 }

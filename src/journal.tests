@@ -2,7 +2,7 @@ import file_details
 import system { FakeDisk }
 import ./events { Enrollment, Retirement }
 import ./runs { Counter }
-import ./samples { date }
+import ./samples { date, lenient_ledger }
 
 with Fs, Disk, FileInfo, FileControl = FakeDisk.new()
 
@@ -134,10 +134,6 @@ test "a reader that can't write isn't shown an entry until that's been noted" {
   file_details.chmod("ledger", 0o644)
   expect saved_exchanges() == "A B"
 }
-
-// An earlier version wrote this. It accepted a file of B's that starts in 1970. After two days had
-// closed, it let a second retirement break A's run on them, and a new range break B's.
-const lenient_ledger: [u8] = embed "golden/lenient.ledger"
 
 test "a ledger is still read and added to, though it has events that would now be refused" {
   io.save("ledger", lenient_ledger)

@@ -192,21 +192,6 @@ test "a day ends at the zone's midnight, and its totals are handed on once" with
   })
 }
 
-test "a waiver needs a name, a reason and a day that's over" with scenarios {
-  with_tool(() => {
-    set_up(["A"])
-    expect refusal_of("waive A 2026-03-03 --by Ann --reason flood") == "that day isn't over yet"
-    for wrong in [
-      "--by Ann",
-      "--reason flood",
-      "--by= --reason flood",
-      "--by Ann --reason a\u{1b}b",
-    ] {
-      expect run_command("top waive A 2026-03-01 {wrong}").exit_code == 2
-    }
-  })
-}
-
 test "any date has a report, or a reason why not" with scenarios {
   with_tool(() => {
     set_up(["A"])
@@ -322,36 +307,6 @@ test "a retired exchange can't be put back in service on days that have closed" 
       == "that would break the exchange's run on a day that has closed without a waiver"
     deliver("e", usage_file(5, "03T00:00", "03T02:00"))
     expect intake("once") == "#2 e: held, because A wasn't in service then\n"
-  })
-}
-
-const lenient_ledger: [u8] = embed "golden/lenient.ledger"
-
-test "a day's report names the runs that an earlier version broke after it closed" with scenarios {
-  with_tool(() => {
-    write_file("top/ledger", lenient_ledger)
-    expect intake("day 2027-01-05") == """
-      2027-01-05 is closed, with 2 files and 2 records
-      exchange  files  records  run
-      A             1        1  unbroken
-      B             1        1  unbroken
-      A's run has since been broken by retire or renumber
-      B's run has since been broken by retire or renumber
-
-      """
-  })
-}
-
-test "a long file that an earlier version accepted stays so, but a new one is held" with scenarios {
-  with_tool(() => {
-    write_file("top/ledger", lenient_ledger)
-    set_clock("2027-01-09T00:00:00Z")
-    deliver(
-      "a",
-      "USAGE exchange=B number=2 from=2027-01-07T01:00:00Z to=2027-01-08T03:00:01Z records=0\n",
-    )
-    expect intake("once") == "#4 a: held, because its period is longer than B's limit of 26h\n"
-    expect intake("status").contains("2 billed, 1 in adjustments, 0 resent, 1 held")
   })
 }
 

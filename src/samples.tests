@@ -20,3 +20,7 @@ pub fn sequence_of(files: [UsageFile]) -> Sequence {
 }
 
 pub fn date(text: Str) -> Date { Date.parse(text) else panic("that's not a date") }
+
+// An earlier version wrote this. It accepted a file of B's that starts in 1970. After two days had
+// closed, it let a second retirement break A's run on them, and a new range break B's.
+pub const lenient_ledger: [u8] = embed "golden/lenient.ledger"

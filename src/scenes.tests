@@ -85,6 +85,8 @@ pub fn usage_file(
     + "{calls else "a call from {start} to {end}"}\n".repeat(records)
 }
 
+pub fn crlf(contents: Str) -> Text { contents.replace("\n", "\r\n") }
+
 pub fn deliver(name: Str, contents: [u8]) { write_file("top/inbox/{name}", contents) }
 
 // Delivers a file named f, and returns what `once` says became of it, such as "is a resend" or
@@ -123,6 +125,37 @@ pub fn closed_rows(day: Str) -> List<Text> {
 
 // Returns the rows of the list of holes, without its header.
 pub fn holes() -> List<Text> { intake("holes").lines()[1..].map(row => copy row) }
+
+// Where a file that `send` delivered is held.
+pub fn held_path(serial: Int) -> Text { "top/held/{serial.zero_pad(8)}-f" }
+
+pub fn listed() -> List<Text> {
+  rows = intake("held").lines().map(row => copy row)
+  expect rows[0] == "serial,exchange,number,from,to,records,reason"
+  copy rows[1..]
+}
+
+pub fn listed_serials() -> Text { listed().map(row => copy row.cut(',').0).join(" ") }
+
+// Makes a decision and runs `once`. Returns what the decision printed.
+pub fn decide(command: Str) -> Text {
+  printed = recorded("{command} --by Ann --reason checked")
+  _ = intake("once")
+  expect files_in("work").is_empty()
+  printed
+}
+
+// Returns why a decision is refused, which has to leave every file as it was.
+pub fn refusal_of_decision(command: Str) -> Text {
+  before = files_in("held")
+  reason = refusal_of("{command} --by Ann --reason checked")
+  expect files_in("held") == before and files_in("work").is_empty()
+  reason
+}
+
+pub const not_listed = "that isn't the serial of a file that awaits a decision"
+pub const still_held = "that file would still be held, because"
+pub const altered = "that file has changed since it was held, or a writer has it open"
 
 // Calls `run`, and pauses the program for `interrupt` before one of its file operations. The test
 // is repeated for each of them, and there have to be fewer than `limit`. Returns both results, of
