@@ -3,7 +3,7 @@ import io
 import server/scenarios {
   main_host, read_file, remove_file, run_command, start_command, wait, write_file,
 }
-import ./scenes { deliver, files_in, intake, usage_file, with_a }
+import ./scenes { deliver, failure_of, files_in, intake, send, usage_file, with_a }
 
 fn ledger_text() -> Text { read_file("top/ledger") else panic("there's a ledger") }
 
@@ -72,6 +72,34 @@ test "a day isn't closed again if its closing is damaged" with scenarios {
     _ = intake("once")
     expect files_in("adjustments") == ["2026-03-01/A_20260301T010000Z_2.usage"]
     expect files_in("closed").is_empty()
+  })
+}
+
+test "history shows what's left, and a damaged ledger.end stops all until it's removed"
+    with scenarios {
+  with_a(() => {
+    first = usage_file(1, "01T00:00", "01T06:00")
+    for file in [first, usage_file(2, "01T06:00", "01T12:00")] {
+      expect send(file) == "is billed in 2026-03-01"
+    }
+
+    (whole, history) = (ledger_text(), intake("history"))
+    write_file("top/ledger", cut(whole, 1))
+    ended = run_command("top history")
+    expect history.lines().size == 3
+    expect ended.exit_code == 1 and ended.stdout.lines() == history.lines()[..2]
+
+    write_file("top/ledger", whole)
+    write_file("top/ledger.end", "")
+    deliver("again", first)
+    before = all_files()
+    for command in ["status", "once"] {
+      expect failure_of(command).starts_with("ledger.end is damaged") and all_files() == before
+    }
+
+    remove_file("top/ledger.end")
+    expect intake("once").ends_with("is a resend\n") and files_in("resent") == ["00000003-again"]
+    expect read_file("top/ledger.end") is not none
   })
 }
 

@@ -32,6 +32,35 @@ test "the list has what each held file states, and why it was held" with scenari
   })
 }
 
+test "a header may have 1,024 bytes, and a longer one leaves its file with no period"
+    with scenarios {
+  with_a(() => {
+    expect send(with_header_size(usage_file(1, "01T00:00", "01T06:00"), 1024))
+      == "is billed in 2026-03-01"
+    hold(with_header_size(usage_file(2, "01T06:00", "01T12:00"), 1025))
+    expect listed() == ["2,,,,,,its first line isn't a usage header"]
+    expect refusal_of_decision("release 2")
+      == "that file wasn't read as whole and well-formed, so it can only be dismissed"
+  })
+}
+
+// Adds a field that brings the header to this many bytes, before its LF.
+fn with_header_size(contents: Str, bytes: Size) -> Text {
+  (header, some(records)) = contents.cut('\n') else panic("it has a header")
+  "{header} note=".pad_end(bytes, 'x') + "\n{records}"
+}
+
+test "the list keeps the first reason, though a release is refused for another" with scenarios {
+  with_a(() => {
+    expect send(usage_file(500, "01T00:00", "01T06:00", exchange: "N"))
+      == "held, because N isn't enrolled"
+    for command in ["enroll N --last 99", "once"] { _ = intake(command) }
+    expect refusal_of_decision("release 1") == "{still_held} N's numbers don't include 500"
+    expect intake("once") == ""
+    expect listed() == ["1,N,500,2026-03-01T00:00:00Z,2026-03-01T06:00:00Z,1,N isn't enrolled"]
+  })
+}
+
 test "a file leaves the list, but not held/, once it would be judged a resend" with scenarios {
   with_a(() => {
     _ = send(usage_file(10_000, "01T00:00", "01T12:00", calls: "the same"))
@@ -400,6 +429,54 @@ test "a file isn't corrected to the records that another has now" with scenarios
     hold(usage_file(1, "01T00:00", "01T06:00", calls: "c"))
     _ = decide("correct 4")
     expect decide("correct 3").starts_with("#3 corrects A file 2")
+  })
+}
+
+test "a refused correction names the earliest file with its records, and only of its own exchange"
+    with scenarios {
+  with_a(() => {
+    for command in ["enroll B --last 9999", "once"] { _ = intake(command) }
+    for file in [
+      usage_file(3, "02T00:00", "02T06:00", calls: "a"),
+      usage_file(1, "01T00:00", "01T12:00", calls: "a"),
+      usage_file(2, "01T12:00", "02T00:00", calls: "b"),
+      usage_file(1, "01T00:00", "01T06:00", calls: "c", exchange: "B"),
+    ] {
+      expect send(file).starts_with("is billed in")
+    }
+
+    hold(usage_file(2, "01T12:00", "02T00:00", calls: "a"))
+    expect refusal_of_decision("correct 5")
+      == "{still_held} billing already has its records as file 1, "
+        + "which covers 2026-03-01T00:00:00Z to 2026-03-01T12:00:00Z"
+    hold(usage_file(2, "01T12:00", "02T00:00", calls: "c"))
+    expect decide("correct 6").starts_with("#6 corrects A file 2") and listed_serials() == "5"
+  })
+}
+
+test "a file from before the first billing day is corrected in that day's adjustments"
+    with scenarios {
+  with_a(() => {
+    from = "2026-02-28T23:00:00Z"
+    mended = usage_file(9999, from, "01T01:00", records: 3, calls: "mended")
+    expect send(usage_file(9999, from, "01T01:00")) == "adjusts 2026-02-28"
+    hold(mended)
+    _ = decide("correct 2")
+    stem = "A_20260228T230000Z_9999"
+    expect files_in("adjustments/2026-02-28")
+      == ["{stem}.usage", "{stem}_c2.json", "{stem}_c2.usage"]
+    expect adjustment("2026-02-28/{stem}_c2.usage") == mended
+    expect adjustment("2026-02-28/{stem}_c2.json") == notice("{stem}.usage", 1, 3)
+
+    described = "A file 9999 (2026-02-28T23:00:00Z to 2026-03-01T01:00:00Z)"
+    expect intake("day 2026-02-28") == """
+      2026-02-28 is before the first billing day
+      Adjustments, of 2 files and 3 records
+      {described} has 1 record
+      {described} is corrected by #2, from 1 to 3 records
+
+      """
+    expect counts() == "2 files received: 0 billed, 2 in adjustments, 0 resent, 0 held, 0 dismissed"
   })
 }
 

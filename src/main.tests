@@ -4,8 +4,8 @@ import server/scenarios {
   check_concurrent, main_host, read_file, read_file_bytes, remove_file, run_command, write_file,
 }
 import ./scenes {
-  at_hour, deliver, failure_of, files_in, intake, refusal_of, set_clock, set_up, usage_file,
-  with_tool,
+  at_hour, deliver, failure_of, files_in, intake, refusal_of, send, set_clock, set_up, usage_file,
+  with_a, with_tool, wraps_and_resets,
 }
 
 test "an exchange is enrolled from the first open day, or from a later time" with scenarios {
@@ -35,6 +35,21 @@ test "mistakes in setting up are refused" with scenarios {
     }
 
     expect intake("history").lines().size == 1
+  })
+}
+
+test "an exchange's name may have 64 letters, and its numbers 18 digits" with scenarios {
+  with_a(() => {
+    (name, last) = ("x".repeat(64), 999_999_999_999_999_999)
+    for command in ["enroll {name} --last {last}", "once"] { _ = intake(command) }
+    for (number, from, to) in [(last, "01T00:00", "01T06:00"), (1, "01T06:00", "01T12:00")] {
+      expect send(usage_file(number, from, to, exchange: name)) == "is billed in 2026-03-01"
+    }
+
+    expect wraps_and_resets(name) == "1 0"
+    for wrong in ["{name}x --last 9999", "B --last 1000000000000000000"] {
+      expect run_command("top enroll {wrong}").exit_code == 2
+    }
   })
 }
 
@@ -224,6 +239,27 @@ test "the list has each kind of hole, and none for a wrap or a reset" with scena
 
       """
     expect read_file("top/holes.csv") == intake("holes")
+  })
+}
+
+fn holes_stat() -> io.Stat {
+  main_host().run_function(() => io.stat("top/holes.csv")) else panic("a run has written it")
+}
+
+test "holes.csv is only written if it's missing or wrong" with scenarios {
+  with_a(() => {
+    file = usage_file(1, "01T00:00", "01T06:00")
+    expect send(file) == "is billed in 2026-03-01"
+    before = holes_stat()
+    expect send(file) == "is a resend" and holes_stat() == before
+
+    if each(true, false) {
+      remove_file("top/holes.csv")
+    } else {
+      write_file("top/holes.csv", "junk")
+    }
+
+    expect intake("once") == "" and read_file("top/holes.csv") == intake("holes")
   })
 }
 

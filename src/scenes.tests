@@ -126,6 +126,13 @@ pub fn closed_rows(day: Str) -> List<Text> {
 // Returns the rows of the list of holes, without its header.
 pub fn holes() -> List<Text> { intake("holes").lines()[1..].map(row => copy row) }
 
+// Returns those two counts from the exchange's row in `status`, as in "1 0".
+pub fn wraps_and_resets(exchange: Str) -> Text {
+  status = intake("status")
+  [row] = status.lines().filter(line => line.starts_with("{exchange} ")) else panic("it has a row")
+  row.words().list()[2..4].join(" ")
+}
+
 // Where a file that `send` delivered is held.
 pub fn held_path(serial: Int) -> Text { "top/held/{serial.zero_pad(8)}-f" }
 

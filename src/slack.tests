@@ -2,7 +2,7 @@
 import server/scenarios { read_file, run_command }
 import ./scenes {
   closed_days, closed_rows, files_in, holes, intake, march, recorded, refusal_of, send, usage_file,
-  with_a,
+  with_a, wraps_and_resets,
 }
 
 test "the slack is whole seconds up to a minute, for an exchange that's enrolled" with scenarios {
@@ -26,8 +26,6 @@ fn command(arguments: Str) {
 
 // Some later day is always waiting for a file.
 fn holes_but_awaited() -> List<Text> { holes().filter(row => not row.contains(",awaited,")) }
-
-fn wraps_and_resets() -> Text { intake("status").lines()[3].words().list()[2..4].join(" ") }
 
 const at_noon = "2026-03-01T12:00:00Z,2026-03-01T12:00:02Z"
 
@@ -69,7 +67,7 @@ test "a stretch across midnight is forgiven on both days, once the later file ha
     _ = send(usage_file(1, "02T00:00:02", "03T01:00"))
     for day in ["01", "02"] { expect closed_rows(day) == ["A 1 1 unbroken"] }
     expect files_in("out/2026-03-02") == ["A_20260302T000002Z_1.usage"]
-    expect wraps_and_resets() == "1 0"
+    expect wraps_and_resets("A") == "1 0"
   })
 }
 
@@ -137,7 +135,7 @@ test "the slack excuses no missing number, and no restart" with scenarios {
     command("slack A 60s")
     _ = send(usage_file(previous, "01T00:00", "01T12:00"))
     _ = send(usage_file(next, "01T12:00:02", "02T06:00"))
-    expect closed_days() == 0 and wraps_and_resets() == "0 0"
+    expect closed_days() == 0 and wraps_and_resets("A") == "0 0"
     expect holes_but_awaited() == ["A,{kind},{at_noon},{previous},{next},{missing}"]
   })
 }
@@ -151,7 +149,7 @@ test "a closed day keeps its slack when that's lowered, and the next day doesn't
     _ = send(usage_file(2, "02T12:00", "03T06:00"))
     expect closed_days() == 1 and closed_rows("01") == ["A 1 1 unbroken"]
     expect holes_but_awaited() == ["A,silence,2026-03-01T23:59:59Z,2026-03-02T00:00:02Z,9999,1,"]
-    expect wraps_and_resets() == "0 0"
+    expect wraps_and_resets("A") == "0 0"
     expect refusal_of("renumber A --first 0 --last 9999").starts_with("that would break")
   })
 }

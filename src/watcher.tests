@@ -3,7 +3,7 @@ import io
 import server/scenarios { HostProcess, main_host, read_file, remove_file, start_command, wait }
 import ./scenes {
   at_hour, deliver, files_in, intake, interrupt_each_operation, refusal_of, set_clock, set_up,
-  usage_file, with_tool,
+  usage_file, with_a, with_tool,
 }
 
 // Runs the scene beside a watcher, with exchange A enrolled.
@@ -153,6 +153,21 @@ test "a second watcher refuses to start" with scenarios {
   with_watcher(_ => {
     expect refusal_of("watch") == "another watcher is running in that folder"
     expect refusal_of("once") == "another watcher is running in that folder"
+  })
+}
+
+test "SIGHUP and SIGINT end the watcher quietly, and leave nothing for the next run"
+    with scenarios {
+  with_a(() => {
+    watcher = start_command("top watch --settle 0s")
+    deliver("a", usage_file(1, "01T00:00", "01T06:00"))
+    wait(2s)
+    expect watcher.stdout().ends_with("is billed in 2026-03-01\n")
+
+    is_hangup = each(true, false)
+    watcher.signal(if is_hangup { :hup } else { :int })
+    expect watcher.wait_for_exit(1s) == if is_hangup { 129 } else { 130 }
+    expect watcher.stderr() == "" and intake("once") == ""
   })
 }
 
