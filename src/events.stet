@@ -60,19 +60,25 @@ pub data Accepted { usage: Usage, day: Date, is_late: Bool }
 
 // What a person may give as their name or their reason. It's one line, so that it can't pass for
 // further lines of the history, and has nothing that a terminal would obey.
-pub type NewStatement = Text where is_plain_line(it), "must be one line, and can't be blank"
+pub type Statement = Text where is_plain_line(it), "must be one line, and can't be blank"
 
 fn is_plain_line(text: Str) -> Bool {
   is_one_line(text) and text.chars.all(char => Int(char) is not 0x7f..=0x9f | 0x2028 | 0x2029)
 }
 
 // One that's on record may be from an earlier version, which allowed more.
-pub type Statement = Text where is_one_line(it), "must be one line, and can't be blank"
+pub type RecordedStatement = Text where is_one_line(it), "must be one line, and can't be blank"
 
 fn is_one_line(text: Str) -> Bool { not text.is_blank() and text.bytes.all(byte => byte >= ' ') }
 
 // What a person has decided to do with a listed file, whose serial and name are its arrival's.
-pub data Decision { serial: Int, name: Text, ruling: Ruling, by: Statement, reason: Statement }
+pub data Decision {
+  serial: Int,
+  name: Text,
+  ruling: Ruling,
+  by: RecordedStatement,
+  reason: RecordedStatement,
+}
 
 // A released file is accepted for the part of its period that no other file covers.
 pub type Ruling = dismissed | released(Accepted) | corrected(Correction)
@@ -88,7 +94,12 @@ pub data Correction {
 }
 
 // A person's decision that a day may close although this exchange's run is broken.
-pub data Waiver { exchange: ExchangeName, day: Date, by: Statement, reason: Statement }
+pub data Waiver {
+  exchange: ExchangeName,
+  day: Date,
+  by: RecordedStatement,
+  reason: RecordedStatement,
+}
 
 pub data Closing { day: Day, totals: List<Total> }
 

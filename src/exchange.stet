@@ -28,7 +28,7 @@ pub data Exchange {
   corrections: Map<Period, List<Version>> = Map(),
   // For each file that may lie in time that a closed day was forgiven, its period and the day that
   // was the first open one when it was accepted.
-  latecomers: Map<Period, Date> = Map(),
+  open_day_when_accepted: Map<Period, Date> = Map(),
   waivers: Map<Date, Waiver> = Map(),
   // What was decided of each of its files, which says the folder that it was handed on to.
   accepted: ProofOnly<List<Accepted>> = proof_only([]),
@@ -75,7 +75,7 @@ pub spec fn Exchange.counts_for(self, file: UsageFile, term: Term, date: Date) -
   Period { from, to } = file.period
   term.since < to
     and (if term.until is some(end) { from < end })
-    and if @latecomers.get(file.period) is some(open_day) {
+    and if @open_day_when_accepted.get(file.period) is some(open_day) {
       open_day <= date or to - from > @slack.on(date)
     }
 }
@@ -86,13 +86,15 @@ fn Exchange.is_in_run(self, file: UsageFile, term: Term, date: Date) -> Bool {
   claim result == @counts_for(file, term, date)
 
   is_left_out = file.period.length() <= @slack.on(date)
-    and @latecomers.get(file.period) is some(open_day)
+    and @open_day_when_accepted.get(file.period) is some(open_day)
     and date < open_day
   term.meets(file.period) and not is_left_out
 }
 
-pub fn Exchange.note_if_latecomer(edit self, period: Period, open_day: Date, open_from: Second) {
-  if period.to <= open_from + max_slack { @latecomers[period] = open_day }
+// Notes the first open day as a file is accepted, unless it ends too late to lie in time that a
+// closed day was forgiven.
+pub fn Exchange.note_open_day(edit self, period: Period, open_day: Date, open_from: Second) {
+  if period.to <= open_from + max_slack { @open_day_when_accepted[period] = open_day }
 }
 
 pub fn Exchange.is_unbroken(self, day: Day) -> Bool {
@@ -220,8 +222,9 @@ pub fn Exchange.add_version(edit self, original: UsageFile, version: Version) {
   @corrections.get_or_insert(original.period, []).push(version)
 }
 
-// Returns an accepted file that this one overlaps, and whose calls it would bill again.
-pub fn Exchange.repeated_by(self, file: UsageFile) -> UsageFile? {
+// Searches every version of the accepted files that this one overlaps, and returns the earliest
+// file whose calls it would bill again.
+pub fn Exchange.overlapped_file_with_records_of(self, file: UsageFile) -> UsageFile? {
   claim (result is not none)
     == (file.records > 0 and any accepted in @sequence.files {
       share_time(accepted.period, file.period) and @has_version(accepted, file)
@@ -231,8 +234,13 @@ pub fn Exchange.repeated_by(self, file: UsageFile) -> UsageFile? {
   @sequence.overlapping(file.period).first_where(accepted => @has_records_of(accepted, file))
 }
 
-// Returns an accepted file other than `original`, whose latest version has this one's calls.
-pub fn Exchange.twin_of(self, file: UsageFile, original: UsageFile) -> UsageFile? {
+// Searches the latest version of every accepted file but `original`, on any day, and returns the
+// earliest file that has this one's calls.
+pub fn Exchange.any_other_file_with_records_of(
+  self,
+  file: UsageFile,
+  original: UsageFile,
+) -> UsageFile? {
   claim (result is not none)
     == (file.records > 0 and any accepted in @sequence.files {
       accepted != original and same_records(@latest_version(accepted), file)

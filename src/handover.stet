@@ -70,7 +70,7 @@ fn Handover.recover(edit self) {
 
   for work_name in io.list_names(@layout.work()) {
     (serial, name) = folders.split_serial(work_name) else continue
-    if serial != @log.ledger.arrivals + 1 { fail Fault.stray(work_name) }
+    if serial != @log.ledger.arrival_count + 1 { fail Fault.stray(work_name) }
     @finish_taking(serial, name)
     @account_for(serial, name, examine_again(@layout.work_file(serial, name), @layout.spare()))
   }
@@ -93,7 +93,7 @@ fn Handover.finish_taking(self, serial: Int, name: Str) {
 // Takes a settled file from the inbox, and returns false if someone has just removed or renamed it.
 pub fn Handover.receive(edit self, delivered_name: Str, settled: io.Stat) -> Bool {
   _ = @log.record((_, _) => none)  // If the ledger has been damaged, the file stays where it is.
-  serial = @log.ledger.arrivals + 1
+  serial = @log.ledger.arrival_count + 1
   name = folders.plain_name(delivered_name)
   source: Path = "{@layout.inbox()}/{delivered_name}"
 

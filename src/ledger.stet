@@ -39,9 +39,9 @@ pub type Ledger {
   pub readonly open_from: Second,  // and this is when it began.
   pub readonly closings: List<Closing> = [],
   pub readonly adjustments: List<Accepted> = [],
-  pub readonly arrivals: Size = 0,
-  pub readonly resent: Size = 0,
-  pub readonly held: Size = 0,
+  pub readonly arrival_count: Size = 0,
+  pub readonly resent_count: Size = 0,
+  pub readonly held_count: Size = 0,
   pub readonly undecided: Map<Int, Undecided> = Map(),
   pub readonly decisions: List<Decision> = [],
   pub readonly last_arrival: Arrival? = none,
@@ -73,9 +73,9 @@ pub type Ledger {
   }
 
   // A held file gets one decision at most.
-  claim every serial, file in @undecided { file.serial == serial and serial <= @arrivals }
+  claim every serial, file in @undecided { file.serial == serial and serial <= @arrival_count }
   claim every decision in @decisions {
-    decision.serial <= @arrivals and not @undecided.has(decision.serial)
+    decision.serial <= @arrival_count and not @undecided.has(decision.serial)
   }
 
   claim every later in 0..@decisions.size {
@@ -157,7 +157,7 @@ pub type Ledger {
 
   // Only a day that has closed leaves a file out of its run.
   claim every _, exchange in @exchanges {
-    every _, date in exchange.latecomers { date <= @open_day }
+    every _, date in exchange.open_day_when_accepted { date <= @open_day }
   }
 
   // An exchange's sequence has just the files that were accepted for it, once each.
@@ -560,7 +560,7 @@ fn Ledger.placed(self, found: Usage) -> Usage {
   claim if succeeds { is_placed_as(found, result) and not @repeats_records(found) }
 
   exchange = @exchanges.get(found.exchange) else return found
-  if exchange.repeated_by(found.file) is some(earlier) {
+  if exchange.overlapped_file_with_records_of(found.file) is some(earlier) {
     fail StillHeld { reason: "it overlaps file {earlier.number}, and has the same records" }
   }
 
@@ -639,7 +639,7 @@ pub fn Ledger.correction(self, serial: Int) -> Correction {
 
 // Numbers come round again, so the other file is named by its period too.
 fn check_not_anothers(exchange: Exchange, version: UsageFile, original: UsageFile) {
-  other = exchange.twin_of(version, original) else return
+  other = exchange.any_other_file_with_records_of(version, original) else return
   named = "file {other.number}, which covers {other.period.text()}"
   fail StillHeld { reason: "billing already has its records as {named}" }
 }
@@ -813,7 +813,7 @@ spec fn changes_only_by(event: Event, name: Str, before: Exchange, after: Exchan
 }
 
 // Each new file that could lie in a closed day's forgiven time is noted, and no other note changes.
-spec fn notes_latecomers(
+spec fn notes_open_days(
   before: Exchange,
   after: Exchange,
   open_day: Date,
@@ -821,9 +821,10 @@ spec fn notes_latecomers(
 ) -> Bool {
   every file in after.sequence.files {
     if before.sequence.files.has(file) {
-      after.latecomers.get(file.period) == before.latecomers.get(file.period)
+      after.open_day_when_accepted.get(file.period)
+        == before.open_day_when_accepted.get(file.period)
     } else {
-      file.period.to > open_from + 60 or after.latecomers.get(file.period) == open_day
+      file.period.to > open_from + 60 or after.open_day_when_accepted.get(file.period) == open_day
     }
   }
 }
@@ -939,7 +940,7 @@ pub fn Ledger.apply(edit self, event: Event) {
   // These two are what `admit` needs, to show that closed days' runs stay unbroken.
   claim if succeeds {
     every name, before in old @exchanges {
-      @exchanges.get(name) is some(after) and notes_latecomers(before, after, @open_day, @open_from)
+      @exchanges.get(name) is some(after) and notes_open_days(before, after, @open_day, @open_from)
     }
   }
 
@@ -1063,24 +1064,24 @@ fn Ledger.set_slack(edit self, setting: SlackSetting) {
 
 fn Ledger.note_arrival(edit self, arrival: Arrival) {
   Arrival { serial, name, outcome } = arrival
-  if serial != @arrivals + 1 { fail Refusal.out_of_turn }
+  if serial != @arrival_count + 1 { fail Refusal.out_of_turn }
   match outcome {
     :accepted(accepted) => @accept(accepted)
-    :resent(_) => @resent += 1
-    :held(_) => @held += 1
+    :resent(_) => @resent_count += 1
+    :held(_) => @held_count += 1
     :listed(Held { reason, contents }) => {
       @undecided[serial] = Undecided { serial, name, reason, contents }
-      @held += 1
+      @held_count += 1
     }
   }
 
-  @arrivals += 1
+  @arrival_count += 1
   @last_arrival = arrival
 }
 
 fn Ledger.accept(edit self, accepted: Accepted) {
   claim every name, before in old @exchanges {
-    @exchanges.get(name) is some(after) and notes_latecomers(before, after, @open_day, @open_from)
+    @exchanges.get(name) is some(after) and notes_open_days(before, after, @open_day, @open_from)
   }
 
   file = accepted.usage.file
@@ -1088,7 +1089,7 @@ fn Ledger.accept(edit self, accepted: Accepted) {
   edit exchange = @exchanges.get(accepted.usage.exchange) else fail Refusal.not_enrolled
   if exchange.service.latest().has_ended(file.period.from) { fail Refusal.out_of_turn }
   if not exchange.sequence.add(file) { fail Refusal.covered_already }
-  exchange.note_if_latecomer(file.period, @open_day, @open_from)
+  exchange.note_open_day(file.period, @open_day, @open_from)
   exchange.accepted = proof_only(exchange.accepted + [accepted])
   if accepted.is_late { @adjustments.push(accepted) }
 }
@@ -1112,7 +1113,7 @@ fn Ledger.decide(edit self, decision: Decision) {
   }
 
   _ = @undecided.swap_remove(decision.serial)
-  @held -= 1
+  @held_count -= 1
   @decisions.push(decision)
 }
 

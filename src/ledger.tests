@@ -33,7 +33,7 @@ fn Ledger.send(
 ) -> Text {
   found = contents_of(exchange, sample_file(number, at(from), at(to), records))
   outcome = @outcome_of(found, at(now))
-  @admit(:arrived(Arrival { serial: @arrivals + 1, name: "file", outcome }))
+  @admit(:arrived(Arrival { serial: @arrival_count + 1, name: "file", outcome }))
   match outcome {
     :accepted(accepted) => if accepted.is_late {
       "adjusts {accepted.day}"
@@ -345,7 +345,7 @@ test "no file breaks a closed day's run, even at the far end of the longest stre
   for (number, from, to) in files {
     outcome = ledger.outcome_of(contents_of("A", sample_file(number, from, to)), at(30))
     expect outcome is :accepted(_)
-    ledger.admit(:arrived(Arrival { serial: ledger.arrivals + 1, name: "file", outcome }))
+    ledger.admit(:arrived(Arrival { serial: ledger.arrival_count + 1, name: "file", outcome }))
     _ = ledger.close_at(30)
   }
 

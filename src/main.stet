@@ -6,7 +6,7 @@ import io
 import system
 import time { Date }
 import ./events {
-  Decision, Enrollment, Event, Limit, NewStatement, Redating, Renumbering, Retirement, Ruling,
+  Decision, Enrollment, Event, Limit, Statement, Redating, Renumbering, Retirement, Ruling,
   SlackSetting, Waiver,
 }
 import ./folders { Folders }
@@ -66,13 +66,13 @@ data Settling {
 }
 
 data Waive {
-  by: NewStatement,      // who decided
-  reason: NewStatement,  // why the files will never come, or aren't worth waiting for
+  by: Statement,      // who decided
+  reason: Statement,  // why the files will never come, or aren't worth waiting for
 }
 
 data Decide {
-  by: NewStatement,      // who decided
-  reason: NewStatement,  // why
+  by: Statement,      // who decided
+  reason: Statement,  // why
 }
 
 type SettleTime = Duration where it >= 0s

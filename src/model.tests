@@ -361,7 +361,7 @@ fn Model.set_slack(edit self, name: Name, seconds: Int) -> Bool {
 }
 
 // Leaves out the files that have come since that day closed, and would fit in its slack.
-fn Model.without_latecomers(self, day: Int) -> Model {
+fn Model.without_later_short_files(self, day: Int) -> Model {
   accepted = @accepted.filter(sent => {
     seconds = @place.second(sent.to) - @place.second(sent.from)
     @closed_files[day].has(sent) or seconds > @slack_on(sent.name, day)
@@ -374,7 +374,7 @@ fn Model.without_latecomers(self, day: Int) -> Model {
 fn Model.change_terms(edit self, name: Name, terms: Terms) -> Bool {
   before = replace(edit @terms[name], terms)
   for day in 0..@closed.size {
-    if @without_latecomers(day).is_unbroken(name, day) { continue }
+    if @without_later_short_files(day).is_unbroken(name, day) { continue }
     if @closed[day].any(row => row.name == name.name and row.is_waived) { continue }
     @terms[name] = before
     return false
@@ -468,7 +468,7 @@ fn Pair.send(edit self, sent: Sent) {
   place = @model.place
   file = sample_file(sent.number, place.second(sent.from), place.second(sent.to), u8(sent.records))
   outcome = @real.outcome_of(contents_of(sent.name.name, file), @now())
-  @real.admit(:arrived(Arrival { serial: @real.arrivals + 1, name: "file", outcome }))
+  @real.admit(:arrived(Arrival { serial: @real.arrival_count + 1, name: "file", outcome }))
   fate: Text = match outcome {
     :accepted(accepted) => fate_of(accepted)
     :resent(_) => "resent"

@@ -254,11 +254,11 @@ pub fn status(known: Ledger, now: Second) -> Text {
   fates = [
     "{(accepted - late).with_commas()} billed",
     "{(late + corrected).with_commas()} in adjustments",
-    "{known.resent.with_commas()} resent",
-    "{known.held.with_commas()} held",
+    "{known.resent_count.with_commas()} resent",
+    "{known.held_count.with_commas()} held",
     "{dismissed.with_commas()} dismissed",
   ]
   "The first open day is {known.open_day}\n"
-    + "{known.arrivals.with_noun("file", "files")} received: {fates.join(", ")}\n"
+    + "{known.arrival_count.with_noun("file", "files")} received: {fates.join(", ")}\n"
     + unicode.format_table(rows, [:left, :right, :right, :right, :right, :right])
 }

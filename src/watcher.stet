@@ -6,10 +6,10 @@ import ./events { Waiver }
 import ./folders { Folders }
 import ./handover { Handover }
 import ./inbox { Batch, Inbox }
-import ./notices { Notices }
+import ./inbox_watch { InboxWatch }
 import ./reports
 
-// Every round lists the whole inbox, so a lost notice or a network disk delays a file by one
+// Every round lists the whole inbox, so a lost inotify event or a network disk delays a file by one
 // interval at most. Waivers, decisions and midnight are noticed then too.
 const idle_interval = 5s
 const settling_interval = 1s
@@ -27,7 +27,7 @@ pub type Mode = once | keep_watching
 // keep it open for good.
 data Delay { waivers: List<Waiver>, files: Batch }
 
-type Watcher { work: Handover, arrivals: Inbox, delay: Delay? = none }
+type Watcher { work: Handover, inbox: Inbox, delay: Delay? = none }
 
 // A signal stops the work between two files, and then ends the program.
 pub fn run(layout: Folders, settle_time: Duration, mode: Mode) {
@@ -41,14 +41,14 @@ pub fn run(layout: Folders, settle_time: Duration, mode: Mode) {
 fn serve(layout: Folders, settle_time: Duration, mode: Mode) {
   var watcher = Watcher {
     work: Handover.start(layout),
-    arrivals: Inbox.new(layout.inbox(), settle_time),
+    inbox: Inbox.new(layout.inbox(), settle_time),
   }
 
   // What came while nobody was watching has to settle before any day closes.
-  if not watcher.arrivals.look().is_empty() { _ = tasks.sleep(settle_time) }
+  if not watcher.inbox.look().is_empty() { _ = tasks.sleep(settle_time) }
   if mode is :once { return watcher.run_once(settle_time) }
 
-  var changes = Notices.new(layout.inbox())
+  var changes = InboxWatch.new(layout.inbox())
   while not tasks.is_canceled() {
     interval = if watcher.round() { settling_interval } else { idle_interval }
     _ = tasks.sleep(shortest_interval)
@@ -70,9 +70,9 @@ fn Watcher.run_once(edit self, settle_time: Duration) {
 // ready, and updates the list of holes. Returns whether it left any file to settle.
 fn Watcher.round(edit self) -> Bool {
   var has_left_any = false
-  for name in @arrivals.look() {
+  for name in @inbox.look() {
     if tasks.is_canceled() { break }
-    if @arrivals.settled(name) is some(stat)
+    if @inbox.settled(name) is some(stat)
         and tasks.uncanceled(forever, () => @work.receive(name, stat)) {
       if edit @delay is some(delay) { delay.files.remove(name) }
     } else {
@@ -92,7 +92,7 @@ fn Watcher.close_day(edit self) -> Bool {
   @work.close_day(closing => {
     waivers = closing.totals.filter_map(total => total.waiver)
     if waivers.is_empty() { return true }
-    var files = @arrivals.contents()
+    var files = @inbox.contents()
     if earlier is some(same) and same.waivers == waivers {
       files.keep_those_in(same.files)
     } else if files.size() > 0 {

@@ -100,7 +100,7 @@ proof fn open_days_keep_closings(before: Ledger, event: Event, after: Ledger) {
       changes_only_by(event, name, earlier, exchange)
         and starts_are_open(earlier, exchange, before.open_from)
         and keeps_ranges(earlier, exchange)
-        and notes_latecomers(earlier, exchange, before.open_day, before.open_from)
+        and notes_open_days(earlier, exchange, before.open_day, before.open_from)
         and every date: Date {
           if date < before.open_day { exchange.slack.on(date) == earlier.slack.on(date) }
         }
@@ -151,7 +151,7 @@ proof fn open_term_keeps_run(
   require needs_no_check(event)
   require changes_only_by(event, name, before, after) and starts_are_open(before, after, open_from)
   require keeps_ranges(before, after)
-  require notes_latecomers(before, after, open_day, open_from)
+  require notes_open_days(before, after, open_day, open_from)
   require after.slack.on(day.date) == before.slack.on(day.date)
   require day.date < open_day and day.to <= open_from
 
@@ -179,7 +179,7 @@ proof fn term_keeps_run(
       }
   }
 
-  require notes_latecomers(before, after, open_day, open_from)
+  require notes_open_days(before, after, open_day, open_from)
   require after.slack.on(day.date) == before.slack.on(day.date)
   require day.date < open_day and day.to <= open_from
   require before.term_runs(term, day)
@@ -218,7 +218,7 @@ pub fn admits_own_judgment(take known: Ledger, found: Contents, now: Second, nam
   claim succeeds
 
   outcome = known.outcome_of(found, now)
-  known.admit(:arrived(Arrival { serial: known.arrivals + 1, name, outcome }))
+  known.admit(:arrived(Arrival { serial: known.arrival_count + 1, name, outcome }))
 }
 
 pub fn admits_own_closing(take known: Ledger, now: Second) {
@@ -239,7 +239,7 @@ pub fn admits_return(take known: Ledger, exchange: usage.ExchangeName, counter: 
 }
 
 // A listed file can always be dismissed, so none has to keep its day open for good.
-pub fn admits_dismissal(take known: Ledger, serial: Int, by: events.Statement) {
+pub fn admits_dismissal(take known: Ledger, serial: Int, by: events.RecordedStatement) {
   claim succeeds
 
   name = (known.listed_file(serial).name) catch _ { return }

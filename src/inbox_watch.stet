@@ -4,11 +4,13 @@ import file_watch { TreeWatch }
 import io
 import tasks
 
-pub type Notices { folder: Path, watch: TreeWatch? }
+pub type InboxWatch { folder: Path, watch: TreeWatch? }
 
-pub fn Notices.new(folder: Path) -> Notices { Notices { folder, watch: start_watch(folder) } }
+pub fn InboxWatch.new(folder: Path) -> InboxWatch {
+  InboxWatch { folder, watch: start_watch(folder) }
+}
 
-pub fn Notices.wait(edit self, longest: Duration) {
+pub fn InboxWatch.wait(edit self, longest: Duration) {
   if edit @watch is some(watch) {
     if wait_on(edit watch, longest) { return }
   } else {
