@@ -48,9 +48,14 @@ pub data SlackSetting { exchange: ExchangeName, seconds: SlackSeconds }
 // Every file that's taken from the inbox gets the next serial, starting at 1.
 pub data Arrival { serial: Int, name: Text, outcome: Outcome }
 
-// A file that's held is recorded as `listed`. Earlier versions recorded only the reason, so the
-// files that they held await no decision.
-pub type Outcome = accepted(Accepted) | resent(Usage) | held(reason: Text) | listed(Held)
+// What's on record of an arrival.
+pub type Outcome =
+  | accepted(Accepted)
+  | resent(Usage)
+  | unlisted(reason: Text)  // An earlier version held it, and recorded too little for a decision.
+  | listed(Held)            // It's held, and awaits a decision.
+
+Outcome is Json { unlisted as "held" }
 
 // It has no contents unless it was read as whole and well-formed.
 pub data Held { reason: Text, contents: Contents? = none }

@@ -66,7 +66,7 @@ pub fn Folders.destination(self, arrival: Arrival) -> Destination {
   match arrival.outcome {
     :accepted(accepted) => @accepted_destination(accepted)
     :resent(_) => set_aside("{@top}/resent", arrival.serial, arrival.name)
-    :held(_) | :listed(_) => @held_destination(arrival.serial, arrival.name)
+    :unlisted(_) | :listed(_) => @held_destination(arrival.serial, arrival.name)
   }
 }
 

@@ -208,8 +208,8 @@ pub table Refusal  | message: Str {
   kept_open        | "a file that starts in that day awaits a decision"
 }
 
-// Why a file can't be released, or taken as a correction.
-pub data StillHeld { reason: Text }
+// Why a whole, well-formed file can't be accepted, released or taken as a correction.
+pub data Misfit { reason: Text }
 
 pub fn opening(zone: Str, first_day: Date) -> Opening {
   days = Calendar.of_zone(zone) else fail Refusal.unknown_zone
@@ -455,14 +455,17 @@ pub fn Ledger.earliest_start(self, name: Str) -> Second {
   max(retirement, @open_from)
 }
 
+// What's to be done with a file that has just arrived.
+pub type Verdict = accept(Accepted) | resend | hold(reason: Text)
+
 // Decides what becomes of a whole, well-formed file.
-pub fn Ledger.judge(self, found: Usage, now: Second) -> Outcome {
+pub fn Ledger.judge(self, found: Usage, now: Second) -> Verdict {
   // A file is a resend if its period and records have been accepted before, under any number.
-  claim (result is :resent(_)) == @has_handed_on(found)
+  claim (result is :resend) == @has_handed_on(found)
 
   // Whether a number has been used before plays no part in accepting a file. The hour and the day
   // are written out so that a slip in a constant can't change this claim too.
-  claim (result is :accepted(_))
+  claim (result is :accept(_))
     == (@is_new_period(found)
       and @exchanges.get(found.exchange) is some(exchange)
       and exchange.counters.at(found.file.period.from).first <= found.file.number
@@ -475,64 +478,82 @@ pub fn Ledger.judge(self, found: Usage, now: Second) -> Outcome {
           and if term.until is some(end) { found.file.period.from < end }
       })
 
-  claim if result is :accepted(accepted) {
+  claim if result is :accept(accepted) {
     accepted.usage == found
       and accepted.is_late == (found.file.period.from < @open_from)
       and @is_in_day(found.file.period.from, accepted.day)
   }
 
   // Whatever a file states, it can't account for more of an exchange's time than its limit.
-  claim if result is :accepted(accepted) {
+  claim if result is :accept(accepted) {
     @exchanges.get(accepted.usage.exchange) is some(exchange)
       and accepted.usage.file.period.to <= accepted.usage.file.period.from + exchange.limit
   }
 
+  if @is_resend(found) { return :resend }
+  Verdict.accept(@fit(found, now)) catch misfit { :hold(misfit.reason) }
+}
+
+fn Ledger.is_resend(self, found: Usage) -> Bool {
+  @exchanges.get(found.exchange) is some(exchange) and exchange.is_resend(found.file)
+}
+
+// Finds the day of a file for a new period, or fails with the reason to hold it.
+fn Ledger.fit(self, found: Usage, now: Second) -> Accepted {
   UsageFile { number, period, .. } = found.file
-  exchange = @exchanges.get(found.exchange) else return :held("{found.exchange} isn't enrolled")
+  exchange = @exchanges.get(found.exchange)
+    else fail Misfit { reason: "{found.exchange} isn't enrolled" }
   if exchange.sequence.overlap(period) is some(earlier) {
-    if exchange.is_resend(found.file) { return :resent(found) }
     if exchange.file_for(period) is some(same) {
-      return :held("file {same.number} covers the same period with other records")
+      fail Misfit { reason: "file {same.number} covers the same period with other records" }
     }
 
-    return :held("it overlaps file {earlier.number}, which covers {earlier.period.text()}")
+    fail Misfit {
+      reason: "it overlaps file {earlier.number}, which covers {earlier.period.text()}",
+    }
   }
 
   if not exchange.counters.allows(found.file) {
-    return :held("{found.exchange}'s numbers don't include {number}")
+    fail Misfit { reason: "{found.exchange}'s numbers don't include {number}" }
   }
 
   term = exchange.service.terms.first_where(term => term.meets(period))
-    else return :held("{found.exchange} wasn't in service then")
+    else fail Misfit { reason: "{found.exchange} wasn't in service then" }
   if period.from < term.since - max_head_start {
-    return :held("its period starts over 24 hours before {found.exchange} entered service")
+    fail Misfit {
+      reason: "its period starts over 24 hours before {found.exchange} entered service",
+    }
   }
 
-  if period.to > now + max_clock_lead { return :held("its period ends in the future") }
+  if period.to > now + max_clock_lead { fail Misfit { reason: "its period ends in the future" } }
   if period.length() > exchange.limit {
     limit = times.format_length(exchange.limit)
-    return :held("its period is longer than {found.exchange}'s limit of {limit}")
+    fail Misfit { reason: "its period is longer than {found.exchange}'s limit of {limit}" }
   }
 
   day = @day_of(period.from)
-  :accepted(Accepted { usage: found, day, is_late: period.from < @open_from })
+  Accepted { usage: found, day, is_late: period.from < @open_from }
 }
 
 // Returns what to record of a whole, well-formed file.
 pub fn Ledger.outcome_of(self, contents: Contents, now: Second) -> Outcome {
   claim match @judge(contents.usage, now) {
-    :held(_) => result is :listed(held) and held.contents == contents
-    else => result == @judge(contents.usage, now)
+    :accept(accepted) => result == :accepted(accepted)
+    :resend => result == :resent(contents.usage)
+    :hold(_) => result is :listed(held) and held.contents == contents
   }
 
-  outcome = @judge(contents.usage, now)
-  if outcome is :held(reason) { :listed(Held { reason, contents }) } else { outcome }
+  match @judge(contents.usage, now) {
+    :accept(accepted) => :accepted(accepted)
+    :resend => :resent(contents.usage)
+    :hold(reason) => :listed(Held { reason, contents })
+  }
 }
 
 // A held file needs no decision once it would be judged a resend, which it then always would be.
 fn Ledger.needs_decision(self, file: Undecided) -> Bool {
   found = file.contents?.usage else return true
-  not (@exchanges.get(found.exchange) is some(exchange) and exchange.is_resend(found.file))
+  not @is_resend(found)
 }
 
 // Returns the held files that await a decision, by serial.
@@ -561,7 +582,7 @@ fn Ledger.placed(self, found: Usage) -> Usage {
 
   exchange = @exchanges.get(found.exchange) else return found
   if exchange.overlapped_file_with_records_of(found.file) is some(earlier) {
-    fail StillHeld { reason: "it overlaps file {earlier.number}, and has the same records" }
+    fail Misfit { reason: "it overlaps file {earlier.number}, and has the same records" }
   }
 
   period = exchange.without_clock_step(found.file.period)
@@ -601,13 +622,9 @@ pub fn Ledger.release(self, serial: Int, now: Second) -> Accepted {
       and is_placed_as(contents.usage, result.usage)
   }
 
-  claim if succeeds { @judge(result.usage, now) == :accepted(result) }
+  claim if succeeds { @judge(result.usage, now) == :accept(result) }
 
-  match @judge(@placed(@listed_usage(serial)), now) {
-    :accepted(accepted) => accepted
-    :held(reason) => fail StillHeld { reason }
-    :resent(_) | :listed(_) => panic("a listed file is no resend, and judging lists nothing")
-  }
+  @fit(@placed(@listed_usage(serial)), now)
 }
 
 // Takes a listed file as the new version of the accepted file that has its exchange and period.
@@ -641,7 +658,7 @@ pub fn Ledger.correction(self, serial: Int) -> Correction {
 fn check_not_anothers(exchange: Exchange, version: UsageFile, original: UsageFile) {
   other = exchange.any_other_file_with_records_of(version, original) else return
   named = "file {other.number}, which covers {other.period.text()}"
-  fail StillHeld { reason: "billing already has its records as {named}" }
+  fail Misfit { reason: "billing already has its records as {named}" }
 }
 
 // Compares a held file's records again, as they've just been read. If an earlier version held it,
@@ -659,7 +676,7 @@ pub fn Ledger.check_records(self, found: Usage, ruling: Ruling) {
 pub fn Ledger.admit(edit self, event: Event) {
   // So all of `apply`'s claims hold here too, and a later run that replays the event agrees.
   claim if succeeds { identical(self, (old self).after(event)) } else { identical(self, old self) }
-  claim if succeeds and event is :arrived(arrival) { arrival.outcome is not :held(_) }
+  claim if succeeds and event is :arrived(arrival) { arrival.outcome is not :unlisted(_) }
   claim if succeeds and event is :decided(decision) and decision.ruling is not :dismissed {
     (old self).is_fair(decision)
   }
@@ -681,7 +698,7 @@ pub fn Ledger.admit(edit self, event: Event) {
     }
     :arrived(arrival) => match arrival.outcome {
       :accepted(accepted) => @check_day(accepted)
-      :held(_) => fail Refusal.out_of_turn  // It has to be listed.
+      :unlisted(_) => fail Refusal.out_of_turn  // It could never get a decision.
       :resent(_) | :listed(_) => {}
     }
     :decided(decision) => @check_ruling(decision)
@@ -1068,7 +1085,7 @@ fn Ledger.note_arrival(edit self, arrival: Arrival) {
   match outcome {
     :accepted(accepted) => @accept(accepted)
     :resent(_) => @resent_count += 1
-    :held(_) => @held_count += 1
+    :unlisted(_) => @held_count += 1
     :listed(Held { reason, contents }) => {
       @undecided[serial] = Undecided { serial, name, reason, contents }
       @held_count += 1

@@ -32,17 +32,12 @@ fn Ledger.send(
   now: Int = 100,
 ) -> Text {
   found = contents_of(exchange, sample_file(number, at(from), at(to), records))
-  outcome = @outcome_of(found, at(now))
+  (verdict, outcome) = (@judge(found.usage, at(now)), @outcome_of(found, at(now)))
   @admit(:arrived(Arrival { serial: @arrival_count + 1, name: "file", outcome }))
-  match outcome {
-    :accepted(accepted) => if accepted.is_late {
-      "adjusts {accepted.day}"
-    } else {
-      "{accepted.day}"
-    }
-    :resent(_) => "resent"
-    :listed(held) => held.reason
-    :held(_) => panic("a held file is listed")
+  match verdict {
+    :accept(accepted) => if accepted.is_late { "adjusts {accepted.day}" } else { "{accepted.day}" }
+    :resend => "resent"
+    :hold(reason) => reason
   }
 }
 
@@ -84,7 +79,7 @@ test "a file may start up to 24 hours before its exchange enters service" {
   var ledger = ledger_with([])
   ledger.enroll_from("A", 30)
   early = Usage { exchange: "A", file: sample_file(1, at(6) - 1, at(31)) }
-  expect ledger.judge(early, at(100)) is :held(_)
+  expect ledger.judge(early, at(100)) is :hold(_)
   expect ledger.send("A", 1, 6, 31) == "1970-01-02"
 }
 
@@ -292,7 +287,7 @@ test "a file isn't recorded for another day, or on the wrong side of a closing" 
 
 test "a file isn't recorded as accepted if it starts after its exchange retired" {
   var ledger = ledger_with(["A"])
-  outcome = ledger.judge(Usage { exchange: "A", file: sample_file(1, at(5), at(6)) }, at(100))
+  outcome = ledger.outcome_of(contents_of("A", sample_file(1, at(5), at(6))), at(100))
   ledger.retire_at("A", at(5))
   expect ledger.admit(:arrived(Arrival { serial: 1, name: "file", outcome })) fails :out_of_turn
 }
@@ -321,7 +316,7 @@ test "a date that the zone left out closes with no files" {
 
 test "a file isn't recorded as held without being listed" {
   var ledger = ledger_with(["A"])
-  unlisted = Event.arrived(Arrival { serial: 1, name: "file", outcome: :held("it's odd") })
+  unlisted = Event.arrived(Arrival { serial: 1, name: "file", outcome: :unlisted("it's odd") })
   expect ledger.admit(unlisted) fails :out_of_turn
 }
 

@@ -12,7 +12,7 @@ import ./events {
 import ./folders { Folders }
 import ./handover
 import ./journal { Journal }
-import ./ledger { Ledger, Refusal, StillHeld }
+import ./ledger { Ledger, Misfit, Refusal }
 import ./reports
 import ./runs { Counter }
 import ./slack { max_slack }
@@ -193,7 +193,7 @@ fn main() -> u8 {
   run(Folders { top: options.folder.path() }, options.command) catch e {
     message: Text = match e {
       Refusal(refusal) => refusal.message
-      StillHeld(held) => "that file would still be held, because {held.reason}"
+      Misfit(misfit) => "that file would still be held, because {misfit.reason}"
       journal.Fault(fault) => fault.text()
       handover.Fault(fault) => fault.text()
       io.Error(error) => error.unquoted()

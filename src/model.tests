@@ -467,13 +467,13 @@ fn fate_of(accepted: Accepted) -> Text {
 fn Pair.send(edit self, sent: Sent) {
   place = @model.place
   file = sample_file(sent.number, place.second(sent.from), place.second(sent.to), u8(sent.records))
-  outcome = @real.outcome_of(contents_of(sent.name.name, file), @now())
+  found = contents_of(sent.name.name, file)
+  (verdict, outcome) = (@real.judge(found.usage, @now()), @real.outcome_of(found, @now()))
   @real.admit(:arrived(Arrival { serial: @real.arrival_count + 1, name: "file", outcome }))
-  fate: Text = match outcome {
-    :accepted(accepted) => fate_of(accepted)
-    :resent(_) => "resent"
-    :listed(_) => "held"
-    :held(_) => "held but not listed"
+  fate: Text = match verdict {
+    :accept(accepted) => fate_of(accepted)
+    :resend => "resent"
+    :hold(_) => "held"
   }
 
   expect fate == @model.receive(sent)

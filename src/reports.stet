@@ -42,7 +42,7 @@ fn describe_outcome(arrival: Arrival) -> Text {
   match arrival.outcome {
     :accepted(accepted) => describe_accepted(accepted)
     :resent(found) => "{describe_usage(found)} is a resend"
-    :held(reason) | :listed(Held { reason, .. }) => "held, because {reason}"
+    :unlisted(reason) | :listed(Held { reason, .. }) => "held, because {reason}"
   }
 }
 

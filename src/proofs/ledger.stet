@@ -267,7 +267,7 @@ pub fn slack_changes_no_fate(
   before = known.judge(found, now)
   known.set_slack(setting)
   after = known.judge(found, now)
-  if before is :held(_) { after is :held(_) } else { after == before }
+  if before is :hold(_) { after is :hold(_) } else { after == before }
 }
 
 // With no slack nothing is forgiven, and no accepted file is left out of a run.
