@@ -1,7 +1,7 @@
 // All that's known about the exchanges, their files and the billing days. It uses no ports. A new
 // event goes through `admit`, which refuses any that would break a rule. One that's on record goes
 // straight to `apply`, which has to take all that any version of this program has admitted.
-part ledger/arrivals, proofs/ledger
+part ledger/arrivals, ledger/held, proofs/ledger
 
 import time { Date }
 import ./calendar { Calendar, Day }
@@ -16,13 +16,6 @@ import ./service { Service, Term }
 import ./slack { Slack }
 import ./times { Second }
 import ./usage { Contents, Usage, UsageFile, same_records }
-
-// A held file that has had no decision, with the name that it came with.
-pub data Undecided { serial: Int, name: Text, reason: Text, contents: Contents? }
-
-pub fn Undecided.starts_in(self, day: Day) -> Bool {
-  @contents?.usage.file.period.from is some(from) and day.from <= from < day.to
-}
 
 pub type Ledger {
   pub readonly calendar: Calendar,
@@ -212,11 +205,6 @@ pub fn Ledger.new(start: Opening) -> Ledger {
 
   days = Calendar.of_zone(start.zone) else fail Refusal.unknown_zone
   Ledger { calendar: days, open_day: start.first_day, open_from: start.from }
-}
-
-pub spec fn Ledger.is_listed(self, serial: Int) -> Bool {
-  @undecided.get(serial) is some(file)
-    and if file.contents is some(contents) { not @has_handed_on(contents.usage) }
 }
 
 pub spec fn Ledger.is_accounted_for(self, day: Day) -> Bool {
@@ -428,128 +416,6 @@ pub fn Ledger.earliest_start(self, name: Str) -> Second {
   max(retirement, @open_from)
 }
 
-// A held file needs no decision once it would be judged a resend, which it then always would be.
-fn Ledger.needs_decision(self, file: Undecided) -> Bool {
-  found = file.contents?.usage else return true
-  not @is_resend(found)
-}
-
-// Returns the held files that await a decision, by serial.
-pub fn Ledger.listed(self) -> List<Undecided> {
-  claim every serial, file in @undecided { result.has(file) == @is_listed(serial) }
-  claim every file in result { @undecided.get(file.serial) == file }
-
-  @undecided.values().filter(file => @needs_decision(file)).sorted_by(file => file.serial)
-}
-
-pub fn Ledger.listed_file(self, serial: Int) -> Undecided {
-  claim succeeds == @is_listed(serial)
-
-  file = @undecided.get(serial) else fail Refusal.not_listed
-  if not @needs_decision(file) { fail Refusal.not_listed }
-  file
-}
-
-fn Ledger.listed_usage(self, serial: Int) -> Usage {
-  @listed_file(serial).contents?.usage else fail Refusal.no_period
-}
-
-// Returns the file as a release would place it.
-fn Ledger.placed(self, found: Usage) -> Usage {
-  claim if succeeds { is_placed_as(found, result) and not @repeats_records(found) }
-
-  exchange = @exchanges.get(found.exchange) else return found
-  if exchange.overlapped_file_with_records_of(found.file) is some(earlier) {
-    fail Misfit { reason: "it overlaps file {earlier.number}, and has the same records" }
-  }
-
-  period = exchange.without_clock_step(found.file.period)
-  Usage { ..found, file: UsageFile { ..found.file, period } }
-}
-
-// It has records, and they're those of some version of a file that it overlaps.
-spec fn Ledger.repeats_records(self, found: Usage) -> Bool {
-  found.file.records > 0
-    and @exchanges.get(found.exchange) is some(exchange)
-    and any file in exchange.sequence.files {
-      share_time(file.period, found.file.period) and exchange.has_version(file, found.file)
-    }
-}
-
-// It has records, and they're those of the latest version of one of its exchange's files.
-spec fn Ledger.is_billed_already(self, found: Usage) -> Bool {
-  found.file.records > 0
-    and @exchanges.get(found.exchange) is some(exchange)
-    and any file in exchange.sequence.files {
-      same_records(exchange.latest_version(file), found.file)
-    }
-}
-
-spec fn is_placed_as(found: Usage, placed: Usage) -> Bool {
-  (stated, stretch) = (found.file.period, placed.file.period)
-  placed == Usage { ..found, file: UsageFile { ..found.file, period: stretch } }
-    and stated.from <= stretch.from <= stated.from + 60
-    and stated.to - 60 <= stretch.to <= stated.to
-}
-
-// Judges a listed file again, by today's terms, and forgives it a step of its exchange's clock.
-pub fn Ledger.release(self, serial: Int, now: Second) -> Accepted {
-  // Only its period changes, by a minute at most at each end, and to time that's still unbilled.
-  claim if succeeds {
-    @undecided.get(serial)?.contents is some(contents)
-      and is_placed_as(contents.usage, result.usage)
-  }
-
-  claim if succeeds { @judge(result.usage, now) == :accept(result) }
-
-  @fit(@placed(@listed_usage(serial)), now)
-}
-
-// Takes a listed file as the new version of the accepted file that has its exchange and period.
-pub fn Ledger.correction(self, serial: Int) -> Correction {
-  claim succeeds
-    == (@is_listed(serial)
-      and @undecided[serial].contents?.usage is some(found)
-      and @exchanges.get(found.exchange) is some(exchange)
-      and any accepted in exchange.sequence.files {
-        exchange.has_period(accepted, found.file.period)
-      }
-      and not @is_billed_already(found))
-
-  claim if succeeds { @is_in_day(result.original.file.period.from, result.day) }
-
-  found = @listed_usage(serial)
-  exchange = @exchanges.get(found.exchange) else fail Refusal.no_original
-  original = exchange.file_for(found.file.period) else fail Refusal.no_original
-  check_not_anothers(exchange, found.file, original)
-  previous = exchange.corrections.get(original.period)?.last()
-  Correction {
-    original: Usage { ..found, file: original },
-    day: @day_of(original.period.from),
-    previous: previous?.serial,
-    records_before: previous?.file.records else original.records,
-    records_after: found.file.records,
-  }
-}
-
-// Numbers come round again, so the other file is named by its period too.
-fn check_not_anothers(exchange: Exchange, version: UsageFile, original: UsageFile) {
-  other = exchange.any_other_file_with_records_of(version, original) else return
-  named = "file {other.number}, which covers {other.period.text()}"
-  fail Misfit { reason: "billing already has its records as {named}" }
-}
-
-// Compares a held file's records again, as they've just been read. If an earlier version held it,
-// what's on record doesn't say what they are without their line ends.
-pub fn Ledger.check_records(self, found: Usage, ruling: Ruling) {
-  match ruling {
-    :dismissed => {}
-    :released(_) => { _ = @placed(found) }
-    :corrected(correction) =>
-      check_not_anothers(@exchange(found.exchange), found.file, correction.original.file)
-  }
-}
-
 // Applies an event that's about to be recorded.
 pub fn Ledger.admit(edit self, event: Event) {
   // So all of `apply`'s claims hold here too, and a later run that replays the event agrees.
@@ -613,38 +479,6 @@ fn Ledger.after(self, event: Event) -> Ledger {
   var next = copy self
   next.apply(event)
   next
-}
-
-// A release overlaps billed time only by a clock step, and never with that time's records. A
-// correction is of the accepted file that has its exchange and period.
-spec fn Ledger.is_fair(self, decision: Decision) -> Bool {
-  found = @undecided.get(decision.serial)?.contents?.usage else return false
-  match decision.ruling {
-    :dismissed => true
-    :released(accepted) => is_placed_as(found, accepted.usage) and not @repeats_records(found)
-    :corrected(correction) => correction.original.exchange == found.exchange
-      and @has_accepted(found.exchange, correction.original.file)
-      and @exchanges[found.exchange].has_period(correction.original.file, found.file.period)
-  }
-}
-
-fn Ledger.check_ruling(self, decision: Decision) {
-  claim if succeeds and decision.ruling is not :dismissed { @is_fair(decision) }
-  claim if succeeds and decision.ruling is :corrected(_) {
-    @undecided.get(decision.serial)?.contents?.usage is some(found)
-      and not @is_billed_already(found)
-  }
-
-  match decision.ruling {
-    :dismissed => {}
-    :released(accepted) => {
-      if accepted.usage != @placed(@listed_usage(decision.serial)) { fail Refusal.out_of_turn }
-      @check_day(accepted)
-    }
-    :corrected(correction) => if correction != @correction(decision.serial) {
-      fail Refusal.out_of_turn
-    }
-  }
 }
 
 // A closed day can't be waived and has no holes listed, so a break in it would never be explained.
@@ -930,49 +764,6 @@ fn Ledger.set_limit(edit self, limit: Limit) {
 fn Ledger.set_slack(edit self, setting: SlackSetting) {
   edit exchange = @exchanges.get(setting.exchange) else fail Refusal.not_enrolled
   exchange.slack = exchange.slack.changed_to(setting.seconds, @open_day)
-}
-
-fn Ledger.decide(edit self, decision: Decision) {
-  // What a decision hands on was no resend, and its copies then are.
-  claim if succeeds and (old self).is_fair(decision) and decision.ruling is not :dismissed {
-    (old @undecided).get(decision.serial)?.contents?.usage is some(found)
-      and not (old self).has_handed_on(found)
-      and @has_handed_on(found)
-  }
-
-  if @listed_file(decision.serial).name != decision.name { fail Refusal.out_of_turn }
-  match decision.ruling {
-    :dismissed => {}
-    :released(accepted) => @accept_release(accepted, @listed_usage(decision.serial))
-    :corrected(correction) => @add_version(correction.original, Version {
-      serial: decision.serial,
-      file: @listed_usage(decision.serial).file,
-    })
-  }
-
-  _ = @undecided.swap_remove(decision.serial)
-  @held_count -= 1
-  @decisions.push(decision)
-}
-
-fn Ledger.accept_release(edit self, accepted: Accepted, found: Usage) {
-  claim if succeeds and is_placed_as(found, accepted.usage) { @has_handed_on(found) }
-
-  Usage { exchange: name, file } = accepted.usage
-  spec before = self
-  @accept(accepted)
-  @exchanges[name].stated[file.period] = found.file.period
-  proof stated_keeps_originals(before.exchanges[name], @exchanges[name], file.period)
-  prove if is_placed_as(found, accepted.usage) {
-    @exchanges[name].sequence.files.has(file)
-      and @exchanges[name].has_period(file, found.file.period)
-      and @exchanges[name].has_version(file, found.file)
-  }
-}
-
-fn Ledger.add_version(edit self, original: Usage, version: Version) {
-  edit exchange = @exchanges.get(original.exchange) else fail Refusal.not_enrolled
-  exchange.add_version(original.file, version)
 }
 
 fn Ledger.waive(edit self, waiver: Waiver) {
