@@ -1,9 +1,8 @@
 // The ledger's file, which only grows. Its first line is the Opening, and each of the others is an
 // Entry. A line is a checksum and then JSON. Each checksum carries on from the one before it, so a
 // line that's removed or moved is noticed too.
-//
-// The file alone can't tell a last line that's been lost from one that was never finished. So its
-// end is noted in ledger.end, once each entry is on the disk and before anything comes of it.
+part journal/end_note
+
 import crc
 import io
 import json { Json }
@@ -39,48 +38,6 @@ fn Position.pass(edit self, line: [u8]) -> [u8] {
   text
 }
 
-// The note is written in place, since replacing it for each entry is slow. It's there twice, in a
-// sector each, so that a write that's cut short leaves one that's whole.
-const sector_bytes = 512
-
-fn note_end(layout: Folders, end: Position) {
-  note = Position {}.line_for(json.encode(end)).pad_end(sector_bytes).repeat(2)
-  if not io.exists(layout.ledger_end()) { return create_note(layout, note) }
-  file = io.open_to_write(layout.ledger_end(), create: false)
-  file.lock()
-  file.write_at(0, note)
-  file.sync()
-}
-
-// It gets the ledger's permissions, since whoever may write one has to write the other.
-fn create_note(layout: Folders, note: Str) {
-  draft = layout.new_ledger_end()
-  io.remove(draft, durable: false)
-  io.create_new(draft, replacing: layout.ledger()).add(note)
-  io.rename(draft, layout.ledger_end())
-}
-
-// There's none if the ledger is new, or only an earlier version has written to it.
-fn noted_end(layout: Folders) -> Position? {
-  file = io.open(layout.ledger_end()) catch io.Error { reason: :missing, .. } { return none }
-  file.lock(shared: true)
-  ends = file.read_all().chunks(sector_bytes).filter_map(sector => end_in(sector))
-  ends.max_by(end => end.bytes) else fail Fault.damaged_note
-}
-
-fn end_in(sector: [u8]) -> Position? {
-  var start = Position {}
-  json.decode_saved<Position>(start.pass(sector.cut('\n').0)) catch _ { none }
-}
-
-// Fails if there was a ledger, and it has gone.
-fn has_ledger(layout: Folders) -> Bool {
-  had_one = io.exists(layout.ledger_end())
-  has_one = io.exists(layout.ledger())
-  if had_one and not has_one { fail Fault.shortened }
-  has_one
-}
-
 // After any failure the ledger may be ahead of the file, so drop the Journal.
 pub type Journal {
   layout: Folders,
@@ -89,15 +46,23 @@ pub type Journal {
   bookmark: io.Bookmark? = none,
 }
 
-// Fails with :exists if there's a ledger already.
+// Fails with :exists if there's a ledger already. Nor does it replace one that's been lost.
 pub fn create(layout: Folders, opening: Opening) {
-  _ = has_ledger(layout)
+  if ledger_presence(layout) is :lost { fail Fault.shortened }
   io.save_new(layout.ledger(), Position {}.line_for(json.encode(opening)))
+}
+
+fn check_present(layout: Folders) {
+  match ledger_presence(layout) {
+    :present => {}
+    :never_made => fail Fault.no_ledger
+    :lost => fail Fault.shortened
+  }
 }
 
 // Reads the ledger without changing its bytes, and shows each entry to `visit` on the way.
 pub fn Journal.read<E>(layout: Folders, visit: fn(Entry) fails E) -> Journal {
-  if not has_ledger(layout) { fail Fault.no_ledger }
+  check_present(layout)
   end = noted_end(layout)  // This comes first, since other runs may be adding entries.
   file = io.open(layout.ledger())
 
@@ -236,7 +201,7 @@ fn Journal.sync(self, edit log: io.Appender) {
 }
 
 fn begin_turn(layout: Folders, take bookmark: io.Bookmark?) -> io.Appender {
-  if not has_ledger(layout) { fail Fault.no_ledger }
+  check_present(layout)
   var log = io.open_appender(layout.ledger(), bookmark)
   while io.exists(layout.sync_mark()) {
     io.save_with(layout.ledger(), add => log.file.read_with(piece => add(piece)))
