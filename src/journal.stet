@@ -60,8 +60,14 @@ fn check_present(layout: Folders) {
   }
 }
 
-// Reads the ledger without changing its bytes, and shows each entry to `visit` on the way.
-pub fn Journal.read<E>(layout: Folders, visit: fn(Entry) fails E) -> Journal {
+// This may write, as `read_and_recover` does.
+pub fn Journal.open(layout: Folders) -> Journal {
+  Journal.read_and_recover(layout, _ => {})
+}
+
+// Reads the ledger, and shows each entry to `visit` on the way. If a run stopped between writing an
+// entry and noting it, this finishes that, so even a report may write. It adds no entry.
+pub fn Journal.read_and_recover<E>(layout: Folders, visit: fn(Entry) fails E) -> Journal {
   check_present(layout)
   end = noted_end(layout)  // This comes first, since other runs may be adding entries.
   file = io.open(layout.ledger())
@@ -74,32 +80,28 @@ pub fn Journal.read<E>(layout: Folders, visit: fn(Entry) fails E) -> Journal {
 
   var journal = Journal.at_opening(layout, file)
   if end is some(noted) {
-    journal.read_to(noted, file, size, visit)
+    journal.replay_to_known_end(noted, file, size, visit)
     if size > noted.bytes or is_unsynced {
       for entry in journal.note_the_rest() { visit(entry) }
     }
   } else {
-    journal.read_on(file, size, visit)
+    journal.replay_whole_lines(file, size, visit)
   }
 
   journal
 }
 
-// A run may have been stopped between writing an entry and noting it. That's done here, so that the
-// entry can be shown. A reader that isn't allowed to write goes without it.
+// Syncs and notes the entries that are past the noted end, and returns them, since they can then be
+// shown. A reader that isn't allowed to write goes without them.
 fn Journal.note_the_rest(edit self) -> List<Entry> {
   var log = begin_turn(@layout, none) catch io.Error { reason: :denied | :read_only, .. } {
     return []
   }
 
   var entries = List<Entry>()
-  @catch_up(log, entry => entries.push(entry))
+  @replay_new_entries(log, entry => entries.push(entry))
   @sync(edit log)
   entries
-}
-
-pub fn Journal.open(layout: Folders) -> Journal {
-  Journal.read(layout, _ => {})
 }
 
 fn Journal.at_opening(layout: Folders, file: io.File) -> Journal {
@@ -110,21 +112,39 @@ fn Journal.at_opening(layout: Folders, file: io.File) -> Journal {
   Journal { layout, ledger: Ledger.new(opening), position }
 }
 
-// Fails unless the file still has all that it had up to `end`.
-fn Journal.read_to<E>(
+// Replays what other runs have added. One's entry may have come and been lost, so the note counts
+// even if the file is the same.
+fn Journal.replay_new_entries<E>(edit self, log: io.Appender, visit: fn(Entry) fails E) {
+  if noted_end(@layout) is some(end) and end.bytes > @position.bytes {
+    @replay_to_known_end(end, log.file, log.size, visit)
+  }
+
+  @replay_whole_lines(log.file, log.size, visit)
+}
+
+// Fails unless a file that's been replaced or edited still has all that we've read. Going on from
+// an older copy could bill files twice.
+fn Journal.check_replacement(self, file: io.File, size: Size) {
+  var fresh = Journal.at_opening(@layout, file)
+  fresh.replay_to_known_end(@position, file, size, _ => {})
+}
+
+// Replays up to `end`, and fails unless the file still has all that it had up to there.
+fn Journal.replay_to_known_end<E>(
   edit self,
   end: Position,
   file: io.File,
   size: Size,
   visit: fn(Entry) fails E,
 ) {
-  @read_on(file, min(size, end.bytes), visit)
+  @replay_whole_lines(file, min(size, end.bytes), visit)
   if @position != end { fail Fault.shortened }
 }
 
-// Stops before a torn end. That's a last line that was never finished, or one in which a power cut
-// has left zeros. Any other bad line may have been acted on, so it's never skipped.
-fn Journal.read_on<E>(edit self, file: io.File, size: Size, visit: fn(Entry) fails E) {
+// Replays up to `size`, but stops before a torn end. That's a last line that was never finished, or
+// one in which a power cut has left zeros. Any other bad line may have been acted on, so it's never
+// skipped.
+fn Journal.replay_whole_lines<E>(edit self, file: io.File, size: Size, visit: fn(Entry) fails E) {
   if size < @position.bytes { fail Fault.shortened }
   var line = List<u8>()
   file.read_with(at: @position.bytes, max_bytes: size - @position.bytes, piece => {
@@ -133,7 +153,7 @@ fn Journal.read_on<E>(edit self, file: io.File, size: Size, visit: fn(Entry) fai
       line.extend(rest[..end])
       rest = rest[end + 1..]
       if line.has(0) and @position.bytes + line.size + 1 == size { return }
-      visit(@replay(line))
+      visit(@replay_line(line))
       line.clear()
     }
 
@@ -141,7 +161,7 @@ fn Journal.read_on<E>(edit self, file: io.File, size: Size, visit: fn(Entry) fai
   })
 }
 
-fn Journal.replay(edit self, line: [u8]) -> Entry {
+fn Journal.replay_line(edit self, line: [u8]) -> Entry {
   text = @position.pass(line)
   entry = json.decode_saved<Entry>(text) catch _ { fail Fault.damaged(@position.lines) }
   @ledger.apply(entry.event) catch _ { fail Fault.damaged(@position.lines) }
@@ -157,8 +177,8 @@ pub fn Journal.record<E>(edit self, decide: fn(Ledger, Second) -> Event? fails E
   bookmark = @bookmark.take()
   had_bookmark = bookmark is not none
   var log = begin_turn(@layout, bookmark)
-  if log.change is :other and had_bookmark { @read_again(log.file, log.size) }
-  @catch_up(log, _ => {})
+  if log.change is :other and had_bookmark { @check_replacement(log.file, log.size) }
+  @replay_new_entries(log, _ => {})
   if log.change is not :same {
     if log.size > @position.bytes { log.cut_to(@position.bytes) }
 
@@ -178,15 +198,6 @@ pub fn Journal.record<E>(edit self, decide: fn(Ledger, Second) -> Event? fails E
 
   @bookmark = log.into_bookmark()
   decided
-}
-
-// Another run's entry may have come and been lost, so the note counts even if the file is the same.
-fn Journal.catch_up<E>(edit self, log: io.Appender, visit: fn(Entry) fails E) {
-  if noted_end(@layout) is some(end) and end.bytes > @position.bytes {
-    @read_to(end, log.file, log.size, visit)
-  }
-
-  @read_on(log.file, log.size, visit)
 }
 
 // After a failed sync, bytes may read back although no later sync will ever save them. The Appender
@@ -211,10 +222,4 @@ fn begin_turn(layout: Folders, take bookmark: io.Bookmark?) -> io.Appender {
   }
 
   log
-}
-
-// Something has replaced or edited the file. Going on from an older copy could bill files twice.
-fn Journal.read_again(edit self, file: io.File, size: Size) {
-  var fresh = Journal.at_opening(@layout, file)
-  fresh.read_to(@position, file, size, _ => {})
 }

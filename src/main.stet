@@ -153,7 +153,7 @@ fn print_report<E>(layout: Folders, report: fn(Ledger) -> Text fails E) {
 }
 
 fn print_history(layout: Folders) {
-  _ = Journal.read(layout, entry => {
+  _ = Journal.read_and_recover(layout, entry => {
     Console.print("{times.format(entry.at)} {reports.describe(entry.event)}")
   })
 }
