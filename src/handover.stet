@@ -92,7 +92,7 @@ fn Handover.finish_taking(self, serial: Int, name: Str) {
 
 // Takes a settled file from the inbox, and returns false if someone has just removed or renamed it.
 pub fn Handover.receive(edit self, delivered_name: Str, settled: io.Stat) -> Bool {
-  _ = @log.record((_, _) => none)  // If the ledger has been damaged, the file stays where it is.
+  @log.catch_up()  // If the ledger has been damaged, the file stays where it is.
   serial = @log.ledger.arrival_count + 1
   name = folders.plain_name(delivered_name)
   source: Path = "{@layout.inbox()}/{delivered_name}"
@@ -172,8 +172,7 @@ pub fn Handover.carry_out_decisions(edit self) {
 // command that never finished, and is cleared away.
 fn Handover.unfinished_decisions(edit self) -> List<Decision> {
   layout = @layout
-  var unfinished = List<Decision>()
-  _ = @log.record((known, _) => {
+  @log.during_turn(known => {
     marked = Set.of(io.list_names(layout.work()).filter_map(name => folders.decided_serial(name)))
     for serial in marked {
       if not known.undecided.has(serial) { continue }
@@ -181,11 +180,8 @@ fn Handover.unfinished_decisions(edit self) -> List<Decision> {
       io.remove(layout.decision_mark(serial), durable: false)
     }
 
-    unfinished = known.decisions.filter(decision => marked.has(decision.serial))
-    none
+    known.decisions.filter(decision => marked.has(decision.serial))
   })
-
-  unfinished
 }
 
 // Takes whichever steps are left. Without the mark, a file that someone has put back in held/ would

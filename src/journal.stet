@@ -94,7 +94,7 @@ pub fn Journal.read_and_recover<E>(layout: Folders, visit: fn(Entry) fails E) ->
 // Syncs and notes the entries that are past the noted end, and returns them, since they can then be
 // shown. A reader that isn't allowed to write goes without them.
 fn Journal.note_the_rest(edit self) -> List<Entry> {
-  var log = begin_turn(@layout, none) catch io.Error { reason: :denied | :read_only, .. } {
+  var log = wait_for_turn(@layout, none) catch io.Error { reason: :denied | :read_only, .. } {
     return []
   }
 
@@ -174,18 +174,7 @@ fn Journal.replay_line(edit self, line: [u8]) -> Entry {
 pub fn Journal.record<E>(edit self, decide: fn(Ledger, Second) -> Event? fails E) -> Event? {
   claim before io.Appender.add(_, _) { Ledger.admit returned _ }
 
-  bookmark = @bookmark.take()
-  had_bookmark = bookmark is not none
-  var log = begin_turn(@layout, bookmark)
-  if log.change is :other and had_bookmark { @check_replacement(log.file, log.size) }
-  @replay_new_entries(log, _ => {})
-  if log.change is not :same {
-    if log.size > @position.bytes { log.cut_to(@position.bytes) }
-
-    // The run that wrote the last entry may have been killed before it synced.
-    @sync(edit log)
-  }
-
+  var log = @begin_turn()
   at = times.now()
   decided = decide(@ledger, at)
   if decided is some(event) {
@@ -200,6 +189,38 @@ pub fn Journal.record<E>(edit self, decide: fn(Ledger, Second) -> Event? fails E
   decided
 }
 
+// Catches up with other runs, and records nothing. It fails if the ledger has been damaged.
+pub fn Journal.catch_up(edit self) {
+  @during_turn(_ => {})
+}
+
+// Catches up, and keeps every other run from recording anything until `work` has returned.
+pub fn Journal.during_turn<T: Owned, E>(edit self, work: fn(Ledger) -> T fails E) -> T {
+  claim io.Appender.add never called
+
+  log = @begin_turn()
+  answer = work(@ledger)
+  @bookmark = log.into_bookmark()
+  answer
+}
+
+// Waits for our turn, replays what's new, and cuts off any torn end.
+fn Journal.begin_turn(edit self) -> io.Appender {
+  bookmark = @bookmark.take()
+  had_bookmark = bookmark is not none
+  var log = wait_for_turn(@layout, bookmark)
+  if log.change is :other and had_bookmark { @check_replacement(log.file, log.size) }
+  @replay_new_entries(log, _ => {})
+  if log.change is not :same {
+    if log.size > @position.bytes { log.cut_to(@position.bytes) }
+
+    // The run that wrote the last entry may have been killed before it synced.
+    @sync(edit log)
+  }
+
+  log
+}
+
 // After a failed sync, bytes may read back although no later sync will ever save them. The Appender
 // cuts them off, but that can fail too, or be killed. So a mark stands for as long as a sync
 // hasn't succeeded, and a run that finds it makes a new copy of the ledger before it goes on.
@@ -211,7 +232,8 @@ fn Journal.sync(self, edit log: io.Appender) {
   io.remove(@layout.sync_mark(), durable: false)
 }
 
-fn begin_turn(layout: Folders, take bookmark: io.Bookmark?) -> io.Appender {
+// Returns the locked file, which is a new copy if a sync has left its mark.
+fn wait_for_turn(layout: Folders, take bookmark: io.Bookmark?) -> io.Appender {
   check_present(layout)
   var log = io.open_appender(layout.ledger(), bookmark)
   while io.exists(layout.sync_mark()) {

@@ -71,7 +71,7 @@ test "an entry whose sync failed isn't built on until it's really on the disk" {
   Disk.truncate_and_reopen.answer_next(:failed(:other))
   expect journal.enroll("B") fails io.Error { .. }
   journal = Journal.open(here())
-  _ = journal.record((_, _) => none)
+  journal.catch_up()
   expect journal.ledger.exchanges.has("B")
   Disk.restart(each(0..10))
   expect saved_exchanges() == "A B"
@@ -95,7 +95,7 @@ test "a ledger is taken as it stands if its note is missing or behind, and is th
   if each(true, false) { io.remove("ledger.end") } else { io.save("ledger.end", older) }
   Fs.files["ledger"].extend("1234")
   journal = Journal.open(here())
-  _ = journal.record((_, _) => none)
+  journal.catch_up()
   expect saved_exchanges() == "A B C"
   _ = Fs.files["ledger"].pop()
   expect Journal.open(here()) fails Fault.shortened
