@@ -13,23 +13,19 @@
 // on what billing has left in out/, so it may take files as soon as they appear. A closed day's
 // totals are handed on in the same way, and so is a held file once it's had a decision.
 import io
-import ./events { Arrival, Closing, Correction, Decision, Ruling }
+import ./events { Arrival, Closing, Correction, Decision }
 import ./folders { Destination, Folders }
 import ./journal { Journal }
-import ./ledger { Ledger, Undecided }
-import ./readings { Reading, examine, examine_again, write_copy }
+import ./readings { Reading, examine, examine_again }
 import ./reports
 import ./times
-import ./usage { Usage }
 
-pub type Fault = already_running | stray(name: Text) | gone | altered
+pub type Fault = already_running | stray(name: Text)
 
 pub fn Fault.text(self) -> Text {
   match self {
     :already_running => "another watcher is running in that folder"
     :stray(name) => "work/{name} doesn't match the ledger, which may be an old copy"
-    :gone => "that file has gone from held/"
-    :altered => "that file has changed since it was held, or a writer has it open"
   }
 }
 
@@ -124,43 +120,6 @@ fn Handover.deliver(self, arrival: Arrival) {
   if hand_on(@layout.work_file(arrival.serial, arrival.name), @layout.destination(arrival)) {
     Console.print(reports.describe(:arrived(arrival)))
   }
-}
-
-// A command calls this in its turn at the ledger, just before it records a decision on that file.
-// People handle what's in held/, and a recorded decision can't be taken back. So a file that's to
-// be handed on is copied out of their way, and it's the copy that's checked.
-pub fn prepare_decision(layout: Folders, known: Ledger, held: Undecided, ruling: Ruling) {
-  duplicate = layout.decided_copy(held.serial)
-  io.remove(duplicate)
-  if ruling is not :dismissed {
-    known.check_records(copy_held(layout, held, duplicate), ruling) catch e {
-      io.remove(duplicate)
-      fail e
-    }
-  }
-
-  _ = io.open_to_write(layout.decision_mark(held.serial))
-}
-
-// Returns what the copy has. A file is listed from step 2 on, so it may still be on its way to
-// held/.
-fn copy_held(layout: Folders, held: Undecided, duplicate: Path) -> Usage {
-  contents = held.contents else panic("only a whole file is handed on")
-  target = layout.held_destination(held.serial, held.name)
-  for place in [layout.work_file(held.serial, held.name), target.hidden(), target.path()] {
-    found = io.stat_no_follow(place) else continue
-    if found.kind != :file or io.is_open_for_writing(place) == true { fail Fault.altered }
-    write_copy(place, duplicate) catch io.Error { reason: :missing, .. } {
-      io.remove(duplicate)
-      continue
-    }
-
-    :whole(copied) = examine(duplicate, none) else fail Fault.altered
-    if not usage.same_bytes(copied, contents) { fail Fault.altered }
-    return copied.usage
-  }
-
-  fail Fault.gone
 }
 
 // Moves the file of every decision that's been recorded so far.

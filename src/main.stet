@@ -5,6 +5,7 @@ import cli
 import io
 import system
 import time { Date }
+import ./decisions
 import ./events {
   Decision, Enrollment, Event, Limit, Statement, Redating, Renumbering, Retirement, Ruling,
   SlackSetting, Waiver,
@@ -143,7 +144,7 @@ fn decide<E>(
   record(layout, (known, now) => {
     held = known.listed_file(serial)
     ruling = rule(known, now)
-    handover.prepare_decision(layout, known, held, ruling)
+    decisions.prepare(layout, known, held, ruling)
     :decided(Decision { serial, name: held.name, ruling, by: options.by, reason: options.reason })
   })
 }
@@ -193,6 +194,7 @@ fn main() -> u8 {
   run(Folders { top: options.folder.path() }, options.command) catch e {
     message: Text = match e {
       Refusal(refusal) => refusal.message
+      decisions.Refusal(refusal) => refusal.message
       Misfit(misfit) => "that file would still be held, because {misfit.reason}"
       journal.Fault(fault) => fault.text()
       handover.Fault(fault) => fault.text()
