@@ -13,7 +13,7 @@
 // on what billing has left in out/, so it may take files as soon as they appear. A closed day's
 // totals are handed on in the same way, and so is a held file once it's had a decision.
 import io
-import ./events { Arrival, Closing, Correction, Decision }
+import ./events { Arrival, Closing, Decision }
 import ./folders { Destination, Folders }
 import ./journal { Journal }
 import ./readings { Reading, examine, examine_again }
@@ -151,10 +151,10 @@ fn Handover.carry_out(self, decision: Decision) {
   original = @layout.held_destination(decision.serial, decision.name).path()
   duplicate = @layout.decided_copy(decision.serial)
   if decision.ruling is not :dismissed { io.remove(original) }
-  match decision.ruling {
-    :dismissed => { _ = hand_on(original, target) }
-    :released(_) => { _ = hand_on(duplicate, target) }
-    :corrected(correction) => hand_on_with_notice(duplicate, target, correction)
+  _ = match decision.ruling {
+    :dismissed => hand_on(original, target)
+    :released(_) => hand_on(duplicate, target)
+    :corrected(correction) => hand_on(duplicate, target, reports.notice_json(correction))
   }
 
   io.remove(@layout.decision_mark(decision.serial))
@@ -192,27 +192,17 @@ pub fn Handover.list_holes(self) {
   if listed != wanted.bytes { io.save(@layout.holes(), wanted) }
 }
 
-// Takes whichever of steps 3 and 4 are left, and returns false if neither was.
-fn hand_on(source: Path, target: Destination) -> Bool {
+// Takes whichever of steps 3 and 4 are left, and returns false if neither was. A correction's
+// notice is only written before step 3 and only shown after it, so it appears just once.
+fn hand_on(source: Path, target: Destination, notice: Str? = none) -> Bool {
   if io.exists(source) {
     io.make_folders(target.folder)
+    if notice is some(text) { io.save(folders.notice_destination(target).hidden(), text) }
     move_once(source, target.hidden())
   }
 
+  if notice is not none { _ = unhide(folders.notice_destination(target)) }
   unhide(target)
-}
-
-// The notice is only written before step 3 and only shown after it, so it appears just once.
-fn hand_on_with_notice(source: Path, target: Destination, correction: Correction) {
-  notice = folders.notice_destination(target)
-  if io.exists(source) {
-    io.make_folders(target.folder)
-    io.save(notice.hidden(), reports.notice_json(correction))
-    move_once(source, target.hidden())
-  }
-
-  _ = unhide(notice)
-  _ = unhide(target)
 }
 
 // Takes step 4, and returns false if it's been taken already.
